@@ -1,0 +1,44 @@
+// The bar and the widgets that go around every screen for staff.
+import avatar { Avatar }
+import icons { Icon }
+import router
+import widgets/dialog
+import widgets/toasts
+import ../../src/account
+import ./frame { Frame }
+
+pub view Newsroom(children: view()) in Frame {
+  live me = await Server.account.me()
+
+  task live { await Server.follow_changes() }
+
+  <div class="shell newsroom">
+    <header>
+      <a class="brand" href="/"><Icon name={icons.newspaper}/>"Front page"</a>
+      <nav>
+        <a href="/desk/layout" aria-current={current("desk/layout")}>
+          <Icon name={icons.layout_template}/>"Layout"
+        </a>
+        if @me.is_editor {
+          <a href="/people" aria-current={current("people")}><Icon name={icons.users}/>"People"</a>
+        }
+      </nav>
+      <div class="row">
+        <a class="row account-link" href="/account" aria-label="Your account">
+          <Avatar name={@me.name}/>
+          <span class="wide-only">{@me.name}</span>
+        </a>
+        <button class="ghost" on.click={Server.sign_out("/")}>"Sign out"</button>
+      </div>
+    </header>
+    <main class="flow">children()</main>
+  </div>
+  <dialog.ConfirmDialog/>
+  <toasts.ToastList/>
+}
+
+// The first two segments of an address say which part of the newsroom it's in.
+fn current(part: Str) -> Literal? {
+  segments = router.segments()
+  if segments[..min(2, segments.size)].join("/") == part { "page" } else { none }
+}
