@@ -1,7 +1,53 @@
 // Who may see and do what. An export that's only for editors says so by taking `Staff`. Every other
 // test of who is asking is in this file.
+import calls
 import server/backend { User }
+import server/private_rows { Private }
 import ./roles { Role }
+import ./state { State }
+import ./story { Article, Story }
+
+// ## Readers
+
+// Returns a story and its words if readers may see it now.
+pub fn published(db: State, id: Str, now: Moment) -> (Story, Article)? {
+  claim if result is not none {
+    db.stories.row(id) is some(found)
+      and found.withdrawal is none
+      and found.appears_at <= now < found.expires_at
+  }
+
+  saved = try db.stories.get(id)
+  if not saved.is_live(now) { return none }
+  sealed = try db.articles.get(id)
+  (saved, try sealed.read(private_rows.read_as(sealed.owner)))
+}
+
+// ## Staff
+// Everyone who has an account works in the newsroom, so any `User` may read every story.
 
 pub fn is_editor(user: User) -> Bool { user.role >= Role.editor.rank() }
 pub fn is_admin(user: User) -> Bool { user.role >= Role.admin.rank() }
+
+pub fn unseal<T: Owned + Copy>(_: User, sealed: Private<T>) -> T {
+  sealed.read(private_rows.read_as(sealed.owner)) else panic("it was read as its owner")
+}
+
+pub fn any_story(db: State, _: User, id: Str) -> Story {
+  db.stories.get(id) else fail calls.not_found("There's no such story.")
+}
+
+pub fn article(db: State, user: User, id: Str) -> Article {
+  unseal(user, db.articles.get(id) else fail calls.not_found("There's no such story."))
+}
+
+pub fn may_edit(user: User, saved: Story) -> Bool { is_editor(user) or saved.author_id == user.id }
+
+pub fn story_to_edit(db: State, user: User, id: Str) -> Story {
+  saved = any_story(db, user, id)
+  if not may_edit(user, saved) {
+    fail calls.forbidden("Only its writer or an editor can change this story.")
+  }
+
+  saved
+}

@@ -3,7 +3,10 @@ import server/scenarios { anonymous }
 import server/two_worlds
 import ./account { joined, signed_in }
 import ./main { play }
+import ./newsroom { filing_of }
 import ./people { invited }
+import ./topics
+import ./filing
 
 // This fails if a user can see or change what's another's, or use what's only for editors. It finds
 // each export by itself. What the whole newsroom is meant to share is listed here.
@@ -13,6 +16,7 @@ test "each route keeps users apart" with scenarios {
     :shared("/_calls/account/join"),
     :shared("/_calls/reset/*"),
     :shared("/_calls/topics/list"),
+    :shared_input("/_calls/filing/*", "topic_id"),
   ])
 }
 
@@ -45,6 +49,11 @@ fn set_up_users(name: Str) -> Customer {
   expect signed_out.post("/_calls/sign_out", "").status() == 204
   ((clerk, _), (leaver, leaver_id)) =
     (invited("clerk-{name}", :editor), invited("left-{name}", :editor))
+  topic_id = admin.send(Server.topics.add("Topic of {name}"))
+  for writer in [copy user, copy leaver] {
+    _ = writer.send(Server.filing.add(filing_of("News of {name}", topic_id)))
+  }
+
   Customer {
     people: [user],
     staff: [copy admin, copy clerk],  // They may see every user's data.

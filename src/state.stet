@@ -1,9 +1,11 @@
 // What the server saves, and the rules that it follows. Rows are held in memory, and each change is
 // synced to a log on disk before the reply is sent.
 import server/members
+import server/private_rows { Private }
 import server/saved_state
 import server/store
 import ./roles { Role }
+import ./story { Article, Story }
 
 // A form shows the message that follows each `where`.
 pub type UserName = Text
@@ -12,10 +14,25 @@ pub type UserName = Text
 pub type TopicName = Text
   where not it.is_blank() and it.char_count() <= 30, "Enter a topic of up to 30 characters."
 
+// `expiry` lets a page be assembled without reading the stories of the past.
+pub data StoryIndexes { expiry: store.Index<Moment>, topic: store.Index<Text> }
+
+pub StoryIndexes is store.Indexes<Text, Story> {
+  fn add_keys(edit self, _id: Text, saved: Story) {
+    @expiry.add(saved.expires_at)
+    @topic.add(saved.topic_id)
+  }
+}
+
+// Only access.stet can look inside a row that's wrapped like this.
+pub fn for_staff<T>(take row: T) -> Private<T> { Private("staff", row) }
+
 pub type State {
   // By user id. Show these to others, and not email addresses.
   pub names: store.Table<Text, UserName> = store.Table(),
   pub topics: store.Table<Text, TopicName> = store.Table(),  // by id
+  pub stories: store.Table<Text, Story, store.InMemory, StoryIndexes> = store.Table(),  // by id
+  pub articles: store.Table<Text, Private<Article>> = store.Table(),  // by story id
 }
 
 pub State is store.Tables
@@ -41,7 +58,7 @@ pub State is saved_state.Stored {
   // This runs after every change, whichever mutation, job or sign-up made it. If a rule is broken,
   // nothing is saved. state.tests breaks each one on purpose.
   fn rules(before: State, after: State, edit tx: saved_state.Tx) {
-    State { names, topics } = after
+    State { names, topics, stories, articles } = after
     is_editor = tx.role >= Role.editor.rank()
 
     only_own_name = names.all_changes(before.names, (user_id, _, _) => user_id == tx.user_id)
@@ -50,5 +67,52 @@ pub State is saved_state.Stored {
     same_topics = topics.all_changes(before.topics, (_, _, _) => false)
     kept_topics = tx.keeps_rule("only an editor changes the topics", is_editor or same_topics)
     proved require kept_topics
+
+    bylines_stay = stories.all_changes(before.stories, (_, old_story, new_story) => {
+      new_story is some(saved) and saved.author_id == (old_story?.author_id else tx.user_id)
+    })
+
+    kept_bylines = tx.keeps_rule("a story keeps its writer's name, and isn't deleted", bylines_stay)
+    proved require kept_bylines
+
+    only_own_stories = stories.all_old_rows(before.stories, saved => saved.author_id == tx.user_id)
+      and articles.all_changes(
+        before.articles,
+        (id, _, _) => stories.get(id)?.author_id == tx.user_id,
+      )
+    kept_own_stories =
+      tx.keeps_rule("a reporter changes only their own stories", is_editor or only_own_stories)
+    proved require kept_own_stories
+
+    same_withdrawals = stories.all_changes(before.stories, (_, old_story, new_story) => {
+      old_story?.withdrawal == new_story?.withdrawal
+    })
+
+    kept_withdrawals =
+      tx.keeps_rule("only an editor withdraws or restores a story", is_editor or same_withdrawals)
+    proved require kept_withdrawals
+  }
+
+  // These run after every change too, and a new release tests them on the rows that it starts with.
+  fn invariants(before: State, after: State, edit checks: saved_state.Checks) {
+    State { topics, stories, articles, .. } = after
+
+    topics_exist = stories.all_new_values(
+      before.stories,
+      saved => saved.topic_id,
+      id => topics.has(id),
+    )
+      and topics.all_changes(before.topics, (id, _, _) => {
+        topics.has(id) or stories.count_by(it => it.topic, id) == 0
+      })
+
+    kept_topics = checks.keeps_rule("a story's topic exists", topics_exist)
+    proved require kept_topics
+
+    have_words = stories.all_changes(
+      before.stories,
+      (id, _, _) => stories.has(id) == articles.has(id),
+    ) and articles.all_changes(before.articles, (id, _, _) => stories.has(id) == articles.has(id))
+    checks.guard_rule("a story has its words", have_words)
   }
 }

@@ -1,10 +1,23 @@
 // These tests break each rule on purpose. The mutations never do, so nothing else would notice if a
 // rule were weakened or removed.
+import ./story { story_about, withdrawn }
 
+// Ann has filed two stories about the city, and one has been withdrawn.
 fn sample_state() -> State {
   var sample = State {}
   sample.topics.insert("city", "City")
+  file(edit sample, "flood", story_about("city", 0, 9))
+  file(edit sample, "rumor", withdrawn(story_about("city", 0, 9)))
   sample
+}
+
+fn file(edit db: State, id: Str, saved: Story) {
+  db.stories.put(id, saved)
+  db.articles.put(id, words("News"))
+}
+
+fn words(headline: Str) -> Private<Article> {
+  for_staff(Article { headline, summary: "", body: "More follows." })
 }
 
 // Eve is an editor, and everyone else is a reporter.
@@ -29,4 +42,33 @@ test "only an editor sets someone else's name" {
 test "only an editor changes the topics" {
   expect is_only_for_editors(db => db.topics.put("sport", "Sport"))
   expect is_only_for_editors(db => db.topics.put("city", "Town"))
+}
+
+test "a story keeps its writer's name, and isn't deleted" {
+  anns = story_about("city", 0, 9)
+  expect is_allowed("ann", db => file(edit db, "fire", anns))
+  expect not is_allowed(each("bo", "eve"), db => file(edit db, "fire", anns))
+  expect not is_allowed("eve", db => db.stories.put("flood", Story { ..anns, author_id: "eve" }))
+  expect not is_allowed("eve", db => {
+    db.stories.remove("flood")
+    db.articles.remove("flood")
+  })
+}
+
+test "a reporter changes only their own stories" {
+  (user_id, may) = each(("ann", true), ("eve", true), ("bo", false))
+  expect is_allowed(user_id, db => db.stories.put("flood", story_about("city", 1, 9))) == may
+  expect is_allowed(user_id, db => db.articles.put("flood", words("Other news"))) == may
+}
+
+test "only an editor withdraws or restores a story" {
+  expect is_only_for_editors(db => db.stories.put("flood", withdrawn(story_about("city", 0, 9))))
+  expect is_only_for_editors(db => db.stories.put("rumor", story_about("city", 0, 9)))
+}
+
+test "a story has its topic and its words" {
+  expect not is_allowed("ann", db => file(edit db, "fire", story_about("gossip", 0, 9)))
+  expect not is_allowed("eve", db => db.topics.remove("city"))
+  expect not is_allowed("ann", db => db.stories.put("fire", story_about("city", 0, 9)))
+  expect not is_allowed("ann", db => db.articles.remove("flood"))
 }

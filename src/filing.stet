@@ -1,0 +1,74 @@
+// Filing a story, and editing it.
+import calls { Edit }
+import server/backend { Tx, User }
+import ./access
+import ./state { State }
+import ./story { Article, Body, Headline, Story, Summary }
+
+// What a reporter fills in.
+pub data Filing {
+  headline: Headline,
+  summary: Summary,
+  body: Body,
+  topic_id: Text,
+  appears_at: Moment,
+  expires_at: Moment,
+}
+
+pub fn Filing.new(saved: Story, article: Article) -> Filing {
+  Article { headline, summary, body } = article
+  Story { topic_id, appears_at, expires_at, .. } = saved
+  Filing { headline, summary, body, topic_id, appears_at, expires_at }
+}
+
+fn Filing.article(self) -> Article {
+  Article { headline: @headline, summary: @summary, body: @body }
+}
+
+export mutation add(user: User, edit db: State, edit tx: Tx, filing: Filing) -> Text {
+  Filing { topic_id, appears_at, expires_at, .. } = checked(db, filing, none, tx.now)
+  id = tx.new_id()
+  db.stories.insert(id, Story { author_id: user.id, topic_id, appears_at, expires_at })
+  db.articles.insert(id, state.for_staff(filing.article()))
+  id
+}
+
+export query to_edit(user: User, db: State, id: Text) -> Filing {
+  Filing(access.story_to_edit(db, user, id), access.article(db, user, id))
+}
+
+export mutation revise(
+  user: User,
+  edit db: State,
+  edit tx: Tx,
+  id: Text,
+  change: Edit<Filing>,
+) -> Filing {
+  saved = access.story_to_edit(db, user, id)
+  article = access.article(db, user, id)
+  filing = checked(db, change.over(Filing(saved, article)), saved, tx.now)
+  Filing { topic_id, appears_at, expires_at, .. } = filing
+  revised_at: Moment? = if filing.article() == article { saved.revised_at } else { tx.now }
+  db.stories.put(id, Story { ..saved, topic_id, appears_at, expires_at, revised_at })
+  db.articles.put(id, state.for_staff(filing.article()))
+  filing
+}
+
+// Returns the filing as it should be saved, or fails with a message for the field that's wrong.
+fn checked(db: State, typed: Filing, saved: Story?, now: Moment) -> Filing {
+  if not db.topics.has(typed.topic_id) {
+    fail calls.invalid("Choose one of the topics.", field: "topic_id")
+  }
+
+  // A story that has expired can still be corrected.
+  if typed.expires_at <= now and typed.expires_at != saved?.expires_at {
+    fail calls.invalid("That time has already passed.", field: "expires_at")
+  }
+
+  appears_at = story.without_backdating(typed.appears_at, saved?.appears_at, now)
+  if typed.expires_at <= appears_at {
+    fail calls.invalid("A story has to expire after it appears.", field: "expires_at")
+  }
+
+  Filing { ..typed, appears_at }
+}

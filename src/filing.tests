@@ -1,0 +1,53 @@
+import server/scenarios { anonymous, wait }
+import ./account { joined }
+import ./main { play }
+import ./newsroom { Newsroom, filing_of, oclock }
+
+with scenarios
+
+test "a story needs a topic, and an expiration that's still to come and after its start" {
+  play(() => {
+    room = Newsroom()
+    expect room.file("Flood", "no-such-topic") fails e and e.message == "Choose one of the topics."
+    expect room.file("Flood", room.city, from: 5, until: 9) fails e
+      and e.message == "That time has already passed."
+    expect room.file("Flood", room.city, from: 12, until: each(11, 12)) fails e
+      and e.message == "A story has to expire after it appears."
+  })
+}
+
+test "a story is dated from when it's filed, if its earliest time has passed" {
+  play(() => {
+    room = Newsroom()
+    id = room.file("Flood", room.city, from: 3)
+    expect room.ann.send(Server.filing.to_edit(id)) == filing_of("Flood", room.city, from: 9)
+  })
+}
+
+test "a story can be edited by its writer and by an editor, and by nobody else" {
+  play(() => {
+    (room, bo) = (Newsroom(), joined("Bo"))
+    id = room.file("Flod", room.city)
+    [first, second, third] =
+      ["Flod", "Flood", "Floods"].map(it => filing_of(it, room.city)) else never
+    correction = Server.filing.revise(id, Edit.of(first, second))
+    expect anonymous().send(correction) fails e and e.kind is :signed_out
+    expect bo.send(correction) fails e
+      and e.message == "Only its writer or an editor can change this story."
+    expect room.ann.send(correction) == second
+    _ = room.eve.send(Server.filing.revise(id, Edit.of(second, third)))
+    expect room.ann.send(Server.filing.to_edit(id)) == third
+    expect room.ann.send(correction) fails e and e.code == "changed_elsewhere"
+  })
+}
+
+test "an expired story can be corrected, and keeps its times" {
+  play(() => {
+    room = Newsroom()
+    id = room.file("Flod", room.city, until: 10)
+    wait(2h)
+    corrected = filing_of("Flood", room.city, until: 10)
+    change = Edit.of(room.ann.send(Server.filing.to_edit(id)), corrected)
+    expect room.ann.send(Server.filing.revise(id, change)) == corrected
+  })
+}

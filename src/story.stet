@@ -1,0 +1,53 @@
+// A story as it's saved, and when readers may see it. Its words are kept apart from the rest, since
+// they're secret until it's live, and the page can be assembled without them.
+
+// A form shows the message that follows each `where`.
+pub type Headline = Text
+  where not it.is_blank() and it.char_count() <= 140, "Write a headline of up to 140 characters."
+
+pub type Summary = Text where it.char_count() <= 300, "Keep the summary to 300 characters."
+
+pub type Body = Text
+  where not it.is_blank() and it.char_count() <= 40_000,
+    "Write the story, in up to 40,000 characters."
+
+pub data Article { headline: Headline, summary: Summary, body: Body }
+
+pub data Withdrawal { editor_id: Text, at: Moment }
+
+// `revised_at` is when its words were last changed.
+pub data Story {
+  author_id: Text,
+  topic_id: Text,
+  appears_at: Moment,
+  expires_at: Moment,
+  revised_at: Moment? = none,
+  withdrawal: Withdrawal? = none,
+} where appears_at < expires_at
+
+pub type Status = scheduled | live | expired | withdrawn
+
+// A withdrawal holds whatever the time is, so a clock that's set back can't undo it.
+pub fn Story.status(self, at: Moment) -> Status {
+  if @withdrawal is not none { return :withdrawn }
+  if at < @appears_at { return :scheduled }
+  if at < @expires_at { :live } else { :expired }
+}
+
+pub fn Story.is_live(self, at: Moment) -> Bool {
+  claim result == (@withdrawal is none and @appears_at <= at < @expires_at)
+
+  @status(at) is :live
+}
+
+// Returns the time to save when someone asks for a story to appear at `asked`. A story can't be
+// dated before readers could first have seen it. So one that took an hour to write still counts as
+// new. `saved` is the time that it had before, if it's being edited.
+pub fn without_backdating(asked: Moment, saved: Moment?, now: Moment) -> Moment {
+  // This never breaks an embargo, and doesn't move a time that was left alone.
+  claim result >= asked
+  claim if asked >= now or asked == saved { result == asked }
+
+  this_minute = now.round_down(1m)
+  max(asked, min(saved else this_minute, this_minute))
+}
