@@ -20,3 +20,11 @@
 .sign-in-again > .row { order: -1 }
 .sign-in-again::backdrop { background: var(--background) }
 fieldset[name=code] { display: contents }
+
+.headline { font: 700 1rem/1.25 var(--font-serif); color: var(--foreground); text-decoration: none; overflow-wrap: anywhere }
+a.headline:hover { text-decoration: underline }
+
+.with-sidebar { display: grid; grid-template-columns: minmax(0, 1fr); gap: 2rem; align-items: start }
+@media (min-width: 60rem) {
+  .with-sidebar { grid-template-columns: minmax(0, 1fr) 21rem }
+}

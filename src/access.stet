@@ -29,7 +29,9 @@ pub fn published(db: State, id: Str, now: Moment) -> (Story, Article)? {
 pub fn is_editor(user: User) -> Bool { user.role >= Role.editor.rank() }
 pub fn is_admin(user: User) -> Bool { user.role >= Role.admin.rank() }
 
-pub fn unseal<T: Owned + Copy>(_: User, sealed: Private<T>) -> T {
+pub fn unseal<T>(_: User, sealed: Private<T>) -> read T {
+  from sealed
+
   sealed.read(private_rows.read_as(sealed.owner)) else panic("it was read as its owner")
 }
 
@@ -38,7 +40,13 @@ pub fn any_story(db: State, _: User, id: Str) -> Story {
 }
 
 pub fn article(db: State, user: User, id: Str) -> Article {
-  unseal(user, db.articles.get(id) else fail calls.not_found("There's no such story."))
+  db.articles.read(id, sealed => copy unseal(user, sealed)) else panic("every story has its words")
+}
+
+// A list can use this without copying each story's body.
+pub fn headline(db: State, user: User, id: Str) -> Text {
+  db.articles.read(id, sealed => copy unseal(user, sealed).headline)
+    else panic("every story has its words")
 }
 
 pub fn may_edit(user: User, saved: Story) -> Bool { is_editor(user) or saved.author_id == user.id }

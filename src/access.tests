@@ -15,6 +15,7 @@ test "each route keeps users apart" with scenarios {
   access_test.run(play, set_up_users, [
     :shared("/_calls/account/join"),
     :shared("/_calls/reset/*"),
+    :shared("/_calls/stories/list"),
     :shared("/_calls/topics/list"),
     :shared_input("/_calls/filing/*", "topic_id"),
   ])

@@ -1,7 +1,10 @@
+import test_tabs { css }
+import extra/data_table { Query }
 import server/scenarios { anonymous, wait }
 import ./account { joined }
 import ./main { play }
 import ./newsroom { Newsroom, filing_of, oclock }
+import ./stories
 
 with scenarios
 
@@ -49,5 +52,48 @@ test "an expired story can be corrected, and keeps its times" {
     corrected = filing_of("Flood", room.city, until: 10)
     change = Edit.of(room.ann.send(Server.filing.to_edit(id)), corrected)
     expect room.ann.send(Server.filing.revise(id, change)) == corrected
+  })
+}
+
+// ## Through the page
+
+test "a reporter files a story once, whatever the network does" with test_tabs {
+  play(() => {
+    room = Newsroom()
+    tab = room.ann.open_tab("/desk/stories")
+    tab.click("File a story")
+    tab.type("Headline", "Budget passes")
+    tab.type("Story", "It passed.")
+    tab.type("Topic", "City")
+    tab.type("Earliest time to appear", "2027-03-03T18:00")
+    expect tab.is_visible("It's kept from readers until Mar 3, 2027, 6:00 PM, your time.")
+    tab.click("File story")
+    expect tab.is_visible("A story has to expire after it appears.")
+
+    tab.click("6 hours")
+    tab.set_network(each(:ok, :lost_reply(1), :repeat(5s)))
+    tab.click("File story")
+    wait(45s)
+    [filed] = room.ann.send(Server.stories.list(Query {})).rows else panic("there should be one")
+    expect (filed.headline, filed.topic, filed.author) == ("Budget passes", "City", "Ann")
+    expect (filed.appears_at, filed.expires_at) == (oclock(66), oclock(72))
+  })
+}
+
+test "a reporter's edit and an editor's, made at the same time, are both kept" with test_tabs {
+  play(() => {
+    room = Newsroom()
+    id = room.file("Flod", room.city)
+    anns = room.ann.open_tab("/desk/stories/{id}/edit")
+    eves = room.eve.open_tab("/desk/stories/{id}/edit")
+    anns.type("Story", "The river rose.")
+    eves.type("Headline", "Flood")
+    eves.click("Save")
+    wait(2s)
+    anns.click("Save")
+    expect anns.has_text(css("form"), "while you were editing")
+    anns.click("Save")
+    saved = room.ann.send(Server.filing.to_edit(id))
+    expect (saved.headline, saved.body) == ("Flood", "The river rose.")
   })
 }

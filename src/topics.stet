@@ -8,6 +8,10 @@ import ./state { State }
 pub type TopicName = state.TopicName
 pub data Topic { key id: Text, name: TopicName }
 
+pub fn name_of(db: State, id: Str) -> Text {
+  db.topics.get(id) else panic("a topic that's in use isn't removed")
+}
+
 export query list(_: User, db: State) -> List<Topic> { by_name(db) }
 
 pub fn by_name(db: State) -> List<Topic> {

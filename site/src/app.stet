@@ -2,12 +2,14 @@
 // import that file here.
 import calls { CallError }
 import site
-import ./frame { Doorway }
 import ./account_screen
+import ./filing_screens
+import ./frame { Doorway }
+import ./layout_screen
 import ./people_screen
 import ./reset_screens
 import ./sign_in { SignInForm }
-import ./layout_screen
+import ./stories_screen
 
 // The page's settings, which an ordinary app leaves as they are.
 const config = site.Config {}

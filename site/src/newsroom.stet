@@ -16,6 +16,9 @@ pub view Newsroom(children: view()) in Frame {
     <header>
       <a class="brand" href="/"><Icon name={icons.newspaper}/>"Front page"</a>
       <nav>
+        <a href="/desk/stories" aria-current={current("desk/stories")}>
+          <Icon name={icons.files}/>"Stories"
+        </a>
         <a href="/desk/layout" aria-current={current("desk/layout")}>
           <Icon name={icons.layout_template}/>"Layout"
         </a>

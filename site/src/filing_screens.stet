@@ -1,0 +1,158 @@
+// Filing a story, and editing one. What's typed is kept on the device until it's saved.
+import drafts
+import editing { Draft }
+import locale
+import router
+import widgets/toasts
+import ../../src/filing { Filing }
+import ../../src/topics { Topic }
+import ./frame { Field }
+import ./newsroom { Newsroom }
+
+const run_lengths: List<(Text, Duration)> = [
+  ("6 hours", 6h),
+  ("1 day", 24h),
+  ("3 days", 72h),
+  ("1 week", 168h),
+]
+
+view NewStory() at "/desk/stories/new" in Newsroom {
+  live all_topics = await Server.topics.list()
+  var opened_at = Clock.now().round_down(1m)
+  var draft = Draft<Filing>.blank().preset((edit new) => {
+    new.appears_at.set(@opened_at)
+    new.expires_at.set(@opened_at + 24h)
+  })
+
+  <title>"File a story"</title>
+  <h1>"File a story"</h1>
+  if @all_topics.is_empty() {
+    <p class="alert warning">"There are no topics yet. An editor can add them under Layout."</p>
+  }
+  <form
+    edits={edit @draft}
+    key={1}
+    on.submit={
+      _ = await Server.filing.add(form)
+      form.reset()
+      toasts.show("Your story has been filed.", kind: :success)
+      router.push("/desk/stories")
+    }
+  >
+    <drafts.Autosave name="new story"/>
+    <StoryFields draft={edit @draft} topics={@all_topics}>
+      <button class="primary">"File story"</button>
+      <button
+        type="button"
+        on.click={
+          form.reset()
+          router.push("/desk/stories")
+        }
+      >
+        "Discard"
+      </button>
+    </StoryFields>
+  </form>
+}
+
+view EditStory(id: Text) at "/desk/stories/{id}/edit" in Newsroom {
+  live all_topics = await Server.topics.list()
+  live saved = await Server.filing.to_edit(id)
+  var draft = Draft.of(@saved)
+
+  <title>"Edit story"</title>
+  <h1>"Edit story"</h1>
+  <form
+    edits={edit @draft}
+    key={id}
+    on.submit={
+      await Server.filing.revise(id, form)
+      router.push("/desk/stories")
+    }
+  >
+    <drafts.Autosave name="story"/>
+    <StoryFields draft={edit @draft} topics={@all_topics}>
+      <button class="primary">"Save"</button>
+      <button
+        type="button"
+        on.click={
+          form.reset()
+          router.push("/desk/stories")
+        }
+      >
+        "Cancel"
+      </button>
+    </StoryFields>
+  </form>
+}
+
+// `children` are the form's buttons.
+view StoryFields(edit draft: Draft<Filing>, topics: [Topic], children: view()) {
+  <div class="with-sidebar">
+    <div class="stack">
+      <Field label="Headline" class="headline-field" value={edit @draft.headline} required/>
+      <div>
+        <label>
+          "Summary"
+          <textarea
+            value={edit @draft.summary}
+            placeholder="A sentence or two for the front page"
+          ></textarea>
+        </label>
+      </div>
+      <div>
+        <label>
+          "Story" <textarea class="body-field" value={edit @draft.body} required></textarea>
+        </label>
+      </div>
+    </div>
+    <div class="card stack">
+      <div>
+        <label>
+          "Topic"
+          <select value={edit @draft.topic_id} required>
+            <option value="">"Choose a topic"</option>
+            for topic in topics { <option value={topic.id}>{topic.name}</option> }
+          </select>
+        </label>
+      </div>
+      <TimeFields draft={edit @draft}/>
+      <div class="row">children()</div>
+    </div>
+  </div>
+}
+
+view TimeFields(edit draft: Draft<Filing>) {
+  var opened_at = Clock.now()
+  live start = @draft.appears_at.value()
+  live end = @draft.expires_at.value()
+
+  <Field
+    label="Earliest time to appear"
+    type="datetime-local"
+    value={edit @draft.appears_at}
+    required
+  />
+  <Field label="Expires" type="datetime-local" value={edit @draft.expires_at} required/>
+  if @start is some(start) {
+    <div class="segmented" role="group" aria-label="Run for">
+      for (label, length) in run_lengths key label {
+        <button
+          type="button"
+          class="small"
+          aria-pressed={@end == start + length}
+          on.click={@draft.expires_at.set(start + length)}
+        >
+          {label}
+        </button>
+      }
+    </div>
+    <p class="muted timing">
+      if start > @opened_at {
+        "It's kept from readers until {locale.date_time(start)}, your time."
+      } else {
+        "There's no embargo, so nothing waits for a later time."
+      }
+    </p>
+  }
+}

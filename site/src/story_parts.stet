@@ -1,0 +1,20 @@
+// Small pieces for showing a story to staff.
+import ../../src/story { Status }
+
+pub table status_label(status: Status) -> Str {
+  :scheduled => "Scheduled"
+  :live      => "Live"
+  :expired   => "Expired"
+  :withdrawn => "Withdrawn"
+}
+
+table status_tone(status: Status) -> Literal {
+  :scheduled => "primary"
+  :live      => "success"
+  :expired   => "muted"
+  :withdrawn => "danger"
+}
+
+pub view StatusBadge(status: Status) {
+  <span class="badge {status_tone(status)}">{status_label(status)}</span>
+}
