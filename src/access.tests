@@ -2,11 +2,13 @@ import server/access_test { Customer }
 import server/scenarios { anonymous }
 import server/two_worlds
 import ./account { joined, signed_in }
+import ./layout { Settings }
 import ./main { play }
 import ./newsroom { filing_of }
 import ./people { invited }
 import ./topics
 import ./filing
+import ./blocks
 
 // This fails if a user can see or change what's another's, or use what's only for editors. It finds
 // each export by itself. What the whole newsroom is meant to share is listed here.
@@ -15,6 +17,7 @@ test "each route keeps users apart" with scenarios {
   access_test.run(play, set_up_users, [
     :shared("/_calls/account/join"),
     :shared("/_calls/reset/*"),
+    :shared("/_calls/blocks/list"),
     :shared("/_calls/stories/list"),
     :shared("/_calls/topics/list"),
     :shared_input("/_calls/filing/*", "topic_id"),
@@ -51,6 +54,7 @@ fn set_up_users(name: Str) -> Customer {
   ((clerk, _), (leaver, leaver_id)) =
     (invited("clerk-{name}", :editor), invited("left-{name}", :editor))
   topic_id = admin.send(Server.topics.add("Topic of {name}"))
+  _ = admin.send(Server.blocks.add(Settings { title: "Block of {name}", topic_id }))
   for writer in [copy user, copy leaver] {
     _ = writer.send(Server.filing.add(filing_of("News of {name}", topic_id)))
   }
@@ -58,7 +62,11 @@ fn set_up_users(name: Str) -> Customer {
   Customer {
     people: [user],
     staff: [copy admin, copy clerk],  // They may see every user's data.
-    staff_only: ["/_calls/people/*", "/_calls/topics/add"],
+    staff_only: [
+      "/_calls/people/*",
+      "/_calls/topics/add",
+      "/_calls/blocks/* except /_calls/blocks/list",
+    ],
     refused: [(signed_out, "/_calls/account/me"), (clerk, only_for_admins)],
     leavers: [(leaver, admin.new_call(Server.people.set_disabled(leaver_id, true)))],
   }

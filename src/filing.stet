@@ -4,6 +4,7 @@ import server/backend { Tx, User }
 import ./access
 import ./state { State }
 import ./story { Article, Body, Headline, Story, Summary }
+import ./topics
 
 // What a reporter fills in.
 pub data Filing {
@@ -56,9 +57,7 @@ export mutation revise(
 
 // Returns the filing as it should be saved, or fails with a message for the field that's wrong.
 fn checked(db: State, typed: Filing, saved: Story?, now: Moment) -> Filing {
-  if not db.topics.has(typed.topic_id) {
-    fail calls.invalid("Choose one of the topics.", field: "topic_id")
-  }
+  topics.check_exists(db, typed.topic_id)
 
   // A story that has expired can still be corrected.
   if typed.expires_at <= now and typed.expires_at != saved?.expires_at {

@@ -2,7 +2,9 @@
 import time
 import server/scenarios { TestClient }
 import ./account { joined }
+import ./blocks
 import ./filing { Filing }
+import ./layout { Settings }
 import ./people { invited }
 import ./topics
 
@@ -32,4 +34,9 @@ pub fn filing_of(headline: Str, topic_id: Str, from: Int = 9, until: Int = 48) -
 // Has Ann file a story, and returns its id.
 pub fn Newsroom.file(self, headline: Str, topic_id: Str, from: Int = 9, until: Int = 48) -> Text {
   @ann.send(Server.filing.add(filing_of(headline, topic_id, from, until)))
+}
+
+// Has Eve add a block below the others, and returns its id.
+pub fn Newsroom.add_block(self, title: Str, topic_id: Text?, size: Int) -> Text {
+  @eve.send(Server.blocks.add(Settings { title, topic_id, size }))
 }

@@ -4,6 +4,7 @@ import server/members
 import server/private_rows { Private }
 import server/saved_state
 import server/store
+import ./layout { Layout }
 import ./roles { Role }
 import ./story { Article, Story }
 
@@ -33,6 +34,7 @@ pub type State {
   pub topics: store.Table<Text, TopicName> = store.Table(),  // by id
   pub stories: store.Table<Text, Story, store.InMemory, StoryIndexes> = store.Table(),  // by id
   pub articles: store.Table<Text, Private<Article>> = store.Table(),  // by story id
+  pub layout: Layout = Layout {},
 }
 
 pub State is store.Tables
@@ -58,7 +60,7 @@ pub State is saved_state.Stored {
   // This runs after every change, whichever mutation, job or sign-up made it. If a rule is broken,
   // nothing is saved. state.tests breaks each one on purpose.
   fn rules(before: State, after: State, edit tx: saved_state.Tx) {
-    State { names, topics, stories, articles } = after
+    State { names, topics, stories, articles, layout } = after
     is_editor = tx.role >= Role.editor.rank()
 
     only_own_name = names.all_changes(before.names, (user_id, _, _) => user_id == tx.user_id)
@@ -67,6 +69,10 @@ pub State is saved_state.Stored {
     same_topics = topics.all_changes(before.topics, (_, _, _) => false)
     kept_topics = tx.keeps_rule("only an editor changes the topics", is_editor or same_topics)
     proved require kept_topics
+
+    same_layout = layout == before.layout
+    kept_layout = tx.keeps_rule("only an editor changes blocks and pins", is_editor or same_layout)
+    proved require kept_layout
 
     bylines_stay = stories.all_changes(before.stories, (_, old_story, new_story) => {
       new_story is some(saved) and saved.author_id == (old_story?.author_id else tx.user_id)
@@ -95,7 +101,7 @@ pub State is saved_state.Stored {
 
   // These run after every change too, and a new release tests them on the rows that it starts with.
   fn invariants(before: State, after: State, edit checks: saved_state.Checks) {
-    State { topics, stories, articles, .. } = after
+    State { topics, stories, articles, layout, .. } = after
 
     topics_exist = stories.all_new_values(
       before.stories,
@@ -114,5 +120,9 @@ pub State is saved_state.Stored {
       (id, _, _) => stories.has(id) == articles.has(id),
     ) and articles.all_changes(before.articles, (id, _, _) => stories.has(id) == articles.has(id))
     checks.guard_rule("a story has its words", have_words)
+
+    blocks_have_topics =
+      layout.blocks.all(block => block.topic_id is not some(id) or topics.has(id))
+    checks.guard_rule("a block's topic exists", blocks_have_topics)
   }
 }

@@ -1,5 +1,6 @@
 // These tests break each rule on purpose. The mutations never do, so nothing else would notice if a
 // rule were weakened or removed.
+import ./layout { block_of }
 import ./story { story_about, withdrawn }
 
 // Ann has filed two stories about the city, and one has been withdrawn.
@@ -71,4 +72,9 @@ test "a story has its topic and its words" {
   expect not is_allowed("eve", db => db.topics.remove("city"))
   expect not is_allowed("ann", db => db.stories.put("fire", story_about("city", 0, 9)))
   expect not is_allowed("ann", db => db.articles.remove("flood"))
+}
+
+test "only an editor changes the blocks, and each one's topic exists" {
+  expect is_only_for_editors(db => db.layout.blocks.push(block_of("town", "city", [none])))
+  expect not is_allowed("eve", db => db.layout.blocks.push(block_of("talk", "gossip", [none])))
 }

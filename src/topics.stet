@@ -12,6 +12,12 @@ pub fn name_of(db: State, id: Str) -> Text {
   db.topics.get(id) else panic("a topic that's in use isn't removed")
 }
 
+pub fn check_exists(db: State, id: Str) {
+  if not db.topics.has(id) {
+    fail calls.invalid("Choose one of the topics.", field: "topic_id")
+  }
+}
+
 export query list(_: User, db: State) -> List<Topic> { by_name(db) }
 
 pub fn by_name(db: State) -> List<Topic> {

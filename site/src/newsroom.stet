@@ -4,6 +4,7 @@ import icons { Icon }
 import router
 import widgets/dialog
 import widgets/toasts
+import widgets/tooltips
 import ../../src/account
 import ./frame { Frame }
 
@@ -38,6 +39,7 @@ pub view Newsroom(children: view()) in Frame {
   </div>
   <dialog.ConfirmDialog/>
   <toasts.ToastList/>
+  <tooltips.Tooltips/>
 }
 
 // The first two segments of an address say which part of the newsroom it's in.

@@ -1,0 +1,75 @@
+// The front page's layout: its blocks in order of priority, and what's pinned in each.
+import calls
+
+pub type BlockTitle = Text
+  where not it.is_blank() and it.char_count() <= 40, "Enter a title of up to 40 characters."
+
+pub type BlockSize = Int where 1 <= it <= 12, "A block holds from 1 to 12 stories."
+
+// How a block is drawn, which makes no difference to the stories that it gets.
+pub type Style = lead | columns | headlines
+
+// A block with no topic takes stories of any. `pins` has an item for each of its positions, which
+// is the id of the story that's pinned there, if one is. So a pin can't be outside its block.
+pub data Block { id: Text, title: BlockTitle, topic_id: Text?, style: Style, pins: List<Text?> }
+  where 1 <= pins.size <= 12
+
+// What an editor chooses about a block.
+pub data Settings {
+  title: BlockTitle,
+  topic_id: Text? = none,
+  size: BlockSize = 3,
+  style: Style = :columns,
+}
+
+pub fn Block.new(id: Str, settings: Settings) -> Block {
+  Settings { title, topic_id, size, style } = settings
+  Block { id, title, topic_id, style, pins: List.filled(size, none) }
+}
+
+pub fn Block.settings(self) -> Settings {
+  Settings { title: @title, topic_id: @topic_id, size: @pins.size, style: @style }
+}
+
+pub fn Block.with_settings(self, settings: Settings) -> Block {
+  // No pin is lost or moved.
+  claim if succeeds {
+    every i in 0..@pins.size {
+      @pins[i] is none or (i < result.pins.size and result.pins[i] == @pins[i])
+    }
+  }
+
+  Settings { title, topic_id, size, style } = settings
+  if @pins.find_last_where(pin => pin is not none) is some(last) and last >= size {
+    fail calls.invalid("A story is pinned at position {last + 1}. Unpin it first.", field: "size")
+  }
+
+  pins = List.filled_by(size, i => if i < @pins.size { copy @pins[i] } else { none })
+  Block { id: @id, title, topic_id, style, pins }
+}
+
+pub data Layout { blocks: List<Block> = [] }
+
+// This limits the work that each reader's visit takes.
+const max_blocks = 24
+
+pub fn Layout.index_of(self, block_id: Str) -> Size {
+  @blocks.find_where(block => block.id == block_id)
+    else fail calls.not_found("Another editor has removed that block.")
+}
+
+pub fn Layout.add(edit self, take block: Block) {
+  if @blocks.size >= max_blocks {
+    fail calls.invalid("A page has at most {max_blocks} blocks.")
+  }
+
+  @blocks.push(block)
+}
+
+// Puts a block just above another, or else last.
+pub fn Layout.move(edit self, block_id: Str, above: Str?) {
+  if above == block_id { return }
+  block = @blocks.remove(@index_of(block_id))
+  place = if above is some(other_id) { @index_of(other_id) } else { @blocks.size }
+  @blocks.insert(place, block)
+}
