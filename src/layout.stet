@@ -73,3 +73,24 @@ pub fn Layout.move(edit self, block_id: Str, above: Str?) {
   place = if above is some(other_id) { @index_of(other_id) } else { @blocks.size }
   @blocks.insert(place, block)
 }
+
+// A place on the page for one story. `position` counts from 0 within its block.
+pub data Slot { block_id: Text, position: Size, topic_id: Text?, pin: Text? }
+
+pub fn Slot.takes(self, topic_id: Str) -> Bool {
+  claim result == (@topic_id is none or @topic_id == topic_id)
+
+  (@topic_id else topic_id) == topic_id
+}
+
+// Returns every block's slots, from the top of the page down.
+pub fn Layout.slots(self) -> List<Slot> {
+  var slots = List<Slot>()
+  for block in @blocks {
+    for position, pin in block.pins {
+      slots.push(Slot { block_id: block.id, position, topic_id: block.topic_id, pin })
+    }
+  }
+
+  slots
+}

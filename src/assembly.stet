@@ -1,0 +1,165 @@
+// Fills the front page. The answer depends only on the slots, the stories and the time that are
+// passed in, and is never saved.
+import ./layout { Slot }
+import ./story { Story }
+
+// Stories by id.
+pub type Stories = Map<Text, Story>
+
+// Returns the id of the story in each slot, or none if the slot is empty.
+pub fn assemble(slots: [Slot], stories: Stories, at: Moment) -> List<Text?> {
+  claim result.size == slots.size
+
+  // No story appears twice.
+  claim has_no_repeats(result)
+
+  // No story appears early, after it expires or after its withdrawal, even if it's pinned.
+  claim every placed in result {
+    if placed is some(id) {
+      stories.get(id) is some(story)
+        and story.withdrawal is none
+        and story.appears_at <= at < story.expires_at
+    }
+  }
+
+  // A live pinned story keeps its position. If it were pinned twice, it would get the first.
+  claim every i in 0..slots.size {
+    if has_live_pin(slots, i, stories, at) { result[i] == slots[i].pin }
+  }
+
+  // Any other slot only gets a story of its topic.
+  claim every i in 0..slots.size {
+    has_live_pin(slots, i, stories, at) or suits(result[i], slots[i], stories, at)
+  }
+
+  // And it passes over a story only if that's pinned, is higher up, or is older than its own.
+  claim every i in 0..slots.size {
+    every id, _ in stories {
+      if not has_live_pin(slots, i, stories, at) and suits(id, slots[i], stories, at) {
+        (any j in 0..slots.size { result[j] == id and (j <= i or slots[j].pin == id) })
+          or is_newer(stories, result[i], id)
+      }
+    }
+  }
+
+  fill(place_pins(slots, stories, at), slots, stories, at)
+}
+
+fn place_pins(slots: [Slot], stories: Stories, at: Moment) -> List<Text?> {
+  claim result.size == slots.size
+  claim every i in 0..slots.size {
+    result[i] == if has_live_pin(slots, i, stories, at) { slots[i].pin } else { none }
+  }
+
+  List.filled_by(slots.size, i => live_pin(slots, i, stories, at))
+}
+
+fn live_pin(slots: [Slot], i: Size, stories: Stories, at: Moment) -> Text? {
+  require i < slots.size
+
+  id = try slots[i].pin
+  story = try stories.get(id)
+  if story.is_live(at) and slots[..i].all(above => above.pin != id) { id } else { none }
+}
+
+// Gives each empty slot in turn the newest story that's left for it.
+fn fill(pinned: [Text?], slots: [Slot], stories: Stories, at: Moment) -> List<Text?> {
+  proved require pinned.size == slots.size and has_no_repeats(pinned)
+  claim result.size == slots.size and has_no_repeats(result)
+  claim every i in 0..slots.size {
+    if pinned[i] is none { suits(result[i], slots[i], stories, at) } else { result[i] == pinned[i] }
+  }
+
+  claim every i in 0..slots.size {
+    every id, _ in stories {
+      if pinned[i] is none and suits(id, slots[i], stories, at) and not pinned.has(id) {
+        (any j in 0..=i { result[j] == id }) or is_newer(stories, result[i], id)
+      }
+    }
+  }
+
+  var page: List<Text?> = copy pinned
+  for done, slot in slots {
+    invariant page.size == slots.size and has_no_repeats(page)
+    invariant every i in 0..slots.size {
+      if i < done and pinned[i] is none {
+        suits(page[i], slots[i], stories, at)
+      } else {
+        page[i] == pinned[i]
+      }
+    }
+
+    invariant every i in 0..done {
+      every id, _ in stories {
+        if pinned[i] is none and suits(id, slots[i], stories, at) and not pinned.has(id) {
+          (any j in 0..=i { page[j] == id }) or is_newer(stories, page[i], id)
+        }
+      }
+    }
+
+    if page[done] is none { page[done] = newest_for(slot, page, stories, at) }
+  }
+
+  page
+}
+
+// Ids sort in the order that stories were filed, so they settle a tie in favor of the later one.
+fn newest_for(slot: Slot, page: [Text?], stories: Stories, at: Moment) -> Text? {
+  claim suits(result, slot, stories, at) and (result is none or not page.has(result))
+  claim every id, _ in stories {
+    if suits(id, slot, stories, at) and not page.has(id) {
+      result == id or is_newer(stories, result, id)
+    }
+  }
+
+  var newest: Text? = none, newest_time = at
+  for id, story in stories {
+    invariant suits(newest, slot, stories, at)
+    invariant if newest is some(best) {
+      not page.has(best) and stories.get(best)?.appears_at == newest_time
+    }
+
+    invariant every seen, _ in stories {
+      if not _rest.has(seen) and suits(seen, slot, stories, at) and not page.has(seen) {
+        newest == seen or is_newer(stories, newest, seen)
+      }
+    }
+
+    if newest is some(best) and (story.appears_at, id[..]) < (newest_time, best[..]) { continue }
+    if story.is_live(at) and slot.takes(story.topic_id) and not page.has(id) {
+      (newest, newest_time) = (id, story.appears_at)
+    }
+  }
+
+  newest
+}
+
+// ## Words for the claims
+
+spec fn has_no_repeats(page: [Text?]) -> Bool {
+  every i in 0..page.size {
+    every j in 0..i { page[i] is none or page[i] != page[j] }
+  }
+}
+
+// Whether a slot that has no pin could hold this. It can always be empty.
+spec fn suits(placed: Text?, slot: Slot, stories: Stories, at: Moment) -> Bool {
+  id = placed else return true
+  stories.get(id) is some(story) and story.is_live(at) and slot.takes(story.topic_id)
+}
+
+spec fn has_live_pin(slots: [Slot], i: Int, stories: Stories, at: Moment) -> Bool {
+  0 <= i < slots.size
+    and slots[i].pin is some(id)
+    and stories.get(id) is some(story)
+    and story.is_live(at)
+    and every j in 0..i { slots[j].pin != id }
+}
+
+spec fn is_newer(stories: Stories, placed: Text?, other_id: Text) -> Bool {
+  placed is some(id)
+    and stories.get(id) is some(story)
+    and stories.get(other_id) is some(other)
+    and (story.appears_at > other.appears_at
+      or (story.appears_at == other.appears_at and id > other_id))
+}
