@@ -28,3 +28,9 @@ a.headline:hover { text-decoration: underline }
 @media (min-width: 60rem) {
   .with-sidebar { grid-template-columns: minmax(0, 1fr) 21rem }
 }
+
+/* A story's text, wherever it's shown. */
+.kicker { font: 700 0.6875rem var(--font-sans); letter-spacing: 0.1em; text-transform: uppercase; text-decoration: none; color: var(--primary-text) }
+.byline { font-size: 0.8125rem; color: var(--muted-foreground) }
+.standfirst { font: 1.375rem/1.35 var(--font-serif); color: var(--muted-foreground) }
+.paragraphs { display: grid; gap: 1em; font: 1.1875rem/1.6 var(--font-serif) }

@@ -4,7 +4,7 @@ import server/two_worlds
 import ./account { joined, signed_in }
 import ./layout { Settings }
 import ./main { play }
-import ./newsroom { filing_of }
+import ./newsroom { Newsroom, filing_of }
 import ./people { invited }
 import ./topics
 import ./filing
@@ -18,6 +18,7 @@ test "each route keeps users apart" with scenarios {
     :shared("/_calls/account/join"),
     :shared("/_calls/reset/*"),
     :shared("/_calls/blocks/list"),
+    :shared("/_calls/paper/*"),
     :shared("/_calls/stories/list"),
     :shared("/_calls/topics/list"),
     :shared_input("/_calls/filing/*", "topic_id"),
@@ -25,8 +26,7 @@ test "each route keeps users apart" with scenarios {
 }
 
 // The test above lets a `:shared` route send anything. This one plays a scene twice, changing only
-// a secret, and fails if any route then sends an outsider something different. Copy it for each
-// thing that your app hides, such as a private title or a bid.
+// a secret, and fails if any route then sends an outsider something different.
 test "only editors can tell what a reporter's email address is" with scenarios {
   set_time_limit(5m)
   two_worlds.run(play, worlds => {
@@ -36,6 +36,20 @@ test "only editors can tell what a reporter's email address is" with scenarios {
       outsiders: [bo, anonymous()],
       () => admin.post_call(Server.people.invite("Ann", "ann@example.com", :reporter)),
       () => admin.post_call(Server.people.invite("Ann", "amy@example.com", :reporter)),
+    )
+  })
+}
+
+test "a reader can't tell that a story is waiting for its time" with scenarios {
+  set_time_limit(5m)
+  two_worlds.run(play, worlds => {
+    room = Newsroom()
+    _ = (room.add_block("Top", none, 2), room.add_block("Back page", room.sport, 1))
+    _ = room.file("Flood", room.city)
+    _ = worlds.secretly(
+      owner: room.ann,
+      outsiders: [anonymous()],
+      () => room.ann.post_call(Server.filing.add(filing_of("Coach quits", room.sport, from: 40))),
     )
   })
 }

@@ -5,6 +5,7 @@ import ./account
 import ./account_mail
 import ./blocks
 import ./filing
+import ./paper
 import ./people
 import ./reset
 import ./state { database }
@@ -23,6 +24,7 @@ pub fn add(edit router: backend.Router) {
   account.add_routes(edit router)
   blocks.add_routes(edit router)
   filing.add_routes(edit router)
+  paper.add_routes(edit router)
   people.add_routes(edit router)
   reset.add_routes(edit router)
   stories.add_routes(edit router)

@@ -8,7 +8,7 @@ import ./state { State }
 pub type TopicName = state.TopicName
 pub data Topic { key id: Text, name: TopicName }
 
-pub fn name_of(db: State, id: Str) -> Text {
+pub fn name_of(db: State, id: Str) -> TopicName {
   db.topics.get(id) else panic("a topic that's in use isn't removed")
 }
 

@@ -1,4 +1,4 @@
-// Small pieces for showing a story to staff.
+// Small pieces for showing a story.
 import ../../src/story { Status }
 
 pub table status_label(status: Status) -> Str {
@@ -17,4 +17,13 @@ table status_tone(status: Status) -> Literal {
 
 pub view StatusBadge(status: Status) {
   <span class="badge {status_tone(status)}">{status_label(status)}</span>
+}
+
+// Each line of a story's body is a paragraph.
+pub view Paragraphs(text: Str) {
+  <div class="paragraphs">
+    for i, line in text.lines() key i {
+      if not line.is_blank() { <p>{line}</p> }
+    }
+  </div>
 }

@@ -1,0 +1,10 @@
+// Times, in the reader's own zone.
+import locale
+
+// Gives only as much of the date as is needed by someone whose mind is on `seen_from`.
+pub fn when(at: Moment, seen_from: Moment) -> Text {
+  (day, this_day) = (locale.local_date(at), locale.local_date(seen_from))
+  if day is none or day?.year != this_day?.year { return locale.date_time(at) }
+  if day == this_day { return locale.moment_time(at) }
+  "{locale.moment_date(at, :month_and_day)}, {locale.moment_time(at)}"
+}

@@ -1,0 +1,108 @@
+// All that readers are sent. They need no account, and can't choose the time.
+import calls
+import server/backend { Now }
+import ./access
+import ./account
+import ./edition { Edition }
+import ./layout { Block, Style }
+import ./state { State }
+import ./topics { Topic }
+
+pub data Teaser {
+  key id: Text,
+  headline: Text,
+  summary: Text,
+  topic: Topic,
+  author: Text,
+  appears_at: Moment,
+}
+
+// A block as readers get it. An empty position is kept if a pinned story comes after it.
+pub data Section {
+  key id: Text,
+  title: Text,
+  style: Style,
+  topic_id: Text?,
+  teasers: List<Teaser?>,
+}
+
+// What goes at the top of each page.
+pub data Head { name: Text, now: Moment, topics: List<Topic> }
+
+pub data FullStory { teaser: Teaser, body: Text, updated_at: Moment? }
+pub data TopicPage { name: Text, teasers: List<Teaser> }
+
+export query front(db: State, now: Now) -> List<Section> by anyone { sections(db, now) }
+
+pub fn sections(db: State, at: Moment) -> List<Section> {
+  current = Edition.of(db, at)
+  db.layout.blocks.filter_map(block => section(db, current, block))
+}
+
+// Returns none for a block that has no stories.
+fn section(db: State, current: Edition, block: Block) -> Section? {
+  var teasers = current.places_in(block.id).map(place => teaser(db, try place.story_id, current.at))
+  teasers.truncate((try teasers.find_last_where(it => it is not none)) + 1)
+  Section {
+    id: block.id,
+    title: block.title,
+    style: block.style,
+    topic_id: block.topic_id,
+    teasers,
+  }
+}
+
+fn teaser(db: State, id: Str, at: Moment) -> Teaser? {
+  (saved, article) = try access.published(db, id, at)
+  Teaser {
+    id,
+    headline: article.headline,
+    summary: article.summary,
+    topic: Topic { id: saved.topic_id, name: topics.name_of(db, saved.topic_id) },
+    author: account.name_of(db, saved.author_id),
+    appears_at: saved.appears_at,
+  }
+}
+
+// The refusal is the same whether a story is early, expired, withdrawn or never existed.
+export query full_story(db: State, now: Now, id: Text) -> FullStory by anyone {
+  in_full(db, id, now) else fail calls.not_found("This story isn't available.")
+}
+
+fn in_full(db: State, id: Str, now: Moment) -> FullStory? {
+  (saved, article) = try access.published(db, id, now)
+
+  // An edit from before it appeared isn't an update to a reader.
+  updated_at: Moment? = if saved.revised_at is some(at) and at > saved.appears_at {
+    at
+  } else {
+    none
+  }
+
+  FullStory { teaser: try teaser(db, id, now), body: article.body, updated_at }
+}
+
+// A topic that has no live story is left out, since its name could give away one that's coming.
+export query head(db: State, now: Now) -> Head by anyone {
+  live_stories = edition.unexpired(db, now).values().filter(saved => saved.is_live(now))
+  Head {
+    name: "The Front Page",
+    now: now.round_down(1m),
+    topics: topics.by_name(db).filter(topic => live_stories.any(it => it.topic_id == topic.id)),
+  }
+}
+
+// Every live story of a topic, including those that the front page had no room for.
+export query topic_page(db: State, now: Now, id: Text) -> TopicPage by anyone {
+  var teasers = List<Teaser>()
+  for story_id, saved in edition.unexpired(db, now) {
+    if saved.topic_id == id and teaser(db, story_id, now) is some(found) { teasers.push(found) }
+  }
+
+  if teasers.is_empty() {
+    fail calls.not_found("There are no stories on this topic right now.")
+  }
+
+  teasers.sort_by(it => (it.appears_at, it.id[..]))
+  TopicPage { name: topics.name_of(db, id), teasers: teasers.reversed() }
+}

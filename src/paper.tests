@@ -1,0 +1,103 @@
+import calls { Edit }
+import test_tabs { BrowserTab, becomes_true, css, open_tab }
+import server/scenarios { anonymous, kill, start, wait }
+import ./filing
+import ./main { play }
+import ./newsroom { Newsroom, filing_of, oclock }
+
+with scenarios
+
+// The headlines that a reader is sent, with a dash for an empty position.
+pub fn front_headlines() -> List<Text> {
+  anonymous()
+    .send(Server.paper.front())
+    .flat_map(it => it.teasers.map(found => found?.headline else "-"))
+}
+
+fn headlines_in(tab: BrowserTab, title: Str) -> List<Text> {
+  tab.texts(css("section[aria-label='{title}'] h3"))
+}
+
+test "a reader gets the newest stories of each block, and finds the rest under their topic"
+    with test_tabs {
+  play(() => {
+    room = Newsroom()
+    _ = (
+      room.add_block("Top", none, 1),
+      room.add_block("Town", room.city, 2),
+      room.add_block("Back", room.sport, 2),
+    )
+    for headline in ["Fair", "Flood", "Bridge"] { _ = room.file(headline, room.city) }
+    _ = room.file("Derby", room.sport)
+
+    tab = open_tab("/")
+    expect tab.texts(css("h2")) == ["Top", "Town"]
+    expect headlines_in(tab, "Top") == ["Derby"]
+      and headlines_in(tab, "Town") == ["Bridge", "Flood"]
+    expect tab.texts(css(".kicker")) == ["Sport"]
+    expect tab.texts(css(".byline"))[0] == "Ann · 9:00 AM"
+
+    tab.click("City")
+    expect tab.texts(css("h3")) == ["Bridge", "Flood", "Fair"]
+    tab.click("Fair")
+    expect tab.texts(css("article p"))
+      == ["Fair, in brief.", "By Ann · Mar 1, 2027, 9:00 AM", "Fair, in full.", "More follows."]
+  })
+}
+
+test "an open page gains a story at its time and loses it at its expiration" with test_tabs {
+  play(() => {
+    room = Newsroom()
+    _ = room.add_block("Top", none, 1)
+    var flash = filing_of("Flash", room.city)
+    (flash.appears_at, flash.expires_at) = (oclock(9) + 1m, oclock(9) + 2m)
+    _ = room.ann.send(Server.filing.add(flash))
+
+    tab = open_tab("/")
+    wait(50s)
+    expect not tab.received_text().contains("Flash")
+    expect becomes_true(15s, () => tab.is_visible("Flash"))
+    expect becomes_true(65s, () => not tab.is_visible("Flash"))
+  })
+}
+
+test "a link to a story or its topic works only while it's live" {
+  play(() => {
+    (room, reader) = (Newsroom(), anonymous())
+    id = room.file("Budget", room.city, from: 10, until: 11)
+    for is_live in [false, true, false] {
+      is_refused = reader.send(Server.paper.full_story(id)) fails e
+        and e.message == "This story isn't available."
+      expect is_refused != is_live
+      expect (reader.send(Server.paper.topic_page(room.city)) fails _) != is_live
+      expect reader.send(Server.paper.head()).topics.is_empty() != is_live
+      wait(1h)
+    }
+  })
+}
+
+test "readers are told of an edit only if it came after the story appeared" {
+  play(() => {
+    room = Newsroom()
+    [first, second, third] =
+      ["A", "B", "C"].map(it => filing_of(it, room.city, from: 10)) else never
+    id = room.ann.send(Server.filing.add(first))
+    _ = room.ann.send(Server.filing.revise(id, Edit.of(first, second)))
+    wait(2h)
+    expect anonymous().send(Server.paper.full_story(id)).updated_at is none
+    _ = room.ann.send(Server.filing.revise(id, Edit.of(second, third)))
+    expect anonymous().send(Server.paper.full_story(id)).updated_at?.round_down(1m) == oclock(11)
+  })
+}
+
+test "the page is the same after a restart" {
+  play(() => {
+    room = Newsroom()
+    _ = room.add_block("Top", none, 2)
+    for headline in ["Fair", "Flood", "Bridge"] { _ = room.file(headline, room.city) }
+    expect front_headlines() == ["Bridge", "Flood"]
+    kill()
+    start([])
+    expect front_headlines() == ["Bridge", "Flood"]
+  })
+}
