@@ -18,6 +18,7 @@ test "each route keeps users apart" with scenarios {
     :shared("/_calls/account/join"),
     :shared("/_calls/reset/*"),
     :shared("/_calls/blocks/list"),
+    :shared("/_calls/desk_log/*"),
     :shared("/_calls/paper/*"),
     :shared("/_calls/stories/list"),
     :shared("/_calls/topics/list"),

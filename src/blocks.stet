@@ -1,6 +1,7 @@
 // Arranging the front page's blocks.
 import calls { Edit, Seen }
 import server/backend { Staff, Tx, User }
+import ./desk_log
 import ./layout { Block, Settings }
 import ./state { State }
 import ./topics
@@ -24,25 +25,46 @@ export mutation add(_: Staff, edit db: State, edit tx: Tx, settings: Settings) -
   check_topic(db, settings)
   id = tx.new_id()
   db.layout.add(Block(id, settings))
+  desk_log.write(edit db, edit tx, "Added the block {describe(db, settings)}")
   id
 }
 
-export mutation change(_: Staff, edit db: State, id: Text, edited: Edit<Settings>) -> Settings {
+export mutation change(
+  _: Staff,
+  edit db: State,
+  edit tx: Tx,
+  id: Text,
+  edited: Edit<Settings>,
+) -> Settings {
   index = db.layout.index_of(id)
   block = db.layout.blocks[index]
   settings = edited.over(block.settings())
+  if settings == block.settings() { return settings }
+
   check_topic(db, settings)
   db.layout.blocks[index] = block.with_settings(settings)
+  desk_log.write(edit db, edit tx, "Changed the block {block.title} to {describe(db, settings)}")
   settings
 }
 
-export mutation move(_: Staff, edit db: State, id: Text, above: Text?) { db.layout.move(id, above) }
+export mutation move(_: Staff, edit db: State, edit tx: Tx, id: Text, above: Text?) {
+  db.layout.move(id, above)
+  index = db.layout.index_of(id)
+  title = db.layout.blocks[index].title
+  desk_log.write(edit db, edit tx, "Moved the block {title} to priority {index + 1}")
+}
 
 // Its pins go with it, so this is refused if it has gained one since the editor looked.
-export mutation remove(_: Staff, edit db: State, seen: Seen<ListedBlock>) {
+export mutation remove(_: Staff, edit db: State, edit tx: Tx, seen: Seen<ListedBlock>) {
   index = db.layout.index_of(seen.value.id)
   seen.check_unchanged(listed(db, db.layout.blocks[index]))
-  _ = db.layout.blocks.remove(index)
+  removed = db.layout.blocks.remove(index)
+  desk_log.write(edit db, edit tx, "Removed the block {removed.title}")
+}
+
+fn describe(db: State, settings: Settings) -> Text {
+  topic = settings.topic_id.map(id => topics.name_of(db, id)) else "any topic"
+  "{settings.title} ({topic}, {settings.size.with_noun("story", "stories")})"
 }
 
 fn check_topic(db: State, settings: Settings) {

@@ -2,6 +2,7 @@
 import calls { Edit }
 import server/backend { Tx, User }
 import ./access
+import ./desk_log
 import ./state { State }
 import ./story { Article, Body, Headline, Story, Summary }
 import ./topics
@@ -31,6 +32,7 @@ export mutation add(user: User, edit db: State, edit tx: Tx, filing: Filing) -> 
   id = tx.new_id()
   db.stories.insert(id, Story { author_id: user.id, topic_id, appears_at, expires_at })
   db.articles.insert(id, state.for_staff(filing.article()))
+  desk_log.write(edit db, edit tx, "Filed the story", id)
   id
 }
 
@@ -48,11 +50,26 @@ export mutation revise(
   saved = access.story_to_edit(db, user, id)
   article = access.article(db, user, id)
   filing = checked(db, change.over(Filing(saved, article)), saved, tx.now)
+  changed = changed_parts(Filing(saved, article), filing)
+  if changed.is_empty() { return filing }
+
   Filing { topic_id, appears_at, expires_at, .. } = filing
   revised_at: Moment? = if filing.article() == article { saved.revised_at } else { tx.now }
   db.stories.put(id, Story { ..saved, topic_id, appears_at, expires_at, revised_at })
   db.articles.put(id, state.for_staff(filing.article()))
+  desk_log.write(edit db, edit tx, "Changed {changed.join(" and ")}", id)
   filing
+}
+
+fn changed_parts(was: Filing, now: Filing) -> List<Text> {
+  var parts = List<Text>()
+  if was.article() != now.article() { parts.push("the words") }
+  if was.topic_id != now.topic_id { parts.push("the topic") }
+  if (was.appears_at, was.expires_at) != (now.appears_at, now.expires_at) {
+    parts.push("the times")
+  }
+
+  parts
 }
 
 // Returns the filing as it should be saved, or fails with a message for the field that's wrong.

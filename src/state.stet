@@ -25,6 +25,17 @@ pub StoryIndexes is store.Indexes<Text, Story> {
   }
 }
 
+// `what` may give the reason for a withdrawal, so it's private too.
+pub data LogEntry { at: Moment, user_id: Text, story_id: Text?, what: Private<Text> }
+
+pub data LogIndexes { story: store.Index<Text> }
+
+pub LogIndexes is store.Indexes<Text, LogEntry> {
+  fn add_keys(edit self, _id: Text, entry: LogEntry) {
+    if entry.story_id is some(id) { @story.add(id) }
+  }
+}
+
 // Only access.stet can look inside a row that's wrapped like this.
 pub fn for_staff<T>(take row: T) -> Private<T> { Private("staff", row) }
 
@@ -35,6 +46,7 @@ pub type State {
   pub stories: store.Table<Text, Story, store.InMemory, StoryIndexes> = store.Table(),  // by id
   pub articles: store.Table<Text, Private<Article>> = store.Table(),  // by story id
   pub layout: Layout = Layout {},
+  pub log: store.Table<Text, LogEntry, store.InMemory, LogIndexes> = store.Table(),  // by id
 }
 
 pub State is store.Tables
@@ -60,7 +72,7 @@ pub State is saved_state.Stored {
   // This runs after every change, whichever mutation, job or sign-up made it. If a rule is broken,
   // nothing is saved. state.tests breaks each one on purpose.
   fn rules(before: State, after: State, edit tx: saved_state.Tx) {
-    State { names, topics, stories, articles, layout } = after
+    State { names, topics, stories, articles, layout, log } = after
     is_editor = tx.role >= Role.editor.rank()
 
     only_own_name = names.all_changes(before.names, (user_id, _, _) => user_id == tx.user_id)
@@ -97,6 +109,13 @@ pub State is saved_state.Stored {
     kept_withdrawals =
       tx.keeps_rule("only an editor withdraws or restores a story", is_editor or same_withdrawals)
     proved require kept_withdrawals
+
+    log_is_honest = log.all_changes(before.log, (_, old_entry, new_entry) => {
+      old_entry is none and new_entry?.user_id == tx.user_id
+    })
+
+    kept_log = tx.keeps_rule("nobody rewrites the log, or signs another's name", log_is_honest)
+    proved require kept_log
   }
 
   // These run after every change too, and a new release tests them on the rows that it starts with.

@@ -9,7 +9,12 @@ fn sample_state() -> State {
   sample.topics.insert("city", "City")
   file(edit sample, "flood", story_about("city", 0, 9))
   file(edit sample, "rumor", withdrawn(story_about("city", 0, 9)))
+  sample.log.insert("1", entry_by("ann", "Filed the story"))
   sample
+}
+
+fn entry_by(user_id: Str, what: Text) -> LogEntry {
+  LogEntry { at: Moment.epoch(), user_id, story_id: none, what: for_staff(what) }
 }
 
 fn file(edit db: State, id: Str, saved: Story) {
@@ -77,4 +82,11 @@ test "a story has its topic and its words" {
 test "only an editor changes the blocks, and each one's topic exists" {
   expect is_only_for_editors(db => db.layout.blocks.push(block_of("town", "city", [none])))
   expect not is_allowed("eve", db => db.layout.blocks.push(block_of("talk", "gossip", [none])))
+}
+
+test "nobody rewrites the log, or signs another's name" {
+  expect is_allowed("ann", db => db.log.put("2", entry_by("ann", "Went home")))
+  expect not is_allowed("eve", db => db.log.put("2", entry_by("ann", "Went home")))
+  expect not is_allowed("ann", db => db.log.put("1", entry_by("ann", "Went home")))
+  expect not is_allowed(each("ann", "eve"), db => db.log.remove("1"))
 }

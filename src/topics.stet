@@ -3,6 +3,7 @@ import calls
 import text_search
 import unicode
 import server/backend { Staff, Tx, User }
+import ./desk_log
 import ./state { State }
 
 pub type TopicName = state.TopicName
@@ -29,6 +30,7 @@ export mutation add(_: Staff, edit db: State, edit tx: Tx, name: TopicName) -> T
   id = tx.new_id()
   check_name_is_free(db, id, name)
   db.topics.insert(id, name)
+  desk_log.write(edit db, edit tx, "Added the topic {name}")
   id
 }
 

@@ -6,6 +6,7 @@ import ./account_screen
 import ./filing_screens
 import ./frame { Doorway }
 import ./layout_screen
+import ./log_screen
 import ./paper_screens
 import ./people_screen
 import ./reset_screens

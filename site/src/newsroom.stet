@@ -23,6 +23,9 @@ pub view Newsroom(children: view()) in Frame {
         <a href="/desk/layout" aria-current={current("desk/layout")}>
           <Icon name={icons.layout_template}/>"Layout"
         </a>
+        <a href="/desk/log" aria-current={current("desk/log")}>
+          <Icon name={icons.scroll_text}/>"Log"
+        </a>
         if @me.is_editor {
           <a href="/people" aria-current={current("people")}><Icon name={icons.users}/>"People"</a>
         }

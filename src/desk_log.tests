@@ -1,0 +1,43 @@
+import calls { Edit, Seen }
+import test_tabs { css }
+import server/scenarios { anonymous }
+import ./blocks
+import ./filing
+import ./layout { Settings }
+import ./main { play }
+import ./newsroom { Newsroom, filing_of }
+
+test "the log says who did what, latest first, and only to staff" with scenarios, test_tabs {
+  play(() => {
+    room = Newsroom()
+    (first, reworded) = (filing_of("Flod", room.city), filing_of("Flood", room.city))
+    moved = filing_of("Flood", room.sport, from: 12)
+    story_id = room.ann.send(Server.filing.add(first))
+    _ = room.eve.send(Server.filing.revise(story_id, Edit.of(first, reworded)))
+    _ = room.ann.send(Server.filing.revise(story_id, Edit.of(reworded, moved)))
+    _ = room.ann.send(Server.filing.revise(story_id, Edit.of(moved, moved)))
+
+    (block_id, _) = (room.add_block("Top", none, 3), room.add_block("Town", room.city, 1))
+    resized = Edit.of(Settings { title: "Top" }, Settings { title: "Top", size: 2 })
+    _ = room.eve.send(Server.blocks.change(block_id, resized))
+    room.eve.send(Server.blocks.move(block_id, none))
+    room.eve.send(Server.blocks.remove(Seen.of(room.eve.send(Server.blocks.list())[0])))
+
+    tab = room.ann.open_tab("/desk/log")
+    expect tab.texts(css("td:nth-child(3)")) == [
+      "Removed the block Town",
+      "Moved the block Top to priority 2",
+      "Changed the block Top to Top (any topic, 2 stories)",
+      "Added the block Town (City, 1 story)",
+      "Added the block Top (any topic, 3 stories)",
+      "Changed the topic and the times",
+      "Changed the words",
+      "Filed the story",
+      "Added the topic Sport",
+      "Added the topic City",
+    ]
+    expect tab.texts(css("td"))[24..28]
+      == ["Mar 1, 2027, 9:00 AM", "Eve", "Changed the words", "Flood"]
+    expect anonymous().send(Server.desk_log.list(Query {})) fails e and e.kind is :signed_out
+  })
+}
