@@ -1,7 +1,7 @@
 // Who may see and do what. An export that's only for editors says so by taking `Staff`. Every other
 // test of who is asking is in this file.
 import calls
-import server/backend { User }
+import server/backend { Staff, User }
 import server/private_rows { Private }
 import ./roles { Role }
 import ./state { State }
@@ -35,7 +35,11 @@ pub fn unseal<T>(_: User, sealed: Private<T>) -> read T {
   sealed.read(private_rows.read_as(sealed.owner)) else panic("it was read as its owner")
 }
 
-pub fn any_story(db: State, _: User, id: Str) -> Story {
+pub fn every_story(db: State, _: User) -> List<(Text, Story)> { db.stories.all().to_list() }
+pub fn any_story(db: State, _: User, id: Str) -> Story { find_story(db, id) }
+pub fn story_for_editor(db: State, _: Staff, id: Str) -> Story { find_story(db, id) }
+
+fn find_story(db: State, id: Str) -> Story {
   db.stories.get(id) else fail calls.not_found("There's no such story.")
 }
 

@@ -20,7 +20,7 @@ test "each route keeps users apart" with scenarios {
     :shared("/_calls/blocks/list"),
     :shared("/_calls/desk_log/*"),
     :shared("/_calls/paper/*"),
-    :shared("/_calls/stories/list"),
+    :shared("/_calls/stories/*"),
     :shared("/_calls/topics/list"),
     :shared_input("/_calls/filing/*", "topic_id"),
   ])
@@ -80,6 +80,7 @@ fn set_up_users(name: Str) -> Customer {
     staff_only: [
       "/_calls/people/*",
       "/_calls/topics/add",
+      "/_calls/withdrawals/*",
       "/_calls/blocks/* except /_calls/blocks/list",
     ],
     refused: [(signed_out, "/_calls/account/me"), (clerk, only_for_admins)],

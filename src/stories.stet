@@ -8,6 +8,7 @@ import ./account
 import ./state { State }
 import ./story { Status, Story }
 import ./topics
+import ./withdrawals { Version }
 
 // What a list shows of a story. Its status is for the time that was asked about.
 pub data Brief {
@@ -35,6 +36,20 @@ pub fn brief(db: State, user: User, id: Str, at: Moment) -> Brief {
   }
 }
 
+pub data Details { brief: Brief, summary: Text, body: Text, version: Version, may_edit: Bool }
+
+export query details(user: User, db: State, now: Now, id: Text) -> Details {
+  saved = access.any_story(db, user, id)
+  article = access.article(db, user, id)
+  Details {
+    brief: brief(db, user, id, now),
+    summary: article.summary,
+    body: article.body,
+    version: Version(id, saved),
+    may_edit: access.may_edit(user, saved),
+  }
+}
+
 export query list(user: User, db: State, now: Now, query: Query) -> ServerPage<Brief> {
   var found = filtered(db, user, query, now)
   words = query.search_words()
@@ -55,7 +70,7 @@ export query list(user: User, db: State, now: Now, query: Query) -> ServerPage<B
 fn filtered(db: State, user: User, query: Query, now: Moment) -> List<(Text, Story)> {
   (topic_ids, statuses) = (query.filter_values("topic"), query.filter_values("status"))
   is_only_mine = query.filter_value("mine") == "yes"
-  var found = db.stories.all().to_list()
+  var found = access.every_story(db, user)
   found.retain(((_, saved)) => {
     (topic_ids.is_empty() or topic_ids.has(saved.topic_id))
       and (statuses.is_empty() or statuses.has(saved.status(now).name))

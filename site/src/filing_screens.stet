@@ -33,10 +33,10 @@ view NewStory() at "/desk/stories/new" in Newsroom {
     edits={edit @draft}
     key={1}
     on.submit={
-      _ = await Server.filing.add(form)
+      id = await Server.filing.add(form)
       form.reset()
       toasts.show("Your story has been filed.", kind: :success)
-      router.push("/desk/stories")
+      router.push("/desk/stories/{id}")
     }
   >
     <drafts.Autosave name="new story"/>
@@ -67,7 +67,7 @@ view EditStory(id: Text) at "/desk/stories/{id}/edit" in Newsroom {
     key={id}
     on.submit={
       await Server.filing.revise(id, form)
-      router.push("/desk/stories")
+      router.push("/desk/stories/{id}")
     }
   >
     <drafts.Autosave name="story"/>
@@ -77,7 +77,7 @@ view EditStory(id: Text) at "/desk/stories/{id}/edit" in Newsroom {
         type="button"
         on.click={
           form.reset()
-          router.push("/desk/stories")
+          router.push("/desk/stories/{id}")
         }
       >
         "Cancel"

@@ -39,7 +39,7 @@ view Cell(line: Line, field: Str) {
     "who" => "{line.who}"
     "what" => "{line.what}"
     else => if line.story_id is some(id) {
-      <a class="headline" href="/desk/stories/{id}/edit">{line.headline}</a>
+      <a class="headline" href="/desk/stories/{id}">{line.headline}</a>
     }
   }
 }

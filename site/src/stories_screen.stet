@@ -83,9 +83,7 @@ fn columns_for(all_topics: [Topic]) -> List<Column> {
 
 view Cell(story: Brief, field: Str) {
   match field {
-    "headline" => <a class="row-link headline" href="/desk/stories/{story.id}/edit">
-      {story.headline}
-    </a>
+    "headline" => <a class="row-link headline" href="/desk/stories/{story.id}">{story.headline}</a>
     "status" => <StatusBadge status={story.status}/>
     "topic" => "{story.topic}"
     "author" => "{story.author}"

@@ -1,0 +1,5 @@
+.copy { max-width: 42rem; overflow-wrap: anywhere }
+.copy > h1 { font-size: 2.25rem; line-height: 1.1 }
+.facts { display: grid; grid-template-columns: auto 1fr; gap: 0.5rem 1.25rem; align-items: center }
+.facts > * { margin: 0 }
+.facts > dt { color: var(--muted-foreground) }

@@ -1,0 +1,73 @@
+// One story, for staff.
+import calls
+import icons { Icon }
+import locale
+import ../../src/account
+import ../../src/desk_log { Line }
+import ../../src/stories { Details }
+import ../../src/withdrawals
+import ./newsroom { Newsroom }
+import ./story_parts { Paragraphs, StatusBadge }
+import ./withdrawing { WithdrawDialog }
+
+view StoryScreen(id: Text) at "/desk/stories/{id}" in Newsroom {
+  live me = await Server.account.me()
+  live details = await Server.stories.details(id)
+  live history = await Server.desk_log.about_story(id)
+  live story = @details.brief
+
+  <title>{@story.headline}</title>
+  <div class="with-sidebar">
+    <article class="stack copy">
+      <p class="kicker">{@story.topic}</p>
+      <h1>{@story.headline}</h1>
+      if not @details.summary.is_blank() { <p class="standfirst">{@details.summary}</p> }
+      <p class="byline">"By {@story.author}"</p>
+      <Paragraphs text={@details.body}/>
+    </article>
+    <aside class="stack">
+      <div class="card stack">
+        <dl class="facts">
+          <dt>"Status"</dt><dd><StatusBadge status={@story.status}/></dd>
+          <dt>"Appears"</dt><dd>{locale.date_time(@story.appears_at)}</dd>
+          <dt>"Expires"</dt><dd>{locale.date_time(@story.expires_at)}</dd>
+        </dl>
+        if @details.may_edit {
+          <StoryButtons details={@details} is_editor={@me.is_editor}/>
+        }
+      </div>
+      <History lines={@history}/>
+    </aside>
+  </div>
+}
+
+view StoryButtons(details: Details, is_editor: Bool) {
+  live story = details.brief
+  live decision = calls.deciding_on(details.version)
+  var is_withdrawing = false
+
+  <div class="row">
+    <a class="button" href="/desk/stories/{@story.id}/edit"><Icon name={icons.pencil}/>"Edit"</a>
+    if is_editor and @story.status is :withdrawn {
+      <button on.click={await Server.withdrawals.restore(@decision.seen)}>
+        <Icon name={icons.undo_2}/>"Restore"
+      </button>
+    } else if is_editor {
+      <button on.click={@is_withdrawing = true}><Icon name={icons.ban}/>"Withdraw"</button>
+    }
+  </div>
+  if @is_withdrawing {
+    <WithdrawDialog story={@story} on.close={@is_withdrawing = false}/>
+  }
+}
+
+view History(lines: [Line]) {
+  <div class="card stack">
+    <h2>"History"</h2>
+    <ul class="list history">
+      for line in lines {
+        <li><div>{line.what}<small>"{line.who} · {locale.date_time(line.at)}"</small></div></li>
+      }
+    </ul>
+  </div>
+}

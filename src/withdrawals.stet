@@ -1,0 +1,41 @@
+// Taking a story away from readers, and giving it back.
+import calls { Seen }
+import server/backend { Staff, Tx }
+import ./access
+import ./desk_log
+import ./state { State }
+import ./story { Story, Withdrawal }
+
+pub type Grounds = Text
+  where not it.is_blank() and it.char_count() <= 200, "Say why, in up to 200 characters."
+
+// This changes whenever a story's words or its embargo do, and each time that it's withdrawn.
+pub data Version { id: Text, appears_at: Moment, revised_at: Moment?, withdrawn_at: Moment? }
+
+pub fn Version.new(id: Str, saved: Story) -> Version {
+  Story { appears_at, revised_at, withdrawal, .. } = saved
+  Version { id, appears_at, revised_at, withdrawn_at: withdrawal?.at }
+}
+
+// This takes no `Seen`, since it may be urgent and can be undone. A writer who keeps saving edits
+// mustn't be able to hold it up.
+export mutation withdraw(editor: Staff, edit db: State, edit tx: Tx, id: Text, grounds: Grounds) {
+  var saved = access.story_for_editor(db, editor, id)
+  if saved.withdrawal is not none { fail calls.invalid("This story has already been withdrawn.") }
+
+  saved.withdrawal = Withdrawal { editor_id: editor.id, at: tx.now }
+  db.stories.put(id, saved)
+  desk_log.write(edit db, edit tx, "Withdrew the story: {grounds}", id)
+}
+
+// An editor only restores the version that they've read.
+export mutation restore(editor: Staff, edit db: State, edit tx: Tx, seen: Seen<Version>) {
+  id = seen.value.id
+  var saved = access.story_for_editor(db, editor, id)
+  if saved.withdrawal is none { fail calls.invalid("This story isn't withdrawn.") }
+  seen.check_unchanged(Version(id, saved))
+
+  saved.withdrawal = none
+  db.stories.put(id, saved)
+  desk_log.write(edit db, edit tx, "Restored the story", id)
+}

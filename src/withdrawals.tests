@@ -1,0 +1,110 @@
+import calls { Edit }
+import tasks
+import test_tabs { becomes_true, css, open_tab }
+import server/scenarios { anonymous }
+import ./filing
+import ./main { play }
+import ./newsroom { Newsroom, filing_of }
+import ./paper { front_headlines }
+import ./stories
+
+with scenarios
+
+fn seen_version(room: Newsroom, id: Str) -> Seen<Version> {
+  Seen.of(room.eve.send(Server.stories.details(id)).version)
+}
+
+test "a withdrawn story leaves readers' open pages, until it's restored" with test_tabs {
+  play(() => {
+    room = Newsroom()
+    _ = (room.add_block("Top", none, 1), room.file("Fair", room.city))
+    id = room.file("Rumor", room.city)
+    (front, reading) = (open_tab("/"), open_tab("/stories/{id}"))
+    expect front.is_visible("Rumor") and reading.is_visible("Rumor")
+
+    desk = room.eve.open_tab("/desk/stories/{id}")
+    desk.click("Withdraw")
+    desk.type("Reason, for the log", "One source")
+    desk.click("Withdraw story")
+    expect desk.texts(css(".facts dd"))
+      == ["Withdrawn", "Mar 1, 2027, 9:00 AM", "Mar 3, 2027, 12:00 AM"]
+    expect desk.has_text(css(".history"), "Withdrew the story: One source")
+    expect becomes_true(3s, () => front.texts(css("h3")) == ["Fair"])
+    expect becomes_true(3s, () => reading.is_visible("This story isn't available."))
+    expect not reading.screen().contains("Rumor")
+
+    desk.click("Restore")
+    expect becomes_true(3s, () => front.texts(css("h3")) == ["Rumor"])
+  })
+}
+
+test "a reporter can't withdraw or restore a story, even by editing their own" with test_tabs {
+  play(() => {
+    room = Newsroom()
+    id = room.file("Rumor", room.city)
+    withdrawal = Server.withdrawals.withdraw(id, "One source")
+    expect not room.ann.open_tab("/desk/stories/{id}").is_visible("Withdraw")
+    expect room.ann.send(withdrawal) fails e and e.kind is :forbidden
+
+    room.eve.send(withdrawal)
+    expect not room.ann.open_tab("/desk/stories/{id}").is_visible("Restore")
+    expect room.ann.send(Server.withdrawals.restore(seen_version(room, id))) fails e
+      and e.kind is :forbidden
+    _ = room.ann.send(reword(room, id))
+    expect anonymous().send(Server.paper.full_story(id)) fails e and e.kind is :not_found
+  })
+}
+
+fn reword(room: Newsroom, id: Str) -> calls.ExportCall<filing.Filing> {
+  Server.filing.revise(id, Edit.of(filing_of("Rumor", room.city), filing_of("Fact", room.city)))
+}
+
+test "a story isn't restored if it has been edited, or withdrawn again, since the editor read it" {
+  play(() => {
+    room = Newsroom()
+    id = room.file("Rumor", room.city)
+    room.eve.send(Server.withdrawals.withdraw(id, "One source"))
+    late_restore = Server.withdrawals.restore(seen_version(room, id))
+    if each(true, false) {
+      _ = room.ann.send(reword(room, id))
+    } else {
+      room.eve.send(late_restore)
+      scenarios.wait(1s)
+      room.eve.send(Server.withdrawals.withdraw(id, "The lawyers called"))
+    }
+
+    expect room.eve.send(late_restore) fails e and e.code == "changed_elsewhere"
+  })
+}
+
+test "a withdrawal holds when it races with an edit and with another withdrawal" {
+  play(() => {
+    room = Newsroom()
+    id = room.file("Rumor", room.city)
+    simulate(only: [], () => {
+      replies = tasks.map_index(3, i => {
+        if i == 0 { return room.ann.post_call(reword(room, id)) }
+        room.eve.post_call(Server.withdrawals.withdraw(id, "Reason {i}"))
+      })
+
+      expect replies.count(reply => reply.status() == 200) == 2
+      expect replies.count(reply => reply.contains("already been withdrawn")) == 1
+    })
+
+    saved = room.ann.send(Server.stories.details(id)).brief
+    expect saved.headline == "Fact" and saved.status is :withdrawn
+  })
+}
+
+test "a withdrawal is saved once, even if the server crashes or its disk fails" {
+  play(() => {
+    room = Newsroom()
+    _ = room.add_block("Top", none, 1)
+    id = room.file("Rumor", room.city)
+    same_call = room.eve.with_header("idempotency-key", "the-withdrawal")
+    _ = simulate(() => same_call.post_call(Server.withdrawals.withdraw(id, "One source")))
+    same_call.send(Server.withdrawals.withdraw(id, "One source"))
+    expect front_headlines().is_empty()
+    expect room.ann.send(Server.desk_log.about_story(id)).size == 2
+  })
+}
