@@ -6,9 +6,11 @@ import ./layout { Settings }
 import ./main { play }
 import ./newsroom { Newsroom, filing_of }
 import ./people { invited }
+import ./pins { spot }
 import ./topics
 import ./filing
 import ./blocks
+import ./withdrawals
 
 // This fails if a user can see or change what's another's, or use what's only for editors. It finds
 // each export by itself. What the whole newsroom is meant to share is listed here.
@@ -41,17 +43,28 @@ test "only editors can tell what a reporter's email address is" with scenarios {
   })
 }
 
-test "a reader can't tell that a story is waiting for its time" with scenarios {
+test "a reader can't tell that a pinned story is waiting for its time" with scenarios {
   set_time_limit(5m)
+  check_story_is_secret(is_withdrawn: false)
+}
+
+test "a reader can't tell that a pinned story has been withdrawn" with scenarios {
+  set_time_limit(5m)
+  check_story_is_secret(is_withdrawn: true)
+}
+
+// Compares all that a reader is sent with what they would be if the story had never been filed.
+fn check_story_is_secret(is_withdrawn: Bool) {
   two_worlds.run(play, worlds => {
     room = Newsroom()
-    _ = (room.add_block("Top", none, 2), room.add_block("Back page", room.sport, 1))
+    (top, _) = (room.add_block("Top", none, 3), room.add_block("Back page", room.sport, 1))
     _ = room.file("Flood", room.city)
-    _ = worlds.secretly(
-      owner: room.ann,
-      outsiders: [anonymous()],
-      () => room.ann.post_call(Server.filing.add(filing_of("Coach quits", room.sport, from: 40))),
-    )
+    _ = worlds.secretly(owner: room.eve, outsiders: [anonymous()], () => {
+      id = room.file("Coach quits", room.sport, from: if is_withdrawn { 9 } else { 40 })
+      pinning = room.eve.post_call(Server.pins.pin(spot(top, 0), id))
+      if is_withdrawn { room.eve.send(Server.withdrawals.withdraw(id, "Untrue")) }
+      pinning
+    })
   })
 }
 
@@ -79,6 +92,7 @@ fn set_up_users(name: Str) -> Customer {
     staff: [copy admin, copy clerk],  // They may see every user's data.
     staff_only: [
       "/_calls/people/*",
+      "/_calls/pins/*",
       "/_calls/topics/add",
       "/_calls/withdrawals/*",
       "/_calls/blocks/* except /_calls/blocks/list",

@@ -94,3 +94,16 @@ pub fn Layout.slots(self) -> List<Slot> {
 
   slots
 }
+
+// Pins a story, in place of whatever was pinned there. If it was pinned elsewhere, it moves.
+pub fn Layout.pin(edit self, index: Size, position: Size, story_id: Str) {
+  require index < @blocks.size and position < @blocks[index].pins.size
+
+  for edit block in @blocks {
+    block.pins = block.pins.map(pin => if pin == story_id { none } else { copy pin })
+  }
+
+  @blocks[index].pins[position] = story_id
+}
+
+pub fn Layout.pinned_ids(self) -> List<Text> { @slots().filter_map(slot => copy slot.pin) }

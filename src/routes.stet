@@ -8,6 +8,7 @@ import ./desk_log
 import ./filing
 import ./paper
 import ./people
+import ./pins
 import ./reset
 import ./state { database }
 import ./stories
@@ -29,6 +30,7 @@ pub fn add(edit router: backend.Router) {
   filing.add_routes(edit router)
   paper.add_routes(edit router)
   people.add_routes(edit router)
+  pins.add_routes(edit router)
   reset.add_routes(edit router)
   stories.add_routes(edit router)
   topics.add_routes(edit router)

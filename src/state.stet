@@ -143,5 +143,9 @@ pub State is saved_state.Stored {
     blocks_have_topics =
       layout.blocks.all(block => block.topic_id is not some(id) or topics.has(id))
     checks.guard_rule("a block's topic exists", blocks_have_topics)
+
+    pinned_ids = layout.pinned_ids()
+    checks.guard_rule("a pinned story exists", pinned_ids.all(id => stories.has(id)))
+    checks.guard_rule("a story is pinned in one place", Set.of(pinned_ids).size == pinned_ids.size)
   }
 }

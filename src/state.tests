@@ -90,3 +90,14 @@ test "nobody rewrites the log, or signs another's name" {
   expect not is_allowed("ann", db => db.log.put("1", entry_by("ann", "Went home")))
   expect not is_allowed(each("ann", "eve"), db => db.log.remove("1"))
 }
+
+fn may_pin(first: Text, second: Text) -> Bool {
+  is_allowed("eve", db => {
+    db.layout.blocks = [block_of("top", none, [first]), block_of("town", "city", [none, second])]
+  })
+}
+
+test "a pinned story exists, and is pinned in one place" {
+  expect may_pin("flood", "rumor")
+  expect not may_pin("flood", each("flood", "unknown"))
+}

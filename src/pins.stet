@@ -1,0 +1,48 @@
+// Pinning a story to a position, and unpinning it.
+import calls { Seen }
+import server/backend { Staff, Tx }
+import ./access
+import ./desk_log
+import ./state { State }
+
+// A position and what's pinned there. An editor sends back the one that they saw, so they can't
+// replace another editor's pin without knowing.
+pub data Spot { block_id: Text, position: Int, pin: Text? }
+
+export mutation pin(editor: Staff, edit db: State, edit tx: Tx, seen: Seen<Spot>, story_id: Text) {
+  (index, position) = locate(db, seen)
+  match access.story_for_editor(db, editor, story_id).status(tx.now) {
+    :withdrawn => fail calls.invalid("That story has been withdrawn.")
+    :expired => fail calls.invalid("That story has expired.")
+    :scheduled | :live => db.layout.pin(index, position, story_id)
+  }
+
+  title = db.layout.blocks[index].title
+  desk_log.write(edit db, edit tx, "Pinned to {title}, position {position + 1}", story_id)
+  if seen.value.pin is some(replaced_id) and replaced_id != story_id {
+    desk_log.write(edit db, edit tx, "Unpinned from {title}, to make way", replaced_id)
+  }
+}
+
+export mutation unpin(_: Staff, edit db: State, edit tx: Tx, seen: Seen<Spot>) {
+  (index, position) = locate(db, seen)
+  story_id = db.layout.blocks[index].pins[position].take() else return
+  title = db.layout.blocks[index].title
+  desk_log.write(edit db, edit tx, "Unpinned from {title}", story_id)
+}
+
+// Returns the block's index and the position in it, if that's still as the editor saw it.
+fn locate(db: State, seen: Seen<Spot>) -> (Size, Size) {
+  Spot { block_id, position, .. } = seen.value
+  index = db.layout.index_of(block_id)
+  block = db.layout.blocks[index]
+  if not 0 <= position < block.pins.size {
+    fail calls.invalid("{block.title} no longer has that position.")
+  }
+
+  seen.check_unchanged(
+    Spot { block_id, position, pin: block.pins[position] },
+    message: "Another editor has just changed the pin in that position.",
+  )
+  (index, position)
+}

@@ -1,0 +1,101 @@
+import calls { Edit }
+import tasks
+import server/scenarios { kill, start, wait }
+import ./blocks
+import ./layout { Settings }
+import ./main { play }
+import ./newsroom { Newsroom }
+import ./paper { front_headlines }
+import ./people { invited }
+import ./withdrawals
+
+with scenarios
+
+pub fn spot(block_id: Str, position: Int, pinned: Text? = none) -> Seen<Spot> {
+  Seen.of(Spot { block_id, position, pin: pinned })
+}
+
+test "a pinned story holds its position against newer ones, until it's moved or unpinned" {
+  play(() => {
+    room = Newsroom()
+    (top, town) = (room.add_block("Top", none, 2), room.add_block("Town", room.city, 3))
+    fair = room.file("Fair", room.city)
+    room.eve.send(Server.pins.pin(spot(top, 0), fair))
+    for headline in ["Flood", "Bridge", "Fire"] { _ = room.file(headline, room.city) }
+    kill()
+    start([])
+    expect front_headlines() == ["Fair", "Fire", "Bridge", "Flood"]
+    room.eve.send(Server.pins.pin(spot(town, 2), fair))
+    expect front_headlines() == ["Fire", "Bridge", "Flood", "-", "Fair"]
+    room.eve.send(Server.pins.unpin(spot(town, 2, fair)))
+    expect front_headlines() == ["Fire", "Bridge", "Flood", "Fair"]
+  })
+}
+
+test "a pinned story isn't shown early, or after its withdrawal or expiration" {
+  play(() => {
+    room = Newsroom()
+    (top, _) = (room.add_block("Top", none, 1), room.file("Fair", room.city))
+    budget = room.file("Budget", room.city, from: 10, until: 11)
+    room.eve.send(Server.pins.pin(spot(top, 0), budget))
+    expect front_headlines() == ["Fair"]
+    wait(1h)
+    _ = room.file("Flood", room.city)
+    expect front_headlines() == ["Budget"]
+
+    ending = each("has been withdrawn", "has expired")
+    if ending == "has expired" {
+      wait(1h)
+    } else {
+      room.eve.send(Server.withdrawals.withdraw(budget, "Wrong"))
+    }
+
+    expect front_headlines() == ["Flood"]
+    expect room.eve.send(Server.pins.pin(spot(top, 0, budget), budget)) fails e
+      and e.message == "That story {ending}."
+  })
+}
+
+test "of three editors who pin to the same position at once, one succeeds" {
+  play(() => {
+    room = Newsroom()
+    top = room.add_block("Top", none, 1)
+    names = ["Di", "Ed", "Flo"]
+    editors = names.map(name => invited(name, :editor).0)
+    ids = names.map(name => room.file(name, room.city))
+    simulate(only: [], () => {
+      replies = tasks.map_index(3, i => editors[i].post_call(Server.pins.pin(spot(top, 0), ids[i])))
+      expect replies.count(reply => reply.contains("Another editor has just changed the pin")) == 2
+      winner = replies.find_where(reply => reply.status() == 200) else never
+      expect front_headlines() == [names[winner]]
+    })
+  })
+}
+
+test "a reporter can't pin or unpin" {
+  play(() => {
+    room = Newsroom()
+    (top, fair) = (room.add_block("Top", none, 1), room.file("Fair", room.city))
+    expect room.ann.send(Server.pins.pin(spot(top, 0), fair)) fails e and e.kind is :forbidden
+    room.eve.send(Server.pins.pin(spot(top, 0), fair))
+    expect room.ann.send(Server.pins.unpin(spot(top, 0, fair))) fails e and e.kind is :forbidden
+  })
+}
+
+test "a screen that's behind can't lose a pin, or pin where there's no position" {
+  play(() => {
+    room = Newsroom()
+    (top, fair) = (room.add_block("Top", none, 2), room.file("Fair", room.city))
+    [as_it_was] = room.eve.send(Server.blocks.list()) else never
+    room.eve.send(Server.pins.pin(spot(top, 1), fair))
+
+    smaller = Edit.of(as_it_was.settings, Settings { title: "Top", size: 1 })
+    expect room.eve.send(Server.blocks.change(top, smaller)) fails e and e.kind is :invalid
+    expect room.eve.send(Server.blocks.remove(Seen.of(as_it_was))) fails e
+      and e.code == "changed_elsewhere"
+    expect room.eve.send(Server.pins.pin(spot(top, each(-1, 2)), fair)) fails e
+      and e.message == "Top no longer has that position."
+    expect room.eve.send(Server.pins.pin(spot("gone", 0), fair)) fails e and e.kind is :not_found
+    expect room.eve.send(Server.pins.pin(spot(top, 0), "unknown")) fails e and e.kind is :not_found
+  })
+}
