@@ -21,6 +21,7 @@ test "each route keeps users apart" with scenarios {
     :shared("/_calls/reset/*"),
     :shared("/_calls/blocks/list"),
     :shared("/_calls/desk_log/*"),
+    :shared("/_calls/masthead/get"),
     :shared("/_calls/paper/*"),
     :shared("/_calls/stories/*"),
     :shared("/_calls/topics/list"),
@@ -92,8 +93,9 @@ fn set_up_users(name: Str) -> Customer {
     staff: [copy admin, copy clerk],  // They may see every user's data.
     staff_only: [
       "/_calls/people/*",
+      "/_calls/masthead/change",
       "/_calls/pins/*",
-      "/_calls/topics/add",
+      "/_calls/topics/* except /_calls/topics/list",
       "/_calls/withdrawals/*",
       "/_calls/blocks/* except /_calls/blocks/list",
     ],

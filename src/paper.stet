@@ -5,6 +5,7 @@ import ./access
 import ./account
 import ./edition { Edition }
 import ./layout { Block, Style }
+import ./masthead { Masthead }
 import ./state { State }
 import ./topics { Topic }
 
@@ -27,7 +28,7 @@ pub data Section {
 }
 
 // What goes at the top of each page.
-pub data Head { name: Text, now: Moment, topics: List<Topic> }
+pub data Head { masthead: Masthead, now: Moment, topics: List<Topic> }
 
 pub data FullStory { teaser: Teaser, body: Text, updated_at: Moment? }
 pub data TopicPage { name: Text, teasers: List<Teaser> }
@@ -86,7 +87,7 @@ fn in_full(db: State, id: Str, now: Moment) -> FullStory? {
 export query head(db: State, now: Now) -> Head by anyone {
   live_stories = edition.unexpired(db, now).values().filter(saved => saved.is_live(now))
   Head {
-    name: "The Front Page",
+    masthead: Masthead.of(db),
     now: now.round_down(1m),
     topics: topics.by_name(db).filter(topic => live_stories.any(it => it.topic_id == topic.id)),
   }

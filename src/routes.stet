@@ -6,6 +6,7 @@ import ./account_mail
 import ./blocks
 import ./desk_log
 import ./filing
+import ./masthead
 import ./paper
 import ./people
 import ./pins
@@ -28,6 +29,7 @@ pub fn add(edit router: backend.Router) {
   blocks.add_routes(edit router)
   desk_log.add_routes(edit router)
   filing.add_routes(edit router)
+  masthead.add_routes(edit router)
   paper.add_routes(edit router)
   people.add_routes(edit router)
   pins.add_routes(edit router)

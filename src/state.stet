@@ -5,6 +5,7 @@ import server/private_rows { Private }
 import server/saved_state
 import server/store
 import ./layout { Layout }
+import ./masthead { Motto, PaperName }
 import ./roles { Role }
 import ./story { Article, Story }
 
@@ -46,6 +47,8 @@ pub type State {
   pub stories: store.Table<Text, Story, store.InMemory, StoryIndexes> = store.Table(),  // by id
   pub articles: store.Table<Text, Private<Article>> = store.Table(),  // by story id
   pub layout: Layout = Layout {},
+  pub paper_name: PaperName = "The Front Page",
+  pub motto: Motto = "",
   pub log: store.Table<Text, LogEntry, store.InMemory, LogIndexes> = store.Table(),  // by id
 }
 
@@ -72,7 +75,7 @@ pub State is saved_state.Stored {
   // This runs after every change, whichever mutation, job or sign-up made it. If a rule is broken,
   // nothing is saved. state.tests breaks each one on purpose.
   fn rules(before: State, after: State, edit tx: saved_state.Tx) {
-    State { names, topics, stories, articles, layout, log } = after
+    State { names, topics, stories, articles, layout, paper_name, motto, log } = after
     is_editor = tx.role >= Role.editor.rank()
 
     only_own_name = names.all_changes(before.names, (user_id, _, _) => user_id == tx.user_id)
@@ -82,8 +85,12 @@ pub State is saved_state.Stored {
     kept_topics = tx.keeps_rule("only an editor changes the topics", is_editor or same_topics)
     proved require kept_topics
 
-    same_layout = layout == before.layout
-    kept_layout = tx.keeps_rule("only an editor changes blocks and pins", is_editor or same_layout)
+    same_layout =
+      layout == before.layout and paper_name == before.paper_name and motto == before.motto
+    kept_layout = tx.keeps_rule(
+      "only an editor changes blocks, pins and the masthead",
+      is_editor or same_layout,
+    )
     proved require kept_layout
 
     bylines_stay = stories.all_changes(before.stories, (_, old_story, new_story) => {

@@ -45,7 +45,8 @@ test "only an editor sets someone else's name" {
   expect is_only_for_editors(db => db.names.put("bo", "Bo"))
 }
 
-test "only an editor changes the topics" {
+test "only an editor changes the topics and the masthead" {
+  expect is_only_for_editors(db => { db.motto = "Lit all night" })
   expect is_only_for_editors(db => db.topics.put("sport", "Sport"))
   expect is_only_for_editors(db => db.topics.put("city", "Town"))
 }

@@ -1,5 +1,5 @@
 // The topics that stories are filed under, and that blocks fill themselves from.
-import calls
+import calls { Edit, Seen }
 import text_search
 import unicode
 import server/backend { Staff, Tx, User }
@@ -32,6 +32,39 @@ export mutation add(_: Staff, edit db: State, edit tx: Tx, name: TopicName) -> T
   db.topics.insert(id, name)
   desk_log.write(edit db, edit tx, "Added the topic {name}")
   id
+}
+
+export mutation rename(
+  _: Staff,
+  edit db: State,
+  edit tx: Tx,
+  id: Text,
+  name: Edit<TopicName>,
+) -> TopicName {
+  old_name = db.topics.get(id) else fail calls.not_found("That topic has been removed.")
+  new_name = name.over(old_name)
+  if new_name == old_name { return new_name }
+
+  check_name_is_free(db, id, new_name)
+  db.topics.put(id, new_name)
+  desk_log.write(edit db, edit tx, "Renamed the topic {old_name} to {new_name}")
+  new_name
+}
+
+export mutation remove(_: Staff, edit db: State, edit tx: Tx, seen: Seen<Topic>) {
+  id = seen.value.id
+  name = db.topics.get(id) else return
+  seen.check_unchanged(Topic { id, name })
+  if db.stories.count_by(it => it.topic, id) > 0 {
+    fail calls.invalid("{name} has stories, so it can be renamed but not removed.")
+  }
+
+  if db.layout.blocks.first_where(it => it.topic_id == id) is some(block) {
+    fail calls.invalid("The block {block.title} is filled from {name}. Change that first.")
+  }
+
+  db.topics.remove(id)
+  desk_log.write(edit db, edit tx, "Removed the topic {name}")
 }
 
 fn check_name_is_free(db: State, id: Str, name: Str) {

@@ -4,6 +4,7 @@
 
 .dateline { display: flex; justify-content: space-between; font-size: 0.8125rem; color: var(--muted-foreground) }
 .nameplate { margin-top: 0.75rem; font: 700 clamp(2.25rem, 6vw, 4.25rem)/1.1 var(--font-serif); letter-spacing: -0.025em; overflow-wrap: anywhere }
+.motto { font: italic 1.0625rem var(--font-serif); color: var(--muted-foreground) }
 
 nav { display: flex; flex-wrap: wrap; justify-content: center; gap: 0 1.75rem; margin-top: 1.25rem; border-top: 1px solid var(--border) }
 nav > a { padding-block: 0.625rem; font-weight: 600 }

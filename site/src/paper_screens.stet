@@ -11,14 +11,15 @@ view Paper(children: view()) in Frame {
 
   task live { await Server.follow_changes() }
 
-  <title>{@head.name}</title>
+  <title>{@head.masthead.name}</title>
   <div class="paper">
     <header>
       <div class="dateline">
         <span>{locale.moment_date(@head.now, :full)}</span>
         <a href="/desk/stories">"Newsroom"</a>
       </div>
-      <a class="nameplate" href="/">{@head.name}</a>
+      <a class="nameplate" href="/">{@head.masthead.name}</a>
+      <p class="motto">{@head.masthead.motto}</p>
       <nav aria-label="Topics">
         <a href="/" aria-current={if router.segments().is_empty() { "page" }}>
           "Front page"
