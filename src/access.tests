@@ -71,7 +71,7 @@ fn check_story_is_secret(is_withdrawn: Bool) {
 
 // List what a lower role may use after `except`, so that a route that's added later is refused too.
 const only_for_admins = """
-  /_calls/people/* except /_calls/people/list /_calls/people/invite /_calls/people/withdraw
+  /_calls/samples/load /_calls/people/* except /_calls/people/list /_calls/people/invite /_calls/people/withdraw
   /_calls/people/set_disabled
   """
 
@@ -95,6 +95,7 @@ fn set_up_users(name: Str) -> Customer {
       "/_calls/people/*",
       "/_calls/masthead/change",
       "/_calls/pins/*",
+      "/_calls/samples/load",
       "/_calls/topics/* except /_calls/topics/list",
       "/_calls/withdrawals/*",
       "/_calls/blocks/* except /_calls/blocks/list",

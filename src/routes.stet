@@ -11,6 +11,7 @@ import ./paper
 import ./people
 import ./pins
 import ./reset
+import ./samples
 import ./state { database }
 import ./stories
 import ./topics
@@ -34,6 +35,7 @@ pub fn add(edit router: backend.Router) {
   people.add_routes(edit router)
   pins.add_routes(edit router)
   reset.add_routes(edit router)
+  samples.add_routes(edit router)
   stories.add_routes(edit router)
   topics.add_routes(edit router)
   withdrawals.add_routes(edit router)

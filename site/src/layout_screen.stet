@@ -8,6 +8,7 @@ import ../../src/topics
 import ./block_list { BlockList }
 import ./frame { Field }
 import ./newsroom { Newsroom }
+import ./sample_offer { SampleOffer }
 import ./topic_list { TopicList }
 
 view LayoutScreen() at "/desk/layout" in Newsroom {
@@ -18,6 +19,7 @@ view LayoutScreen() at "/desk/layout" in Newsroom {
 
   <title>"Layout"</title>
   <h1>"Layout"</h1>
+  <SampleOffer/>
   <div class="with-sidebar">
     <BlockList saved={@all_blocks} topics={@all_topics} may_change={@me.is_editor}/>
     <aside class="stack">
