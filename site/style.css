@@ -10,6 +10,7 @@
 }
 
 .doorway { padding-top: 12vh }
+.card.stack { --gap: 0.875rem }
 .short-form { max-width: 28rem }
 .account-link { --gap: 0.5rem; color: inherit; text-decoration: none }
 

@@ -1,7 +1,7 @@
 .block-summary { display: grid; flex: 1; min-width: 0; overflow-wrap: anywhere }
 
 /* A thumbnail of the block, with a box for each story. */
-.sketch { display: grid; flex: none; gap: 2px; width: 4rem; height: 2.5rem; margin-inline-end: 0.5rem }
+.sketch { display: grid; flex: none; gap: 2px; width: 4rem; height: 2.5rem; margin: 0.5rem }
 .sketch > i { border-radius: 1px; background: color-mix(in srgb, var(--primary-text) 35%, transparent) }
 .sketch-columns { grid-auto-flow: column }
 .sketch-lead { position: relative; padding-inline-start: 2.5rem }

@@ -1,3 +1,4 @@
+form { max-width: none }
 .headline-field { height: auto; padding-block: 0.5rem; font: 700 1.375rem var(--font-serif) }
 .body-field { min-height: 20rem; max-height: none; font: 1.0625rem/1.6 var(--font-serif) }
 .segmented { width: 100% }

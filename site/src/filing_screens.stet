@@ -151,7 +151,7 @@ view TimeFields(edit draft: Draft<Filing>) {
       if start > @opened_at {
         "It's kept from readers until {locale.date_time(start)}, your time."
       } else {
-        "There's no embargo, so nothing waits for a later time."
+        "That time has come, so it isn't held back."
       }
     </p>
   }
