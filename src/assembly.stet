@@ -156,7 +156,7 @@ spec fn has_live_pin(slots: [Slot], i: Int, stories: Stories, at: Moment) -> Boo
     and every j in 0..i { slots[j].pin != id }
 }
 
-spec fn is_newer(stories: Stories, placed: Text?, other_id: Text) -> Bool {
+pub spec fn is_newer(stories: Stories, placed: Text?, other_id: Text) -> Bool {
   placed is some(id)
     and stories.get(id) is some(story)
     and stories.get(other_id) is some(other)

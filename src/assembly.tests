@@ -74,6 +74,7 @@ pub fn Drawn.stories(self) -> Stories {
 pub fn Drawn.slots(self) -> List<Slot> {
   @drawn_slots.map(drawn => Slot {
     block_id: "",
+    block_title: "",
     position: 0,
     topic_id: drawn.topic.map(topic => "{topic}"),
     pin: drawn.pin.map(number => "{number}"),

@@ -5,6 +5,9 @@ import ./layout { Slot }
 import ./state { State }
 
 pub data Place { slot: Slot, story_id: Text? }
+
+pub fn Place.is_pinned(self) -> Bool { @story_id is not none and @story_id == @slot.pin }
+
 pub data Edition { at: Moment, places: List<Place> }
 
 pub fn Edition.new(slots: [Slot], stories: Stories, at: Moment) -> Edition {

@@ -75,7 +75,7 @@ pub fn Layout.move(edit self, block_id: Str, above: Str?) {
 }
 
 // A place on the page for one story. `position` counts from 0 within its block.
-pub data Slot { block_id: Text, position: Size, topic_id: Text?, pin: Text? }
+pub data Slot { block_id: Text, block_title: Text, position: Size, topic_id: Text?, pin: Text? }
 
 pub fn Slot.takes(self, topic_id: Str) -> Bool {
   claim result == (@topic_id is none or @topic_id == topic_id)
@@ -88,7 +88,7 @@ pub fn Layout.slots(self) -> List<Slot> {
   var slots = List<Slot>()
   for block in @blocks {
     for position, pin in block.pins {
-      slots.push(Slot { block_id: block.id, position, topic_id: block.topic_id, pin })
+      slots.push(Slot { block_id: block.id, block_title: block.title, position, topic_id: block.topic_id, pin })
     }
   }
 
