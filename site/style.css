@@ -24,6 +24,8 @@ fieldset[name=code] { display: contents }
 
 .headline { font: 700 1rem/1.25 var(--font-serif); color: var(--foreground); text-decoration: none; overflow-wrap: anywhere }
 a.headline:hover { text-decoration: underline }
+.reason { margin-top: 0.375rem; font-size: 0.8125rem; line-height: 1.6 }
+.left-off { --gap: 0.25rem }
 
 .with-sidebar { display: grid; grid-template-columns: minmax(0, 1fr); gap: 2rem; align-items: start }
 @media (min-width: 60rem) {

@@ -20,6 +20,7 @@ test "each route keeps users apart" with scenarios {
     :shared("/_calls/account/join"),
     :shared("/_calls/reset/*"),
     :shared("/_calls/blocks/list"),
+    :shared("/_calls/desk/*"),
     :shared("/_calls/desk_log/*"),
     :shared("/_calls/masthead/get"),
     :shared("/_calls/paper/*"),

@@ -88,7 +88,13 @@ pub fn Layout.slots(self) -> List<Slot> {
   var slots = List<Slot>()
   for block in @blocks {
     for position, pin in block.pins {
-      slots.push(Slot { block_id: block.id, block_title: block.title, position, topic_id: block.topic_id, pin })
+      slots.push(Slot {
+        block_id: block.id,
+        block_title: block.title,
+        position,
+        topic_id: block.topic_id,
+        pin,
+      })
     }
   }
 

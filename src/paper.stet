@@ -33,10 +33,11 @@ pub data Head { masthead: Masthead, now: Moment, topics: List<Topic> }
 pub data FullStory { teaser: Teaser, body: Text, updated_at: Moment? }
 pub data TopicPage { name: Text, teasers: List<Teaser> }
 
-export query front(db: State, now: Now) -> List<Section> by anyone { sections(db, now) }
+export query front(db: State, now: Now) -> List<Section> by anyone {
+  sections(db, Edition.of(db, now))
+}
 
-pub fn sections(db: State, at: Moment) -> List<Section> {
-  current = Edition.of(db, at)
+pub fn sections(db: State, current: Edition) -> List<Section> {
   db.layout.blocks.filter_map(block => section(db, current, block))
 }
 

@@ -4,6 +4,7 @@ import server/http
 import ./account
 import ./account_mail
 import ./blocks
+import ./desk
 import ./desk_log
 import ./filing
 import ./masthead
@@ -28,6 +29,7 @@ pub fn config() -> http.Config {
 pub fn add(edit router: backend.Router) {
   account.add_routes(edit router)
   blocks.add_routes(edit router)
+  desk.add_routes(edit router)
   desk_log.add_routes(edit router)
   filing.add_routes(edit router)
   masthead.add_routes(edit router)

@@ -3,6 +3,7 @@
 import calls { CallError }
 import site
 import ./account_screen
+import ./desk_screen
 import ./filing_screens
 import ./frame { Doorway }
 import ./layout_screen

@@ -17,6 +17,7 @@ pub view Newsroom(children: view()) in Frame {
     <header>
       <a class="brand" href="/"><Icon name={icons.newspaper}/>"Front page"</a>
       <nav>
+        <a href="/desk" aria-current={current("desk")}><Icon name={icons.lamp_desk}/>"Desk"</a>
         <a href="/desk/stories" aria-current={current("desk/stories")}>
           <Icon name={icons.files}/>"Stories"
         </a>

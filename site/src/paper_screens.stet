@@ -16,7 +16,7 @@ view Paper(children: view()) in Frame {
     <header>
       <div class="dateline">
         <span>{locale.moment_date(@head.now, :full)}</span>
-        <a href="/desk/stories">"Newsroom"</a>
+        <a href="/desk">"Newsroom"</a>
       </div>
       <a class="nameplate" href="/">{@head.masthead.name}</a>
       <p class="motto">{@head.masthead.motto}</p>

@@ -1,5 +1,7 @@
 // Small pieces for showing a story.
+import ../../src/stories { Brief }
 import ../../src/story { Status }
+import ./times
 
 pub table status_label(status: Status) -> Str {
   :scheduled => "Scheduled"
@@ -26,4 +28,10 @@ pub view Paragraphs(text: Str) {
       if not line.is_blank() { <p>{line}</p> }
     }
   </div>
+}
+
+// A story in one of the newsroom's lists.
+pub view StoryLink(story: Brief, at: Moment) {
+  <a class="headline" href="/desk/stories/{story.id}">{story.headline}</a>
+  <p class="byline">"{story.topic} · {story.author} · {times.when(story.appears_at, at)}"</p>
 }

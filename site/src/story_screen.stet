@@ -3,16 +3,20 @@ import calls
 import icons { Icon }
 import locale
 import ../../src/account
+import ../../src/desk
 import ../../src/desk_log { Line }
 import ../../src/stories { Details }
 import ../../src/withdrawals
 import ./newsroom { Newsroom }
+import ./reasons { Reason }
 import ./story_parts { Paragraphs, StatusBadge }
+import ./time_picker { TimeField }
 import ./withdrawing { WithdrawDialog }
 
-view StoryScreen(id: Text) at "/desk/stories/{id}" in Newsroom {
+view StoryScreen(id: Text, edit at: Moment? = none) at "/desk/stories/{id}" in Newsroom {
   live me = await Server.account.me()
   live details = await Server.stories.details(id)
+  live answer = await Server.desk.why(id, @at)
   live history = await Server.desk_log.about_story(id)
   live story = @details.brief
 
@@ -35,6 +39,11 @@ view StoryScreen(id: Text) at "/desk/stories/{id}" in Newsroom {
         if @details.may_edit {
           <StoryButtons details={@details} is_editor={@me.is_editor}/>
         }
+      </div>
+      <div class="card stack">
+        <h2>"Is it on the front page?"</h2>
+        <TimeField at={edit @at} shown={@answer.at}/>
+        <Reason explained={@answer.explained} at={@answer.at}/>
       </div>
       <History lines={@history}/>
     </aside>

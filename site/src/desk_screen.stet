@@ -1,0 +1,87 @@
+// The newsroom's main screen: the page at any hour, and why each other story isn't on it.
+import icons { Icon }
+import locale
+import widgets/tabs
+import ../../src/desk { Explained, Preview }
+import ./board { Board }
+import ./newsroom { Newsroom }
+import ./reasons { Reason }
+import ./sample_offer { SampleOffer }
+import ./sections { Sections }
+import ./story_parts { StoryLink }
+import ./time_picker { HourStrip, TimeField }
+
+table Tab   | label: Str {
+  positions | "Positions"
+  readers   | "As readers see it"
+}
+
+view DeskScreen(edit at: Moment? = none, edit tab: Tab = :positions) at "/desk" in Newsroom {
+  live preview = await Server.desk.preview(@at)
+
+  <title>"Desk"</title>
+  <header>
+    <Heading preview={@preview}/>
+    <TimeField at={edit @at} shown={@preview.at}/>
+    <a class="button primary" href="/desk/stories/new">
+      <Icon name={icons.pen_line}/>"File a story"
+    </a>
+  </header>
+  <SampleOffer/>
+  <HourStrip at={edit @at} now={@preview.now}/>
+  <div>
+    <tabs.Tabs
+      id="desk"
+      aria-label="Views"
+      items={Tab.all}
+      selected={@tab}
+      on.select={@tab = value}
+    >
+      view label(item) { {item.label} }
+    </tabs.Tabs>
+    <tabs.Panel id="desk">
+      match @tab {
+        :positions => <div class="with-sidebar">
+          <Board blocks={@preview.blocks} at={@preview.at}/>
+          <LeftOff stories={@preview.left_off} at={@preview.at}/>
+        </div>
+        :readers => <Sections sections={@preview.sections} at={@preview.at} is_preview={true}/>
+      }
+    </tabs.Panel>
+  </div>
+}
+
+view Heading(preview: Preview) {
+  <hgroup>
+    if preview.at == preview.now {
+      <h1>"The page right now"</h1>
+      <p class="status success">"This is what readers have."</p>
+    } else {
+      <h1>"The page on {locale.date_time(preview.at)}"</h1>
+      <p class="status warning">
+        if preview.at > preview.now {
+          "A preview, if nothing else is filed or changed."
+        } else {
+          "Today's stories and layout with the clock set back, and not a record."
+        }
+      </p>
+    }
+  </hgroup>
+}
+
+view LeftOff(stories: [Explained], at: Moment) {
+  // An editor can do something about the live ones, so those come first.
+  live ordered = stories.sorted_by(it => it.story.status is not :live)
+
+  <aside class="stack left-off">
+    <h2>"Left off " <span class="muted">"({stories.size})"</span></h2>
+    if stories.is_empty() { <p class="empty">"No story has missed out."</p> }
+    <ul class="list">
+      for missing in @ordered key missing.story.id {
+        <li>
+          <div><StoryLink story={missing.story} at={at}/><Reason explained={missing} at={at}/></div>
+        </li>
+      }
+    </ul>
+  </aside>
+}

@@ -1,0 +1,51 @@
+// Puts a story's verdict into words.
+import locale
+import ../../src/desk { Explained }
+import ../../src/verdict { Crowd, Placing, Verdict }
+import ./times
+
+table heading(verdict: Verdict) -> (Str, Literal) {
+  :placed(_)      => ("On the page", "success")
+  :withdrawn      => ("Withdrawn", "danger")
+  :too_early      => ("Too early", "primary")
+  :expired        => ("Expired", "muted")
+  :no_block       => ("No block", "warning")
+  :crowded_out(_) => ("No room", "warning")
+}
+
+pub view Reason(explained: Explained, at: Moment) {
+  (label, tone) = heading(explained.verdict)
+
+  <p class="reason"><span class="badge {tone}">{label}</span>" {sentence(explained, at)}"</p>
+}
+
+fn sentence(explained: Explained, at: Moment) -> Text {
+  story = explained.story
+  match explained.verdict {
+    :placed(placing) =>
+      "{if placing.is_pinned { "Pinned to" } else { "In" }} {place_name(placing)}."
+    :withdrawn => "It stays off until an editor restores it."
+    :too_early => "It can't appear before {times.when(story.appears_at, at)}."
+    :expired => "Its run ended at {times.when(story.expires_at, at)}."
+    :no_block => "No block takes {story.topic} stories."
+    :crowded_out(crowd) => crowding(crowd)
+  }
+}
+
+pub fn place_name(placing: Placing) -> Text {
+  "{placing.block_title}, position {placing.position + 1}"
+}
+
+fn crowding(crowd: Crowd) -> Text {
+  var rivals = List<Text>()
+  if crowd.pinned > 0 {
+    rivals.push(crowd.pinned.with_noun("pinned story", "pinned stories"))
+  }
+
+  if crowd.newer > 0 {
+    rivals.push(crowd.newer.with_noun("newer story", "newer stories"))
+  }
+
+  verb = if crowd.block_titles.size == 1 { "is" } else { "are" }
+  "{locale.list(crowd.block_titles)} {verb} full, with {locale.list(rivals)}."
+}

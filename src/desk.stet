@@ -1,0 +1,79 @@
+// The front page at any time, for staff, with the stories that it leaves off and why.
+import server/backend { Now, User }
+import ./access
+import ./blocks { ListedBlock }
+import ./edition { Edition, Place }
+import ./paper { Section }
+import ./pins { Spot }
+import ./state { State }
+import ./stories { Brief }
+import ./verdict { Verdict }
+
+// `idle_pin` is a story that's pinned here but isn't live.
+pub data DeskPlace { spot: Spot, story: Brief?, is_pinned: Bool, idle_pin: Brief? }
+
+pub data DeskBlock { block: ListedBlock, places: List<DeskPlace> }
+pub data Explained { story: Brief, verdict: Verdict }
+
+// `sections` is what readers would be sent.
+pub data Preview {
+  now: Moment,
+  at: Moment,
+  blocks: List<DeskBlock>,
+  left_off: List<Explained>,
+  sections: List<Section>,
+}
+
+// With no time, this gives the page as it is now.
+export query preview(user: User, db: State, now: Now, time: Moment?) -> Preview {
+  page = Edition.of(db, time else now)
+  Preview {
+    // These are rounded so that the answer, which is followed, doesn't change every second.
+    now: now.round_down(1m),
+    at: page.at.round_down(1m),
+    blocks: db.layout.blocks.map(block => DeskBlock {
+      block: blocks.listed(db, block),
+      places: page.places_in(block.id).map(place => desk_place(db, user, place, page.at)),
+    }),
+    left_off: left_off(db, user, page),
+    sections: paper.sections(db, page),
+  }
+}
+
+fn desk_place(db: State, user: User, place: Place, at: Moment) -> DeskPlace {
+  slot = place.slot
+  idle_id: Text? = if place.is_pinned() { none } else { slot.pin }
+  DeskPlace {
+    spot: Spot { block_id: slot.block_id, position: slot.position, pin: slot.pin },
+    story: place.story_id.map(id => stories.brief(db, user, id, at)),
+    is_pinned: place.is_pinned(),
+    idle_pin: idle_id.map(id => stories.brief(db, user, id, at)),
+  }
+}
+
+// This lists the stories that someone might have expected to see, newest first. Any other story's
+// own screen has its verdict.
+fn left_off(db: State, user: User, page: Edition) -> List<Explained> {
+  var missing = List<Explained>()
+  for id, saved in edition.unexpired(db, page.at - 24h) {
+    if saved.appears_at > page.at + 24h * 7 { continue }
+    found = explained(db, user, page, id)
+    if found.verdict is not :placed(_) { missing.push(found) }
+  }
+
+  missing.sorted_by(it => (it.story.appears_at, it.story.id[..])).reversed()
+}
+
+fn explained(db: State, user: User, page: Edition, id: Str) -> Explained {
+  Explained {
+    story: stories.brief(db, user, id, page.at),
+    verdict: verdict.explain(page, id, access.any_story(db, user, id)),
+  }
+}
+
+pub data Answer { at: Moment, explained: Explained }
+
+export query why(user: User, db: State, now: Now, id: Text, time: Moment?) -> Answer {
+  page = Edition.of(db, time else now)
+  Answer { at: page.at.round_down(1m), explained: explained(db, user, page, id) }
+}
