@@ -24,6 +24,7 @@ test "each route keeps users apart" with scenarios {
     :shared("/_calls/desk_log/*"),
     :shared("/_calls/masthead/get"),
     :shared("/_calls/paper/*"),
+    :shared("/_calls/pins/candidates"),
     :shared("/_calls/stories/*"),
     :shared("/_calls/topics/list"),
     :shared_input("/_calls/filing/*", "topic_id"),
@@ -95,7 +96,7 @@ fn set_up_users(name: Str) -> Customer {
     staff_only: [
       "/_calls/people/*",
       "/_calls/masthead/change",
-      "/_calls/pins/*",
+      "/_calls/pins/* except /_calls/pins/candidates",
       "/_calls/samples/load",
       "/_calls/topics/* except /_calls/topics/list",
       "/_calls/withdrawals/*",

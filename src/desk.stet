@@ -54,20 +54,16 @@ fn desk_place(db: State, user: User, place: Place, at: Moment) -> DeskPlace {
 // This lists the stories that someone might have expected to see, newest first. Any other story's
 // own screen has its verdict.
 fn left_off(db: State, user: User, page: Edition) -> List<Explained> {
-  var missing = List<Explained>()
-  for id, saved in edition.unexpired(db, page.at - 24h) {
-    if saved.appears_at > page.at + 24h * 7 { continue }
-    found = explained(db, user, page, id)
-    if found.verdict is not :placed(_) { missing.push(found) }
-  }
-
-  missing.sorted_by(it => (it.story.appears_at, it.story.id[..])).reversed()
+  var nearby = edition.unexpired(db, page.at - 24h)
+  nearby.retain((_, saved) => saved.appears_at <= page.at + 24h * 7)
+  briefs = stories.newest_first(nearby.keys().map(id => stories.brief(db, user, id, page.at)))
+  briefs.map(it => explained(db, user, page, it)).filter(it => it.verdict is not :placed(_))
 }
 
-fn explained(db: State, user: User, page: Edition, id: Str) -> Explained {
+fn explained(db: State, user: User, page: Edition, story: Brief) -> Explained {
   Explained {
-    story: stories.brief(db, user, id, page.at),
-    verdict: verdict.explain(page, id, access.any_story(db, user, id)),
+    story,
+    verdict: verdict.explain(page, story.id, access.any_story(db, user, story.id)),
   }
 }
 
@@ -75,5 +71,6 @@ pub data Answer { at: Moment, explained: Explained }
 
 export query why(user: User, db: State, now: Now, id: Text, time: Moment?) -> Answer {
   page = Edition.of(db, time else now)
-  Answer { at: page.at.round_down(1m), explained: explained(db, user, page, id) }
+  story = stories.brief(db, user, id, page.at)
+  Answer { at: page.at.round_down(1m), explained: explained(db, user, page, story) }
 }

@@ -1,13 +1,21 @@
 // Pinning a story to a position, and unpinning it.
 import calls { Seen }
-import server/backend { Staff, Tx }
+import server/backend { Now, Staff, Tx, User }
 import ./access
 import ./desk_log
+import ./edition
 import ./state { State }
+import ./stories { Brief }
 
 // A position and what's pinned there. An editor sends back the one that they saw, so they can't
 // replace another editor's pin without knowing.
 pub data Spot { block_id: Text, position: Int, pin: Text? }
+
+// The stories that can be pinned, newest first.
+export query candidates(user: User, db: State, now: Now) -> List<Brief> {
+  briefs = edition.unexpired(db, now).keys().map(id => stories.brief(db, user, id, now))
+  stories.newest_first(briefs.filter(brief => brief.status is not :withdrawn))
+}
 
 export mutation pin(editor: Staff, edit db: State, edit tx: Tx, seen: Seen<Spot>, story_id: Text) {
   (index, position) = locate(db, seen)

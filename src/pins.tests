@@ -1,7 +1,9 @@
 import calls { Edit }
 import tasks
+import test_tabs { css, role }
 import server/scenarios { kill, start, wait }
 import ./blocks
+import ./desk { busy_morning }
 import ./layout { Settings }
 import ./main { play }
 import ./newsroom { Newsroom }
@@ -97,5 +99,50 @@ test "a screen that's behind can't lose a pin, or pin where there's no position"
       and e.message == "Top no longer has that position."
     expect room.eve.send(Server.pins.pin(spot("gone", 0), fair)) fails e and e.kind is :not_found
     expect room.eve.send(Server.pins.pin(spot(top, 0), "unknown")) fails e and e.kind is :not_found
+  })
+}
+
+// ## Through the page
+
+test "an editor pins and unpins from the desk, and a reporter has no such buttons" with test_tabs {
+  play(() => {
+    room = Newsroom()
+    _ = busy_morning(room)
+    expect room.ann.open_tab("/desk").count(css(".place button, .left-off button")) == 0
+
+    tab = room.eve.open_tab("/desk")
+    tab.click("Pin Flood here")
+    tab.click("Unpin Town, position 2")
+    expect tab.texts(css(".pinned .headline")) == ["Flood"]
+    expect front_headlines() == ["Bridge", "Flood", "Seals"]
+
+    tab.click("Pin Derby")
+    tab.click(role(:menuitem, name: "Top"))
+    tab.click("Position 1, in place of its pin")
+    expect front_headlines() == ["Derby", "Flood", "Bridge"]
+
+    tab.click("More for Town, position 2")
+    tab.click("Choose a story to pin…")
+    expect tab.texts(css("dialog .headline"))
+      == ["Budget", "Derby", "Bridge", "Flood", "Seals", "Fair"]
+    tab.type("Find a story", "fai")
+    tab.press("enter")
+    expect front_headlines() == ["Derby", "Flood", "Fair"]
+  })
+}
+
+test "an editor withdraws the story that they chose, though another has taken its position"
+    with test_tabs {
+  play(() => {
+    room = Newsroom()
+    _ = (room.add_block("Top", none, 2), room.file("Rumor", room.city))
+    tab = room.eve.open_tab("/desk")
+    tab.click("More for Top, position 1")
+    tab.click("Withdraw…")
+    _ = room.file("Flood", room.city)
+    wait(3s)
+    tab.type("Reason, for the log", "Untrue")
+    tab.click("Withdraw story")
+    expect front_headlines() == ["Flood"]
   })
 }

@@ -36,6 +36,10 @@ pub fn brief(db: State, user: User, id: Str, at: Moment) -> Brief {
   }
 }
 
+pub fn newest_first(briefs: [Brief]) -> List<Brief> {
+  briefs.sorted_by(it => (it.appears_at, it.id[..])).reversed()
+}
+
 pub data Details { brief: Brief, summary: Text, body: Text, version: Version, may_edit: Bool }
 
 export query details(user: User, db: State, now: Now, id: Text) -> Details {

@@ -2,10 +2,11 @@
 import icons { Icon }
 import ../../src/desk { DeskBlock, DeskPlace }
 import ../../src/stories { Brief }
+import ./pinning { PlaceButtons }
 import ./story_parts { StoryLink }
 import ./times
 
-pub view Board(blocks: [DeskBlock], at: Moment) {
+pub view Board(blocks: [DeskBlock], at: Moment, may_change: Bool) {
   <div class="stack">
     if blocks.is_empty() {
       <div class="empty">
@@ -13,11 +14,13 @@ pub view Board(blocks: [DeskBlock], at: Moment) {
         <a href="/desk/layout">"Go to the layout"</a>
       </div>
     }
-    for entry in blocks key entry.block.id { <BlockCard entry={entry} at={at}/> }
+    for entry in blocks key entry.block.id {
+      <BlockCard entry={entry} at={at} may_change={may_change}/>
+    }
   </div>
 }
 
-view BlockCard(entry: DeskBlock, at: Moment) {
+view BlockCard(entry: DeskBlock, at: Moment, may_change: Bool) {
   live title = entry.block.settings.title
   live filled = entry.places.count(place => place.story is not none)
 
@@ -30,12 +33,18 @@ view BlockCard(entry: DeskBlock, at: Moment) {
       </span>
     </header>
     <ol>
-      for place in entry.places key place.spot.position { <PlaceRow place={place} at={at}/> }
+      for place in entry.places key place.spot.position {
+        <PlaceRow place={place} at={at}>
+          if may_change {
+            <PlaceButtons place={place} name="{@title}, position {place.spot.position + 1}"/>
+          }
+        </PlaceRow>
+      }
     </ol>
   </section>
 }
 
-view PlaceRow(place: DeskPlace, at: Moment) {
+view PlaceRow(place: DeskPlace, at: Moment, children: view()) {
   <li class="place" class.pinned={place.is_pinned}>
     <span class="position">"{place.spot.position + 1}"</span>
     <div class="holder">
@@ -57,6 +66,7 @@ view PlaceRow(place: DeskPlace, at: Moment) {
     if place.is_pinned {
       <span class="badge primary"><Icon name={icons.pin}/>"Pinned"</span>
     }
+    children()
   </li>
 }
 

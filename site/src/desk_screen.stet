@@ -2,9 +2,11 @@
 import icons { Icon }
 import locale
 import widgets/tabs
-import ../../src/desk { Explained, Preview }
+import ../../src/account
+import ../../src/desk { Preview }
 import ./board { Board }
 import ./newsroom { Newsroom }
+import ./pinning { PinMenu }
 import ./reasons { Reason }
 import ./sample_offer { SampleOffer }
 import ./sections { Sections }
@@ -17,6 +19,7 @@ table Tab   | label: Str {
 }
 
 view DeskScreen(edit at: Moment? = none, edit tab: Tab = :positions) at "/desk" in Newsroom {
+  live me = await Server.account.me()
   live preview = await Server.desk.preview(@at)
 
   <title>"Desk"</title>
@@ -42,8 +45,8 @@ view DeskScreen(edit at: Moment? = none, edit tab: Tab = :positions) at "/desk" 
     <tabs.Panel id="desk">
       match @tab {
         :positions => <div class="with-sidebar">
-          <Board blocks={@preview.blocks} at={@preview.at}/>
-          <LeftOff stories={@preview.left_off} at={@preview.at}/>
+          <Board blocks={@preview.blocks} at={@preview.at} may_change={@me.is_editor}/>
+          <LeftOff preview={@preview} may_change={@me.is_editor}/>
         </div>
         :readers => <Sections sections={@preview.sections} at={@preview.at} is_preview={true}/>
       }
@@ -69,17 +72,26 @@ view Heading(preview: Preview) {
   </hgroup>
 }
 
-view LeftOff(stories: [Explained], at: Moment) {
+view LeftOff(preview: Preview, may_change: Bool) {
+  live at = preview.at
+  live may_pin = may_change and not preview.blocks.is_empty()
+
   // An editor can do something about the live ones, so those come first.
-  live ordered = stories.sorted_by(it => it.story.status is not :live)
+  live ordered = preview.left_off.sorted_by(it => it.story.status is not :live)
 
   <aside class="stack left-off">
-    <h2>"Left off " <span class="muted">"({stories.size})"</span></h2>
-    if stories.is_empty() { <p class="empty">"No story has missed out."</p> }
+    <h2>"Left off " <span class="muted">"({@ordered.size})"</span></h2>
+    if @ordered.is_empty() { <p class="empty">"No story has missed out."</p> }
     <ul class="list">
       for missing in @ordered key missing.story.id {
         <li>
-          <div><StoryLink story={missing.story} at={at}/><Reason explained={missing} at={at}/></div>
+          <div>
+            <StoryLink story={missing.story} at={@at}/>
+            <Reason explained={missing} at={@at}/>
+          </div>
+          if @may_pin and missing.story.status is :live | :scheduled {
+            <PinMenu story={missing.story} blocks={preview.blocks}/>
+          }
         </li>
       }
     </ul>

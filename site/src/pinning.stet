@@ -1,0 +1,111 @@
+// An editor's controls on the desk.
+import calls { Seen }
+import icons { Icon }
+import text_search
+import widgets/combobox
+import widgets/dialog
+import widgets/menus
+import ../../src/desk { DeskBlock, DeskPlace }
+import ../../src/pins
+import ../../src/stories { Brief }
+import ./story_parts { StatusBadge }
+import ./withdrawing { WithdrawDialog }
+
+// `name` says which position this is, as in "Sport, position 2".
+pub view PlaceButtons(place: DeskPlace, name: Str) {
+  live decision = calls.deciding_on(place.spot)
+  var is_choosing = false
+
+  // Another story may take the position while the dialog is open, so this keeps the one that was
+  // meant.
+  var withdrawing: Brief? = none
+
+  if place.spot.pin is not none {
+    <button
+      class="ghost icon"
+      aria-label="Unpin {name}"
+      data-tip="Unpin"
+      on.click={await Server.pins.unpin(@decision.seen)}
+    >
+      <Icon name={icons.pin_off}/>
+    </button>
+  } else if place.story is some(story) {
+    <button
+      class="ghost icon"
+      aria-label="Pin {story.headline} here"
+      data-tip="Pin it here"
+      on.click={await Server.pins.pin(@decision.seen, story.id)}
+    >
+      <Icon name={icons.pin}/>
+    </button>
+  }
+  <menus.Menu class="ghost icon" aria-label="More for {name}">
+    view label() { <Icon name={icons.ellipsis}/> }
+    <menus.MenuItem on.click={@is_choosing = true}>"Choose a story to pin…"</menus.MenuItem>
+    if place.story is some(story) {
+      <menus.MenuItem on.click={@withdrawing = story}>"Withdraw…"</menus.MenuItem>
+    }
+  </menus.Menu>
+  if @is_choosing {
+    <StoryPicker
+      title="Pin to {name}"
+      on.pick={
+        await Server.pins.pin(@decision.seen, value)
+        @is_choosing = false
+      }
+      on.close={@is_choosing = false}
+    />
+  }
+  if @withdrawing is some(story) {
+    <WithdrawDialog story={story} on.close={@withdrawing = none}/>
+  }
+}
+
+view StoryPicker(title: Str, on.pick: Text, on.close) {
+  var typed = ""
+  live candidates = Server.pins.candidates()
+  live matches =
+    (@candidates else []).filter(it => text_search.contains("{it.headline} {it.topic}", @typed))
+
+  <dialog.Dialog class="picker" aria-label="Choose a story" on.close={on.close()}>
+    <header class="row">
+      <h2>{title}</h2>
+      <button class="ghost icon end" aria-label="Close" on.click={on.close()}>
+        <Icon name={icons.x}/>
+      </button>
+    </header>
+    <combobox.Combobox
+      aria-label="Find a story"
+      placeholder="Find a live or scheduled story"
+      mode={:always_open}
+      text={@typed}
+      options={@matches}
+      autofocus
+      on.input={@typed = value}
+      on.pick={await on.pick(value.id)}
+    >
+      view row(story) {
+        <span class="headline">{story.headline}</span>
+        if story.status is :scheduled { <StatusBadge status={story.status}/> }
+      }
+    </combobox.Combobox>
+  </dialog.Dialog>
+}
+
+// Pins a story that was left off, to a position that's chosen from a menu.
+pub view PinMenu(story: Brief, blocks: [DeskBlock]) {
+  <menus.Menu class="ghost icon" aria-label="Pin {story.headline}" data-tip="Pin to…">
+    view label() { <Icon name={icons.pin}/> }
+    for entry in blocks key entry.block.id {
+      <menus.Submenu>
+        view label() { {entry.block.settings.title} }
+        for place in entry.places key place.spot.position {
+          <menus.MenuItem on.click={await Server.pins.pin(Seen.of(place.spot), story.id)}>
+            "Position {place.spot.position + 1}"
+            if place.spot.pin is not none { ", in place of its pin" }
+          </menus.MenuItem>
+        }
+      </menus.Submenu>
+    }
+  </menus.Menu>
+}
