@@ -1,0 +1,51 @@
+// Works out every change that the page will go through, if nobody touches it.
+import ./assembly { Stories }
+import ./edition { Edition }
+import ./layout { Slot }
+
+// Each edition lasts until the next one's time, and the last until `until`.
+pub type Forecast { editions: List<Edition>, until: Moment }
+
+pub fn Forecast.new(slots: [Slot], stories: Stories, from: Moment, until: Moment) -> Forecast {
+  var editions = List<Edition>(), at = from
+  while at < until {
+    page = Edition(slots, stories, at)
+    at = next_change(page, stories) else until
+    editions.push(page)
+  }
+
+  Forecast { editions, until }
+}
+
+// A page can only change when a story's time comes, or one that's on it expires.
+fn next_change(page: Edition, stories: Stories) -> Moment? {
+  var times = page.places.filter_map(place => stories.get(try place.story_id)?.expires_at)
+  for _, story in stories {
+    if story.status(page.at) is :scheduled { times.push(story.appears_at) }
+  }
+
+  times.min()
+}
+
+// A stretch of time in which something about the page has one value.
+pub data Spell<T> { from: Moment, until: Moment, value: T }
+
+// Follows one thing about the page, such as the story in a position, from start to end.
+pub fn Forecast.follow<T: Owned + Equal>(self, value_of: fn(Edition) -> T) -> List<Spell<T>> {
+  var spells = List<Spell<T>>()
+  for page in @editions {
+    value = value_of(page)
+    if edit spells.last() is some(latest) {
+      if latest.value == value { continue }
+      latest.until = page.at
+    }
+
+    spells.push(Spell { from: page.at, until: @until, value })
+  }
+
+  spells
+}
+
+pub fn Forecast.shown_ids(self) -> Set<Text> {
+  Set.of(@editions.flat_map(page => page.places.filter_map(place => copy place.story_id)))
+}

@@ -1,0 +1,19 @@
+import ./assembly { Drawn, sample_slots, sample_stories }
+import ./story { hour }
+
+test "a position's spells are as long as they can be" {
+  forecast = Forecast(sample_slots(), sample_stories(), hour(9), hour(40))
+  lead = forecast.follow(page => Text(page.places[0].story_id else "-"))
+  expect lead.map(it => (it.from, it.until, copy it.value))
+    == [(hour(9), hour(18), "derby"), (hour(18), hour(30), "budget"), (hour(30), hour(40), "-")]
+}
+
+test "a forecast has the page that's assembled at each hour" (drawn: Drawn) {
+  (slots, stories) = (drawn.slots(), drawn.stories())
+  spells = Forecast(slots, stories, hour(0), hour(6)).follow(page => copy page.places)
+  for number in 0..6 {
+    at = hour(number)
+    foreseen = spells.filter(it => it.from <= at < it.until).map(it => copy it.value)
+    expect foreseen == [Edition(slots, stories, at).places]
+  }
+}
