@@ -23,6 +23,7 @@ test "each route keeps users apart" with scenarios {
     :shared("/_calls/desk/*"),
     :shared("/_calls/desk_log/*"),
     :shared("/_calls/masthead/get"),
+    :shared("/_calls/outlook/*"),
     :shared("/_calls/paper/*"),
     :shared("/_calls/pins/candidates"),
     :shared("/_calls/stories/*"),

@@ -67,10 +67,14 @@ fn explained(db: State, user: User, page: Edition, story: Brief) -> Explained {
   }
 }
 
-pub data Answer { at: Moment, explained: Explained }
+pub data Answer { now: Moment, at: Moment, explained: Explained }
 
 export query why(user: User, db: State, now: Now, id: Text, time: Moment?) -> Answer {
   page = Edition.of(db, time else now)
   story = stories.brief(db, user, id, page.at)
-  Answer { at: page.at.round_down(1m), explained: explained(db, user, page, story) }
+  Answer {
+    now: now.round_down(1m),
+    at: page.at.round_down(1m),
+    explained: explained(db, user, page, story),
+  }
 }

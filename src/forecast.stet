@@ -4,7 +4,7 @@ import ./edition { Edition }
 import ./layout { Slot }
 
 // Each edition lasts until the next one's time, and the last until `until`.
-pub type Forecast { editions: List<Edition>, until: Moment }
+pub type Forecast { editions: List<Edition>, pub readonly from: Moment, pub readonly until: Moment }
 
 pub fn Forecast.new(slots: [Slot], stories: Stories, from: Moment, until: Moment) -> Forecast {
   var editions = List<Edition>(), at = from
@@ -14,7 +14,7 @@ pub fn Forecast.new(slots: [Slot], stories: Stories, from: Moment, until: Moment
     editions.push(page)
   }
 
-  Forecast { editions, until }
+  Forecast { editions, from, until }
 }
 
 // A page can only change when a story's time comes, or one that's on it expires.

@@ -8,6 +8,7 @@ import ./desk
 import ./desk_log
 import ./filing
 import ./masthead
+import ./outlook
 import ./paper
 import ./people
 import ./pins
@@ -33,6 +34,7 @@ pub fn add(edit router: backend.Router) {
   desk_log.add_routes(edit router)
   filing.add_routes(edit router)
   masthead.add_routes(edit router)
+  outlook.add_routes(edit router)
   paper.add_routes(edit router)
   people.add_routes(edit router)
   pins.add_routes(edit router)

@@ -14,9 +14,7 @@ pub data Crowd { block_titles: List<Text>, pinned: Int, newer: Int }
 pub type Verdict = placed(Placing) | withdrawn | too_early | expired | no_block | crowded_out(Crowd)
 
 pub fn explain(page: Edition, id: Str, story: Story) -> Verdict {
-  if page.places.first_where(it => it.story_id == id) is some(place) {
-    return :placed(Placing(place))
-  }
+  if placing(page, id) is some(found) { return :placed(found) }
 
   match story.status(page.at) {
     :withdrawn => :withdrawn
@@ -27,7 +25,8 @@ pub fn explain(page: Edition, id: Str, story: Story) -> Verdict {
   }
 }
 
-pub fn Placing.new(place: Place) -> Placing {
+pub fn placing(page: Edition, id: Str) -> Placing? {
+  place = try page.places.first_where(it => it.story_id == id)
   Placing {
     block_title: place.slot.block_title,
     position: place.slot.position,

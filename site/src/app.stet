@@ -8,6 +8,7 @@ import ./filing_screens
 import ./frame { Doorway }
 import ./layout_screen
 import ./log_screen
+import ./outlook_screen
 import ./paper_screens
 import ./people_screen
 import ./reset_screens

@@ -4,6 +4,7 @@ import locale
 import widgets/tabs
 import ../../src/account
 import ../../src/desk { Preview }
+import ../../src/outlook
 import ./board { Board }
 import ./newsroom { Newsroom }
 import ./pinning { PinMenu }
@@ -21,6 +22,7 @@ table Tab   | label: Str {
 view DeskScreen(edit at: Moment? = none, edit tab: Tab = :positions) at "/desk" in Newsroom {
   live me = await Server.account.me()
   live preview = await Server.desk.preview(@at)
+  live shortages = await Server.outlook.shortages()
 
   <title>"Desk"</title>
   <header>
@@ -31,7 +33,7 @@ view DeskScreen(edit at: Moment? = none, edit tab: Tab = :positions) at "/desk" 
     </a>
   </header>
   <SampleOffer/>
-  <HourStrip at={edit @at} now={@preview.now}/>
+  <HourStrip at={edit @at} now={@preview.now} shortages={@shortages}/>
   <div>
     <tabs.Tabs
       id="desk"

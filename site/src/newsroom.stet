@@ -18,6 +18,9 @@ pub view Newsroom(children: view()) in Frame {
       <a class="brand" href="/"><Icon name={icons.newspaper}/>"Front page"</a>
       <nav>
         <a href="/desk" aria-current={current("desk")}><Icon name={icons.lamp_desk}/>"Desk"</a>
+        <a href="/desk/outlook" aria-current={current("desk/outlook")}>
+          <Icon name={icons.moon}/>"Outlook"
+        </a>
         <a href="/desk/stories" aria-current={current("desk/stories")}>
           <Icon name={icons.files}/>"Stories"
         </a>

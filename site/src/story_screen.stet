@@ -5,18 +5,21 @@ import locale
 import ../../src/account
 import ../../src/desk
 import ../../src/desk_log { Line }
+import ../../src/outlook { Stay }
 import ../../src/stories { Details }
 import ../../src/withdrawals
 import ./newsroom { Newsroom }
-import ./reasons { Reason }
+import ./reasons { Reason, place_name }
 import ./story_parts { Paragraphs, StatusBadge }
 import ./time_picker { TimeField }
+import ./times
 import ./withdrawing { WithdrawDialog }
 
 view StoryScreen(id: Text, edit at: Moment? = none) at "/desk/stories/{id}" in Newsroom {
   live me = await Server.account.me()
   live details = await Server.stories.details(id)
   live answer = await Server.desk.why(id, @at)
+  live stays = await Server.outlook.stays(id)
   live history = await Server.desk_log.about_story(id)
   live story = @details.brief
 
@@ -45,6 +48,7 @@ view StoryScreen(id: Text, edit at: Moment? = none) at "/desk/stories/{id}" in N
         <TimeField at={edit @at} shown={@answer.at}/>
         <Reason explained={@answer.explained} at={@answer.at}/>
       </div>
+      <Stays stays={@stays} now={@answer.now}/>
       <History lines={@history}/>
     </aside>
   </div>
@@ -68,6 +72,21 @@ view StoryButtons(details: Details, is_editor: Bool) {
   if @is_withdrawing {
     <WithdrawDialog story={@story} on.close={@is_withdrawing = false}/>
   }
+}
+
+view Stays(stays: [Stay], now: Moment) {
+  <div class="card stack">
+    <h2>"The next 24 hours"</h2>
+    if stays.is_empty() {
+      <p class="muted">"As things stand, it won't be on the front page."</p>
+    } else {
+      <ul class="list stays">
+        for i, stay in stays key i {
+          <li>"{place_name(stay.placing)}, {times.period(stay.from, stay.until, now)}"</li>
+        }
+      </ul>
+    }
+  </div>
 }
 
 view History(lines: [Line]) {

@@ -1,5 +1,6 @@
 // Controls that choose the time to preview. None means now, and keeps up with the clock.
 import locale
+import ../../src/outlook { Shortage }
 
 // `shown` is the time that the screen is showing.
 pub view TimeField(edit at: Moment?, shown: Moment) {
@@ -16,13 +17,17 @@ pub view TimeField(edit at: Moment?, shown: Moment) {
   </div>
 }
 
-// A button for each of the next 24 hours.
-pub view HourStrip(edit at: Moment?, now: Moment) {
+// A button for each of the next 24 hours. Those at which the page has a gap are marked.
+pub view HourStrip(edit at: Moment?, now: Moment, shortages: [Shortage]) {
   <div class="hours" role="group" aria-label="The next 24 hours">
     for hour in coming_hours(now) key hour.ms() {
       label = locale.moment_time(hour)
+      short_blocks =
+        shortages.filter(it => it.from <= hour < it.until).map(it => copy it.block_title)
       <button
         class="plain"
+        class.short={not short_blocks.is_empty()}
+        data-tip={if not short_blocks.is_empty() { "Gaps in {locale.list(short_blocks)}" }}
         aria-label="Preview {label}"
         aria-pressed={@at == hour}
         on.click={@at = hour}

@@ -8,3 +8,9 @@ pub fn when(at: Moment, seen_from: Moment) -> Text {
   if day == this_day { return locale.moment_time(at) }
   "{locale.moment_date(at, :month_and_day)}, {locale.moment_time(at)}"
 }
+
+// Says "from now until 6:00 PM", or the like.
+pub fn period(from: Moment, until: Moment?, now: Moment) -> Text {
+  start = if from <= now { "now" } else { when(from, now) }
+  if until is some(end) { "from {start} until {when(end, now)}" } else { "from {start} on" }
+}

@@ -1,0 +1,60 @@
+// What the page will do in the next 24 hours, if nobody touches it.
+import icons { Icon }
+import ../../src/outlook { Outlook, Shortage }
+import ./newsroom { Newsroom }
+import ./story_parts { StoryLink }
+import ./timeline { Timeline }
+import ./times
+
+view OutlookScreen() at "/desk/outlook" in Newsroom {
+  live day = await Server.outlook.day()
+  live shortages = await Server.outlook.shortages()
+
+  <title>"Outlook"</title>
+  <hgroup><h1>"The next 24 hours"</h1><p>"What the page will do if nobody touches it."</p></hgroup>
+  if @day.blocks.is_empty() {
+    <p class="empty">"There's nothing to forecast until the page has a block."</p>
+  } else {
+    <div class="columns">
+      <Shortages shortages={@shortages} day={@day}/>
+      <NeverShown day={@day}/>
+    </div>
+    <Timeline day={@day}/>
+  }
+}
+
+view Shortages(shortages: [Shortage], day: Outlook) {
+  <div class="card stack">
+    <h2>"Running short"</h2>
+    if shortages.is_empty() { <p class="status success">"Every position stays filled."</p> }
+    <ul class="list shortages">
+      for i, shortage in shortages key i {
+        <li>
+          <Icon name={icons.triangle_alert} class="warning"/>
+          <div><strong>{shortage.block_title}</strong>" {period(shortage, day)}"</div>
+          <a href="/desk?at={shortage.from}">"Preview"</a>
+        </li>
+      }
+    </ul>
+  </div>
+}
+
+fn period(shortage: Shortage, day: Outlook) -> Text {
+  times.period(
+    shortage.from,
+    if shortage.until < day.until { shortage.until } else { none },
+    day.from,
+  )
+}
+
+view NeverShown(day: Outlook) {
+  <div class="card stack">
+    <h2>"Live, but not reaching the page"</h2>
+    if day.never_shown.is_empty() { <p class="status success">"Every story gets its turn."</p> }
+    <ul class="list never-shown">
+      for story in day.never_shown {
+        <li><div><StoryLink story={story} at={day.from}/></div></li>
+      }
+    </ul>
+  </div>
+}
