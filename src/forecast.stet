@@ -46,6 +46,11 @@ pub fn Forecast.follow<T: Owned + Equal>(self, value_of: fn(Edition) -> T) -> Li
   spells
 }
 
+// Returns none for a spell that's still going on when the forecast stops.
+pub fn Forecast.end_of<T>(self, spell: Spell<T>) -> Moment? {
+  if spell.until < @until { spell.until } else { none }
+}
+
 pub fn Forecast.shown_ids(self) -> Set<Text> {
   Set.of(@editions.flat_map(page => page.places.filter_map(place => copy place.story_id)))
 }

@@ -14,8 +14,9 @@ pub data Bar { from: Moment, until: Moment, story_id: Text?, headline: Text, is_
 // There's a lane for each of the block's positions.
 pub data BlockLanes { key id: Text, title: Text, lanes: List<List<Bar>> }
 
-// A time in which a block has at least one empty position.
-pub data Shortage { block_title: Text, from: Moment, until: Moment }
+// A time in which a block has at least one empty position. It has no end if it outlasts the
+// forecast.
+pub data Shortage { block_title: Text, from: Moment, until: Moment? }
 
 // `never_shown` has the stories that are live at some point, but don't reach the page.
 pub data Outlook { from: Moment, until: Moment, blocks: List<BlockLanes>, never_shown: List<Brief> }
@@ -71,7 +72,11 @@ export query shortages(_: User, db: State, now: Now) -> List<Shortage> {
   for block in db.layout.blocks {
     spells = coming.follow(page => page.places_in(block.id).any(it => it.story_id is none))
     for spell in spells.filter(it => it.value) {
-      found.push(Shortage { block_title: block.title, from: spell.from, until: spell.until })
+      found.push(Shortage {
+        block_title: block.title,
+        from: spell.from,
+        until: coming.end_of(spell),
+      })
     }
   }
 
@@ -83,7 +88,7 @@ export query stays(_: User, db: State, now: Now, id: Text) -> List<Stay> {
   coming = next_day(db, now)
   coming.follow(page => verdict.placing(page, id)).filter_map(spell => Stay {
     from: spell.from,
-    until: if spell.until < coming.until { spell.until } else { none },
+    until: coming.end_of(spell),
     placing: try spell.value,
   })
 }

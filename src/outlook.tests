@@ -31,11 +31,15 @@ test "the desk marks the hours at which a position is empty" with test_tabs {
   play(() => {
     room = Newsroom()
     _ = room.add_block("Top", none, 1)
-    _ = (room.file("Flood", room.city, until: 14), room.file("Derby", room.sport, from: 16))
+    _ = (
+      room.file("Flood", room.city, until: 14),
+      room.file("Derby", room.sport, from: 16, until: 32),
+    )
     tab = room.ann.open_tab("/desk")
-    expect tab.texts(css(".hours .short")) == ["2 PM", "3 PM"]
+    expect tab.texts(css(".hours .short")) == ["2 PM", "3 PM", "8 AM", "9 AM"]
     tab.click("Outlook")
-    expect tab.texts(css(".shortages div")) == ["Top from 2:00 PM until 4:00 PM"]
+    expect tab.texts(css(".shortages div"))
+      == ["Top from 2:00 PM until 4:00 PM", "Top from Mar 2, 8:00 AM on"]
     expect tab.is_visible("Every story gets its turn.")
   })
 }

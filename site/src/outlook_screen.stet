@@ -16,14 +16,14 @@ view OutlookScreen() at "/desk/outlook" in Newsroom {
     <p class="empty">"There's nothing to forecast until the page has a block."</p>
   } else {
     <div class="columns">
-      <Shortages shortages={@shortages} day={@day}/>
+      <Shortages shortages={@shortages} now={@day.from}/>
       <NeverShown day={@day}/>
     </div>
     <Timeline day={@day}/>
   }
 }
 
-view Shortages(shortages: [Shortage], day: Outlook) {
+view Shortages(shortages: [Shortage], now: Moment) {
   <div class="card stack">
     <h2>"Running short"</h2>
     if shortages.is_empty() { <p class="status success">"Every position stays filled."</p> }
@@ -31,20 +31,15 @@ view Shortages(shortages: [Shortage], day: Outlook) {
       for i, shortage in shortages key i {
         <li>
           <Icon name={icons.triangle_alert} class="warning"/>
-          <div><strong>{shortage.block_title}</strong>" {period(shortage, day)}"</div>
+          <div>
+            <strong>{shortage.block_title}</strong>
+            " {times.period(shortage.from, shortage.until, now)}"
+          </div>
           <a href="/desk?at={shortage.from}">"Preview"</a>
         </li>
       }
     </ul>
   </div>
-}
-
-fn period(shortage: Shortage, day: Outlook) -> Text {
-  times.period(
-    shortage.from,
-    if shortage.until < day.until { shortage.until } else { none },
-    day.from,
-  )
 }
 
 view NeverShown(day: Outlook) {

@@ -22,8 +22,7 @@ pub view HourStrip(edit at: Moment?, now: Moment, shortages: [Shortage]) {
   <div class="hours" role="group" aria-label="The next 24 hours">
     for hour in coming_hours(now) key hour.ms() {
       label = locale.moment_time(hour)
-      short_blocks =
-        shortages.filter(it => it.from <= hour < it.until).map(it => copy it.block_title)
+      short_blocks = blocks_with_gaps(shortages, hour)
       <button
         class="plain"
         class.short={not short_blocks.is_empty()}
@@ -36,6 +35,11 @@ pub view HourStrip(edit at: Moment?, now: Moment, shortages: [Shortage]) {
       </button>
     }
   </div>
+}
+
+fn blocks_with_gaps(shortages: [Shortage], at: Moment) -> List<Text> {
+  ongoing = shortages.filter(it => it.from <= at and (it.until is not some(end) or at < end))
+  ongoing.map(it => copy it.block_title)
 }
 
 // These are on the hour by the reader's clock, which may be half an hour off UTC's.
