@@ -1,17 +1,19 @@
 // Joining, signing in, and a user's own account.
-import calls
-import server/backend { Password, Session, User }
+import calls { Edit }
+import unicode
+import server/backend { Password, Session, Tx, User }
 import ../share/joining { anyone_may_join }
 import ./access
 import ./account_mail
+import ./desk_log
 import ./state { database, State }
 
 pub type UserName = state.UserName
 
-pub fn name_of(db: State, user_id: Str) -> Text { db.names.get(user_id) else "" }
+pub fn name_of(db: State, user_id: Str) -> UserName { db.names.get(user_id) else "Someone" }
 
 // The page goes by these to offer only what the server would allow.
-pub data Me { name: Text, is_editor: Bool, is_admin: Bool }
+pub data Me { name: UserName, is_editor: Bool, is_admin: Bool }
 
 export query me(user: User, db: State) -> Me {
   Me {
@@ -19,6 +21,23 @@ export query me(user: User, db: State) -> Me {
     is_editor: access.is_editor(user),
     is_admin: access.is_admin(user),
   }
+}
+
+// A name is a byline, and signs the log, so nobody can take another's.
+export mutation rename(user: User, edit db: State, edit tx: Tx, name: Edit<UserName>) -> UserName {
+  old_name = name_of(db, user.id)
+  new_name = name.over(old_name)
+  if new_name == old_name { return new_name }
+
+  for row in db.names.all() {
+    if row.key() != user.id and unicode.name_key(row.value()) == unicode.name_key(new_name) {
+      fail calls.invalid("Someone else in the newsroom has that name.")
+    }
+  }
+
+  db.names.put(user.id, new_name)
+  desk_log.write(edit db, edit tx, "Changed their name from {old_name} to {new_name}")
+  new_name
 }
 
 // The page calls this twice: the first call mails a code, and the second brings it. Without that, a

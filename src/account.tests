@@ -80,3 +80,16 @@ test "nobody joins without the code that was mailed to their address" with scena
     expect anonymous().send(Server.account.sign_in("bo@example.com", "a-password")) fails _
   })
 }
+
+test "someone changes their byline, but not to a colleague's" with scenarios, test_tabs {
+  play(() => {
+    ann = joined("ann")
+    tab = ann.open_tab("/account")
+    tab.type("Your name, as readers see it", "ADMIN")
+    tab.click("Save name")
+    expect tab.is_visible("Someone else in the newsroom has that name.")
+    tab.type("Your name, as readers see it", "Ann Okafor")
+    tab.click("Save name")
+    expect ann.send(Server.account.me()).name == "Ann Okafor"
+  })
+}
