@@ -1,12 +1,12 @@
 // An editor's controls on the desk.
-import calls { Seen }
+import calls
 import icons { Icon }
 import text_search
 import widgets/combobox
 import widgets/dialog
 import widgets/menus
 import ../../src/desk { DeskBlock, DeskPlace }
-import ../../src/pins
+import ../../src/pins { Spot }
 import ../../src/stories { Brief }
 import ./story_parts { StatusBadge }
 import ./withdrawing { WithdrawDialog }
@@ -100,12 +100,18 @@ pub view PinMenu(story: Brief, blocks: [DeskBlock]) {
       <menus.Submenu>
         view label() { {entry.block.settings.title} }
         for place in entry.places key place.spot.position {
-          <menus.MenuItem on.click={await Server.pins.pin(Seen.of(place.spot), story.id)}>
-            "Position {place.spot.position + 1}"
-            if place.spot.pin is not none { ", in place of its pin" }
-          </menus.MenuItem>
+          <PositionItem spot={place.spot} story_id={story.id}/>
         }
       </menus.Submenu>
     }
   </menus.Menu>
+}
+
+view PositionItem(spot: Spot, story_id: Str) {
+  live decision = calls.deciding_on(spot)
+
+  <menus.MenuItem on.click={await Server.pins.pin(@decision.seen, story_id)}>
+    "Position {spot.position + 1}"
+    if spot.pin is not none { ", in place of its pin" }
+  </menus.MenuItem>
 }
