@@ -9,13 +9,16 @@ import ./story { Article, Story }
 
 // ## Readers
 
+// This is what the claims go by. It doesn't use `Story.is_live`, so that a slip there is caught.
+pub spec fn is_for_readers(db: State, id: Str, now: Moment) -> Bool {
+  db.stories.row(id) is some(saved)
+    and saved.withdrawal is none
+    and saved.appears_at <= now < saved.expires_at
+}
+
 // Returns a story and its words if readers may see it now.
 pub fn published(db: State, id: Str, now: Moment) -> (Story, Article)? {
-  claim if result is not none {
-    db.stories.row(id) is some(found)
-      and found.withdrawal is none
-      and found.appears_at <= now < found.expires_at
-  }
+  claim if result is not none { is_for_readers(db, id, now) }
 
   saved = try db.stories.get(id)
   if not saved.is_live(now) { return none }

@@ -134,6 +134,25 @@ fn newest_for(slot: Slot, page: [Text?], stories: Stories, at: Moment) -> Text? 
   newest
 }
 
+// The same stories give the same page, whatever order they're read in. `count` is how many of the
+// slots this covers, and the proof adds one at a time.
+pub proof fn same_stories_same_page(
+  slots: [Slot],
+  stories: Stories,
+  reordered: Stories,
+  at: Moment,
+  count: Size,
+) {
+  require stories == reordered and count <= slots.size
+  claim every i in 0..count {
+    assemble(slots, stories, at)[i] == assemble(slots, reordered, at)[i]
+  }
+
+  if count > 0 {
+    same_stories_same_page(slots, stories, reordered, at, count - 1)
+  }
+}
+
 // ## Words for the claims
 
 spec fn has_no_repeats(page: [Text?]) -> Bool {

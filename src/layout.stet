@@ -85,6 +85,18 @@ pub fn Slot.takes(self, topic_id: Str) -> Bool {
 
 // Returns every block's slots, from the top of the page down.
 pub fn Layout.slots(self) -> List<Slot> {
+  claim result.size == @blocks.sum(block => block.pins.size)
+  claim every block in @blocks {
+    every i in 0..block.pins.size {
+      any slot in result {
+        slot.block_id == block.id
+          and slot.position == i
+          and slot.topic_id == block.topic_id
+          and slot.pin == block.pins[i]
+      }
+    }
+  }
+
   var slots = List<Slot>()
   for block in @blocks {
     for position, pin in block.pins {

@@ -34,6 +34,12 @@ pub data FullStory { teaser: Teaser, body: Text, updated_at: Moment? }
 pub data TopicPage { name: Text, teasers: List<Teaser> }
 
 export query front(db: State, now: Now) -> List<Section> by anyone {
+  claim succeeds and every block in result {
+    every placed in block.teasers {
+      if placed is some(shown) { access.is_for_readers(db, shown.id, now) }
+    }
+  }
+
   sections(db, Edition.of(db, now))
 }
 
@@ -68,6 +74,8 @@ fn teaser(db: State, id: Str, at: Moment) -> Teaser? {
 
 // The refusal is the same whether a story is early, expired, withdrawn or never existed.
 export query full_story(db: State, now: Now, id: Text) -> FullStory by anyone {
+  claim if succeeds { access.is_for_readers(db, id, now) }
+
   in_full(db, id, now) else fail calls.not_found("This story isn't available.")
 }
 
@@ -96,6 +104,10 @@ export query head(db: State, now: Now) -> Head by anyone {
 
 // Every live story of a topic, including those that the front page had no room for.
 export query topic_page(db: State, now: Now, id: Text) -> TopicPage by anyone {
+  claim if succeeds {
+    every shown in result.teasers { access.is_for_readers(db, shown.id, now) }
+  }
+
   var teasers = List<Teaser>()
   for story_id, saved in edition.unexpired(db, now) {
     if saved.topic_id == id and teaser(db, story_id, now) is some(found) { teasers.push(found) }

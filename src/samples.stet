@@ -7,6 +7,7 @@ import ./layout { Block, Settings }
 import ./roles
 import ./state { State }
 import ./story { Article, Story }
+import ./topics
 
 // Each line has a topic, the hours from now at which the story appears and expires, a headline and
 // a summary.
@@ -62,6 +63,7 @@ fn add_story(edit db: State, edit tx: Tx, line: Str, topic_ids: Map<Text, Text>)
     expires_at: hours_from(tx.now, until),
   }
 
+  topics.check_exists(db, saved.topic_id)
   db.stories.insert(id, saved)
   db.articles.insert(id, state.for_staff(Article { headline, summary, body: disclaimer }))
   desk_log.write(edit db, edit tx, "Loaded a sample story", id)
