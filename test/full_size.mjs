@@ -1,0 +1,92 @@
+#!/usr/bin/env node
+// Runs the built server with the largest layout, the longest story and 2,000 stories that are live
+// or coming. It checks the answers, and prints how long each screen's query takes.
+import assert from "node:assert/strict";
+import { spawn } from "node:child_process";
+import { setTimeout as sleep } from "node:timers/promises";
+
+const { PROGRAM, URL: address } = process.env;
+const admin = { email: "admin@example.com", password: "a-long-password" };
+let cookie = "";
+
+async function call(name, args = {}) {
+  const reply = await fetch(`${address}/_calls/${name}`, {
+    method: "POST",
+    headers: { "content-type": "application/json", cookie },
+    body: JSON.stringify(args),
+  });
+  const text = await reply.text();
+  assert.equal(reply.status, 200, `${name}: ${text}`);
+  cookie ||= reply.headers.getSetCookie().map((line) => line.split(";")[0]).join("; ");
+  return JSON.parse(text);
+}
+
+async function timed(name, args) {
+  const start = performance.now();
+  const answer = await call(name, args);
+  console.log(`${name}: ${Math.round(performance.now() - start)} ms`);
+  return answer;
+}
+
+async function waitUntilUp() {
+  for (let tries = 0; tries < 300; tries++) {
+    if (await fetch(`${address}/healthz`).then((reply) => reply.ok, () => false)) return;
+    await sleep(100);
+  }
+  assert.fail("the server didn't start");
+}
+
+const minutesFromNow = (minutes) => new Date(Date.now() + minutes * 60_000).toISOString();
+
+// Every fifth story is scheduled, and they all expire at different times.
+function filing(number, topic_id) {
+  const start = number % 5 === 0 ? 30 + (number % 1300) : -1;
+  return {
+    headline: `Story ${number}`,
+    summary: "s".repeat(300),
+    body: "word ".repeat(600),
+    topic_id,
+    appears_at: minutesFromNow(start),
+    expires_at: minutesFromNow(start + 60 + ((number * 37) % 2800)),
+  };
+}
+
+async function fillNewsroom() {
+  const topics = [];
+  for (let i = 0; i < 8; i++) topics.push(await call("topics/add", { name: `Topic ${i}` }));
+  for (let i = 0; i < 24; i++) {
+    const settings = { title: `Block ${i}`, topic_id: topics[i % 12] ?? null, size: 12 };
+    await call("blocks/add", { settings });
+  }
+  for (let i = 0; i < 2000; i += topics.length) {
+    await Promise.all(topics.map((id, j) => call("filing/add", { filing: filing(i + j, id) })));
+  }
+  return topics;
+}
+
+async function checkScreens() {
+  const front = await timed("paper/front");
+  assert.equal(new Set(front.flatMap((block) => block.teasers.map((it) => it.id))).size, 288);
+  assert.equal((await timed("desk/preview")).left_off.length, 2000 - 288);
+  assert.equal((await timed("outlook/day")).blocks.length, 24);
+  await timed("outlook/shortages");
+  assert.equal((await timed("stories/list", { query: { search: "story 1999" } })).total, 1);
+}
+
+async function checkLongestStory(topic) {
+  const body = "📰".repeat(40_000);
+  const id = await call("filing/add", { filing: { ...filing(1, topic), body } });
+  assert.equal((await timed("paper/full_story", { id })).body, body);
+}
+
+const env = { ...process.env, ADMIN_EMAIL: admin.email, ADMIN_PASSWORD: admin.password };
+const server = spawn(PROGRAM, { env, stdio: "ignore", timeout: 300_000 });
+try {
+  await waitUntilUp();
+  await call("account/sign_in", admin);
+  const topics = await fillNewsroom();
+  await checkScreens();
+  await checkLongestStory(topics[0]);
+} finally {
+  server.kill();
+}
