@@ -79,6 +79,7 @@ fn fill(pinned: [Text?], slots: [Slot], stories: Stories, at: Moment) -> List<Te
   }
 
   var page: List<Text?> = copy pinned
+  var queue = line_up(pinned, stories, at)
   for done, slot in slots {
     invariant page.size == slots.size and has_no_repeats(page)
     invariant every i in 0..slots.size {
@@ -97,41 +98,44 @@ fn fill(pinned: [Text?], slots: [Slot], stories: Stories, at: Moment) -> List<Te
       }
     }
 
-    if page[done] is none { page[done] = newest_for(slot, page, stories, at) }
+    invariant is_queue_for(queue, page, stories, at) and is_oldest_first(queue, stories)
+
+    if page[done] is not none { continue }
+    newest = queue.find_last_where(it => slot.takes(it.topic_id)) else continue
+    page[done] = queue.remove(newest).id
   }
 
   page
 }
 
-// Ids sort in the order that stories were filed, so they settle a tie in favor of the later one.
-fn newest_for(slot: Slot, page: [Text?], stories: Stories, at: Moment) -> Text? {
-  claim suits(result, slot, stories, at) and (result is none or not page.has(result))
-  claim every id, _ in stories {
-    if suits(id, slot, stories, at) and not page.has(id) {
-      result == id or is_newer(stories, result, id)
-    }
-  }
+data Waiting { id: Text, topic_id: Text, appears_at: Moment }
 
-  var newest: Text? = none, newest_time = at
+// Ids sort in the order that stories were filed, so in a tie the later one counts as newer.
+fn line_up(pinned: [Text?], stories: Stories, at: Moment) -> List<Waiting> {
+  claim is_queue_for(result, pinned, stories, at) and is_oldest_first(result, stories)
+
+  pinned_ids = pinned.filter(id => id is not none)
+  var queue = List<Waiting>()
   for id, story in stories {
-    invariant suits(newest, slot, stories, at)
-    invariant if newest is some(best) {
-      not page.has(best) and stories.get(best)?.appears_at == newest_time
+    invariant every it in queue {
+      stories.get(it.id)?.appears_at == it.appears_at and not _rest.has(it.id)
     }
 
-    invariant every seen, _ in stories {
-      if not _rest.has(seen) and suits(seen, slot, stories, at) and not page.has(seen) {
-        newest == seen or is_newer(stories, newest, seen)
-      }
+    invariant every i in 0..queue.size {
+      every j in 0..i { queue[i].id != queue[j].id }
     }
 
-    if newest is some(best) and (story.appears_at, id[..]) < (newest_time, best[..]) { continue }
-    if story.is_live(at) and slot.takes(story.topic_id) and not page.has(id) {
-      (newest, newest_time) = (id, story.appears_at)
+    if story.is_live(at) and not pinned_ids.has(id) {
+      queue.push(Waiting { id, topic_id: story.topic_id, appears_at: story.appears_at })
     }
   }
 
-  newest
+  queue.sort_by(it => (it.appears_at, it.id[..]))
+  prove every i in 0..queue.size {
+    every j in 0..i { queue[i].id != queue[j].id }
+  }
+
+  queue
 }
 
 // The same stories give the same page, whatever order they're read in. `count` is how many of the
@@ -181,4 +185,25 @@ pub spec fn is_newer(stories: Stories, placed: Text?, other_id: Text) -> Bool {
     and stories.get(other_id) is some(other)
     and (story.appears_at > other.appears_at
       or (story.appears_at == other.appears_at and id > other_id))
+}
+
+// The queue has just the live stories that aren't on the page.
+spec fn is_queue_for(queue: [Waiting], page: [Text?], stories: Stories, at: Moment) -> Bool {
+  (every it in queue {
+    stories.get(it.id) is some(story)
+      and story.is_live(at)
+      and story.topic_id == it.topic_id
+      and not page.has(it.id)
+  })
+    and every id, story in stories {
+      if story.is_live(at) and not page.has(id) {
+        any it in queue { it.id == id }
+      }
+    }
+}
+
+spec fn is_oldest_first(queue: [Waiting], stories: Stories) -> Bool {
+  every i in 0..queue.size {
+    every j in 0..i { is_newer(stories, queue[i].id, queue[j].id) }
+  }
 }

@@ -22,11 +22,14 @@ pub fn Edition.of(db: State, at: Moment) -> Edition {
   Edition(db.layout.slots(), unexpired(db, at), at)
 }
 
-// The latest to expire come first, since assembly is quickest if it meets the newest early.
 pub fn unexpired(db: State, at: Moment) -> Stories {
-  db.stories.all_by(it => it.expiry).after(at).reversed().to_map()
+  db.stories.all_by(it => it.expiry).after(at).to_map()
 }
 
 pub fn Edition.places_in(self, block_id: Str) -> List<Place> {
   @places.filter(place => place.slot.block_id == block_id)
+}
+
+pub fn Edition.has_gap_in(self, block_id: Str) -> Bool {
+  @places.any(place => place.story_id is none and place.slot.block_id == block_id)
 }

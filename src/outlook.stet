@@ -70,7 +70,7 @@ export query shortages(_: User, db: State, now: Now) -> List<Shortage> {
   coming = next_day(db, now)
   var found = List<Shortage>()
   for block in db.layout.blocks {
-    spells = coming.follow(page => page.places_in(block.id).any(it => it.story_id is none))
+    spells = coming.follow(page => page.has_gap_in(block.id))
     for spell in spells.filter(it => it.value) {
       found.push(Shortage {
         block_title: block.title,
