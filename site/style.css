@@ -9,7 +9,8 @@
   --radius: 0.375rem;
 }
 
-.doorway { padding-top: 12vh }
+.doorway { padding: 12vh 1rem 2rem }
+.refusal > :is(h1, a) { margin-inline: auto; text-align: center }
 .card.stack { --gap: 0.875rem }
 .short-form { max-width: 28rem }
 .account-link { --gap: 0.5rem; color: inherit; text-decoration: none }
@@ -25,7 +26,6 @@ fieldset[name=code] { display: contents }
 .headline { font: 700 1rem/1.25 var(--font-serif); color: var(--foreground); text-decoration: none; overflow-wrap: anywhere }
 a.headline:hover { text-decoration: underline }
 .reason { margin-top: 0.375rem; font-size: 0.8125rem; line-height: 1.6 }
-.left-off { --gap: 0.25rem }
 
 .with-sidebar { display: grid; grid-template-columns: minmax(0, 1fr); gap: 2rem; align-items: start }
 @media (min-width: 60rem) {

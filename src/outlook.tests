@@ -37,6 +37,7 @@ test "the desk marks the hours at which a position is empty" with test_tabs {
     )
     tab = room.ann.open_tab("/desk")
     expect tab.texts(css(".hours .short")) == ["2 PM", "3 PM", "8 AM", "9 AM"]
+    expect tab.has_text(css(".next-gap"), "Top runs short from 2:00 PM until 4:00 PM.")
     tab.click("Outlook")
     expect tab.texts(css(".shortages div"))
       == ["Top from 2:00 PM until 4:00 PM", "Top from Mar 2, 8:00 AM on"]

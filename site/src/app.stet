@@ -5,7 +5,7 @@ import site
 import ./account_screen
 import ./desk_screen
 import ./filing_screens
-import ./frame { Doorway }
+import ./frame { Frame }
 import ./layout_screen
 import ./log_screen
 import ./outlook_screen
@@ -21,12 +21,14 @@ const config = site.Config {}
 
 // This takes a screen's place if there's no such address, or if a query that the screen awaits is
 // refused.
-view ErrorPage(error: CallError) at else in Doorway {
-  // If a session has just ended, the layout is already offering a sign-in.
-  if error.kind is :signed_out and not Server.session_ended {
-    <SignInForm/>
-  } else {
-    <h1>{error.message}</h1>
+view ErrorPage(error: CallError) at else in Frame {
+  <div class="stack doorway refusal">
+    // If a session has just ended, the frame is already offering a sign-in.
+    if error.kind is :signed_out and not Server.session_ended {
+      <SignInForm/>
+    } else {
+      <h1>{error.message}</h1>
+    }
     <a href="/">"Go to the front page"</a>
-  }
+  </div>
 }

@@ -27,7 +27,7 @@ view BlockCard(entry: DeskBlock, at: Moment, may_change: Bool) {
   <section class="card block" aria-label={@title}>
     <header class="row">
       <h2>{@title}</h2>
-      <span class="muted">{entry.block.topic else "Any topic"}</span>
+      <span class="muted">"Newest in {entry.block.topic else "any topic"}"</span>
       <span class="badge end fill" class.warning={@filled < entry.places.size}>
         "{@filled} of {entry.places.size}"
       </span>
@@ -64,7 +64,7 @@ view PlaceRow(place: DeskPlace, at: Moment, children: view()) {
       }
     </div>
     if place.is_pinned {
-      <span class="badge primary"><Icon name={icons.pin}/>"Pinned"</span>
+      <span class="badge primary wide-only"><Icon name={icons.pin}/>"Pinned"</span>
     }
     children()
   </li>

@@ -13,6 +13,7 @@ import ./sample_offer { SampleOffer }
 import ./sections { Sections }
 import ./story_parts { StoryLink }
 import ./time_picker { HourStrip, TimeField }
+import ./times
 
 table Tab   | label: Str {
   positions | "Positions"
@@ -33,7 +34,16 @@ view DeskScreen(edit at: Moment? = none, edit tab: Tab = :positions) at "/desk" 
     </a>
   </header>
   <SampleOffer/>
-  <HourStrip at={edit @at} now={@preview.now} shortages={@shortages}/>
+  <div>
+    <HourStrip at={edit @at} now={@preview.now} shortages={@shortages}/>
+    <p class="byline next-gap">
+      "Choose an hour to preview it."
+      if @shortages.first() is some(first) {
+        " {first.block_title} runs short {times.period(first.from, first.until, @preview.now)}. "
+        <a href="/desk/outlook">"See the outlook"</a>
+      }
+    </p>
+  </div>
   <div>
     <tabs.Tabs
       id="desk"
@@ -44,7 +54,7 @@ view DeskScreen(edit at: Moment? = none, edit tab: Tab = :positions) at "/desk" 
     >
       view label(item) { {item.label} }
     </tabs.Tabs>
-    <tabs.Panel id="desk">
+    <tabs.Panel id="desk" class="panel">
       match @tab {
         :positions => <div class="with-sidebar">
           <Board blocks={@preview.blocks} at={@preview.at} may_change={@me.is_editor}/>
@@ -65,7 +75,7 @@ view Heading(preview: Preview) {
       <h1>"The page on {locale.date_time(preview.at)}"</h1>
       <p class="status warning">
         if preview.at > preview.now {
-          "A preview, if nothing else is filed or changed."
+          "A preview, if nothing changes. Pins and withdrawals take effect at once."
         } else {
           "Today's stories and layout with the clock set back, and not a record."
         }

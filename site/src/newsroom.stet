@@ -1,5 +1,6 @@
 // The bar and the widgets that go around every screen for staff.
 import avatar { Avatar }
+import drafts
 import icons { Icon }
 import router
 import widgets/dialog
@@ -42,7 +43,7 @@ pub view Newsroom(children: view()) in Frame {
         <button class="ghost" on.click={Server.sign_out("/")}>"Sign out"</button>
       </div>
     </header>
-    <main class="flow">children()</main>
+    <main class="flow"><drafts.UnsavedDrafts/> children()</main>
   </div>
   <dialog.ConfirmDialog/>
   <toasts.ToastList/>

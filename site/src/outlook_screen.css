@@ -1,2 +1,2 @@
-.columns { align-items: stretch; --gap: 1.5rem }
+.columns { align-items: stretch; --gap: 1rem }
 .list { max-height: 16rem; overflow-y: auto }

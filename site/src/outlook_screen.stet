@@ -44,7 +44,7 @@ view Shortages(shortages: [Shortage], now: Moment) {
 
 view NeverShown(day: Outlook) {
   <div class="card stack">
-    <h2>"Live, but not reaching the page"</h2>
+    <h2>"Not reaching the page"</h2>
     if day.never_shown.is_empty() { <p class="status success">"Every story gets its turn."</p> }
     <ul class="list never-shown">
       for story in day.never_shown {

@@ -11,28 +11,34 @@ view PeopleScreen() at "/people" in Newsroom {
 
   <title>"People"</title>
   <h1>"People"</h1>
-  <ul class="list">
-    for person in @everyone { <PersonRow person={person} is_admin={@me.is_admin}/> }
-  </ul>
-  <h2>"Invite someone"</h2>
+  <div class="with-sidebar">
+    <ul class="list">
+      for person in @everyone { <PersonRow person={person} is_admin={@me.is_admin}/> }
+    </ul>
+    <InviteForm is_admin={@me.is_admin}/>
+  </div>
+}
+
+view InviteForm(is_admin: Bool) {
   <form
-    class="card short-form"
+    class="card"
     on.submit={
       await Server.people.invite(form)
       form.reset()
     }
   >
+    <h2>"Invite someone"</h2>
     <Field label="Their name" name="name" required autocomplete="off"/>
     <Field label="Their email" name="email" type="email" required autocomplete="off"/>
     <label>
       "Their role"
       <select name="role">
-        for role in Role.all.filter(it => @me.is_admin or it is :reporter) key role {
+        for role in Role.all.filter(it => is_admin or it is :reporter) key role {
           <option value={role}>{role.name}</option>
         }
       </select>
     </label>
-    if @me.is_admin {
+    if is_admin {
       <p class="muted">"An admin can demote or disable any other admin, including you."</p>
     }
     <button class="primary">"Invite"</button>

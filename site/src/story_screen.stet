@@ -25,7 +25,7 @@ view StoryScreen(id: Text, edit at: Moment? = none) at "/desk/stories/{id}" in N
 
   <title>{@story.headline}</title>
   <div class="with-sidebar">
-    <article class="stack copy">
+    <article class="copy">
       <p class="kicker">{@story.topic}</p>
       <h1>{@story.headline}</h1>
       if not @details.summary.is_blank() { <p class="standfirst">{@details.summary}</p> }

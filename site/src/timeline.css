@@ -1,11 +1,12 @@
 .timeline { overflow-x: auto }
 .chart { display: grid; gap: 1rem; min-width: 54rem; padding-inline-start: 1.25rem }
+section { display: block }
 h2 { margin: 0 0 0.375rem; font-size: 0.875rem }
 
 .axis { position: relative; height: 1.25rem; font-size: 0.75rem; color: var(--muted-foreground) }
 .axis > span { position: absolute; padding-inline-start: 0.25rem; border-inline-start: 1px solid; white-space: nowrap }
 
-.lane { position: relative; height: 1.875rem; margin-top: 2px; font-size: 0.8125rem; line-height: 1.875rem }
+.lane { position: relative; height: 1.875rem; margin: 3px 0 0; font-size: 0.8125rem; line-height: 1.875rem }
 .position { position: absolute; inset-inline-start: -1.25rem; color: var(--muted-foreground) }
 
 .bar {
