@@ -97,3 +97,24 @@ test "a reporter's edit and an editor's, made at the same time, are both kept" w
     expect (saved.headline, saved.body) == ("Flood", "The river rose.")
   })
 }
+
+test "a story that's half written outlasts a reload, and isn't discarded by one click"
+    with test_tabs {
+  play(() => {
+    tab = Newsroom().ann.open_tab("/desk/stories/new")
+    tab.type("Story", "It was a dark night.")
+    tab.type("Earliest time to appear", "2027-03-01T18:00")
+    wait(2m)
+    tab.reload()
+    tab.click("Continue here")
+    tab.click("Discard story")
+    tab.click("Cancel")
+    expect tab.value("Story") == "It was a dark night."
+    expect tab.value("Earliest time to appear") == "2027-03-01T18:00"
+
+    tab.click("Discard story")
+    tab.click("Discard it")
+    tab.click("File a story")
+    expect tab.value("Story") == ""
+  })
+}

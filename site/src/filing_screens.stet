@@ -3,6 +3,7 @@ import drafts
 import editing { Draft }
 import locale
 import router
+import widgets/dialog
 import widgets/toasts
 import ../../src/filing { Filing }
 import ../../src/topics { Topic }
@@ -45,11 +46,17 @@ view NewStory() at "/desk/stories/new" in Newsroom {
       <button
         type="button"
         on.click={
-          form.reset()
-          router.push("/desk/stories")
+          if await dialog.confirm(
+            "Discard this story?",
+            accept: "Discard it",
+            is_destructive: true,
+          ) {
+            form.reset()
+            router.push("/desk/stories")
+          }
         }
       >
-        "Discard"
+        "Discard story"
       </button>
     </StoryFields>
   </form>
