@@ -1,4 +1,6 @@
+import calls { Seen }
 import server/access_test { Customer }
+import server/request_search
 import server/scenarios { anonymous }
 import server/two_worlds
 import ./account { joined, signed_in }
@@ -11,6 +13,8 @@ import ./topics
 import ./filing
 import ./blocks
 import ./withdrawals
+import ./samples
+import ./stories
 
 // This fails if a user can see or change what's another's, or use what's only for editors. It finds
 // each export by itself. What the whole newsroom is meant to share is listed here.
@@ -44,6 +48,9 @@ test "only editors can tell what a reporter's email address is" with scenarios {
       () => admin.post_call(Server.people.invite("Ann", "ann@example.com", :reporter)),
       () => admin.post_call(Server.people.invite("Ann", "amy@example.com", :reporter)),
     )
+
+    expect bo.send(Server.samples.load()) fails e and e.kind is :forbidden
+    expect anonymous().send(Server.samples.load()) fails e and e.kind is :signed_out
   })
 }
 
@@ -78,6 +85,11 @@ const only_for_admins = """
   /_calls/people/set_disabled
   """
 
+const only_for_staff = """
+  /_calls/* except /_calls/paper/* /_calls/reset/* /_calls/account/sign_in /_calls/account/join
+  /_calls/session /_calls/sign_out
+  """
+
 // This is called for each of two users, on one server. If the test can't make an export work, it
 // prints a line to add here, and a release waits for that.
 fn set_up_users(name: Str) -> Customer {
@@ -103,7 +115,43 @@ fn set_up_users(name: Str) -> Customer {
       "/_calls/withdrawals/*",
       "/_calls/blocks/* except /_calls/blocks/list",
     ],
-    refused: [(signed_out, "/_calls/account/me"), (clerk, only_for_admins)],
+    refused: [(signed_out, only_for_staff), (clerk, only_for_admins)],
     leavers: [(leaver, admin.new_call(Server.people.set_disabled(leaver_id, true)))],
   }
+}
+
+test "no request from a reporter or an editor breaks a rule or panics" (seed: request_search.Seed)
+    with scenarios {
+  set_time_limit(20m)
+  request_search.run(play, seed, set_up_desk, except: not_desk_work, requests: 300)
+}
+
+// The search sends these too, but isn't expected to get them to save. Each has a scene of its own.
+const not_desk_work: [Str] = [
+  "POST /_calls/account/join",
+  "POST /_calls/people/invite",
+  "POST /_calls/people/set_role",
+  "POST /_calls/people/withdraw",
+  "POST /_calls/reset/set_password",
+  "POST /_calls/samples/load",
+]
+
+fn set_up_desk(name: Str) -> Customer {
+  ((editor, _), reporter) = (invited("editor-{name}", :editor), joined(name))
+  topic_id = editor.send(Server.topics.add("Topic of {name}"))
+  block_id = editor.send(Server.blocks.add(Settings { title: "Block of {name}", topic_id }))
+  story_id = reporter.send(Server.filing.add(filing_of("News of {name}", topic_id)))
+  editor.send(Server.pins.pin(spot(block_id, 1), story_id))
+  editor.send(Server.pins.unpin(spot(block_id, 1, story_id)))
+  editor.send(Server.pins.pin(spot(block_id, 2), story_id))
+  editor.send(Server.withdrawals.withdraw(story_id, "Untrue"))
+  version = editor.send(Server.stories.details(story_id)).version
+  editor.send(Server.withdrawals.restore(Seen.of(version)))
+
+  _ = editor.send(Server.blocks.add(Settings { title: "Spare" }))
+  spare_block = editor.send(Server.blocks.list()).last() else never
+  editor.send(Server.blocks.remove(Seen.of(spare_block)))
+  spare_topic = topics.Topic { id: editor.send(Server.topics.add("Spare")), name: "Spare" }
+  editor.send(Server.topics.remove(Seen.of(spare_topic)))
+  Customer { people: [editor, reporter] }
 }

@@ -54,6 +54,7 @@ test "staff preview any hour, and the address keeps it" with test_tabs {
     tab.reload()
     expect tab.is_visible("The page on Mar 1, 2027, 11:00 PM")
     expect placed(tab) == ["Bridge"] and tab.texts(css(".fill")) == ["1 of 1", "0 of 2"]
+    expect tab.texts(css(".idle-pin"))[1] == "Fair is pinned here, but has expired."
 
     tab.type("Time to preview", "2027-03-01T09:30")
     expect placed(tab) == ["Gale", "Bridge", "Fair"] and tab.has_text(css("hgroup"), "not a record")
@@ -89,6 +90,18 @@ test "when an hour comes, readers get just what its preview showed" {
       wait(1h)
       expect anonymous().send(Server.paper.front()) == foreseen.sections
     }
+  })
+}
+
+test "the desk lists a story from a week before it appears until a day after it expires" {
+  play(() => {
+    room = Newsroom()
+    _ = room.file("Budget", room.city, from: 200, until: 210)
+    counts = [-9_000_000, 31, 32, 233, 234, 60_000_000].map(hour => {
+      room.ann.send(Server.desk.preview(oclock(hour))).left_off.size
+    })
+
+    expect counts == [0, 0, 1, 1, 0, 0]
   })
 }
 

@@ -1,6 +1,6 @@
 import calls { Edit }
 import tasks
-import test_tabs { css, role }
+import test_tabs { css, open_tab, role }
 import server/scenarios { kill, start, wait }
 import ./blocks
 import ./desk { busy_morning }
@@ -103,6 +103,18 @@ test "a screen that's behind can't lose a pin, or pin where there's no position"
 }
 
 // ## Through the page
+
+test "a reader's page leaves a space above a pinned story, so that it doesn't move up"
+    with test_tabs {
+  play(() => {
+    room = Newsroom()
+    top = room.add_block("Top", none, 3)
+    room.eve.send(Server.pins.pin(spot(top, 1), room.file("Fair", room.city)))
+    tab = open_tab("/")
+    expect tab.texts(css(".places > :nth-child(2):last-child h3")) == ["Fair"]
+    expect room.eve.open_tab("/desk/layout").has_text(css(".block-summary"), "· 1 pinned")
+  })
+}
 
 test "an editor pins and unpins from the desk, and a reporter has no such buttons" with test_tabs {
   play(() => {
