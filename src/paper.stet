@@ -81,15 +81,7 @@ export query full_story(db: State, now: Now, id: Text) -> FullStory by anyone {
 
 fn in_full(db: State, id: Str, now: Moment) -> FullStory? {
   (saved, article) = try access.published(db, id, now)
-
-  // An edit from before it appeared isn't an update to a reader.
-  updated_at: Moment? = if saved.revised_at is some(at) and at > saved.appears_at {
-    at
-  } else {
-    none
-  }
-
-  FullStory { teaser: try teaser(db, id, now), body: article.body, updated_at }
+  FullStory { teaser: try teaser(db, id, now), body: article.body, updated_at: saved.updated_at() }
 }
 
 // A topic that has no live story is left out, since its name could give away one that's coming.

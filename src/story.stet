@@ -40,6 +40,12 @@ pub fn Story.is_live(self, at: Moment) -> Bool {
   @status(at) is :live
 }
 
+// An edit is only an update to readers if it came after the minute in which the story appeared.
+pub fn Story.updated_at(self) -> Moment? {
+  at = try @revised_at
+  if at.round_down(1m) > @appears_at { at } else { none }
+}
+
 // Returns the time to save when someone asks for a story to appear at `asked`. A story can't be
 // dated before readers could first have seen it. So one that took an hour to write still counts as
 // new. `saved` is the time that it had before, if it's being edited.

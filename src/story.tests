@@ -24,3 +24,9 @@ test "a story isn't dated before readers could have seen it" {
   expect without_backdating(hour(7), hour(8), now) == hour(8)
   expect without_backdating(hour(7), hour(12), now) == hour(9)
 }
+
+test "a story that's edited as it's released doesn't count as updated" {
+  story = story_about("city", 2, 6)
+  expect Story { ..story, revised_at: hour(2) + 40s }.updated_at() is none
+  expect Story { ..story, revised_at: hour(2) + 1m }.updated_at() == hour(2) + 1m
+}
