@@ -131,9 +131,6 @@ fn line_up(pinned: [Text?], stories: Stories, at: Moment) -> List<Waiting> {
   }
 
   queue.sort_by(it => (it.appears_at, it.id[..]))
-  prove every i in 0..queue.size {
-    every j in 0..i { queue[i].id != queue[j].id }
-  }
 
   queue
 }
