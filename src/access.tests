@@ -1,4 +1,4 @@
-import calls { Seen }
+import calls { Edit, Seen }
 import server/access_test { Customer }
 import server/request_search
 import server/scenarios { anonymous }
@@ -130,6 +130,7 @@ test "no request from a reporter or an editor breaks a rule or panics" (seed: re
 const not_desk_work: [Str] = [
   "POST /_calls/account/join",
   "POST /_calls/people/invite",
+  "POST /_calls/people/set_disabled",
   "POST /_calls/people/set_role",
   "POST /_calls/people/withdraw",
   "POST /_calls/reset/set_password",
@@ -140,7 +141,9 @@ fn set_up_desk(name: Str) -> Customer {
   ((editor, _), reporter) = (invited("editor-{name}", :editor), joined(name))
   topic_id = editor.send(Server.topics.add("Topic of {name}"))
   block_id = editor.send(Server.blocks.add(Settings { title: "Block of {name}", topic_id }))
-  story_id = reporter.send(Server.filing.add(filing_of("News of {name}", topic_id)))
+  (draft, final) = (filing_of("Draft", topic_id), filing_of("News of {name}", topic_id))
+  story_id = reporter.send(Server.filing.add(draft))
+  _ = reporter.send(Server.filing.revise(story_id, Edit.of(draft, final)))
   editor.send(Server.pins.pin(spot(block_id, 1), story_id))
   editor.send(Server.pins.unpin(spot(block_id, 1, story_id)))
   editor.send(Server.pins.pin(spot(block_id, 2), story_id))
