@@ -35,6 +35,8 @@ test "a reporter sees what's in each position, and why each other story isn't" w
       == ["Budget is pinned here, and takes over at Mar 2, 2:00 AM."]
     expect tab.texts(css(".left-off h2")) == ["Left off (5)"]
     expect tab.texts(css(".left-off .headline")) == ["Derby", "Seals", "Budget", "Rumor", "Gale"]
+    expect tab.texts(css(".left-off .byline"))[1..3]
+      == ["City · Ann · 9:00 AM", "City · Ann · Mar 2, 2:00 AM"]
     expect tab.texts(css(".reason")) == [
       "No block No block takes Sport stories.",
       "No room Top and Town are full, with 1 pinned story and 2 newer stories.",
@@ -61,6 +63,9 @@ test "staff preview any hour, and the address keeps it" with test_tabs {
     tab.click("Preview 2:00 AM")
     tab.click("As readers see it")
     expect tab.texts(css("h3")) == ["Budget", "Bridge"]
+    tab.click("Budget")
+    expect tab.is_visible("Budget, in full.")
+    tab.back()
     tab.click("Now")
     expect tab.texts(css("h3")) == ["Bridge", "Flood", "Fair"]
   })

@@ -57,6 +57,19 @@ test "an expired story can be corrected, and keeps its times" {
 
 // ## Through the page
 
+test "a reporter can read a colleague's story, but is only offered Edit on their own"
+    with test_tabs {
+  play(() => {
+    room = Newsroom()
+    id = room.file("Flood", room.city, from: 20)
+    expect room.ann.open_tab("/desk/stories/{id}").is_visible("Edit")
+    bos = joined("Bo").open_tab("/desk/stories/{id}")
+    expect bos.is_visible("Flood, in full.") and not bos.is_visible("Edit")
+    bos.visit("/desk/stories/{id}/edit")
+    expect bos.is_visible("Only its writer or an editor can change this story.")
+  })
+}
+
 test "a reporter files a story once, whatever the network does" with test_tabs {
   play(() => {
     room = Newsroom()

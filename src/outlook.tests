@@ -22,6 +22,8 @@ test "the outlook shows each position's stories, the gaps, and what never gets o
     seals = "Seals, from 12:00 PM until 10:00 PM"
     style = tab.attribute(seals, "style") else never
     expect style.contains("inset-inline-start: 6.25%") and style.contains("width: 41.66")
+    noon = tab.attribute(css(".axis:first-child .tick", text: "12 PM"), "style") else never
+    expect noon.contains("inset-inline-start: 6.25%")
     tab.click(seals)
     expect tab.is_visible("The page on Mar 1, 2027, 12:00 PM")
   })
@@ -42,6 +44,18 @@ test "the desk marks the hours at which a position is empty" with test_tabs {
     expect tab.texts(css(".shortages div"))
       == ["Top from 2:00 PM until 4:00 PM", "Top from Mar 2, 8:00 AM on"]
     expect tab.is_visible("Every story gets its turn.")
+  })
+}
+
+test "the soonest gap is listed first, and leads to its preview" with test_tabs {
+  play(() => {
+    room = Newsroom()
+    _ = (room.add_block("Town", room.city, 1), room.add_block("Back", room.sport, 1))
+    _ = (room.file("Flood", room.city, until: 20), room.file("Derby", room.sport, until: 15))
+    tab = room.ann.open_tab("/desk/outlook")
+    expect tab.texts(css(".shortages div")) == ["Back from 3:00 PM on", "Town from 8:00 PM on"]
+    tab.click(css(".shortages li:first-child a"))
+    expect tab.texts(css(".fill")) == ["1 of 1", "0 of 1"]
   })
 }
 

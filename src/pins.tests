@@ -140,6 +140,15 @@ test "an editor pins and unpins from the desk, and a reporter has no such button
     tab.type("Find a story", "fai")
     tab.press("enter")
     expect front_headlines() == ["Derby", "Flood", "Fair"]
+
+    tab.click("Log")
+    expect tab.texts(css("td:nth-child(4)"))[..4] == ["Fair", "Budget", "Derby", "Fair"]
+    expect tab.texts(css("td:nth-child(3)"))[..4] == [
+      "Pinned to Town, position 2",
+      "Unpinned from Top, to make way",
+      "Pinned to Top, position 1",
+      "Unpinned from Town",
+    ]
   })
 }
 
