@@ -38,3 +38,20 @@ The brief is silent on these. Each has the answer that the app gives today.
 
 ## Other rules
 - Nobody joins by themselves, since every account can read stories before their time.
+- A story can't be backdated. If its earliest time has passed when it's filed, it's dated from that minute. An edit can't date it earlier than both its old time and now.
+- A new expiration has to be in the future. An expired story can still be corrected.
+- A writer can change their own story's times, even while it's pinned.
+- Readers see "Updated" on a story whose words changed after the minute in which it appeared.
+- A live story that the front page has no room for can still be read, by its link and under its topic.
+- A block has one topic, or takes any. It holds 1 to 12 stories, and a page has at most 24 blocks.
+- Readers aren't shown a block that has no stories, or a topic that has no live one. An empty position above a pinned story is left as a space.
+- A story of any topic can be pinned anywhere, even before its time, but not while it's expired or withdrawn. Pinning it again moves it.
+- While a pinned story isn't live, its position fills itself. The pin stays until an editor removes or replaces it, so a restored story gets its position back.
+- A pin or a withdrawal takes effect at once, even if it's made while previewing another hour.
+- A block can't be made too small for its pins. Removing a block removes them.
+- A withdrawal needs a reason, which only staff see. A story isn't restored if its words or its earliest time have changed since the editor read it.
+- The desk's "Left off" lists a story from a week before it appears until a day after it expires. A story's own screen explains it at any time.
+- No two topics have the same name, ignoring case. A topic can be removed only if no story or block uses it.
+- People can change their own name, which changes their past bylines and log lines too, but not to a colleague's.
+- Times are shown and entered in the zone of the person's device.
+- Only an admin loads the sample, and only while there are no topics or blocks.
