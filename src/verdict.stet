@@ -59,6 +59,11 @@ pub proof fn verdicts_are_true(
 
   claim (explain(page, id, story) is :placed(_))
     == any place in page.places { place.story_id == id }
+  claim if explain(page, id, story) is :no_block | :crowded_out(_) { story.is_live(at) }
+  claim if explain(page, id, story) is :crowded_out(_) {
+    any slot in slots { slot.takes(story.topic_id) }
+  }
+
   claim match explain(page, id, story) {
     :placed(_) => story.withdrawal is none and story.appears_at <= at < story.expires_at
     :withdrawn => story.withdrawal is not none
