@@ -28,6 +28,8 @@ fn Filing.article(self) -> Article {
 }
 
 export mutation add(user: User, edit db: State, edit tx: Tx, filing: Filing) -> Text {
+  claim if succeeds { has_times_of(db.stories.row(result), filing, tx.now) }
+
   Filing { topic_id, appears_at, expires_at, .. } = checked(db, filing, none, tx.now)
   id = tx.new_id()
   db.stories.insert(id, Story { author_id: user.id, topic_id, appears_at, expires_at })
@@ -47,6 +49,15 @@ export mutation revise(
   id: Text,
   change: Edit<Filing>,
 ) -> Filing {
+  claim if succeeds {
+    any Edit<Filing>.over(_, _, _) returned typed {
+      has_times_of(db.stories.row(id), typed, tx.now)
+    }
+  }
+
+  // Editing a story doesn't restore it, even if it's an editor who does so.
+  claim db.stories.row(id)?.withdrawal == (old db).stories.row(id)?.withdrawal
+
   saved = access.story_to_edit(db, user, id)
   article = access.article(db, user, id)
   filing = checked(db, change.over(Filing(saved, article)), saved, tx.now)
@@ -87,4 +98,14 @@ fn checked(db: State, typed: Filing, saved: Story?, now: Moment) -> Filing {
   }
 
   Filing { ..typed, appears_at }
+}
+
+// ## Words for the claims
+
+// A story is saved with the embargo and the expiration that were typed. Its earliest time may be
+// later than that only if it has passed.
+spec fn has_times_of(row: Story?, typed: Filing, now: Moment) -> Bool {
+  row is some(saved)
+    and typed.appears_at <= saved.appears_at <= max(typed.appears_at, now)
+    and saved.expires_at == typed.expires_at
 }

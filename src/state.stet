@@ -117,6 +117,15 @@ pub State is saved_state.Stored {
       tx.keeps_rule("only an editor withdraws or restores a story", is_editor or same_withdrawals)
     proved require kept_withdrawals
 
+    // The sample's stories are dated in the past, and come with the paper's first topics.
+    is_sample = tx.role >= Role.admin.rank() and before.topics.size() == 0
+    none_backdated = stories.all_changes(before.stories, (_, old_story, new_story) => {
+      new_story is not some(saved) or not is_backdated(saved, old_story, tx.now)
+    })
+
+    kept_times = tx.keeps_rule("a story isn't backdated", is_sample or none_backdated)
+    proved require kept_times
+
     log_is_honest = log.all_changes(before.log, (_, old_entry, new_entry) => {
       old_entry is none and new_entry?.user_id == tx.user_id
     })
@@ -155,4 +164,12 @@ pub State is saved_state.Stored {
     checks.guard_rule("a pinned story exists", pinned_ids.all(id => stories.has(id)))
     checks.guard_rule("a story is pinned in one place", Set.of(pinned_ids).size == pinned_ids.size)
   }
+}
+
+// Whether a change has moved a story's earliest time back into the past, or given it an expiration
+// that has passed.
+fn is_backdated(saved: Story, before: Story?, now: Moment) -> Bool {
+  is_earlier = before is not some(was) or saved.appears_at < was.appears_at
+  (is_earlier and saved.appears_at < now.round_down(1m))
+    or (saved.expires_at != before?.expires_at and saved.expires_at <= now)
 }

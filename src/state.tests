@@ -1,7 +1,7 @@
 // These tests break each rule on purpose. The mutations never do, so nothing else would notice if a
 // rule were weakened or removed.
 import ./layout { block_of }
-import ./story { story_about, withdrawn }
+import ./story { hour, story_about, withdrawn }
 
 // Ann has filed two stories about the city, and one has been withdrawn.
 fn sample_state() -> State {
@@ -27,10 +27,10 @@ fn words(headline: Str) -> Private<Article> {
 }
 
 // Eve is an editor, and everyone else is a reporter.
-fn is_allowed(user_id: Str, make_edit: fn(edit State)) -> Bool {
+fn is_allowed(user_id: Str, make_edit: fn(edit State), now: Moment = Moment.epoch()) -> Bool {
   before = sample_state()
   role: Role = if user_id == "eve" { :editor } else { :reporter }
-  var after = copy before, tx = saved_state.fake_tx(user_id, Moment.epoch(), role.rank())
+  var after = copy before, tx = saved_state.fake_tx(user_id, now, role.rank())
   make_edit(edit after)
   saved_state.run_rules(before, after, edit tx)
   tx.broken_rule is none
@@ -71,6 +71,21 @@ test "a reporter changes only their own stories" {
 test "only an editor withdraws or restores a story" {
   expect is_only_for_editors(db => db.stories.put("flood", withdrawn(story_about("city", 0, 9))))
   expect is_only_for_editors(db => db.stories.put("rumor", story_about("city", 0, 9)))
+}
+
+test "nobody backdates a story, or gives it an expiration that has passed" {
+  (user_id, now) = (each("ann", "eve"), hour(3) + 30s)
+  (id, from, until, may) = each(
+    ("fire", 3, 9, true),
+    ("fire", 2, 9, false),
+    ("flood", 0, 4, true),
+    ("flood", 1, 9, true),
+    ("flood", -1, 9, false),
+    ("flood", 0, 3, false),
+  )
+  author_id = if id == "fire" { user_id } else { "ann" }
+  saved = Story { ..story_about("city", from, until), author_id }
+  expect is_allowed(user_id, db => file(edit db, id, saved), now) == may
 }
 
 test "a story has its topic and its words" {

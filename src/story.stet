@@ -54,6 +54,12 @@ pub fn without_backdating(asked: Moment, saved: Moment?, now: Moment) -> Moment 
   claim result >= asked
   claim if asked >= now or asked == saved { result == asked }
 
+  // A story is dated before this minute only if it already was, and then no earlier than it was.
+  claim result >= now.round_down(1m) or (saved is some(before) and result >= before)
+
+  // A time is moved no further than that takes, so the story isn't held back or made to look newer.
+  claim if result != asked { result <= now.round_down(1m) and result <= (saved else now) }
+
   this_minute = now.round_down(1m)
   max(asked, min(saved else this_minute, this_minute))
 }
