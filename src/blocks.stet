@@ -22,6 +22,10 @@ export query list(_: User, db: State) -> List<ListedBlock> {
 }
 
 export mutation add(_: Staff, edit db: State, edit tx: Tx, settings: Settings) -> Text {
+  claim if succeeds {
+    every block in old db.layout.blocks { db.layout.has_pins_of(block) }
+  }
+
   check_topic(db, settings)
   id = tx.new_id()
   db.layout.add(Block(id, settings))
@@ -36,6 +40,10 @@ export mutation change(
   id: Text,
   edited: Edit<Settings>,
 ) -> Settings {
+  claim if succeeds {
+    every block in old db.layout.blocks { db.layout.has_pins_of(block) }
+  }
+
   index = db.layout.index_of(id)
   block = db.layout.blocks[index]
   settings = edited.over(block.settings())
@@ -48,6 +56,10 @@ export mutation change(
 }
 
 export mutation move(_: Staff, edit db: State, edit tx: Tx, id: Text, above: Text?) {
+  claim if succeeds {
+    every block in old db.layout.blocks { db.layout.has_pins_of(block) }
+  }
+
   db.layout.move(id, above)
   index = db.layout.index_of(id)
   title = db.layout.blocks[index].title
@@ -56,6 +68,12 @@ export mutation move(_: Staff, edit db: State, edit tx: Tx, id: Text, above: Tex
 
 // Its pins go with it, so this is refused if it has gained one since the editor looked.
 export mutation remove(_: Staff, edit db: State, edit tx: Tx, seen: Seen<ListedBlock>) {
+  claim if succeeds {
+    every block in old db.layout.blocks {
+      block.id == seen.value.id or db.layout.has_pins_of(block)
+    }
+  }
+
   index = db.layout.index_of(seen.value.id)
   seen.check_unchanged(listed(db, db.layout.blocks[index]))
   removed = db.layout.blocks.remove(index)

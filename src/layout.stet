@@ -68,8 +68,26 @@ pub fn Layout.add(edit self, take block: Block) {
 
 // Puts a block just above another, or else last.
 pub fn Layout.move(edit self, block_id: Str, above: Str?) {
+  // Each block takes its pins with it, and the others keep their order.
+  claim if succeeds { is_permutation(@blocks, old @blocks) }
+  claim if succeeds {
+    @blocks.filter(it => it.id != block_id) == (old @blocks).filter(it => it.id != block_id)
+  }
+
+  claim if succeeds and above != block_id {
+    any i in 0..@blocks.size {
+      @blocks[i].id == block_id and @blocks.get(i + 1)?.id == above
+    }
+  }
+
+  // It's refused only if one of the two blocks is gone.
+  claim if fails {
+    not (old self).has_block(block_id) or (above is some(id) and not (old self).has_block(id))
+  }
+
   if above == block_id { return }
   block = @blocks.remove(@index_of(block_id))
+  prove @blocks.filter(it => it.id != block_id) == (old @blocks).filter(it => it.id != block_id)
   place = if above is some(other_id) { @index_of(other_id) } else { @blocks.size }
   @blocks.insert(place, block)
 }
@@ -116,6 +134,24 @@ pub fn Layout.slots(self) -> List<Slot> {
 // Pins a story, in place of whatever was pinned there. If it was pinned elsewhere, it moves.
 pub fn Layout.pin(edit self, index: Size, position: Size, story_id: Str) {
   require index < @blocks.size and position < @blocks[index].pins.size
+  claim @blocks.size == old @blocks.size
+  claim every b in 0..@blocks.size { differ_only_in_pins(@blocks[b], (old @blocks)[b]) }
+
+  // The story is pinned here, and nowhere else.
+  claim every b in 0..@blocks.size {
+    every p in 0..@blocks[b].pins.size {
+      (@blocks[b].pins[p] == story_id) == (b == index and p == position)
+    }
+  }
+
+  // Every other pin stays where it was, and no other is added.
+  claim every b in 0..@blocks.size {
+    every p in 0..@blocks[b].pins.size {
+      if b != index or p != position {
+        @blocks[b].pins[p] == without_story((old @blocks)[b].pins[p], story_id)
+      }
+    }
+  }
 
   for edit block in @blocks {
     block.pins = block.pins.map(pin => if pin == story_id { none } else { copy pin })
@@ -125,3 +161,31 @@ pub fn Layout.pin(edit self, index: Size, position: Size, story_id: Str) {
 }
 
 pub fn Layout.pinned_ids(self) -> List<Text> { @slots().filter_map(slot => copy slot.pin) }
+
+// ## Words for the claims
+
+spec fn Layout.has_block(self, id: Str) -> Bool {
+  any block in @blocks { block.id == id }
+}
+
+pub spec fn Layout.has_pin(self, block_id: Str, position: Int, story_id: Str) -> Bool {
+  any block in @blocks {
+    block.id == block_id and 0 <= position < block.pins.size and block.pins[position] == story_id
+  }
+}
+
+// Whether each of a block's pins is in the same position of that block here.
+pub spec fn Layout.has_pins_of(self, block: Block) -> Bool {
+  every p in 0..block.pins.size {
+    if block.pins[p] is some(id) { @has_pin(block.id, p, id) }
+  }
+}
+
+spec fn differ_only_in_pins(a: Block, b: Block) -> Bool {
+  (a.id, a.title, a.topic_id, a.style, a.pins.size)
+    == (b.id, b.title, b.topic_id, b.style, b.pins.size)
+}
+
+spec fn without_story(pin: Text?, story_id: Str) -> Text? {
+  if pin == story_id { none } else { pin }
+}

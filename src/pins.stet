@@ -4,6 +4,7 @@ import server/backend { Now, Staff, Tx, User }
 import ./access
 import ./desk_log
 import ./edition
+import ./layout { Layout }
 import ./state { State }
 import ./stories { Brief }
 
@@ -18,6 +19,14 @@ export query candidates(user: User, db: State, now: Now) -> List<Brief> {
 }
 
 export mutation pin(editor: Staff, edit db: State, edit tx: Tx, seen: Seen<Spot>, story_id: Text) {
+  claim if succeeds {
+    db.layout.has_pin(seen.value.block_id, seen.value.position, story_id)
+  }
+
+  claim if succeeds {
+    keeps_other_pins(old db.layout, db.layout, seen.value, moved: story_id)
+  }
+
   (index, position) = locate(db, seen)
   match access.story_for_editor(db, editor, story_id).status(tx.now) {
     :withdrawn => fail calls.invalid("That story has been withdrawn.")
@@ -33,6 +42,10 @@ export mutation pin(editor: Staff, edit db: State, edit tx: Tx, seen: Seen<Spot>
 }
 
 export mutation unpin(_: Staff, edit db: State, edit tx: Tx, seen: Seen<Spot>) {
+  claim if succeeds {
+    keeps_other_pins(old db.layout, db.layout, seen.value, moved: none)
+  }
+
   (index, position) = locate(db, seen)
   story_id = db.layout.blocks[index].pins[position].take() else return
   title = db.layout.blocks[index].title
@@ -53,4 +66,17 @@ fn locate(db: State, seen: Seen<Spot>) -> (Size, Size) {
     message: "Another editor has just changed the pin in that position.",
   )
   (index, position)
+}
+
+// ## Words for the claims
+
+// Each pin stays where it was, unless it's in the chosen spot or is of the story that's moved.
+spec fn keeps_other_pins(before: Layout, after: Layout, chosen: Spot, moved: Text?) -> Bool {
+  every block in before.blocks {
+    every p in 0..block.pins.size {
+      if block.pins[p] is some(id) and id != moved {
+        (block.id == chosen.block_id and p == chosen.position) or after.has_pin(block.id, p, id)
+      }
+    }
+  }
 }
