@@ -115,6 +115,9 @@ pub fn Layout.slots(self) -> List<Slot> {
     }
   }
 
+  // A block's slots come after those of every higher block, in the order of their positions.
+  claim @is_laid_out_as(result)
+
   var slots = List<Slot>()
   for block in @blocks {
     for position, pin in block.pins {
@@ -163,6 +166,30 @@ pub fn Layout.pin(edit self, index: Size, position: Size, story_id: Str) {
 pub fn Layout.pinned_ids(self) -> List<Text> { @slots().filter_map(slot => copy slot.pin) }
 
 // ## Words for the claims
+
+// How many slots the blocks above this one have.
+pub spec fn Layout.start_of(self, b: Int) -> Int {
+  require 0 <= b <= @blocks.size
+
+  @blocks[..b].sum(block => block.pins.size)
+}
+
+pub spec fn Layout.is_laid_out_as(self, slots: [Slot]) -> Bool {
+  slots.size == @start_of(@blocks.size) and every b in 0..@blocks.size {
+    every p in 0..@blocks[b].pins.size {
+      slots.get(@start_of(b) + p) is some(slot) and slot.is_at(@blocks[b], p)
+    }
+  }
+}
+
+pub spec fn Slot.is_at(self, block: Block, position: Int) -> Bool {
+  @block_id == block.id
+    and @block_title == block.title
+    and @topic_id == block.topic_id
+    and @position == position
+    and position < block.pins.size
+    and @pin == block.pins[position]
+}
 
 spec fn Layout.has_block(self, id: Str) -> Bool {
   any block in @blocks { block.id == id }
