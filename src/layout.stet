@@ -59,6 +59,8 @@ pub fn Layout.index_of(self, block_id: Str) -> Size {
 }
 
 pub fn Layout.add(edit self, take block: Block) {
+  require @blocks.all(other => other.id != block.id)
+
   if @blocks.size >= max_blocks {
     fail calls.invalid("A page has at most {max_blocks} blocks.")
   }
@@ -166,6 +168,24 @@ pub fn Layout.pin(edit self, index: Size, position: Size, story_id: Str) {
 pub fn Layout.pinned_ids(self) -> List<Text> { @slots().filter_map(slot => copy slot.pin) }
 
 // ## Words for the claims
+
+pub spec fn Layout.has_distinct_ids(self) -> Bool {
+  every b in 0..@blocks.size {
+    every c in 0..b { @blocks[b].id != @blocks[c].id }
+  }
+}
+
+pub spec fn Layout.pins_each_story_once(self) -> Bool {
+  every b in 0..@blocks.size {
+    every p in 0..@blocks[b].pins.size {
+      every c in 0..@blocks.size {
+        every q in 0..@blocks[c].pins.size {
+          if @blocks[b].pins[p] is some(id) and @blocks[c].pins[q] == id { b == c and p == q }
+        }
+      }
+    }
+  }
+}
 
 // How many slots the blocks above this one have.
 pub spec fn Layout.start_of(self, b: Int) -> Int {

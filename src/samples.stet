@@ -28,14 +28,23 @@ export mutation load(admin: Staff, edit db: State, edit tx: Tx) {
 
   var topic_ids = Map<Text, Text>()
   for name in ["City", "Sport", "Business", "Culture"] {
+    invariant if (old db).is_valid() { db.is_valid() }
+    invariant every _, id in topic_ids { db.topics.row(id) is not none }
+
     id = tx.new_id()
     db.topics.insert(id, name)
     topic_ids[name] = id
   }
 
-  for settings in sample_blocks(topic_ids) { db.layout.add(Block(tx.new_id(), settings)) }
+  for settings in sample_blocks(topic_ids) {
+    invariant if (old db).is_valid() { db.is_valid() }
+
+    db.layout.add(Block(tx.new_id(), settings))
+  }
 
   for number, line in listing.lines() {
+    invariant if (old db).is_valid() { db.is_valid() }
+
     id = add_story(edit db, edit tx, line, topic_ids)
     if number == 0 { db.layout.pin(0, 0, id) }
   }

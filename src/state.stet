@@ -4,7 +4,7 @@ import server/members
 import server/private_rows { Private }
 import server/saved_state
 import server/store
-import ./layout { Layout }
+import ./layout { Block, Layout }
 import ./masthead { Motto, PaperName }
 import ./roles { Role }
 import ./story { Article, Story }
@@ -132,6 +132,10 @@ pub State is saved_state.Stored {
 
     kept_log = tx.keeps_rule("nobody rewrites the log, or signs another's name", log_is_honest)
     proved require kept_log
+
+    if not tx.skips_proof {
+      proved require if before.is_valid() { after.is_valid() }
+    }
   }
 
   // These run after every change too, and a new release tests them on the rows that it starts with.
@@ -160,6 +164,10 @@ pub State is saved_state.Stored {
       layout.blocks.all(block => block.topic_id is not some(id) or topics.has(id))
     checks.guard_rule("a block's topic exists", blocks_have_topics)
 
+    // Two blocks with one id would each show the other's stories too.
+    block_ids = layout.blocks.map(block => copy block.id)
+    checks.guard_rule("each block has its own id", Set.of(block_ids).size == block_ids.size)
+
     pinned_ids = layout.pinned_ids()
     checks.guard_rule("a pinned story exists", pinned_ids.all(id => stories.has(id)))
     checks.guard_rule("a story is pinned in one place", Set.of(pinned_ids).size == pinned_ids.size)
@@ -173,3 +181,25 @@ fn is_backdated(saved: Story, before: Story?, now: Moment) -> Bool {
   (is_earlier and saved.appears_at < now.round_down(1m))
     or (saved.expires_at != before?.expires_at and saved.expires_at <= now)
 }
+
+// ## Words for the claims
+
+// This is true of a new paper, and `rules` proves that every change keeps it true. So the claims
+// about the page can rely on it. `invariants` tests the same of rows that another release saved.
+pub spec fn State.is_valid(self) -> Bool {
+  @layout.has_distinct_ids()
+    and @layout.pins_each_story_once()
+    and (every block in @layout.blocks { @has_all_that_is_in(block) })
+    and (every id: Text { (@stories.row(id) is none) == (@articles.row(id) is none) })
+    and every id: Text {
+      if @stories.row(id) is some(saved) { @topics.row(saved.topic_id) is not none }
+    }
+}
+
+spec fn State.has_all_that_is_in(self, block: Block) -> Bool {
+  (if block.topic_id is some(id) { @topics.row(id) is not none }) and every pin in block.pins {
+    if pin is some(id) { @stories.row(id) is not none }
+  }
+}
+
+pub proof fn new_state_is_valid() { claim State {}.is_valid() }

@@ -100,6 +100,12 @@ test "only an editor changes the blocks, and each one's topic exists" {
   expect not is_allowed("eve", db => db.layout.blocks.push(block_of("talk", "gossip", [none])))
 }
 
+test "each block has its own id" {
+  (id, may) = each(("town", true), ("top", false))
+  blocks: List<Block> = [block_of("top", none, [none]), block_of(id, none, [none])]
+  expect is_allowed("eve", db => db.layout.blocks.extend(blocks)) == may
+}
+
 test "nobody rewrites the log, or signs another's name" {
   expect is_allowed("ann", db => db.log.put("2", entry_by("ann", "Went home")))
   expect not is_allowed("eve", db => db.log.put("2", entry_by("ann", "Went home")))
