@@ -11,7 +11,7 @@ import ./story { Article, Story }
 
 // This is what the claims go by. It doesn't use `Story.is_live`, so that a slip there is caught.
 pub spec fn is_for_readers(db: State, id: Str, now: Moment) -> Bool {
-  db.stories.row(id) is some(saved)
+  db.story(id) is some(saved)
     and saved.withdrawal is none
     and saved.appears_at <= now < saved.expires_at
 }

@@ -1,7 +1,8 @@
 // The front page at one moment, as assembled from what's saved. Readers and staff get theirs from
 // here alike, so a preview can't differ from the real page.
 import ./assembly { Stories }
-import ./layout { Slot }
+import ./layout { Layout, Slot }
+import ./page_rules { Row }
 import ./state { State }
 
 pub data Place { slot: Slot, story_id: Text? }
@@ -19,10 +20,33 @@ pub fn Edition.new(slots: [Slot], stories: Stories, at: Moment) -> Edition {
 }
 
 pub fn Edition.of(db: State, at: Moment) -> Edition {
-  Edition(db.layout.slots(), unexpired(db, at), at)
+  claim result.at == at and result.has_slots_of(db.layout)
+  claim if db.is_valid() { page_rules.has_no_repeats(result.rows(db.layout)) }
+  claim if db.is_valid() { page_rules.keeps_live_pins(result.rows(db.layout), db, at) }
+  claim if db.is_valid() { page_rules.fills_by_topic(result.rows(db.layout), db, at) }
+  claim if db.is_valid() { page_rules.takes_the_newest(result.rows(db.layout), db, at) }
+
+  slots = db.layout.slots()
+  page = Edition(slots, unexpired(db, at), at)
+  prove every slot in slots { if slot.pin is some(id) { page_rules.is_pinned(db.layout, id) } }
+  prove every b in 0..db.layout.blocks.size {
+    every p in 0..db.layout.blocks[b].pins.size {
+      every j in 0..slots.size {
+        if j < db.layout.start_of(b) + p and page.places[j].story_id is some(id) {
+          page_rules.is_higher_up(page.rows(db.layout), b, p, id)
+        }
+      }
+    }
+  }
+
+  page
 }
 
 pub fn unexpired(db: State, at: Moment) -> Stories {
+  claim every id: Text {
+    result.get(id) == if db.stories.row(id) is some(saved) and saved.expires_at > at { some(saved) } else { none }
+  }
+
   db.stories.all_by(it => it.expiry).after(at).to_map()
 }
 
@@ -32,4 +56,21 @@ pub fn Edition.places_in(self, block_id: Str) -> List<Place> {
 
 pub fn Edition.has_gap_in(self, block_id: Str) -> Bool {
   @places.any(place => place.story_id is none and place.slot.block_id == block_id)
+}
+
+// ## Words for the claims
+
+pub spec fn Edition.has_slots_of(self, layout: Layout) -> Bool {
+  layout.is_laid_out_as(@places.map(place => place.slot))
+}
+
+pub spec fn Edition.rows(self, layout: Layout) -> List<Row> {
+  claim page_rules.fits(result, layout)
+  claim every b in 0..result.size {
+    every p in 0..result[b].size { result[b][p] == @places.get(layout.start_of(b) + p)?.story_id }
+  }
+
+  range_list(0, layout.blocks.size).map(b => {
+    range_list(0, layout.blocks[b].pins.size).map(p => @places.get(layout.start_of(b) + p)?.story_id)
+  })
 }

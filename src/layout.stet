@@ -119,6 +119,12 @@ pub fn Layout.slots(self) -> List<Slot> {
 
   // A block's slots come after those of every higher block, in the order of their positions.
   claim @is_laid_out_as(result)
+  claim every i in 0..result.size {
+    any b in 0..@blocks.size { i == @start_of(b) + result[i].position and result[i].is_at(@blocks[b], result[i].position) }
+  }
+  claim if @pins_each_story_once() {
+    every i in 0..result.size { every j in 0..i { result[i].pin is none or result[i].pin != result[j].pin } }
+  }
 
   var slots = List<Slot>()
   for block in @blocks {

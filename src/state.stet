@@ -184,6 +184,11 @@ fn is_backdated(saved: Story, before: Story?, now: Moment) -> Bool {
 
 // ## Words for the claims
 
+// A claim's texts have no limit on their size, and a table's keys do.
+pub spec fn State.story(self, id: Str) -> Story? {
+  if id.size <= Size.max_items() { @stories.row(id) } else { none }
+}
+
 // This is true of a new paper, and `rules` proves that every change keeps it true. So the claims
 // about the page can rely on it. `invariants` tests the same of rows that another release saved.
 pub spec fn State.is_valid(self) -> Bool {
