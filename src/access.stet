@@ -19,6 +19,8 @@ pub spec fn is_for_readers(db: State, id: Str, now: Moment) -> Bool {
 // Returns a story and its words if readers may see it now.
 pub fn published(db: State, id: Str, now: Moment) -> (Story, Article)? {
   claim if result is not none { is_for_readers(db, id, now) }
+  claim if db.is_valid() and is_for_readers(db, id, now) { result is not none }
+  claim if result is some((saved, _)) { saved == db.story(id) }
 
   saved = try db.stories.get(id)
   if not saved.is_live(now) { return none }

@@ -28,7 +28,10 @@ pub fn Edition.of(db: State, at: Moment) -> Edition {
 
   slots = db.layout.slots()
   page = Edition(slots, unexpired(db, at), at)
-  prove every slot in slots { if slot.pin is some(id) { page_rules.is_pinned(db.layout, id) } }
+  prove every slot in slots {
+    if slot.pin is some(id) { page_rules.is_pinned(db.layout, id) }
+  }
+
   prove every b in 0..db.layout.blocks.size {
     every p in 0..db.layout.blocks[b].pins.size {
       every j in 0..slots.size {
@@ -44,7 +47,12 @@ pub fn Edition.of(db: State, at: Moment) -> Edition {
 
 pub fn unexpired(db: State, at: Moment) -> Stories {
   claim every id: Text {
-    result.get(id) == if db.stories.row(id) is some(saved) and saved.expires_at > at { some(saved) } else { none }
+    result.get(id)
+      == if db.stories.row(id) is some(saved) and saved.expires_at > at {
+        some(saved)
+      } else {
+        none
+      }
   }
 
   db.stories.all_by(it => it.expiry).after(at).to_map()
@@ -60,6 +68,12 @@ pub fn Edition.has_gap_in(self, block_id: Str) -> Bool {
 
 // ## Words for the claims
 
+pub spec fn Edition.is_page_of(self, db: State) -> Bool {
+  db.is_valid()
+    and @has_slots_of(db.layout)
+    and page_rules.follows_the_rules(@rows(db.layout), db, @at)
+}
+
 pub spec fn Edition.has_slots_of(self, layout: Layout) -> Bool {
   layout.is_laid_out_as(@places.map(place => place.slot))
 }
@@ -67,10 +81,34 @@ pub spec fn Edition.has_slots_of(self, layout: Layout) -> Bool {
 pub spec fn Edition.rows(self, layout: Layout) -> List<Row> {
   claim page_rules.fits(result, layout)
   claim every b in 0..result.size {
-    every p in 0..result[b].size { result[b][p] == @places.get(layout.start_of(b) + p)?.story_id }
+    every p in 0..result[b].size {
+      result[b][p] == @places.get(layout.start_of(b) + p)?.story_id
+    }
   }
 
   range_list(0, layout.blocks.size).map(b => {
-    range_list(0, layout.blocks[b].pins.size).map(p => @places.get(layout.start_of(b) + p)?.story_id)
+    range_list(0, layout.blocks[b].pins.size)
+      .map(p => @places.get(layout.start_of(b) + p)?.story_id)
   })
+}
+
+// Looking a block's places up by its id gives just its row.
+pub proof fn places_are_its_row(page: Edition, layout: Layout, b: Size) {
+  require layout.has_distinct_ids() and page.has_slots_of(layout) and b < layout.blocks.size
+
+  spec from = layout.start_of(b)
+  spec until = from + layout.blocks[b].pins.size
+  spec id = layout.blocks[b].id
+
+  claim until <= page.places.size and page.places_in(id) == page.places[from..until]
+
+  prove every i in 0..page.places.size {
+    (page.places[i].slot.block_id == id) == (from <= i < until)
+  }
+
+  prove page.places == page.places[..from] + page.places[from..until] + page.places[until..]
+  prove page.places[..from].filter(place => place.slot.block_id == id) == []
+  prove page.places[until..].filter(place => place.slot.block_id == id) == []
+  prove page.places[from..until].filter(place => place.slot.block_id == id)
+    == page.places[from..until]
 }

@@ -119,11 +119,10 @@ pub fn Layout.slots(self) -> List<Slot> {
 
   // A block's slots come after those of every higher block, in the order of their positions.
   claim @is_laid_out_as(result)
-  claim every i in 0..result.size {
-    any b in 0..@blocks.size { i == @start_of(b) + result[i].position and result[i].is_at(@blocks[b], result[i].position) }
-  }
   claim if @pins_each_story_once() {
-    every i in 0..result.size { every j in 0..i { result[i].pin is none or result[i].pin != result[j].pin } }
+    every i in 0..result.size {
+      every j in 0..i { result[i].pin is none or result[i].pin != result[j].pin }
+    }
   }
 
   var slots = List<Slot>()
@@ -201,11 +200,17 @@ pub spec fn Layout.start_of(self, b: Int) -> Int {
 }
 
 pub spec fn Layout.is_laid_out_as(self, slots: [Slot]) -> Bool {
-  slots.size == @start_of(@blocks.size) and every b in 0..@blocks.size {
+  has_every_position = every b in 0..@blocks.size {
     every p in 0..@blocks[b].pins.size {
       slots.get(@start_of(b) + p) is some(slot) and slot.is_at(@blocks[b], p)
     }
   }
+
+  has_no_others = every i in 0..slots.size {
+    any b in 0..@blocks.size { slots[i].is_at(@blocks[b], i - @start_of(b)) }
+  }
+
+  has_every_position and has_no_others
 }
 
 pub spec fn Slot.is_at(self, block: Block, position: Int) -> Bool {

@@ -22,7 +22,9 @@ pub spec fn fits(page: [Row], layout: Layout) -> Bool {
 
 pub spec fn has_no_repeats(page: [Row]) -> Bool {
   every b in 0..page.size {
-    every p in 0..page[b].size { if page[b][p] is some(id) { not is_higher_up(page, b, p, id) } }
+    every p in 0..page[b].size {
+      if page[b][p] is some(id) { not is_higher_up(page, b, p, id) }
+    }
   }
 }
 
@@ -31,7 +33,9 @@ pub spec fn keeps_live_pins(page: [Row], db: State, at: Moment) -> Bool {
 
   every b in 0..page.size {
     every p in 0..page[b].size {
-      if is_live_pin(db, db.layout.blocks[b].pins[p], at) { page[b][p] == db.layout.blocks[b].pins[p] }
+      if is_live_pin(db, db.layout.blocks[b].pins[p], at) {
+        page[b][p] == db.layout.blocks[b].pins[p]
+      }
     }
   }
 }
@@ -57,8 +61,12 @@ pub spec fn takes_the_newest(page: [Row], db: State, at: Moment) -> Bool {
   every b in 0..page.size {
     every p in 0..page[b].size {
       every id: Text {
-        if not is_live_pin(db, db.layout.blocks[b].pins[p], at) and suits(db, db.layout.blocks[b], id, at) {
-          page[b][p] == id or is_pinned(db.layout, id) or is_higher_up(page, b, p, id) or is_newer(db, page[b][p], id)
+        if not is_live_pin(db, db.layout.blocks[b].pins[p], at)
+            and suits(db, db.layout.blocks[b], id, at) {
+          page[b][p] == id
+            or is_pinned(db.layout, id)
+            or is_higher_up(page, b, p, id)
+            or is_newer(db, page[b][p], id)
         }
       }
     }
@@ -76,13 +84,23 @@ pub proof fn only_one_page(page: [Row], db: State, other_page: [Row], other_db: 
 }
 
 // The two pages agree on all that's above position `p` of block `b`.
-proof fn same_so_far(page: [Row], db: State, other_page: [Row], other_db: State, at: Moment, b: Int, p: Int) {
+proof fn same_so_far(
+  page: [Row],
+  db: State,
+  other_page: [Row],
+  other_db: State,
+  at: Moment,
+  b: Int,
+  p: Int,
+) {
   require db.layout == other_db.layout and have_same_live_stories(db, other_db, at)
   require follows_the_rules(page, db, at) and follows_the_rules(other_page, other_db, at)
   require 0 <= b <= page.size and 0 <= p
   decreases (b, p)
   claim every c in 0..page.size {
-    every q in 0..page[c].size { if c < b or (c == b and q < p) { page[c][q] == other_page[c][q] } }
+    every q in 0..page[c].size {
+      if c < b or (c == b and q < p) { page[c][q] == other_page[c][q] }
+    }
   }
 
   if p > 0 {
@@ -94,7 +112,9 @@ proof fn same_so_far(page: [Row], db: State, other_page: [Row], other_db: State,
 
 pub spec fn have_same_live_stories(db: State, other: State, at: Moment) -> Bool {
   every id: Text {
-    if is_for_readers(db, id, at) or is_for_readers(other, id, at) { db.story(id) == other.story(id) }
+    if is_for_readers(db, id, at) or is_for_readers(other, id, at) {
+      db.story(id) == other.story(id)
+    }
   }
 }
 
@@ -110,7 +130,9 @@ pub spec fn is_live_pin(db: State, pin: Text?, at: Moment) -> Bool {
 }
 
 pub spec fn is_pinned(layout: Layout, id: Text) -> Bool {
-  any block in layout.blocks { any pin in block.pins { pin == id } }
+  any block in layout.blocks {
+    any pin in block.pins { pin == id }
+  }
 }
 
 pub spec fn suits(db: State, block: Block, id: Text, at: Moment) -> Bool {

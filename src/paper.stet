@@ -6,6 +6,8 @@ import ./account
 import ./edition { Edition }
 import ./layout { Block, Style }
 import ./masthead { Masthead }
+import ./page_rules
+import ./paper_rules { follows_layout, is_section_of, shown_at, story_at }
 import ./state { State }
 import ./topics { Topic }
 
@@ -40,15 +42,66 @@ export query front(db: State, now: Now) -> List<Section> by anyone {
     }
   }
 
+  claim if db.is_valid() { succeeds and paper_rules.is_front_page(result, db, now) }
+
   sections(db, Edition.of(db, now))
 }
 
 pub fn sections(db: State, current: Edition) -> List<Section> {
-  db.layout.blocks.filter_map(block => section(db, current, block))
+  claim every shown in result {
+    every placed in shown.teasers {
+      if placed is some(it) { access.is_for_readers(db, it.id, current.at) }
+    }
+  }
+
+  claim if current.is_page_of(db) { follows_layout(result, db.layout) }
+  claim if current.is_page_of(db) {
+    paper_rules.rows(result, db.layout) == current.rows(db.layout)
+  }
+
+  var shown = List<Section>()
+  for done, block in db.layout.blocks {
+    invariant if current.is_page_of(db) { follows_layout(shown, db.layout) }
+    invariant every it in shown {
+      any b in 0..done { it.id == db.layout.blocks[b].id }
+    }
+
+    invariant if current.is_page_of(db) {
+      every b in 0..done {
+        every p in 0..db.layout.blocks[b].pins.size {
+          shown_at(shown, db.layout.blocks[b].id, p) == current.rows(db.layout)[b][p]
+        }
+      }
+    }
+
+    prove if current.is_page_of(db) {
+      current.places_in(block.id).map(place => place.story_id) == current.rows(db.layout)[done]
+    } by {
+      edition.places_are_its_row(current, db.layout, done)
+    }
+
+    if section(db, current, block) is some(found) { shown.push(found) }
+  }
+
+  shown
 }
 
 // Returns none for a block that has no stories.
 fn section(db: State, current: Edition, block: Block) -> Section? {
+  spec row = current.places_in(block.id).map(place => place.story_id)
+  claim if result is some(shown) {
+    shown.id == block.id and every placed in shown.teasers {
+      if placed is some(it) { access.is_for_readers(db, it.id, current.at) }
+    }
+  }
+
+  claim if db.is_valid()
+      and row.size == block.pins.size
+      and every id in row { id is none or page_rules.is_live_pin(db, id, current.at) } {
+    (if result is some(shown) { is_section_of(shown, block) })
+      and every p in 0..row.size { row[p] == story_at(result, p) }
+  }
+
   var teasers = current.places_in(block.id).map(place => teaser(db, try place.story_id, current.at))
   teasers.truncate((try teasers.find_last_where(it => it is not none)) + 1)
   Section {
