@@ -16,11 +16,16 @@ pub spec fn is_for_readers(db: State, id: Str, now: Moment) -> Bool {
     and saved.appears_at <= now < saved.expires_at
 }
 
+pub spec fn words_of(db: State, id: Str) -> Article? {
+  sealed = try db.articles.row(id)
+  sealed.read(private_rows.read_as(sealed.owner))
+}
+
 // Returns a story and its words if readers may see it now.
 pub fn published(db: State, id: Str, now: Moment) -> (Story, Article)? {
   claim if result is not none { is_for_readers(db, id, now) }
   claim if db.is_valid() and is_for_readers(db, id, now) { result is not none }
-  claim if result is some((saved, _)) { saved == db.story(id) }
+  claim if result is some((saved, words)) { saved == db.story(id) and words == words_of(db, id) }
 
   saved = try db.stories.get(id)
   if not saved.is_live(now) { return none }

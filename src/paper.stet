@@ -7,7 +7,7 @@ import ./edition { Edition }
 import ./layout { Block, Style }
 import ./masthead { Masthead }
 import ./page_rules
-import ./paper_rules { follows_layout, is_section_of, shown_at, story_at }
+import ./paper_rules { follows_layout, is_section_of, is_teaser_for_readers, shown_at, story_at }
 import ./state { State }
 import ./topics { Topic }
 
@@ -38,7 +38,7 @@ pub data TopicPage { name: Text, teasers: List<Teaser> }
 export query front(db: State, now: Now) -> List<Section> by anyone {
   claim succeeds and every block in result {
     every placed in block.teasers {
-      if placed is some(shown) { access.is_for_readers(db, shown.id, now) }
+      if placed is some(shown) { is_teaser_for_readers(shown, db, now) }
     }
   }
 
@@ -50,7 +50,7 @@ export query front(db: State, now: Now) -> List<Section> by anyone {
 pub fn sections(db: State, current: Edition) -> List<Section> {
   claim every shown in result {
     every placed in shown.teasers {
-      if placed is some(it) { access.is_for_readers(db, it.id, current.at) }
+      if placed is some(it) { is_teaser_for_readers(it, db, current.at) }
     }
   }
 
@@ -91,7 +91,7 @@ fn section(db: State, current: Edition, block: Block) -> Section? {
   spec row = current.places_in(block.id).map(place => place.story_id)
   claim if result is some(shown) {
     shown.id == block.id and every placed in shown.teasers {
-      if placed is some(it) { access.is_for_readers(db, it.id, current.at) }
+      if placed is some(it) { is_teaser_for_readers(it, db, current.at) }
     }
   }
 
@@ -114,6 +114,9 @@ fn section(db: State, current: Edition, block: Block) -> Section? {
 }
 
 fn teaser(db: State, id: Str, at: Moment) -> Teaser? {
+  claim if result is some(shown) { shown.id == id and is_teaser_for_readers(shown, db, at) }
+  claim if db.is_valid() and access.is_for_readers(db, id, at) { result is not none }
+
   (saved, article) = try access.published(db, id, at)
   Teaser {
     id,
@@ -128,6 +131,16 @@ fn teaser(db: State, id: Str, at: Moment) -> Teaser? {
 // The refusal is the same whether a story is early, expired, withdrawn or never existed.
 export query full_story(db: State, now: Now, id: Text) -> FullStory by anyone {
   claim if succeeds { access.is_for_readers(db, id, now) }
+  claim if db.is_valid() and access.is_for_readers(db, id, now) { succeeds }
+  claim if fails {
+    fails calls.CallError(refusal) and refusal == calls.not_found("This story isn't available.")
+  }
+
+  claim if succeeds {
+    result.teaser.id == id
+      and is_teaser_for_readers(result.teaser, db, now)
+      and result.body == access.words_of(db, id)?.body
+  }
 
   in_full(db, id, now) else fail calls.not_found("This story isn't available.")
 }
@@ -139,6 +152,16 @@ fn in_full(db: State, id: Str, now: Moment) -> FullStory? {
 
 // A topic that has no live story is left out, since its name could give away one that's coming.
 export query head(db: State, now: Now) -> Head by anyone {
+  claim succeeds and every topic in result.topics {
+    paper_rules.has_live_story(db, topic.id, now) and topic.name == db.topics.row(topic.id)
+  }
+
+  claim succeeds and every id: Text {
+    if db.is_valid() and paper_rules.has_live_story(db, id, now) {
+      any topic in result.topics { topic.id == id }
+    }
+  }
+
   live_stories = edition.unexpired(db, now).values().filter(saved => saved.is_live(now))
   Head {
     masthead: Masthead.of(db),
@@ -150,11 +173,51 @@ export query head(db: State, now: Now) -> Head by anyone {
 // Every live story of a topic, including those that the front page had no room for.
 export query topic_page(db: State, now: Now, id: Text) -> TopicPage by anyone {
   claim if succeeds {
-    every shown in result.teasers { access.is_for_readers(db, shown.id, now) }
+    result.name == db.topics.row(id) and every shown in result.teasers {
+      is_teaser_for_readers(shown, db, now) and shown.topic.id == id
+    }
+  }
+
+  claim if succeeds and db.is_valid() {
+    every story_id: Text {
+      if access.is_for_readers(db, story_id, now) and db.story(story_id)?.topic_id == id {
+        any shown in result.teasers { shown.id == story_id }
+      }
+    }
+  }
+
+  claim if succeeds {
+    every i in 1..result.teasers.size {
+      page_rules.is_newer(db, result.teasers[i - 1].id, result.teasers[i].id)
+    }
+  }
+
+  // The refusal is the same whether a topic's stories are hidden, or there's no such topic.
+  claim if db.is_valid() { succeeds == paper_rules.has_live_story(db, id, now) }
+  claim if fails {
+    fails calls.CallError(refusal)
+      and refusal == calls.not_found("There are no stories on this topic right now.")
   }
 
   var teasers = List<Teaser>()
-  for story_id, saved in edition.unexpired(db, now) {
+  stories = edition.unexpired(db, now)
+  for story_id, saved in stories {
+    invariant every other: Text {
+      if db.is_valid()
+          and access.is_for_readers(db, other, now)
+          and db.story(other)?.topic_id == id {
+        _rest.has(other) or any shown in teasers { shown.id == other }
+      }
+    }
+
+    invariant every shown in teasers {
+      is_teaser_for_readers(shown, db, now) and shown.topic.id == id and not _rest.has(shown.id)
+    }
+
+    invariant every i in 0..teasers.size {
+      every j in 0..i { teasers[i].id != teasers[j].id }
+    }
+
     if saved.topic_id == id and teaser(db, story_id, now) is some(found) { teasers.push(found) }
   }
 

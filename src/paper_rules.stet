@@ -2,8 +2,29 @@
 import ./access
 import ./layout { Block, Layout }
 import ./page_rules { Row }
-import ./paper { Section }
+import ./paper { Section, Teaser }
 import ./state { State }
+
+// A teaser is of a live story, and all that's in it is that story's own.
+pub spec fn is_teaser_for_readers(shown: Teaser, db: State, at: Moment) -> Bool {
+  access.is_for_readers(db, shown.id, at)
+    and db.story(shown.id) is some(saved)
+    and access.words_of(db, shown.id) is some(words)
+    and shown.headline == words.headline
+    and shown.summary == words.summary
+    and shown.topic.id == saved.topic_id
+    and shown.topic.name == db.topics.row(saved.topic_id)
+    and shown.author == (db.names.row(saved.author_id) else "Someone")
+    and shown.appears_at == saved.appears_at
+}
+
+pub spec fn has_live_story(db: State, topic_id: Str, at: Moment) -> Bool {
+  any id: Text {
+    access.is_for_readers(db, id, at) and db.story(id)?.topic_id == topic_id
+  }
+}
+
+// ## The front page
 
 pub spec fn is_front_page(shown: [Section], db: State, at: Moment) -> Bool {
   follows_layout(shown, db.layout) and page_rules.follows_the_rules(rows(shown, db.layout), db, at)

@@ -22,6 +22,11 @@ pub fn check_exists(db: State, id: Str) {
 export query list(_: User, db: State) -> List<Topic> { by_name(db) }
 
 pub fn by_name(db: State) -> List<Topic> {
+  claim every topic in result { topic.name == db.topics.row(topic.id) }
+  claim every id: Text {
+    db.topics.row(id) is none or any topic in result { topic.id == id }
+  }
+
   topics = db.topics.all().map(row => Topic { id: row.key(), name: row.value() })
   topics.sorted_by(topic => text_search.fold(topic.name.trim()))
 }
