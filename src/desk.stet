@@ -4,6 +4,7 @@ import ./access
 import ./blocks { ListedBlock }
 import ./edition { Edition, Place }
 import ./paper { Section }
+import ./paper_rules
 import ./pins { Spot }
 import ./state { State }
 import ./stories { Brief }
@@ -26,6 +27,12 @@ pub data Preview {
 
 // With no time, this gives the page as it is now.
 export query preview(user: User, db: State, now: Now, time: Moment?) -> Preview {
+  spec at = time else now
+  claim if succeeds and db.is_valid() { paper_rules.is_front_page(result.sections, db, at) }
+  claim if succeeds and db.is_valid() {
+    every it in result.left_off { it.is_true_of(Edition.of(db, at), db) }
+  }
+
   page = Edition.of(db, time else now)
   Preview {
     // These are rounded so that the answer, which is followed, doesn't change every second.
@@ -54,6 +61,10 @@ fn desk_place(db: State, user: User, place: Place, at: Moment) -> DeskPlace {
 // This lists the stories that someone might have expected to see, newest first. Any other story's
 // own screen has its verdict.
 fn left_off(db: State, user: User, page: Edition) -> List<Explained> {
+  claim if succeeds and page.is_page_of(db) {
+    every it in result { it.is_true_of(page, db) }
+  }
+
   var nearby = edition.unexpired(db, page.at - 24h)
   nearby.retain((_, saved) => saved.appears_at <= page.at + 24h * 7)
   briefs = stories.newest_first(nearby.keys().map(id => stories.brief(db, user, id, page.at)))
@@ -61,15 +72,28 @@ fn left_off(db: State, user: User, page: Edition) -> List<Explained> {
 }
 
 fn explained(db: State, user: User, page: Edition, story: Brief) -> Explained {
-  Explained {
-    story,
-    verdict: verdict.explain(page, story.id, access.any_story(db, user, story.id)),
+  claim succeeds == (db.story(story.id) is not none)
+  claim if succeeds { result.story == story }
+  claim if succeeds and page.is_page_of(db) { result.verdict.is_true_of(page, db, story.id) }
+
+  saved = access.any_story(db, user, story.id)
+  found = verdict.explain(page, story.id, saved)
+  prove if page.is_page_of(db) { found.is_true_of(page, db, story.id) } by {
+    verdict.saved_verdicts_are_true(page, db, story.id, saved)
   }
+
+  Explained { story, verdict: found }
 }
 
 pub data Answer { now: Moment, at: Moment, explained: Explained }
 
 export query why(user: User, db: State, now: Now, id: Text, time: Moment?) -> Answer {
+  claim succeeds == (db.story(id) is not none)
+  claim if succeeds and db.is_valid() {
+    result.explained.story.id == id
+      and result.explained.is_true_of(Edition.of(db, time else now), db)
+  }
+
   page = Edition.of(db, time else now)
   story = stories.brief(db, user, id, page.at)
   Answer {
@@ -77,4 +101,11 @@ export query why(user: User, db: State, now: Now, id: Text, time: Moment?) -> An
     at: page.at.round_down(1m),
     explained: explained(db, user, page, story),
   }
+}
+
+// ## Words for the claims
+
+// A reason is put into words from the verdict and the story's two times.
+spec fn Explained.is_true_of(self, page: Edition, db: State) -> Bool {
+  @verdict.is_true_of(page, db, @story.id) and @story.has_saved_times(db)
 }

@@ -7,7 +7,11 @@ import ./state { State }
 
 pub data Place { slot: Slot, story_id: Text? }
 
-pub fn Place.is_pinned(self) -> Bool { @story_id is not none and @story_id == @slot.pin }
+pub fn Place.is_pinned(self) -> Bool {
+  claim result == (@slot.pin is some(id) and @story_id == id)
+
+  @story_id is not none and @story_id == @slot.pin
+}
 
 pub data Edition { at: Moment, places: List<Place> }
 

@@ -24,6 +24,9 @@ pub data Brief {
 pub Brief is fields.Fields
 
 pub fn brief(db: State, user: User, id: Str, at: Moment) -> Brief {
+  claim succeeds == (db.story(id) is not none)
+  claim if succeeds { result.id == id and result.has_saved_times(db) }
+
   saved = access.any_story(db, user, id)
   Brief {
     id,
@@ -37,6 +40,8 @@ pub fn brief(db: State, user: User, id: Str, at: Moment) -> Brief {
 }
 
 pub fn newest_first(briefs: [Brief]) -> List<Brief> {
+  claim is_permutation(result, briefs)
+
   briefs.sorted_by(it => (it.appears_at, it.id[..])).reversed()
 }
 
@@ -87,4 +92,12 @@ fn filtered(db: State, user: User, query: Query, now: Moment) -> List<(Text, Sto
 fn has_words(db: State, user: User, id: Str, saved: Story, words: [Text]) -> Bool {
   text = text_search.fold("{access.headline(db, user, id)} {account.name_of(db, saved.author_id)}")
   words.all(word => text.contains(word))
+}
+
+// ## Words for the claims
+
+pub spec fn Brief.has_saved_times(self, db: State) -> Bool {
+  db.story(@id) is some(saved)
+    and @appears_at == saved.appears_at
+    and @expires_at == saved.expires_at
 }

@@ -1,7 +1,10 @@
 // Says where a story is on the page, or why it was left off.
+import ./access
 import ./assembly { Stories, is_newer }
 import ./edition { Edition, Place }
 import ./layout { Slot }
+import ./page_rules
+import ./state { State }
 import ./story { Story }
 
 // `position` counts from 0.
@@ -35,6 +38,8 @@ pub fn placing(page: Edition, id: Str) -> Placing? {
 }
 
 fn Crowd.new(page: Edition, topic_id: Str) -> Crowd {
+  claim result.is_tally_of(page.places, topic_id)
+
   var crowd = Crowd { block_titles: [], pinned: 0, newer: 0 }
   for place in page.places {
     if not place.slot.takes(topic_id) { continue }
@@ -45,7 +50,8 @@ fn Crowd.new(page: Edition, topic_id: Str) -> Crowd {
   crowd
 }
 
-// Whichever verdict a story gets is true of the page that was assembled.
+// Whichever verdict a story gets is true of the page that was assembled. An expired story needn't
+// be among those that it was assembled from.
 pub proof fn verdicts_are_true(
   slots: [Slot],
   stories: Stories,
@@ -53,7 +59,7 @@ pub proof fn verdicts_are_true(
   id: Text,
   story: Story,
 ) {
-  require stories.get(id) == story
+  require stories.get(id) == story or (not stories.has(id) and story.expires_at <= at)
 
   spec page = Edition(slots, stories, at)
 
@@ -77,4 +83,76 @@ pub proof fn verdicts_are_true(
       }
     }
   }
+}
+
+// The same for a page of what's saved, down to the names and counts that staff are told.
+pub proof fn saved_verdicts_are_true(page: Edition, db: State, id: Text, story: Story) {
+  require page.is_page_of(db) and db.story(id) == story
+  claim explain(page, id, story).is_true_of(page, db, id)
+
+  prove every i in 0..page.places.size {
+    any b in 0..db.layout.blocks.size {
+      page.places[i].slot.is_at(db.layout.blocks[b], page.places[i].slot.position)
+        and page.places[i].story_id == page.rows(db.layout)[b][page.places[i].slot.position]
+    }
+  }
+
+  prove every place in page.places {
+    if place.story_id is some(it) { access.is_for_readers(db, it, page.at) }
+  }
+
+  prove every b in 0..db.layout.blocks.size {
+    page.places.get(db.layout.start_of(b) + 0) is some(place)
+      and place.slot.is_at(db.layout.blocks[b], 0)
+  }
+
+  prove if story.is_live(page.at) and not page.places.any(it => it.story_id == id) {
+    is_outranked(page, db, id, story.topic_id)
+  } by {
+    prove every row in page.rows(db.layout) {
+      every placed in row { placed != id }
+    }
+
+    prove not page_rules.is_pinned(db.layout, id)
+  }
+}
+
+// ## Words for the claims
+
+pub spec fn Verdict.is_true_of(self, page: Edition, db: State, id: Text) -> Bool {
+  story = db.story(id) else return false
+  is_on_page = any place in page.places { place.story_id == id }
+  has_block = any block in db.layout.blocks { page_rules.suits(db, block, id, page.at) }
+  (self is :placed(_)) == is_on_page and match self {
+    :placed(told) => any place in page.places {
+      place.story_id == id
+        and told.block_title == place.slot.block_title
+        and told.position == place.slot.position
+        and told.is_pinned == (place.slot.pin == id)
+    }
+    :withdrawn => story.withdrawal is not none
+    :too_early => story.withdrawal is none and page.at < story.appears_at
+    :expired => story.withdrawal is none and page.at >= story.expires_at
+    :no_block => access.is_for_readers(db, id, page.at) and not has_block
+    :crowded_out(crowd) => has_block
+      and is_outranked(page, db, id, story.topic_id)
+      and crowd.is_tally_of(page.places, story.topic_id)
+  }
+}
+
+// Every position that could take the story holds a pinned story or a newer one.
+spec fn is_outranked(page: Edition, db: State, id: Text, topic_id: Str) -> Bool {
+  every place in page.places {
+    if place.slot.takes(topic_id) {
+      place.is_pinned() or page_rules.is_newer(db, place.story_id, id)
+    }
+  }
+}
+
+spec fn Crowd.is_tally_of(self, places: [Place], topic_id: Str) -> Bool {
+  @pinned == places.count(it => it.slot.takes(topic_id) and it.is_pinned())
+    and @newer == places.count(it => it.slot.takes(topic_id) and not it.is_pinned())
+    and @block_titles == places
+      .filter(it => it.slot.takes(topic_id) and it.slot.position == 0)
+      .map(it => it.slot.block_title)
 }
