@@ -33,6 +33,10 @@ export query preview(user: User, db: State, now: Now, time: Moment?) -> Preview 
     every it in result.left_off { it.is_true_of(Edition.of(db, at), db) }
   }
 
+  claim if succeeds and db.is_valid() {
+    lists_all_that_missed(result.left_off, Edition.of(db, at), db)
+  }
+
   page = Edition.of(db, time else now)
   Preview {
     // These are rounded so that the answer, which is followed, doesn't change every second.
@@ -65,9 +69,15 @@ fn left_off(db: State, user: User, page: Edition) -> List<Explained> {
     every it in result { it.is_true_of(page, db) }
   }
 
+  claim if succeeds and page.is_page_of(db) { lists_all_that_missed(result, page, db) }
+
   var nearby = edition.unexpired(db, page.at - 24h)
   nearby.retain((_, saved) => saved.appears_at <= page.at + 24h * 7)
   briefs = stories.newest_first(nearby.keys().map(id => stories.brief(db, user, id, page.at)))
+  prove every id, _ in nearby {
+    any it in briefs { it.id == id }
+  }
+
   briefs.map(it => explained(db, user, page, it)).filter(it => it.verdict is not :placed(_))
 }
 
@@ -108,4 +118,15 @@ export query why(user: User, db: State, now: Now, id: Text, time: Moment?) -> An
 // A reason is put into words from the verdict and the story's two times.
 spec fn Explained.is_true_of(self, page: Edition, db: State) -> Bool {
   @verdict.is_true_of(page, db, @story.id) and @story.has_saved_times(db)
+}
+
+// From a week before a story appears until a day after it expires, it's on the page or in the list.
+spec fn lists_all_that_missed(listed: [Explained], page: Edition, db: State) -> Bool {
+  every id: Text {
+    if db.story(id) is some(saved)
+        and saved.appears_at <= page.at + 168h
+        and page.at - 24h < saved.expires_at {
+      (any place in page.places { place.story_id == id }) != any it in listed { it.story.id == id }
+    }
+  }
 }

@@ -1,4 +1,5 @@
 // What it means for a reply to readers to be right. None of this runs.
+import server/backend { Now }
 import ./access
 import ./layout { Block, Layout }
 import ./page_rules { Row }
@@ -78,6 +79,26 @@ pub proof fn a_live_pin_is_shown(
 
   prove rows(shown, db.layout)[b][p] == id
   prove shown_at(shown, db.layout.blocks[b].id, p) == id
+}
+
+// Which story readers get in each position depends only on the layout, the live stories and the
+// time. So a story that's early or withdrawn leaves no gap or other trace there.
+pub proof fn same_stories_same_front(db: State, other_db: State, now: Now) {
+  require db.is_valid() and other_db.is_valid() and db.layout == other_db.layout
+  require page_rules.have_same_live_stories(db, other_db, now)
+  claim if paper.front(db, now) returns shown and paper.front(other_db, now) returns other {
+    rows(shown, db.layout) == rows(other, other_db.layout)
+  }
+
+  if paper.front(db, now) returns shown and paper.front(other_db, now) returns other {
+    page_rules.only_one_page(
+      rows(shown, db.layout),
+      db,
+      rows(other, other_db.layout),
+      other_db,
+      now,
+    )
+  }
 }
 
 // Each section is one of the blocks, and they're in the layout's order.

@@ -20,6 +20,11 @@ pub fn Version.new(id: Str, saved: Story) -> Version {
 // This takes no `Seen`, since it may be urgent and can be undone. A writer who keeps saving edits
 // mustn't be able to hold it up.
 export mutation withdraw(editor: Staff, edit db: State, edit tx: Tx, id: Text, grounds: Grounds) {
+  claim succeeds == ((old db).story(id) is some(before) and before.withdrawal is none)
+  claim if succeeds {
+    every at: Moment { not access.is_for_readers(db, id, at) }
+  }
+
   var saved = access.story_for_editor(db, editor, id)
   if saved.withdrawal is not none { fail calls.invalid("This story has already been withdrawn.") }
 
