@@ -82,7 +82,7 @@ pub fn Drawn.slots(self) -> List<Slot> {
 }
 
 // This works the other way round from `assemble`. Each story in turn looks for a slot.
-fn plain_page(slots: [Slot], stories: Stories, at: Moment) -> List<Text?> {
+pub fn plain_page(slots: [Slot], stories: Stories, at: Moment) -> List<Text?> {
   var queue = List<(Moment, Text, Text)>()
   for id, story in stories {
     if story.withdrawal is none and story.appears_at <= at < story.expires_at {
