@@ -52,6 +52,6 @@ The brief is silent on these. Each has the answer that the app gives today.
 - A withdrawal needs a reason, which only staff see. A story isn't restored if its words or its earliest time have changed since the editor read it.
 - The desk's "Left off" lists a story from a week before it appears until a day after it expires. A story's own screen explains it at any time.
 - No two topics have the same name, ignoring case. A topic can be removed only if no story or block uses it.
-- People can change their own name, which changes their past bylines and log lines too, but not to a colleague's.
+- People can change their own name, which changes their past bylines and log lines too, but not to a colleague's. Nobody can be invited under a colleague's name either.
 - Times are shown and entered in the zone of the person's device.
 - Only an admin loads the sample, and only while there are no topics or blocks.

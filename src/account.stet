@@ -23,21 +23,24 @@ export query me(user: User, db: State) -> Me {
   }
 }
 
-// A name is a byline, and signs the log, so nobody can take another's.
 export mutation rename(user: User, edit db: State, edit tx: Tx, name: Edit<UserName>) -> UserName {
   old_name = name_of(db, user.id)
   new_name = name.over(old_name)
   if new_name == old_name { return new_name }
 
-  for row in db.names.all() {
-    if row.key() != user.id and unicode.name_key(row.value()) == unicode.name_key(new_name) {
-      fail calls.invalid("Someone else in the newsroom has that name.")
-    }
-  }
-
+  check_name_is_free(db, user.id, new_name)
   db.names.put(user.id, new_name)
   desk_log.write(edit db, edit tx, "Changed their name from {old_name} to {new_name}")
   new_name
+}
+
+// A name is a byline, and signs the log, so nobody can take another's.
+pub fn check_name_is_free(db: State, user_id: Str, name: Str) {
+  for row in db.names.all() {
+    if row.key() != user_id and unicode.name_key(row.value()) == unicode.name_key(name) {
+      fail calls.invalid("Someone else in the newsroom has that name.")
+    }
+  }
 }
 
 // The page calls this twice: the first call mails a code, and the second brings it. Without that, a

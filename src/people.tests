@@ -58,3 +58,20 @@ test "an admin can disable another, even the first, but not themselves" with sce
     expect ann.send(Server.people.set_disabled(ann_id, true)) fails e and e.kind is :forbidden
   })
 }
+
+test "nobody is invited under a colleague's name, which would let them sign the log with it"
+    with scenarios {
+  play(() => {
+    ((eve, _), _) = (invited("Eve", :editor), invited("Ann"))
+    expect eve.send(Server.people.invite(each("Ann", "ANN"), "bo@example.com", :reporter)) fails e
+      and e.message == "Someone else in the newsroom has that name."
+    expect eve.send(Server.people.list()).size == 3
+
+    // An invitation can still be sent again.
+    for _ in 0..2 {
+      eve.send(Server.people.invite("Bo", "bo@example.com", :reporter))
+    }
+
+    expect eve.send(Server.people.list()).size == 4
+  })
+}
