@@ -88,6 +88,16 @@ test "nobody backdates a story, or gives it an expiration that has passed" {
   expect is_allowed(user_id, db => file(edit db, id, saved), now) == may
 }
 
+test "only an admin's first stories, in a paper that had no topics, may be dated in the past" {
+  (role, is_new) = (each(Role.editor, Role.admin), each(true, false))
+  before = if is_new { State {} } else { sample_state() }
+  var after = copy before, tx = saved_state.fake_tx("ann", hour(3), role.rank())
+  after.topics.put("sport", "Sport")
+  file(edit after, "derby", story_about("sport", 1, 9))
+  saved_state.run_rules(before, after, edit tx)
+  expect (tx.broken_rule is none) == (role is :admin and is_new)
+}
+
 test "a story has its topic and its words" {
   expect not is_allowed("ann", db => file(edit db, "fire", story_about("gossip", 0, 9)))
   expect not is_allowed("eve", db => db.topics.remove("city"))
