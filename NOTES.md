@@ -33,7 +33,7 @@ The brief is silent on these. Each has the answer that the app gives today.
 10. A story is filed under its writer's name, keeps that name, and is never deleted.
 11. A story expires after it appears.
 12. A story is pinned in at most one place.
-13. No story, block or pin refers to something that's gone.
+13. No story, block or pin refers to something that's gone, and no two blocks have the same id.
 14. Nobody rewrites the log, or writes in it under another's name.
 
 ## Other rules
@@ -54,4 +54,4 @@ The brief is silent on these. Each has the answer that the app gives today.
 - No two topics have the same name, ignoring case. A topic can be removed only if no story or block uses it.
 - People can change their own name, which changes their past bylines and log lines too, but not to a colleague's. Nobody can be invited under a colleague's name either.
 - Times are shown and entered in the zone of the person's device.
-- Only an admin loads the sample, and only while there are no topics or blocks.
+- Only an admin loads the sample, and only while there are no topics or blocks. Its stories are the only ones that are dated in the past.

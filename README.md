@@ -18,20 +18,37 @@ It's written in Stet, and needs Node 22.15 or later for these.
 Open http://127.0.0.1:8081/desk and sign in. Load the sample paper there, or add topics and blocks under Layout. Invite others under People, and the server prints the link that it would mail them. With no settings, it serves an empty front page that nobody can sign in to.
 
 ## What's proved
-Of `assemble`, in src/assembly.stet, for any positions, stories and time:
+Of the front page that readers are sent, and of a preview "as readers see it" at any time (src/page_rules.stet, src/paper_rules.stet):
 - No story appears twice, and a live pinned story keeps its position.
-- Every other position gets the newest live story of its topic that isn't pinned or higher up, and is empty only if there's none.
-- The same stories give the same page, whatever order they're read in.
-- The kind of reason that's given for leaving a story off is true (src/verdict.stet). For "No room", every position that could take it holds a pinned story or a newer one.
+- Every other position gets the newest live story of its topic that isn't pinned or higher up, and is empty only if there's none. Higher blocks choose first, and are sent first.
+- The same layout, live stories and time put the same story in each position. A story that isn't live makes no difference to that, even if it's pinned.
 
-Of the server:
-- The three queries that send readers stories never return one that's early, expired or withdrawn (src/paper.stet).
-- No mutation lets a reporter change the layout, the pins, the topics or the masthead, withdraw or restore a story, or edit someone else's. None deletes a story, changes who wrote it, leaves it without a topic, rewrites the log or writes in it as someone else (src/state.stet).
+Of all that readers are sent (src/paper.stet):
+- It has no story that's early, expired or withdrawn. Each story comes with its own words, topic, byline and earliest time.
+- The top of the page names just the topics that have a live story. A topic's page has all of its live stories, newest first.
+- A live story is never refused. Any other gets the same refusal as one that never existed, and so does a topic with no live story.
+
+Of the reasons that staff are sent (src/desk.stet, src/verdict.stet):
+- Each is true, for any story and time, and so are the blocks, position, counts and times in it. For "No room", every position that could take the story holds a pinned story or a newer one.
+- "Left off" has every story that isn't on the page, from a week before it appears until a day after it expires.
+
+Of changes (src/state.stet, and the mutations themselves):
+- No mutation lets a reporter change the layout, the pins, the topics or the masthead, withdraw or restore a story, or edit someone else's. None deletes a story, changes who wrote it, rewrites the log or writes in it as another account.
+- Every change leaves the data *valid*: each story has its topic and its words, each block has its own id, a story is pinned in one place at most, and blocks and pins refer to things that exist.
+- Pinning puts the story where it was asked for. Pinning, unpinning, and adding, changing, moving or removing a block leave every other pin where it was.
+- A withdrawal hides the story at every hour, and an edit doesn't restore it.
+- A story is saved with the embargo and the expiration that were typed. No change backdates one, unless an admin makes it in a paper that had no topics, which is how the sample is loaded.
+
+### Where the proofs stop
+- They're about what an export returns or saves. Signing in, the clock, sending the reply and drawing it are outside them, and they say nothing of a call that panics.
+- That readers get no hidden story or topic is proved for any data. The other claims about the page and the reasons are for valid data. A new paper is valid, and data that another release saved is checked at the start.
+- They take the store's word for what it reads and writes, and for ids sorting in the order that stories were filed, which settles a tie.
+- Most say what happens if a call succeeds. That a fair change or a preview is accepted is only tested.
 
 ## What's checked or only tested
-That a story expires after it appears and is pinned in one place at most, and that blocks and pins refer to things that exist, is checked on every change.
+That a story expires after it appears, and that a new block's id is unused, is checked on every change. So are the rules in src/state.stet, as well as being proved. That only an editor sets someone else's name is only checked.
 
-The rest is only tested. That includes reading the unexpired stories for `assemble`, putting the blocks in order for it and its answer back into blocks, the names and counts in a reason, the forecast, that a reader can't tell that a hidden story exists, races, restarts, and everything in the browser. A reader's open page drops a withdrawn story within a few seconds, but not while it's offline. test/full_size.mjs runs the built server with the largest layout and 2,000 current stories.
+The rest is only tested. That includes the desk's board of positions, the forecast, the order of topics, "Updated", that nobody takes a colleague's name, the accounts, that no other route gives a hidden story away, races, restarts, and everything in the browser, such as the wording of a reason. src/edition.tests plays random shifts on the server, and compares the front page, the board and the outlook with a plain model after each step. A reader's open page drops a withdrawn story within a few seconds, but not while it's offline. test/full_size.mjs runs the built server with the largest layout and 2,000 current stories.
 
 ## The code
 Start with src/story.stet, src/layout.stet and src/assembly.stet. src/state.stet has what's saved and its rules, and src/access.stet says who may see what. The screens are in site/src/. After changing a saved type, run `stet accept`.

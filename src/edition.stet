@@ -32,6 +32,8 @@ pub fn Edition.of(db: State, at: Moment) -> Edition {
 
   slots = db.layout.slots()
   page = Edition(slots, unexpired(db, at), at)
+
+  // `assemble` speaks of slots. These two steps put "pinned" and "higher up" in terms of blocks.
   prove every slot in slots {
     if slot.pin is some(id) { page_rules.is_pinned(db.layout, id) }
   }
@@ -82,6 +84,7 @@ pub spec fn Edition.has_slots_of(self, layout: Layout) -> Bool {
   layout.is_laid_out_as(@places.map(place => place.slot))
 }
 
+// The page's stories, cut into a row for each block.
 pub spec fn Edition.rows(self, layout: Layout) -> List<Row> {
   claim page_rules.fits(result, layout)
   claim every b in 0..result.size {

@@ -7,6 +7,7 @@ import ./state { State }
 // A row for each block of the layout, which has the id of the story in each of its positions.
 pub type Row = List<Text?>
 
+// Rules 1 to 3 of NOTES.md. `only_one_page` shows that rule 4 follows from them.
 pub spec fn follows_the_rules(page: [Row], db: State, at: Moment) -> Bool {
   fits(page, db.layout)
     and has_no_repeats(page)

@@ -95,6 +95,7 @@ fn section(db: State, current: Edition, block: Block) -> Section? {
     }
   }
 
+  // Each story keeps its position, and only the empty ones at the end are dropped.
   claim if db.is_valid()
       and row.size == block.pins.size
       and every id in row { id is none or page_rules.is_live_pin(db, id, current.at) } {

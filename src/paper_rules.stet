@@ -31,7 +31,8 @@ pub spec fn is_front_page(shown: [Section], db: State, at: Moment) -> Bool {
   follows_layout(shown, db.layout) and page_rules.follows_the_rules(rows(shown, db.layout), db, at)
 }
 
-// These two are said of the reply itself, in case `rows` misreads it.
+// This and the next lemma restate two of the rules about the reply itself, in case `rows` misreads
+// it.
 pub proof fn no_story_is_shown_twice(
   shown: [Section],
   db: State,

@@ -90,6 +90,7 @@ pub proof fn saved_verdicts_are_true(page: Edition, db: State, id: Text, story: 
   require page.is_page_of(db) and db.story(id) == story
   claim explain(page, id, story).is_true_of(page, db, id)
 
+  // Each place is a position of some block, so the page's rules apply to it.
   prove every i in 0..page.places.size {
     any b in 0..db.layout.blocks.size {
       page.places[i].slot.is_at(db.layout.blocks[b], page.places[i].slot.position)
@@ -101,11 +102,13 @@ pub proof fn saved_verdicts_are_true(page: Edition, db: State, id: Text, story: 
     if place.story_id is some(it) { access.is_for_readers(db, it, page.at) }
   }
 
+  // Each block has a place, so "no place takes it" means that no block does.
   prove every b in 0..db.layout.blocks.size {
     page.places.get(db.layout.start_of(b) + 0) is some(place)
       and place.slot.is_at(db.layout.blocks[b], 0)
   }
 
+  // A live story that's off the page is neither pinned nor higher up, so it lost to newer ones.
   prove if story.is_live(page.at) and not page.places.any(it => it.story_id == id) {
     is_outranked(page, db, id, story.topic_id)
   } by {
