@@ -1,6 +1,7 @@
 #!/usr/bin/env node
 // Runs the built server with the largest layout, the longest story and 2,000 stories that are live
-// or coming. It checks the answers, and prints how long each screen's query takes.
+// or coming, and then with a flood of 8,000 more. It checks the answers, and prints how long each
+// screen's query takes.
 import assert from "node:assert/strict";
 import { spawn } from "node:child_process";
 import { setTimeout as sleep } from "node:timers/promises";
@@ -79,6 +80,19 @@ async function checkLongestStory(topic) {
   assert.equal((await timed("paper/full_story", { id })).body, body);
 }
 
+// One reporter's script could file these. Each has a time of its own within the next day.
+async function checkFlood(topic) {
+  const file = (number) => {
+    const times = { appears_at: minutesFromNow(30 + number / 6), expires_at: minutesFromNow(3000) };
+    return call("filing/add", { filing: { ...filing(number, topic), body: "Spam", ...times } });
+  };
+  for (let i = 0; i < 8000; i += 20) {
+    await Promise.all(Array.from({ length: 20 }, (_, j) => file(i + j)));
+  }
+  const [stay] = await timed("outlook/stays", { id: await file(8100) });
+  assert.deepEqual(stay.placing, { block_title: "Block 0", position: 0, is_pinned: false });
+}
+
 const env = { ...process.env, ADMIN_EMAIL: admin.email, ADMIN_PASSWORD: admin.password };
 const server = spawn(PROGRAM, { env, stdio: "ignore", timeout: 300_000 });
 try {
@@ -87,6 +101,7 @@ try {
   const topics = await fillNewsroom();
   await checkScreens();
   await checkLongestStory(topics[0]);
+  await checkFlood(topics[0]);
 } finally {
   server.kill();
 }
