@@ -7,6 +7,9 @@ import ./layout { Slot }
 pub type Forecast { editions: List<Edition>, pub readonly from: Moment, pub readonly until: Moment }
 
 pub fn Forecast.new(slots: [Slot], stories: Stories, from: Moment, until: Moment) -> Forecast {
+  // However many stories there are, it assembles at most one edition for each minute.
+  claim every i in 0..result.editions.size { from + 1m * i <= result.editions[i].at < until }
+
   var editions = List<Edition>(), at = from
   while at < until {
     page = Edition(slots, stories, at)

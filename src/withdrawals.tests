@@ -1,5 +1,6 @@
 import calls { Edit }
 import tasks
+import test_server
 import test_tabs { becomes_true, css, open_tab }
 import server/scenarios { anonymous }
 import ./filing
@@ -106,5 +107,20 @@ test "a withdrawal is saved once, even if the server crashes or its disk fails" 
     same_call.send(Server.withdrawals.withdraw(id, "One source"))
     expect front_headlines().is_empty()
     expect room.ann.send(Server.desk_log.about_story(id)).size == 2
+  })
+}
+
+test "an editor can withdraw a story from either screen while there's no forecast" with test_tabs {
+  play(() => {
+    room = Newsroom()
+    _ = (room.add_block("Top", none, 1), room.file("Rumor", room.city))
+    tab = room.eve.open_tab("/desk/stories")
+    tab.set_network(:lost_request(test_server.every_time), only: "/_calls/outlook/")
+    clicks: List<Text> =
+      each(["Rumor", "Withdraw"], ["Desk", "More for Top, position 1", "Withdraw…"])
+    for label in clicks { tab.click(label) }
+    tab.type("Reason, for the log", "One source")
+    tab.click("Withdraw story")
+    expect front_headlines().is_empty()
   })
 }
