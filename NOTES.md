@@ -51,6 +51,7 @@ The brief is silent on these. Each has the answer that the app gives today.
 - A block can't be made too small for its pins. Removing a block removes them.
 - A withdrawal needs a reason, which only staff see. A story isn't restored if its words or its earliest time have changed since the editor read it.
 - The desk's "Left off" lists a story from a week before it appears until a day after it expires. A story's own screen explains it at any time.
+- The outlook goes by whole minutes, so it may show a change up to a minute late if a story's times have seconds. The desk and a story's screen open without waiting for it.
 - No two topics have the same name, ignoring case. A topic can be removed only if no story or block uses it.
 - People can change their own name, which changes their past bylines and log lines too, but not to a colleague's. Nobody can be invited under a colleague's name either.
 - Times are shown and entered in the zone of the person's device.

@@ -48,7 +48,7 @@ Of changes (src/state.stet, and the mutations themselves):
 ## What's checked or only tested
 That a story expires after it appears, and that a new block's id is unused, is checked on every change. So are the rules in src/state.stet, as well as being proved. That only an editor sets someone else's name is only checked.
 
-The rest is only tested. That includes the desk's board of positions, the forecast, the order of topics, "Updated", that nobody takes a colleague's name, the accounts, that no other route gives a hidden story away, races, restarts, and everything in the browser, such as the wording of a reason. src/edition.tests plays random shifts on the server, and compares the front page, the board and the outlook with a plain model after each step. A reader's open page drops a withdrawn story within a few seconds, but not while it's offline. test/full_size.mjs runs the built server with the largest layout and 2,000 current stories.
+The rest is only tested. That includes the desk's board of positions, the forecast, the order of topics, "Updated", that nobody takes a colleague's name, the accounts, that no other route gives a hidden story away, races, restarts, and everything in the browser, such as the wording of a reason. src/edition.tests plays random shifts on the server, and compares the front page, the board and the outlook with a plain model after each step. A reader's open page drops a withdrawn story within a few seconds, but not while it's offline. test/full_size.mjs runs the built server with the largest layout and 2,000 current stories, and then with 8,000 more.
 
 ## The code
 Start with src/story.stet, src/layout.stet and src/assembly.stet. src/state.stet has what's saved and its rules, and src/access.stet says who may see what. The screens are in site/src/. After changing a saved type, run `stet accept`.

@@ -3,7 +3,8 @@ import ./assembly { Stories }
 import ./edition { Edition }
 import ./layout { Slot }
 
-// Each edition lasts until the next one's time, and the last until `until`.
+// Each edition lasts until the next one's time, and the last until `until`. The forms only give
+// whole minutes, so a change that comes sooner than that after another is shown a little late.
 pub type Forecast { editions: List<Edition>, pub readonly from: Moment, pub readonly until: Moment }
 
 pub fn Forecast.new(slots: [Slot], stories: Stories, from: Moment, until: Moment) -> Forecast {
@@ -13,7 +14,7 @@ pub fn Forecast.new(slots: [Slot], stories: Stories, from: Moment, until: Moment
   var editions = List<Edition>(), at = from
   while at < until {
     page = Edition(slots, stories, at)
-    at = next_change(page, stories) else until
+    at = max(next_change(page, stories) else until, at + 1m)
     editions.push(page)
   }
 

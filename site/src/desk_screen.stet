@@ -23,7 +23,10 @@ table Tab   | label: Str {
 view DeskScreen(edit at: Moment? = none, edit tab: Tab = :positions) at "/desk" in Newsroom {
   live me = await Server.account.me()
   live preview = await Server.desk.preview(@at)
-  live shortages = await Server.outlook.shortages()
+
+  // The forecast is costly, so it isn't awaited. An editor may be here to withdraw a story.
+  live forecast = Server.outlook.shortages()
+  live shortages = @forecast else []
 
   <title>"Desk"</title>
   <header>
@@ -41,6 +44,8 @@ view DeskScreen(edit at: Moment? = none, edit tab: Tab = :positions) at "/desk" 
       if @shortages.first() is some(first) {
         " {first.block_title} runs short {times.period(first.from, first.until, @preview.now)}. "
         <a href="/desk/outlook">"See the outlook"</a>
+      } else if @forecast is none {
+        " Looking for gaps…"
       }
     </p>
   </div>

@@ -19,9 +19,11 @@ view StoryScreen(id: Text, edit at: Moment? = none) at "/desk/stories/{id}" in N
   live me = await Server.account.me()
   live details = await Server.stories.details(id)
   live answer = await Server.desk.why(id, @at)
-  live stays = await Server.outlook.stays(id)
   live history = await Server.desk_log.about_story(id)
   live story = @details.brief
+
+  // The forecast is costly, so it isn't awaited. An editor may be here to withdraw the story.
+  live stays = Server.outlook.stays(id)
 
   <title>{@story.headline}</title>
   <div class="with-sidebar">
@@ -48,7 +50,7 @@ view StoryScreen(id: Text, edit at: Moment? = none) at "/desk/stories/{id}" in N
         <TimeField at={edit @at} shown={@answer.at}/>
         <Reason explained={@answer.explained} at={@answer.at}/>
       </div>
-      <Stays stays={@stays} now={@answer.now}/>
+      <Stays forecast={@stays} now={@answer.now}/>
       <History lines={@history}/>
     </aside>
   </div>
@@ -74,13 +76,13 @@ view StoryButtons(details: Details, is_editor: Bool) {
   }
 }
 
-view Stays(stays: [Stay], now: Moment) {
+view Stays(forecast: List<Stay>?, now: Moment) {
   <div class="card stack">
     <h2>"The next 24 hours"</h2>
-    if stays.is_empty() {
-      <p class="muted">"As things stand, it won't be on the front page."</p>
-    } else {
-      <ul class="list stays">
+    match forecast {
+      none => <p class="muted">"Working that out…"</p>
+      some([]) => <p class="muted">"As things stand, it won't be on the front page."</p>
+      some(stays) => <ul class="list stays">
         for i, stay in stays key i {
           <li>"{place_name(stay.placing)}, {times.period(stay.from, stay.until, now)}"</li>
         }
