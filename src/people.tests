@@ -1,5 +1,6 @@
+import calls { Edit }
 import test_tabs { open_tab }
-import server/scenarios { TestClient, anonymous, checkpoint }
+import server/scenarios { TestClient, anonymous, checkpoint, start }
 import ./account { mailed_code, signed_in }
 import ./main { play }
 import ./people
@@ -73,5 +74,21 @@ test "nobody is invited under a colleague's name, which would let them sign the 
     }
 
     expect eve.send(Server.people.list()).size == 4
+  })
+}
+
+test "a reporter can't take an editor's name by adding an invisible character" with scenarios {
+  play(() => {
+    ((ann, _), _) = (invited("Ann"), invited("Eve", :editor))
+    expect ann.send(Server.account.rename(Edit.of("Ann", "Eve\u{200B}"))) fails e
+      and e.message == "Someone else in the newsroom has that name."
+  })
+}
+
+test "each admin that the settings add has a name of their own" with scenarios {
+  play(() => {
+    for name in ["second", "third"] { start(["ADMIN_EMAIL={name}@example.com"]) }
+    everyone = signed_in("third").send(Server.people.list())
+    expect everyone.map(person => copy person.name) == ["Admin", "Admin 2", "Admin 3"]
   })
 }
