@@ -1,11 +1,11 @@
 // Joining, signing in, and a user's own account.
 import calls { Edit }
-import unicode
 import server/backend { Password, Session, Tx, User }
 import ../share/joining { anyone_may_join }
 import ./access
 import ./account_mail
 import ./desk_log
+import ./spelling
 import ./state { database, State }
 
 pub type UserName = state.UserName
@@ -37,7 +37,7 @@ export mutation rename(user: User, edit db: State, edit tx: Tx, name: Edit<UserN
 // A name is a byline, and signs the log, so nobody can take another's.
 pub fn check_name_is_free(db: State, user_id: Str, name: Str) {
   for row in db.names.all() {
-    if row.key() != user_id and unicode.name_key(row.value()) == unicode.name_key(name) {
+    if row.key() != user_id and spelling.looks_same(row.value(), name) {
       fail calls.invalid("Someone else in the newsroom has that name.")
     }
   }

@@ -7,6 +7,7 @@ import server/store
 import ./layout { Block, Layout }
 import ./masthead { Motto, PaperName }
 import ./roles { Role }
+import ./spelling
 import ./story { Article, Story }
 
 // A form shows the message that follows each `where`.
@@ -80,6 +81,17 @@ pub State is saved_state.Stored {
 
     only_own_name = names.all_changes(before.names, (user_id, _, _) => user_id == tx.user_id)
     tx.guard_rule("only an editor sets someone else's name", is_editor or only_own_name)
+
+    // This isn't in `invariants`, since an earlier release let two people have one name.
+    names_differ = names.all_new_values(
+      before.names,
+      name => name,
+      name => {
+        names.all().values().count(other => spelling.looks_same(other, name)) == 1
+      },
+    )
+
+    tx.guard_rule("nobody is given a colleague's name", names_differ)
 
     same_topics = topics.all_changes(before.topics, (_, _, _) => false)
     kept_topics = tx.keeps_rule("only an editor changes the topics", is_editor or same_topics)

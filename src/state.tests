@@ -45,6 +45,23 @@ test "only an editor sets someone else's name" {
   expect is_only_for_editors(db => db.names.put("bo", "Bo"))
 }
 
+test "nobody is given a colleague's name" {
+  (name, may) = each(("Anna", true), ("Ann", false), ("ANN", false))
+  expect may == is_allowed("eve", db => {
+    db.names.put("ann", "Ann")
+    db.names.put("bo", name)
+  })
+}
+
+test "two people who already share a name don't stop other changes" {
+  var before = State {}, tx = saved_state.fake_tx("ann", hour(0), Role.reporter.rank())
+  for id in ["first", "second"] { before.names.put(id, "Admin") }
+  var after = copy before
+  after.names.put("ann", "Ann")
+  saved_state.run_rules(before, after, edit tx)
+  expect tx.broken_rule is none
+}
+
 test "only an editor changes the topics and the masthead" {
   expect is_only_for_editors(db => { db.motto = "Lit all night" })
   expect is_only_for_editors(db => db.topics.put("sport", "Sport"))

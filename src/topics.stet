@@ -1,9 +1,9 @@
 // The topics that stories are filed under, and that blocks fill themselves from.
 import calls { Edit, Seen }
 import text_search
-import unicode
 import server/backend { Staff, Tx, User }
 import ./desk_log
+import ./spelling
 import ./state { State }
 
 pub type TopicName = state.TopicName
@@ -74,7 +74,7 @@ export mutation remove(_: Staff, edit db: State, edit tx: Tx, seen: Seen<Topic>)
 
 fn check_name_is_free(db: State, id: Str, name: Str) {
   for other in by_name(db) {
-    if other.id != id and unicode.name_key(other.name) == unicode.name_key(name) {
+    if other.id != id and spelling.looks_same(other.name, name) {
       fail calls.invalid("There's already a topic called {other.name}.", field: "name")
     }
   }
