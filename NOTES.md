@@ -52,7 +52,9 @@ The brief is silent on these. Each has the answer that the app gives today.
 - A withdrawal needs a reason, which only staff see. A story isn't restored if its words or its earliest time have changed since the editor read it.
 - The desk's "Left off" lists a story from a week before it appears until a day after it expires. A story's own screen explains it at any time.
 - The outlook goes by whole minutes, so it may show a change up to a minute late if a story's times have seconds. The desk and a story's screen open without waiting for it.
-- No two topics have the same name, ignoring case. A topic can be removed only if no story or block uses it.
+- No two topics have the same name. A topic can be removed only if no story or block uses it.
 - People can change their own name, which changes their past bylines and log lines too, but not to a colleague's. Nobody can be invited under a colleague's name either.
+- Names of people and topics are compared without regard to case, the kind or amount of space between words, or invisible characters.
+- An admin whom ADMIN_EMAIL adds is named "Admin", or if that's taken, "Admin 2" and so on.
 - Times are shown and entered in the zone of the person's device.
 - Only an admin loads the sample, and only while there are no topics or blocks. Its stories are the only ones that are dated in the past.
