@@ -2,6 +2,7 @@ import test_tabs { BrowserTab, becomes_true, css }
 import server/scenarios
 import ./main { play }
 import ./newsroom { Newsroom }
+import ./pins { spot }
 
 with scenarios
 
@@ -75,5 +76,17 @@ test "a screen that's behind can't overwrite or remove a block" {
       and e.code == "changed_elsewhere"
     expect room.add_block("Lost", "no-such-topic", 1) fails e
       and e.message == "Choose one of the topics."
+  })
+}
+
+test "a block isn't removed if another editor has replaced its pin since it was shown" {
+  play(() => {
+    room = Newsroom()
+    (top, fair) = (room.add_block("Top", none, 1), room.file("Fair", room.city))
+    room.eve.send(Server.pins.pin(spot(top, 0), fair))
+    [as_it_was] = room.eve.send(Server.blocks.list()) else never
+    room.eve.send(Server.pins.pin(spot(top, 0, fair), room.file("Flood", room.city)))
+    expect room.eve.send(Server.blocks.remove(Seen.of(as_it_was))) fails e
+      and e.code == "changed_elsewhere"
   })
 }

@@ -78,6 +78,20 @@ test "a story isn't restored if it has been edited, or withdrawn again, since th
   })
 }
 
+test "a story isn't restored with a longer run, or another topic, than the editor saw" {
+  play(() => {
+    room = Newsroom()
+    as_read = filing_of("Rumor", room.city, until: 10)
+    id = room.ann.send(Server.filing.add(as_read))
+    room.eve.send(Server.withdrawals.withdraw(id, "One source"))
+    late_restore = Server.withdrawals.restore(seen_version(room, id))
+    changed =
+      each(filing_of("Rumor", room.city, until: 900), filing_of("Rumor", room.sport, until: 10))
+    _ = room.ann.send(Server.filing.revise(id, Edit.of(as_read, changed)))
+    expect room.eve.send(late_restore) fails e and e.code == "changed_elsewhere"
+  })
+}
+
 test "a withdrawal holds when it races with an edit and with another withdrawal" {
   play(() => {
     room = Newsroom()
