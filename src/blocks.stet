@@ -74,6 +74,13 @@ export mutation remove(_: Staff, edit db: State, edit tx: Tx, seen: Seen<ListedB
     }
   }
 
+  // Whichever block the editor was shown, that's just how the removed one was.
+  claim if succeeds {
+    every shown: Block {
+      if listed(old db, shown) == seen.value { (old db.layout.blocks).has(shown) }
+    }
+  }
+
   index = db.layout.index_of(seen.value.id)
   seen.check_unchanged(listed(db, db.layout.blocks[index]))
   removed = db.layout.blocks.remove(index)

@@ -35,6 +35,16 @@ export mutation withdraw(editor: Staff, edit db: State, edit tx: Tx, id: Text, g
 
 // An editor only restores the version that they've read.
 export mutation restore(editor: Staff, edit db: State, edit tx: Tx, seen: Seen<Version>) {
+  // Whichever story the editor was shown, readers get that revision, with its topic and its times.
+  claim if succeeds {
+    every shown: Story {
+      if Version(seen.value.id, shown) == seen.value {
+        db.stories.row(seen.value.id) is some(restored)
+          and restored == Story { ..shown, author_id: restored.author_id, withdrawal: none }
+      }
+    }
+  }
+
   id = seen.value.id
   var saved = access.story_for_editor(db, editor, id)
   if saved.withdrawal is none { fail calls.invalid("This story isn't withdrawn.") }
