@@ -48,8 +48,8 @@ The brief is silent on these. Each has the answer that the app gives today.
 - A story of any topic can be pinned anywhere, even before its time, but not while it's expired or withdrawn. Pinning it again moves it.
 - While a pinned story isn't live, its position fills itself. The pin stays until an editor removes or replaces it, so a restored story gets its position back.
 - A pin or a withdrawal takes effect at once, even if it's made while previewing another hour.
-- A block can't be made too small for its pins. Removing a block removes them.
-- A withdrawal needs a reason, which only staff see. A story isn't restored if its words or its earliest time have changed since the editor read it.
+- A block can't be made too small for its pins. Removing a block removes them, and is refused if they have changed since the editor looked.
+- A withdrawal needs a reason, which only staff see. A story isn't restored if its words, topic or times have changed since the editor read it.
 - The desk's "Left off" lists a story from a week before it appears until a day after it expires. A story's own screen explains it at any time.
 - The outlook goes by whole minutes, so it may show a change up to a minute late if a story's times have seconds. The desk and a story's screen open without waiting for it.
 - No two topics have the same name. A topic can be removed only if no story or block uses it.

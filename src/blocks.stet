@@ -6,14 +6,14 @@ import ./layout { Block, Settings }
 import ./state { State }
 import ./topics
 
-pub data ListedBlock { key id: Text, settings: Settings, topic: Text?, pin_count: Int }
+pub data ListedBlock { key id: Text, settings: Settings, topic: Text?, pins: List<Text?> }
 
 pub fn listed(db: State, block: Block) -> ListedBlock {
   ListedBlock {
     id: block.id,
     settings: block.settings(),
     topic: block.topic_id.map(id => topics.name_of(db, id)),
-    pin_count: block.pins.count(pin => pin is not none),
+    pins: block.pins,
   }
 }
 
@@ -66,7 +66,7 @@ export mutation move(_: Staff, edit db: State, edit tx: Tx, id: Text, above: Tex
   desk_log.write(edit db, edit tx, "Moved the block {title} to priority {index + 1}")
 }
 
-// Its pins go with it, so this is refused if it has gained one since the editor looked.
+// Its pins go with it, so this is refused if they have changed since the editor looked.
 export mutation remove(_: Staff, edit db: State, edit tx: Tx, seen: Seen<ListedBlock>) {
   claim if succeeds {
     every block in old db.layout.blocks {
@@ -77,7 +77,7 @@ export mutation remove(_: Staff, edit db: State, edit tx: Tx, seen: Seen<ListedB
   // Whichever block the editor was shown, that's just how the removed one was.
   claim if succeeds {
     every shown: Block {
-      if listed(old db, shown) == seen.value { (old db.layout.blocks).has(shown) }
+      if is_listed_as(old db, shown, seen.value) { (old db.layout.blocks).has(shown) }
     }
   }
 
@@ -94,4 +94,11 @@ fn describe(db: State, settings: Settings) -> Text {
 
 fn check_topic(db: State, settings: Settings) {
   if settings.topic_id is some(id) { topics.check_exists(db, id) }
+}
+
+// ## Words for the claims
+
+// A block whose topic doesn't exist can't be listed at all.
+spec fn is_listed_as(db: State, block: Block, entry: ListedBlock) -> Bool {
+  (if block.topic_id is some(id) { db.topics.row(id) is not none }) and listed(db, block) == entry
 }

@@ -9,12 +9,19 @@ import ./story { Story, Withdrawal }
 pub type Grounds = Text
   where not it.is_blank() and it.char_count() <= 200, "Say why, in up to 200 characters."
 
-// This changes whenever a story's words or its embargo do, and each time that it's withdrawn.
-pub data Version { id: Text, appears_at: Moment, revised_at: Moment?, withdrawn_at: Moment? }
+// This changes whenever a story's words, topic or times do, and each time that it's withdrawn.
+pub data Version {
+  id: Text,
+  topic_id: Text,
+  appears_at: Moment,
+  expires_at: Moment,
+  revised_at: Moment?,
+  withdrawn_at: Moment?,
+}
 
 pub fn Version.new(id: Str, saved: Story) -> Version {
-  Story { appears_at, revised_at, withdrawal, .. } = saved
-  Version { id, appears_at, revised_at, withdrawn_at: withdrawal?.at }
+  Story { topic_id, appears_at, expires_at, revised_at, withdrawal, .. } = saved
+  Version { id, topic_id, appears_at, expires_at, revised_at, withdrawn_at: withdrawal?.at }
 }
 
 // This takes no `Seen`, since it may be urgent and can be undone. A writer who keeps saving edits

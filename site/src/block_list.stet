@@ -68,6 +68,7 @@ fn with_moves(saved: List<ListedBlock>, moves: [(Text, Text?)]) -> List<ListedBl
 
 view BlockSummary(block: ListedBlock) {
   live settings = block.settings
+  live pin_count = block.pins.count(pin => pin is not none)
 
   <span class="sketch sketch-{@settings.style.name}" aria-hidden="true">
     for _ in 0..@settings.size { <i></i> }
@@ -77,7 +78,7 @@ view BlockSummary(block: ListedBlock) {
     <small class="muted">
       "{block.topic else "Any topic"} · {@settings.size.with_noun("story", "stories")} · "
       {style_name(@settings.style)}
-      if block.pin_count > 0 { " · {block.pin_count} pinned" }
+      if @pin_count > 0 { " · {@pin_count} pinned" }
     </small>
   </div>
 }
