@@ -4,6 +4,7 @@ import server/scenarios { anonymous, kill, start, wait }
 import ./filing
 import ./main { play }
 import ./newsroom { Newsroom, filing_of, oclock }
+import ./withdrawals
 
 with scenarios
 
@@ -58,6 +59,23 @@ test "an open page gains a story at its time and loses it at its expiration" wit
     expect not tab.received_text().contains("Flash")
     expect becomes_true(15s, () => tab.is_visible("Flash"))
     expect becomes_true(65s, () => not tab.is_visible("Flash"))
+  })
+}
+
+test "Back doesn't bring a withdrawn story back to the screen" with test_tabs {
+  play(() => {
+    room = Newsroom()
+    (_, id) = (room.add_block("Top", none, 1), room.file("Rumor", room.city))
+    tab = open_tab("/")
+    tab.click("Rumor")
+    tab.click("Front page")
+    room.eve.send(Server.withdrawals.withdraw(id, "Untrue"))
+    expect becomes_true(3s, () => not tab.is_visible("Rumor"))
+
+    // This keeps on the screen what's otherwise there only until the server answers.
+    tab.set_network(:offline)
+    tab.back()
+    expect not tab.screen().contains("Rumor")
   })
 }
 
