@@ -1,4 +1,5 @@
 import calls { Edit }
+import test_server
 import test_tabs { BrowserTab, becomes_true, css, open_tab }
 import server/scenarios { anonymous, kill, start, wait }
 import ./filing
@@ -75,6 +76,47 @@ test "Back doesn't bring a withdrawn story back to the screen" with test_tabs {
     // This keeps on the screen what's otherwise there only until the server answers.
     tab.set_network(:offline)
     tab.back()
+    expect not tab.screen().contains("Rumor")
+  })
+}
+
+type Ending = withdrawal | embargo | expiration
+
+test "neither Back nor Forward shows a story that has gone, on any of the readers' screens"
+    with test_tabs {
+  set_time_limit(5m)
+  play(() => {
+    room = Newsroom()
+    _ = (
+      room.add_block("Top", none, 3),
+      room.file("Fair", room.city),
+      room.file("Derby", room.sport),
+    )
+    rumor = filing.Filing { ..filing_of("Rumor", room.city), expires_at: oclock(9) + 1m }
+    id = room.ann.send(Server.filing.add(rumor))
+
+    tab = open_tab("/topics/{room.sport}")
+    (links, query) =
+      each(("Front page", "front"), ("City", "topic_page"), ("City,Rumor", "full_story"))
+    for label in links.split(',') { tab.click(label) }
+    expect tab.is_visible("Rumor")
+    returns_by_back = each(true, false)
+    if returns_by_back { tab.click("Sport") } else { tab.back() }
+
+    match each(Ending.all) {
+      :withdrawal => room.eve.send(Server.withdrawals.withdraw(id, "Untrue"))
+      :embargo => {
+        postponed = filing_of("Rumor", room.city, from: 20)
+        _ = room.eve.send(Server.filing.revise(id, Edit.of(rumor, postponed)))
+      }
+      :expiration => wait(1m)
+    }
+
+    // Either nothing gets through, or just the screen's own query is lost.
+    wait(5s)
+    lost: Text = each("/_calls/", "/_calls/paper/{query}")
+    tab.set_network(:lost_request(test_server.every_time), only: lost)
+    if returns_by_back { tab.back() } else { tab.forward() }
     expect not tab.screen().contains("Rumor")
   })
 }
