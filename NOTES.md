@@ -43,6 +43,7 @@ The brief is silent on these. Each has the answer that the app gives today.
 - A writer can change their own story's times, even while it's pinned.
 - Readers see "Updated" on a story whose words changed after the minute in which it appeared.
 - A live story that the front page has no room for can still be read, by its link and under its topic.
+- Back and Forward load a reader's page afresh, so that they can't bring back a story that has gone. So they don't work offline.
 - A block has one topic, or takes any. It holds 1 to 12 stories, and a page has at most 24 blocks.
 - Readers aren't shown a block that has no stories, or a topic that has no live one. An empty position above a pinned story is left as a space.
 - A story of any topic can be pinned anywhere, even before its time, but not while it's expired or withdrawn. Pinning it again moves it.

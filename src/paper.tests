@@ -44,6 +44,10 @@ test "a reader gets the newest stories of each block, and finds the rest under t
     tab.click("Fair")
     expect tab.texts(css("article p"))
       == ["Fair, in brief.", "By Ann · Mar 1, 2027, 9:00 AM", "Fair, in full.", "More follows."]
+    tab.back()
+    expect tab.is_visible("Bridge")
+    tab.forward()
+    expect tab.is_visible("Fair, in full.")
   })
 }
 

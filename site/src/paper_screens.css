@@ -15,3 +15,6 @@ nav > a { padding-block: 0.625rem; font-weight: 600 }
 .reading > h1 { font: 700 clamp(2rem, 5vw, 3rem)/1.08 var(--font-serif); letter-spacing: -0.02em }
 .reading > .byline { padding-bottom: 1rem; border-bottom: 1px solid var(--border) }
 .topic-page > :global(article) { padding-top: 1rem; border-top: 1px solid var(--border) }
+
+/* This keeps its height, so that the reader's place on the page isn't lost. */
+.stale { visibility: hidden }

@@ -9,7 +9,17 @@ import ./story_parts { Paragraphs }
 view Paper(children: view()) in Frame {
   live head = await Server.paper.head()
 
+  // Back and Forward bring a screen's old results with them, which may have a story that has since
+  // been withdrawn. So the screen is hidden, and the page is loaded afresh.
+  live is_stale = router.arrival is :back_forward
+
   task live { await Server.follow_changes() }
+
+  task load_afresh {
+    run while @is_stale
+
+    Nav.reload()
+  }
 
   <title>{@head.masthead.name}</title>
   <div class="paper">
@@ -31,7 +41,7 @@ view Paper(children: view()) in Frame {
         }
       </nav>
     </header>
-    <main>children()</main>
+    <main class.stale={@is_stale}>children()</main>
   </div>
 }
 
