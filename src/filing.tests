@@ -131,3 +131,18 @@ test "a story that's half written outlasts a reload, and isn't discarded by one 
     expect tab.value("Story") == ""
   })
 }
+
+test "a story that took hours to write still runs for the 6 hours that are chosen" with test_tabs {
+  play(() => {
+    room = Newsroom()
+    tab = room.ann.open_tab("/desk/stories/new")
+    tab.type("Headline", "Budget passes")
+    tab.type("Story", "It passed.")
+    tab.type("Topic", "City")
+    tab.type("Earliest time to appear", "2027-03-01T04:00")  // as if the form was opened then
+    tab.click("6 hours")
+    tab.click("File story")
+    [filed] = room.ann.send(Server.stories.list(Query {})).rows else panic("there should be one")
+    expect (filed.appears_at, filed.expires_at) == (oclock(9), oclock(15))
+  })
+}
