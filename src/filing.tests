@@ -146,3 +146,24 @@ test "a story that took hours to write still runs for the 6 hours that are chose
     expect (filed.appears_at, filed.expires_at) == (oclock(9), oclock(15))
   })
 }
+
+test "a story is saved with the run that's chosen, whether it's new, live or scheduled"
+    with test_tabs {
+  set_time_limit(5m)
+  play(() => {
+    room = Newsroom()
+    saved_start: Int? = each(none, 9, 30)
+    path = saved_start.map(from => "{room.file("Budget", room.city, from)}/edit") else "new"
+    wait(3h)
+
+    tab = room.ann.open_tab("/desk/stories/{path}")
+    for field in ["Headline", "Story"] { tab.type(field, "Budget passes") }
+    tab.type("Topic", "City")
+    tab.type("Earliest time to appear", "2027-03-01T{each("04", "10", "18")}:00")
+    (label, length) = each(("6 hours", 6h), ("1 week", 168h))
+    tab.click(label)
+    tab.click(css("form .primary"))
+    [saved] = room.ann.send(Server.stories.list(Query {})).rows else panic("there should be one")
+    expect saved.expires_at - saved.appears_at == length
+  })
+}
