@@ -39,6 +39,7 @@ The brief is silent on these. Each has the answer that the app gives today.
 ## Other rules
 - Nobody joins by themselves, since every account can read stories before their time.
 - A story can't be backdated. If its earliest time has passed when it's filed, it's dated from that minute. An edit can't date it earlier than both its old time and now.
+- The form's "Run for" buttons count from when the story would be dated if it were saved at that moment.
 - A new expiration has to be in the future. An expired story can still be corrected.
 - A writer can change their own story's times, even while it's pinned.
 - Readers see "Updated" on a story whose words changed after the minute in which it appeared.

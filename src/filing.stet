@@ -1,6 +1,7 @@
 // Filing a story, and editing it.
 import calls { Edit }
 import server/backend { Tx, User }
+import ../share/dating
 import ./access
 import ./desk_log
 import ./state { State }
@@ -92,7 +93,7 @@ fn checked(db: State, typed: Filing, saved: Story?, now: Moment) -> Filing {
     fail calls.invalid("That time has already passed.", field: "expires_at")
   }
 
-  appears_at = story.without_backdating(typed.appears_at, saved?.appears_at, now)
+  appears_at = dating.without_backdating(typed.appears_at, saved?.appears_at, now)
   if typed.expires_at <= appears_at {
     fail calls.invalid("A story has to expire after it appears.", field: "expires_at")
   }

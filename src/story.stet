@@ -45,21 +45,3 @@ pub fn Story.updated_at(self) -> Moment? {
   at = try @revised_at
   if at.round_down(1m) > @appears_at { at } else { none }
 }
-
-// Returns the time to save when someone asks for a story to appear at `asked`. A story can't be
-// dated before readers could first have seen it. So one that took an hour to write still counts as
-// new. `saved` is the time that it had before, if it's being edited.
-pub fn without_backdating(asked: Moment, saved: Moment?, now: Moment) -> Moment {
-  // This never breaks an embargo, and doesn't move a time that was left alone.
-  claim result >= asked
-  claim if asked >= now or asked == saved { result == asked }
-
-  // A story is dated before this minute only if it already was, and then no earlier than it was.
-  claim result >= now.round_down(1m) or (saved is some(before) and result >= before)
-
-  // A time is moved no further than that takes, so the story isn't held back or made to look newer.
-  claim if result != asked { result <= now.round_down(1m) and result <= (saved else now) }
-
-  this_minute = now.round_down(1m)
-  max(asked, min(saved else this_minute, this_minute))
-}

@@ -1,3 +1,5 @@
+import ../share/dating { without_backdating }
+
 pub fn hour(number: Int) -> Moment { Moment.epoch() + 1h * number }
 
 pub fn story_about(topic_id: Str, from: Int, until: Int) -> Story {

@@ -5,6 +5,7 @@ import locale
 import router
 import widgets/dialog
 import widgets/toasts
+import ../../share/dating
 import ../../src/filing { Filing }
 import ../../src/topics { Topic }
 import ./frame { Field }
@@ -78,7 +79,7 @@ view EditStory(id: Text) at "/desk/stories/{id}/edit" in Newsroom {
     }
   >
     <drafts.Autosave name="story"/>
-    <StoryFields draft={edit @draft} topics={@all_topics}>
+    <StoryFields draft={edit @draft} topics={@all_topics} saved_start={@saved.appears_at}>
       <button class="primary">"Save"</button>
       <button
         type="button"
@@ -93,8 +94,9 @@ view EditStory(id: Text) at "/desk/stories/{id}/edit" in Newsroom {
   </form>
 }
 
-// `children` are the form's buttons.
-view StoryFields(edit draft: Draft<Filing>, topics: [Topic], children: view()) {
+// `children` are the form's buttons. `saved_start` is the earliest time of a story that's being
+// edited.
+view StoryFields(edit draft: Draft<Filing>, topics: [Topic], children: view(), saved_start: Moment? = none) {
   <div class="with-sidebar">
     <div class="stack">
       <Field label="Headline" class="headline-field" value={edit @draft.headline} required/>
@@ -123,16 +125,23 @@ view StoryFields(edit draft: Draft<Filing>, topics: [Topic], children: view()) {
           </select>
         </label>
       </div>
-      <TimeFields draft={edit @draft}/>
+      <TimeFields draft={edit @draft} saved_start={saved_start}/>
       <div class="row">children()</div>
     </div>
   </div>
 }
 
-view TimeFields(edit draft: Draft<Filing>) {
+view TimeFields(edit draft: Draft<Filing>, saved_start: Moment?) {
   var opened_at = Clock.now()
   live start = @draft.appears_at.value()
   live end = @draft.expires_at.value()
+
+  // A run counts from when the story will be dated, which may be later than the time in the form.
+  fn run_for(length: Duration, asked: Moment) {
+    from = dating.without_backdating(asked, saved_start, Clock.now())
+    if from != asked { @draft.appears_at.set(from) }
+    @draft.expires_at.set(from + length)
+  }
 
   <Field
     label="Earliest time to appear"
@@ -148,7 +157,7 @@ view TimeFields(edit draft: Draft<Filing>) {
           type="button"
           class="small"
           aria-pressed={@end == start + length}
-          on.click={@draft.expires_at.set(start + length)}
+          on.click={run_for(length, start)}
         >
           {label}
         </button>
