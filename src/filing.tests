@@ -167,3 +167,18 @@ test "a story is saved with the run that's chosen, whether it's new, live or sch
     expect saved.expires_at - saved.appears_at == length
   })
 }
+
+test "Cancel asks before it discards an edit, unless nothing has been changed" with test_tabs {
+  play(() => {
+    room = Newsroom()
+    tab = room.ann.open_tab("/desk/stories/{room.file("Flood", room.city)}/edit")
+    tab.click("Cancel")
+    tab.click("Edit")
+    tab.type("Story", "An hour's rewriting.")
+    tab.click("Cancel")
+    expect tab.is_visible("Discard your changes?")
+    tab.click("Discard them")
+    tab.click("Edit")
+    expect tab.value("Story") == "Flood, in full.\n\nMore follows."
+  })
+}
