@@ -182,3 +182,16 @@ test "Cancel asks before it discards an edit, unless nothing has been changed" w
     expect tab.value("Story") == "Flood, in full.\n\nMore follows."
   })
 }
+
+test "no one click in a story's form loses what has been typed" with test_tabs {
+  set_time_limit(5m)
+  play(() => {
+    room = Newsroom()
+    id = room.file("Flood", room.city)
+    tab = room.ann.open_tab("/desk/stories/{each("new", "{id}/edit")}")
+    tab.type("Story", "An hour's writing.")
+    buttons = tab.texts(css("main form button"))
+    tab.click(buttons[each(0..buttons.size)])
+    expect tab.screen().contains("An hour's writing.")
+  })
+}
