@@ -1,6 +1,7 @@
 // Filing a story, and editing one. What's typed is kept on the device until it's saved.
 import drafts
 import editing { Draft }
+import form_state
 import locale
 import router
 import widgets/dialog
@@ -71,6 +72,7 @@ view EditStory(id: Text) at "/desk/stories/{id}/edit" in Newsroom {
   <title>"Edit story"</title>
   <h1>"Edit story"</h1>
   <form
+    id="edited-story"
     edits={edit @draft}
     key={id}
     on.submit={
@@ -84,8 +86,15 @@ view EditStory(id: Text) at "/desk/stories/{id}/edit" in Newsroom {
       <button
         type="button"
         on.click={
-          form.reset()
-          router.push("/desk/stories/{id}")
+          if not form_state.is_dirty("edited-story")
+              or await dialog.confirm(
+                "Discard your changes?",
+                accept: "Discard them",
+                is_destructive: true,
+              ) {
+            form.reset()
+            router.push("/desk/stories/{id}")
+          }
         }
       >
         "Cancel"
@@ -96,7 +105,12 @@ view EditStory(id: Text) at "/desk/stories/{id}/edit" in Newsroom {
 
 // `children` are the form's buttons. `saved_start` is the earliest time of a story that's being
 // edited.
-view StoryFields(edit draft: Draft<Filing>, topics: [Topic], children: view(), saved_start: Moment? = none) {
+view StoryFields(
+  edit draft: Draft<Filing>,
+  topics: [Topic],
+  children: view(),
+  saved_start: Moment? = none,
+) {
   <div class="with-sidebar">
     <div class="stack">
       <Field label="Headline" class="headline-field" value={edit @draft.headline} required/>
