@@ -115,9 +115,9 @@ export query why(user: User, db: State, now: Now, id: Text, time: Moment?) -> An
 
 // ## Words for the claims
 
-// A reason is put into words from the verdict and the story's two times.
+// A reason is put into words from the verdict and the story's topic and times.
 spec fn Explained.is_true_of(self, page: Edition, db: State) -> Bool {
-  @verdict.is_true_of(page, db, @story.id) and @story.has_saved_times(db)
+  @verdict.is_true_of(page, db, @story.id) and @story.has_saved_topic_and_times(db)
 }
 
 // From a week before a story appears until a day after it expires, it's on the page or in the list.

@@ -19,6 +19,7 @@ export query candidates(user: User, db: State, now: Now) -> List<Brief> {
 }
 
 export mutation pin(editor: Staff, edit db: State, edit tx: Tx, seen: Seen<Spot>, story_id: Text) {
+  claim db.has_same_times_as(old db)
   claim if succeeds {
     db.layout.has_pin(seen.value.block_id, seen.value.position, story_id)
   }
@@ -42,6 +43,7 @@ export mutation pin(editor: Staff, edit db: State, edit tx: Tx, seen: Seen<Spot>
 }
 
 export mutation unpin(_: Staff, edit db: State, edit tx: Tx, seen: Seen<Spot>) {
+  claim db.has_same_times_as(old db)
   claim if succeeds {
     keeps_other_pins(old db.layout, db.layout, seen.value, moved: none)
   }

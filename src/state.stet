@@ -201,6 +201,14 @@ pub spec fn State.story(self, id: Str) -> Story? {
   if id.size <= Size.max_items() { @stories.row(id) } else { none }
 }
 
+// Every story has the same embargo and expiration in both.
+pub spec fn State.has_same_times_as(self, other: State) -> Bool {
+  every id: Text {
+    @stories.row(id)?.appears_at == other.stories.row(id)?.appears_at
+      and @stories.row(id)?.expires_at == other.stories.row(id)?.expires_at
+  }
+}
+
 // This is true of a new paper, and `rules` proves that every change keeps it true. So the claims
 // about the page can rely on it. `invariants` tests the same of rows that another release saved.
 pub spec fn State.is_valid(self) -> Bool {

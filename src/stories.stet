@@ -25,7 +25,7 @@ pub Brief is fields.Fields
 
 pub fn brief(db: State, user: User, id: Str, at: Moment) -> Brief {
   claim succeeds == (db.story(id) is not none)
-  claim if succeeds { result.id == id and result.has_saved_times(db) }
+  claim if succeeds { result.id == id and result.has_saved_topic_and_times(db) }
 
   saved = access.any_story(db, user, id)
   Brief {
@@ -96,8 +96,9 @@ fn has_words(db: State, user: User, id: Str, saved: Story, words: [Text]) -> Boo
 
 // ## Words for the claims
 
-pub spec fn Brief.has_saved_times(self, db: State) -> Bool {
+pub spec fn Brief.has_saved_topic_and_times(self, db: State) -> Bool {
   db.story(@id) is some(saved)
+    and @topic == db.topics.row(saved.topic_id)
     and @appears_at == saved.appears_at
     and @expires_at == saved.expires_at
 }
