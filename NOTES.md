@@ -1,13 +1,19 @@
 # Notes
 
 ## Open questions
-The brief is silent on these. Each has the answer that the app gives today.
+The brief is silent on these. Each has the answer that the app gives today. The first three can do harm, so settle them before a release.
 
+- **May a writer change a story's times once an editor has pinned it or set them?** Yes, and it's logged. So a reporter can lift an embargo that an editor set, or take their pinned story down by postponing it. And since a pin outlasts its story's expiration, they can rewrite and extend an expired lead story, and it leads again. The alternative is that only an editor changes such a story's times, or that a pin ends when its story expires.
+- **May a writer give a live story a later date?** Yes. It then counts as the newest, so it goes back to the top, and it loses its "Updated". The alternative is to keep a story's date once it has appeared.
+- **What should a reader's open page do while it can't reach the server?** It keeps what it has, and says that it's out of date, so a story that's withdrawn meanwhile stays until it reconnects. The alternative is to blank the paper, even for someone who is reading in a tunnel.
 - **Can a reader open a story after it expires?** No. It leaves the whole site, and not only the front page, so there's no public archive.
 - **What does a preview of a past hour show?** Today's stories, layout and withdrawals, with the clock set back. It isn't a record of what readers saw, and the screen says so.
 - **Which story is the "newest"?** The one whose earliest time to appear is latest. Of two with the same time, it's the one that was filed later.
 - **Does an editor approve a story first?** No. The page has to fill itself while nobody is at the desk.
 - **Who is the duty editor?** Anyone who is an editor. There's no rota.
+- **Which is meant by a time that comes twice, when the clocks go back?** The first, so an embargo for the second 1:30 would end an hour early. The form could ask instead.
+- **Are names that look alike in two alphabets the same name?** No, so "Eve" with a Cyrillic E is allowed beside Eve. The log has every change of name. The alternative is that only editors change names.
+- **Should a real paper offer the sample?** It does, to an admin, until it has a topic or a block. Readers see those made-up, backdated stories, and they can be withdrawn but not deleted.
 
 ## Rules that must always hold
 
@@ -41,7 +47,6 @@ The brief is silent on these. Each has the answer that the app gives today.
 - A story can't be backdated. If its earliest time has passed when it's filed, it's dated from that minute. An edit can't date it earlier than both its old time and now.
 - The form's "Run for" buttons count from when the story would be dated if it were saved at that moment.
 - A new expiration has to be in the future. An expired story can still be corrected.
-- A writer can change their own story's times, even while it's pinned.
 - Readers see "Updated" on a story whose words changed after the minute in which it appeared.
 - A live story that the front page has no room for can still be read, by its link and under its topic.
 - Back and Forward load a reader's page afresh, so that they can't bring back a story that has gone. So they don't work offline.

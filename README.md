@@ -29,7 +29,7 @@ Of all that readers are sent (src/paper.stet):
 - A live story is never refused. Any other gets the same refusal as one that never existed, and so does a topic with no live story.
 
 Of the reasons that staff are sent (src/desk.stet, src/verdict.stet):
-- Each is true, for any story and time, and so are the blocks, position, counts and times in it. For "No room", every position that could take the story holds a pinned story or a newer one.
+- Each is true, for any story and time, and so are the blocks, topic, position, counts and times in it. For "No room", every position that could take the story holds a pinned story or a newer one.
 - "Left off" has every story that isn't on the page, from a week before it appears until a day after it expires.
 
 Of changes (src/state.stet, and the mutations themselves):
@@ -37,7 +37,11 @@ Of changes (src/state.stet, and the mutations themselves):
 - Every change leaves the data *valid*: each story has its topic and its words, each block has its own id, a story is pinned in one place at most, and blocks and pins refer to things that exist.
 - Pinning puts the story where it was asked for. Pinning, unpinning, and adding, changing, moving or removing a block leave every other pin where it was.
 - A withdrawal hides the story at every hour, and an edit doesn't restore it.
+- Pinning, unpinning, withdrawing and restoring change no story's embargo or expiration.
+- A block is removed only if it's just as the editor was shown it, with the same pins. A story is restored only with the topic, the times and the revision that they were shown. That new words make a new revision is only tested.
 - A story is saved with the embargo and the expiration that were typed. No change backdates one, unless an admin makes it in a paper that had no topics, which is how the sample is loaded.
+
+The forecast assembles at most one page for each minute, however many stories there are (src/forecast.stet).
 
 ### Where the proofs stop
 - They're about what an export returns or saves. Signing in, the clock, sending the reply and drawing it are outside them, and they say nothing of a call that panics.
@@ -46,9 +50,9 @@ Of changes (src/state.stet, and the mutations themselves):
 - Most say what happens if a call succeeds. That a fair change or a preview is accepted is only tested.
 
 ## What's checked or only tested
-That a story expires after it appears, and that a new block's id is unused, is checked on every change. So are the rules in src/state.stet, as well as being proved. That only an editor sets someone else's name is only checked.
+That a story expires after it appears, and that a new block's id is unused, is checked on every change. So are the rules in src/state.stet, as well as being proved. That only an editor sets someone else's name, and that nobody is given a colleague's, are only checked.
 
-The rest is only tested. That includes the desk's board of positions, the forecast, the order of topics, "Updated", that nobody takes a colleague's name, the accounts, that no other route gives a hidden story away, races, restarts, and everything in the browser, such as the wording of a reason. src/edition.tests plays random shifts on the server, and compares the front page, the board and the outlook with a plain model after each step. A reader's open page drops a withdrawn story within a few seconds, but not while it's offline. test/full_size.mjs runs the built server with the largest layout and 2,000 current stories, and then with 8,000 more.
+The rest is only tested. That includes the desk's board of positions, what the forecast says, the order of topics, "Updated", which names look the same, that a story's words and topic are saved as typed, the accounts, that no other route gives a hidden story away, races, restarts, and everything in the browser, such as the wording of a reason. src/edition.tests plays random shifts on the server, and compares the front page, the board and the outlook with a plain model after each step. A reader's open page drops a withdrawn story within a few seconds, but not while it's offline. test/full_size.mjs runs the built server with the largest layout and 2,000 current stories, and then with 8,000 more.
 
 ## The code
 Start with src/story.stet, src/layout.stet and src/assembly.stet. src/state.stet has what's saved and its rules, and src/access.stet says who may see what. The screens are in site/src/. After changing a saved type, run `stet accept`.
