@@ -172,6 +172,10 @@ pub fn Layout.pin(edit self, index: Size, position: Size, story_id: Str) {
 
 pub fn Layout.pinned_ids(self) -> List<Text> { @slots().filter_map(slot => copy slot.pin) }
 
+pub fn Layout.is_pinned(self, story_id: Str) -> Bool {
+  @blocks.any(block => block.pins.any(pin => pin == story_id))
+}
+
 // ## Words for the claims
 
 pub spec fn Layout.has_distinct_ids(self) -> Bool {

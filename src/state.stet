@@ -4,8 +4,10 @@ import server/members
 import server/private_rows { Private }
 import server/saved_state
 import server/store
+import ./access { is_for_readers }
 import ./layout { Block, Layout }
 import ./masthead { Motto, PaperName }
+import ./page_rules
 import ./roles { Role }
 import ./spelling
 import ./story { Article, Story }
@@ -138,6 +140,15 @@ pub State is saved_state.Stored {
     kept_times = tx.keeps_rule("a story isn't backdated", is_sample or none_backdated)
     proved require kept_times
 
+    desk_times_stay = stories.all_changes(before.stories, (id, old_story, new_story) => {
+      (some(was), some(saved)) = (old_story, new_story) else return true
+      not before.layout.is_pinned(id) or is_at_most_postponed(was, saved, tx.now)
+    })
+
+    kept_desk_times =
+      tx.keeps_rule("a reporter can only postpone the desk's times", is_editor or desk_times_stay)
+    proved require kept_desk_times
+
     log_is_honest = log.all_changes(before.log, (_, old_entry, new_entry) => {
       old_entry is none and new_entry?.user_id == tx.user_id
     })
@@ -147,6 +158,7 @@ pub State is saved_state.Stored {
 
     if not tx.skips_proof {
       proved require if before.is_valid() { after.is_valid() }
+      proved require is_editor or undoes_no_pin(before, after, tx.now)
     }
   }
 
@@ -194,6 +206,12 @@ fn is_backdated(saved: Story, before: Story?, now: Moment) -> Bool {
     or (saved.expires_at != before?.expires_at and saved.expires_at <= now)
 }
 
+// Whether a change has left a story's times alone, or has only extended an embargo that's still on.
+fn is_at_most_postponed(was: Story, saved: Story, now: Moment) -> Bool {
+  saved.expires_at == was.expires_at
+    and (saved.appears_at == was.appears_at or now < was.appears_at < saved.appears_at)
+}
+
 // ## Words for the claims
 
 // A claim's texts have no limit on their size, and a table's keys do.
@@ -206,6 +224,20 @@ pub spec fn State.has_same_times_as(self, other: State) -> Bool {
   every id: Text {
     @stories.row(id)?.appears_at == other.stories.row(id)?.appears_at
       and @stories.row(id)?.expires_at == other.stories.row(id)?.expires_at
+  }
+}
+
+// A live pinned story holds its position for as long as it would have, and an expired one stays
+// away.
+spec fn undoes_no_pin(before: State, after: State, now: Moment) -> Bool {
+  after.layout == before.layout and every id: Text {
+    if page_rules.is_pinned(before.layout, id) and before.story(id) is some(was) {
+      every at: Moment {
+        (if is_for_readers(before, id, now) and is_for_readers(before, id, at) {
+          is_for_readers(after, id, at)
+        }) and (if was.expires_at <= now <= at { not is_for_readers(after, id, at) })
+      }
+    }
   }
 }
 

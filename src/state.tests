@@ -28,7 +28,10 @@ fn words(headline: Str) -> Private<Article> {
 
 // Eve is an editor, and everyone else is a reporter.
 fn is_allowed(user_id: Str, make_edit: fn(edit State), now: Moment = Moment.epoch()) -> Bool {
-  before = sample_state()
+  is_allowed_in(sample_state(), user_id, make_edit, now)
+}
+
+fn is_allowed_in(before: State, user_id: Str, make_edit: fn(edit State), now: Moment) -> Bool {
   role: Role = if user_id == "eve" { :editor } else { :reporter }
   var after = copy before, tx = saved_state.fake_tx(user_id, now, role.rank())
   make_edit(edit after)
@@ -113,6 +116,25 @@ test "only an admin's first stories, in a paper that had no topics, may be dated
   file(edit after, "derby", story_about("sport", 1, 9))
   saved_state.run_rules(before, after, edit tx)
   expect (tx.broken_rule is none) == (role is :admin and is_new)
+}
+
+test "a reporter can only postpone the desk's times, and only before the story's time has come" {
+  var before = sample_state()
+  was = story_about("city", 3, 9)
+  file(edit before, "verdict", was)
+  before.layout.blocks.push(block_of("top", none, [none, "verdict"]))
+  (now, from, until, may) = each(
+    (hour(1), 4, 9, true),
+    (hour(1), 2, 9, false),
+    (hour(1), 3, 8, false),
+    (hour(1), 4, 10, false),
+    (hour(3) - 1ms, 4, 9, true),
+    (hour(3), 4, 9, false),
+    (hour(10), 3, 12, false),
+  )
+  saved = Story { ..was, appears_at: hour(from), expires_at: hour(until) }
+  expect is_allowed_in(before, "ann", db => db.stories.put("verdict", saved), now) == may
+  expect is_allowed_in(before, "eve", db => db.stories.put("verdict", saved), now)
 }
 
 test "a story has its topic and its words" {
