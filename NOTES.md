@@ -42,9 +42,15 @@ The brief is silent on these. Each has the answer that the app gives today. The 
 13. No story, block or pin refers to something that's gone, and no two blocks have the same id.
 14. Nobody rewrites the log, or writes in it under another's name.
 
+### A story's times
+15. Nothing that a reporter does takes a live pinned story out of its position, or brings back a pinned story that has expired.
+
 ## Other rules
 - Nobody joins by themselves, since every account can read stories before their time.
 - A story can't be backdated. If its earliest time has passed when it's filed, it's dated from that minute. An edit can't date it earlier than both its old time and now.
+- A story's times are *the desk's* while it's pinned, whether or not it's live.
+- A reporter can't change the desk's times, except to make an earliest time that's still to come later. They can always correct their story's words and topic.
+- A refusal names the field, gives the reason and says to ask an editor. Nothing in that edit is saved or logged. It goes by the time that was typed, even one that the rule against backdating would have put back.
 - The form's "Run for" buttons count from when the story would be dated if it were saved at that moment.
 - A new expiration has to be in the future. An expired story can still be corrected.
 - Readers see "Updated" on a story whose words changed after the minute in which it appeared.

@@ -6,6 +6,7 @@ import server/private_rows { Private }
 import ./roles { Role }
 import ./state { State }
 import ./story { Article, Story }
+import ./time_locks { Locks }
 
 // ## Readers
 
@@ -72,4 +73,10 @@ pub fn story_to_edit(db: State, user: User, id: Str) -> Story {
   }
 
   saved
+}
+
+pub fn locks_for(db: State, user: User, id: Str, now: Moment) -> Locks {
+  saved = story_to_edit(db, user, id)
+  if is_editor(user) { return Locks {} }
+  time_locks.for_reporter(saved, db.layout.is_pinned(id), now)
 }

@@ -56,7 +56,7 @@ fn Shift.act(edit self, step: Step, edit dice: random.Rng) {
   (i, other) = (dice.below(@slots.size), dice.below(@slots.size + 2))
   match step {
     :file => @file(typed)
-    :revise => @revise(@any_id(edit dice), typed)
+    :revise => @revise(typed, edit dice)
     :withdraw_or_restore => @withdraw_or_restore(@any_id(edit dice))
     :pin => @pin(i, @any_id(edit dice))
     :unpin => {
@@ -92,18 +92,29 @@ fn Shift.file(edit self, typed: filing.Filing) {
   }
 }
 
-fn Shift.revise(edit self, id: Str, typed: filing.Filing) {
-  _ = @room.ann.send(
-    Server.filing.revise(id, Edit.of(@room.ann.send(Server.filing.to_edit(id)), typed))
-  )
+// Edits some story, and leaves each of its times alone half of the time.
+fn Shift.revise(edit self, take typed: filing.Filing, edit dice: random.Rng) {
+  id = @any_id(edit dice)
   was = @filed.get(id) else never
-  earliest = min(was.appears_at, oclock(@hour))
-  @filed[id] = Story {
-    ..was,
-    topic_id: typed.topic_id,
-    appears_at: max(typed.appears_at, earliest),
-    expires_at: typed.expires_at,
+  if dice.below(2) == 0 { typed.appears_at = was.appears_at }
+  if dice.below(2) == 0 { typed.expires_at = was.expires_at }
+
+  revision = Server.filing.revise(id, Edit.of(@room.ann.send(Server.filing.to_edit(id)), typed))
+  appears_at = max(typed.appears_at, min(was.appears_at, oclock(@hour)))
+  if typed.expires_at <= appears_at or not @may_ann_set_times(id, typed) {
+    expect @room.ann.send(revision) fails e and e.kind is :invalid
+    return
   }
+
+  _ = @room.ann.send(revision)
+  @filed[id] = Story { ..was, topic_id: typed.topic_id, appears_at, expires_at: typed.expires_at }
+}
+
+fn Shift.may_ann_set_times(self, id: Str, typed: filing.Filing) -> Bool {
+  was = @filed.get(id) else never
+  if not @slots.any(slot => slot.pin == id) { return true }
+  is_postponed = oclock(@hour) < was.appears_at < typed.appears_at
+  typed.expires_at == was.expires_at and (typed.appears_at == was.appears_at or is_postponed)
 }
 
 fn Shift.withdraw_or_restore(edit self, id: Str) {

@@ -61,7 +61,9 @@ export mutation revise(
 
   saved = access.story_to_edit(db, user, id)
   article = access.article(db, user, id)
-  filing = checked(db, change.over(Filing(saved, article)), saved, tx.now)
+  typed = change.over(Filing(saved, article))
+  access.locks_for(db, user, id, tx.now).check(saved, typed.appears_at, typed.expires_at)
+  filing = checked(db, typed, saved, tx.now)
   changed = changed_parts(Filing(saved, article), filing)
   if changed.is_empty() { return filing }
 

@@ -1,0 +1,44 @@
+// Which of a story's times its writer can't change, and why. The form shows these locks, and an
+// edit is checked against them.
+import calls
+import ./story { Story }
+
+// `why` is written for the reporter.
+pub data Lock { why: Text, may_postpone: Bool = false }
+
+pub data Locks { appears_at: Lock? = none, expires_at: Lock? = none }
+
+pub fn for_reporter(saved: Story, is_pinned: Bool, now: Moment) -> Locks {
+  if not is_pinned { return Locks {} }
+
+  cause = "This story is pinned"
+  Locks {
+    appears_at: if now < saved.appears_at {
+      only_later(cause)
+    } else {
+      fixed("earliest time", cause)
+    },
+    expires_at: fixed("expiration", cause),
+  }
+}
+
+fn fixed(time: Str, cause: Str) -> Lock {
+  Lock { why: "{cause}, so you can't change its {time}. Ask an editor." }
+}
+
+fn only_later(cause: Str) -> Lock {
+  why = "{cause}, so you can only postpone it. Ask an editor to make its earliest time sooner."
+  Lock { why, may_postpone: true }
+}
+
+// Fails with a message for the field, if the times that were typed break a lock.
+pub fn Locks.check(self, saved: Story, appears_at: Moment, expires_at: Moment) {
+  check_field("appears_at", @appears_at, saved.appears_at, appears_at)
+  check_field("expires_at", @expires_at, saved.expires_at, expires_at)
+}
+
+fn check_field(field: Str, found: Lock?, saved: Moment, typed: Moment) {
+  lock = found else return
+  if typed == saved or (lock.may_postpone and typed > saved) { return }
+  fail calls.invalid(lock.why, field: field)
+}
