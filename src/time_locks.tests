@@ -1,13 +1,16 @@
 // Which of a story's times its writer may change. Each scene begins at noon.
-import calls { CallError, Edit }
+import calls { CallError, Edit, Seen }
 import extra/data_table { Query }
-import server/scenarios { TestClient, wait }
+import server/scenarios { TestClient, anonymous, kill, start, wait }
+import ./account { signed_in }
 import ./desk_log
 import ./filing { Filing }
 import ./main { play }
 import ./newsroom { Newsroom, oclock }
 import ./paper { front_headlines }
 import ./pins { spot }
+import ./stories
+import ./withdrawals
 
 with scenarios
 
@@ -31,6 +34,12 @@ fn Day.pin(self, id: Str) { @room.eve.send(Server.pins.pin(spot(@top, 0), id)) }
 fn Day.saved(self, id: Str) -> Filing { @room.eve.send(Server.filing.to_edit(id)) }
 fn Day.log_size(self) -> Int { @room.eve.send(Server.desk_log.list(Query {})).total }
 
+fn Day.withdraw_and_restore(self, id: Str) {
+  @room.eve.send(Server.withdrawals.withdraw(id, "One source"))
+  version = @room.eve.send(Server.stories.details(id)).version
+  @room.eve.send(Server.withdrawals.restore(Seen.of(version)))
+}
+
 // Makes an edit, which has to be saved just as it was typed.
 fn Day.revise(self, who: TestClient, id: Str, change: fn(edit Filing)) {
   was = @saved(id)
@@ -51,7 +60,19 @@ fn Day.refusal(self, id: Str, change: fn(edit Filing)) -> (Text?, Text) {
   panic("the edit was accepted")
 }
 
+fn is_readable(id: Str) -> Bool {
+  anonymous().post_call(Server.paper.full_story(id)).status() == 200
+}
+
 const pinned = "This story is pinned"
+const retimed = "An editor has set this story's times"
+
+fn later_start(cause: Str) -> (Text?, Text) {
+  (
+    "appears_at",
+    "{cause}, so you can only postpone it. Ask an editor to make its earliest time sooner.",
+  )
+}
 
 fn fixed_start(cause: Str) -> (Text?, Text) {
   ("appears_at", "{cause}, so you can't change its earliest time. Ask an editor.")
@@ -96,5 +117,59 @@ test "a reporter can't bring back an expired story until it's unpinned" {
     day.revise(day.room.ann, id, it => { it.expires_at = oclock(21) })
     expect front_headlines() == ["Flood", "Fire"]
     expect day.saved(id).appears_at == oclock(12)
+  })
+}
+
+test "a reporter can only postpone a story that an editor has moved, even after a restart" {
+  play(() => {
+    day = Day()
+    editor = if each(true, false) { day.room.eve } else { signed_in("admin") }
+    id = day.file("Verdict", from: 14)
+    day.revise(editor, id, it => { it.appears_at = oclock(20) })
+    kill()
+    start([])
+    for sooner in [oclock(12), oclock(20) - 1m] {
+      expect day.refusal(id, it => { it.appears_at = sooner }) == later_start(retimed)
+    }
+
+    day.revise(day.room.ann, id, it => { it.appears_at = oclock(21) })
+    expect day.refusal(id, it => { it.appears_at = oclock(20) }) == later_start(retimed)
+    for hour in [11, 35, 37] {
+      expect day.refusal(id, it => { it.expires_at = oclock(hour) }) == fixed_expiration(retimed)
+    }
+
+    expect not is_readable(id)
+    day.revise(editor, id, it => { it.appears_at = oclock(12) })
+    expect is_readable(id)
+    expect day.refusal(id, it => { it.appears_at = oclock(20) }) == fixed_start(retimed)
+  })
+}
+
+test "an editor's new expiration makes both times the desk's, whatever is done afterwards" {
+  play(() => {
+    day = Day()
+    id = day.file("Verdict", from: 14)
+    day.revise(day.room.eve, id, it => { it.expires_at = oclock(20) })
+    day.revise(day.room.eve, id, it => { it.expires_at = oclock(36) })
+    day.revise(day.room.eve, id, it => { it.headline = "Guilty" })
+    day.revise(day.room.ann, id, it => { it.headline = "Not guilty" })
+    day.withdraw_and_restore(id)
+    day.pin(id)
+    day.room.eve.send(Server.pins.unpin(spot(day.top, 0, id)))
+    expect day.refusal(id, it => { it.appears_at = oclock(13) }) == later_start(retimed)
+  })
+}
+
+test "an editor's new words, topic, withdrawal and restoration leave the times to the writer" {
+  play(() => {
+    day = Day()
+    id = day.file("Budget", from: 14)
+    day.revise(day.room.eve, id, it => {
+      it.headline = "Budget passes"
+      it.topic_id = day.room.sport
+    })
+
+    day.withdraw_and_restore(id)
+    day.revise(day.room.ann, id, it => { it.appears_at = oclock(13) })
   })
 }
