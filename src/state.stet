@@ -140,9 +140,20 @@ pub State is saved_state.Stored {
     kept_times = tx.keeps_rule("a story isn't backdated", is_sample or none_backdated)
     proved require kept_times
 
+    marks_are_true = stories.all_changes(before.stories, (_, old_story, new_story) => {
+      saved = new_story else return true
+      was = old_story else return not saved.is_retimed
+      times_differ = (saved.appears_at, saved.expires_at) != (was.appears_at, was.expires_at)
+      saved.is_retimed == (was.is_retimed or (is_editor and times_differ))
+    })
+
+    kept_marks = tx.keeps_rule("a story records whether an editor has retimed it", marks_are_true)
+    proved require kept_marks
+
     desk_times_stay = stories.all_changes(before.stories, (id, old_story, new_story) => {
       (some(was), some(saved)) = (old_story, new_story) else return true
-      not before.layout.is_pinned(id) or is_at_most_postponed(was, saved, tx.now)
+      are_the_desks = was.is_retimed or before.layout.is_pinned(id)
+      not are_the_desks or is_at_most_postponed(was, saved, tx.now)
     })
 
     kept_desk_times =
@@ -159,6 +170,7 @@ pub State is saved_state.Stored {
     if not tx.skips_proof {
       proved require if before.is_valid() { after.is_valid() }
       proved require is_editor or undoes_no_pin(before, after, tx.now)
+      proved require is_editor or lifts_no_desk_limit(before, after)
     }
   }
 
@@ -236,6 +248,19 @@ spec fn undoes_no_pin(before: State, after: State, now: Moment) -> Bool {
         (if is_for_readers(before, id, now) and is_for_readers(before, id, at) {
           is_for_readers(after, id, at)
         }) and (if was.expires_at <= now <= at { not is_for_readers(after, id, at) })
+      }
+    }
+  }
+}
+
+// If a story's times are the desk's, readers can't open it at any new time, and it expires when it
+// did.
+spec fn lifts_no_desk_limit(before: State, after: State) -> Bool {
+  every id: Text {
+    if before.story(id) is some(was)
+        and (was.is_retimed or page_rules.is_pinned(before.layout, id)) {
+      after.story(id)?.expires_at == was.expires_at and every at: Moment {
+        if is_for_readers(after, id, at) { is_for_readers(before, id, at) }
       }
     }
   }

@@ -84,7 +84,8 @@ test "a story keeps its writer's name, and isn't deleted" {
 
 test "a reporter changes only their own stories" {
   (user_id, may) = each(("ann", true), ("eve", true), ("bo", false))
-  expect is_allowed(user_id, db => db.stories.put("flood", story_about("city", 1, 9))) == may
+  moved = Story { ..story_about("city", 1, 9), is_retimed: user_id == "eve" }
+  expect is_allowed(user_id, db => db.stories.put("flood", moved)) == may
   expect is_allowed(user_id, db => db.articles.put("flood", words("Other news"))) == may
 }
 
@@ -104,7 +105,8 @@ test "nobody backdates a story, or gives it an expiration that has passed" {
     ("flood", 0, 3, false),
   )
   author_id = if id == "fire" { user_id } else { "ann" }
-  saved = Story { ..story_about("city", from, until), author_id }
+  is_retimed = id == "flood" and user_id == "eve"
+  saved = Story { ..story_about("city", from, until), author_id, is_retimed }
   expect is_allowed(user_id, db => file(edit db, id, saved), now) == may
 }
 
@@ -120,9 +122,12 @@ test "only an admin's first stories, in a paper that had no topics, may be dated
 
 test "a reporter can only postpone the desk's times, and only before the story's time has come" {
   var before = sample_state()
-  was = story_about("city", 3, 9)
+  was = Story { ..story_about("city", 3, 9), is_retimed: each(true, false) }
   file(edit before, "verdict", was)
-  before.layout.blocks.push(block_of("top", none, [none, "verdict"]))
+  if not was.is_retimed {
+    before.layout.blocks.push(block_of("top", none, [none, "verdict"]))
+  }
+
   (now, from, until, may) = each(
     (hour(1), 4, 9, true),
     (hour(1), 2, 9, false),
@@ -134,7 +139,22 @@ test "a reporter can only postpone the desk's times, and only before the story's
   )
   saved = Story { ..was, appears_at: hour(from), expires_at: hour(until) }
   expect is_allowed_in(before, "ann", db => db.stories.put("verdict", saved), now) == may
-  expect is_allowed_in(before, "eve", db => db.stories.put("verdict", saved), now)
+  expect is_allowed_in(before, "eve", db => db.stories.put("verdict", retimed(saved)), now)
+}
+
+fn retimed(saved: Story) -> Story { Story { ..saved, is_retimed: true } }
+
+test "a story is marked as retimed just when an editor changes a time, and stays so" {
+  (same, moved) =
+    (story_about("city", 0, 9), each(story_about("city", 1, 9), story_about("city", 0, 8)))
+  expect is_only_for_editors(db => db.stories.put("flood", retimed(moved)))
+  expect not is_allowed("eve", db => db.stories.put("flood", moved))
+  expect not is_allowed("eve", db => db.stories.put("flood", retimed(same)))
+  expect not is_allowed("ann", db => file(edit db, "fire", retimed(same)))
+
+  var before = sample_state()
+  before.stories.put("flood", retimed(same))
+  expect not is_allowed_in(before, each("ann", "eve"), db => db.stories.put("flood", same), hour(0))
 }
 
 test "a story has its topic and its words" {

@@ -15,7 +15,8 @@ pub data Article { headline: Headline, summary: Summary, body: Body }
 
 pub data Withdrawal { editor_id: Text, at: Moment }
 
-// `revised_at` is when its words were last changed.
+// `revised_at` is when its words were last changed. `is_retimed` says whether an editor has ever
+// changed either of its times.
 pub data Story {
   author_id: Text,
   topic_id: Text,
@@ -23,6 +24,7 @@ pub data Story {
   expires_at: Moment,
   revised_at: Moment? = none,
   withdrawal: Withdrawal? = none,
+  is_retimed: Bool = false,
 } where appears_at < expires_at
 
 pub type Status = scheduled | live | expired | withdrawn
