@@ -20,7 +20,16 @@ import ./withdrawals
 // The model keeps no blocks, but only the slots from the top of the page down.
 data Shift { room: Newsroom, hour: Int = 9, slots: List<Slot> = [], filed: Stories = Stories() }
 
-type Step = file | revise | withdraw_or_restore | pin | unpin | move | wait | restart
+type Step =
+  | file
+  | revise
+  | revise_as_editor
+  | withdraw_or_restore
+  | pin
+  | unpin
+  | move
+  | wait
+  | restart
 
 test "readers, the desk and the outlook agree with a plain model after each step" (seed: u32)
     with scenarios {
@@ -32,7 +41,7 @@ test "readers, the desk and the outlook agree with a plain model after each step
     shift.add_block("Back", copy shift.room.sport)
 
     var steps = List<Step>()
-    for _ in 0..3 { steps.extend(Step.all + [:file, :pin]) }
+    for _ in 0..3 { steps.extend(Step.all + [:file, :pin, :revise]) }
     dice.shuffle(edit steps)
     for step in [Step.file] + steps {
       shift.act(step, edit dice)
@@ -56,7 +65,8 @@ fn Shift.act(edit self, step: Step, edit dice: random.Rng) {
   (i, other) = (dice.below(@slots.size), dice.below(@slots.size + 2))
   match step {
     :file => @file(typed)
-    :revise => @revise(typed, edit dice)
+    :revise => @revise(typed, is_editor: false, edit dice)
+    :revise_as_editor => @revise(typed, is_editor: true, edit dice)
     :withdraw_or_restore => @withdraw_or_restore(@any_id(edit dice))
     :pin => @pin(i, @any_id(edit dice))
     :unpin => {
@@ -93,26 +103,29 @@ fn Shift.file(edit self, typed: filing.Filing) {
 }
 
 // Edits some story, and leaves each of its times alone half of the time.
-fn Shift.revise(edit self, take typed: filing.Filing, edit dice: random.Rng) {
+fn Shift.revise(edit self, take typed: filing.Filing, is_editor: Bool, edit dice: random.Rng) {
   id = @any_id(edit dice)
   was = @filed.get(id) else never
   if dice.below(2) == 0 { typed.appears_at = was.appears_at }
   if dice.below(2) == 0 { typed.expires_at = was.expires_at }
 
-  revision = Server.filing.revise(id, Edit.of(@room.ann.send(Server.filing.to_edit(id)), typed))
+  who = if is_editor { @room.eve } else { @room.ann }
+  revision = Server.filing.revise(id, Edit.of(who.send(Server.filing.to_edit(id)), typed))
   appears_at = max(typed.appears_at, min(was.appears_at, oclock(@hour)))
-  if typed.expires_at <= appears_at or not @may_ann_set_times(id, typed) {
-    expect @room.ann.send(revision) fails e and e.kind is :invalid
+  if typed.expires_at <= appears_at or not (is_editor or @may_ann_set_times(id, typed)) {
+    expect who.send(revision) fails e and e.kind is :invalid
     return
   }
 
-  _ = @room.ann.send(revision)
-  @filed[id] = Story { ..was, topic_id: typed.topic_id, appears_at, expires_at: typed.expires_at }
+  _ = who.send(revision)
+  moved = Story { ..was, appears_at, expires_at: typed.expires_at }
+  is_retimed = was.is_retimed or (is_editor and moved != was)
+  @filed[id] = Story { ..moved, topic_id: typed.topic_id, is_retimed }
 }
 
 fn Shift.may_ann_set_times(self, id: Str, typed: filing.Filing) -> Bool {
   was = @filed.get(id) else never
-  if not @slots.any(slot => slot.pin == id) { return true }
+  if not was.is_retimed and not @slots.any(slot => slot.pin == id) { return true }
   is_postponed = oclock(@hour) < was.appears_at < typed.appears_at
   typed.expires_at == was.expires_at and (typed.appears_at == was.appears_at or is_postponed)
 }

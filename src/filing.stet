@@ -69,7 +69,9 @@ export mutation revise(
 
   Filing { topic_id, appears_at, expires_at, .. } = filing
   revised_at: Moment? = if filing.article() == article { saved.revised_at } else { tx.now }
-  db.stories.put(id, Story { ..saved, topic_id, appears_at, expires_at, revised_at })
+  has_new_times = (appears_at, expires_at) != (saved.appears_at, saved.expires_at)
+  is_retimed = saved.is_retimed or (has_new_times and access.is_editor(user))
+  db.stories.put(id, Story { ..saved, topic_id, appears_at, expires_at, revised_at, is_retimed })
   db.articles.put(id, state.for_staff(filing.article()))
   desk_log.write(edit db, edit tx, "Changed {changed.join(" and ")}", id)
   filing

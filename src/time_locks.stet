@@ -9,9 +9,15 @@ pub data Lock { why: Text, may_postpone: Bool = false }
 pub data Locks { appears_at: Lock? = none, expires_at: Lock? = none }
 
 pub fn for_reporter(saved: Story, is_pinned: Bool, now: Moment) -> Locks {
-  if not is_pinned { return Locks {} }
+  if not is_pinned and not saved.is_retimed { return Locks {} }
 
-  cause = "This story is pinned"
+  // Where there are two causes, give the one that would outlast the pin.
+  cause = if saved.is_retimed {
+    "An editor has set this story's times"
+  } else {
+    "This story is pinned"
+  }
+
   Locks {
     appears_at: if now < saved.appears_at {
       only_later(cause)
