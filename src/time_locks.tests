@@ -66,6 +66,7 @@ fn is_readable(id: Str) -> Bool {
 
 const pinned = "This story is pinned"
 const retimed = "An editor has set this story's times"
+const settled = "This story was due 10 minutes ago or more"
 
 fn later_start(cause: Str) -> (Text?, Text) {
   (
@@ -171,5 +172,42 @@ test "an editor's new words, topic, withdrawal and restoration leave the times t
 
     day.withdraw_and_restore(id)
     day.revise(day.room.ann, id, it => { it.appears_at = oclock(13) })
+  })
+}
+
+test "a reporter can't redate a story after 10 minutes, so it keeps its place and its Updated" {
+  play(() => {
+    day = Day()
+    id = day.file("Bake sale")
+    wait_until(oclock(12) + 2m)
+    _ = day.file("Flood")
+    wait_until(oclock(12) + 5m)
+    day.revise(day.room.ann, id, it => { it.body = "It's on Friday." })
+    wait_until(oclock(12) + 10m)
+    for time in [oclock(12) + 10m, oclock(18), oclock(11)] {
+      expect day.refusal(id, it => { it.appears_at = time }) == fixed_start(settled)
+    }
+
+    day.revise(day.room.ann, id, it => { it.expires_at = oclock(21) })
+    expect front_headlines() == ["Flood", "Bake sale"]
+    expect anonymous().send(Server.paper.full_story(id)).updated_at?.round_down(1m)
+      == oclock(12) + 5m
+
+    day.revise(day.room.eve, id, it => { it.appears_at = oclock(12) + 10m })
+    expect front_headlines() == ["Bake sale", "Flood"]
+  })
+}
+
+test "a reporter can pull back a story that was filed without its embargo, for 10 minutes" {
+  play(() => {
+    day = Day()
+    id = day.file("Results")
+    wait_until(oclock(12) + 10m - 1s)
+    day.revise(day.room.ann, id, it => { it.appears_at = oclock(18) })
+    expect not is_readable(id)
+    wait_until(oclock(18) - 1s)
+    expect not is_readable(id)
+    wait_until(oclock(18))
+    expect is_readable(id)
   })
 }
