@@ -160,6 +160,15 @@ pub State is saved_state.Stored {
       tx.keeps_rule("a reporter can only postpone the desk's times", is_editor or desk_times_stay)
     proved require kept_desk_times
 
+    old_dates_stay = stories.all_changes(before.stories, (_, old_story, new_story) => {
+      (some(was), some(saved)) = (old_story, new_story) else return true
+      saved.appears_at == was.appears_at or was.appears_at > tx.now - 10m
+    })
+
+    kept_dates =
+      tx.keeps_rule("only an editor redates a story after 10 minutes", is_editor or old_dates_stay)
+    proved require kept_dates
+
     log_is_honest = log.all_changes(before.log, (_, old_entry, new_entry) => {
       old_entry is none and new_entry?.user_id == tx.user_id
     })

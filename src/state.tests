@@ -100,7 +100,7 @@ test "nobody backdates a story, or gives it an expiration that has passed" {
     ("fire", 3, 9, true),
     ("fire", 2, 9, false),
     ("flood", 0, 4, true),
-    ("flood", 1, 9, true),
+    ("flood", 1, 9, user_id == "eve"),  // It's too late for Ann to redate it.
     ("flood", -1, 9, false),
     ("flood", 0, 3, false),
   )
@@ -155,6 +155,13 @@ test "a story is marked as retimed just when an editor changes a time, and stays
   var before = sample_state()
   before.stories.put("flood", retimed(same))
   expect not is_allowed_in(before, each("ann", "eve"), db => db.stories.put("flood", same), hour(0))
+}
+
+test "only an editor redates a story after 10 minutes" {
+  (age, may) = each((10m - 1ms, true), (10m, false), (2h, false))
+  moved = story_about("city", 3, 9)
+  expect is_allowed("ann", db => db.stories.put("flood", moved), hour(0) + age) == may
+  expect is_allowed("eve", db => db.stories.put("flood", retimed(moved)), hour(0) + age)
 }
 
 test "a story has its topic and its words" {
