@@ -45,12 +45,14 @@ The brief is silent on these. Each has the answer that the app gives today. The 
 ### A story's times
 15. Nothing that a reporter does takes a live pinned story out of its position, or brings back a pinned story that has expired.
 16. Nothing that a reporter does lets readers open a story sooner, or changes when it expires, while its times are the desk's.
+17. Once a story's earliest time is 10 minutes past, only an editor changes it.
 
 ## Other rules
 - Nobody joins by themselves, since every account can read stories before their time.
 - A story can't be backdated. If its earliest time has passed when it's filed, it's dated from that minute. An edit can't date it earlier than both its old time and now.
 - A story's times are *the desk's* while it's pinned, whether or not it's live, and for good once an editor or an admin has saved an edit that changes either time. Filing, withdrawing, restoring, or editing only words or topic doesn't make them so, and nor does an edit that a release without this rule saved.
 - A reporter can't change the desk's times, except to make an earliest time that's still to come later. They can always correct their story's words and topic.
+- If a story's times aren't the desk's, its writer can change its expiration at any time, and its earliest time until that's 10 minutes past. The minutes count from its current earliest time, so a change starts them again.
 - A refusal names the field, gives the reason and says to ask an editor. Nothing in that edit is saved or logged. It goes by the time that was typed, even one that the rule against backdating would have put back.
 - The form's "Run for" buttons count from when the story would be dated if it were saved at that moment.
 - A new expiration has to be in the future. An expired story can still be corrected.

@@ -123,8 +123,10 @@ fn Shift.revise(edit self, take typed: filing.Filing, is_editor: Bool, edit dice
   @filed[id] = Story { ..moved, topic_id: typed.topic_id, is_retimed }
 }
 
+// A shift goes by whole hours, so a time before this hour is over 10 minutes past.
 fn Shift.may_ann_set_times(self, id: Str, typed: filing.Filing) -> Bool {
   was = @filed.get(id) else never
+  if was.appears_at < oclock(@hour) and typed.appears_at != was.appears_at { return false }
   if not was.is_retimed and not @slots.any(slot => slot.pin == id) { return true }
   is_postponed = oclock(@hour) < was.appears_at < typed.appears_at
   typed.expires_at == was.expires_at and (typed.appears_at == was.appears_at or is_postponed)

@@ -8,24 +8,33 @@ pub data Lock { why: Text, may_postpone: Bool = false }
 
 pub data Locks { appears_at: Lock? = none, expires_at: Lock? = none }
 
+// For this long, a writer can pull back a story that was filed without its embargo.
+const grace_minutes = 10
+
+// If a time is locked for several reasons, this gives one that would outlast a pin.
 pub fn for_reporter(saved: Story, is_pinned: Bool, now: Moment) -> Locks {
-  if not is_pinned and not saved.is_retimed { return Locks {} }
+  var locks = Locks {}
+  if saved.is_retimed or is_pinned {
+    cause = if saved.is_retimed {
+      "An editor has set this story's times"
+    } else {
+      "This story is pinned"
+    }
 
-  // Where there are two causes, give the one that would outlast the pin.
-  cause = if saved.is_retimed {
-    "An editor has set this story's times"
-  } else {
-    "This story is pinned"
-  }
-
-  Locks {
-    appears_at: if now < saved.appears_at {
+    locks.expires_at = fixed("expiration", cause)
+    locks.appears_at = if now < saved.appears_at {
       only_later(cause)
     } else {
       fixed("earliest time", cause)
-    },
-    expires_at: fixed("expiration", cause),
+    }
   }
+
+  if saved.appears_at <= now - 1m * grace_minutes {
+    locks.appears_at =
+      fixed("earliest time", "This story was due {grace_minutes} minutes ago or more")
+  }
+
+  locks
 }
 
 fn fixed(time: Str, cause: Str) -> Lock {
