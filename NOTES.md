@@ -54,6 +54,7 @@ The brief is silent on these. Each has the answer that the app gives today. The 
 - A reporter can't change the desk's times, except to make an earliest time that's still to come later. They can always correct their story's words and topic.
 - If a story's times aren't the desk's, its writer can change its expiration at any time, and its earliest time until that's 10 minutes past. The minutes count from its current earliest time, so a change starts them again.
 - A refusal names the field, gives the reason and says to ask an editor. Nothing in that edit is saved or logged. It goes by the time that was typed, even one that the rule against backdating would have put back.
+- The edit form tells a reporter which times they can't change, and why. They can't type there, or press "Run for" while the expiration is the desk's.
 - The form's "Run for" buttons count from when the story would be dated if it were saved at that moment.
 - A new expiration has to be in the future. An expired story can still be corrected.
 - Readers see "Updated" on a story whose words changed after the minute in which it appeared.

@@ -1,11 +1,12 @@
 // Filing a story, and editing it.
 import calls { Edit }
-import server/backend { Tx, User }
+import server/backend { Now, Tx, User }
 import ../share/dating
 import ./access
 import ./desk_log
 import ./state { State }
 import ./story { Article, Body, Headline, Story, Summary }
+import ./time_locks { Locks }
 import ./topics
 
 // What a reporter fills in.
@@ -41,6 +42,10 @@ export mutation add(user: User, edit db: State, edit tx: Tx, filing: Filing) -> 
 
 export query to_edit(user: User, db: State, id: Text) -> Filing {
   Filing(access.story_to_edit(db, user, id), access.article(db, user, id))
+}
+
+export query locks(user: User, db: State, now: Now, id: Text) -> Locks {
+  access.locks_for(db, user, id, now)
 }
 
 export mutation revise(

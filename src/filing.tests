@@ -156,7 +156,9 @@ test "a story is saved with the run that's chosen, whether it's new, live or sch
     path = saved_start.map(from => "{room.file("Budget", room.city, from)}/edit") else "new"
     wait(3h)
 
-    tab = room.ann.open_tab("/desk/stories/{path}")
+    // By now, only an editor can redate the live story.
+    who = if saved_start == 9 { room.eve } else { room.ann }
+    tab = who.open_tab("/desk/stories/{path}")
     for field in ["Headline", "Story"] { tab.type(field, "Budget passes") }
     tab.type("Topic", "City")
     tab.type("Earliest time to appear", "2027-03-01T{each("04", "10", "18")}:00")

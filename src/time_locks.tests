@@ -1,8 +1,10 @@
 // Which of a story's times its writer may change. Each scene begins at noon.
 import calls { CallError, Edit, Seen }
+import test_tabs { BrowserTab, css, open_blank_tab }
+import time
 import extra/data_table { Query }
 import server/scenarios { TestClient, anonymous, kill, start, wait }
-import ./account { signed_in }
+import ./account { sign_in_by_form, signed_in }
 import ./desk_log
 import ./filing { Filing }
 import ./main { play }
@@ -184,8 +186,8 @@ test "a reporter can't redate a story after 10 minutes, so it keeps its place an
     wait_until(oclock(12) + 5m)
     day.revise(day.room.ann, id, it => { it.body = "It's on Friday." })
     wait_until(oclock(12) + 10m)
-    for time in [oclock(12) + 10m, oclock(18), oclock(11)] {
-      expect day.refusal(id, it => { it.appears_at = time }) == fixed_start(settled)
+    for moved in [oclock(12) + 10m, oclock(18), oclock(11)] {
+      expect day.refusal(id, it => { it.appears_at = moved }) == fixed_start(settled)
     }
 
     day.revise(day.room.ann, id, it => { it.expires_at = oclock(21) })
@@ -209,5 +211,86 @@ test "a reporter can pull back a story that was filed without its embargo, for 1
     expect not is_readable(id)
     wait_until(oclock(18))
     expect is_readable(id)
+  })
+}
+
+// ## Through the page
+
+const start_field = "Earliest time to appear"
+const time_controls: List<Text> = [start_field, "Expires", "6 hours", "1 day", "3 days", "1 week"]
+
+fn open_form(who: TestClient, id: Str) -> BrowserTab { who.open_tab("/desk/stories/{id}/edit") }
+fn usable(tab: BrowserTab) -> List<Text> { time_controls.filter(label => tab.is_enabled(label)) }
+fn hints(tab: BrowserTab) -> List<Text> { tab.texts(css(".lock")) }
+
+test "the form says that the desk's story can only be postponed, but not to an editor"
+    with test_tabs {
+  play(() => {
+    day = Day()
+    id = day.file("Verdict", from: 18)
+    cause = each(pinned, retimed)
+    if cause == pinned {
+      day.pin(id)
+    } else {
+      day.revise(day.room.eve, id, it => { it.expires_at = oclock(30) })
+    }
+
+    eves = open_form(day.room.eve, id)
+    expect usable(eves) == time_controls and hints(eves) == []
+    tab = open_form(day.room.ann, id)
+    expect usable(tab) == [start_field]
+    expect hints(tab) == [later_start(cause).1, fixed_expiration(cause).1]
+
+    tab.type("Headline", "Guilty")
+    tab.type(start_field, "2027-03-01T17:00")
+    tab.click("Save")
+    wait(5s)
+    expect tab.texts(css(".field-error")) == [later_start(cause).1]
+    expect (tab.value("Headline"), tab.value(start_field)) == ("Guilty", "2027-03-01T17:00")
+
+    tab.type(start_field, "2027-03-03T19:00")
+    tab.click("Save")
+    expect tab.texts(css(".field-error")) == ["A story has to expire after it appears."]
+
+    tab.type(start_field, "2027-03-01T19:00")
+    tab.click("Save")
+    expect (day.saved(id).headline, day.saved(id).appears_at) == ("Guilty", oclock(19))
+  })
+}
+
+test "an open form locks the earliest time once that's 10 minutes past" with test_tabs {
+  play(() => {
+    day = Day()
+    id = day.file("Bake sale")
+    wait_until(oclock(12) + 10m - 10s)
+    tab = open_form(day.room.ann, id)
+    expect usable(tab) == time_controls and hints(tab) == []
+    wait(15s)
+    expect usable(tab) == time_controls[1..] and hints(tab) == [fixed_start(settled).1]
+
+    tab.click("6 hours")
+    tab.click("Save")
+    expect (day.saved(id).appears_at, day.saved(id).expires_at) == (oclock(12), oclock(18))
+  })
+}
+
+// One time has seconds, and the other is the second 1:30 of the night that the clocks go back.
+test "words can be corrected even if the form can't show the desk's times exactly" with test_tabs {
+  play(() => {
+    day = Day()
+    id = day.file("Verdict", from: 18)
+    due = each(oclock(18) + 30.5s, time.parse("2027-11-07T06:30:00Z") else never)
+    day.revise(day.room.eve, id, it => {
+      it.appears_at = due
+      it.expires_at = due + 15m
+    })
+
+    tab = open_blank_tab()
+    tab.set_time_zone("America/New_York")
+    tab.visit("/desk/stories/{id}/edit")
+    sign_in_by_form(tab, "Ann", "a-password")
+    tab.type("Headline", "Guilty")
+    tab.click("Save")
+    expect (day.saved(id).headline, day.saved(id).appears_at) == ("Guilty", due)
   })
 }

@@ -4,3 +4,4 @@ form { max-width: none }
 .segmented { width: 100% }
 .segmented > button { flex: 1 }
 .timing { font-size: 0.8125rem }
+.lock { margin-top: 0.375rem }

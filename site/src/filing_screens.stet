@@ -8,6 +8,7 @@ import widgets/dialog
 import widgets/toasts
 import ../../share/dating
 import ../../src/filing { Filing }
+import ../../src/time_locks { Lock, Locks }
 import ../../src/topics { Topic }
 import ./frame { Field }
 import ./newsroom { Newsroom }
@@ -67,6 +68,7 @@ view NewStory() at "/desk/stories/new" in Newsroom {
 view EditStory(id: Text) at "/desk/stories/{id}/edit" in Newsroom {
   live all_topics = await Server.topics.list()
   live saved = await Server.filing.to_edit(id)
+  live locks = await Server.filing.locks(id)
   var draft = Draft.of(@saved)
 
   <title>"Edit story"</title>
@@ -81,7 +83,7 @@ view EditStory(id: Text) at "/desk/stories/{id}/edit" in Newsroom {
     }
   >
     <drafts.Autosave name="story"/>
-    <StoryFields draft={edit @draft} topics={@all_topics} saved_start={@saved.appears_at}>
+    <StoryFields draft={edit @draft} topics={@all_topics} saved_start={@saved.appears_at} locks={@locks}>
       <button class="primary">"Save"</button>
       <button
         type="button"
@@ -110,6 +112,7 @@ view StoryFields(
   topics: [Topic],
   children: view(),
   saved_start: Moment? = none,
+  locks: Locks = Locks {},
 ) {
   <div class="with-sidebar">
     <div class="stack">
@@ -139,13 +142,13 @@ view StoryFields(
           </select>
         </label>
       </div>
-      <TimeFields draft={edit @draft} saved_start={saved_start}/>
+      <TimeFields draft={edit @draft} saved_start={saved_start} locks={locks}/>
       <div class="row">children()</div>
     </div>
   </div>
 }
 
-view TimeFields(edit draft: Draft<Filing>, saved_start: Moment?) {
+view TimeFields(edit draft: Draft<Filing>, saved_start: Moment?, locks: Locks) {
   var opened_at = Clock.now()
   live start = @draft.appears_at.value()
   live end = @draft.expires_at.value()
@@ -157,13 +160,8 @@ view TimeFields(edit draft: Draft<Filing>, saved_start: Moment?) {
     @draft.expires_at.set(from + length)
   }
 
-  <Field
-    label="Earliest time to appear"
-    type="datetime-local"
-    value={edit @draft.appears_at}
-    required
-  />
-  <Field label="Expires" type="datetime-local" value={edit @draft.expires_at} required/>
+  <StoryTime label="Earliest time to appear" name="start" time={edit @draft.appears_at} lock={locks.appears_at}/>
+  <StoryTime label="Expires" name="end" time={edit @draft.expires_at} lock={locks.expires_at}/>
   if @start is some(start) {
     <div class="segmented" role="group" aria-label="Run for">
       for (label, length) in run_lengths key label {
@@ -171,6 +169,7 @@ view TimeFields(edit draft: Draft<Filing>, saved_start: Moment?) {
           type="button"
           class="small"
           aria-pressed={@end == start + length}
+          disabled={locks.expires_at is not none}
           on.click={run_for(length, start)}
         >
           {label}
@@ -185,4 +184,20 @@ view TimeFields(edit draft: Draft<Filing>, saved_start: Moment?) {
       }
     </p>
   }
+}
+
+view StoryTime(label: Str, name: Literal, edit time: Draft<Moment>, lock: Lock?) {
+  live is_fixed = lock?.may_postpone == false
+
+  <div>
+    <Field
+      label={label}
+      type="datetime-local"
+      value={edit @time}
+      required
+      disabled={@is_fixed}
+      aria-describedby={if lock is not none { "{name}-lock" }}
+    />
+    if lock?.why is some(why) { <p id="{name}-lock" class="muted timing lock">{why}</p> }
+  </div>
 }
