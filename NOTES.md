@@ -55,6 +55,7 @@ The brief is silent on these. Each has the answer that the app gives today. The 
 - If a story's times aren't the desk's, its writer can change its expiration at any time, and its earliest time until that's 10 minutes past. The minutes count from its current earliest time, so a change starts them again.
 - A refusal names the field, gives the reason and says to ask an editor. Nothing in that edit is saved or logged. It goes by the time that was typed, even one that the rule against backdating would have put back.
 - The edit form tells a reporter which times they can't change, and why. They can't type there, or press "Run for" while the expiration is the desk's.
+- If a field is locked after a reporter has typed in it, the form puts the saved time back and keeps the rest of the edit. A notice gives the time that was typed and the reason, until it's dismissed.
 - The form's "Run for" buttons count from when the story would be dated if it were saved at that moment.
 - A new expiration has to be in the future. An expired story can still be corrected.
 - Readers see "Updated" on a story whose words changed after the minute in which it appeared.

@@ -280,7 +280,7 @@ test "words can be corrected even if the form can't show the desk's times exactl
     day = Day()
     id = day.file("Verdict", from: 18)
     due = each(oclock(18) + 30.5s, time.parse("2027-11-07T06:30:00Z") else never)
-    day.revise(day.room.eve, id, it => {
+    day.revise(day.room.ann, id, it => {
       it.appears_at = due
       it.expires_at = due + 15m
     })
@@ -290,7 +290,69 @@ test "words can be corrected even if the form can't show the desk's times exactl
     tab.visit("/desk/stories/{id}/edit")
     sign_in_by_form(tab, "Ann", "a-password")
     tab.type("Headline", "Guilty")
+    if each(true, false) { tab.click("1 week") }
+    day.pin(id)
+    wait(5s)
     tab.click("Save")
     expect (day.saved(id).headline, day.saved(id).appears_at) == ("Guilty", due)
+  })
+}
+
+// How Ann's form comes to hear of a pin.
+type News = while_typing | by_refusal | on_return
+
+test "a time that's locked after it was typed is put back, and the words can still be saved"
+    with test_tabs {
+  play(() => {
+    day = Day()
+    id = day.file("Bridge")
+    was = day.saved(id)
+    tab = open_form(day.room.ann, id)
+    tab.type("Story", "It's shut.")
+    (field, why) =
+      each(("Expires", fixed_expiration(pinned).1), (start_field, fixed_start(pinned).1))
+    tab.type(field, "2027-03-01T21:00")
+    match each(News.all) {
+      :while_typing => day.pin(id)
+      :by_refusal => {
+        tab.set_network(:late_request(5s), only: "/_calls/filing/revise")
+        tab.click("Save")
+        day.pin(id)
+      }
+      :on_return => {
+        tab.visit("/desk")
+        day.pin(id)
+        tab.visit("/desk/stories/{id}/edit")
+      }
+    }
+
+    wait(10s)
+    notice = "Mar 1, 2027, 9:00 PM wasn't saved. {why}"
+    expect day.saved(id) == was and tab.is_visible(notice) and usable(tab) == []
+    tab.click("Save")
+    wait(10s)
+    expect day.saved(id) == Filing { ..was, body: "It's shut." }
+    expect tab.address() == "/desk/stories/{id}" and tab.is_visible(notice)
+  })
+}
+
+test "an editor's new time comes into an open form, and only a typed one is said to be lost"
+    with test_tabs {
+  play(() => {
+    day = Day()
+    id = day.file("Bridge")
+    tab = open_form(day.room.ann, id)
+    tab.type("Story", "It's shut.")
+    is_typed = each(true, false)
+    if is_typed { tab.click("1 week") }
+    day.revise(day.room.eve, id, it => { it.expires_at = oclock(30) })
+    wait(5s)
+    expect tab.value("Expires") == "2027-03-02T06:00"
+    expect tab.screen().contains("wasn't saved. {retimed}") == is_typed
+
+    tab.click("Save")
+    expect tab.has_text(css("form"), "while you were editing")
+    tab.click("Save")
+    expect (day.saved(id).body, day.saved(id).expires_at) == ("It's shut.", oclock(30))
   })
 }

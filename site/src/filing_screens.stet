@@ -83,7 +83,7 @@ view EditStory(id: Text) at "/desk/stories/{id}/edit" in Newsroom {
     }
   >
     <drafts.Autosave name="story"/>
-    <StoryFields draft={edit @draft} topics={@all_topics} saved_start={@saved.appears_at} locks={@locks}>
+    <StoryFields draft={edit @draft} topics={@all_topics} saved={@saved} locks={@locks}>
       <button class="primary">"Save"</button>
       <button
         type="button"
@@ -105,13 +105,12 @@ view EditStory(id: Text) at "/desk/stories/{id}/edit" in Newsroom {
   </form>
 }
 
-// `children` are the form's buttons. `saved_start` is the earliest time of a story that's being
-// edited.
+// `children` are the form's buttons. `saved` is the story that's being edited, if there is one.
 view StoryFields(
   edit draft: Draft<Filing>,
   topics: [Topic],
   children: view(),
-  saved_start: Moment? = none,
+  saved: Filing? = none,
   locks: Locks = Locks {},
 ) {
   <div class="with-sidebar">
@@ -142,26 +141,38 @@ view StoryFields(
           </select>
         </label>
       </div>
-      <TimeFields draft={edit @draft} saved_start={saved_start} locks={locks}/>
+      <TimeFields draft={edit @draft} saved={saved} locks={locks}/>
       <div class="row">children()</div>
     </div>
   </div>
 }
 
-view TimeFields(edit draft: Draft<Filing>, saved_start: Moment?, locks: Locks) {
+view TimeFields(edit draft: Draft<Filing>, saved: Filing?, locks: Locks) {
   var opened_at = Clock.now()
   live start = @draft.appears_at.value()
   live end = @draft.expires_at.value()
 
   // A run counts from when the story will be dated, which may be later than the time in the form.
   fn run_for(length: Duration, asked: Moment) {
-    from = dating.without_backdating(asked, saved_start, Clock.now())
+    from = dating.without_backdating(asked, saved?.appears_at, Clock.now())
     if from != asked { @draft.appears_at.set(from) }
     @draft.expires_at.set(from + length)
   }
 
-  <StoryTime label="Earliest time to appear" name="start" time={edit @draft.appears_at} lock={locks.appears_at}/>
-  <StoryTime label="Expires" name="end" time={edit @draft.expires_at} lock={locks.expires_at}/>
+  <StoryTime
+    label="Earliest time to appear"
+    hint_id="start-lock"
+    time={edit @draft.appears_at}
+    saved={saved?.appears_at}
+    lock={locks.appears_at}
+  />
+  <StoryTime
+    label="Expires"
+    hint_id="end-lock"
+    time={edit @draft.expires_at}
+    saved={saved?.expires_at}
+    lock={locks.expires_at}
+  />
   if @start is some(start) {
     <div class="segmented" role="group" aria-label="Run for">
       for (label, length) in run_lengths key label {
@@ -186,18 +197,41 @@ view TimeFields(edit draft: Draft<Filing>, saved_start: Moment?, locks: Locks) {
   }
 }
 
-view StoryTime(label: Str, name: Literal, edit time: Draft<Moment>, lock: Lock?) {
+view StoryTime(
+  label: Str,
+  hint_id: HtmlName,
+  edit time: Draft<Moment>,
+  saved: Moment?,
+  lock: Lock?,
+) {
   live is_fixed = lock?.may_postpone == false
+  live is_draft_waiting = drafts.exists("story") and not form_state.is_dirty("edited-story")
+
+  // If a time is locked after it was typed, it would stop the rest of the edit from being saved.
+  task put_back {
+    run while @is_fixed and @time.value() != saved
+
+    await sleep(50ms)  // An editor's new time reaches `saved` just before it reaches the draft.
+    (some(kept), some(why)) = (saved, lock?.why) else return
+    typed = @time.value().map(at => locale.date_time(at)) else "Your new time"
+    @time.set(kept)
+    toasts.show("{typed} wasn't saved. {why}", kind: :warning, duration: 0s)
+  }
 
   <div>
-    <Field
-      label={label}
-      type="datetime-local"
-      value={edit @time}
-      required
-      disabled={@is_fixed}
-      aria-describedby={if lock is not none { "{name}-lock" }}
-    />
-    if lock?.why is some(why) { <p id="{name}-lock" class="muted timing lock">{why}</p> }
+    // Autosave won't restore a draft that changes a disabled field, so a copy stands in until then.
+    if @is_fixed and @is_draft_waiting {
+      <Field label={label} type="datetime-local" value={saved} disabled/>
+    } else {
+      <Field
+        label={label}
+        type="datetime-local"
+        value={edit @time}
+        required
+        disabled={@is_fixed}
+        aria-describedby={if lock is not none { hint_id }}
+      />
+    }
+    if lock?.why is some(why) { <p id={hint_id} class="muted timing lock">{why}</p> }
   </div>
 }
