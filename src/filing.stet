@@ -4,6 +4,7 @@ import server/backend { Now, Tx, User }
 import ../share/dating
 import ./access
 import ./desk_log
+import ./page_rules
 import ./state { State }
 import ./story { Article, Body, Headline, Story, Summary }
 import ./time_locks { Locks }
@@ -59,6 +60,11 @@ export mutation revise(
     any Edit<Filing>.over(_, _, _) returned typed {
       has_times_of(db.stories.row(id), typed, tx.now)
     }
+  }
+
+  // The locks refuse no more than they should.
+  claim if fails {
+    not any Edit<Filing>.over(_, _, _) returned typed { is_fair(old db, user, id, typed, tx.now) }
   }
 
   // Editing a story doesn't restore it, even if it's an editor who does so.
@@ -118,4 +124,18 @@ spec fn has_times_of(row: Story?, typed: Filing, now: Moment) -> Bool {
   row is some(saved)
     and typed.appears_at <= saved.appears_at <= max(typed.appears_at, now)
     and saved.expires_at == typed.expires_at
+}
+
+// An edit that has to be accepted, if it's by someone who may edit the story and isn't out of date.
+spec fn is_fair(db: State, user: User, id: Text, typed: Filing, now: Moment) -> Bool {
+  was = db.stories.row(id) else return false
+  (same_start, same_end) = (typed.appears_at == was.appears_at, typed.expires_at == was.expires_at)
+  has_a_run = (same_start and same_end) or max(typed.appears_at, now) < typed.expires_at
+  writer_may = if was.is_retimed or page_rules.is_pinned(db.layout, id) {
+    same_end and (same_start or now < was.appears_at < typed.appears_at)
+  } else {
+    same_start or was.appears_at > now - 10m
+  }
+
+  db.topics.row(typed.topic_id) is not none and has_a_run and (access.is_editor(user) or writer_may)
 }

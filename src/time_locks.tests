@@ -1,5 +1,6 @@
 // Which of a story's times its writer may change. Each scene begins at noon.
 import calls { CallError, Edit, Seen }
+import tasks
 import test_tabs { BrowserTab, css, open_blank_tab }
 import time
 import extra/data_table { Query }
@@ -211,6 +212,30 @@ test "a reporter can pull back a story that was filed without its embargo, for 1
     expect not is_readable(id)
     wait_until(oclock(18))
     expect is_readable(id)
+  })
+}
+
+test "an editor's embargo holds when it races with a pin and with the writer's release" {
+  play(() => {
+    day = Day()
+    id = day.file("Verdict", from: 14)
+    was = day.saved(id)
+    [held, released] =
+      [20, 12].map(hour => Edit.of(was, Filing { ..was, appears_at: oclock(hour) })) else never
+    simulate(only: [], () => {
+      replies = tasks.map_index(3, i => match i {
+        0 => day.room.eve.post_call(Server.filing.revise(id, held))
+        1 => day.room.ann.post_call(Server.filing.revise(id, released))
+        else => day.room.eve.post_call(Server.pins.pin(spot(day.top, 0), id))
+      })
+
+      [is_held, is_released, is_pinned] = replies.map(reply => reply.status() == 200) else never
+      expect is_pinned and is_held != is_released and is_readable(id) == is_released
+
+      // The log has the latest first, so Ann's edit can only be saved before the pin.
+      writers = day.room.eve.send(Server.desk_log.about_story(id)).map(line => copy line.who)
+      expect writers == ["Eve", if is_held { "Eve" } else { "Ann" }, "Ann"]
+    })
   })
 }
 

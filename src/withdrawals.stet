@@ -50,7 +50,12 @@ export mutation restore(editor: Staff, edit db: State, edit tx: Tx, seen: Seen<V
     every shown: Story {
       if Version(seen.value.id, shown) == seen.value {
         db.stories.row(seen.value.id) is some(restored)
-          and restored == Story { ..shown, author_id: restored.author_id, is_retimed: restored.is_retimed, withdrawal: none }
+          and restored == Story {
+            ..shown,
+            author_id: restored.author_id,
+            is_retimed: restored.is_retimed,
+            withdrawal: none,
+          }
       }
     }
   }

@@ -78,6 +78,10 @@ async function checkLongestStory(topic) {
   const body = "📰".repeat(40_000);
   const id = await call("filing/add", { filing: { ...filing(1, topic), body } });
   assert.equal((await timed("paper/full_story", { id })).body, body);
+  await timed("filing/locks", { id });
+  const was = await call("filing/to_edit", { id });
+  const now = { ...was, body: "🗞".repeat(40_000), expires_at: minutesFromNow(600) };
+  assert.deepEqual(await timed("filing/revise", { id, change: { was, now } }), now);
 }
 
 // One reporter's script could file these. Each has a time of its own within the next day.
