@@ -1,19 +1,7 @@
 # Notes
 
 ## Open questions
-The brief is silent on these. Each has the answer that the app gives today. The first three can do harm, so settle them before a release.
-
-- **May a writer change a story's times once an editor has pinned it or set them?** Yes, and it's logged. So a reporter can lift an embargo that an editor set, or take their pinned story down by postponing it. And since a pin outlasts its story's expiration, they can rewrite and extend an expired lead story, and it leads again. The alternative is that only an editor changes such a story's times, or that a pin ends when its story expires.
-- **May a writer give a live story a later date?** Yes. It then counts as the newest, so it goes back to the top, and it loses its "Updated". The alternative is to keep a story's date once it has appeared.
-- **What should a reader's open page do while it can't reach the server?** It keeps what it has, and says that it's out of date, so a story that's withdrawn meanwhile stays until it reconnects. The alternative is to blank the paper, even for someone who is reading in a tunnel.
-- **Can a reader open a story after it expires?** No. It leaves the whole site, and not only the front page, so there's no public archive.
-- **What does a preview of a past hour show?** Today's stories, layout and withdrawals, with the clock set back. It isn't a record of what readers saw, and the screen says so.
-- **Which story is the "newest"?** The one whose earliest time to appear is latest. Of two with the same time, it's the one that was filed later.
-- **Does an editor approve a story first?** No. The page has to fill itself while nobody is at the desk.
-- **Who is the duty editor?** Anyone who is an editor. There's no rota.
-- **Which is meant by a time that comes twice, when the clocks go back?** The first, so an embargo for the second 1:30 would end an hour early. The form could ask instead.
-- **Are names that look alike in two alphabets the same name?** No, so "Eve" with a Cyrillic E is allowed beside Eve. The log has every change of name. The alternative is that only editors change names.
-- **Should a real paper offer the sample?** It does, to an admin, until it has a topic or a block. Readers see those made-up, backdated stories, and they can be withdrawn but not deleted.
+None.
 
 ## Rules that must always hold
 
@@ -49,8 +37,11 @@ The brief is silent on these. Each has the answer that the app gives today. The 
 
 ## Other rules
 - Nobody joins by themselves, since every account can read stories before their time.
+- Any editor is the duty editor. There's no rota.
+- A story needs no editor's approval, and filing has no quota.
+- The *newest* story is the one whose earliest time is latest. Of two with the same time, it's the one that was filed later.
 - A story can't be backdated. If its earliest time has passed when it's filed, it's dated from that minute. An edit can't date it earlier than both its old time and now.
-- A story's times are *the desk's* while it's pinned, whether or not it's live, and for good once an editor or an admin has saved an edit that changes either time. Filing, withdrawing, restoring, or editing only words or topic doesn't make them so, and nor does an edit that a release without this rule saved.
+- A story's times are *the desk's* while it's pinned, whether or not it's live, and for good once an editor or an admin has saved an edit that changes either time. Filing, withdrawing, restoring, or editing only words or topic doesn't make them so. A story that was saved before this rule counts as not yet retimed.
 - A reporter can't change the desk's times, except to make an earliest time that's still to come later. They can always correct their story's words and topic.
 - If a story's times aren't the desk's, its writer can change its expiration at any time, and its earliest time until that's 10 minutes past. The minutes count from its current earliest time, so a change starts them again.
 - A refusal names the field, gives the reason and says to ask an editor. Nothing in that edit is saved or logged. It goes by the time that was typed, even one that the rule against backdating would have put back.
@@ -60,11 +51,14 @@ The brief is silent on these. Each has the answer that the app gives today. The 
 - A new expiration has to be in the future. An expired story can still be corrected.
 - Readers see "Updated" on a story whose words changed after the minute in which it appeared.
 - A live story that the front page has no room for can still be read, by its link and under its topic.
+- An expired story leaves the whole site, and not only the front page, so there's no public archive.
+- Rule 5 is about what readers are sent. While a reader's open page can't reach the server, it keeps what it has, and says that it's out of date.
 - Back and Forward load a reader's page afresh, so that they can't bring back a story that has gone. So they don't work offline.
 - A block has one topic, or takes any. It holds 1 to 12 stories, and a page has at most 24 blocks.
 - Readers aren't shown a block that has no stories, or a topic that has no live one. An empty position above a pinned story is left as a space.
 - A story of any topic can be pinned anywhere, even before its time, but not while it's expired or withdrawn. Pinning it again moves it.
 - While a pinned story isn't live, its position fills itself. The pin stays until an editor removes or replaces it, so a restored story gets its position back.
+- A preview of a past hour shows today's stories, layout and withdrawals, with the clock set back. It isn't a record of what readers saw, and the screen says so.
 - A pin or a withdrawal takes effect at once, even if it's made while previewing another hour.
 - A block can't be made too small for its pins. Removing a block removes them, and is refused if they have changed since the editor looked.
 - A withdrawal needs a reason, which only staff see. A story isn't restored if its words, topic or times have changed since the editor read it.
@@ -72,7 +66,7 @@ The brief is silent on these. Each has the answer that the app gives today. The 
 - The outlook goes by whole minutes, so it may show a change up to a minute late if a story's times have seconds. The desk and a story's screen open without waiting for it.
 - No two topics have the same name. A topic can be removed only if no story or block uses it.
 - People can change their own name, which changes their past bylines and log lines too, but not to a colleague's. Nobody can be invited under a colleague's name either.
-- Names of people and topics are compared without regard to case, the kind or amount of space between words, or invisible characters.
+- Names of people and topics are compared without regard to case, the kind or amount of space between words, or invisible characters. Letters that look alike in two alphabets are different, so "Eve" with a Cyrillic E is allowed beside Eve. The log has every change of name.
 - An admin whom ADMIN_EMAIL adds is named "Admin", or if that's taken, "Admin 2" and so on.
-- Times are shown and entered in the zone of the person's device.
-- Only an admin loads the sample, and only while there are no topics or blocks. Its stories are the only ones that are dated in the past.
+- Times are shown and entered in the zone of the person's device. A time that comes twice, when the clocks go back, means the first.
+- Any paper offers the sample, but only to an admin, and only while there are no topics or blocks. Its stories are the only ones that are dated in the past. Readers see them, and they can be withdrawn but not deleted.

@@ -4,10 +4,14 @@ A news front page that fills itself from pinned stories and topic rules whenever
 
 - **Readers** need no account. They get the front page, each live story and a page for each topic, and these keep up as stories come and go.
 - **Reporters** file stories with a topic, an earliest time and an expiration. On the **Desk** they preview any hour, with the reason that each story missed it. The **Outlook** charts every position for the next 24 hours, and says which blocks will run short.
-- **Editors** also arrange the blocks, pin and withdraw stories, and invite reporters. The **Log** tells the next shift what they did.
+- **Editors** also arrange the blocks, pin and withdraw stories, and invite reporters. While a story is pinned, or once an editor has changed one of its times, those times are *the desk's*, and its writer can only postpone it. The **Log** tells the next shift what they did.
 - **Admins** also give out roles, and can demote or disable each other.
 
 NOTES.md has the rules, and the choices that were made where the brief is silent.
+
+## Two limits
+- **A reader's open page keeps what it has while it can't reach the server.** It says that it's out of date, but a story that's withdrawn or expires meanwhile stays until it reconnects.
+- **A time that comes twice when the clocks go back means the first.** So an embargo that's meant for the second 1:30 ends an hour early.
 
 ## Starting it
 It's written in Stet, and needs Node 22.15 or later for these.
@@ -41,21 +45,28 @@ Of changes (src/state.stet, and the mutations themselves):
 - A block is removed only if it's just as the editor was shown it, with the same pins. A story is restored only with the topic, the times and the revision that they were shown. That new words make a new revision is only tested.
 - A story is saved with the embargo and the expiration that were typed. No change backdates one, unless an admin makes it in a paper that had no topics, which is how the sample is loaded.
 
+Of a story's times (src/state.stet, src/filing.stet):
+- Nothing that a reporter does lets readers open a story sooner, or changes when it expires, while its times are the desk's. They can postpone it only before its time has come.
+- Nothing that a reporter does takes a live pinned story out of its position, or brings back a pinned story that has expired.
+- Once a story's earliest time is 10 minutes past, only an editor changes it.
+- A story is marked as retimed just when an editor or an admin changes one of its times, and stays so.
+- These rules refuse nothing else. An edit by the writer or an editor that keeps to them is accepted, if the story hasn't changed meanwhile, its topic exists, and its times are left alone or give it a run that ends in the future.
+
 The forecast assembles at most one page for each minute, however many stories there are (src/forecast.stet).
 
 ### Where the proofs stop
 - They're about what an export returns or saves. Signing in, the clock, sending the reply and drawing it are outside them, and they say nothing of a call that panics.
 - That readers get no hidden story or topic is proved for any data. The other claims about the page and the reasons are for valid data. A new paper is valid, and data that another release saved is checked at the start.
 - They take the store's word for what it reads and writes, and for ids sorting in the order that stories were filed, which settles a tie.
-- Most say what happens if a call succeeds. That a fair change or a preview is accepted is only tested.
+- Most say what happens if a call succeeds. That a preview, or a fair change other than a story's edit, is accepted is only tested.
 
 ## What's checked or only tested
 That a story expires after it appears, and that a new block's id is unused, is checked on every change. So are the rules in src/state.stet, as well as being proved. That only an editor sets someone else's name, and that nobody is given a colleague's, are only checked.
 
-The rest is only tested. That includes the desk's board of positions, what the forecast says, the order of topics, "Updated", which names look the same, that a story's words and topic are saved as typed, the accounts, that no other route gives a hidden story away, races, restarts, and everything in the browser, such as the wording of a reason. src/edition.tests plays random shifts on the server, and compares the front page, the board and the outlook with a plain model after each step. A reader's open page drops a withdrawn story within a few seconds, but not while it's offline. test/full_size.mjs runs the built server with the largest layout and 2,000 current stories, and then with 8,000 more.
+The rest is only tested. That includes the desk's board of positions, what the forecast says, the order of topics, "Updated", which names look the same, that a story's words and topic are saved as typed, the field and the reason that a refused edit is given, the accounts, that no other route gives a hidden story away, races, restarts, and everything in the browser, such as the wording of a reason. src/edition.tests plays random shifts on the server, and compares the front page, the board and the outlook with a plain model after each step. A reader's open page drops a withdrawn story within a few seconds. test/full_size.mjs runs the built server with the largest layout and 2,000 current stories, and then with 8,000 more.
 
 ## The code
-Start with src/story.stet, src/layout.stet and src/assembly.stet. src/state.stet has what's saved and its rules, and src/access.stet says who may see what. The screens are in site/src/. After changing a saved type, run `stet accept`.
+Start with src/story.stet, src/layout.stet and src/assembly.stet. src/state.stet has what's saved and its rules, src/access.stet says who may see what, and src/time_locks.stet says which times a reporter can't change. The screens are in site/src/. After changing a saved type, run `stet accept`.
 
 The page uses Stet's look, data_table, sortable, icons, dialog, toasts, tabs, menus, tooltips and combobox. It leaves out relative_time, since a preview's times mustn't be counted from the real clock, and shortcuts, since no command is repeated often enough to need keys. Sortable orders the blocks but not the stories in them, since a pin holds one position and the rest fill themselves.
 
