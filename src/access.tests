@@ -33,6 +33,7 @@ test "each route keeps users apart" with scenarios {
     :shared("/_calls/stories/*"),
     :shared("/_calls/topics/list"),
     :shared_input("/_calls/filing/*", "topic_id"),
+    :shared_reply("/_calls/filing/locks"),  // It has only stock sentences.
   ])
 }
 

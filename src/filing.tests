@@ -37,6 +37,7 @@ test "a story can be edited by its writer and by an editor, and by nobody else" 
     expect anonymous().send(correction) fails e and e.kind is :signed_out
     expect bo.send(correction) fails e
       and e.message == "Only its writer or an editor can change this story."
+    expect bo.send(Server.filing.locks(id)) fails e and e.kind is :forbidden
     expect room.ann.send(correction) == second
     _ = room.eve.send(Server.filing.revise(id, Edit.of(second, third)))
     expect room.ann.send(Server.filing.to_edit(id)) == third
