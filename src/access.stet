@@ -78,5 +78,5 @@ pub fn story_to_edit(db: State, user: User, id: Str) -> Story {
 pub fn locks_for(db: State, user: User, id: Str, now: Moment) -> Locks {
   saved = story_to_edit(db, user, id)
   if is_editor(user) { return Locks {} }
-  time_locks.for_reporter(saved, db.layout.is_pinned(id), now)
+  time_locks.for_reporter(saved, db.layout.is_pinned(id, now), now)
 }

@@ -15,14 +15,21 @@ pub fn sample_stories() -> Stories {
 }
 
 // A block of two for any topic, then two for the city and one for sport.
-pub fn sample_slots(city_pins: List<Text?> = [none, none]) -> List<Slot> {
+pub fn sample_layout() -> Layout {
   blocks: List<layout.Block> = [
     block_of("top", none, [none, none]),
-    block_of("town", "city", city_pins),
+    block_of("town", "city", [none, none]),
     block_of("back", "sport", [none]),
   ]
 
-  Layout { blocks }.slots()
+  Layout { blocks }
+}
+
+// The city's slots have these pins, even if their stories aren't live.
+pub fn sample_slots(city_pins: List<Text?> = [none, none]) -> List<Slot> {
+  var slots = sample_layout().slots(Stories(), hour(0))
+  for i, pin in city_pins { slots[2 + i].pin = pin }
+  slots
 }
 
 fn page_at(time: Int, city_pins: List<Text?> = [none, none]) -> Text {

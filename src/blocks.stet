@@ -1,12 +1,13 @@
 // Arranging the front page's blocks.
 import calls { Edit, Seen }
-import server/backend { Staff, Tx, User }
+import server/backend { Now, Staff, Tx, User }
 import ./desk_log
 import ./layout { Block, Settings }
+import ./schedule { Pin }
 import ./state { State }
 import ./topics
 
-pub data ListedBlock { key id: Text, settings: Settings, topic: Text?, pins: List<Text?> }
+pub data ListedBlock { key id: Text, settings: Settings, topic: Text?, pins: List<List<Pin>> }
 
 pub fn listed(db: State, block: Block) -> ListedBlock {
   ListedBlock {
@@ -17,13 +18,13 @@ pub fn listed(db: State, block: Block) -> ListedBlock {
   }
 }
 
-export query list(_: User, db: State) -> List<ListedBlock> {
-  db.layout.blocks.map(block => listed(db, block))
+export query list(_: User, db: State, now: Now) -> List<ListedBlock> {
+  db.layout.blocks.map(block => listed(db, block.without_ended_pins(now)))
 }
 
 export mutation add(_: Staff, edit db: State, edit tx: Tx, settings: Settings) -> Text {
   claim if succeeds {
-    every block in old db.layout.blocks { db.layout.has_pins_of(block) }
+    every block in old db.layout.blocks { db.layout.has_pins_of(block, tx.now) }
   }
 
   check_topic(db, settings)
@@ -41,7 +42,7 @@ export mutation change(
   edited: Edit<Settings>,
 ) -> Settings {
   claim if succeeds {
-    every block in old db.layout.blocks { db.layout.has_pins_of(block) }
+    every block in old db.layout.blocks { db.layout.has_pins_of(block, tx.now) }
   }
 
   index = db.layout.index_of(id)
@@ -50,14 +51,14 @@ export mutation change(
   if settings == block.settings() { return settings }
 
   check_topic(db, settings)
-  db.layout.blocks[index] = block.with_settings(settings)
+  db.layout.blocks[index] = block.with_settings(settings, tx.now)
   desk_log.write(edit db, edit tx, "Changed the block {block.title} to {describe(db, settings)}")
   settings
 }
 
 export mutation move(_: Staff, edit db: State, edit tx: Tx, id: Text, above: Text?) {
   claim if succeeds {
-    every block in old db.layout.blocks { db.layout.has_pins_of(block) }
+    every block in old db.layout.blocks { db.layout.has_pins_of(block, tx.now) }
   }
 
   db.layout.move(id, above)
@@ -70,19 +71,26 @@ export mutation move(_: Staff, edit db: State, edit tx: Tx, id: Text, above: Tex
 export mutation remove(_: Staff, edit db: State, edit tx: Tx, seen: Seen<ListedBlock>) {
   claim if succeeds {
     every block in old db.layout.blocks {
-      block.id == seen.value.id or db.layout.has_pins_of(block)
+      block.id == seen.value.id or db.layout.has_pins_of(block, tx.now)
     }
   }
 
-  // Whichever block the editor was shown, that's just how the removed one was.
+  // Whichever block the editor was shown, that's just how the removed one was, apart from pins that
+  // have ended.
   claim if succeeds {
     every shown: Block {
-      if is_listed_as(old db, shown, seen.value) { (old db.layout.blocks).has(shown) }
+      if is_listed_as(old db, shown, seen.value) {
+        any block in old db.layout.blocks {
+          block.without_ended_pins(tx.now) == shown.without_ended_pins(tx.now)
+        }
+      }
     }
   }
 
   index = db.layout.index_of(seen.value.id)
-  seen.check_unchanged(listed(db, db.layout.blocks[index]))
+  pins = seen.value.pins.map(it => schedule.unended(it, tx.now))
+  current = listed(db, db.layout.blocks[index].without_ended_pins(tx.now))
+  Seen.of(ListedBlock { ..seen.value, pins }).check_unchanged(current)
   removed = db.layout.blocks.remove(index)
   desk_log.write(edit db, edit tx, "Removed the block {removed.title}")
 }

@@ -3,6 +3,7 @@ import server/backend { Now, User }
 import ./access
 import ./blocks { ListedBlock }
 import ./edition { Edition, Place }
+import ./layout { Block }
 import ./paper { Section }
 import ./paper_rules
 import ./pins { Spot }
@@ -44,18 +45,19 @@ export query preview(user: User, db: State, now: Now, time: Moment?) -> Preview 
     at: page.at.round_down(1m),
     blocks: db.layout.blocks.map(block => DeskBlock {
       block: blocks.listed(db, block),
-      places: page.places_in(block.id).map(place => desk_place(db, user, place, page.at)),
+      places: page.places_in(block.id).map(place => desk_place(db, user, block, place, page.at)),
     }),
     left_off: left_off(db, user, page),
     sections: paper.sections(db, page),
   }
 }
 
-fn desk_place(db: State, user: User, place: Place, at: Moment) -> DeskPlace {
+fn desk_place(db: State, user: User, block: Block, place: Place, at: Moment) -> DeskPlace {
   slot = place.slot
-  idle_id: Text? = if place.is_pinned() { none } else { slot.pin }
+  pins = block.pins[slot.position]
+  idle_id: Text? = if place.is_pinned() { none } else { pins.first()?.story_id }
   DeskPlace {
-    spot: Spot { block_id: slot.block_id, position: slot.position, pin: slot.pin },
+    spot: Spot { block_id: slot.block_id, position: slot.position, pins },
     story: place.story_id.map(id => stories.brief(db, user, id, at)),
     is_pinned: place.is_pinned(),
     idle_pin: idle_id.map(id => stories.brief(db, user, id, at)),

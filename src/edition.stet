@@ -25,17 +25,19 @@ pub fn Edition.new(slots: [Slot], stories: Stories, at: Moment) -> Edition {
 
 pub fn Edition.of(db: State, at: Moment) -> Edition {
   claim result.at == at and result.has_slots_of(db.layout)
+  claim if db.is_valid() { result.has_holders_of(db) }
   claim if db.is_valid() { page_rules.has_no_repeats(result.rows(db.layout)) }
   claim if db.is_valid() { page_rules.keeps_live_pins(result.rows(db.layout), db, at) }
   claim if db.is_valid() { page_rules.fills_by_topic(result.rows(db.layout), db, at) }
   claim if db.is_valid() { page_rules.takes_the_newest(result.rows(db.layout), db, at) }
 
-  slots = db.layout.slots()
-  page = Edition(slots, unexpired(db, at), at)
+  stories = unexpired(db, at)
+  slots = db.layout.slots(stories, at)
+  page = Edition(slots, stories, at)
 
   // `assemble` speaks of slots. These two steps put "pinned" and "higher up" in terms of blocks.
   prove every slot in slots {
-    if slot.pin is some(id) { page_rules.is_pinned(db.layout, id) }
+    if db.is_valid() and slot.pin is some(id) { page_rules.holds_a_position(db, id, at) }
   }
 
   prove every b in 0..db.layout.blocks.size {
@@ -77,11 +79,21 @@ pub fn Edition.has_gap_in(self, block_id: Str) -> Bool {
 pub spec fn Edition.is_page_of(self, db: State) -> Bool {
   db.is_valid()
     and @has_slots_of(db.layout)
+    and @has_holders_of(db)
     and page_rules.follows_the_rules(@rows(db.layout), db, @at)
 }
 
 pub spec fn Edition.has_slots_of(self, layout: Layout) -> Bool {
   layout.is_laid_out_as(@places.map(place => place.slot))
+}
+
+pub spec fn Edition.has_holders_of(self, db: State) -> Bool {
+  every b in 0..db.layout.blocks.size {
+    every p in 0..db.layout.blocks[b].pins.size {
+      @places.get(db.layout.start_of(b) + p)?.slot.pin
+        == page_rules.holder(db, db.layout.blocks[b].pins[p], @at)
+    }
+  }
 }
 
 // The page's stories, cut into a row for each block.

@@ -131,7 +131,7 @@ spec fn is_fair(db: State, user: User, id: Text, typed: Filing, now: Moment) -> 
   was = db.stories.row(id) else return false
   (same_start, same_end) = (typed.appears_at == was.appears_at, typed.expires_at == was.expires_at)
   has_a_run = (same_start and same_end) or max(typed.appears_at, now) < typed.expires_at
-  writer_may = if was.is_retimed or page_rules.is_pinned(db.layout, id) {
+  writer_may = if was.is_retimed or page_rules.is_pinned(db.layout, id, now) {
     same_end and (same_start or now < was.appears_at < typed.appears_at)
   } else {
     same_start or was.appears_at > now - 10m

@@ -1,31 +1,41 @@
 // Works out every change that the page will go through, if nobody touches it.
 import ./assembly { Stories }
 import ./edition { Edition }
-import ./layout { Slot }
+import ./layout { Layout }
 
 // Each edition lasts until the next one's time, and the last until `until`. The forms only give
 // whole minutes, so a change that comes sooner than that after another is shown a little late.
 pub type Forecast { editions: List<Edition>, pub readonly from: Moment, pub readonly until: Moment }
 
-pub fn Forecast.new(slots: [Slot], stories: Stories, from: Moment, until: Moment) -> Forecast {
+pub fn Forecast.new(layout: Layout, stories: Stories, from: Moment, until: Moment) -> Forecast {
   // However many stories there are, it assembles at most one edition for each minute.
   claim every i in 0..result.editions.size { from + 1m * i <= result.editions[i].at < until }
 
   var editions = List<Edition>(), at = from
   while at < until {
-    page = Edition(slots, stories, at)
-    at = max(next_change(page, stories) else until, at + 1m)
+    page = Edition(layout.slots(stories, at), stories, at)
+    at = max(next_change(page, layout, stories) else until, at + 1m)
     editions.push(page)
   }
 
   Forecast { editions, from, until }
 }
 
-// A page can only change when a story's time comes, or one that's on it expires.
-fn next_change(page: Edition, stories: Stories) -> Moment? {
+// A page can only change when a story's time comes, one that's on it expires, or a pin begins or
+// ends.
+fn next_change(page: Edition, layout: Layout, stories: Stories) -> Moment? {
   var times = page.places.filter_map(place => stories.get(try place.story_id)?.expires_at)
   for _, story in stories {
     if story.status(page.at) is :scheduled { times.push(story.appears_at) }
+  }
+
+  for block in layout.blocks {
+    for pins in block.pins {
+      for pin in pins {
+        if pin.times.from is some(from) and from > page.at { times.push(from) }
+        if pin.times.until is some(until) and until > page.at { times.push(until) }
+      }
+    }
   }
 
   times.min()

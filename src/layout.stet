@@ -1,5 +1,8 @@
 // The front page's layout: its blocks in order of priority, and what's pinned in each.
 import calls
+import server/store
+import ./assembly { Stories }
+import ./schedule { Pin, Times, max_pins }
 
 pub type BlockTitle = Text
   where not it.is_blank() and it.char_count() <= 40, "Enter a title of up to 40 characters."
@@ -10,9 +13,28 @@ pub type BlockSize = Int where 1 <= it <= 12, "A block holds from 1 to 12 storie
 pub type Style = lead | columns | headlines
 
 // A block with no topic takes stories of any. `pins` has an item for each of its positions, which
-// is the id of the story that's pinned there, if one is. So a pin can't be outside its block.
-pub data Block { id: Text, title: BlockTitle, topic_id: Text?, style: Style, pins: List<Text?> }
+// is that position's pins, in no order. So a pin can't be outside its block.
+pub data Block { id: Text, title: BlockTitle, topic_id: Text?, style: Style, pins: List<List<Pin>> }
   where 1 <= pins.size <= 12
+
+pub Block is store.Row {
+  version = 2
+
+  fn upgrade(take old: BlockV1) -> Block {
+    pins = old.pins.map(untimed_pins)
+    Block { id: old.id, title: old.title, topic_id: old.topic_id, style: old.style, pins }
+  }
+}
+
+// A block as it was saved when a position had one pin at most, with no times.
+data BlockV1 { id: Text, title: BlockTitle, topic_id: Text?, style: Style, pins: List<Text?> }
+  where 1 <= pins.size <= 12
+
+pub BlockV1 is store.Row
+
+fn untimed_pins(pinned: Text?) -> List<Pin> {
+  if pinned is some(story_id) { [Pin { story_id }] } else { [] }
+}
 
 // What an editor chooses about a block.
 pub data Settings {
@@ -24,27 +46,36 @@ pub data Settings {
 
 pub fn Block.new(id: Str, settings: Settings) -> Block {
   Settings { title, topic_id, size, style } = settings
-  Block { id, title, topic_id, style, pins: List.filled(size, none) }
+  Block { id, title, topic_id, style, pins: List.filled(size, []) }
 }
 
 pub fn Block.settings(self) -> Settings {
   Settings { title: @title, topic_id: @topic_id, size: @pins.size, style: @style }
 }
 
-pub fn Block.with_settings(self, settings: Settings) -> Block {
-  // No pin is lost or moved.
+pub fn Block.without_ended_pins(self, now: Moment) -> Block {
+  Block { ..self, pins: @pins.map(pins => schedule.unended(pins, now)) }
+}
+
+pub fn Block.with_settings(self, settings: Settings, now: Moment) -> Block {
+  // No pin is lost or moved, unless it has ended.
   claim if succeeds {
     every i in 0..@pins.size {
-      @pins[i] is none or (i < result.pins.size and result.pins[i] == @pins[i])
+      if i < result.pins.size {
+        result.pins[i] == @pins[i]
+      } else {
+        every pin in @pins[i] { pin.times.has_ended(now) }
+      }
     }
   }
 
   Settings { title, topic_id, size, style } = settings
-  if @pins.find_last_where(pin => pin is not none) is some(last) and last >= size {
+  if @pins.find_last_where(pins => pins.any(pin => not pin.times.has_ended(now))) is some(last)
+      and last >= size {
     fail calls.invalid("A story is pinned at position {last + 1}. Unpin it first.", field: "size")
   }
 
-  pins = List.filled_by(size, i => if i < @pins.size { copy @pins[i] } else { none })
+  pins = List.filled_by(size, i => if i < @pins.size { copy @pins[i] } else { [] })
   Block { id: @id, title, topic_id, style, pins }
 }
 
@@ -94,7 +125,8 @@ pub fn Layout.move(edit self, block_id: Str, above: Str?) {
   @blocks.insert(place, block)
 }
 
-// A place on the page for one story. `position` counts from 0 within its block.
+// A place on the page for one story, at some moment. `position` counts from 0 within its block, and
+// `pin` is the id of the story whose pin holds it then, if one does.
 pub data Slot { block_id: Text, block_title: Text, position: Size, topic_id: Text?, pin: Text? }
 
 pub fn Slot.takes(self, topic_id: Str) -> Bool {
@@ -104,36 +136,27 @@ pub fn Slot.takes(self, topic_id: Str) -> Bool {
 }
 
 // Returns every block's slots, from the top of the page down.
-pub fn Layout.slots(self) -> List<Slot> {
+pub fn Layout.slots(self, stories: Stories, at: Moment) -> List<Slot> {
   claim result.size == @blocks.sum(block => block.pins.size)
-  claim every block in @blocks {
-    every i in 0..block.pins.size {
-      any slot in result {
-        slot.block_id == block.id
-          and slot.position == i
-          and slot.topic_id == block.topic_id
-          and slot.pin == block.pins[i]
-      }
-    }
-  }
 
   // A block's slots come after those of every higher block, in the order of their positions.
   claim @is_laid_out_as(result)
-  claim if @pins_each_story_once() {
-    every i in 0..result.size {
-      every j in 0..i { result[i].pin is none or result[i].pin != result[j].pin }
+  claim every b in 0..@blocks.size {
+    every p in 0..@blocks[b].pins.size {
+      result.get(@start_of(b) + p)?.pin
+        == schedule.holder(@blocks[b].pins[p], stories, at)?.story_id
     }
   }
 
   var slots = List<Slot>()
   for block in @blocks {
-    for position, pin in block.pins {
+    for position, pins in block.pins {
       slots.push(Slot {
         block_id: block.id,
         block_title: block.title,
         position,
         topic_id: block.topic_id,
-        pin,
+        pin: schedule.holder(pins, stories, at)?.story_id,
       })
     }
   }
@@ -141,39 +164,38 @@ pub fn Layout.slots(self) -> List<Slot> {
   slots
 }
 
+// A pin, and where it is.
+pub data PlacedPin { block_id: Text, block_title: Text, position: Size, pin: Pin }
+
+pub fn Block.all_pins(self) -> List<PlacedPin> {
+  var found = List<PlacedPin>()
+  for position, pins in @pins {
+    for pin in pins {
+      found.push(PlacedPin { block_id: @id, block_title: @title, position, pin })
+    }
+  }
+
+  found
+}
+
+pub fn Layout.all_pins(self) -> List<PlacedPin> { @blocks.flat_map(block => block.all_pins()) }
+
+// Whether a story has a pin that's running or is still to come.
+pub fn Layout.is_pinned(self, story_id: Str, now: Moment) -> Bool {
+  @blocks.any(block => block.pins.any(pins => {
+    pins.any(pin => pin.story_id == story_id and not pin.times.has_ended(now))
+  }))
+}
+
 // Pins a story, in place of whatever was pinned there. If it was pinned elsewhere, it moves.
 pub fn Layout.pin(edit self, index: Size, position: Size, story_id: Str) {
   require index < @blocks.size and position < @blocks[index].pins.size
-  claim @blocks.size == old @blocks.size
-  claim every b in 0..@blocks.size { differ_only_in_pins(@blocks[b], (old @blocks)[b]) }
-
-  // The story is pinned here, and nowhere else.
-  claim every b in 0..@blocks.size {
-    every p in 0..@blocks[b].pins.size {
-      (@blocks[b].pins[p] == story_id) == (b == index and p == position)
-    }
-  }
-
-  // Every other pin stays where it was, and no other is added.
-  claim every b in 0..@blocks.size {
-    every p in 0..@blocks[b].pins.size {
-      if b != index or p != position {
-        @blocks[b].pins[p] == without_story((old @blocks)[b].pins[p], story_id)
-      }
-    }
-  }
 
   for edit block in @blocks {
-    block.pins = block.pins.map(pin => if pin == story_id { none } else { copy pin })
+    block.pins = block.pins.map(pins => pins.filter(pin => pin.story_id != story_id))
   }
 
-  @blocks[index].pins[position] = story_id
-}
-
-pub fn Layout.pinned_ids(self) -> List<Text> { @slots().filter_map(slot => copy slot.pin) }
-
-pub fn Layout.is_pinned(self, story_id: Str) -> Bool {
-  @blocks.any(block => block.pins.any(pin => pin == story_id))
+  @blocks[index].pins[position] = [Pin { story_id }]
 }
 
 // ## Words for the claims
@@ -184,13 +206,31 @@ pub spec fn Layout.has_distinct_ids(self) -> Bool {
   }
 }
 
-pub spec fn Layout.pins_each_story_once(self) -> Bool {
+// No story has two pins running at once.
+pub spec fn Layout.has_no_overlapping_pins(self) -> Bool {
   every b in 0..@blocks.size {
     every p in 0..@blocks[b].pins.size {
       every c in 0..@blocks.size {
         every q in 0..@blocks[c].pins.size {
-          if @blocks[b].pins[p] is some(id) and @blocks[c].pins[q] == id { b == c and p == q }
+          every pin in @blocks[b].pins[p] {
+            every other in @blocks[c].pins[q] {
+              if pin.story_id == other.story_id and (b != c or p != q or pin != other) {
+                pin.times.ends_before(other.times) or other.times.ends_before(pin.times)
+              }
+            }
+          }
         }
+      }
+    }
+  }
+}
+
+// Each position has at most six pins, and no two of them have the same From.
+pub spec fn Layout.has_orderly_pins(self) -> Bool {
+  every block in @blocks {
+    every pins in block.pins {
+      pins.size <= 6 and every i in 0..pins.size {
+        every j in 0..i { pins[i].times.from != pins[j].times.from }
       }
     }
   }
@@ -223,31 +263,21 @@ pub spec fn Slot.is_at(self, block: Block, position: Int) -> Bool {
     and @topic_id == block.topic_id
     and @position == position
     and position < block.pins.size
-    and @pin == block.pins[position]
 }
 
 spec fn Layout.has_block(self, id: Str) -> Bool {
   any block in @blocks { block.id == id }
 }
 
-pub spec fn Layout.has_pin(self, block_id: Str, position: Int, story_id: Str) -> Bool {
+pub spec fn Layout.has_pin(self, block_id: Str, position: Int, pin: Pin) -> Bool {
   any block in @blocks {
-    block.id == block_id and 0 <= position < block.pins.size and block.pins[position] == story_id
+    block.id == block_id and 0 <= position < block.pins.size and block.pins[position].has(pin)
   }
 }
 
-// Whether each of a block's pins is in the same position of that block here.
-pub spec fn Layout.has_pins_of(self, block: Block) -> Bool {
+// Whether each of a block's pins that hasn't ended is in the same position of that block here.
+pub spec fn Layout.has_pins_of(self, block: Block, now: Moment) -> Bool {
   every p in 0..block.pins.size {
-    if block.pins[p] is some(id) { @has_pin(block.id, p, id) }
+    every pin in block.pins[p] { pin.times.has_ended(now) or @has_pin(block.id, p, pin) }
   }
-}
-
-spec fn differ_only_in_pins(a: Block, b: Block) -> Bool {
-  (a.id, a.title, a.topic_id, a.style, a.pins.size)
-    == (b.id, b.title, b.topic_id, b.style, b.pins.size)
-}
-
-spec fn without_story(pin: Text?, story_id: Str) -> Text? {
-  if pin == story_id { none } else { pin }
 }

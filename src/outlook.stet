@@ -25,7 +25,7 @@ pub data Stay { from: Moment, until: Moment?, placing: Placing }
 
 fn next_day(db: State, now: Moment) -> Forecast {
   from = now.round_down(1m)
-  Forecast(db.layout.slots(), edition.unexpired(db, from), from, from + 24h)
+  Forecast(db.layout, edition.unexpired(db, from), from, from + 24h)
 }
 
 export query day(user: User, db: State, now: Now) -> Outlook {
@@ -39,11 +39,10 @@ export query day(user: User, db: State, now: Now) -> Outlook {
 }
 
 fn block_lanes(db: State, user: User, coming: Forecast, block: Block) -> BlockLanes {
-  var lanes = List<List<Bar>>()
-  for i, slot in db.layout.slots() {
-    if slot.block_id != block.id { continue }
-    lanes.push(coming.follow(page => copy page.places[i]).map(spell => bar(db, user, spell)))
-  }
+  first = db.layout.blocks[..db.layout.index_of(block.id)].sum(above => above.pins.size)
+  lanes = List.filled_by(block.pins.size, position => {
+    coming.follow(page => copy page.places[first + position]).map(spell => bar(db, user, spell))
+  })
 
   BlockLanes { id: block.id, title: block.title, lanes }
 }

@@ -2,6 +2,7 @@
 // sent go by these. None of this runs, and it calls none of the code that it judges.
 import ./access { is_for_readers }
 import ./layout { Block, Layout }
+import ./schedule { Pin }
 import ./state { State }
 
 // A row for each block of the layout, which has the id of the story in each of its positions.
@@ -34,9 +35,7 @@ pub spec fn keeps_live_pins(page: [Row], db: State, at: Moment) -> Bool {
 
   every b in 0..page.size {
     every p in 0..page[b].size {
-      if is_live_pin(db, db.layout.blocks[b].pins[p], at) {
-        page[b][p] == db.layout.blocks[b].pins[p]
-      }
+      if holder(db, db.layout.blocks[b].pins[p], at) is some(id) { page[b][p] == id }
     }
   }
 }
@@ -47,25 +46,25 @@ pub spec fn fills_by_topic(page: [Row], db: State, at: Moment) -> Bool {
 
   every b in 0..page.size {
     every p in 0..page[b].size {
-      if not is_live_pin(db, db.layout.blocks[b].pins[p], at) and page[b][p] is some(id) {
+      if holder(db, db.layout.blocks[b].pins[p], at) is none and page[b][p] is some(id) {
         suits(db, db.layout.blocks[b], id, at)
       }
     }
   }
 }
 
-// And it passes over such a story only if that's pinned, is higher up, or is older than its own. So
-// it's empty only if there's none left for it.
+// And it passes over such a story only if that holds a position, is higher up, or is older than its
+// own. So it's empty only if there's none left for it.
 pub spec fn takes_the_newest(page: [Row], db: State, at: Moment) -> Bool {
   require fits(page, db.layout)
 
   every b in 0..page.size {
     every p in 0..page[b].size {
       every id: Text {
-        if not is_live_pin(db, db.layout.blocks[b].pins[p], at)
+        if holder(db, db.layout.blocks[b].pins[p], at) is none
             and suits(db, db.layout.blocks[b], id, at) {
           page[b][p] == id
-            or is_pinned(db.layout, id)
+            or holds_a_position(db, id, at)
             or is_higher_up(page, b, p, id)
             or is_newer(db, page[b][p], id)
         }
@@ -126,13 +125,43 @@ pub spec fn is_higher_up(page: [Row], b: Int, p: Int, id: Text) -> Bool {
   }
 }
 
-pub spec fn is_live_pin(db: State, pin: Text?, at: Moment) -> Bool {
-  pin is some(id) and is_for_readers(db, id, at)
+// Of a position's running pins of live stories, the latest to begin holds it.
+pub spec fn holder(db: State, pins: [Pin], at: Moment) -> Text? {
+  pins.first_where(pin => is_latest_in_force(db, pins, pin, at))?.story_id
 }
 
-pub spec fn is_pinned(layout: Layout, id: Text) -> Bool {
+pub spec fn is_latest_in_force(db: State, pins: [Pin], pin: Pin, at: Moment) -> Bool {
+  is_in_force(db, pin, at) and every other in pins {
+    not (is_in_force(db, other, at) and begins_later(other, pin))
+  }
+}
+
+pub spec fn is_in_force(db: State, pin: Pin, at: Moment) -> Bool {
+  is_running(pin, at) and is_for_readers(db, pin.story_id, at)
+}
+
+pub spec fn is_running(pin: Pin, at: Moment) -> Bool {
+  (if pin.times.from is some(from) { from <= at }) and not has_ended(pin, at)
+}
+
+pub spec fn has_ended(pin: Pin, at: Moment) -> Bool { pin.times.until is some(end) and end <= at }
+
+pub spec fn begins_later(pin: Pin, other: Pin) -> Bool {
+  pin.times.from is some(from) and (if other.times.from is some(earlier) { earlier < from })
+}
+
+pub spec fn holds_a_position(db: State, id: Text, at: Moment) -> Bool {
+  any block in db.layout.blocks {
+    any pins in block.pins { holder(db, pins, at) == id }
+  }
+}
+
+// Whether a story has a pin that hasn't ended.
+pub spec fn is_pinned(layout: Layout, id: Text, now: Moment) -> Bool {
   any block in layout.blocks {
-    any pin in block.pins { pin == id }
+    any pins in block.pins {
+      any pin in pins { pin.story_id == id and not has_ended(pin, now) }
+    }
   }
 }
 

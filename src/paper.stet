@@ -96,9 +96,9 @@ fn section(db: State, current: Edition, block: Block) -> Section? {
   }
 
   // Each story keeps its position, and only the empty ones at the end are dropped.
-  claim if db.is_valid()
-      and row.size == block.pins.size
-      and every id in row { id is none or page_rules.is_live_pin(db, id, current.at) } {
+  claim if db.is_valid() and row.size == block.pins.size and every placed in row {
+    placed is not some(id) or access.is_for_readers(db, id, current.at)
+  } {
     (if result is some(shown) { is_section_of(shown, block) })
       and every p in 0..row.size { row[p] == story_at(result, p) }
   }

@@ -71,9 +71,9 @@ pub proof fn a_live_pin_is_shown(
   p: Size,
   id: Text,
 ) {
-  require is_front_page(shown, db, at) and access.is_for_readers(db, id, at)
+  require is_front_page(shown, db, at)
   require b < db.layout.blocks.size and p < db.layout.blocks[b].pins.size
-  require db.layout.blocks[b].pins[p] == id
+  require page_rules.holder(db, db.layout.blocks[b].pins[p], at) == id
   claim any it in shown {
     it.id == db.layout.blocks[b].id and p < it.teasers.size and it.teasers[p]?.id == id
   }

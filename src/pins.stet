@@ -5,12 +5,13 @@ import ./access
 import ./desk_log
 import ./edition
 import ./layout { Layout }
+import ./schedule { Pin }
 import ./state { State }
 import ./stories { Brief }
 
 // A position and what's pinned there. An editor sends back the one that they saw, so they can't
 // replace another editor's pin without knowing.
-pub data Spot { block_id: Text, position: Int, pin: Text? }
+pub data Spot { block_id: Text, position: Int, pins: List<Pin> }
 
 // The stories that can be pinned, newest first.
 export query candidates(user: User, db: State, now: Now) -> List<Brief> {
@@ -21,7 +22,7 @@ export query candidates(user: User, db: State, now: Now) -> List<Brief> {
 export mutation pin(editor: Staff, edit db: State, edit tx: Tx, seen: Seen<Spot>, story_id: Text) {
   claim db.has_same_times_as(old db)
   claim if succeeds {
-    db.layout.has_pin(seen.value.block_id, seen.value.position, story_id)
+    db.layout.has_pin(seen.value.block_id, seen.value.position, Pin { story_id })
   }
 
   claim if succeeds {
@@ -37,8 +38,8 @@ export mutation pin(editor: Staff, edit db: State, edit tx: Tx, seen: Seen<Spot>
 
   title = db.layout.blocks[index].title
   desk_log.write(edit db, edit tx, "Pinned to {title}, position {position + 1}", story_id)
-  if seen.value.pin is some(replaced_id) and replaced_id != story_id {
-    desk_log.write(edit db, edit tx, "Unpinned from {title}, to make way", replaced_id)
+  for replaced in seen.value.pins.filter(it => it.story_id != story_id) {
+    desk_log.write(edit db, edit tx, "Unpinned from {title}, to make way", replaced.story_id)
   }
 }
 
@@ -49,7 +50,7 @@ export mutation unpin(_: Staff, edit db: State, edit tx: Tx, seen: Seen<Spot>) {
   }
 
   (index, position) = locate(db, seen)
-  story_id = db.layout.blocks[index].pins[position].take() else return
+  story_id = db.layout.blocks[index].pins[position].pop()?.story_id else return
   title = db.layout.blocks[index].title
   desk_log.write(edit db, edit tx, "Unpinned from {title}", story_id)
 }
@@ -64,7 +65,7 @@ fn locate(db: State, seen: Seen<Spot>) -> (Size, Size) {
   }
 
   seen.check_unchanged(
-    Spot { block_id, position, pin: block.pins[position] },
+    Spot { block_id, position, pins: block.pins[position] },
     message: "Another editor has just changed the pin in that position.",
   )
   (index, position)
@@ -76,8 +77,10 @@ fn locate(db: State, seen: Seen<Spot>) -> (Size, Size) {
 spec fn keeps_other_pins(before: Layout, after: Layout, chosen: Spot, moved: Text?) -> Bool {
   every block in before.blocks {
     every p in 0..block.pins.size {
-      if block.pins[p] is some(id) and id != moved {
-        (block.id == chosen.block_id and p == chosen.position) or after.has_pin(block.id, p, id)
+      every it in block.pins[p] {
+        it.story_id == moved
+          or (block.id == chosen.block_id and p == chosen.position)
+          or after.has_pin(block.id, p, it)
       }
     }
   }

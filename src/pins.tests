@@ -14,7 +14,8 @@ import ./withdrawals
 with scenarios
 
 pub fn spot(block_id: Str, position: Int, pinned: Text? = none) -> Seen<Spot> {
-  Seen.of(Spot { block_id, position, pin: pinned })
+  pins: List<Pin> = if pinned is some(story_id) { [Pin { story_id }] } else { [] }
+  Seen.of(Spot { block_id, position, pins })
 }
 
 test "a pinned story holds its position against newer ones, until it's moved or unpinned" {

@@ -9,6 +9,7 @@ import ./layout { Block, Layout }
 import ./masthead { Motto, PaperName }
 import ./page_rules
 import ./roles { Role }
+import ./schedule { Pin, max_pins }
 import ./spelling
 import ./story { Article, Story }
 
@@ -152,7 +153,7 @@ pub State is saved_state.Stored {
 
     desk_times_stay = stories.all_changes(before.stories, (id, old_story, new_story) => {
       (some(was), some(saved)) = (old_story, new_story) else return true
-      are_the_desks = was.is_retimed or before.layout.is_pinned(id)
+      are_the_desks = was.is_retimed or before.layout.is_pinned(id, tx.now)
       not are_the_desks or is_at_most_postponed(was, saved, tx.now)
     })
 
@@ -179,7 +180,7 @@ pub State is saved_state.Stored {
     if not tx.skips_proof {
       proved require if before.is_valid() { after.is_valid() }
       proved require is_editor or undoes_no_pin(before, after, tx.now)
-      proved require is_editor or lifts_no_desk_limit(before, after)
+      proved require is_editor or lifts_no_desk_limit(before, after, tx.now)
     }
   }
 
@@ -213,10 +214,32 @@ pub State is saved_state.Stored {
     block_ids = layout.blocks.map(block => copy block.id)
     checks.guard_rule("each block has its own id", Set.of(block_ids).size == block_ids.size)
 
-    pinned_ids = layout.pinned_ids()
-    checks.guard_rule("a pinned story exists", pinned_ids.all(id => stories.has(id)))
-    checks.guard_rule("a story is pinned in one place", Set.of(pinned_ids).size == pinned_ids.size)
+    pins = layout.all_pins().map(placed => copy placed.pin)
+    checks.guard_rule("a pinned story exists", pins.all(pin => stories.has(pin.story_id)))
+    checks.guard_rule("no story has two pins running at once", are_apart(pins))
+    checks.guard_rule(
+      "a position has at most six pins, each with its own From",
+      layout.blocks.all(block => block.pins.all(are_orderly)),
+    )
   }
+}
+
+// This sorts the pins, since comparing every two would slow each change.
+fn are_apart(pins: [Pin]) -> Bool {
+  sorted = pins.sorted_by(pin => (pin.story_id[..], pin.times.order()))
+  for i in 1..sorted.size {
+    (earlier, later) = (sorted[i - 1], sorted[i])
+    if earlier.story_id == later.story_id and not earlier.times.ends_before(later.times) {
+      return false
+    }
+  }
+
+  true
+}
+
+fn are_orderly(pins: [Pin]) -> Bool {
+  pins.size <= max_pins
+    and pins.all(pin => pins.count(other => other.times.from == pin.times.from) == 1)
 }
 
 // Whether a change has moved a story's earliest time back into the past, or given it an expiration
@@ -252,7 +275,7 @@ pub spec fn State.has_same_times_as(self, other: State) -> Bool {
 // away.
 spec fn undoes_no_pin(before: State, after: State, now: Moment) -> Bool {
   after.layout == before.layout and every id: Text {
-    if page_rules.is_pinned(before.layout, id) and before.story(id) is some(was) {
+    if page_rules.is_pinned(before.layout, id, now) and before.story(id) is some(was) {
       every at: Moment {
         (if is_for_readers(before, id, now) and is_for_readers(before, id, at) {
           is_for_readers(after, id, at)
@@ -264,10 +287,10 @@ spec fn undoes_no_pin(before: State, after: State, now: Moment) -> Bool {
 
 // If a story's times are the desk's, readers can't open it at any new time, and it expires when it
 // did.
-spec fn lifts_no_desk_limit(before: State, after: State) -> Bool {
+spec fn lifts_no_desk_limit(before: State, after: State, now: Moment) -> Bool {
   every id: Text {
     if before.story(id) is some(was)
-        and (was.is_retimed or page_rules.is_pinned(before.layout, id)) {
+        and (was.is_retimed or page_rules.is_pinned(before.layout, id, now)) {
       after.story(id)?.expires_at == was.expires_at and every at: Moment {
         if is_for_readers(after, id, at) { is_for_readers(before, id, at) }
       }
@@ -279,7 +302,8 @@ spec fn lifts_no_desk_limit(before: State, after: State) -> Bool {
 // about the page can rely on it. `invariants` tests the same of rows that another release saved.
 pub spec fn State.is_valid(self) -> Bool {
   @layout.has_distinct_ids()
-    and @layout.pins_each_story_once()
+    and @layout.has_no_overlapping_pins()
+    and @layout.has_orderly_pins()
     and (every block in @layout.blocks { @has_all_that_is_in(block) })
     and (every id: Text { (@stories.row(id) is none) == (@articles.row(id) is none) })
     and every id: Text {
@@ -288,8 +312,8 @@ pub spec fn State.is_valid(self) -> Bool {
 }
 
 spec fn State.has_all_that_is_in(self, block: Block) -> Bool {
-  (if block.topic_id is some(id) { @topics.row(id) is not none }) and every pin in block.pins {
-    if pin is some(id) { @stories.row(id) is not none }
+  (if block.topic_id is some(id) { @topics.row(id) is not none }) and every pins in block.pins {
+    every pin in pins { @stories.row(pin.story_id) is not none }
   }
 }
 

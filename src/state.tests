@@ -1,6 +1,7 @@
 // These tests break each rule on purpose. The mutations never do, so nothing else would notice if a
 // rule were weakened or removed.
-import ./layout { block_of }
+import ./layout { block_of, top_with }
+import ./schedule { pin_of }
 import ./story { hour, story_about, withdrawn }
 
 // Ann has filed two stories about the city, and one has been withdrawn.
@@ -125,7 +126,7 @@ test "a reporter can only postpone the desk's times, and only before the story's
   was = Story { ..story_about("city", 3, 9), is_retimed: each(true, false) }
   file(edit before, "verdict", was)
   if not was.is_retimed {
-    before.layout.blocks.push(block_of("top", none, [none, "verdict"]))
+    before.layout.blocks.push(top_with([[], [pin_of("verdict", each(none, 20), none)]]))
   }
 
   (now, from, until, may) = each(
@@ -140,6 +141,14 @@ test "a reporter can only postpone the desk's times, and only before the story's
   saved = Story { ..was, appears_at: hour(from), expires_at: hour(until) }
   expect is_allowed_in(before, "ann", db => db.stories.put("verdict", saved), now) == may
   expect is_allowed_in(before, "eve", db => db.stories.put("verdict", retimed(saved)), now)
+}
+
+test "a pin that has ended leaves a story's times to its writer" {
+  var before = sample_state()
+  before.layout.blocks.push(top_with([[pin_of("flood", 1, 3)]]))
+  (now, may) = each((hour(0), false), (hour(3) - 1us, false), (hour(3), true))
+  longer = story_about("city", 0, 12)
+  expect is_allowed_in(before, "ann", db => db.stories.put("flood", longer), now) == may
 }
 
 fn retimed(saved: Story) -> Story { Story { ..saved, is_retimed: true } }
@@ -189,13 +198,26 @@ test "nobody rewrites the log, or signs another's name" {
   expect not is_allowed(each("ann", "eve"), db => db.log.remove("1"))
 }
 
-fn may_pin(first: Text, second: Text) -> Bool {
+fn may_pin(top: List<Pin>, town: List<Pin>) -> Bool {
   is_allowed("eve", db => {
-    db.layout.blocks = [block_of("top", none, [first]), block_of("town", "city", [none, second])]
+    db.layout.blocks = [top_with([top]), Block { ..top_with([[], town]), id: "town" }]
   })
 }
 
-test "a pinned story exists, and is pinned in one place" {
-  expect may_pin("flood", "rumor")
-  expect not may_pin("flood", each("flood", "unknown"))
+test "a pinned story exists, and has one pin running at a time" {
+  always = pin_of("flood", none, none)
+  expect may_pin([always], [pin_of("rumor", none, none)])
+  expect not may_pin([always], [pin_of(each("flood", "unknown"), none, none)])
+
+  (from, may) = each((3, false), (4, true))
+  (first, second) = (pin_of("flood", none, 4), pin_of("flood", from, none))
+  expect may_pin([second, pin_of("rumor", 1, 2)], [first]) == may
+  expect may_pin([second, first], []) == may
+}
+
+test "a position has at most six pins, each with its own From" {
+  (count, may) = each((6, true), (7, false))
+  expect may_pin(List.filled_by(count, i => pin_of("flood", i, i + 1)), []) == may
+  from: Int? = each(none, 2)
+  expect not may_pin([pin_of("flood", from, 4), pin_of("rumor", from, 5)], [])
 }

@@ -116,7 +116,7 @@ pub proof fn saved_verdicts_are_true(page: Edition, db: State, id: Text, story: 
       every placed in row { placed != id }
     }
 
-    prove not page_rules.is_pinned(db.layout, id)
+    prove not page_rules.holds_a_position(db, id, page.at)
   }
 }
 

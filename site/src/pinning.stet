@@ -20,7 +20,7 @@ pub view PlaceButtons(place: DeskPlace, name: Str) {
   // meant.
   var withdrawing: Brief? = none
 
-  if place.spot.pin is not none {
+  if not place.spot.pins.is_empty() {
     <button
       class="ghost icon"
       aria-label="Unpin {name}"
@@ -112,6 +112,6 @@ view PositionItem(spot: Spot, story_id: Str) {
 
   <menus.MenuItem on.click={await Server.pins.pin(@decision.seen, story_id)}>
     "Position {spot.position + 1}"
-    if spot.pin is not none { ", in place of its pin" }
+    if not spot.pins.is_empty() { ", in place of its pin" }
   </menus.MenuItem>
 }

@@ -1,0 +1,36 @@
+// A position's pins, when each of them runs, and which one holds the position.
+import ./assembly { Stories }
+
+// A pin runs from `from` until just before `until`. A time that's none sets no limit.
+pub data Times { from: Moment? = none, until: Moment? = none }
+
+pub data Pin { story_id: Text, times: Times = Times {} }
+
+pub const max_pins = 6
+
+pub fn Times.has_begun(self, at: Moment) -> Bool { @from is not some(from) or from <= at }
+pub fn Times.has_ended(self, at: Moment) -> Bool { @until is some(until) and until <= at }
+pub fn Times.is_running(self, at: Moment) -> Bool { @has_begun(at) and not @has_ended(at) }
+
+pub fn Times.ends_before(self, other: Times) -> Bool {
+  other.from is some(from) and @has_ended(from)
+}
+
+// Puts pins in order of From, where a blank one is the earliest.
+pub fn Times.order(self) -> (Bool, Moment) { (@from is not none, @from else Moment.epoch()) }
+
+// A pin that has ended stays saved until it's in the way, but counts for nothing.
+pub fn unended(pins: [Pin], now: Moment) -> List<Pin> {
+  pins.filter(pin => not pin.times.has_ended(now))
+}
+
+// Returns the latest to begin of the pins that are running and whose story is live.
+pub fn holder(pins: [Pin], stories: Stories, at: Moment) -> Pin? {
+  var latest: Pin? = none
+  for pin in pins {
+    if not pin.times.is_running(at) or stories.get(pin.story_id)?.is_live(at) != true { continue }
+    if latest is not some(it) or it.times.order() < pin.times.order() { latest = pin }
+  }
+
+  latest
+}
