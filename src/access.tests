@@ -9,6 +9,7 @@ import ./main { play }
 import ./newsroom { Newsroom, filing_of }
 import ./people { invited }
 import ./pins { spot }
+import ./schedule { Pin }
 import ./topics
 import ./filing
 import ./blocks
@@ -52,6 +53,9 @@ test "only editors can tell what a reporter's email address is" with scenarios {
 
     expect bo.send(Server.samples.load()) fails e and e.kind is :forbidden
     expect anonymous().send(Server.samples.load()) fails e and e.kind is :signed_out
+    pinning = Server.pins.pin(spot("top", 0), "flood")
+    expect bo.send(pinning) fails e and e.kind is :forbidden
+    expect anonymous().send(pinning) fails e and e.kind is :signed_out
   })
 }
 
@@ -146,7 +150,7 @@ fn set_up_desk(name: Str) -> Customer {
   story_id = reporter.send(Server.filing.add(draft))
   _ = reporter.send(Server.filing.revise(story_id, Edit.of(draft, final)))
   editor.send(Server.pins.pin(spot(block_id, 1), story_id))
-  editor.send(Server.pins.unpin(spot(block_id, 1, story_id)))
+  editor.send(Server.pins.unpin(spot(block_id, 1, story_id), Pin { story_id }))
   editor.send(Server.pins.pin(spot(block_id, 2), story_id))
   editor.send(Server.withdrawals.withdraw(story_id, "Untrue"))
   version = editor.send(Server.stories.details(story_id)).version

@@ -3,6 +3,7 @@ import calls { Edit, Seen }
 import server/backend { Now, Staff, Tx, User }
 import ./desk_log
 import ./layout { Block, Settings }
+import ./pins { log_removal }
 import ./schedule { Pin }
 import ./state { State }
 import ./topics
@@ -93,6 +94,7 @@ export mutation remove(_: Staff, edit db: State, edit tx: Tx, seen: Seen<ListedB
   Seen.of(ListedBlock { ..seen.value, pins }).check_unchanged(current)
   removed = db.layout.blocks.remove(index)
   desk_log.write(edit db, edit tx, "Removed the block {removed.title}")
+  for gone in removed.all_pins() { log_removal(edit db, edit tx, gone, "with its block") }
 }
 
 fn describe(db: State, settings: Settings) -> Text {

@@ -4,14 +4,29 @@ import extra/data_table { Query, ServerPage }
 import server/backend { Tx, User }
 import ./access
 import ./account
+import ./schedule { Times }
 import ./state { LogEntry, State }
 
-pub data Line { key id: Text, at: Moment, who: Text, what: Text, story_id: Text?, headline: Text }
+pub data Line {
+  key id: Text,
+  at: Moment,
+  who: Text,
+  what: Text,
+  times: Times,
+  story_id: Text?,
+  headline: Text,
+}
 
 pub Line is fields.Fields
 
-pub fn write(edit db: State, edit tx: Tx, what: Text, story_id: Text? = none) {
-  entry = LogEntry { at: tx.now, user_id: tx.user_id, story_id, what: state.for_staff(what) }
+pub fn write(
+  edit db: State,
+  edit tx: Tx,
+  what: Text,
+  story_id: Text? = none,
+  times: Times = Times {},
+) {
+  entry = LogEntry { at: tx.now, user_id: tx.user_id, story_id, what: state.for_staff(what), times }
   db.log.insert(tx.new_id(), entry)
 }
 
@@ -33,6 +48,7 @@ fn line(db: State, user: User, id: Str, entry: LogEntry) -> Line {
     at: entry.at,
     who: account.name_of(db, entry.user_id),
     what: access.unseal(user, entry.what),
+    times: entry.times,
     story_id: entry.story_id,
     headline: entry.story_id.map(story_id => access.headline(db, user, story_id)) else "",
   }

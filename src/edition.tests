@@ -13,6 +13,7 @@ import ./newsroom { Newsroom, filing_of, oclock }
 import ./outlook
 import ./paper
 import ./pins { spot }
+import ./schedule { Pin }
 import ./stories
 import ./story { Story, withdrawn }
 import ./withdrawals
@@ -70,7 +71,7 @@ fn Shift.act(edit self, step: Step, edit dice: random.Rng) {
     :withdraw_or_restore => @withdraw_or_restore(@any_id(edit dice))
     :pin => @pin(i, @any_id(edit dice))
     :unpin => {
-      @room.eve.send(Server.pins.unpin(@spot(i)))
+      @room.eve.send(Server.pins.unpin(@spot(i), Pin { story_id: @slots[i].pin else "" }))
       @slots[i].pin = none
     }
     :move => @move(copy @slots[i].block_id, above: copy @slots.get(other)?.block_id)

@@ -2,7 +2,7 @@
 import calls
 import server/store
 import ./assembly { Stories }
-import ./schedule { Pin, Times, max_pins }
+import ./schedule { Pin, max_pins }
 
 pub type BlockTitle = Text
   where not it.is_blank() and it.char_count() <= 40, "Enter a title of up to 40 characters."
@@ -180,6 +180,10 @@ pub fn Block.all_pins(self) -> List<PlacedPin> {
 
 pub fn Layout.all_pins(self) -> List<PlacedPin> { @blocks.flat_map(block => block.all_pins()) }
 
+pub fn Layout.contains(self, placed: PlacedPin) -> Bool {
+  @blocks.any(it => it.id == placed.block_id and it.pins.get(placed.position)?.has(placed.pin) == true)
+}
+
 // Whether a story has a pin that's running or is still to come.
 pub fn Layout.is_pinned(self, story_id: Str, now: Moment) -> Bool {
   @blocks.any(block => block.pins.any(pins => {
@@ -187,16 +191,43 @@ pub fn Layout.is_pinned(self, story_id: Str, now: Moment) -> Bool {
   }))
 }
 
-// Pins a story, in place of whatever was pinned there. If it was pinned elsewhere, it moves.
-pub fn Layout.pin(edit self, index: Size, position: Size, story_id: Str) {
+// Takes out those of a story's pins that give way to a new one of it, wherever they are.
+pub fn Layout.release(edit self, new: Pin, now: Moment) {
+  for edit block in @blocks {
+    block.pins = block.pins.map(pins => pins.filter(it => {
+      it.story_id != new.story_id or not it.times.gives_way_to(new.times, now)
+    }))
+  }
+}
+
+// Fails with the reason if the pin clashes with those that are there.
+pub fn Layout.add_pin(edit self, index: Size, position: Size, take pin: Pin) {
   require index < @blocks.size and position < @blocks[index].pins.size
 
-  for edit block in @blocks {
-    block.pins = block.pins.map(pins => pins.filter(pin => pin.story_id != story_id))
+  if @blocks[index].pins[position].size >= max_pins {
+    fail calls.invalid("A position has at most {max_pins} pins. Remove one first.")
   }
 
-  @blocks[index].pins[position] = [Pin { story_id }]
+  if @blocks[index].pins[position].any(it => it.times.from == pin.times.from) {
+    fail calls.invalid("Another pin in this position has the same From.", field: "from")
+  }
+
+  @check_story_is_free(pin)
+  @blocks[index].pins[position].push(pin)
 }
+
+fn Layout.check_story_is_free(self, pin: Pin) {
+  for block in @blocks {
+    for position, pins in block.pins {
+      if pins.any(it => it.story_id == pin.story_id and it.times.overlaps(pin.times)) {
+        place = place_name(block.title, position)
+        fail calls.invalid("That would overlap this story's pin in {place}.")
+      }
+    }
+  }
+}
+
+pub fn place_name(block_title: Str, position: Int) -> Text { "{block_title}, position {position + 1}" }
 
 // ## Words for the claims
 

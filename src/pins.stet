@@ -4,13 +4,15 @@ import server/backend { Now, Staff, Tx, User }
 import ./access
 import ./desk_log
 import ./edition
-import ./layout { Layout }
-import ./schedule { Pin }
+import ./layout { Block, PlacedPin, place_name }
+import ./schedule { Pin, Times }
 import ./state { State }
 import ./stories { Brief }
+import ./story { Story }
 
-// A position and what's pinned there. An editor sends back the one that they saw, so they can't
-// replace another editor's pin without knowing.
+// A position and its pins. An editor sends back the one that they saw, so they can't replace
+// another editor's pin without knowing. It keeps pins that have ended, so that time alone doesn't
+// change it.
 pub data Spot { block_id: Text, position: Int, pins: List<Pin> }
 
 // The stories that can be pinned, newest first.
@@ -19,69 +21,113 @@ export query candidates(user: User, db: State, now: Now) -> List<Brief> {
   stories.newest_first(briefs.filter(brief => brief.status is not :withdrawn))
 }
 
-export mutation pin(editor: Staff, edit db: State, edit tx: Tx, seen: Seen<Spot>, story_id: Text) {
+export mutation pin(
+  editor: Staff,
+  edit db: State,
+  edit tx: Tx,
+  seen: Seen<Spot>,
+  story_id: Text,
+  times: Times = Times {},
+) {
   claim db.has_same_times_as(old db)
   claim if succeeds {
-    db.layout.has_pin(seen.value.block_id, seen.value.position, Pin { story_id })
+    db.layout.has_pin(seen.value.block_id, seen.value.position, Pin { story_id, times })
   }
 
-  claim if succeeds {
-    keeps_other_pins(old db.layout, db.layout, seen.value, moved: story_id)
-  }
+  (index, position) = locate(db, seen, tx.now)
+  check_times(times, Times {}, tx.now)
+  check_story(access.story_for_editor(db, editor, story_id), times, tx.now)
 
-  (index, position) = locate(db, seen)
-  match access.story_for_editor(db, editor, story_id).status(tx.now) {
-    :withdrawn => fail calls.invalid("That story has been withdrawn.")
-    :expired => fail calls.invalid("That story has expired.")
-    :scheduled | :live => db.layout.pin(index, position, story_id)
-  }
+  new = Pin { story_id, times }
+  before = db.layout.all_pins()
+  make_way(edit db, index, position, new, tx.now)
+  db.layout.add_pin(index, position, new)
 
-  title = db.layout.blocks[index].title
-  desk_log.write(edit db, edit tx, "Pinned to {title}, position {position + 1}", story_id)
-  for replaced in seen.value.pins.filter(it => it.story_id != story_id) {
-    desk_log.write(edit db, edit tx, "Unpinned from {title}, to make way", replaced.story_id)
+  place = place_name(db.layout.blocks[index].title, position)
+  desk_log.write(edit db, edit tx, "Pinned to {place}", story_id, times: times)
+  for gone in before.filter(it => not db.layout.contains(it)) {
+    why = if gone.pin.story_id == story_id { "for its new pin" } else { "to make way" }
+    log_removal(edit db, edit tx, gone, why)
   }
 }
 
-export mutation unpin(_: Staff, edit db: State, edit tx: Tx, seen: Seen<Spot>) {
-  claim db.has_same_times_as(old db)
-  claim if succeeds {
-    keeps_other_pins(old db.layout, db.layout, seen.value, moved: none)
-  }
+fn make_way(edit db: State, index: Size, position: Size, new: Pin, now: Moment) {
+  require index < db.layout.blocks.size and position < db.layout.blocks[index].pins.size
 
-  (index, position) = locate(db, seen)
-  story_id = db.layout.blocks[index].pins[position].pop()?.story_id else return
-  title = db.layout.blocks[index].title
-  desk_log.write(edit db, edit tx, "Unpinned from {title}", story_id)
+  db.layout.blocks[index].pins[position] = db.layout.blocks[index].pins[position].filter(it => {
+    not it.times.gives_way_to(new.times, now) and not has_expired(db, it.story_id, now)
+  })
+
+  db.layout.release(new, now)
+}
+
+// This goes by the time alone, since a story's status doesn't say so once it's withdrawn.
+fn has_expired(db: State, story_id: Str, now: Moment) -> Bool {
+  db.stories.get(story_id) is some(saved) and saved.expires_at <= now
+}
+
+export mutation unpin(_: Staff, edit db: State, edit tx: Tx, seen: Seen<Spot>, chosen: Pin) {
+  claim db.has_same_times_as(old db)
+
+  (index, position) = locate(db, seen, tx.now)
+  if not db.layout.blocks[index].pins[position].has(chosen) { return }
+  db.layout.blocks[index].pins[position].retain(it => it != chosen)
+  Block { id: block_id, title: block_title, .. } = db.layout.blocks[index]
+  log_removal(edit db, edit tx, PlacedPin { block_id, block_title, position, pin: chosen }, none)
+}
+
+// A pin that has ended goes without a word.
+pub fn log_removal(edit db: State, edit tx: Tx, gone: PlacedPin, why: Str?) {
+  if gone.pin.times.has_ended(tx.now) { return }
+  var what = "Unpinned from {place_name(gone.block_title, gone.position)}"
+  if why is some(cause) { what.add(", {cause}") }
+  desk_log.write(edit db, edit tx, what, gone.pin.story_id, times: gone.pin.times)
 }
 
 // Returns the block's index and the position in it, if that's still as the editor saw it.
-fn locate(db: State, seen: Seen<Spot>) -> (Size, Size) {
-  Spot { block_id, position, .. } = seen.value
+fn locate(db: State, seen: Seen<Spot>, now: Moment) -> (Size, Size) {
+  Spot { block_id, position, pins } = seen.value
   index = db.layout.index_of(block_id)
   block = db.layout.blocks[index]
   if not 0 <= position < block.pins.size {
     fail calls.invalid("{block.title} no longer has that position.")
   }
 
-  seen.check_unchanged(
-    Spot { block_id, position, pins: block.pins[position] },
-    message: "Another editor has just changed the pin in that position.",
+  Seen.of(schedule.unended(pins, now)).check_unchanged(
+    schedule.unended(block.pins[position], now),
+    message: "Another editor has just changed the pins in that position.",
   )
   (index, position)
 }
 
-// ## Words for the claims
+// Only a time that differs from the `saved` one has to be in the future.
+fn check_times(typed: Times, saved: Times, now: Moment) {
+  if typed.from != saved.from and typed.has_begun(now) {
+    fail calls.invalid("From has to be in the future.", field: "from")
+  }
 
-// Each pin stays where it was, unless it's in the chosen spot or is of the story that's moved.
-spec fn keeps_other_pins(before: Layout, after: Layout, chosen: Spot, moved: Text?) -> Bool {
-  every block in before.blocks {
-    every p in 0..block.pins.size {
-      every it in block.pins[p] {
-        it.story_id == moved
-          or (block.id == chosen.block_id and p == chosen.position)
-          or after.has_pin(block.id, p, it)
-      }
-    }
+  if typed.has_ended(now) {
+    fail calls.invalid("Until has to be in the future.", field: "until")
+  }
+
+  if typed.ends_before(typed) {
+    fail calls.invalid("Until has to be after From.", field: "until")
+  }
+}
+
+// The story has to be live at some time from now on while the pin runs.
+fn check_story(saved: Story, times: Times, now: Moment) {
+  match saved.status(now) {
+    :withdrawn => fail calls.invalid("That story has been withdrawn.")
+    :expired => fail calls.invalid("That story has expired.")
+    :scheduled | :live => {}
+  }
+
+  if times.from is some(from) and saved.expires_at <= from {
+    fail calls.invalid("That story will have expired by then.", field: "from")
+  }
+
+  if times.has_ended(saved.appears_at) {
+    fail calls.invalid("That story won't have appeared before then.", field: "until")
   }
 }

@@ -30,7 +30,7 @@ test "a pinned story holds its position against newer ones, until it's moved or 
     expect front_headlines() == ["Fair", "Fire", "Bridge", "Flood"]
     room.eve.send(Server.pins.pin(spot(town, 2), fair))
     expect front_headlines() == ["Fire", "Bridge", "Flood", "-", "Fair"]
-    room.eve.send(Server.pins.unpin(spot(town, 2, fair)))
+    room.eve.send(Server.pins.unpin(spot(town, 2, fair), Pin { story_id: fair }))
     expect front_headlines() == ["Fire", "Bridge", "Flood", "Fair"]
   })
 }
@@ -81,7 +81,8 @@ test "a reporter can't pin or unpin" {
     (top, fair) = (room.add_block("Top", none, 1), room.file("Fair", room.city))
     expect room.ann.send(Server.pins.pin(spot(top, 0), fair)) fails e and e.kind is :forbidden
     room.eve.send(Server.pins.pin(spot(top, 0), fair))
-    expect room.ann.send(Server.pins.unpin(spot(top, 0, fair))) fails e and e.kind is :forbidden
+    expect room.ann.send(Server.pins.unpin(spot(top, 0, fair), Pin { story_id: fair })) fails e
+      and e.kind is :forbidden
   })
 }
 
@@ -146,9 +147,9 @@ test "an editor pins and unpins from the desk, and a reporter has no such button
     expect tab.texts(css("td:nth-child(4)"))[..4] == ["Fair", "Budget", "Derby", "Fair"]
     expect tab.texts(css("td:nth-child(3)"))[..4] == [
       "Pinned to Town, position 2",
-      "Unpinned from Top, to make way",
+      "Unpinned from Top, position 1, to make way",
       "Pinned to Top, position 1",
-      "Unpinned from Town",
+      "Unpinned from Town, position 2",
     ]
   })
 }

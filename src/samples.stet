@@ -5,6 +5,7 @@ import ./access
 import ./desk_log
 import ./layout { Block, Settings }
 import ./roles
+import ./schedule { Pin }
 import ./state { State }
 import ./story { Article, Story }
 import ./topics
@@ -46,7 +47,15 @@ export mutation load(admin: Staff, edit db: State, edit tx: Tx) {
     invariant if (old db).is_valid() { db.is_valid() }
 
     id = add_story(edit db, edit tx, line, topic_ids)
-    if number == 0 { db.layout.pin(0, 0, id) }
+    if number == 0 {
+      db.layout.add_pin(0, 0, Pin { story_id: id })
+      desk_log.write(
+        edit db,
+        edit tx,
+        "Pinned to {layout.place_name(db.layout.blocks[0].title, 0)}",
+        id,
+      )
+    }
   }
 }
 

@@ -16,6 +16,15 @@ pub fn Times.ends_before(self, other: Times) -> Bool {
   other.from is some(from) and @has_ended(from)
 }
 
+pub fn Times.overlaps(self, other: Times) -> Bool {
+  not @ends_before(other) and not other.ends_before(self)
+}
+
+// Whether a pin goes when a new one is made in its position, or for its story.
+pub fn Times.gives_way_to(self, new: Times, now: Moment) -> Bool {
+  @has_ended(now) or (new.from is none and @has_begun(now))
+}
+
 // Puts pins in order of From, where a blank one is the earliest.
 pub fn Times.order(self) -> (Bool, Moment) { (@from is not none, @from else Moment.epoch()) }
 

@@ -9,7 +9,7 @@ import ./layout { Block, Layout }
 import ./masthead { Motto, PaperName }
 import ./page_rules
 import ./roles { Role }
-import ./schedule { Pin, max_pins }
+import ./schedule { Pin, Times, max_pins }
 import ./spelling
 import ./story { Article, Story }
 
@@ -30,8 +30,9 @@ pub StoryIndexes is store.Indexes<Text, Story> {
   }
 }
 
-// `what` may give the reason for a withdrawal, so it's private too.
-pub data LogEntry { at: Moment, user_id: Text, story_id: Text?, what: Private<Text> }
+// `what` may give the reason for a withdrawal, so it's private too. `times` are those of the pin
+// that it's about. They're kept apart from the words, so that each device can show them in its zone.
+pub data LogEntry { at: Moment, user_id: Text, story_id: Text?, what: Private<Text>, times: Times = Times {} }
 
 pub data LogIndexes { story: store.Index<Text> }
 

@@ -12,6 +12,7 @@ import ./main { play }
 import ./newsroom { Newsroom, oclock }
 import ./paper { front_headlines }
 import ./pins { spot }
+import ./schedule { Pin }
 import ./stories
 import ./withdrawals
 
@@ -117,7 +118,7 @@ test "a reporter can't bring back an expired story until it's unpinned" {
     day.revise(day.room.ann, id, it => { it.body = "It's out." })
     expect front_headlines() == ["Flood"]
 
-    day.room.eve.send(Server.pins.unpin(spot(day.top, 0, id)))
+    day.room.eve.send(Server.pins.unpin(spot(day.top, 0, id), Pin { story_id: id }))
     day.revise(day.room.ann, id, it => { it.expires_at = oclock(21) })
     expect front_headlines() == ["Flood", "Fire"]
     expect day.saved(id).appears_at == oclock(12)
@@ -159,7 +160,7 @@ test "an editor's new expiration makes both times the desk's, whatever is done a
     day.revise(day.room.ann, id, it => { it.headline = "Not guilty" })
     day.withdraw_and_restore(id)
     day.pin(id)
-    day.room.eve.send(Server.pins.unpin(spot(day.top, 0, id)))
+    day.room.eve.send(Server.pins.unpin(spot(day.top, 0, id), Pin { story_id: id }))
     expect day.refusal(id, it => { it.appears_at = oclock(13) }) == later_start(retimed)
   })
 }

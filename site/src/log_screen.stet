@@ -3,6 +3,7 @@ import locale
 import extra/data_table { Query }
 import ../../src/desk_log { Line }
 import ./newsroom { Newsroom }
+import ./times
 
 view LogScreen(edit page: Int = 1, edit page_size: Int = 25) at "/desk/log" in Newsroom {
   live found = await Server.desk_log.list(Query { page: @page, page_size: @page_size })
@@ -37,7 +38,7 @@ view Cell(line: Line, field: Str) {
   match field {
     "at" => "{locale.date_time(line.at)}"
     "who" => "{line.who}"
-    "what" => "{line.what}"
+    "what" => "{times.log_text(line)}"
     else => if line.story_id is some(id) {
       <a class="headline" href="/desk/stories/{id}">{line.headline}</a>
     }

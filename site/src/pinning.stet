@@ -20,12 +20,12 @@ pub view PlaceButtons(place: DeskPlace, name: Str) {
   // meant.
   var withdrawing: Brief? = none
 
-  if not place.spot.pins.is_empty() {
+  if place.spot.pins.first() is some(first) {
     <button
       class="ghost icon"
       aria-label="Unpin {name}"
       data-tip="Unpin"
-      on.click={await Server.pins.unpin(@decision.seen)}
+      on.click={await Server.pins.unpin(@decision.seen, first)}
     >
       <Icon name={icons.pin_off}/>
     </button>
