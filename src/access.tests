@@ -7,6 +7,7 @@ import ./account { joined, signed_in }
 import ./layout { Settings }
 import ./main { play }
 import ./newsroom { Newsroom, filing_of }
+import ./night { hours }
 import ./people { invited }
 import ./pins { spot }
 import ./schedule { Pin }
@@ -152,6 +153,7 @@ fn set_up_desk(name: Str) -> Customer {
   editor.send(Server.pins.pin(spot(block_id, 1), story_id))
   editor.send(Server.pins.unpin(spot(block_id, 1, story_id), Pin { story_id }))
   editor.send(Server.pins.pin(spot(block_id, 2), story_id))
+  editor.send(Server.pins.retime(spot(block_id, 2, story_id), Pin { story_id }, hours(none, 40)))
   editor.send(Server.withdrawals.withdraw(story_id, "Untrue"))
   version = editor.send(Server.stories.details(story_id)).version
   editor.send(Server.withdrawals.restore(Seen.of(version)))

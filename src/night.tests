@@ -63,6 +63,10 @@ pub fn Night.unpin(self, position: Int, story_id: Str, times: Times) {
   @room.eve.send(Server.pins.unpin(@spot(position), Pin { story_id, times }))
 }
 
+pub fn Night.retime(self, position: Int, story_id: Str, was: Times, times: Times) {
+  @room.eve.send(Server.pins.retime(@spot(position), Pin { story_id, times: was }, times))
+}
+
 // Has Ann edit a story.
 pub fn Night.revise(self, id: Str, change: fn(edit Filing)) {
   was = @room.ann.send(Server.filing.to_edit(id))

@@ -76,6 +76,38 @@ export mutation unpin(_: Staff, edit db: State, edit tx: Tx, seen: Seen<Spot>, c
   log_removal(edit db, edit tx, PlacedPin { block_id, block_title, position, pin: chosen }, none)
 }
 
+// Changes a pin's Until, or a From that's still to come.
+export mutation retime(
+  editor: Staff,
+  edit db: State,
+  edit tx: Tx,
+  seen: Seen<Spot>,
+  chosen: Pin,
+  times: Times,
+) {
+  claim db.has_same_times_as(old db)
+
+  (index, position) = locate(db, seen, tx.now)
+  if chosen.times.has_ended(tx.now) { fail calls.invalid("That pin has ended.") }
+  if not db.layout.blocks[index].pins[position].has(chosen) {
+    fail calls.invalid("Another editor has moved or removed that pin.")
+  }
+
+  if times == chosen.times { return }
+  if times.from != chosen.times.from and chosen.times.has_begun(tx.now) {
+    fail calls.invalid("This pin has begun, so its From can't be moved.", field: "from")
+  }
+
+  check_times(times, chosen.times, tx.now)
+  check_story(access.story_for_editor(db, editor, chosen.story_id), times, tx.now)
+  db.layout.blocks[index].pins[position].retain(it => it != chosen)
+  db.layout.add_pin(index, position, Pin { ..chosen, times })
+
+  place = place_name(db.layout.blocks[index].title, position)
+  verb = if times == Times {} { "Cleared" } else { "Changed" }
+  desk_log.write(edit db, edit tx, "{verb} the times of its pin in {place}", chosen.story_id, times)
+}
+
 // A pin that has ended goes without a word.
 pub fn log_removal(edit db: State, edit tx: Tx, gone: PlacedPin, why: Str?) {
   if gone.pin.times.has_ended(tx.now) { return }

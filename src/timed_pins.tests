@@ -1,5 +1,6 @@
 // Making, changing and removing pins that have times, and what the page then does.
 import calls { Edit, Seen }
+import tasks
 import test_tabs { css, open_blank_tab, open_tab }
 import server/scenarios { kill, start, wait }
 import ./account { sign_in_by_form }
@@ -10,6 +11,7 @@ import ./main { play }
 import ./newsroom { oclock }
 import ./night { Night, hours, wait_until }
 import ./paper { front_headlines }
+import ./people { invited }
 import ./pins
 import ./schedule { Pin, Times }
 
@@ -275,5 +277,128 @@ test "the log has the pins that go with a block, and one that has ended doesn't 
       ("Bridge", "Unpinned from Top, position 1, with its block", Times {}),
       ("", "Removed the block Top", Times {}),
     ]
+  })
+}
+
+// ## Changing a pin
+
+test "a story can lead tonight and be second tomorrow, once its first pin has an Until" {
+  play(() => {
+    night = Night.with_morning_lead()
+    overlap = "That would overlap this story's pin in Top, position 1."
+    expect night.refusal(() => night.pin(1, night.bridge, hours(30, none))) == overlap
+    night.retime(0, night.bridge, Times {}, hours(none, 30))
+    expect night.log()[0]
+      == ("Bridge", "Changed the times of its pin in Top, position 1", hours(none, 30))
+
+    expect night.refusal(() => night.pin(1, night.bridge, Times { from: oclock(30) - 1m }))
+      == overlap
+    night.pin(1, night.bridge, hours(30, none))
+    expect night.refusal(() => night.retime(0, night.bridge, hours(none, 30), Times {}))
+      == "That would overlap this story's pin in Top, position 2."
+    expect page_from(oclock(30)) == ["Budget", "Bridge"] and night.are_pinned() == [true, true]
+  })
+}
+
+test "an editor moves a From that's still to come, and changes or clears an Until" {
+  play(() => {
+    night = Night()
+    night.pin(0, night.fair, hours(23, 25))
+    night.retime(0, night.fair, hours(23, 25), hours(24, 25))
+    expect page_from(oclock(23)) == ["Bridge", "Bake sale"]
+    wait_until(oclock(24))
+    night.retime(0, night.fair, hours(24, 25), hours(24, none))
+    expect page_from(oclock(26)) == ["Fair", "Bake sale"]
+
+    night.retime(0, night.bridge, Times {}, hours(none, 27))
+    night.retime(0, night.bridge, hours(none, 27), Times {})
+    night.retime(0, night.bridge, Times {}, Times {})
+    expect night.log()[..2].map(it => copy it.1) == [
+      "Cleared the times of its pin in Top, position 1",
+      "Changed the times of its pin in Top, position 1",
+    ]
+  })
+}
+
+test "a changed pin is refused, with the reason" {
+  play(() => {
+    night = Night.with_morning_lead()
+    for times in [hours(23, 24), hours(24, 26)] { night.pin(0, night.fair, times) }
+    wait_until(oclock(24))
+    has_begun = "This pin has begun, so its From can't be moved."
+    refusals: List<(Text, Times, Times, Text)> = [
+      (night.fair, hours(23, 24), hours(23, 25), "That pin has ended."),
+      (night.fair, hours(27, 28), hours(27, 29), "Another editor has moved or removed that pin."),
+      (night.fair, hours(24, 26), hours(25, 26), has_begun),
+      (night.bridge, Times {}, hours(25, none), has_begun),
+      (night.fair, hours(24, 26), hours(24, 24), "Until has to be in the future."),
+      (night.budget, hours(30, none), Times {}, "From has to be in the future."),
+      (night.budget, hours(30, none), hours(24, none), "From has to be in the future."),
+      (night.budget, hours(30, none), hours(30, 30), "Until has to be after From."),
+      (night.budget, hours(30, none), hours(28, 30), "That story won't have appeared before then."),
+      (night.budget, hours(30, none), hours(44, none), "That story will have expired by then."),
+    ]
+
+    for (id, was, times, why) in refusals {
+      expect night.refusal(() => night.retime(0, id, was, times)) == why
+    }
+
+    night.pin(0, night.bake_sale, hours(32, none))
+    expect night.refusal(() => night.retime(0, night.budget, hours(30, none), hours(32, none)))
+      == "Another pin in this position has the same From."
+    night.withdraw(night.budget)
+    expect night.refusal(() => night.retime(0, night.budget, hours(30, none), hours(31, none)))
+      == "That story has been withdrawn."
+  })
+}
+
+test "a reporter can't add, change or remove a pin" {
+  play(() => {
+    night = Night.with_morning_lead()
+    (ann, seen, budget) = (night.room.ann, night.spot(0), night.pins(0)[1])
+    expect ann.send(Server.pins.pin(seen, night.fair, hours(23, 24))) fails e
+      and e.kind is :forbidden
+    expect ann.send(Server.pins.retime(seen, budget, hours(31, none))) fails e
+      and e.kind is :forbidden
+    expect ann.send(Server.pins.unpin(seen, budget)) fails e and e.kind is :forbidden
+  })
+}
+
+test "a request is refused if another editor has changed a pin's Until while it was on its way" {
+  play(() => {
+    night = Night()
+    night.pin(1, night.bake_sale, hours(24, 25))
+    (eve, seen, shown) = (night.room.eve, night.spot(1), night.pins(1)[0])
+    [block] = eve.send(Server.blocks.list()) else never
+    invited("Di", :editor).0.send(Server.pins.retime(seen, shown, hours(24, 26)))
+    if each(true, false) { wait_until(oclock(25)) }
+
+    expect eve.send(Server.pins.unpin(seen, shown)) fails e and e.code == "changed_elsewhere"
+    expect eve.send(Server.pins.retime(seen, shown, hours(24, 27))) fails e
+      and e.code == "changed_elsewhere"
+    expect eve.send(Server.pins.pin(seen, night.fair, hours(28, none))) fails e
+      and e.code == "changed_elsewhere"
+    expect eve.send(Server.blocks.remove(Seen.of(block))) fails e and e.code == "changed_elsewhere"
+    expect night.pins(1).map(it => it.times) == [hours(24, 26)]
+  })
+}
+
+test "of two editors who at once give a story overlapping pins in two positions, one succeeds" {
+  play(() => {
+    night = Night()
+    night.pin(0, night.fair, hours(23, 24))
+    (di, _) = invited("Di", :editor)
+    longer = Server.pins.retime(night.spot(0), night.pins(0)[1], hours(23, 26))
+    second = Server.pins.pin(night.spot(1), night.fair, hours(25, 27))
+    simulate(only: [], () => {
+      replies = tasks.map_index(2, i => {
+        if i == 0 { night.room.eve.post_call(longer) } else { di.post_call(second) }
+      })
+
+      [is_longer, is_second] = replies.map(reply => reply.status() == 200) else never
+      expect is_longer != is_second and replies.count(reply => reply.contains("would overlap")) == 1
+      expect night.pins(0)[1].times == hours(23, if is_longer { 26 } else { 24 })
+      expect night.pins(1).is_empty() == is_longer
+    })
   })
 }
