@@ -7,12 +7,20 @@ import ./layout { Block }
 import ./paper { Section }
 import ./paper_rules
 import ./pins { Spot }
+import ./schedule { Pin }
 import ./state { State }
 import ./stories { Brief }
+import ./story { Status }
 import ./verdict { Verdict }
 
-// `idle_pin` is a story that's pinned here but isn't live.
-pub data DeskPlace { spot: Spot, story: Brief?, is_pinned: Bool, idle_pin: Brief? }
+// Whether a pin holds its position at the time that's shown, or else why not.
+pub type Standing = holds | ended | withdrawn | expired | not_begun | too_early | overtaken
+
+// `is_over` says that its Until has really come, which only a preview of the past shows.
+pub data DeskPin { pin: Pin, story: Brief, standing: Standing, is_over: Bool }
+
+// `pins` are in order of From.
+pub data DeskPlace { spot: Spot, story: Brief?, is_pinned: Bool, pins: List<DeskPin> }
 
 pub data DeskBlock { block: ListedBlock, places: List<DeskPlace> }
 pub data Explained { story: Brief, verdict: Verdict }
@@ -44,23 +52,52 @@ export query preview(user: User, db: State, now: Now, time: Moment?) -> Preview 
     now: now.round_down(1m),
     at: page.at.round_down(1m),
     blocks: db.layout.blocks.map(block => DeskBlock {
-      block: blocks.listed(db, block),
-      places: page.places_in(block.id).map(place => desk_place(db, user, block, place, page.at)),
+      block: blocks.listed(db, block.without_ended_pins(now)),
+      places: page.places_in(block.id)
+        .map(place => desk_place(db, user, block, place, page.at, now)),
     }),
     left_off: left_off(db, user, page),
     sections: paper.sections(db, page),
   }
 }
 
-fn desk_place(db: State, user: User, block: Block, place: Place, at: Moment) -> DeskPlace {
+fn desk_place(
+  db: State,
+  user: User,
+  block: Block,
+  place: Place,
+  at: Moment,
+  now: Moment,
+) -> DeskPlace {
   slot = place.slot
   pins = block.pins[slot.position]
-  idle_id: Text? = if place.is_pinned() { none } else { pins.first()?.story_id }
+  listed = pins.sorted_by(pin => pin.times.order()).map(pin => {
+    story = stories.brief(db, user, pin.story_id, at)
+    DeskPin {
+      pin,
+      story,
+      standing: standing(pin, story.status, place, at),
+      is_over: pin.times.has_ended(now),
+    }
+  })
+
   DeskPlace {
     spot: Spot { block_id: slot.block_id, position: slot.position, pins },
     story: place.story_id.map(id => stories.brief(db, user, id, at)),
     is_pinned: place.is_pinned(),
-    idle_pin: idle_id.map(id => stories.brief(db, user, id, at)),
+    pins: listed.filter(it => not it.is_over or it.standing is :holds),
+  }
+}
+
+// Of several reasons, this gives one that waiting wouldn't cure.
+fn standing(pin: Pin, status: Status, place: Place, at: Moment) -> Standing {
+  if pin.times.has_ended(at) { return :ended }
+  match status {
+    :withdrawn => :withdrawn
+    :expired => :expired
+    :scheduled | :live if not pin.times.has_begun(at) => :not_begun
+    :scheduled => :too_early
+    :live => if place.slot.pin == pin.story_id { :holds } else { :overtaken }
   }
 }
 

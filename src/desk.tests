@@ -31,8 +31,11 @@ test "a reporter sees what's in each position, and why each other story isn't" w
     tab = room.ann.open_tab("/desk")
     expect placed(tab) == ["Bridge", "Flood", "Fair"]
     expect tab.texts(css(".pinned .headline")) == ["Fair"]
-    expect tab.texts(css(".idle-pin"))
-      == ["Budget is pinned here, and takes over at Mar 2, 2:00 AM."]
+    expect tab.texts(css(".pin")) == [
+      "Budget, with no times. The story can't appear before Mar 2, 2:00 AM.",
+      "Fair, with no times. This pin holds the position.",
+    ]
+
     expect tab.texts(css(".left-off h2")) == ["Left off (5)"]
     expect tab.texts(css(".left-off .headline")) == ["Derby", "Seals", "Budget", "Rumor", "Gale"]
     expect tab.texts(css(".left-off .byline"))[1..3]
@@ -56,7 +59,7 @@ test "staff preview any hour, and the address keeps it" with test_tabs {
     tab.reload()
     expect tab.is_visible("The page on Mar 1, 2027, 11:00 PM")
     expect placed(tab) == ["Bridge"] and tab.texts(css(".fill")) == ["1 of 1", "0 of 2"]
-    expect tab.texts(css(".idle-pin"))[1] == "Fair is pinned here, but has expired."
+    expect tab.texts(css(".pin"))[1] == "Fair, with no times. The story has expired."
 
     tab.type("Time to preview", "2027-03-01T09:30")
     expect placed(tab) == ["Gale", "Bridge", "Fair"] and tab.has_text(css("hgroup"), "not a record")
@@ -80,7 +83,7 @@ test "hours and times are in the person's own zone" with test_tabs {
     tab.visit("/desk")
     sign_in_by_form(tab, "Ann", "a-password")
     tab.click("Preview 7:00 AM")
-    expect tab.texts(css(".idle-pin"))[0] == "Budget is pinned here, and takes over at 7:30 AM."
+    expect tab.texts(css(".standing"))[0] == "The story can't appear before 7:30 AM."
     tab.type("Time to preview", "2027-03-02T07:30")
     expect placed(tab) == ["Budget", "Bridge"]
   })

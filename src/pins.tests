@@ -126,7 +126,7 @@ test "an editor pins and unpins from the desk, and a reporter has no such button
 
     tab = room.eve.open_tab("/desk")
     tab.click("Pin Flood here")
-    tab.click("Unpin Town, position 2")
+    tab.click("Unpin Fair, with no times")
     expect tab.texts(css(".pinned .headline")) == ["Flood"]
     expect front_headlines() == ["Bridge", "Flood", "Seals"]
 

@@ -68,7 +68,7 @@ fn with_moves(saved: List<ListedBlock>, moves: [(Text, Text?)]) -> List<ListedBl
 
 view BlockSummary(block: ListedBlock) {
   live settings = block.settings
-  live pin_count = block.pins.count(pins => not pins.is_empty())
+  live pin_count = block.pins.sum(pins => pins.size)
 
   <span class="sketch sketch-{@settings.style.name}" aria-hidden="true">
     for _ in 0..@settings.size { <i></i> }

@@ -3,8 +3,8 @@
 .block > header > h2 { flex: initial; margin: 0; overflow-wrap: anywhere }
 ol { margin: 0; padding: 0; list-style: none }
 
-.place { display: flex; align-items: center; gap: 0.75rem; margin: 0; padding: 0.625rem 1rem; border-top: 1px solid var(--border) }
+.place { display: flex; flex-wrap: wrap; align-items: center; gap: 0 0.75rem; margin: 0; padding: 0.625rem 1rem; border-top: 1px solid var(--border) }
 .place.pinned { background: color-mix(in srgb, var(--primary-text) 7%, transparent) }
 .position { flex: none; width: 1.25rem; font: 1.25rem var(--font-serif); color: var(--muted-foreground) }
 .holder { flex: 1; min-width: 0 }
-.idle-pin { display: flex; gap: 0.375rem; margin-top: 0.375rem; font-size: 0.8125rem; color: var(--primary-text); overflow-wrap: anywhere }
+.planned { flex-basis: 100%; min-width: 0; padding-inline-start: 2rem }

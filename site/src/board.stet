@@ -1,10 +1,9 @@
-// Each block's positions, and the story that's in each.
+// Each block's positions, with the story and the pins that are in each.
 import icons { Icon }
 import ../../src/desk { DeskBlock, DeskPlace }
-import ../../src/stories { Brief }
-import ./pinning { PlaceButtons }
+import ./pin_list { PinList }
+import ./pinning { PinButtons, PlaceButtons }
 import ./story_parts { StoryLink }
-import ./times
 
 pub view Board(blocks: [DeskBlock], at: Moment, may_change: Bool) {
   <div class="stack">
@@ -34,17 +33,13 @@ view BlockCard(entry: DeskBlock, at: Moment, may_change: Bool) {
     </header>
     <ol>
       for place in entry.places key place.spot.position {
-        <PlaceRow place={place} at={at}>
-          if may_change {
-            <PlaceButtons place={place} name="{@title}, position {place.spot.position + 1}"/>
-          }
-        </PlaceRow>
+        <PlaceRow place={place} name="{@title}, position {place.spot.position + 1}" at={at} may_change={may_change}/>
       }
     </ol>
   </section>
 }
 
-view PlaceRow(place: DeskPlace, at: Moment, children: view()) {
+view PlaceRow(place: DeskPlace, name: Str, at: Moment, may_change: Bool) {
   <li class="place" class.pinned={place.is_pinned}>
     <span class="position">"{place.spot.position + 1}"</span>
     <div class="holder">
@@ -53,27 +48,19 @@ view PlaceRow(place: DeskPlace, at: Moment, children: view()) {
       } else {
         <p class="warning">"Empty, with no live story left for it"</p>
       }
-      if place.idle_pin is some(story) {
-        <p class="idle-pin">
-          <Icon name={icons.pin}/>
-          <span>
-            <a href="/desk/stories/{story.id}">{story.headline}</a>
-            " is pinned here, {why_idle(story, at)}."
-          </span>
-        </p>
-      }
     </div>
     if place.is_pinned {
       <span class="badge primary wide-only"><Icon name={icons.pin}/>"Pinned"</span>
     }
-    children()
+    if may_change { <PlaceButtons place={place} name={name}/> }
+    if not place.pins.is_empty() {
+      <div class="planned">
+        <PinList pins={place.pins} at={at}>
+          view buttons(listed) {
+            if may_change and not listed.is_over { <PinButtons spot={place.spot} listed={listed} at={at}/> }
+          }
+        </PinList>
+      </div>
+    }
   </li>
-}
-
-fn why_idle(story: Brief, at: Moment) -> Text {
-  match story.status {
-    :withdrawn => "but has been withdrawn"
-    :expired => "but has expired"
-    :scheduled | :live => "and takes over at {times.when(story.appears_at, at)}"
-  }
 }

@@ -5,10 +5,11 @@ import text_search
 import widgets/combobox
 import widgets/dialog
 import widgets/menus
-import ../../src/desk { DeskBlock, DeskPlace }
+import ../../src/desk { DeskBlock, DeskPin, DeskPlace }
 import ../../src/pins { Spot }
 import ../../src/stories { Brief }
 import ./story_parts { StatusBadge }
+import ./times
 import ./withdrawing { WithdrawDialog }
 
 // `name` says which position this is, as in "Sport, position 2".
@@ -20,16 +21,7 @@ pub view PlaceButtons(place: DeskPlace, name: Str) {
   // meant.
   var withdrawing: Brief? = none
 
-  if place.spot.pins.first() is some(first) {
-    <button
-      class="ghost icon"
-      aria-label="Unpin {name}"
-      data-tip="Unpin"
-      on.click={await Server.pins.unpin(@decision.seen, first)}
-    >
-      <Icon name={icons.pin_off}/>
-    </button>
-  } else if place.story is some(story) {
+  if not place.is_pinned and place.story is some(story) {
     <button
       class="ghost icon"
       aria-label="Pin {story.headline} here"
@@ -59,6 +51,20 @@ pub view PlaceButtons(place: DeskPlace, name: Str) {
   if @withdrawing is some(story) {
     <WithdrawDialog story={story} on.close={@withdrawing = none}/>
   }
+}
+
+pub view PinButtons(spot: Spot, listed: DeskPin, at: Moment) {
+  live decision = calls.deciding_on(spot)
+  live name = "{listed.story.headline}, {times.of_pin(listed.pin.times, at)}"
+
+  <button
+    class="ghost icon"
+    aria-label="Unpin {@name}"
+    data-tip="Unpin"
+    on.click={await Server.pins.unpin(@decision.seen, listed.pin)}
+  >
+    <Icon name={icons.pin_off}/>
+  </button>
 }
 
 view StoryPicker(title: Str, on.pick: Text, on.close) {

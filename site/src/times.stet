@@ -1,6 +1,7 @@
 // Times, in the reader's own zone.
 import locale
 import ../../src/desk_log { Line }
+import ../../src/schedule { Times }
 
 // Gives only as much of the date as is needed by someone whose mind is on `seen_from`.
 pub fn when(at: Moment, seen_from: Moment) -> Text {
@@ -16,10 +17,21 @@ pub fn period(from: Moment, until: Moment?, now: Moment) -> Text {
   if until is some(end) { "from {start} until {when(end, now)}" } else { "from {start} on" }
 }
 
+pub fn of_pin(run: Times, seen_from: Moment) -> Text {
+  limits(run, at => when(at, seen_from)) else "with no times"
+}
+
 // What a line of the log says, followed by its pin's times if it has any.
 pub fn log_text(line: Line) -> Text {
-  var parts = List<Text>()
-  if line.times.from is some(from) { parts.push("from {locale.date_time(from)}") }
-  if line.times.until is some(until) { parts.push("until {locale.date_time(until)}") }
-  if parts.is_empty() { line.what } else { "{line.what} ({parts.join(" ")})" }
+  run = limits(line.times, at => locale.date_time(at)) else return line.what
+  "{line.what} ({run})"
+}
+
+fn limits(run: Times, show: fn(Moment) -> Text) -> Text? {
+  match (run.from, run.until) {
+    (some(from), some(until)) => "from {show(from)} until {show(until)}"
+    (some(from), none) => "from {show(from)}"
+    (none, some(until)) => "until {show(until)}"
+    (none, none) => none
+  }
 }
