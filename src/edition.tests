@@ -194,7 +194,8 @@ fn Shift.check_desk(self, at: Moment) {
     pin = @slots[i].pin
     expect place.spot == @spot(i).value
     expect place.is_pinned == (pin is not none and page[i] == pin)
-    expect place.pins.first_where(it => it.standing is not :holds)?.story.id == if page[i] == pin { none } else { pin }
+    expect place.pins.first_where(it => it.standing is not :holds)?.story.id
+      == if page[i] == pin { none } else { pin }
   }
 
   lanes = @room.ann.send(Server.outlook.day()).blocks.flat_map(block => copy block.lanes)

@@ -181,7 +181,9 @@ pub fn Block.all_pins(self) -> List<PlacedPin> {
 pub fn Layout.all_pins(self) -> List<PlacedPin> { @blocks.flat_map(block => block.all_pins()) }
 
 pub fn Layout.contains(self, placed: PlacedPin) -> Bool {
-  @blocks.any(it => it.id == placed.block_id and it.pins.get(placed.position)?.has(placed.pin) == true)
+  @blocks.any(
+    it => it.id == placed.block_id and it.pins.get(placed.position)?.has(placed.pin) == true
+  )
 }
 
 // Whether a story has a pin that's running or is still to come.
@@ -227,7 +229,9 @@ fn Layout.check_story_is_free(self, pin: Pin) {
   }
 }
 
-pub fn place_name(block_title: Str, position: Int) -> Text { "{block_title}, position {position + 1}" }
+pub fn place_name(block_title: Str, position: Int) -> Text {
+  "{block_title}, position {position + 1}"
+}
 
 // ## Words for the claims
 

@@ -14,7 +14,14 @@ import ./stories
 import ./withdrawals
 
 // `top` is the id of the only block, which has two positions. The rest are stories' ids.
-pub data Night { room: Newsroom, top: Text, bridge: Text, fair: Text, bake_sale: Text, budget: Text }
+pub data Night {
+  room: Newsroom,
+  top: Text,
+  bridge: Text,
+  fair: Text,
+  bake_sale: Text,
+  budget: Text,
+}
 
 // Bridge is pinned to the first position with no times, and everything expires at 8 PM tomorrow.
 pub fn Night.new() -> Night {

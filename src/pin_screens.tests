@@ -1,10 +1,13 @@
 // What the newsroom's screens show of pins that have times, and how an editor sets them there.
-import test_tabs { BrowserTab, css }
+import calls { Seen }
+import test_tabs { BrowserTab, css, role }
 import server/scenarios { wait }
+import ./blocks
 import ./main { play }
 import ./newsroom { oclock }
 import ./night { Night, hours, wait_until }
 import ./paper { front_headlines }
+import ./schedule { Pin, Times }
 
 with scenarios, test_tabs
 
@@ -79,5 +82,190 @@ test "an editor removes any one of a position's pins" {
     expect front_headlines() == ["Bridge", "Bake sale"]
     tab.click("Unpin Bridge, with no times")
     expect night.pins(0).map(it => it.times) == [hours(30, none), hours(25, 26)]
+  })
+}
+
+// ## The dialog
+
+fn choose(tab: BrowserTab, headline: Str, position: Int) {
+  tab.click("More for Top, position {position}")
+  tab.click("Choose a story to pin…")
+  tab.type("Find a story", headline)
+  tab.press("enter")
+}
+
+fn typed(tab: BrowserTab) -> (Text, Text) { (tab.value("From"), tab.value("Until")) }
+fn is_open(tab: BrowserTab) -> Bool { tab.count(css("dialog form")) == 1 }
+
+test "From begins as the later of the previewed time and the story's, if that's still to come" {
+  play(() => {
+    night = Night()
+    tab = night.room.eve.open_tab("/desk")
+    starts: List<(Text, Text, Text)> = [
+      ("", "Budget", "2027-03-02T06:00"),
+      ("", "Fair", ""),
+      ("2027-03-02T08:00", "Budget", "2027-03-02T08:00"),
+      ("2027-03-02T02:00", "Budget", "2027-03-02T06:00"),
+      ("2027-03-02T02:00", "Fair", "2027-03-02T02:00"),
+      ("2027-03-01T21:00", "Fair", ""),
+      ("2027-03-01T21:00", "Budget", "2027-03-02T06:00"),
+    ]
+
+    for (previewed, headline, from) in starts {
+      if previewed != "" { tab.type("Time to preview", previewed) }
+      choose(tab, headline, 1)
+      expect typed(tab) == (from, "")
+      tab.type("Until", "2027-03-02T12:00")
+      tab.click("Cancel")
+    }
+
+    expect night.pins(0).size == 1
+  })
+}
+
+test "an editor sets the morning's lead from the list of stories that were left off" {
+  play(() => {
+    night = Night()
+    tab = night.room.eve.open_tab("/desk")
+    tab.click("Pin Budget")
+    tab.click(role(:menuitem, name: "Top"))
+    tab.click("Position 1…")
+    expect tab.texts(css("dialog h2")) == ["Pin “Budget” to Top, position 1"]
+    expect tab.texts(css("dialog .pin p")) == ["Bridge, with no times. {holds}"]
+    tab.click("Save pin")
+    expect not is_open(tab) and night.pins(0).map(it => it.times) == [Times {}, hours(30, none)]
+
+    // Her own change doesn't stop her next one.
+    tab.click("Unpin Bridge, with no times")
+    tab.click("Pin Bake sale here")
+    expect night.pins(0).map(it => copy it.story_id) == [night.budget, night.bake_sale]
+  })
+}
+
+test "one click pins a story where it stands now, but in a preview it offers the times" {
+  play(() => {
+    night = Night()
+    tab = night.room.eve.open_tab("/desk")
+    tab.click("Preview 8:00 AM")
+    tab.click("Pin Budget here")
+    expect typed(tab) == ("2027-03-02T08:00", "") and tab.is_visible("This position has no pins.")
+    tab.type("Until", "2027-03-02T09:00")
+    tab.click("Save pin")
+    tab.click("Now")
+    tab.click("Pin Bake sale here")
+    expect not is_open(tab)
+      and night.pins(1)
+        == [Pin { story_id: night.budget, times: hours(32, 33) }, Pin { story_id: night.bake_sale }]
+  })
+}
+
+test "a refusal gives its reason, and the form keeps what was typed" {
+  play(() => {
+    night = Night.with_morning_lead()
+    tab = night.room.eve.open_tab("/desk")
+    choose(tab, "Bridge", 2)
+    tab.type("From", "2027-03-02T06:00")
+    tab.type("Until", "2027-03-02T06:00")
+    tab.click("Save pin")
+    expect tab.texts(css(".field-error")) == ["Until has to be after From."]
+    tab.type("Until", "2027-03-02T09:00")
+    tab.click("Save pin")
+    wait(5s)
+    expect tab.texts(css(".form-error"))
+      == ["That would overlap this story's pin in Top, position 1."]
+    expect typed(tab) == ("2027-03-02T06:00", "2027-03-02T09:00") and night.pins(1) == []
+  })
+}
+
+test "a seventh pin is accepted from the same form once another has ended" {
+  play(() => {
+    night = Night.with_morning_lead()
+    for from in 23..27 { night.pin(0, night.fair, hours(from, from + 1)) }
+    wait_until(oclock(24) - 20s)
+    tab = night.room.eve.open_tab("/desk")
+    choose(tab, "Fair", 1)
+    tab.type("From", "2027-03-02T03:00")
+    tab.click("Save pin")
+    expect tab.has_text(css("dialog"), "at most 6 pins") and tab.count(css("dialog .pin")) == 6
+    wait(30s)
+    expect tab.count(css("dialog .pin")) == 5
+    tab.click("Save pin")
+    expect not is_open(tab) and night.pins(0)[5].times == hours(27, none)
+  })
+}
+
+test "an editor moves a From that's still to come, and sets and clears a running pin's Until" {
+  play(() => {
+    night = Night.with_morning_lead()
+    tab = night.room.eve.open_tab("/desk")
+    tab.click("Change the times of Budget, from Mar 2, 6:00 AM")
+    expect typed(tab) == ("2027-03-02T06:00", "")
+    tab.type("From", "2027-03-02T07:00")
+    tab.click("Save pin")
+
+    tab.click("Change the times of Bridge, with no times")
+    expect tab.is_disabled("From")
+    tab.type("Until", "2027-03-02T07:00")
+    tab.click("Save pin")
+    expect night.pins(0).map(it => it.times) == [hours(31, none), hours(none, 31)]
+
+    tab.click("Change the times of Bridge, until Mar 2, 7:00 AM")
+    tab.type("Until", "")
+    tab.click("Save pin")
+    expect night.pins(0)[1] == Pin { story_id: night.bridge }
+  })
+}
+
+test "a save is stopped if the pins have changed since the form showed them" {
+  play(() => {
+    night = Night.with_morning_lead()
+    tab = night.room.eve.open_tab("/desk")
+    tab.click("Change the times of Budget, from Mar 2, 6:00 AM")
+    tab.type("From", "2027-03-02T07:00")
+    is_on_its_way = each(true, false)
+    if is_on_its_way {
+      tab.set_network(:late_request(5s), only: "/_calls/pins/retime")
+      tab.click("Save pin")
+    }
+
+    night.retime(0, night.budget, hours(30, none), hours(30, 36))
+    wait(10s)
+    if not is_on_its_way { tab.click("Save pin") }
+    why = if is_on_its_way { "Another editor has just changed" } else { "while you were editing" }
+    expect tab.has_text(css("dialog"), why) and night.pins(0)[1].times == hours(30, 36)
+    expect typed(tab) == ("2027-03-02T07:00", "2027-03-02T12:00")
+
+    tab.click("Save pin")
+    wait(10s)
+    expect night.pins(0)[1].times == hours(31, 36)
+  })
+}
+
+test "a new pin doesn't replace one that was made while its form was open" {
+  play(() => {
+    night = Night()
+    tab = night.room.eve.open_tab("/desk")
+    choose(tab, "Fair", 1)
+    tab.type("Until", "2027-03-02T01:00")
+    night.pin(0, night.bake_sale, Times {})
+    wait(5s)
+    tab.click("Save pin")
+    expect tab.count(css(".form-error")) == 1 and front_headlines()[0] == "Bake sale"
+    expect typed(tab) == ("", "2027-03-02T01:00")
+      and tab.texts(css("dialog .pin a")) == ["Bake sale"]
+    tab.click("Save pin")
+    expect front_headlines()[0] == "Fair"
+  })
+}
+
+test "the form stays if its block is removed, and says so" {
+  play(() => {
+    night = Night()
+    tab = night.room.eve.open_tab("/desk")
+    choose(tab, "Budget", 1)
+    night.room.eve.send(Server.blocks.remove(Seen.of(night.room.eve.send(Server.blocks.list())[0])))
+    wait(5s)
+    tab.click("Save pin")
+    expect tab.texts(css(".form-error")) == ["Another editor has removed that block."]
   })
 }

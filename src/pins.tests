@@ -132,7 +132,8 @@ test "an editor pins and unpins from the desk, and a reporter has no such button
 
     tab.click("Pin Derby")
     tab.click(role(:menuitem, name: "Top"))
-    tab.click("Position 1, in place of its pin")
+    tab.click("Position 1…")
+    tab.click("Save pin")
     expect front_headlines() == ["Derby", "Flood", "Bridge"]
 
     tab.click("More for Town, position 2")
@@ -141,6 +142,7 @@ test "an editor pins and unpins from the desk, and a reporter has no such button
       == ["Budget", "Derby", "Bridge", "Flood", "Seals", "Fair"]
     tab.type("Find a story", "fai")
     tab.press("enter")
+    tab.click("Save pin")
     expect front_headlines() == ["Derby", "Flood", "Fair"]
 
     tab.click("Log")

@@ -31,8 +31,15 @@ pub StoryIndexes is store.Indexes<Text, Story> {
 }
 
 // `what` may give the reason for a withdrawal, so it's private too. `times` are those of the pin
-// that it's about. They're kept apart from the words, so that each device can show them in its zone.
-pub data LogEntry { at: Moment, user_id: Text, story_id: Text?, what: Private<Text>, times: Times = Times {} }
+// that it's about. They're kept apart from the words, so that each device can show them in its
+// zone.
+pub data LogEntry {
+  at: Moment,
+  user_id: Text,
+  story_id: Text?,
+  what: Private<Text>,
+  times: Times = Times {},
+}
 
 pub data LogIndexes { story: store.Index<Text> }
 

@@ -1,11 +1,12 @@
 // Each block's positions, with the story and the pins that are in each.
 import icons { Icon }
 import ../../src/desk { DeskBlock, DeskPlace }
+import ./pin_dialog { Plan }
 import ./pin_list { PinList }
 import ./pinning { PinButtons, PlaceButtons }
 import ./story_parts { StoryLink }
 
-pub view Board(blocks: [DeskBlock], at: Moment, may_change: Bool) {
+pub view Board(blocks: [DeskBlock], at: Moment, is_now: Bool, may_change: Bool, on.plan: Plan) {
   <div class="stack">
     if blocks.is_empty() {
       <div class="empty">
@@ -14,12 +15,18 @@ pub view Board(blocks: [DeskBlock], at: Moment, may_change: Bool) {
       </div>
     }
     for entry in blocks key entry.block.id {
-      <BlockCard entry={entry} at={at} may_change={may_change}/>
+      <BlockCard
+        entry={entry}
+        at={at}
+        is_now={is_now}
+        may_change={may_change}
+        on.plan={on.plan(value)}
+      />
     }
   </div>
 }
 
-view BlockCard(entry: DeskBlock, at: Moment, may_change: Bool) {
+view BlockCard(entry: DeskBlock, at: Moment, is_now: Bool, may_change: Bool, on.plan: Plan) {
   live title = entry.block.settings.title
   live filled = entry.places.count(place => place.story is not none)
 
@@ -33,13 +40,27 @@ view BlockCard(entry: DeskBlock, at: Moment, may_change: Bool) {
     </header>
     <ol>
       for place in entry.places key place.spot.position {
-        <PlaceRow place={place} name="{@title}, position {place.spot.position + 1}" at={at} may_change={may_change}/>
+        <PlaceRow
+          place={place}
+          name="{@title}, position {place.spot.position + 1}"
+          at={at}
+          is_now={is_now}
+          may_change={may_change}
+          on.plan={on.plan(value)}
+        />
       }
     </ol>
   </section>
 }
 
-view PlaceRow(place: DeskPlace, name: Str, at: Moment, may_change: Bool) {
+view PlaceRow(
+  place: DeskPlace,
+  name: Str,
+  at: Moment,
+  is_now: Bool,
+  may_change: Bool,
+  on.plan: Plan,
+) {
   <li class="place" class.pinned={place.is_pinned}>
     <span class="position">"{place.spot.position + 1}"</span>
     <div class="holder">
@@ -52,12 +73,21 @@ view PlaceRow(place: DeskPlace, name: Str, at: Moment, may_change: Bool) {
     if place.is_pinned {
       <span class="badge primary wide-only"><Icon name={icons.pin}/>"Pinned"</span>
     }
-    if may_change { <PlaceButtons place={place} name={name}/> }
+    if may_change {
+      <PlaceButtons place={place} name={name} is_now={is_now} on.plan={on.plan(value)}/>
+    }
     if not place.pins.is_empty() {
       <div class="planned">
         <PinList pins={place.pins} at={at}>
           view buttons(listed) {
-            if may_change and not listed.is_over { <PinButtons spot={place.spot} listed={listed} at={at}/> }
+            if may_change and not listed.is_over {
+              <PinButtons
+                spot={place.spot}
+                listed={listed}
+                at={at}
+                on.open={on.plan(Plan { place, name, story: listed.story, saved: listed.pin })}
+              />
+            }
           }
         </PinList>
       </div>

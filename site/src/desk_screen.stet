@@ -7,6 +7,7 @@ import ../../src/desk { Preview }
 import ../../src/outlook
 import ./board { Board }
 import ./newsroom { Newsroom }
+import ./pin_dialog { PinDialog, Plan }
 import ./pinning { PinMenu }
 import ./reasons { Reason }
 import ./sample_offer { SampleOffer }
@@ -27,6 +28,9 @@ view DeskScreen(edit at: Moment? = none, edit tab: Tab = :positions) at "/desk" 
   // The forecast is costly, so it isn't awaited. An editor may be here to withdraw a story.
   live forecast = Server.outlook.shortages()
   live shortages = @forecast else []
+
+  // The dialog is drawn here, since the row that opened it may go while it's open.
+  var plan: Plan? = none
 
   <title>"Desk"</title>
   <header>
@@ -62,13 +66,22 @@ view DeskScreen(edit at: Moment? = none, edit tab: Tab = :positions) at "/desk" 
     <tabs.Panel id="desk" class="panel">
       match @tab {
         :positions => <div class="with-sidebar">
-          <Board blocks={@preview.blocks} at={@preview.at} may_change={@me.is_editor}/>
-          <LeftOff preview={@preview} may_change={@me.is_editor}/>
+          <Board
+            blocks={@preview.blocks}
+            at={@preview.at}
+            is_now={@preview.at == @preview.now}
+            may_change={@me.is_editor}
+            on.plan={@plan = value}
+          />
+          <LeftOff preview={@preview} may_change={@me.is_editor} on.plan={@plan = value}/>
         </div>
         :readers => <Sections sections={@preview.sections} at={@preview.at} is_preview={true}/>
       }
     </tabs.Panel>
   </div>
+  if @plan is some(plan) {
+    <PinDialog plan={plan} preview={@preview} on.close={@plan = none}/>
+  }
 }
 
 view Heading(preview: Preview) {
@@ -80,7 +93,7 @@ view Heading(preview: Preview) {
       <h1>"The page on {locale.date_time(preview.at)}"</h1>
       <p class="status warning">
         if preview.at > preview.now {
-          "A preview, if nothing changes. Pins and withdrawals take effect at once."
+          "A preview, if nothing changes. Withdrawals and pins with no From act at once."
         } else {
           "Today's stories and layout with the clock set back, and not a record."
         }
@@ -89,7 +102,7 @@ view Heading(preview: Preview) {
   </hgroup>
 }
 
-view LeftOff(preview: Preview, may_change: Bool) {
+view LeftOff(preview: Preview, may_change: Bool, on.plan: Plan) {
   live at = preview.at
   live may_pin = may_change and not preview.blocks.is_empty()
 
@@ -107,7 +120,7 @@ view LeftOff(preview: Preview, may_change: Bool) {
             <Reason explained={missing} at={@at}/>
           </div>
           if @may_pin and missing.story.status is :live | :scheduled {
-            <PinMenu story={missing.story} blocks={preview.blocks}/>
+            <PinMenu story={missing.story} blocks={preview.blocks} on.plan={on.plan(value)}/>
           }
         </li>
       }

@@ -4,7 +4,7 @@ import ../../src/desk { DeskPin }
 import ./times
 
 // `at` is the time that's shown.
-pub view PinList(pins: [DeskPin], at: Moment, buttons: view(DeskPin)) {
+pub view PinList(pins: [DeskPin], at: Moment, buttons: view(DeskPin) = view(_) {}) {
   <ul class="pins">
     for listed in pins key listed.pin.times.from?.micros() {
       <li class="pin" class.holds={listed.standing is :holds}>

@@ -8,12 +8,13 @@ import widgets/menus
 import ../../src/desk { DeskBlock, DeskPin, DeskPlace }
 import ../../src/pins { Spot }
 import ../../src/stories { Brief }
+import ./pin_dialog { Plan }
 import ./story_parts { StatusBadge }
 import ./times
 import ./withdrawing { WithdrawDialog }
 
-// `name` says which position this is, as in "Sport, position 2".
-pub view PlaceButtons(place: DeskPlace, name: Str) {
+// `name` says which position this is, as in "Sport, position 2". `is_now` is false in a preview.
+pub view PlaceButtons(place: DeskPlace, name: Str, is_now: Bool, on.plan: Plan) {
   live decision = calls.deciding_on(place.spot)
   var is_choosing = false
 
@@ -25,8 +26,14 @@ pub view PlaceButtons(place: DeskPlace, name: Str) {
     <button
       class="ghost icon"
       aria-label="Pin {story.headline} here"
-      data-tip="Pin it here"
-      on.click={await Server.pins.pin(@decision.seen, story.id)}
+      data-tip={if is_now { "Pin it here" } else { "Pin it here…" }}
+      on.click={
+        if is_now {
+          await Server.pins.pin(@decision.seen, story.id)
+        } else {
+          on.plan(Plan { place, name, story })
+        }
+      }
     >
       <Icon name={icons.pin}/>
     </button>
@@ -42,8 +49,8 @@ pub view PlaceButtons(place: DeskPlace, name: Str) {
     <StoryPicker
       title="Pin to {name}"
       on.pick={
-        await Server.pins.pin(@decision.seen, value)
         @is_choosing = false
+        on.plan(Plan { place, name, story: value })
       }
       on.close={@is_choosing = false}
     />
@@ -53,10 +60,18 @@ pub view PlaceButtons(place: DeskPlace, name: Str) {
   }
 }
 
-pub view PinButtons(spot: Spot, listed: DeskPin, at: Moment) {
+pub view PinButtons(spot: Spot, listed: DeskPin, at: Moment, on.open) {
   live decision = calls.deciding_on(spot)
   live name = "{listed.story.headline}, {times.of_pin(listed.pin.times, at)}"
 
+  <button
+    class="ghost icon"
+    aria-label="Change the times of {@name}"
+    data-tip="Change its times…"
+    on.click={on.open()}
+  >
+    <Icon name={icons.clock}/>
+  </button>
   <button
     class="ghost icon"
     aria-label="Unpin {@name}"
@@ -67,7 +82,7 @@ pub view PinButtons(spot: Spot, listed: DeskPin, at: Moment) {
   </button>
 }
 
-view StoryPicker(title: Str, on.pick: Text, on.close) {
+view StoryPicker(title: Str, on.pick: Brief, on.close) {
   var typed = ""
   live candidates = Server.pins.candidates()
   live matches =
@@ -88,7 +103,7 @@ view StoryPicker(title: Str, on.pick: Text, on.close) {
       options={@matches}
       autofocus
       on.input={@typed = value}
-      on.pick={await on.pick(value.id)}
+      on.pick={on.pick(value)}
     >
       view row(story) {
         <span class="headline">{story.headline}</span>
@@ -99,25 +114,19 @@ view StoryPicker(title: Str, on.pick: Text, on.close) {
 }
 
 // Pins a story that was left off, to a position that's chosen from a menu.
-pub view PinMenu(story: Brief, blocks: [DeskBlock]) {
+pub view PinMenu(story: Brief, blocks: [DeskBlock], on.plan: Plan) {
   <menus.Menu class="ghost icon" aria-label="Pin {story.headline}" data-tip="Pin to…">
     view label() { <Icon name={icons.pin}/> }
     for entry in blocks key entry.block.id {
       <menus.Submenu>
         view label() { {entry.block.settings.title} }
         for place in entry.places key place.spot.position {
-          <PositionItem spot={place.spot} story_id={story.id}/>
+          name = "{entry.block.settings.title}, position {place.spot.position + 1}"
+          <menus.MenuItem on.click={on.plan(Plan { place, name, story })}>
+            "Position {place.spot.position + 1}…"
+          </menus.MenuItem>
         }
       </menus.Submenu>
     }
   </menus.Menu>
-}
-
-view PositionItem(spot: Spot, story_id: Str) {
-  live decision = calls.deciding_on(spot)
-
-  <menus.MenuItem on.click={await Server.pins.pin(@decision.seen, story_id)}>
-    "Position {spot.position + 1}"
-    if not spot.pins.is_empty() { ", in place of its pin" }
-  </menus.MenuItem>
 }

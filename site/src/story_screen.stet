@@ -96,7 +96,9 @@ view History(lines: [Line]) {
     <h2>"History"</h2>
     <ul class="list history">
       for line in lines {
-        <li><div>{times.log_text(line)}<small>"{line.who} · {locale.date_time(line.at)}"</small></div></li>
+        <li>
+          <div>{times.log_text(line)}<small>"{line.who} · {locale.date_time(line.at)}"</small></div>
+        </li>
       }
     </ul>
   </div>
