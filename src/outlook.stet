@@ -3,7 +3,7 @@ import server/backend { Now, User }
 import ./access
 import ./edition { Place }
 import ./forecast { Forecast, Spell }
-import ./layout { Block }
+import ./layout { Block, place_name }
 import ./state { State }
 import ./stories { Brief }
 import ./verdict { Placing }
@@ -18,8 +18,17 @@ pub data BlockLanes { key id: Text, title: Text, lanes: List<List<Bar>> }
 // forecast.
 pub data Shortage { block_title: Text, from: Moment, until: Moment? }
 
+// A pin whose story won't be live at its From. The story's status is for that time.
+pub data UnreadyPin { place: Text, from: Moment, story: Brief }
+
 // `never_shown` has the stories that are live at some point, but don't reach the page.
-pub data Outlook { from: Moment, until: Moment, blocks: List<BlockLanes>, never_shown: List<Brief> }
+pub data Outlook {
+  from: Moment,
+  until: Moment,
+  blocks: List<BlockLanes>,
+  never_shown: List<Brief>,
+  unready_pins: List<UnreadyPin>,
+}
 
 pub data Stay { from: Moment, until: Moment?, placing: Placing }
 
@@ -35,6 +44,7 @@ export query day(user: User, db: State, now: Now) -> Outlook {
     until: coming.until,
     blocks: db.layout.blocks.map(block => block_lanes(db, user, coming, block)),
     never_shown: never_shown(db, user, coming),
+    unready_pins: unready_pins(db, user, now),
   }
 }
 
@@ -62,6 +72,20 @@ fn never_shown(db: State, user: User, coming: Forecast) -> List<Brief> {
       and not shown.has(id)
   )
   stories.newest_first(missed.keys().map(id => stories.brief(db, user, id, coming.from)))
+}
+
+// Those whose From is in the next 24 hours, soonest first.
+fn unready_pins(db: State, user: User, now: Moment) -> List<UnreadyPin> {
+  var found = List<UnreadyPin>()
+  for placed in db.layout.all_pins() {
+    from = placed.pin.times.from else continue
+    if not now < from <= now + 24h { continue }
+    story = stories.brief(db, user, placed.pin.story_id, from)
+    if story.status is :live { continue }
+    found.push(UnreadyPin { place: place_name(placed.block_title, placed.position), from, story })
+  }
+
+  found.sorted_by(it => it.from)
 }
 
 // The soonest comes first.

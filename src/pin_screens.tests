@@ -1,8 +1,9 @@
 // What the newsroom's screens show of pins that have times, and how an editor sets them there.
-import calls { Seen }
+import calls { Edit, Seen }
 import test_tabs { BrowserTab, css, role }
 import server/scenarios { wait }
 import ./blocks
+import ./filing { Filing }
 import ./main { play }
 import ./newsroom { oclock }
 import ./night { Night, hours, wait_until }
@@ -82,6 +83,38 @@ test "an editor removes any one of a position's pins" {
     expect front_headlines() == ["Bridge", "Bake sale"]
     tab.click("Unpin Bridge, with no times")
     expect night.pins(0).map(it => it.times) == [hours(30, none), hours(25, 26)]
+  })
+}
+
+test "the outlook warns of each pin that begins within a day, if its story won't be live then" {
+  play(() => {
+    night = Night.with_morning_lead()
+    late = night.room.file("Late", night.room.city, from: 50, until: 60)
+    for times in [hours(46, 51), hours(52, none)] { night.pin(1, late, times) }
+    night.pin(0, night.room.file("Later", night.room.city, from: 50, until: 60), hours(47, none))
+    night.pin(1, night.fair, hours(23, 24))
+    night.pin(1, night.bake_sale, hours(26, none))
+    tab = night.room.ann.open_tab("/desk/outlook")
+    too_late = "Late is pinned to Top, position 2 from Mar 2, 10:00 PM, but can't appear before Mar 3, 2:00 AM."
+    expect tab.texts(css(".unready-pins div")) == [too_late]
+
+    night.revise(night.budget, it => { it.appears_at = oclock(31) })
+    night.withdraw(night.fair)
+    was = night.room.eve.send(Server.filing.to_edit(night.bake_sale))
+    sooner = Edit.of(was, Filing { ..was, expires_at: oclock(26) })
+    _ = night.room.eve.send(Server.filing.revise(night.bake_sale, sooner))
+    wait(5s)
+    expect tab.texts(css(".unready-pins div")) == [
+      "Fair is pinned to Top, position 2 from 11:00 PM, but has been withdrawn.",
+      "Bake sale is pinned to Top, position 2 from Mar 2, 2:00 AM, but its run ends at Mar 2, 2:00 AM.",
+      "Budget is pinned to Top, position 1 from Mar 2, 6:00 AM, but can't appear before Mar 2, 7:00 AM.",
+      too_late,
+    ]
+
+    tab.close()
+    wait_until(oclock(23))
+    expect night.room.ann.open_tab("/desk/outlook").texts(css(".unready-pins strong"))
+      == ["Bake sale", "Budget", "Late", "Later"]
   })
 }
 
