@@ -12,14 +12,32 @@ import ./main { play }
 import ./newsroom { Newsroom, filing_of, oclock }
 import ./outlook
 import ./paper
-import ./pins { spot }
+import ./night { hours }
+import ./pins { Spot }
 import ./schedule { Pin }
 import ./stories
 import ./story { Story, withdrawn }
 import ./withdrawals
 
-// The model keeps no blocks, but only the slots from the top of the page down.
-data Shift { room: Newsroom, hour: Int = 9, slots: List<Slot> = [], filed: Stories = Stories() }
+// The model keeps no blocks, but only the slots from the top of the page down. Its pins are in one
+// list, and it forgets each when it ends.
+data Shift {
+  room: Newsroom,
+  hour: Int = 9,
+  slots: List<Slot> = [],
+  filed: Stories = Stories(),
+  planned: List<Planned> = [],
+}
+
+// A pin, in whole hours.
+data Planned { block_id: Text, position: Int, story_id: Text, from: Int?, until: Int? }
+
+fn Planned.is_in(self, slot: Slot) -> Bool {
+  @block_id == slot.block_id and @position == slot.position
+}
+
+fn Planned.runs(self, hour: Int) -> Bool { (@from else 0) <= hour < (@until else 1000) }
+fn Planned.pin(self) -> Pin { Pin { story_id: @story_id, times: hours(@from, @until) } }
 
 type Step =
   | file
@@ -27,6 +45,7 @@ type Step =
   | revise_as_editor
   | withdraw_or_restore
   | pin
+  | retime
   | unpin
   | move
   | wait
@@ -42,12 +61,12 @@ test "readers, the desk and the outlook agree with a plain model after each step
     shift.add_block("Back", copy shift.room.sport)
 
     var steps = List<Step>()
-    for _ in 0..3 { steps.extend(Step.all + [:file, :pin, :revise]) }
+    for _ in 0..3 { steps.extend(Step.all + [:file, :pin, :pin, :pin, :revise]) }
     dice.shuffle(edit steps)
     for step in [Step.file] + steps {
       shift.act(step, edit dice)
       shift.check_front()
-      shift.check_desk(oclock(shift.hour + dice.below(4)) + 30m)
+      shift.check_desk(shift.hour + dice.below(4))
     }
   })
 }
@@ -69,15 +88,33 @@ fn Shift.act(edit self, step: Step, edit dice: random.Rng) {
     :revise => @revise(typed, is_editor: false, edit dice)
     :revise_as_editor => @revise(typed, is_editor: true, edit dice)
     :withdraw_or_restore => @withdraw_or_restore(@any_id(edit dice))
-    :pin => @pin(i, @any_id(edit dice))
-    :unpin => {
-      @room.eve.send(Server.pins.unpin(@spot(i), Pin { story_id: @slots[i].pin else "" }))
-      @slots[i].pin = none
+    :pin => {
+      // Most go in the first two positions, so that they meet.
+      Slot { block_id, position, .. } = @slots[if dice.below(3) == 0 { i } else { i % 2 }]
+      story_id = @any_id(edit dice)
+      @pin(Planned {
+        block_id,
+        position,
+        story_id,
+        from: @any_time(edit dice),
+        until: @any_time(edit dice)?.checked_add(1),
+      })
+    }
+    :retime => if not @planned.is_empty() {
+      was = copy @planned[dice.below(@planned.size)]
+      moved = if dice.below(2) == 0 { was.from } else { @any_time(edit dice) }
+      @retime(was, Planned { ..was, from: moved, until: @any_time(edit dice) })
+    }
+    :unpin => if not @planned.is_empty() {
+      chosen = dice.below(@planned.size)
+      @room.eve.send(Server.pins.unpin(@spot(@planned[chosen]), @planned[chosen].pin()))
+      _ = @planned.remove(chosen)
     }
     :move => @move(copy @slots[i].block_id, above: copy @slots.get(other)?.block_id)
     :wait => {
       wait(1h)
       @hour += 1
+      @planned.retain(it => (it.until else 1000) > @hour)
     }
     :restart => {
       kill()
@@ -88,8 +125,19 @@ fn Shift.act(edit self, step: Step, edit dice: random.Rng) {
 
 fn Shift.any_id(self, edit dice: random.Rng) -> Text { @filed.keys()[dice.below(@filed.size)] }
 
-fn Shift.spot(self, i: Int) -> Seen<pins.Spot> {
-  spot(@slots[i].block_id, @slots[i].position, @slots[i].pin)
+fn Shift.any_time(self, edit dice: random.Rng) -> Int? {
+  if dice.below(5) < 2 { none } else { @hour + dice.below(4) }
+}
+
+fn Shift.spot(self, near: Planned) -> Seen<Spot> {
+  Planned { block_id, position, .. } = near
+  here = @planned.filter(it => it.block_id == block_id and it.position == position)
+  Seen.of(Spot { block_id, position, pins: here.map(it => it.pin()) })
+}
+
+fn Shift.is_live(self, id: Str, hour: Int) -> Bool {
+  saved = @filed.get(id) else never
+  saved.withdrawal is none and saved.appears_at <= oclock(hour) < saved.expires_at
 }
 
 fn Shift.file(edit self, typed: filing.Filing) {
@@ -128,7 +176,7 @@ fn Shift.revise(edit self, take typed: filing.Filing, is_editor: Bool, edit dice
 fn Shift.may_ann_set_times(self, id: Str, typed: filing.Filing) -> Bool {
   was = @filed.get(id) else never
   if was.appears_at < oclock(@hour) and typed.appears_at != was.appears_at { return false }
-  if not was.is_retimed and not @slots.any(slot => slot.pin == id) { return true }
+  if not was.is_retimed and not @planned.any(it => it.story_id == id) { return true }
   is_postponed = oclock(@hour) < was.appears_at < typed.appears_at
   typed.expires_at == was.expires_at and (typed.appears_at == was.appears_at or is_postponed)
 }
@@ -145,20 +193,58 @@ fn Shift.withdraw_or_restore(edit self, id: Str) {
   }
 }
 
-fn Shift.pin(edit self, i: Int, id: Str) {
-  pinning = Server.pins.pin(@spot(i), id)
-  saved = @filed.get(id) else never
-  if saved.withdrawal is not none or saved.expires_at <= oclock(@hour) {
+fn Shift.pin(edit self, new: Planned) {
+  kept = @planned.filter(it => {
+    is_here = it.block_id == new.block_id and it.position == new.position
+    has_expired = (@filed.get(it.story_id) else never).expires_at <= oclock(@hour)
+    is_displaced = new.from is none and it.runs(@hour) and (is_here or it.story_id == new.story_id)
+    not is_displaced and not (is_here and has_expired)
+  })
+
+  pinning = Server.pins.pin(@spot(new), new.story_id, new.pin().times)
+  if (new.from else 1000) > @hour and @fits(new, kept) {
+    @room.eve.send(pinning)
+    @planned = kept + [copy new]
+  } else {
     expect @room.eve.send(pinning) fails e and e.kind is :invalid
-    return
   }
+}
 
-  @room.eve.send(pinning)
-  for edit slot in @slots {
-    if slot.pin == id { slot.pin = none }
+fn Shift.retime(edit self, was: Planned, new: Planned) {
+  others = @planned.filter(it => it != was)
+  may_move = new.from == was.from or ((was.from else 0) > @hour and (new.from else 0) > @hour)
+  retiming = Server.pins.retime(@spot(was), was.pin(), new.pin().times)
+  if new == was {
+    @room.eve.send(retiming)
+  } else if may_move and @fits(new, others) {
+    @room.eve.send(retiming)
+    @planned = others + [copy new]
+  } else {
+    expect @room.eve.send(retiming) fails e and e.kind is :invalid
   }
+}
 
-  @slots[i].pin = id
+// This tries each coming hour in turn, where the server compares the ends.
+fn Shift.fits(self, new: Planned, others: [Planned]) -> Bool {
+  running = List.filled_by(24, i => @hour + i).filter(hour => new.runs(hour))
+  here = others.filter(it => it.block_id == new.block_id and it.position == new.position)
+  running.any(hour => @is_live(new.story_id, hour))
+    and here.size < 6
+    and here.all(it => it.from != new.from)
+    and not others.any(it => it.story_id == new.story_id and running.any(hour => it.runs(hour)))
+}
+
+fn Shift.pins_in(self, slot: Slot) -> List<Planned> {
+  @planned.filter(it => it.is_in(slot)).sorted_by(it => it.from else 0)
+}
+
+fn Shift.holder(self, slot: Slot, hour: Int) -> Planned? {
+  @pins_in(slot).last_where(it => it.runs(hour) and @is_live(it.story_id, hour))
+}
+
+fn Shift.page(self, hour: Int) -> List<Text?> {
+  held = @slots.map(slot => Slot { ..slot, pin: @holder(slot, hour)?.story_id })
+  plain_page(held, @filed, oclock(hour))
 }
 
 fn Shift.move(edit self, block_id: Str, above: Text?) {
@@ -173,7 +259,7 @@ fn Shift.move(edit self, block_id: Str, above: Text?) {
 
 fn Shift.check_front(self) {
   var expected = List<(Text, Int, Text)>(), sent = List<(Text, Int, Text)>()
-  for i, placed in plain_page(@slots, @filed, oclock(@hour)) {
+  for i, placed in @page(@hour) {
     if placed is some(id) { expected.push((@slots[i].block_id, @slots[i].position, id)) }
   }
 
@@ -186,19 +272,31 @@ fn Shift.check_front(self) {
   expect sent == expected
 }
 
-fn Shift.check_desk(self, at: Moment) {
-  page = plain_page(@slots, @filed, at)
+fn Shift.check_desk(self, hour: Int) {
+  (page, at) = (@page(hour), oclock(hour) + 30m)
   places = @room.ann.send(Server.desk.preview(at)).blocks.flat_map(block => copy block.places)
   expect places.map(place => copy place.story?.id) == page
   for i, place in places {
-    pin = @slots[i].pin
-    expect place.spot == @spot(i).value
-    expect place.is_pinned == (pin is not none and page[i] == pin)
-    expect place.pins.first_where(it => it.standing is not :holds)?.story.id
-      == if page[i] == pin { none } else { pin }
+    (slot, holder) = (@slots[i], @holder(@slots[i], hour))
+    expect (place.spot.block_id, place.spot.position) == (slot.block_id, slot.position)
+    expect place.is_pinned == (holder is not none)
+    expect place.pins.map(it => copy it.pin) == @pins_in(slot).map(it => it.pin())
+    for j, planned in @pins_in(slot) {
+      saved = @filed.get(planned.story_id) else never
+      expect match place.pins[j].standing {
+        :holds => holder == planned
+        :ended => (planned.until else 1000) <= hour
+        :withdrawn => saved.withdrawal is not none
+        :expired => saved.expires_at <= at
+        :not_begun => hour < (planned.from else 0)
+        :too_early => at < saved.appears_at
+        :overtaken => (holder?.from else 0) > (planned.from else 0)
+      }
+    }
   }
 
   lanes = @room.ann.send(Server.outlook.day()).blocks.flat_map(block => copy block.lanes)
   bars = lanes.flat_map(lane => lane.filter(bar => bar.from <= at < bar.until))
   expect bars.map(bar => copy bar.story_id) == page
+  expect bars.map(bar => bar.is_pinned) == places.map(place => place.is_pinned)
 }
