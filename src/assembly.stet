@@ -114,7 +114,7 @@ data Waiting { id: Text, topic_id: Text, appears_at: Moment }
 fn line_up(pinned: [Text?], stories: Stories, at: Moment) -> List<Waiting> {
   claim is_queue_for(result, pinned, stories, at) and is_oldest_first(result, stories)
 
-  pinned_ids = pinned.filter(id => id is not none)
+  pinned_ids = Set.of(pinned.filter_map(id => copy id))
   var queue = List<Waiting>()
   for id, story in stories {
     invariant every it in queue {

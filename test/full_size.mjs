@@ -1,7 +1,7 @@
 #!/usr/bin/env node
 // Runs the built server with the largest layout, the longest story and 2,000 stories that are live
-// or coming, and then with a flood of 8,000 more. It checks the answers, and prints how long each
-// screen's query takes.
+// or coming, then with 3,000 and six pins in each position, and then with a flood of 8,000 more. It
+// checks the answers, and prints how long each screen's query takes.
 import assert from "node:assert/strict";
 import { spawn } from "node:child_process";
 import { setTimeout as sleep } from "node:timers/promises";
@@ -26,6 +26,13 @@ async function timed(name, args) {
   const start = performance.now();
   const answer = await call(name, args);
   console.log(`${name}: ${Math.round(performance.now() - start)} ms`);
+  return answer;
+}
+
+async function withinASecond(name, args) {
+  const start = performance.now();
+  const answer = await timed(name, args);
+  assert.ok(performance.now() - start < 1000, `${name} took over a second`);
   return answer;
 }
 
@@ -84,6 +91,45 @@ async function checkLongestStory(topic) {
   assert.deepEqual(await timed("filing/revise", { id, change: { was, now } }), now);
 }
 
+// Each position's pins begin 200 minutes apart and overlap, and its first acts at once.
+async function checkPins(topic) {
+  const file = (number) => ({ filing: { ...filing(1, topic), headline: `Pinned ${number}`, expires_at: minutesFromNow(3000) } });
+  const ids = [];
+  for (let i = 0; i < 1000; i += 20) {
+    ids.push(...(await Promise.all(Array.from({ length: 20 }, (_, j) => call("filing/add", file(i + j))))));
+  }
+  const storyOf = (place, round) => ids[(place + 288 * round) % ids.length];
+  const places = (preview) => preview.blocks.flatMap((block) => block.places);
+  for (let round = 0; round < 6; round++) {
+    const spots = places(await call("desk/preview")).map((place) => place.spot);
+    const pin = (place, send) => {
+      const start = 200 * round + (place % 100);
+      const times = { from: round === 0 ? null : minutesFromNow(start), until: minutesFromNow(start + 300) };
+      return send("pins/pin", { seen: spots[place], story_id: storyOf(place, round), times });
+    };
+    for (let i = 0; i < 287; i += 7) await Promise.all(Array.from({ length: 7 }, (_, j) => pin(i + j, call)));
+    await pin(287, round === 5 ? withinASecond : call);
+  }
+
+  const leads = (round) => Array.from({ length: 288 }, (_, place) => storyOf(place, round));
+  const front = await withinASecond("paper/front");
+  assert.deepEqual(front.flatMap((block) => block.teasers.map((it) => it.id)), leads(0));
+  const later = places(await withinASecond("desk/preview", { time: minutesFromNow(550) }));
+  assert.deepEqual(later.map((place) => place.story.id), leads(2));
+  assert.ok(later.every((place) => place.pins.length === 6));
+  await withinASecond("filing/add", file(1000));
+
+  const { spot } = later[287];
+  const times = { ...spot.pins[5].times, until: null };
+  await timed("pins/retime", { seen: spot, chosen: spot.pins[5], times });
+  const { blocks } = await timed("outlook/day");
+  assert.deepEqual(blocks[23].lanes[11].map((bar) => bar.story_id), [0, 1, 2, 3, 4, 5].map((round) => storyOf(287, round)));
+  await timed("outlook/shortages");
+  const last = places(await call("desk/preview"))[287].spot;
+  await timed("pins/unpin", { seen: last, chosen: last.pins[5] });
+  await timed("blocks/remove", { seen: (await timed("blocks/list"))[23] });
+}
+
 // One reporter's script could file these. Each has a time of its own within the next day.
 async function checkFlood(topic) {
   const file = (number) => {
@@ -105,6 +151,7 @@ try {
   const topics = await fillNewsroom();
   await checkScreens();
   await checkLongestStory(topics[0]);
+  await checkPins(topics[0]);
   await checkFlood(topics[0]);
 } finally {
   server.kill();
