@@ -1,0 +1,91 @@
+#!/usr/bin/env node
+// Opens a paper that was saved before pins had times, and checks that it has the same page at every
+// hour. The last build without them wrote old_paper/, and gave the pages that are listed here.
+import assert from "node:assert/strict";
+import { spawn } from "node:child_process";
+import { once } from "node:events";
+import { mkdtempSync, readFileSync, readdirSync, rmSync, writeFileSync } from "node:fs";
+import { tmpdir } from "node:os";
+import { basename, join } from "node:path";
+import { setTimeout as sleep } from "node:timers/promises";
+import { gunzipSync } from "node:zlib";
+
+// One for each hour from the start of 2100. A star marks a pinned story. Budget, which is due at 5,
+// has the first position, a withdrawn story has the second, and Bridge has the last.
+const pages = [
+  "-, -, -, Bridge*",
+  "Fair, -, -, Bridge*",
+  "Bake sale, Fair, -, Bridge*",
+  "Bake sale, Fair, -, Bridge*",
+  "Bake sale, Fair, -, -",
+  "Budget*, Bake sale, Fair, -",
+  "Budget*, Bake sale, Fair, -",
+  "Budget*, -, -, -",
+  "-, -, -, -",
+];
+
+const { PROGRAM, URL: address } = process.env;
+const hour = (number) => new Date(Date.UTC(2100, 0, 1, number)).toISOString();
+let cookie = "";
+
+async function call(name, args = {}) {
+  const reply = await fetch(`${address}/_calls/${name}`, {
+    method: "POST",
+    headers: { "content-type": "application/json", cookie },
+    body: JSON.stringify(args),
+  });
+  const text = await reply.text();
+  assert.equal(reply.status, 200, `${name}: ${text}`);
+  cookie ||= reply.headers.getSetCookie().map((line) => line.split(";")[0]).join("; ");
+  return JSON.parse(text);
+}
+
+async function placesAt(number) {
+  const { blocks } = await call("desk/preview", { time: hour(number) });
+  return blocks.flatMap((block) => block.places);
+}
+
+async function checkPages(expected) {
+  for (const [number, page] of expected.entries()) {
+    const places = await placesAt(number);
+    const names = places.map((it) => (it.story?.headline ?? "-") + (it.is_pinned ? "*" : ""));
+    assert.equal(names.join(", "), page);
+  }
+}
+
+async function serve(folder, scene) {
+  const env = { ...process.env, DATA: folder };
+  const server = spawn(PROGRAM, { env, stdio: "ignore", timeout: 60_000 });
+  const exit = once(server, "exit");
+  try {
+    for (let tries = 0; tries < 300; tries++) {
+      if (await fetch(`${address}/healthz`).then((reply) => reply.ok, () => false)) break;
+      await sleep(100);
+    }
+    cookie = "";
+    await call("account/sign_in", { email: "admin@example.com", password: "a-long-password" });
+    await scene();
+  } finally {
+    server.kill();
+    await exit;
+  }
+}
+
+const [saved, folder] = [join(import.meta.dirname, "old_paper"), mkdtempSync(join(tmpdir(), "paper-"))];
+try {
+  for (const name of readdirSync(saved)) {
+    writeFileSync(join(folder, basename(name, ".gz")), gunzipSync(readFileSync(join(saved, name))));
+  }
+  await serve(folder, async () => {
+    await checkPages(pages);
+    const { rows } = await call("desk_log/list", { query: {} });
+    assert.equal(rows[1].what, "Pinned to Top, position 2");
+
+    const { spot } = (await placesAt(0))[3];
+    assert.deepEqual(spot.pins.map((pin) => pin.times), [{}]);
+    await call("pins/retime", { seen: spot, chosen: spot.pins[0], times: { until: hour(3) } });
+  });
+  await serve(folder, () => checkPages(pages.with(3, "Bake sale, Fair, Bridge, -")));
+} finally {
+  rmSync(folder, { recursive: true });
+}
