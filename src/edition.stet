@@ -3,6 +3,7 @@
 import ./assembly { Stories }
 import ./layout { Layout, Slot }
 import ./page_rules { Row }
+import ./schedule { Pin }
 import ./state { State }
 
 pub data Place { slot: Slot, story_id: Text? }
@@ -35,6 +36,24 @@ pub fn Edition.of(db: State, at: Moment) -> Edition {
   slots = db.layout.slots(stories, at)
   page = Edition(slots, stories, at)
 
+  prove every b in 0..db.layout.blocks.size {
+    every p in 0..db.layout.blocks[b].pins.size {
+      if db.is_valid() {
+        slots.get(db.layout.start_of(b) + p)?.pin
+          == page_rules.holder(db, db.layout.blocks[b].pins[p], at)
+      }
+    }
+  } by {
+    holders_agree(db, stories, db.layout.blocks[b].pins[p], at)
+  }
+
+  // No story holds two positions, since it has only one pin running.
+  prove every i in 0..slots.size {
+    every j in 0..i {
+      if db.is_valid() { slots[i].pin is none or slots[i].pin != slots[j].pin }
+    }
+  }
+
   // `assemble` speaks of slots. These two steps put "pinned" and "higher up" in terms of blocks.
   prove every slot in slots {
     if db.is_valid() and slot.pin is some(id) { page_rules.holds_a_position(db, id, at) }
@@ -51,6 +70,16 @@ pub fn Edition.of(db: State, at: Moment) -> Edition {
   }
 
   page
+}
+
+proof fn holders_agree(db: State, stories: Stories, pins: [Pin], at: Moment) {
+  require every it: Pin {
+    it.is_in_force(stories, at) == page_rules.is_in_force(db, it, at)
+  }
+
+  claim if layout.have_own_froms(pins) {
+    schedule.holder(pins, stories, at)?.story_id == page_rules.holder(db, pins, at)
+  }
 }
 
 pub fn unexpired(db: State, at: Moment) -> Stories {

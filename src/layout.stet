@@ -195,16 +195,54 @@ pub fn Layout.is_pinned(self, story_id: Str, now: Moment) -> Bool {
 
 // Takes out those of a story's pins that give way to a new one of it, wherever they are.
 pub fn Layout.release(edit self, new: Pin, now: Moment) {
-  for edit block in @blocks {
-    block.pins = block.pins.map(pins => pins.filter(it => {
-      it.story_id != new.story_id or not it.times.gives_way_to(new.times, now)
-    }))
+  claim @is_part_of(old self)
+  claim every b in 0..@blocks.size {
+    every p in 0..@blocks[b].pins.size {
+      every it in (old @blocks)[b].pins[p] {
+        @blocks[b].pins[p].has(it)
+          == (it.story_id != new.story_id or not it.times.gives_way_to(new.times, now))
+      }
+    }
   }
+
+  @blocks = @blocks.map(block => Block {
+    ..block,
+    pins: block.pins.map(pins => pins.filter(it => {
+      it.story_id != new.story_id or not it.times.gives_way_to(new.times, now)
+    })),
+  })
+}
+
+// Takes some of one position's pins out.
+pub fn Layout.remove_pins(edit self, index: Size, position: Size, gone: [Pin]) {
+  require index < @blocks.size and position < @blocks[index].pins.size
+  claim @is_part_of(old self)
+  claim every b in 0..@blocks.size {
+    every p in 0..@blocks[b].pins.size {
+      every it in (old @blocks)[b].pins[p] {
+        @blocks[b].pins[p].has(it) == not (b == index and p == position and gone.has(it))
+      }
+    }
+  }
+
+  @blocks[index].pins[position].retain(it => not gone.has(it))
 }
 
 // Fails with the reason if the pin clashes with those that are there.
-pub fn Layout.add_pin(edit self, index: Size, position: Size, take pin: Pin) {
+pub fn Layout.add_pin(edit self, index: Size, position: Size, pin: Pin) {
   require index < @blocks.size and position < @blocks[index].pins.size
+  claim if succeeds and (old self).has_orderly_pins() { @has_orderly_pins() }
+  claim if succeeds and (old self).has_no_overlapping_pins() { @has_no_overlapping_pins() }
+  claim if succeeds {
+    @has_blocks_of(old self) and every b in 0..@blocks.size {
+      every p in 0..@blocks[b].pins.size {
+        every it: Pin {
+          @blocks[b].pins[p].has(it)
+            == ((old @blocks)[b].pins[p].has(it) or (b == index and p == position and it == pin))
+        }
+      }
+    }
+  }
 
   if @blocks[index].pins[position].size >= max_pins {
     fail calls.invalid("A position has at most {max_pins} pins. Remove one first.")
@@ -219,6 +257,14 @@ pub fn Layout.add_pin(edit self, index: Size, position: Size, take pin: Pin) {
 }
 
 fn Layout.check_story_is_free(self, pin: Pin) {
+  claim succeeds == every block in @blocks {
+    every pins in block.pins {
+      every it in pins {
+        it.story_id != pin.story_id or not it.times.overlaps(pin.times)
+      }
+    }
+  }
+
   for block in @blocks {
     for position, pins in block.pins {
       if pins.any(it => it.story_id == pin.story_id and it.times.overlaps(pin.times)) {
@@ -263,12 +309,37 @@ pub spec fn Layout.has_no_overlapping_pins(self) -> Bool {
 // Each position has at most six pins, and no two of them have the same From.
 pub spec fn Layout.has_orderly_pins(self) -> Bool {
   every block in @blocks {
-    every pins in block.pins {
-      pins.size <= 6 and every i in 0..pins.size {
-        every j in 0..i { pins[i].times.from != pins[j].times.from }
-      }
-    }
+    every pins in block.pins { pins.size <= 6 and have_own_froms(pins) }
   }
+}
+
+pub spec fn have_own_froms(pins: [Pin]) -> Bool {
+  every i in 0..pins.size {
+    every j in 0..i { pins[i].times.from != pins[j].times.from }
+  }
+}
+
+// The two differ at most in their pins.
+pub spec fn Layout.has_blocks_of(self, other: Layout) -> Bool {
+  @blocks.size == other.blocks.size
+    and every b in 0..@blocks.size { differ_only_in_pins(@blocks[b], other.blocks[b]) }
+}
+
+spec fn differ_only_in_pins(a: Block, b: Block) -> Bool {
+  (a.id, a.title, a.topic_id, a.style, a.pins.size)
+    == (b.id, b.title, b.topic_id, b.style, b.pins.size)
+}
+
+// It has the other's blocks and some of its pins, so it keeps whichever rules on pins that did.
+pub spec fn Layout.is_part_of(self, other: Layout) -> Bool {
+  @has_blocks_of(other)
+    and (every b in 0..@blocks.size {
+      every p in 0..@blocks[b].pins.size {
+        every it in @blocks[b].pins[p] { other.blocks[b].pins[p].has(it) }
+      }
+    })
+    and (if other.has_orderly_pins() { @has_orderly_pins() })
+    and (if other.has_no_overlapping_pins() { @has_no_overlapping_pins() })
 }
 
 // How many slots the blocks above this one have.

@@ -73,10 +73,10 @@ pub spec fn takes_the_newest(page: [Row], db: State, at: Moment) -> Bool {
   }
 }
 
-// The rules leave no choice, so the same layout, live stories and time always give the same page.
-// Nothing else that's saved makes a difference, not even a story that's pinned but isn't live.
+// The rules leave no choice, so the same blocks, holders, live stories and time always give the
+// same page. Nothing else that's saved makes a difference, not even a pin that holds nothing.
 pub proof fn only_one_page(page: [Row], db: State, other_page: [Row], other_db: State, at: Moment) {
-  require db.layout == other_db.layout and have_same_live_stories(db, other_db, at)
+  require have_same_page(db, other_db, at)
   require follows_the_rules(page, db, at) and follows_the_rules(other_page, other_db, at)
   claim page == other_page
 
@@ -93,7 +93,7 @@ proof fn same_so_far(
   b: Int,
   p: Int,
 ) {
-  require db.layout == other_db.layout and have_same_live_stories(db, other_db, at)
+  require have_same_page(db, other_db, at)
   require follows_the_rules(page, db, at) and follows_the_rules(other_page, other_db, at)
   require 0 <= b <= page.size and 0 <= p
   decreases (b, p)
@@ -108,6 +108,18 @@ proof fn same_so_far(
   } else if b > 0 {
     same_so_far(page, db, other_page, other_db, at, b - 1, page[b - 1].size)
   }
+}
+
+// `only_one_page` shows that this deserves its name.
+pub spec fn have_same_page(db: State, other: State, at: Moment) -> Bool {
+  have_same_live_stories(db, other, at)
+    and db.layout.has_blocks_of(other.layout)
+    and every b in 0..db.layout.blocks.size {
+      every p in 0..db.layout.blocks[b].pins.size {
+        holder(db, db.layout.blocks[b].pins[p], at)
+          == holder(other, other.layout.blocks[b].pins[p], at)
+      }
+    }
 }
 
 pub spec fn have_same_live_stories(db: State, other: State, at: Moment) -> Bool {
@@ -128,6 +140,19 @@ pub spec fn is_higher_up(page: [Row], b: Int, p: Int, id: Text) -> Bool {
 // Of a position's running pins of live stories, the latest to begin holds it.
 pub spec fn holder(db: State, pins: [Pin], at: Moment) -> Text? {
   pins.first_where(pin => is_latest_in_force(db, pins, pin, at))?.story_id
+}
+
+pub spec fn have_same_in_force(
+  db: State,
+  pins: [Pin],
+  other: State,
+  other_pins: [Pin],
+  at: Moment,
+) -> Bool {
+  every it: Pin {
+    (pins.has(it) and is_in_force(db, it, at))
+      == (other_pins.has(it) and is_in_force(other, it, at))
+  }
 }
 
 pub spec fn is_latest_in_force(db: State, pins: [Pin], pin: Pin, at: Moment) -> Bool {

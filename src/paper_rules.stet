@@ -4,6 +4,7 @@ import ./access
 import ./layout { Block, Layout }
 import ./page_rules { Row }
 import ./paper { Section, Teaser }
+import ./schedule { Pin }
 import ./state { State }
 
 // A teaser is of a live story, and all that's in it is that story's own.
@@ -63,23 +64,24 @@ pub proof fn no_story_is_shown_twice(
   }
 }
 
-pub proof fn a_live_pin_is_shown(
+pub proof fn the_latest_live_pin_is_shown(
   shown: [Section],
   db: State,
   at: Moment,
   b: Size,
   p: Size,
-  id: Text,
+  pin: Pin,
 ) {
-  require is_front_page(shown, db, at)
+  require db.is_valid() and is_front_page(shown, db, at)
   require b < db.layout.blocks.size and p < db.layout.blocks[b].pins.size
-  require page_rules.holder(db, db.layout.blocks[b].pins[p], at) == id
+  require db.layout.blocks[b].pins[p].has(pin)
+  require page_rules.is_latest_in_force(db, db.layout.blocks[b].pins[p], pin, at)
   claim any it in shown {
-    it.id == db.layout.blocks[b].id and p < it.teasers.size and it.teasers[p]?.id == id
+    it.id == db.layout.blocks[b].id and p < it.teasers.size and it.teasers[p]?.id == pin.story_id
   }
 
-  prove rows(shown, db.layout)[b][p] == id
-  prove shown_at(shown, db.layout.blocks[b].id, p) == id
+  prove rows(shown, db.layout)[b][p] == pin.story_id
+  prove shown_at(shown, db.layout.blocks[b].id, p) == pin.story_id
 }
 
 // Which story readers get in each position depends only on the layout, the live stories and the

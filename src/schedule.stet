@@ -33,11 +33,20 @@ pub fn unended(pins: [Pin], now: Moment) -> List<Pin> {
   pins.filter(pin => not pin.times.has_ended(now))
 }
 
+pub fn Pin.is_in_force(self, stories: Stories, at: Moment) -> Bool {
+  @times.is_running(at) and stories.get(@story_id) is some(story) and story.is_live(at)
+}
+
 // Returns the latest to begin of the pins that are running and whose story is live.
 pub fn holder(pins: [Pin], stories: Stories, at: Moment) -> Pin? {
+  claim if result is some(it) { pins.has(it) and it.is_in_force(stories, at) }
+  claim every pin in pins {
+    if pin.is_in_force(stories, at) { result is some(it) and pin.times.order() <= it.times.order() }
+  }
+
   var latest: Pin? = none
   for pin in pins {
-    if not pin.times.is_running(at) or stories.get(pin.story_id)?.is_live(at) != true { continue }
+    if not pin.is_in_force(stories, at) { continue }
     if latest is not some(it) or it.times.order() < pin.times.order() { latest = pin }
   }
 

@@ -306,6 +306,19 @@ spec fn lifts_no_desk_limit(before: State, after: State, now: Moment) -> Bool {
   }
 }
 
+// `rules` proves those two of each change by a reporter. So none takes a live story out of a
+// position that it holds or is due to hold, not even by letting another story's pin in.
+pub proof fn holders_stay(before: State, after: State, now: Moment, at: Moment, b: Size, p: Size) {
+  require before.is_valid() and now <= at
+  require undoes_no_pin(before, after, now) and lifts_no_desk_limit(before, after, now)
+  require b < before.layout.blocks.size and p < before.layout.blocks[b].pins.size
+
+  spec pins = before.layout.blocks[b].pins[p]
+  claim if page_rules.holder(before, pins, at) is some(id) and is_for_readers(before, id, now) {
+    page_rules.holder(after, after.layout.blocks[b].pins[p], at) == id
+  }
+}
+
 // This is true of a new paper, and `rules` proves that every change keeps it true. So the claims
 // about the page can rely on it. `invariants` tests the same of rows that another release saved.
 pub spec fn State.is_valid(self) -> Bool {
