@@ -302,3 +302,23 @@ test "the form stays if its block is removed, and says so" {
     expect tab.texts(css(".form-error")) == ["Another editor has removed that block."]
   })
 }
+
+test "a From that's half typed isn't taken for a blank one, which would act at once" {
+  play(() => {
+    night = Night()
+    tab = night.room.eve.open_tab("/desk")
+    choose(tab, "Fair", 1)
+    for key in ["0", "3", "0", "2"] { tab.press(key) }
+    tab.click("Save pin")
+    expect is_open(tab) and front_headlines()[0] == "Bridge"
+  })
+}
+
+test "pins that are thousands of years off are listed like any other" {
+  play(() => {
+    night = Night()
+    far = night.room.file("Comet", night.room.city, from: 22, until: 60_000_000)
+    for from in [50_000_000, 50_000_001] { night.pin(1, far, hours(from, from + 1)) }
+    expect standings(night.room.eve.open_tab("/desk")) == [holds, not_begun, not_begun]
+  })
+}
