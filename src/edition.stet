@@ -150,6 +150,7 @@ pub proof fn places_are_its_row(page: Edition, layout: Layout, b: Size) {
 
   claim until <= page.places.size and page.places_in(id) == page.places[from..until]
 
+  // The places that have its id are just those in its range.
   prove every i in 0..page.places.size {
     (page.places[i].slot.block_id == id) == (from <= i < until)
   }

@@ -29,6 +29,7 @@ export mutation load(admin: Staff, edit db: State, edit tx: Tx) {
 
   var topic_ids = Map<Text, Text>()
   for name in ["City", "Sport", "Business", "Culture"] {
+    // A new topic leaves the paper valid.
     invariant if (old db).is_valid() { db.is_valid() }
     invariant every _, id in topic_ids { db.topics.row(id) is not none }
 
@@ -38,6 +39,7 @@ export mutation load(admin: Staff, edit db: State, edit tx: Tx) {
   }
 
   for settings in sample_blocks(topic_ids) {
+    // Each block has a new id, and one of those topics.
     invariant if (old db).is_valid() { db.is_valid() }
 
     db.layout.add(Block(tx.new_id(), settings))

@@ -98,10 +98,6 @@ pub proof fn saved_verdicts_are_true(page: Edition, db: State, id: Text, story: 
     }
   }
 
-  prove every place in page.places {
-    if place.story_id is some(it) { access.is_for_readers(db, it, page.at) }
-  }
-
   // Each block has a place, so "no place takes it" means that no block does.
   prove every b in 0..db.layout.blocks.size {
     page.places.get(db.layout.start_of(b) + 0) is some(place)
