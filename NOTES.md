@@ -68,7 +68,7 @@ None.
 - A new or changed pin is refused, with the reason, if a new From or Until isn't in the future, if the Until isn't after the From, if its story wouldn't be live at any time from now on while it runs, or if it would break rule 12. The pins that it replaces don't count toward that. Nothing is saved or logged, and the form keeps what was typed.
 - Making, changing or removing a pin is refused if the position's pins, or their times, have changed since the editor saw them. A pin's ending isn't such a change.
 - On the page as it is now, one click pins a story where it stands, with no times. Every other way of pinning shows the position's pins, and offers both times. From begins as the later of the previewed time and the story's earliest time, or blank if neither is still to come.
-- The desk lists each position's pins in order of From, with their times. It marks the one that holds at the time shown, and says why each other doesn't. So a preview lists a pin that will have ended by then, and says so.
+- The desk lists each position's pins in order of From, with their times. It marks the one that holds at the time shown, and says why each other doesn't. Of several reasons, it gives one that waiting wouldn't cure. A preview lists a pin that will have ended by then, and says so.
 - The outlook warns of each pin whose From is in the next 24 hours, if its story won't be live then.
 - The log has every pin that's made, changed, removed or replaced, with its times. That includes one that goes with its block.
 - A preview of a past hour shows today's stories, layout and withdrawals, with the clock set back. It isn't a record of what readers saw, and the screen says so. It may or may not go by a pin that has since ended, and lists one only if that holds the position.

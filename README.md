@@ -3,15 +3,15 @@
 A news front page that fills itself from pinned stories and topic rules whenever it's read, and tells staff why a story was left off. It's for a small newsroom that can't tend its page all night.
 
 - **Readers** need no account. They get the front page, each live story and a page for each topic, and these keep up as stories come and go.
-- **Reporters** file stories with a topic, an earliest time and an expiration. On the **Desk** they preview any hour, with the reason that each story missed it. The **Outlook** charts every position for the next 24 hours, and says which blocks will run short.
-- **Editors** also arrange the blocks, pin and withdraw stories, and invite reporters. While a story is pinned, or once an editor has changed one of its times, those times are *the desk's*, and its writer can only postpone it. The **Log** tells the next shift what they did.
+- **Reporters** file stories with a topic, an earliest time and an expiration. On the **Desk** they preview any hour, with the reason that each story missed it. The **Outlook** charts every position for the next 24 hours, and says which blocks will run short and which pins will begin without their story.
+- **Editors** also arrange the blocks, pin and withdraw stories, and invite reporters. A pin can have a **From** and an **Until**, and a position up to six pins, so the morning's lead can be set tonight. While a story has a pin that hasn't ended, or once an editor has changed one of its times, those times are *the desk's*, and its writer can only postpone it. The **Log** tells the next shift what they did.
 - **Admins** also give out roles, and can demote or disable each other.
 
 NOTES.md has the rules, and the choices that were made where the brief is silent.
 
 ## Two limits
 - **A reader's open page keeps what it has while it can't reach the server.** It says that it's out of date, but a story that's withdrawn or expires meanwhile stays until it reconnects.
-- **A time that comes twice when the clocks go back means the first.** So an embargo that's meant for the second 1:30 ends an hour early.
+- **A time that comes twice when the clocks go back means the first.** So an embargo that's meant for the second 1:30 ends an hour early, and a pin begins or ends an hour early.
 
 ## Starting it
 It's written in Stet, and needs Node 22.15 or later for these.
@@ -23,8 +23,8 @@ Open http://127.0.0.1:8081/desk and sign in. Load the sample paper there, or add
 
 ## What's proved
 Of the front page that readers are sent, and of a preview "as readers see it" at any time (src/page_rules.stet, src/paper_rules.stet):
-- No story appears twice, and a live pinned story keeps its position.
-- Every other position gets the newest live story of its topic that isn't pinned or higher up, and is empty only if there's none. Higher blocks choose first, and are sent first.
+- No story appears twice. Of a position's running pins of live stories, the latest to begin holds it.
+- Every other position gets the newest live story of its topic that doesn't hold a position and isn't higher up, and is empty only if there's none. Higher blocks choose first, and are sent first.
 - The same layout, live stories and time put the same story in each position. A story that isn't live makes no difference to that, even if it's pinned.
 
 Of all that readers are sent (src/paper.stet):
@@ -33,21 +33,24 @@ Of all that readers are sent (src/paper.stet):
 - A live story is never refused. Any other gets the same refusal as one that never existed, and so does a topic with no live story.
 
 Of the reasons that staff are sent (src/desk.stet, src/verdict.stet):
-- Each is true, for any story and time, and so are the blocks, topic, position, counts and times in it. For "No room", every position that could take the story holds a pinned story or a newer one.
+- Each is true, for any story and time, and so are the blocks, topic, position, counts and times in it. For "No room", every position that could take the story is held by a pin or has a newer story.
 - "Left off" has every story that isn't on the page, from a week before it appears until a day after it expires.
 
 Of changes (src/state.stet, and the mutations themselves):
 - No mutation lets a reporter change the layout, the pins, the topics or the masthead, withdraw or restore a story, or edit someone else's. None deletes a story, changes who wrote it, rewrites the log or writes in it as another account.
-- Every change leaves the data *valid*: each story has its topic and its words, each block has its own id, a story is pinned in one place at most, and blocks and pins refer to things that exist.
-- Pinning puts the story where it was asked for. Pinning, unpinning, and adding, changing, moving or removing a block leave every other pin where it was.
+- Every change leaves the data *valid*: each story has its topic and its words, each block has its own id, no story has two pins running at once, a position has at most six pins and no two with the same From, and blocks and pins refer to things that exist.
+- A new pin is saved where it was asked for, with the times that were sent. It replaces its position's pins of expired stories. If it has no From, it also replaces that position's running pins and its story's running pin. Every other pin that hasn't ended stays.
+- Adding or removing a pin for later changes no position's story between now and its From.
+- Changing or removing a pin leaves every other where it was. Adding, changing, moving or removing a block does the same for those that haven't ended, apart from a removed block's own.
+- A new or changed pin has a time from now on at which it runs and its story is live. A new From is in the future, and only one that's still to come is moved.
 - A withdrawal hides the story at every hour, and an edit doesn't restore it.
-- Pinning, unpinning, withdrawing and restoring change no story's embargo or expiration.
-- A block is removed only if it's just as the editor was shown it, with the same pins. A story is restored only with the topic, the times and the revision that they were shown. That new words make a new revision is only tested.
+- Making, changing or removing a pin, withdrawing and restoring change no story's embargo or expiration.
+- A block is removed only if it's just as the editor was shown it, with the same pins and times, apart from those that have ended. A story is restored only with the topic, the times and the revision that they were shown. That new words make a new revision is only tested.
 - A story is saved with the embargo and the expiration that were typed. No change backdates one, unless an admin makes it in a paper that had no topics, which is how the sample is loaded.
 
 Of a story's times (src/state.stet, src/filing.stet):
 - Nothing that a reporter does lets readers open a story sooner, or changes when it expires, while its times are the desk's. They can postpone it only before its time has come.
-- Nothing that a reporter does takes a live pinned story out of its position, or brings back a pinned story that has expired.
+- Nothing that a reporter does takes a live story out of a position that it holds or is due to hold, or brings back an expired story whose pin hasn't ended.
 - Once a story's earliest time is 10 minutes past, only an editor changes it.
 - A story is marked as retimed just when an editor or an admin changes one of its times, and stays so.
 - These rules refuse nothing else. An edit by the writer or an editor that keeps to them is accepted, if the story hasn't changed meanwhile, its topic exists, and its times are left alone or give it a run that ends in the future.
@@ -63,15 +66,15 @@ The forecast assembles at most one page for each minute, however many stories th
 ## What's checked or only tested
 That a story expires after it appears, and that a new block's id is unused, is checked on every change. So are the rules in src/state.stet, as well as being proved. That only an editor sets someone else's name, and that nobody is given a colleague's, are only checked.
 
-The rest is only tested. That includes the desk's board of positions, what the forecast says, the order of topics, "Updated", which names look the same, that a story's words and topic are saved as typed, the field and the reason that a refused edit is given, the accounts, that no other route gives a hidden story away, races, restarts, and everything in the browser, such as the wording of a reason. src/edition.tests plays random shifts on the server, and compares the front page, the board and the outlook with a plain model after each step. A reader's open page drops a withdrawn story within a few seconds. test/full_size.mjs runs the built server with the largest layout and 2,000 current stories, and then with 8,000 more.
+The rest is only tested. That includes the desk's board of positions and why each pin doesn't hold, what the forecast says and warns of, what the log says, why a pin is refused, that it's refused if the position has changed since the editor looked, that a paper from before pins had times keeps its page, the order of topics, "Updated", which names look the same, that a story's words and topic are saved as typed, the field and the reason that a refused edit is given, the accounts, that no other route gives a hidden story away, races, restarts, and everything in the browser, such as the wording of a reason. src/edition.tests plays random shifts on the server, and compares the front page, the board and the outlook with a plain model after each step. A reader's open page drops a withdrawn story within a few seconds. test/full_size.mjs runs the built server with the largest layout and 2,000 current stories, then with 3,000 and six pins in each position, and then with 8,000 more. test/old_paper.mjs opens data that was saved before pins had times.
 
 ## The code
-Start with src/story.stet, src/layout.stet and src/assembly.stet. src/state.stet has what's saved and its rules, src/access.stet says who may see what, and src/time_locks.stet says which times a reporter can't change. The screens are in site/src/. After changing a saved type, run `stet accept`.
+Start with src/story.stet, src/schedule.stet, src/layout.stet and src/assembly.stet. src/state.stet has what's saved and its rules, src/access.stet says who may see what, and src/time_locks.stet says which times a reporter can't change. The screens are in site/src/. After changing a saved type, run `stet accept`.
 
 The page uses Stet's look, data_table, sortable, icons, dialog, toasts, tabs, menus, tooltips and combobox. It leaves out relative_time, since a preview's times mustn't be counted from the real clock, and shortcuts, since no command is repeated often enough to need keys. Sortable orders the blocks but not the stories in them, since a pin holds one position and the rest fill themselves.
 
 ## Putting it online
-Stet's pages are experimental.
+Stet's pages are experimental. Back up before deploying over a release whose pins had no times, since that one can't open the data afterwards.
 
 For a hosting service, run `stet release --verify --target x86_64-linux-gnu` and then `stet deploy docker`, which adds a Dockerfile and out/backup. Ship everything in out/, and give it these settings. `stet doc DEPLOY BACKUPS` has the rest.
 - HOST=0.0.0.0 serves other machines, and PORT is 8080 by default. HOSTS lists the names that people call it by, separated by commas, such as notes.example.com or a router's nas.lan or nas.fritz.box. The server refuses any other, apart from an address or a local name such as localhost.
