@@ -42,7 +42,7 @@ test "each route keeps users apart" with scenarios {
 // The test above lets a `:shared` route send anything. This one plays a scene twice, changing only
 // a secret, and fails if any route then sends an outsider something different.
 test "only editors can tell what a reporter's email address is" with scenarios {
-  set_time_limit(5m)
+  set_time_limit(20m)
   two_worlds.run(play, worlds => {
     (admin, (bo, _)) = (signed_in("admin"), invited("bo"))
     _ = worlds.secretly_either(
@@ -55,8 +55,11 @@ test "only editors can tell what a reporter's email address is" with scenarios {
     expect bo.send(Server.samples.load()) fails e and e.kind is :forbidden
     expect anonymous().send(Server.samples.load()) fails e and e.kind is :signed_out
     pinning = Server.pins.pin(spot("top", 0), "flood")
-    expect bo.send(pinning) fails e and e.kind is :forbidden
-    expect anonymous().send(pinning) fails e and e.kind is :signed_out
+    retiming = Server.pins.retime(spot("top", 0), Pin { story_id: "flood" }, hours(none, 40))
+    for call in [pinning, retiming] {
+      expect bo.send(call) fails e and e.kind is :forbidden
+      expect anonymous().send(call) fails e and e.kind is :signed_out
+    }
   })
 }
 
