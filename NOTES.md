@@ -1,14 +1,14 @@
 # Notes
 
 ## Open questions
-None.
+- **Should "Topic page only" take a pinned story off the front page?** The ticket says that a ticked story stays off it, and doesn't mention pins. But a live pinned story keeps its position (the brief, and rule 2), and no reporter can take it out (rule 15). So for now the pin wins, for just as long as it holds the position. If the box should win, those rules have to change, and a reporter could then take down the desk's lead.
 
 ## Rules that must always hold
 
 ### The page
 1. No story appears on the front page twice.
 2. Of a position's running pins of live stories, the latest to begin always *holds* it. A story is *live* from its earliest time until just before its expiration, unless it's withdrawn. A pin *runs* from its From until just before its Until. Either may be blank, and a blank From counts as earliest.
-3. Every other position gets the newest live story of its block's topic that doesn't hold a position and isn't already placed. Higher blocks choose first.
+3. Every other position gets the newest live story of its block's topic that isn't "Topic page only", doesn't hold a position and isn't already placed. Higher blocks choose first.
 4. The same stories, layout and time always give the same page.
 5. Readers never see a story early, after it expires or after its withdrawal, even when it's pinned. They can't tell that it exists.
 6. The reason that staff are given for a story being left off is true.
@@ -38,13 +38,17 @@ None.
 ### Pins for later
 18. Adding or removing a pin for later changes nothing on the page between now and its From.
 
+### Topic page only
+19. Ticking or clearing the box never changes when readers can open a story, by its link or under its topic.
+20. Ticking the box and then clearing it leaves the front page as it would have been, at every hour.
+
 ## Other rules
 - Nobody joins by themselves, since every account can read stories before their time.
 - Any editor is the duty editor. There's no rota.
 - A story needs no editor's approval, and filing has no quota.
 - The *newest* story is the one whose earliest time is latest. Of two with the same time, it's the one that was filed later.
 - A story can't be backdated. If its earliest time has passed when it's filed, it's dated from that minute. An edit can't date it earlier than both its old time and now.
-- A story's times are *the desk's* while it has a pin that hasn't ended, whether or not that has begun or the story is live, and for good once an editor or an admin has saved an edit that changes either time. Filing, withdrawing, restoring, or editing only words or topic doesn't make them so. A story that was saved before this rule counts as not yet retimed.
+- A story's times are *the desk's* while it has a pin that hasn't ended, whether or not that has begun or the story is live, and for good once an editor or an admin has saved an edit that changes either time. Filing, withdrawing, restoring, or editing only words, topic or "Topic page only" doesn't make them so. A story that was saved before this rule counts as not yet retimed.
 - A reporter can't change the desk's times, except to make an earliest time that's still to come later, even past a pin's Until. The pin's times don't move. They can always correct their story's words and topic.
 - If a story's times aren't the desk's, its writer can change its expiration at any time, and its earliest time until that's 10 minutes past. The minutes count from its current earliest time, so a change starts them again.
 - A refusal names the field, gives the reason and says to ask an editor. Nothing in that edit is saved or logged. It goes by the time that was typed, even one that the rule against backdating would have put back.
@@ -54,6 +58,12 @@ None.
 - A new expiration has to be in the future. An expired story can still be corrected.
 - Readers see "Updated" on a story whose words changed after the minute in which it appeared.
 - A live story that the front page has no room for can still be read, by its link and under its topic.
+- A story's "Topic page only" box begins clear, and is clear on one that was saved before there was a box. Whoever may edit the story may tick or clear it, whoever set it last, and even while it's pinned. That acts at once, in previews of any hour too, and doesn't re-date the story or make it "Updated".
+- A ticked story is on the front page only while a pin of it holds a position, whichever of the tick and the pin came first. It can be pinned like any other, and the box changes no pin. The form says that a pin overrides the box.
+- A ticked story keeps its place on its topic's page, and its topic is named at the top of the page.
+- While a ticked story is live and off the page, its reason is "Topic page only", in place of "No room" or "No block". The outlook never lists it under "Not reaching the page".
+- The log has a line of its own for each tick or clearing, including a tick that a story is filed with.
+- Withdrawing and restoring leave the box as it was. A change to the box alone doesn't stop a restore.
 - An expired story leaves the whole site, and not only the front page, so there's no public archive.
 - Rule 5 is about what readers are sent. While a reader's open page can't reach the server, it keeps what it has, and says that it's out of date.
 - Back and Forward load a reader's page afresh, so that they can't bring back a story that has gone. So they don't work offline.
