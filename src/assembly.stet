@@ -27,7 +27,7 @@ pub fn assemble(slots: [Slot], stories: Stories, at: Moment) -> List<Text?> {
     if has_live_pin(slots, i, stories, at) { result[i] == slots[i].pin }
   }
 
-  // Any other slot only gets a story of its topic.
+  // Any other slot only gets a story of its topic, and never one that's for its topic's page only.
   claim every i in 0..slots.size {
     has_live_pin(slots, i, stories, at) or suits(result[i], slots[i], stories, at)
   }
@@ -125,7 +125,7 @@ fn line_up(pinned: [Text?], stories: Stories, at: Moment) -> List<Waiting> {
       every j in 0..i { queue[i].id != queue[j].id }
     }
 
-    if story.is_live(at) and not pinned_ids.has(id) {
+    if story.is_live(at) and not story.is_topic_only and not pinned_ids.has(id) {
       queue.push(Waiting { id, topic_id: story.topic_id, appears_at: story.appears_at })
     }
   }
@@ -165,7 +165,10 @@ spec fn has_no_repeats(page: [Text?]) -> Bool {
 // Whether a slot that has no pin could hold this. It can always be empty.
 spec fn suits(placed: Text?, slot: Slot, stories: Stories, at: Moment) -> Bool {
   id = placed else return true
-  stories.get(id) is some(story) and story.is_live(at) and slot.takes(story.topic_id)
+  stories.get(id) is some(story)
+    and story.is_live(at)
+    and not story.is_topic_only
+    and slot.takes(story.topic_id)
 }
 
 spec fn has_live_pin(slots: [Slot], i: Int, stories: Stories, at: Moment) -> Bool {
@@ -184,16 +187,17 @@ pub spec fn is_newer(stories: Stories, placed: Text?, other_id: Text) -> Bool {
       or (story.appears_at == other.appears_at and id > other_id))
 }
 
-// The queue has just the live stories that aren't on the page.
+// The queue has just the live stories that are meant for the page and aren't on it.
 spec fn is_queue_for(queue: [Waiting], page: [Text?], stories: Stories, at: Moment) -> Bool {
   (every it in queue {
     stories.get(it.id) is some(story)
       and story.is_live(at)
+      and not story.is_topic_only
       and story.topic_id == it.topic_id
       and not page.has(it.id)
   })
     and every id, story in stories {
-      if story.is_live(at) and not page.has(id) {
+      if story.is_live(at) and not story.is_topic_only and not page.has(id) {
         any it in queue { it.id == id }
       }
     }

@@ -1,5 +1,5 @@
 import ./layout { Layout, block_of }
-import ./story { hour, story_about, withdrawn }
+import ./story { hour, story_about, ticked, withdrawn }
 
 pub fn sample_stories() -> Stories {
   listed: List<(Text, Story)> = [
@@ -58,20 +58,37 @@ test "a position fills itself while its pinned story isn't live" {
   expect page_at(18, city_pins: ["flood", "budget"]) == "derby bridge - budget rowing"
 }
 
+test "a story that's for its topic's page only is on the front just where it's pinned" {
+  var stories = sample_stories()
+  stories["bridge"] = ticked(story_about("city", 3, 24))
+  expect assemble(sample_slots(), stories, hour(9)) == ["derby", "rowing", "flood", none, none]
+  expect assemble(sample_slots(city_pins: [none, "bridge"]), stories, hour(9))
+    == ["derby", "rowing", "flood", "bridge", none]
+}
+
 // ## Against a plain model
 // The ranges are small, so that ties and clashes are common.
 
 type Few = Int where 0 <= it <= 2
 type StoryNumber = Int where 0 <= it <= 7
 
-data DrawnStory { number: StoryNumber, topic: Few, start: Few, length: Few, is_withdrawn: Bool }
+data DrawnStory {
+  number: StoryNumber,
+  topic: Few,
+  start: Few,
+  length: Few,
+  is_withdrawn: Bool,
+  is_topic_only: Bool,
+}
+
 data DrawnSlot { topic: Few?, pin: StoryNumber? }
 pub data Drawn { drawn_stories: List<DrawnStory>, drawn_slots: List<DrawnSlot> }
 
 pub fn Drawn.stories(self) -> Stories {
   var stories = Stories()
   for drawn in @drawn_stories {
-    story = story_about("{drawn.topic}", drawn.start, Int(drawn.start) + drawn.length + 1)
+    var story = story_about("{drawn.topic}", drawn.start, Int(drawn.start) + drawn.length + 1)
+    story.is_topic_only = drawn.is_topic_only
     stories["{drawn.number}"] = if drawn.is_withdrawn { withdrawn(story) } else { story }
   }
 
@@ -92,6 +109,8 @@ pub fn Drawn.slots(self) -> List<Slot> {
 pub fn plain_page(slots: [Slot], stories: Stories, at: Moment) -> List<Text?> {
   var queue = List<(Moment, Text, Text)>()
   for id, story in stories {
+    // Unless it's pinned, a ticked story might as well not be there.
+    if story.is_topic_only and not slots.any(slot => slot.pin == id) { continue }
     if story.withdrawal is none and story.appears_at <= at < story.expires_at {
       queue.push((story.appears_at, id, story.topic_id))
     }

@@ -40,7 +40,7 @@ pub spec fn keeps_live_pins(page: [Row], db: State, at: Moment) -> Bool {
   }
 }
 
-// Any other position only gets a live story of its block's topic.
+// Any other position only gets a live story of its block's topic that isn't "Topic page only".
 pub spec fn fills_by_topic(page: [Row], db: State, at: Moment) -> Bool {
   require fits(page, db.layout)
 
@@ -192,6 +192,7 @@ pub spec fn is_pinned(layout: Layout, id: Text, now: Moment) -> Bool {
 
 pub spec fn suits(db: State, block: Block, id: Text, at: Moment) -> Bool {
   is_for_readers(db, id, at)
+    and db.story(id)?.is_topic_only == false
     and (block.topic_id is none or block.topic_id == db.story(id)?.topic_id)
 }
 

@@ -16,7 +16,8 @@ pub data Article { headline: Headline, summary: Summary, body: Body }
 pub data Withdrawal { editor_id: Text, at: Moment }
 
 // `revised_at` is when its words were last changed. `is_retimed` says whether an editor has ever
-// changed either of its times.
+// changed either of its times. `is_topic_only` keeps it off the front page, except where a pin
+// holds a position for it.
 pub data Story {
   author_id: Text,
   topic_id: Text,
@@ -25,6 +26,7 @@ pub data Story {
   revised_at: Moment? = none,
   withdrawal: Withdrawal? = none,
   is_retimed: Bool = false,
+  is_topic_only: Bool = false,
 } where appears_at < expires_at
 
 pub type Status = scheduled | live | expired | withdrawn

@@ -10,6 +10,8 @@ pub fn withdrawn(story: Story) -> Story {
   Story { ..story, withdrawal: Withdrawal { editor_id: "eve", at: hour(5) } }
 }
 
+pub fn ticked(story: Story) -> Story { Story { ..story, is_topic_only: true } }
+
 test "a story is live from its earliest time until just before its expiration" {
   story = story_about("city", 2, 6)
   times = [hour(2) - 1us, hour(2), hour(6) - 1us, hour(6)]

@@ -14,7 +14,14 @@ pub data Placing { block_title: Text, position: Int, is_pinned: Bool }
 // cause.
 pub data Crowd { block_titles: List<Text>, pinned: Int, newer: Int }
 
-pub type Verdict = placed(Placing) | withdrawn | too_early | expired | no_block | crowded_out(Crowd)
+pub type Verdict =
+  | placed(Placing)
+  | withdrawn
+  | too_early
+  | expired
+  | topic_only
+  | no_block
+  | crowded_out(Crowd)
 
 pub fn explain(page: Edition, id: Str, story: Story) -> Verdict {
   if placing(page, id) is some(found) { return :placed(found) }
@@ -23,6 +30,7 @@ pub fn explain(page: Edition, id: Str, story: Story) -> Verdict {
     :withdrawn => :withdrawn
     :scheduled => :too_early
     :expired => :expired
+    :live if story.is_topic_only => :topic_only
     :live if not page.places.any(it => it.slot.takes(story.topic_id)) => :no_block
     :live => :crowded_out(Crowd(page, story.topic_id))
   }
@@ -65,7 +73,10 @@ pub proof fn verdicts_are_true(
 
   claim (explain(page, id, story) is :placed(_))
     == any place in page.places { place.story_id == id }
-  claim if explain(page, id, story) is :no_block | :crowded_out(_) { story.is_live(at) }
+  claim if explain(page, id, story) is :no_block | :crowded_out(_) {
+    story.is_live(at) and not story.is_topic_only
+  }
+
   claim if explain(page, id, story) is :crowded_out(_) {
     any slot in slots { slot.takes(story.topic_id) }
   }
@@ -75,6 +86,7 @@ pub proof fn verdicts_are_true(
     :withdrawn => story.withdrawal is not none
     :too_early => at < story.appears_at
     :expired => at >= story.expires_at
+    :topic_only => story.is_live(at) and story.is_topic_only
     :no_block => every slot in slots { not slot.takes(story.topic_id) }
     :crowded_out(_) => every place in page.places {
       if place.slot.takes(story.topic_id) {
@@ -104,8 +116,11 @@ pub proof fn saved_verdicts_are_true(page: Edition, db: State, id: Text, story: 
       and place.slot.is_at(db.layout.blocks[b], 0)
   }
 
-  // A live story that's off the page is neither pinned nor higher up, so it lost to newer ones.
-  prove if story.is_live(page.at) and not page.places.any(it => it.story_id == id) {
+  // A live story that's meant for the page and is off it is neither pinned nor higher up, so it
+  // lost to newer ones.
+  prove if story.is_live(page.at)
+      and not story.is_topic_only
+      and not page.places.any(it => it.story_id == id) {
     is_outranked(page, db, id, story.topic_id)
   } by {
     prove every row in page.rows(db.layout) {
@@ -132,7 +147,9 @@ pub spec fn Verdict.is_true_of(self, page: Edition, db: State, id: Text) -> Bool
     :withdrawn => story.withdrawal is not none
     :too_early => story.withdrawal is none and page.at < story.appears_at
     :expired => story.withdrawal is none and page.at >= story.expires_at
-    :no_block => access.is_for_readers(db, id, page.at) and not has_block
+    :topic_only => access.is_for_readers(db, id, page.at) and story.is_topic_only
+    :no_block =>
+      access.is_for_readers(db, id, page.at) and not story.is_topic_only and not has_block
     :crowded_out(crowd) => has_block
       and is_outranked(page, db, id, story.topic_id)
       and crowd.is_tally_of(page.places, story.topic_id)

@@ -1,5 +1,5 @@
 import ./assembly { sample_slots, sample_stories }
-import ./story { hour }
+import ./story { hour, ticked }
 
 fn verdict_for(id: Str, time: Int, slots: [Slot]) -> Verdict {
   stories = sample_stories()
@@ -25,4 +25,24 @@ test "a live story is told whether no block takes its topic, or they're all full
   expect verdict_for("derby", 9, slots[2..4]) is :no_block
   expect verdict_for("flood", 9, slots[..3])
     == :crowded_out(Crowd { block_titles: ["top", "town"], pinned: 1, newer: 2 })
+}
+
+test "a ticked story is told so in place of no room or no block, and of no other verdict" {
+  var stories = sample_stories()
+  for id in stories.keys() { stories[id] = ticked(stories.get(id) else never) }
+  page = Edition(sample_slots(city_pins: ["bridge", none])[2..3], stories, hour(9))
+  verdicts = stories.map((id, story) => explain(page, id, story))
+  expect verdicts == [
+    :topic_only,  // There's no room for Flood.
+    :topic_only,  // No block takes Derby.
+    :placed(Placing { block_title: "town", position: 0, is_pinned: true }),
+    :topic_only,
+    :too_early,
+    :withdrawn,
+  ]
+  expect explain(
+    Edition(sample_slots(), stories, hour(12)),
+    "flood",
+    stories.get("flood") else never,
+  ) is :expired
 }

@@ -27,7 +27,7 @@ pub fn Version.new(id: Str, saved: Story) -> Version {
 // This takes no `Seen`, since it may be urgent and can be undone. A writer who keeps saving edits
 // mustn't be able to hold it up.
 export mutation withdraw(editor: Staff, edit db: State, edit tx: Tx, id: Text, grounds: Grounds) {
-  claim db.has_same_times_as(old db)
+  claim db.has_same_times_as(old db) and db.has_same_ticks_as(old db)
   claim succeeds == ((old db).story(id) is some(before) and before.withdrawal is none)
   claim if succeeds {
     every at: Moment { not access.is_for_readers(db, id, at) }
@@ -43,7 +43,7 @@ export mutation withdraw(editor: Staff, edit db: State, edit tx: Tx, id: Text, g
 
 // An editor only restores the version that they've read.
 export mutation restore(editor: Staff, edit db: State, edit tx: Tx, seen: Seen<Version>) {
-  claim db.has_same_times_as(old db)
+  claim db.has_same_times_as(old db) and db.has_same_ticks_as(old db)
 
   // Whichever story the editor was shown, readers get that revision, with its topic and its times.
   claim if succeeds {
@@ -54,6 +54,7 @@ export mutation restore(editor: Staff, edit db: State, edit tx: Tx, seen: Seen<V
             ..shown,
             author_id: restored.author_id,
             is_retimed: restored.is_retimed,
+            is_topic_only: restored.is_topic_only,
             withdrawal: none,
           }
       }

@@ -9,6 +9,7 @@ table heading(verdict: Verdict) -> (Str, Literal) {
   :withdrawn      => ("Withdrawn", "danger")
   :too_early      => ("Too early", "primary")
   :expired        => ("Expired", "muted")
+  :topic_only => ("Topic page only", "muted")
   :no_block       => ("No block", "warning")
   :crowded_out(_) => ("No room", "warning")
 }
@@ -27,6 +28,7 @@ fn sentence(explained: Explained, at: Moment) -> Text {
     :withdrawn => "It stays off until an editor restores it."
     :too_early => "It can't appear before {times.when(story.appears_at, at)}."
     :expired => "Its run ended at {times.when(story.expires_at, at)}."
+    :topic_only => "Readers get it by its link, and under {story.topic}."
     :no_block => "No block takes {story.topic} stories."
     :crowded_out(crowd) => crowding(crowd)
   }
