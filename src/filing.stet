@@ -18,12 +18,13 @@ pub data Filing {
   topic_id: Text,
   appears_at: Moment,
   expires_at: Moment,
+  is_topic_only: Bool = false,
 }
 
 pub fn Filing.new(saved: Story, article: Article) -> Filing {
   Article { headline, summary, body } = article
-  Story { topic_id, appears_at, expires_at, .. } = saved
-  Filing { headline, summary, body, topic_id, appears_at, expires_at }
+  Story { topic_id, appears_at, expires_at, is_topic_only, .. } = saved
+  Filing { headline, summary, body, topic_id, appears_at, expires_at, is_topic_only }
 }
 
 fn Filing.article(self) -> Article {
@@ -33,11 +34,19 @@ fn Filing.article(self) -> Article {
 export mutation add(user: User, edit db: State, edit tx: Tx, filing: Filing) -> Text {
   claim if succeeds { has_times_of(db.stories.row(result), filing, tx.now) }
 
-  Filing { topic_id, appears_at, expires_at, .. } = checked(db, filing, none, tx.now)
+  Filing { topic_id, appears_at, expires_at, is_topic_only, .. } = checked(db, filing, none, tx.now)
   id = tx.new_id()
-  db.stories.insert(id, Story { author_id: user.id, topic_id, appears_at, expires_at })
+  db.stories.insert(id, Story {
+    author_id: user.id,
+    topic_id,
+    appears_at,
+    expires_at,
+    is_topic_only,
+  })
+
   db.articles.insert(id, state.for_staff(filing.article()))
   desk_log.write(edit db, edit tx, "Filed the story", id)
+  if is_topic_only { log_box(edit db, edit tx, id, is_topic_only) }
   id
 }
 
@@ -75,17 +84,36 @@ export mutation revise(
   typed = change.over(Filing(saved, article))
   access.locks_for(db, user, id, tx.now).check(saved, typed.appears_at, typed.expires_at)
   filing = checked(db, typed, saved, tx.now)
-  changed = changed_parts(Filing(saved, article), filing)
-  if changed.is_empty() { return filing }
+  if filing == Filing(saved, article) { return filing }
 
-  Filing { topic_id, appears_at, expires_at, .. } = filing
+  Filing { topic_id, appears_at, expires_at, is_topic_only, .. } = filing
   revised_at: Moment? = if filing.article() == article { saved.revised_at } else { tx.now }
   has_new_times = (appears_at, expires_at) != (saved.appears_at, saved.expires_at)
   is_retimed = saved.is_retimed or (has_new_times and access.is_editor(user))
-  db.stories.put(id, Story { ..saved, topic_id, appears_at, expires_at, revised_at, is_retimed })
+  db.stories.put(id, Story {
+    ..saved,
+    topic_id,
+    appears_at,
+    expires_at,
+    revised_at,
+    is_retimed,
+    is_topic_only,
+  })
+
   db.articles.put(id, state.for_staff(filing.article()))
-  desk_log.write(edit db, edit tx, "Changed {changed.join(" and ")}", id)
+
+  changed = changed_parts(Filing(saved, article), filing)
+  if not changed.is_empty() {
+    desk_log.write(edit db, edit tx, "Changed {changed.join(" and ")}", id)
+  }
+
+  if is_topic_only != saved.is_topic_only { log_box(edit db, edit tx, id, is_topic_only) }
   filing
+}
+
+fn log_box(edit db: State, edit tx: Tx, id: Text, is_ticked: Bool) {
+  verb = if is_ticked { "Ticked" } else { "Cleared" }
+  desk_log.write(edit db, edit tx, "{verb} “Topic page only”", id)
 }
 
 fn changed_parts(was: Filing, now: Filing) -> List<Text> {

@@ -141,6 +141,13 @@ view StoryFields(
           </select>
         </label>
       </div>
+      <div>
+        <label>
+          <input type="checkbox" checked={edit @draft.is_topic_only} aria-describedby="box-hint"/>
+          "Topic page only"
+        </label>
+        <p id="box-hint" class="muted hint">"Keeps it off the front page, unless it's pinned there."</p>
+      </div>
       <TimeFields draft={edit @draft} saved={saved} locks={locks}/>
       <div class="row">children()</div>
     </div>

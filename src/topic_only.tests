@@ -1,0 +1,251 @@
+// The "Topic page only" box. Each scene begins at 10 PM, and the hours go on from 24, so 6 AM is
+// 30.
+import calls { Edit, Seen }
+import test_tabs { BrowserTab, becomes_true, css, open_tab }
+import server/scenarios { TestClient, anonymous, kill, start, wait }
+import ./account { joined }
+import ./filing { Filing }
+import ./main { play }
+import ./newsroom { Newsroom, filing_of, oclock }
+import ./night { wait_until }
+import ./paper { front_headlines }
+import ./desk
+import ./desk_log
+import ./withdrawals
+import ./stories
+
+with scenarios, test_tabs
+
+const box = "Topic page only"
+const ticked = "Ticked “Topic page only”"
+const cleared = "Cleared “Topic page only”"
+
+// `top` is a block's id, and the rest are stories' ids.
+data Evening { room: Newsroom, top: Text, bridge: Text, budget: Text, fair: Text, road_works: Text }
+
+// Top has Road works and Fair, and Town has Budget. All four stories expire at 8 PM tomorrow.
+fn Evening.new() -> Evening {
+  room = Newsroom()
+  (top, _) = (room.add_block("Top", none, 2), room.add_block("Town", room.city, 1))
+  evening = Evening {
+    top,
+    bridge: room.file("Bridge", room.city, from: 18, until: 44),
+    budget: room.file("Budget", room.city, from: 19, until: 44),
+    fair: room.file("Fair", room.city, from: 20, until: 44),
+    road_works: room.file("Road works", room.city, from: 21, until: 44),
+    room,
+  }
+
+  wait_until(oclock(22))
+  evening
+}
+
+fn Evening.revision(self, id: Str, change: fn(edit Filing)) -> calls.ExportCall<Filing> {
+  was = @room.ann.send(Server.filing.to_edit(id))
+  var typed = copy was
+  change(edit typed)
+  Server.filing.revise(id, Edit.of(was, typed))
+}
+
+fn Evening.set_box(self, who: TestClient, id: Str, is_ticked: Bool) {
+  _ = who.send(@revision(id, it => { it.is_topic_only = is_ticked }))
+}
+
+fn Evening.tick(self, id: Str) { @set_box(@room.ann, id, true) }
+
+// The headlines in a preview, from the top down, with a dash for an empty position.
+fn Evening.page_at(self, at: Moment) -> List<Text> {
+  blocks = @room.ann.send(Server.desk.preview(at)).blocks
+  blocks.flat_map(block => block.places.map(place => place.story?.headline else "-"))
+}
+
+// The latest comes first.
+fn Evening.history(self, id: Str) -> List<(Text, Text)> {
+  @room.ann.send(Server.desk_log.about_story(id)).map(line => (copy line.who, copy line.what))
+}
+
+// The reason on a story's own screen, for the page as it is now.
+fn Evening.reason(self, id: Str) -> Text {
+  tab = @room.ann.open_tab("/desk/stories/{id}")
+  [label] = tab.texts(css(".reason .badge")) else panic("there should be one")
+  tab.close()
+  label
+}
+
+// Whether readers can open a City story. Its link and its topic's page have to agree.
+fn Evening.is_readable(self, id: Str) -> Bool {
+  opens = anonymous().post_call(Server.paper.full_story(id)).status() == 200
+  listed = anonymous().send(Server.paper.topic_page(@room.city)).teasers
+  expect listed.any(it => it.id == id) == opens
+  opens
+}
+
+fn open_form(who: TestClient, id: Str) -> BrowserTab { who.open_tab("/desk/stories/{id}/edit") }
+
+test "a ticked story leaves the front page at once, and stays on its topic's page" {
+  play(() => {
+    evening = Evening()
+    (reader, tab) = (open_tab("/"), open_form(evening.room.ann, evening.road_works))
+    expect reader.texts(css("h3")) == ["Road works", "Fair", "Budget"] and not tab.is_checked(box)
+    tab.click(box)
+    tab.click("Save")
+    expect becomes_true(3s, () => reader.texts(css("h3")) == ["Fair", "Budget", "Bridge"])
+    expect reader.texts(css("[aria-label=Town] h3")) == ["Bridge"]
+    expect evening.page_at(oclock(21) + 30m) == ["Fair", "Budget", "Bridge"]
+
+    reader.click("City")
+    expect reader.texts(css("h3")) == ["Road works", "Fair", "Budget", "Bridge"]
+    reader.click("Road works")
+    expect reader.texts(css(".byline")) == ["By Ann · Mar 1, 2027, 9:00 PM"]
+
+    reason = "Topic page only Readers get it by its link, and under City."
+    expect tab.texts(css(".reason")) == [reason]
+    tab.click("Desk")
+    expect tab.texts(css(".left-off .headline")) == ["Road works"]
+    expect tab.texts(css(".reason")) == [reason]
+    tab.click("Log")
+    expect tab.texts(css("td"))[..4] == ["Mar 1, 2027, 10:00 PM", "Ann", ticked, "Road works"]
+
+    kill()
+    start([])
+    expect front_headlines() == ["Fair", "Budget", "Bridge"]
+  })
+}
+
+test "an editor may clear the box and a colleague may not, and the times stay the writer's" {
+  play(() => {
+    (evening, bo) = (Evening(), joined("Bo"))
+    (id, ann) = (evening.road_works, evening.room.ann)
+    evening.tick(id)
+    expect evening.set_box(bo, id, false) fails e and e.kind is :forbidden
+    expect front_headlines() == ["Fair", "Budget", "Bridge"]
+
+    wait_until(oclock(23))
+    tab = open_form(evening.room.eve, id)
+    expect tab.is_checked(box)
+    tab.click(box)
+    tab.click("Save")
+    expect evening.history(id) == [("Eve", cleared), ("Ann", ticked), ("Ann", "Filed the story")]
+    expect front_headlines() == ["Road works", "Fair", "Budget"]
+    story = anonymous().send(Server.paper.full_story(id))
+    expect story.teaser.appears_at == oclock(21) and story.updated_at is none
+    expect ann.send(evening.revision(id, it => { it.expires_at = oclock(40) })).expires_at
+      == oclock(40)
+  })
+}
+
+test "a writer may clear an editor's tick, and an edit's other changes are logged beside it" {
+  play(() => {
+    evening = Evening()
+    evening.set_box(evening.room.eve, evening.fair, true)
+    _ = evening.room.ann.send(evening.revision(evening.fair, it => {
+      it.headline = "Fair opens"
+      it.is_topic_only = false
+    }))
+
+    expect front_headlines() == ["Road works", "Fair opens", "Budget"]
+    expect evening.history(evening.fair)[..3]
+      == [("Ann", cleared), ("Ann", "Changed the words"), ("Eve", ticked)]
+  })
+}
+
+fn Evening.file_lottery(self) -> Text {
+  filing = Filing { ..filing_of("Lottery", @room.city, from: 24, until: 30), is_topic_only: true }
+  @room.ann.send(Server.filing.add(filing))
+}
+
+test "a story is filed with the box ticked, and the next one's begins clear" {
+  play(() => {
+    evening = Evening()
+    tab = evening.room.ann.open_tab("/desk/stories/new")
+    expect not tab.is_checked(box)
+    for field in ["Headline", "Story"] { tab.type(field, "Lottery") }
+    tab.type("Topic", "City")
+    tab.click(box)
+    tab.reload()
+    expect tab.is_checked(box)
+    tab.click("File story")
+    expect tab.texts(css(".reason .badge")) == [box]
+    by_ann = "Ann · Mar 1, 2027, 10:00 PM"
+    expect tab.texts(css(".history li")) == ["{ticked} {by_ann}", "Filed the story {by_ann}"]
+
+    tab.click("Desk")
+    tab.click("File a story")
+    expect not tab.is_checked(box)
+  })
+}
+
+test "a ticked story that runs overnight can be read for just its run, and never moves the page" {
+  play(() => {
+    evening = Evening()
+    lottery = evening.file_lottery()
+    night: List<(Moment, Text)> = [
+      (oclock(24) - 1m, "Too early"),
+      (oclock(24), box),
+      (oclock(30) - 1m, box),
+      (oclock(30), "Expired"),
+    ]
+
+    for (at, reason) in night {
+      wait_until(at)
+      expect front_headlines() == ["Road works", "Fair", "Budget"]
+      expect evening.reason(lottery) == reason and evening.is_readable(lottery) == (reason == box)
+    }
+
+    tab = evening.room.ann.open_tab("/desk/stories/{evening.bridge}?at={oclock(25)}")
+    expect tab.texts(css(".reason")) == ["No room Top and Town are full, with 3 newer stories."]
+  })
+}
+
+test "withdrawing and restoring leave the box as it was" {
+  play(() => {
+    evening = Evening()
+    (id, eve) = (evening.road_works, evening.room.eve)
+    is_ticked_first = each(true, false)
+    if is_ticked_first { evening.tick(id) }
+    eve.send(Server.withdrawals.withdraw(id, "Wrong street"))
+    version = eve.send(Server.stories.details(id)).version
+    if not is_ticked_first { evening.tick(id) }
+    expect evening.reason(id) == "Withdrawn" and not evening.is_readable(id)
+
+    eve.send(Server.withdrawals.restore(Seen.of(version)))
+    expect evening.reason(id) == box and evening.is_readable(id)
+    expect front_headlines() == ["Fair", "Budget", "Bridge"]
+  })
+}
+
+test "ticked stories leave blocks short, and their topic is still named when all are ticked" {
+  play(() => {
+    evening = Evening()
+    for id in [evening.road_works, evening.fair] { evening.tick(id) }
+    reader = open_tab("/")
+    expect reader.texts(css("h2")) == ["Top"] and reader.texts(css("h3")) == ["Budget", "Bridge"]
+    outlook = evening.room.ann.open_tab("/desk/outlook")
+    expect outlook.texts(css(".shortages div"))
+      == ["Town from now on", "Top from Mar 2, 8:00 PM on"]
+
+    for id in [evening.budget, evening.bridge] { evening.tick(id) }
+    expect becomes_true(3s, () => reader.count(css("h3")) == 0)
+    expect reader.texts(css("nav a")) == ["Front page", "City"]
+    reader.click("City")
+    expect reader.texts(css("h3")) == ["Road works", "Fair", "Budget", "Bridge"]
+  })
+}
+
+test "a tick and a correction that are made at the same time are both kept" {
+  play(() => {
+    evening = Evening()
+    (id, room) = (evening.road_works, evening.room)
+    (eves, anns) = (open_form(room.eve, id), open_form(room.ann, id))
+    eves.type("Headline", "Roadworks")
+    anns.click(box)
+    anns.click("Save")
+    wait(each(0s, 2s))  // Eve's form may or may not have heard of it.
+    eves.click("Save")
+    expect eves.has_text(css("form"), "while you were editing")
+    eves.click("Save")
+    saved = room.ann.send(Server.filing.to_edit(id))
+    expect saved.headline == "Roadworks" and saved.is_topic_only
+    expect evening.history(id)[..2] == [("Eve", "Changed the words"), ("Ann", ticked)]
+  })
+}
