@@ -21,7 +21,8 @@ pub data Shortage { block_title: Text, from: Moment, until: Moment? }
 // A pin whose story won't be live at its From. The story's status is for that time.
 pub data UnreadyPin { place: Text, from: Moment, story: Brief }
 
-// `never_shown` has the stories that are live at some point, but don't reach the page.
+// `never_shown` has the stories that are meant for the page and are live at some point, but don't
+// reach it.
 pub data Outlook {
   from: Moment,
   until: Moment,
@@ -68,6 +69,7 @@ fn never_shown(db: State, user: User, coming: Forecast) -> List<Brief> {
   var missed = edition.unexpired(db, coming.from)
   missed.retain(
     (id, saved) => saved.withdrawal is none
+      and not saved.is_topic_only
       and saved.appears_at < coming.until
       and not shown.has(id)
   )

@@ -197,6 +197,20 @@ test "a ticked story that runs overnight can be read for just its run, and never
   })
 }
 
+test "the outlook fills the blocks without a ticked story, and doesn't say that it's missing" {
+  play(() => {
+    evening = Evening()
+    _ = evening.file_lottery()
+    tab = evening.room.ann.open_tab("/desk/outlook")
+    expect tab.texts(css(".never-shown .headline")) == ["Bridge"]
+    expect tab.texts(css("[aria-label=Top] .bar")) == ["Road works", "Empty", "Fair", "Empty"]
+
+    evening.tick(evening.road_works)
+    expect becomes_true(3s, () => tab.count(css(".never-shown li")) == 0)
+    expect tab.texts(css("[aria-label=Top] .bar")) == ["Fair", "Empty", "Budget", "Empty"]
+  })
+}
+
 test "withdrawing and restoring leave the box as it was" {
   play(() => {
     evening = Evening()
