@@ -43,6 +43,7 @@ type Step =
   | file
   | revise
   | revise_as_editor
+  | tick_or_clear
   | withdraw_or_restore
   | pin
   | retime
@@ -81,12 +82,14 @@ fn Shift.add_block(edit self, title: Str, topic_id: Text?) {
 fn Shift.act(edit self, step: Step, edit dice: random.Rng) {
   from = @hour + dice.below(3) - 1
   topic_id = if dice.below(2) == 0 { @room.city } else { @room.sport }
-  typed = filing_of("News", topic_id, from, until: max(from, @hour) + 1 + dice.below(3))
+  var typed = filing_of("News", topic_id, from, until: max(from, @hour) + 1 + dice.below(3))
+  typed.is_topic_only = dice.below(4) == 0
   (i, other) = (dice.below(@slots.size), dice.below(@slots.size + 2))
   match step {
     :file => @file(typed)
     :revise => @revise(typed, is_editor: false, edit dice)
     :revise_as_editor => @revise(typed, is_editor: true, edit dice)
+    :tick_or_clear => @tick_or_clear(@any_id(edit dice), is_editor: dice.below(2) == 0)
     :withdraw_or_restore => @withdraw_or_restore(@any_id(edit dice))
     :pin => {
       // Most go in the first two positions, so that they meet.
@@ -148,6 +151,7 @@ fn Shift.file(edit self, typed: filing.Filing) {
     topic_id: typed.topic_id,
     appears_at,
     expires_at: typed.expires_at,
+    is_topic_only: typed.is_topic_only,
   }
 }
 
@@ -169,7 +173,12 @@ fn Shift.revise(edit self, take typed: filing.Filing, is_editor: Bool, edit dice
   _ = who.send(revision)
   moved = Story { ..was, appears_at, expires_at: typed.expires_at }
   is_retimed = was.is_retimed or (is_editor and moved != was)
-  @filed[id] = Story { ..moved, topic_id: typed.topic_id, is_retimed }
+  @filed[id] = Story {
+    ..moved,
+    topic_id: typed.topic_id,
+    is_retimed,
+    is_topic_only: typed.is_topic_only,
+  }
 }
 
 // A shift goes by whole hours, so a time before this hour is over 10 minutes past.
@@ -179,6 +188,16 @@ fn Shift.may_ann_set_times(self, id: Str, typed: filing.Filing) -> Bool {
   if not was.is_retimed and not @planned.any(it => it.story_id == id) { return true }
   is_postponed = oclock(@hour) < was.appears_at < typed.appears_at
   typed.expires_at == was.expires_at and (typed.appears_at == was.appears_at or is_postponed)
+}
+
+// Whatever state the story is in, this is accepted, and changes nothing else.
+fn Shift.tick_or_clear(edit self, id: Str, is_editor: Bool) {
+  was = @filed.get(id) else never
+  is_topic_only = not was.is_topic_only
+  who = if is_editor { @room.eve } else { @room.ann }
+  shown = who.send(Server.filing.to_edit(id))
+  _ = who.send(Server.filing.revise(id, Edit.of(shown, filing.Filing { ..shown, is_topic_only })))
+  @filed[id] = Story { ..was, is_topic_only }
 }
 
 fn Shift.withdraw_or_restore(edit self, id: Str) {

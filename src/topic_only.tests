@@ -1,14 +1,16 @@
 // The "Topic page only" box. Each scene begins at 10 PM, and the hours go on from 24, so 6 AM is
 // 30.
 import calls { Edit, Seen }
+import tasks
 import test_tabs { BrowserTab, becomes_true, css, open_tab }
 import server/scenarios { TestClient, anonymous, kill, start, wait }
 import ./account { joined }
 import ./filing { Filing }
 import ./main { play }
 import ./newsroom { Newsroom, filing_of, oclock }
-import ./night { wait_until }
+import ./night { hours, wait_until }
 import ./paper { front_headlines }
+import ./pins { spot }
 import ./desk
 import ./desk_log
 import ./withdrawals
@@ -261,5 +263,89 @@ test "a tick and a correction that are made at the same time are both kept" {
     saved = room.ann.send(Server.filing.to_edit(id))
     expect saved.headline == "Roadworks" and saved.is_topic_only
     expect evening.history(id)[..2] == [("Eve", "Changed the words"), ("Ann", ticked)]
+  })
+}
+
+test "the form changes only the box, even if a story's times have seconds or have passed" {
+  play(() => {
+    evening = Evening()
+    was = Filing {
+      ..filing_of("Flash", evening.room.city),
+      appears_at: oclock(23) + 20s,
+      expires_at: oclock(25) + 40s,
+    }
+
+    id = evening.room.ann.send(Server.filing.add(was))
+    wait_until(oclock(each(22, 24, 26)) + 5m)
+    tab = open_form(each(evening.room.ann, evening.room.eve), id)
+    tab.click(box)
+    tab.click("Save")
+    expect evening.room.ann.send(Server.filing.to_edit(id)) == Filing { ..was, is_topic_only: true }
+  })
+}
+
+// ## Pins
+// A live pinned story keeps its position, so a pin outranks the box (NOTES.md, rules 2 and 15).
+
+test "a ticked story is on the front page for just as long as a pin holds a position for it" {
+  play(() => {
+    evening = Evening()
+    (id, eve) = (evening.road_works, evening.room.eve)
+    is_ticked_first = each(true, false)
+    if is_ticked_first { evening.tick(id) }
+    eve.send(Server.pins.pin(spot(evening.top, 1), id, hours(23, 27)))
+    held = eve.send(Server.desk.preview(none)).blocks[0].places[1].spot
+    eve.send(Server.pins.pin(Seen.of(held), evening.bridge, hours(25, 26)))
+    if not is_ticked_first { evening.tick(id) }
+
+    night: List<(Int, List<Text>, Text)> = [
+      (22, ["Fair", "Budget", "Bridge"], box),
+      (23, ["Fair", "Road works", "Budget"], "On the page"),
+      (25, ["Fair", "Bridge", "Budget"], box),
+      (26, ["Fair", "Road works", "Budget"], "On the page"),
+      (27, ["Fair", "Budget", "Bridge"], box),
+    ]
+
+    for (hour, page, reason) in night {
+      wait_until(oclock(hour) + 1m)
+      expect front_headlines() == page and evening.reason(id) == reason
+    }
+  })
+}
+
+test "ticking the box and clearing it leaves every hour's page as it was, pins and all" {
+  play(() => {
+    evening = Evening()
+    evening.room.eve.send(Server.pins.pin(spot(evening.top, 0), evening.bridge))
+    evening.room.eve.send(Server.pins.pin(spot(evening.top, 1), evening.budget, hours(30, 32)))
+    before = List.filled_by(30, i => evening.page_at(oclock(17 + i)))
+    id = each(evening.bridge, evening.budget, evening.road_works)
+    evening.tick(id)
+    expect front_headlines()[0] == "Bridge"
+    wait(1h)
+    evening.set_box(evening.room.eve, id, false)
+    expect List.filled_by(30, i => evening.page_at(oclock(17 + i))) == before
+  })
+}
+
+test "a pin holds when it races with a tick and a correction, and neither edit undoes the other" {
+  play(() => {
+    evening = Evening()
+    (id, room) = (evening.road_works, evening.room)
+    tick = evening.revision(id, it => { it.is_topic_only = true })
+    correction = evening.revision(id, it => { it.headline = "Roadworks" })
+    simulate(only: [], () => {
+      replies = tasks.map_index(3, i => match i {
+        0 => room.ann.post_call(tick)
+        1 => room.eve.post_call(correction)
+        else => room.eve.post_call(Server.pins.pin(spot(evening.top, 1), id))
+      })
+
+      [is_ticked, is_corrected, is_pinned] = replies.map(reply => reply.status() == 200) else never
+      expect is_pinned and is_ticked != is_corrected
+      expect room.ann.send(Server.filing.to_edit(id)).is_topic_only == is_ticked
+      expect front_headlines()
+        == ["Fair", if is_corrected { "Roadworks" } else { "Road works" }, "Budget"]
+    })
   })
 }
