@@ -81,13 +81,32 @@ async function checkScreens() {
   assert.equal((await timed("stories/list", { query: { search: "story 1999" } })).total, 1);
 }
 
+// Ticks "Topic page only" on every story that's on the page, and then clears it.
+async function checkTicks() {
+  const shown = async () => (await timed("paper/front")).flatMap((block) => block.teasers.map((it) => it.id));
+  const before = await shown();
+  const setBoxes = (is_topic_only) => async (id) => {
+    const was = await call("filing/to_edit", { id });
+    await call("filing/revise", { id, change: { was, now: { ...was, is_topic_only } } });
+  };
+
+  for (let i = 0; i < 288; i += 12) await Promise.all(before.slice(i, i + 12).map(setBoxes(true)));
+  assert.equal(new Set([...before, ...(await shown())]).size, 2 * 288);
+  const ticked = (await timed("desk/preview")).left_off.filter((it) => it.verdict === "topic_only");
+  assert.deepEqual(ticked.map((it) => it.story.id).sort(), before.toSorted());
+  assert.ok((await timed("outlook/day")).never_shown.every((it) => !before.includes(it.id)));
+
+  for (let i = 0; i < 288; i += 12) await Promise.all(before.slice(i, i + 12).map(setBoxes(false)));
+  assert.deepEqual(await shown(), before);
+}
+
 async function checkLongestStory(topic) {
   const body = "📰".repeat(40_000);
   const id = await call("filing/add", { filing: { ...filing(1, topic), body } });
   assert.equal((await timed("paper/full_story", { id })).body, body);
   await timed("filing/locks", { id });
   const was = await call("filing/to_edit", { id });
-  const now = { ...was, body: "🗞".repeat(40_000), expires_at: minutesFromNow(600) };
+  const now = { ...was, body: "🗞".repeat(40_000), expires_at: minutesFromNow(600), is_topic_only: true };
   assert.deepEqual(await timed("filing/revise", { id, change: { was, now } }), now);
 }
 
@@ -150,6 +169,7 @@ try {
   await call("account/sign_in", admin);
   const topics = await fillNewsroom();
   await checkScreens();
+  await checkTicks();
   await checkLongestStory(topics[0]);
   await checkPins(topics[0]);
   await checkFlood(topics[0]);

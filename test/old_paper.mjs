@@ -1,6 +1,7 @@
 #!/usr/bin/env node
-// Opens a paper that was saved before pins had times, and checks that it has the same page at every
-// hour. The last build without them wrote old_paper/, and gave the pages that are listed here.
+// Opens papers that were saved before pins had times, and before stories had a "Topic page only"
+// box, and checks that each has the same page at every hour. The last build without each of those
+// wrote its folder in old_paper/, and gave the pages that are listed here.
 import assert from "node:assert/strict";
 import { spawn } from "node:child_process";
 import { once } from "node:events";
@@ -22,6 +23,19 @@ const pages = [
   "Budget*, Bake sale, Fair, -",
   "Budget*, -, -, -",
   "-, -, -, -",
+];
+
+// The same for the paper that has no boxes. Its fifth story is withdrawn.
+const untickedPages = [
+  "-, -, -",
+  "Bridge, -, -",
+  "Budget, Bridge, -",
+  "Fair, Budget, Bridge",
+  "Road works, Fair, Budget",
+  "Bridge*, Road works, Fair",
+  "Road works, Fair, Budget",
+  "Fair, -, -",
+  "-, -, -",
 ];
 
 const { PROGRAM, URL: address } = process.env;
@@ -71,11 +85,20 @@ async function serve(folder, scene) {
   }
 }
 
-const [saved, folder] = [join(import.meta.dirname, "old_paper"), mkdtempSync(join(tmpdir(), "paper-"))];
-try {
-  for (const name of readdirSync(saved)) {
-    writeFileSync(join(folder, basename(name, ".gz")), gunzipSync(readFileSync(join(saved, name))));
+async function withCopyOf(paper, use) {
+  const saved = join(import.meta.dirname, "old_paper", paper);
+  const folder = mkdtempSync(join(tmpdir(), "paper-"));
+  try {
+    for (const name of readdirSync(saved)) {
+      writeFileSync(join(folder, basename(name, ".gz")), gunzipSync(readFileSync(join(saved, name))));
+    }
+    await use(folder);
+  } finally {
+    rmSync(folder, { recursive: true });
   }
+}
+
+await withCopyOf("before_pin_times", async (folder) => {
   await serve(folder, async () => {
     await checkPages(pages);
     const { rows } = await call("desk_log/list", { query: {} });
@@ -86,6 +109,19 @@ try {
     await call("pins/retime", { seen: spot, chosen: spot.pins[0], times: { until: hour(3) } });
   });
   await serve(folder, () => checkPages(pages.with(3, "Bake sale, Fair, Bridge, -")));
-} finally {
-  rmSync(folder, { recursive: true });
-}
+});
+
+await withCopyOf("before_topic_only", async (folder) => {
+  await serve(folder, async () => {
+    await checkPages(untickedPages);
+    const { rows } = await call("stories/list", { query: {} });
+    const filings = await Promise.all(rows.map(({ id }) => call("filing/to_edit", { id })));
+    assert.deepEqual(filings.map((it) => it.is_topic_only), Array(5).fill(false));
+
+    const was = filings[0];
+    assert.equal(was.headline, "Road works");
+    await call("filing/revise", { id: rows[0].id, change: { was, now: { ...was, is_topic_only: true } } });
+  });
+  const ticked = ["Fair, Budget, Bridge", "Bridge*, Fair, Budget", "Fair, Budget, Bridge"];
+  await serve(folder, () => checkPages(untickedPages.toSpliced(4, 3, ...ticked)));
+});
