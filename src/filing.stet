@@ -33,6 +33,9 @@ fn Filing.article(self) -> Article {
 
 export mutation add(user: User, edit db: State, edit tx: Tx, filing: Filing) -> Text {
   claim if succeeds { has_times_of(db.stories.row(result), filing, tx.now) }
+  claim if succeeds {
+    db.stories.row(result)?.is_topic_only == filing.is_topic_only
+  }
 
   Filing { topic_id, appears_at, expires_at, is_topic_only, .. } = checked(db, filing, none, tx.now)
   id = tx.new_id()
@@ -68,6 +71,16 @@ export mutation revise(
   claim if succeeds {
     any Edit<Filing>.over(_, _, _) returned typed {
       has_times_of(db.stories.row(id), typed, tx.now)
+    }
+  }
+
+  // The box is saved as it was left, and changing it changes nothing else.
+  claim if succeeds {
+    any Edit<Filing>.over(_, _, _) returned typed {
+      db.stories.row(id)?.is_topic_only == typed.is_topic_only
+        and if is_as_saved_but_for_the_box(typed, old db, id) {
+          sets_only_the_box(old db, db, id, typed.is_topic_only)
+        }
     }
   }
 
@@ -144,7 +157,43 @@ fn checked(db: State, typed: Filing, saved: Story?, now: Moment) -> Filing {
   Filing { ..typed, appears_at }
 }
 
+// Ticking or clearing the box never changes when readers can open a story. The claims in paper.stet
+// say that `is_for_readers` decides that, by its link and under its topic alike.
+pub proof fn readers_keep_every_story(before: State, after: State, id: Text, is_ticked: Bool) {
+  require sets_only_the_box(before, after, id, is_ticked)
+  claim every other: Text {
+    after.story(other)?.topic_id == before.story(other)?.topic_id and every at: Moment {
+      access.is_for_readers(after, other, at) == access.is_for_readers(before, other, at)
+    }
+  }
+}
+
+// Ticking the box and then clearing it leaves the front page as it would have been, at every hour.
+pub proof fn clearing_undoes_ticking(first: State, ticked: State, cleared: State, id: Text) {
+  require first.story(id)?.is_topic_only == false
+  require sets_only_the_box(first, ticked, id, true)
+    and sets_only_the_box(ticked, cleared, id, false)
+  claim every at: Moment { page_rules.have_same_page(first, cleared, at) }
+}
+
 // ## Words for the claims
+
+spec fn is_as_saved_but_for_the_box(typed: Filing, db: State, id: Text) -> Bool {
+  db.stories.row(id) is some(was)
+    and (typed.topic_id, typed.appears_at, typed.expires_at)
+      == (was.topic_id, was.appears_at, was.expires_at)
+    and access.words_of(db, id) is some(words)
+    and (typed.headline, typed.summary, typed.body) == (words.headline, words.summary, words.body)
+}
+
+// So the story isn't re-dated, updated or marked as retimed, and no pin goes.
+spec fn sets_only_the_box(before: State, after: State, id: Text, is_ticked: Bool) -> Bool {
+  before.story(id) is some(was)
+    and after.story(id) == Story { ..was, is_topic_only: is_ticked }
+    and (every other: Text { other == id or after.story(other) == before.story(other) })
+    and access.words_of(after, id) == access.words_of(before, id)
+    and after.layout == before.layout
+}
 
 // A story is saved with the embargo and the expiration that were typed. Its earliest time may be
 // later than that only if it has passed.

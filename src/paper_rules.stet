@@ -32,8 +32,8 @@ pub spec fn is_front_page(shown: [Section], db: State, at: Moment) -> Bool {
   follows_layout(shown, db.layout) and page_rules.follows_the_rules(rows(shown, db.layout), db, at)
 }
 
-// This and the next lemma restate two of the rules about the reply itself, in case `rows` misreads
-// it.
+// This and the next two lemmas restate three of the rules about the reply itself, in case `rows`
+// misreads it.
 pub proof fn no_story_is_shown_twice(
   shown: [Section],
   db: State,
@@ -82,6 +82,24 @@ pub proof fn the_latest_live_pin_is_shown(
 
   prove rows(shown, db.layout)[b][p] == pin.story_id
   prove shown_at(shown, db.layout.blocks[b].id, p) == pin.story_id
+}
+
+pub proof fn only_a_pin_shows_a_ticked_story(
+  shown: [Section],
+  db: State,
+  at: Moment,
+  i: Size,
+  p: Size,
+) {
+  require db.is_valid() and is_front_page(shown, db, at)
+  require i < shown.size and p < shown[i].teasers.size
+  claim if shown[i].teasers[p] is some(it) and db.story(it.id)?.is_topic_only == true {
+    any block in db.layout.blocks {
+      block.id == shown[i].id
+        and p < block.pins.size
+        and page_rules.holder(db, block.pins[p], at) == it.id
+    }
+  }
 }
 
 // Which story readers get in each position depends only on the layout, the live stories and the

@@ -281,7 +281,9 @@ pub spec fn State.has_same_times_as(self, other: State) -> Bool {
 
 // The same stories are "Topic page only" in both.
 pub spec fn State.has_same_ticks_as(self, other: State) -> Bool {
-  every id: Text { @stories.row(id)?.is_topic_only == other.stories.row(id)?.is_topic_only }
+  every id: Text {
+    @stories.row(id)?.is_topic_only == other.stories.row(id)?.is_topic_only
+  }
 }
 
 // A live pinned story holds its position for as long as it would have, and an expired one stays

@@ -146,7 +146,9 @@ view StoryFields(
           <input type="checkbox" checked={edit @draft.is_topic_only} aria-describedby="box-hint"/>
           "Topic page only"
         </label>
-        <p id="box-hint" class="muted hint">"Keeps it off the front page, unless it's pinned there."</p>
+        <p id="box-hint" class="muted hint">
+          "Keeps it off the front page, unless it's pinned there."
+        </p>
       </div>
       <TimeFields draft={edit @draft} saved={saved} locks={locks}/>
       <div class="row">children()</div>

@@ -9,7 +9,7 @@ table heading(verdict: Verdict) -> (Str, Literal) {
   :withdrawn      => ("Withdrawn", "danger")
   :too_early      => ("Too early", "primary")
   :expired        => ("Expired", "muted")
-  :topic_only => ("Topic page only", "muted")
+  :topic_only     => ("Topic page only", "muted")
   :no_block       => ("No block", "warning")
   :crowded_out(_) => ("No room", "warning")
 }
