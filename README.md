@@ -3,7 +3,7 @@
 A news front page that fills itself from pinned stories and topic rules whenever it's read, and tells staff why a story was left off. It's for a small newsroom that can't tend its page all night.
 
 - **Readers** need no account. They get the front page, each live story and a page for each topic, and these keep up as stories come and go.
-- **Reporters** file stories with a topic, an earliest time and an expiration. On the **Desk** they preview any hour, with the reason that each story missed it. The **Outlook** charts every position for the next 24 hours, and says which blocks will run short and which pins will begin without their story.
+- **Reporters** file stories with a topic, an earliest time and an expiration. Ticking **Topic page only** keeps a notice off the front page, unless an editor pins it there, and readers still get it by its link and under its topic. On the **Desk** they preview any hour, with the reason that each story missed it. The **Outlook** charts every position for the next 24 hours, and says which blocks will run short and which pins will begin without their story.
 - **Editors** also arrange the blocks, pin and withdraw stories, and invite reporters. A pin can have a **From** and an **Until**, and a position up to six pins, so the morning's lead can be set tonight. While a story has a pin that hasn't ended, or once an editor has changed one of its times, those times are *the desk's*, and its writer can only postpone it. The **Log** tells the next shift what they did.
 - **Admins** also give out roles, and can demote or disable each other.
 
@@ -24,16 +24,17 @@ Open http://127.0.0.1:8081/desk and sign in. Load the sample paper there, or add
 ## What's proved
 Of the front page that readers are sent, and of a preview "as readers see it" at any time (src/page_rules.stet, src/paper_rules.stet):
 - No story appears twice. Of a position's running pins of live stories, the latest to begin holds it.
-- Every other position gets the newest live story of its topic that doesn't hold a position and isn't higher up, and is empty only if there's none. Higher blocks choose first, and are sent first.
+- Every other position gets the newest live story of its topic that isn't "Topic page only", doesn't hold a position and isn't higher up, and is empty only if there's none. Higher blocks choose first, and are sent first.
+- A "Topic page only" story is only ever in a position that its pin holds.
 - The same layout, live stories and time put the same story in each position. A story that isn't live makes no difference to that, even if it's pinned.
 
 Of all that readers are sent (src/paper.stet):
 - It has no story that's early, expired or withdrawn. Each story comes with its own words, topic, byline and earliest time.
-- The top of the page names just the topics that have a live story. A topic's page has all of its live stories, newest first.
+- The top of the page names just the topics that have a live story. A topic's page has all of its live stories, newest first. "Topic page only" makes no difference to either.
 - A live story is never refused. Any other gets the same refusal as one that never existed, and so does a topic with no live story.
 
 Of the reasons that staff are sent (src/desk.stet, src/verdict.stet):
-- Each is true, for any story and time, and so are the blocks, topic, position, counts and times in it. For "No room", every position that could take the story is held by a pin or has a newer story.
+- Each is true, for any story and time, and so are the blocks, topic, position, counts and times in it. For "No room", every position that could take the story is held by a pin or has a newer story. A live story that's off the page is given "Topic page only" just when its box is ticked.
 - "Left off" has every story that isn't on the page, from a week before it appears until a day after it expires.
 
 Of changes (src/state.stet, and the mutations themselves):
@@ -55,6 +56,11 @@ Of a story's times (src/state.stet, src/filing.stet):
 - A story is marked as retimed just when an editor or an admin changes one of its times, and stays so.
 - These rules refuse nothing else. An edit by the writer or an editor that keeps to them is accepted, if the story hasn't changed meanwhile, its topic exists, and its times are left alone or give it a run that ends in the future.
 
+Of the "Topic page only" box (src/filing.stet, src/withdrawals.stet):
+- A story is saved with the box as it was sent, and withdrawing and restoring leave every box as it was.
+- An edit that only ticks or clears it changes nothing else about any story, and no block or pin. So it never changes when readers can open a story, by its link or under its topic.
+- Ticking it and then clearing it leaves the same story in each position, at every hour. With other changes in between, that's only tested.
+
 The forecast assembles at most one page for each minute, however many stories there are (src/forecast.stet).
 
 ### Where the proofs stop
@@ -66,7 +72,7 @@ The forecast assembles at most one page for each minute, however many stories th
 ## What's checked or only tested
 That a story expires after it appears, and that a new block's id is unused, is checked on every change. So are the rules in src/state.stet, as well as being proved. That only an editor sets someone else's name, and that nobody is given a colleague's, are only checked.
 
-The rest is only tested. That includes the desk's board of positions and why each pin doesn't hold, what the forecast says and warns of, what the log says, why a pin is refused, that it's refused if the position has changed since the editor looked, that a paper from before pins had times keeps its page, the order of topics, "Updated", which names look the same, that a story's words and topic are saved as typed, the field and the reason that a refused edit is given, the accounts, that no other route gives a hidden story away, races, restarts, and everything in the browser, such as the wording of a reason. src/edition.tests plays random shifts on the server, and compares the front page, the board and the outlook with a plain model after each step. A reader's open page drops a withdrawn story within a few seconds. test/full_size.mjs runs the built server with the largest layout and 2,000 current stories, then with 3,000 and six pins in each position, and then with 8,000 more. test/old_paper.mjs opens data that was saved before pins had times.
+The rest is only tested. That includes the desk's board of positions and why each pin doesn't hold, what the forecast says and warns of, which stories it lists as not reaching the page, what the log says, why a pin is refused, that it's refused if the position has changed since the editor looked, that a paper from an earlier release keeps its page, the order of topics, "Updated", which names look the same, that a story's words and topic are saved as typed, the field and the reason that a refused edit is given, the accounts, that no other route gives a hidden story away, races, restarts, and everything in the browser, such as the wording of a reason. src/edition.tests plays random shifts on the server, and compares the front page, the board and the outlook with a plain model after each step. A reader's open page drops a withdrawn story within a few seconds. test/full_size.mjs runs the built server with the largest layout and 2,000 current stories, then with 3,000 and six pins in each position, and then with 8,000 more. test/old_paper.mjs opens data that was saved before pins had times, and before stories had the box.
 
 ## The code
 Start with src/story.stet, src/schedule.stet, src/layout.stet and src/assembly.stet. src/state.stet has what's saved and its rules, src/access.stet says who may see what, and src/time_locks.stet says which times a reporter can't change. The screens are in site/src/. After changing a saved type, run `stet accept`.
@@ -74,7 +80,7 @@ Start with src/story.stet, src/schedule.stet, src/layout.stet and src/assembly.s
 The page uses Stet's look, data_table, sortable, icons, dialog, toasts, tabs, menus, tooltips and combobox. It leaves out relative_time, since a preview's times mustn't be counted from the real clock, and shortcuts, since no command is repeated often enough to need keys. Sortable orders the blocks but not the stories in them, since a pin holds one position and the rest fill themselves.
 
 ## Putting it online
-Stet's pages are experimental. Back up before deploying over a release whose pins had no times, since that one can't open the data afterwards.
+Stet's pages are experimental. Back up before deploying over a release that has no "Topic page only" box, since that one can't open the data afterwards.
 
 For a hosting service, run `stet release --verify --target x86_64-linux-gnu` and then `stet deploy docker`, which adds a Dockerfile and out/backup. Ship everything in out/, and give it these settings. `stet doc DEPLOY BACKUPS` has the rest.
 - HOST=0.0.0.0 serves other machines, and PORT is 8080 by default. HOSTS lists the names that people call it by, separated by commas, such as notes.example.com or a router's nas.lan or nas.fritz.box. The server refuses any other, apart from an address or a local name such as localhost.
