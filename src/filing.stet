@@ -191,7 +191,9 @@ spec fn sets_only_the_box(before: State, after: State, id: Text, is_ticked: Bool
   before.story(id) is some(was)
     and after.story(id) == Story { ..was, is_topic_only: is_ticked }
     and (every other: Text { other == id or after.story(other) == before.story(other) })
-    and access.words_of(after, id) == access.words_of(before, id)
+    and (every any_id: Text {
+      access.words_of(after, any_id) == access.words_of(before, any_id)
+    })
     and after.layout == before.layout
 }
 
