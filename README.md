@@ -23,7 +23,8 @@ Open http://127.0.0.1:8081/desk and sign in. Load the sample paper there, or add
 
 ## What's proved
 Of the front page that readers are sent, and of a preview "as readers see it" at any time (src/page_rules.stet, src/paper_rules.stet):
-- No story appears twice. Of a position's running pins of live stories, the latest to begin holds it.
+- No story appears twice.
+- A story is *live* unless it's early, expired or withdrawn. A live pinned story *holds* its position while its pin is running. If several could, the pin with the latest From wins.
 - Every other position gets the newest live story of its topic that isn't "Topic page only", doesn't hold a position and isn't higher up, and is empty only if there's none. Higher blocks choose first, and are sent first.
 - A "Topic page only" story is only ever in a position that its pin holds.
 - The same layout, live stories and time put the same story in each position. A story that isn't live makes no difference to that, even if it's pinned.
@@ -34,45 +35,48 @@ Of all that readers are sent (src/paper.stet):
 - A live story is never refused. Any other gets the same refusal as one that never existed, and so does a topic with no live story.
 
 Of the reasons that staff are sent (src/desk.stet, src/verdict.stet):
-- Each is true, for any story and time, and so are the blocks, topic, position, counts and times in it. For "No room", every position that could take the story is held by a pin or has a newer story. A live story that's off the page is given "Topic page only" just when its box is ticked.
+- Each is true, for any story and time, and so are the blocks, topic, position, counts and times in it. The headline, writer and status that are shown with it are only tested.
+- For "No room", every position that could take the story is held by a pin or has a newer story. A live story that's off the page is given "Topic page only" just when its box is ticked.
 - "Left off" has every story that isn't on the page, from a week before it appears until a day after it expires.
 
-Of changes (src/state.stet, and the mutations themselves):
-- No mutation lets a reporter change the layout, the pins, the topics or the masthead, withdraw or restore a story, or edit someone else's. None deletes a story, changes who wrote it, rewrites the log or writes in it as another account.
+Of changes (src/state.stet, and the code that makes each one):
+- No request lets a reporter change the layout, the pins, the topics or the masthead, withdraw or restore a story, or edit someone else's. None deletes a story, changes who wrote it, rewrites the log or writes in it as another account.
 - Every change leaves the data *valid*: each story has its topic and its words, each block has its own id, no story has two pins running at once, a position has at most six pins and no two with the same From, and blocks and pins refer to things that exist.
 - A new pin is saved where it was asked for, with the times that were sent. It replaces its position's pins of expired stories. If it has no From, it also replaces that position's running pins and its story's running pin. Every other pin that hasn't ended stays.
-- Adding or removing a pin for later changes no position's story between now and its From.
+- Adding or removing a pin whose From is still to come changes no position's story between now and then.
 - Changing or removing a pin leaves every other where it was. Adding, changing, moving or removing a block does the same for those that haven't ended, apart from a removed block's own.
-- A new or changed pin has a time from now on at which it runs and its story is live. A new From is in the future, and only one that's still to come is moved.
+- A new or changed pin is saved only if its story will be live at some time while it runs. A new From is in the future, and only one that's still to come is moved.
 - A withdrawal hides the story at every hour, and an edit doesn't restore it.
 - Making, changing or removing a pin, withdrawing and restoring change no story's embargo or expiration.
-- A block is removed only if it's just as the editor was shown it, with the same pins and times, apart from those that have ended. A story is restored only with the topic, the times and the revision that they were shown. That new words make a new revision is only tested.
-- A story is saved with the embargo and the expiration that were typed. No change backdates one, unless an admin makes it in a paper that had no topics, which is how the sample is loaded.
+- A block isn't removed if it has changed since the editor saw it. That includes its pins, apart from those that have ended. Picking out which pins to compare is only tested.
+- A story isn't restored if its topic, its times or its words have changed since the editor saw it. Noticing that the words have changed is only tested.
+- A story is saved with the expiration that was typed, and with the earliest time too, unless that has passed. Then it may be moved up, but never past now.
+- No change backdates a story, unless an admin makes it in a paper that had no topics, which is how the sample is loaded.
 
 Of a story's times (src/state.stet, src/filing.stet):
-- Nothing that a reporter does lets readers open a story sooner, or changes when it expires, while its times are the desk's. They can postpone it only before its time has come.
-- Nothing that a reporter does takes a live story out of a position that it holds or is due to hold, or brings back an expired story whose pin hasn't ended.
+- While a story's times are the desk's, nothing that a reporter does lets readers open it sooner, or changes when it expires. They can postpone it only before its time has come.
+- Nothing that a reporter does takes a live story out of a position that it holds or is due to hold, or brings back an expired story whose pin hasn't ended. A pinned story that isn't live yet can still be postponed, even past its pin.
 - Once a story's earliest time is 10 minutes past, only an editor changes it.
-- A story is marked as retimed just when an editor or an admin changes one of its times, and stays so.
-- These rules refuse nothing else. An edit by the writer or an editor that keeps to them is accepted, if the story hasn't changed meanwhile, its topic exists, and its times are left alone or give it a run that ends in the future.
+- Once an editor or an admin changes one of a story's times, both are the desk's for good. Nothing else has that lasting effect.
+- These rules refuse nothing else. An edit that keeps to them is saved if its topic exists, and its times are left alone or give it a run that ends in the future. But it first has to come from the writer or an editor, and not be out of date. That those two checks let every fair edit through is only tested.
 
 Of the "Topic page only" box (src/filing.stet, src/withdrawals.stet):
 - A story is saved with the box as it was sent, and withdrawing and restoring leave every box as it was.
 - An edit that only ticks or clears it changes nothing else about any story, and no block or pin. So it never changes when readers can open a story, by its link or under its topic.
 - Ticking it and then clearing it leaves the same story in each position, at every hour. With other changes in between, that's only tested.
 
-The forecast assembles at most one page for each minute, however many stories there are (src/forecast.stet).
+The Outlook is worked out from at most one page for each minute (src/forecast.stet). It still gets slower with more stories.
 
 ### Where the proofs stop
-- They're about what an export returns or saves. Signing in, the clock, sending the reply and drawing it are outside them, and they say nothing of a call that panics.
+- They're about what the server answers or saves. Signing in, who has which role, the clock, sending the reply and drawing it are outside them, and they say nothing of a call that crashes.
 - That readers get no hidden story or topic is proved for any data. The other claims about the page and the reasons are for valid data. A new paper is valid, and data that another release saved is checked at the start.
 - They take the store's word for what it reads and writes, and for ids sorting in the order that stories were filed, which settles a tie.
-- Most say what happens if a call succeeds. That a preview, or a fair change other than a story's edit, is accepted is only tested.
+- Most say what happens if a call succeeds. That a preview, or a fair change such as a filing or a pin, is accepted is only tested.
 
 ## What's checked or only tested
 That a story expires after it appears, and that a new block's id is unused, is checked on every change. So are the rules in src/state.stet, as well as being proved. That only an editor sets someone else's name, and that nobody is given a colleague's, are only checked.
 
-The rest is only tested. That includes the desk's board of positions and why each pin doesn't hold, what the forecast says and warns of, which stories it lists as not reaching the page, what the log says, why a pin is refused, that it's refused if the position has changed since the editor looked, that a paper from an earlier release keeps its page, the order of topics, "Updated", which names look the same, that a story's words and topic are saved as typed, the field and the reason that a refused edit is given, the accounts, that no other route gives a hidden story away, races, restarts, and everything in the browser, such as the wording of a reason. src/edition.tests plays random shifts on the server, and compares the front page, the board and the outlook with a plain model after each step. A reader's open page drops a withdrawn story within a few seconds. test/full_size.mjs runs the built server with the largest layout and 2,000 current stories, then with 3,000 and six pins in each position, and then with 8,000 more. test/old_paper.mjs opens data that was saved before pins had times, and before stories had the box.
+The rest is only tested. That includes the desk's board of positions and why each pin doesn't hold, what the forecast says and warns of, which stories it lists as not reaching the page, what the log says, why a pin is refused, that it's refused if the position has changed since the editor looked, that a paper from an earlier release keeps its page, the order of topics, "Updated", which names look the same, that a story's words and topic are saved as typed, the field and the reason that a refused edit is given, the accounts, that no other route gives a hidden story away, races, restarts, and everything in the browser, such as the wording of a reason. src/edition.tests plays random shifts on the server, and compares the front page, the board and the outlook with a plain model after each step. A reader's open page drops a withdrawn story within a few seconds, or if its tab is in the background, once it's shown again. test/full_size.mjs runs the built server with the largest layout and 2,000 current stories, then with 3,000 and six pins in each position, and then with 8,000 more. test/old_paper.mjs opens data that was saved before pins had times, and before stories had the box.
 
 ## The code
 Start with src/story.stet, src/schedule.stet, src/layout.stet and src/assembly.stet. src/state.stet has what's saved and its rules, src/access.stet says who may see what, and src/time_locks.stet says which times a reporter can't change. The screens are in site/src/. After changing a saved type, run `stet accept`.
