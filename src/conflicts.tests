@@ -1,0 +1,112 @@
+// What a writer is shown when a colleague has changed the words that she's editing.
+import calls { Edit }
+import test_tabs { BrowserTab, css }
+import server/scenarios { wait }
+import ./filing { Filing }
+import ./main { play }
+import ./newsroom { Newsroom, filing_of }
+
+with scenarios, test_tabs
+
+// A live story of Ann's.
+data Shared { room: Newsroom, id: Text }
+
+fn Shared.new(body: Str) -> Shared {
+  room = Newsroom()
+  id = room.ann.send(Server.filing.add(Filing { ..filing_of("Audit", room.city), body }))
+  Shared { room, id }
+}
+
+fn Shared.saved(self) -> Filing { @room.eve.send(Server.filing.to_edit(@id)) }
+fn Shared.anns_form(self) -> BrowserTab { @room.ann.open_tab("/desk/stories/{@id}/edit") }
+
+fn Shared.eve_changes(self, change: fn(edit Filing)) {
+  was = @saved()
+  var typed = copy was
+  change(edit typed)
+  _ = @room.eve.send(Server.filing.revise(@id, Edit.of(was, typed)))
+  wait(3s)
+}
+
+// The paragraphs that the form gives as only in the saved text, and those only in the writer's.
+fn shown(tab: BrowserTab, part: Str) -> (List<Text>, List<Text>) {
+  under = css("section[aria-label='In the saved {part}, and not in yours'] p")
+  over = css("section[aria-label='In yours, and not in the saved {part}'] p")
+  (tab.texts(under), tab.texts(over))
+}
+
+const accusation = "Smith stole the money."
+
+fn audit(first: Str, second: Str, last: Str) -> Text {
+  middle = List.filled_by(5, i => "Finding {i + 1} is that the accounts were kept in pencil.")
+  "{first}\n\n{second}\n\n{middle.join("\n\n")}\n\n{last}"
+}
+
+test "before she chooses whose story to keep, a writer is shown each paragraph that differs" {
+  play(() => {
+    story = Shared(audit("Teh audit is out.", "It took a year.", accusation))
+    anns = audit("Teh audit is out.", "It took a month.", accusation)
+    eves = audit("The audit is out.", "It took a year.", "The money is missing.")
+    var tab = story.anns_form()
+    tab.type("Story", anns)
+    is_restored = each(false, true)
+    if is_restored { tab.close() }
+    story.eve_changes(it => { it.body = copy eves })
+    if is_restored { tab = story.anns_form() }
+
+    tab.click("Save")
+    expect story.saved().body == eves
+    expect shown(tab, "story")
+      == (
+        ["The audit is out.", "It took a year.", "The money is missing."],
+        ["Teh audit is out.", "It took a month.", accusation],
+      )
+
+    keeps_hers = each(true, false)
+    tab.click(if keeps_hers { "Keep mine" } else { "Use theirs" })
+    expect shown(tab, "story") == ([], [])
+    tab.click("Save")
+    expect story.saved().body == if keeps_hers { anns } else { eves }
+  })
+}
+
+test "a paragraph that a colleague deleted from the end of the longest story is shown" {
+  play(() => {
+    findings = List.filled_by(399, i => "Finding {i.zero_pad(3)}: {"word ".repeat(16)}ends.")
+    rest = findings.join("\n\n")
+    story = Shared("{rest}\n\n{accusation}")
+    expect story.saved().body.size > 39_900
+    tab = story.anns_form()
+    tab.focus("Story")
+    tab.paste("Story", "\nNew.\n")
+    story.eve_changes(it => { it.body = copy rest })
+    tab.click("Save")
+    (only_saved, only_hers) = shown(tab, "story")
+    expect only_saved == [] and only_hers.sorted() == ["New.", accusation]
+  })
+}
+
+test "all of a colleague's summary is shown, though only its end was changed" {
+  play(() => {
+    (story, start) = (Shared("It's out."), "word ".repeat(59))
+    story.eve_changes(it => { it.summary = "{start}true." })
+    tab = story.anns_form()
+    tab.type("Summary", "Word {start[5..]}true.")
+    story.eve_changes(it => { it.summary = "{start}lies." })
+    tab.click("Save")
+    expect shown(tab, "summary") == (["{start}lies."], ["Word {start[5..]}true."])
+  })
+}
+
+test "nothing is compared if a colleague changed only the headline, and the writer the story" {
+  play(() => {
+    story = Shared("It's out.")
+    tab = story.anns_form()
+    tab.type("Story", "It's late.")
+    story.eve_changes(it => { it.headline = "City audit" })
+    tab.click("Save")
+    expect shown(tab, "story") == ([], []) and shown(tab, "headline") == ([], [])
+    tab.click("Save")
+    expect (story.saved().headline, story.saved().body) == ("City audit", "It's late.")
+  })
+}
