@@ -110,3 +110,104 @@ test "nothing is compared if a colleague changed only the headline, and the writ
     expect (story.saved().headline, story.saved().body) == ("City audit", "It's late.")
   })
 }
+
+// ## Any two edits
+
+// What one person does to a paragraph. Both may make the same `:corrected`.
+type Touch = kept | deleted | corrected | rewritten | repeated | moved_to_end
+type Touches = List<(Touch, Touch)> where 1 <= it.size <= 4
+
+// How the colleague's edit comes to meet the writer's.
+type Meeting = while_typing | while_saving | while_closed | after_keeping_hers
+
+table Part | label: Str | is_long: Bool {
+  headline | "Headline" | false
+  summary  | "Summary"  | false
+  story    | "Story"    | true
+}
+
+fn Part.of(self, filing: Filing) -> Text {
+  match self {
+    :headline => filing.headline
+    :summary => filing.summary
+    :story => filing.body
+  }
+}
+
+fn Part.set(self, edit filing: Filing, paragraphs: [Text]) {
+  match self {
+    :headline => filing.headline = @text(paragraphs)
+    :summary => filing.summary = @text(paragraphs)
+    :story => filing.body = @text(paragraphs)
+  }
+}
+
+fn Part.text(self, paragraphs: [Text]) -> Text {
+  paragraphs.join(if self is :headline { " " } else { "\n\n" })
+}
+
+// A story's paragraphs differ only at their ends, after more than a short quote would show.
+fn Part.version(self, touches: [Touch], who: Str) -> List<Text> {
+  var paragraphs: List<Text> = ["By {who}."], moved = List<Text>()
+  for i, touch in touches {
+    start = if @is_long { "{"word ".repeat(40)}{i}" } else { "{i}" }
+    match touch {
+      :kept => paragraphs.push("{start}.")
+      :deleted => {}
+      :corrected => paragraphs.push("{start}!")
+      :rewritten => paragraphs.push("{start} <b>{who}.")
+      :repeated => paragraphs.extend(["{start}.", "{start}."])
+      :moved_to_end => moved.push("{start}.")
+    }
+  }
+
+  paragraphs + moved
+}
+
+fn paragraphs_of(text: Str) -> List<Text> {
+  text.lines().filter(line => not line.is_blank()).map(line => Text(line))
+}
+
+// Taking away what's shown as one side's, and adding the other's, has to give the other's text.
+test "the paragraphs that are shown are all that keeping her own words would change" (
+  part: Part,
+  touches: Touches,
+  meeting: Meeting,
+) {
+  set_time_limit(5m)
+  play(() => {
+    story = Shared("It's out.")
+    story.eve_changes(it => part.set(edit it, part.version(touches.map(_ => Touch.kept), "Bo")))
+    anns = part.text(part.version(touches.map(it => it.0), "Ann"))
+    var tab = story.anns_form()
+    tab.type(part.label, "")
+    tab.paste(part.label, anns)
+    match meeting {
+      :while_typing => {}
+      :while_saving => {
+        tab.set_network(:late_request(5s), only: "/_calls/filing/revise")
+        tab.click("Save")
+      }
+      :while_closed => tab.close()
+      :after_keeping_hers => {
+        story.eve_changes(it => part.set(edit it, ["An earlier edit."]))
+        tab.click("Save")
+        tab.click("Keep mine")
+      }
+    }
+
+    story.eve_changes(it => part.set(edit it, part.version(touches.map(both => both.1), "Eve")))
+    eves = part.of(story.saved())
+    if meeting is :while_closed { tab = story.anns_form() }
+    if meeting is :while_saving { wait(10s) } else { tab.click("Save") }
+
+    (only_saved, only_hers) = shown(tab, part.name)
+    expect part.of(story.saved()) == eves
+    expect (paragraphs_of(eves) + only_hers).sorted() == (paragraphs_of(anns) + only_saved).sorted()
+    expect not only_saved.any(it => only_hers.has(it))
+
+    tab.click("Keep mine")
+    tab.click("Save")
+    expect part.of(story.saved()) == anns
+  })
+}
