@@ -42,6 +42,9 @@
 19. Ticking or clearing the box never changes when readers can open a story, by its link or under its topic.
 20. Ticking the box and then clearing it leaves the front page as it would have been, at every hour.
 
+### What people are shown first
+21. Saving over a colleague's edit never drops wording that the writer wasn't shown.
+
 ## Other rules
 - Nobody joins by themselves, since every account can read stories before their time.
 - Any editor is the duty editor. There's no rota.
@@ -54,6 +57,7 @@
 - A refusal names the field, gives the reason and says to ask an editor. Nothing in that edit is saved or logged. It goes by the time that was typed, even one that the rule against backdating would have put back.
 - The edit form tells a reporter which times they can't change, and why. They can't type there, or press "Run for" while the expiration is the desk's.
 - If a field is locked after a reporter has typed in it, the form puts the saved time back and keeps the rest of the edit. A notice gives the time that was typed and the reason, until it's dismissed.
+- While the form asks whose headline, summary or story to keep, it shows in full each paragraph that's only in the saved text, and each that's only in the writer's. Each line is a paragraph, and one that's repeated counts each time. If only their order or the blank lines differ, it says so.
 - The form's "Run for" buttons count from when the story would be dated if it were saved at that moment.
 - A new expiration has to be in the future. An expired story can still be corrected.
 - Readers see "Updated" on a story whose words changed after the minute in which it appeared.

@@ -10,6 +10,7 @@ import ../../share/dating
 import ../../src/filing { Filing }
 import ../../src/time_locks { Lock, Locks }
 import ../../src/topics { Topic }
+import ./differences { Differences }
 import ./frame { Field }
 import ./newsroom { Newsroom }
 
@@ -115,21 +116,18 @@ view StoryFields(
 ) {
   <div class="with-sidebar">
     <div class="stack">
-      <Field label="Headline" class="headline-field" value={edit @draft.headline} required/>
-      <div>
-        <label>
-          "Summary"
-          <textarea
-            value={edit @draft.summary}
-            placeholder="A sentence or two for the front page"
-          ></textarea>
-        </label>
-      </div>
-      <div>
-        <label>
-          "Story" <textarea class="body-field" value={edit @draft.body} required></textarea>
-        </label>
-      </div>
+      <Words label="Headline" saved={saved?.headline} typed={@draft.headline.text()}>
+        <input class="headline-field" value={edit @draft.headline} required/>
+      </Words>
+      <Words label="Summary" saved={saved?.summary} typed={@draft.summary.text()}>
+        <textarea
+          value={edit @draft.summary}
+          placeholder="A sentence or two for the front page"
+        ></textarea>
+      </Words>
+      <Words label="Story" saved={saved?.body} typed={@draft.body.text()}>
+        <textarea class="body-field" value={edit @draft.body} required></textarea>
+      </Words>
     </div>
     <div class="card stack">
       <div>
@@ -153,6 +151,19 @@ view StoryFields(
       <TimeFields draft={edit @draft} saved={saved} locks={locks}/>
       <div class="row">children()</div>
     </div>
+  </div>
+}
+
+// A field for a story's words. If a colleague has changed them too, Stet asks whose to keep, but
+// quotes only how theirs begin. So the style sheet shows the differences above that question.
+view Words(label: Str, saved: Str?, typed: Str, children: view()) {
+  <div class="words">
+    <label>{label} children()</label>
+    if saved is some(text) and text != typed {
+      <div class="differences">
+        <Differences part={label.lower_ascii()} saved={text} typed={typed}/>
+      </div>
+    }
   </div>
 }
 
