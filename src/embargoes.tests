@@ -1,0 +1,177 @@
+// How the story forms keep an embargo from being broken by mistake. Each scene begins at 2 PM.
+import test_tabs { BrowserTab, css }
+import extra/data_table { Query }
+import server/scenarios { TestClient, anonymous, wait }
+import ./desk_log
+import ./filing { Filing }
+import ./main { play }
+import ./newsroom { Newsroom, oclock }
+import ./night { wait_until }
+import ./stories
+import ./paper
+
+with scenarios, test_tabs
+
+const start_field = "Earliest time to appear"
+
+fn afternoon() -> Newsroom {
+  room = Newsroom()
+  wait_until(oclock(14))
+  room
+}
+
+fn new_story(room: Newsroom) -> BrowserTab {
+  tab = room.ann.open_tab("/desk/stories/new")
+  fill_in(tab)
+  tab
+}
+
+fn fill_in(tab: BrowserTab) {
+  tab.type("Headline", "Verdict")
+  tab.type("Story", "Guilty.")
+  tab.type("Topic", "City")
+}
+
+fn edit_form(who: TestClient, id: Str) -> BrowserTab { who.open_tab("/desk/stories/{id}/edit") }
+fn save(tab: BrowserTab) { tab.click(css("main form .primary")) }
+fn is_asking(tab: BrowserTab) -> Bool { tab.count(css("dialog.confirm")) == 1 }
+
+fn is_asking_about(tab: BrowserTab, typed: Str) -> Bool {
+  tab.is_visible("{typed} has passed")
+    and tab.has_text(css("dialog.confirm"), "readers will get the story at once")
+}
+
+fn runs(room: Newsroom) -> List<(Moment, Moment)> {
+  room.eve.send(Server.stories.list(Query {})).rows.map(it => (it.appears_at, it.expires_at))
+}
+
+fn log_size(room: Newsroom) -> Int { room.eve.send(Server.desk_log.list(Query {})).total }
+
+fn readers_have_a_story(room: Newsroom) -> Bool {
+  rows = room.eve.send(Server.stories.list(Query {})).rows
+  rows.any(it => anonymous().post_call(Server.paper.full_story(it.id)).status() == 200)
+}
+
+// ## A slip in the date
+
+test "a new story whose typed time is well past isn't filed until its writer agrees" {
+  play(() => {
+    room = afternoon()
+    (tab, logged) = (new_story(room), log_size(room))
+    tab.type(start_field, "2027-03-01T06:00")
+    tab.press_in(start_field, "enter")
+    expect is_asking_about(tab, "Mar 1, 2027, 6:00 AM")
+    tab.click("Go back")
+    expect runs(room) == [] and log_size(room) == logged
+    expect (tab.value("Story"), tab.value(start_field)) == ("Guilty.", "2027-03-01T06:00")
+
+    tab.click("1 day")
+    expect tab.texts(css("[aria-pressed=true]")) == ["1 day"]
+    if each(false, true) { tab.reload() }
+    save(tab)
+    expect is_asking_about(tab, "Mar 1, 2027, 6:00 AM")
+    tab.set_network(each(:ok, :lost_reply(1)))
+    tab.click("Publish it now")
+    wait(40s)
+    expect runs(room) == [(oclock(14), oclock(38))] and readers_have_a_story(room)
+    tab.visit("/desk/stories/new")
+    expect not tab.screen().contains("Guilty.")
+  })
+}
+
+test "a scheduled story stays so unless whoever moves it into the past agrees" {
+  play(() => {
+    room = afternoon()
+    anns = new_story(room)
+    anns.type(start_field, "2027-03-02T06:00")
+    save(anns)
+    expect not is_asking(anns) and runs(room) == [(oclock(30), oclock(38))]
+
+    (tab, logged) = (each(room.ann, room.eve).open_tab("{anns.address()}/edit"), log_size(room))
+    tab.type(start_field, "2027-03-01T06:00")
+    save(tab)
+    expect is_asking_about(tab, "Mar 1, 2027, 6:00 AM")
+    tab.press(each("escape", "enter"))
+    expect not is_asking(tab) and runs(room) == [(oclock(30), oclock(38))]
+    expect log_size(room) == logged and tab.value(start_field) == "2027-03-01T06:00"
+
+    save(tab)
+    tab.click("Publish it now")
+    expect runs(room) == [(oclock(14), oclock(38))] and readers_have_a_story(room)
+  })
+}
+
+test "agreeing doesn't save over an edit that a colleague made while the question was open" {
+  play(() => {
+    room = afternoon()
+    id = room.file("Verdict", room.city, from: 30)
+    (anns, eves) = (edit_form(room.ann, id), edit_form(room.eve, id))
+    anns.type("Story", "Guilty.")
+    anns.type(start_field, "2027-03-01T06:00")
+    save(anns)
+    eves.type("Story", "Not guilty.")
+    save(eves)
+    wait(3s)
+    anns.click("Publish it now")
+    expect anns.is_visible("Not guilty.") and not readers_have_a_story(room)
+
+    anns.click("Use theirs")
+    save(anns)
+    anns.click("Publish it now")
+    expect anonymous().post_call(Server.paper.full_story(id)).contains("Not guilty.")
+  })
+}
+
+test "nobody is asked about a time that has only just passed" {
+  play(() => {
+    room = afternoon()
+    tab = new_story(room)
+    tab.type(start_field, "2027-03-01T13:55")
+    save(tab)
+    expect runs(room) == [(oclock(14), oclock(38))]
+  })
+}
+
+test "nobody is asked about a time that the form suggested, however long they write" {
+  play(() => {
+    room = afternoon()
+    tab = new_story(room)
+    wait(1h)
+    is_counted = each(false, true)
+    if is_counted { tab.click("1 day") }
+    expect tab.value(start_field)
+      == if is_counted { "2027-03-01T15:00" } else { "2027-03-01T14:00" }
+    wait(2h)
+    save(tab)
+    expect runs(room) == [(oclock(17), oclock(if is_counted { 39 } else { 38 }))]
+  })
+}
+
+test "nobody is asked about a story that readers already have" {
+  play(() => {
+    room = Newsroom()
+    id = room.file("Flod", room.city, from: 11)
+    wait_until(oclock(14))
+    anns = edit_form(room.ann, id)
+    anns.type("Headline", "Flood")
+    save(anns)
+    expect room.ann.send(Server.filing.to_edit(id)).headline == "Flood"
+
+    eves = edit_form(room.eve, id)
+    eves.type(start_field, "2027-03-01T12:00")
+    save(eves)
+    expect runs(room) == [(oclock(12), oclock(48))]
+  })
+}
+
+test "a time that would be refused anyway gets its reason, and no question" {
+  play(() => {
+    room = afternoon()
+    tab = new_story(room)
+    tab.type(start_field, "2027-03-01T06:00")
+    tab.type("Expires", "2027-03-01T12:00")
+    save(tab)
+    expect not is_asking(tab)
+      and tab.texts(css(".field-error")) == ["That time has already passed."]
+  })
+}
