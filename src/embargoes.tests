@@ -8,6 +8,7 @@ import ./main { play }
 import ./newsroom { Newsroom, oclock }
 import ./night { wait_until }
 import ./stories
+import ./withdrawals
 import ./paper
 
 with scenarios, test_tabs
@@ -173,5 +174,53 @@ test "a time that would be refused anyway gets its reason, and no question" {
     save(tab)
     expect not is_asking(tab)
       and tab.texts(css(".field-error")) == ["That time has already passed."]
+  })
+}
+
+type Before = unfiled | scheduled | live | expired | withdrawn
+
+// Types a time that's this many minutes before 2 PM, or after it if that's negative.
+type MinutesAgo = Int where -30 <= it <= 30
+
+// This goes by what readers can open before and after, and not by the story's times.
+test "the form asks just when a typed time that's well past would give readers the story" (
+  before: Before,
+  ago: MinutesAgo,
+  presses_run_for: Bool,
+  dawdles: Bool,
+) {
+  set_time_limit(5m)
+  play(() => {
+    room = Newsroom()
+    id: Text? = match before {
+      :unfiled => none
+      :scheduled => room.file("Verdict", room.city, from: 30)
+      :live | :withdrawn => room.file("Verdict", room.city)
+      :expired => room.file("Verdict", room.city, until: 10)
+    }
+
+    if before is :withdrawn and id is some(filed) {
+      room.eve.send(Server.withdrawals.withdraw(filed, "Untrue"))
+    }
+
+    wait_until(oclock(14))
+    tab = if id is some(filed) { edit_form(room.eve, filed) } else { new_story(room) }
+    typed = oclock(14) - 1m * ago
+    tab.type(start_field, "{typed}".first_bytes(16))
+    if presses_run_for { tab.click("1 day") }
+    if dawdles { wait(25m) }
+
+    // A new story's form suggests 2 PM.
+    is_well_past = typed < Clock.now() - 10m and (id is not none or ago != 0)
+    (had_it, was, logged) = (readers_have_a_story(room), runs(room), log_size(room))
+    save(tab)
+    is_asked = is_asking(tab)
+    if is_asked {
+      expect runs(room) == was and log_size(room) == logged
+      tab.click("Publish it now")
+    }
+
+    expect is_asked == (is_well_past and not had_it and readers_have_a_story(room))
+    if readers_have_a_story(room) { expect typed <= Clock.now() }
   })
 }
