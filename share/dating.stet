@@ -1,5 +1,8 @@
 // How a story is dated. The server goes by this, and the form uses it to work out a story's run.
 
+// The code of a refusal that the form turns into a question.
+pub const may_be_a_slip = "may_be_a_slip"
+
 // Returns the time to save when someone asks for a story to appear at `asked`. A story can't be
 // dated before readers could first have seen it. So one that took an hour to write still counts as
 // new. `saved` is the time that it had before, if it's being edited.

@@ -31,22 +31,27 @@ fn Filing.article(self) -> Article {
   Article { headline: @headline, summary: @summary, body: @body }
 }
 
-export mutation add(user: User, edit db: State, edit tx: Tx, filing: Filing) -> Text {
+// With `asks_first`, this and `revise` refuse an earliest time that may be a slip in the date.
+export mutation add(
+  user: User,
+  edit db: State,
+  edit tx: Tx,
+  filing: Filing,
+  asks_first: Bool = false,
+) -> Text {
   claim if succeeds { has_times_of(db.stories.row(result), filing, tx.now) }
   claim if succeeds {
     db.stories.row(result)?.is_topic_only == filing.is_topic_only
   }
 
-  Filing { topic_id, appears_at, expires_at, is_topic_only, .. } = checked(db, filing, none, tx.now)
-  id = tx.new_id()
-  db.stories.insert(id, Story {
-    author_id: user.id,
-    topic_id,
-    appears_at,
-    expires_at,
-    is_topic_only,
-  })
+  claim if succeeds and asks_first { filing.appears_at >= tx.now - 10m }
 
+  Filing { topic_id, appears_at, expires_at, is_topic_only, .. } = checked(db, filing, none, tx.now)
+  new = Story { author_id: user.id, topic_id, appears_at, expires_at, is_topic_only }
+  if asks_first { check_for_slip(filing.appears_at, none, new, tx.now) }
+
+  id = tx.new_id()
+  db.stories.insert(id, new)
   db.articles.insert(id, state.for_staff(filing.article()))
   desk_log.write(edit db, edit tx, "Filed the story", id)
   if is_topic_only { log_box(edit db, edit tx, id, is_topic_only) }
@@ -67,6 +72,7 @@ export mutation revise(
   edit tx: Tx,
   id: Text,
   change: Edit<Filing>,
+  asks_first: Bool = false,
 ) -> Filing {
   claim if succeeds {
     any Edit<Filing>.over(_, _, _) returned typed {
@@ -84,9 +90,21 @@ export mutation revise(
     }
   }
 
-  // The locks refuse no more than they should.
+  // A time that's well past doesn't give readers the story without a question.
+  claim if succeeds and asks_first {
+    any Edit<Filing>.over(_, _, _) returned typed {
+      if is_new_and_well_past(typed, old db, id, tx.now) and access.is_for_readers(db, id, tx.now) {
+        access.is_for_readers(old db, id, tx.now)
+      }
+    }
+  }
+
+  // The locks and that question refuse no more than they should.
   claim if fails {
-    not any Edit<Filing>.over(_, _, _) returned typed { is_fair(old db, user, id, typed, tx.now) }
+    not any Edit<Filing>.over(_, _, _) returned typed {
+      is_fair(old db, user, id, typed, tx.now)
+        and not (asks_first and calls_for_a_question(typed, old db, id, tx.now))
+    }
   }
 
   // Editing a story doesn't restore it, even if it's an editor who does so.
@@ -103,16 +121,10 @@ export mutation revise(
   revised_at: Moment? = if filing.article() == article { saved.revised_at } else { tx.now }
   has_new_times = (appears_at, expires_at) != (saved.appears_at, saved.expires_at)
   is_retimed = saved.is_retimed or (has_new_times and access.is_editor(user))
-  db.stories.put(id, Story {
-    ..saved,
-    topic_id,
-    appears_at,
-    expires_at,
-    revised_at,
-    is_retimed,
-    is_topic_only,
-  })
+  new = Story { ..saved, topic_id, appears_at, expires_at, revised_at, is_retimed, is_topic_only }
+  if asks_first { check_for_slip(typed.appears_at, saved, new, tx.now) }
 
+  db.stories.put(id, new)
   db.articles.put(id, state.for_staff(filing.article()))
 
   changed = changed_parts(Filing(saved, article), filing)
@@ -155,6 +167,18 @@ fn checked(db: State, typed: Filing, saved: Story?, now: Moment) -> Filing {
   }
 
   Filing { ..typed, appears_at }
+}
+
+// An earliest time that's well past may be a slip in the date. So if it would give readers a story
+// that they can't open now, this fails, and the form asks whether that's meant.
+fn check_for_slip(typed: Moment, saved: Story?, new: Story, now: Moment) {
+  is_released = new.is_live(now) and saved?.is_live(now) != true
+  if is_released and typed != saved?.appears_at and typed < now - 10m {
+    fail calls.invalid(
+      "That time has passed, so readers would get the story at once.",
+      field: "appears_at",
+    ).with_code(dating.may_be_a_slip)
+  }
 }
 
 // Ticking or clearing the box never changes when readers can open a story. The claims in paper.stet
@@ -203,6 +227,18 @@ spec fn has_times_of(row: Story?, typed: Filing, now: Moment) -> Bool {
   row is some(saved)
     and typed.appears_at <= saved.appears_at <= max(typed.appears_at, now)
     and saved.expires_at == typed.expires_at
+}
+
+spec fn is_new_and_well_past(typed: Filing, db: State, id: Text, now: Moment) -> Bool {
+  typed.appears_at != db.stories.row(id)?.appears_at and typed.appears_at < now - 10m
+}
+
+// Readers can't open the story now, and could once this was saved.
+spec fn calls_for_a_question(typed: Filing, db: State, id: Text, now: Moment) -> Bool {
+  is_new_and_well_past(typed, db, id, now)
+    and not access.is_for_readers(db, id, now)
+    and db.stories.row(id)?.withdrawal is none
+    and now < typed.expires_at
 }
 
 // An edit that has to be accepted, if it's by someone who may edit the story and isn't out of date.

@@ -143,6 +143,7 @@ test "a story that took hours to write still runs for the 6 hours that are chose
     tab.type("Earliest time to appear", "2027-03-01T04:00")  // as if the form was opened then
     tab.click("6 hours")
     tab.click("File story")
+    tab.click("Publish it now")
     [filed] = room.ann.send(Server.stories.list(Query {})).rows else panic("there should be one")
     expect (filed.appears_at, filed.expires_at) == (oclock(9), oclock(15))
   })
@@ -162,10 +163,12 @@ test "a story is saved with the run that's chosen, whether it's new, live or sch
     tab = who.open_tab("/desk/stories/{path}")
     for field in ["Headline", "Story"] { tab.type(field, "Budget passes") }
     tab.type("Topic", "City")
-    tab.type("Earliest time to appear", "2027-03-01T{each("04", "10", "18")}:00")
+    hour = each("04", "10", "18")
+    tab.type("Earliest time to appear", "2027-03-01T{hour}:00")
     (label, length) = each(("6 hours", 6h), ("1 week", 168h))
     tab.click(label)
     tab.click(css("form .primary"))
+    if saved_start != 9 and hour != "18" { tab.click("Publish it now") }
     [saved] = room.ann.send(Server.stories.list(Query {})).rows else panic("there should be one")
     expect saved.expires_at - saved.appears_at == length
   })

@@ -1,4 +1,5 @@
 // Filing a story, and editing one. What's typed is kept on the device until it's saved.
+import calls { CallError }
 import drafts
 import editing { Draft }
 import form_state
@@ -29,6 +30,17 @@ view NewStory() at "/desk/stories/new" in Newsroom {
     new.expires_at.set(@opened_at + 24h)
   })
 
+  // The form suggests an earliest time when it opens, and another if "Run for" finds that passed.
+  var suggested = @opened_at
+  live start = @draft.appears_at.value()
+  live is_suggested = @start == @opened_at or @start == @suggested
+
+  fn suggest(later: Moment) {
+    if not @is_suggested { return }
+    @suggested = later
+    @draft.appears_at.set(later)
+  }
+
   <title>"File a story"</title>
   <h1>"File a story"</h1>
   if @all_topics.is_empty() {
@@ -38,14 +50,18 @@ view NewStory() at "/desk/stories/new" in Newsroom {
     edits={edit @draft}
     key={1}
     on.submit={
-      id = await Server.filing.add(form)
+      id = await Server.filing.add(form, asks_first: not @is_suggested) catch e {
+        if not await agrees_to_release(e, @start) { return }
+        await Server.filing.add(form)
+      }
+
       form.reset()
       toasts.show("Your story has been filed.", kind: :success)
       router.push("/desk/stories/{id}")
     }
   >
     <drafts.Autosave name="new story"/>
-    <StoryFields draft={edit @draft} topics={@all_topics}>
+    <StoryFields draft={edit @draft} topics={@all_topics} on.catch_up={suggest(value)}>
       <button class="primary">"File story"</button>
       <button
         type="button"
@@ -79,7 +95,11 @@ view EditStory(id: Text) at "/desk/stories/{id}/edit" in Newsroom {
     edits={edit @draft}
     key={id}
     on.submit={
-      await Server.filing.revise(id, form)
+      await Server.filing.revise(id, form, asks_first: true) catch e {
+        if not await agrees_to_release(e, @draft.appears_at.value()) { return }
+        await Server.filing.revise(id, form)
+      }
+
       router.push("/desk/stories/{id}")
     }
   >
@@ -106,13 +126,29 @@ view EditStory(id: Text) at "/desk/stories/{id}/edit" in Newsroom {
   </form>
 }
 
+// Asks whether a time that has passed was meant, if that's why a save was refused. Any other
+// refusal is passed on.
+fn agrees_to_release(refusal: CallError, start: Moment?) -> Bool {
+  if refusal.code != dating.may_be_a_slip { fail refusal }
+  typed = start else panic("a form with no earliest time isn't sent")
+  await dialog.confirm(
+    "{locale.date_time(typed)} has passed",
+    detail: "With that as its earliest time, readers will get the story at once.",
+    accept: "Publish it now",
+    decline: "Go back",
+    is_destructive: true,
+  )
+}
+
 // `children` are the form's buttons. `saved` is the story that's being edited, if there is one.
+// If "Run for" counts from later than the earliest time, `on.catch_up` is told from when.
 view StoryFields(
   edit draft: Draft<Filing>,
   topics: [Topic],
   children: view(),
   saved: Filing? = none,
   locks: Locks = Locks {},
+  on.catch_up: Moment,
 ) {
   <div class="with-sidebar">
     <div class="stack">
@@ -148,7 +184,7 @@ view StoryFields(
           "Keeps it off the front page, unless it's pinned there."
         </p>
       </div>
-      <TimeFields draft={edit @draft} saved={saved} locks={locks}/>
+      <TimeFields draft={edit @draft} saved={saved} locks={locks} on.catch_up={on.catch_up(value)}/>
       <div class="row">children()</div>
     </div>
   </div>
@@ -167,16 +203,23 @@ view Words(label: Str, saved: Str?, typed: Str, children: view()) {
   </div>
 }
 
-view TimeFields(edit draft: Draft<Filing>, saved: Filing?, locks: Locks) {
+view TimeFields(edit draft: Draft<Filing>, saved: Filing?, locks: Locks, on.catch_up: Moment) {
   var opened_at = Clock.now()
+  var counted_at: Moment? = none
   live start = @draft.appears_at.value()
   live end = @draft.expires_at.value()
 
   // A run counts from when the story will be dated, which may be later than the time in the form.
+  // One that was typed stays there, since it may be a slip that the writer has to be asked about.
   fn run_for(length: Duration, asked: Moment) {
-    from = dating.without_backdating(asked, saved?.appears_at, Clock.now())
-    if from != asked { @draft.appears_at.set(from) }
+    @counted_at = Clock.now()
+    from = run_start(asked)
+    if from != asked { on.catch_up(from) }
     @draft.expires_at.set(from + length)
+  }
+
+  fn run_start(asked: Moment) -> Moment {
+    @counted_at.map(now => dating.without_backdating(asked, saved?.appears_at, now)) else asked
   }
 
   <StoryTime
@@ -199,7 +242,7 @@ view TimeFields(edit draft: Draft<Filing>, saved: Filing?, locks: Locks) {
         <button
           type="button"
           class="small"
-          aria-pressed={@end == start + length}
+          aria-pressed={@end == run_start(start) + length}
           disabled={locks.expires_at is not none}
           on.click={run_for(length, start)}
         >
