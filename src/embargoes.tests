@@ -1,7 +1,8 @@
 // How the story forms keep an embargo from being broken by mistake. Each scene begins at 2 PM.
-import test_tabs { BrowserTab, css }
+import test_tabs { BrowserTab, css, open_blank_tab }
 import extra/data_table { Query }
 import server/scenarios { TestClient, anonymous, wait }
+import ./account { sign_in_by_form }
 import ./desk_log
 import ./filing { Filing }
 import ./main { play }
@@ -222,5 +223,68 @@ test "the form asks just when a typed time that's well past would give readers t
 
     expect is_asked == (is_well_past and not had_it and readers_have_a_story(room))
     if readers_have_a_story(room) { expect typed <= Clock.now() }
+  })
+}
+
+// ## Drafts that travel
+
+// Every such tab is in one browser.
+fn tab_in(zone: Str, path: Str) -> BrowserTab {
+  tab = open_blank_tab()
+  tab.set_time_zone(zone)
+  tab.visit(path)
+  tab
+}
+
+// Has Ann open a new story's form, or a scheduled one's.
+fn form_in(zone: Str, room: Newsroom, is_new: Bool) -> BrowserTab {
+  path = if is_new { "new" } else { "{room.file("Verdict", room.city, from: 40)}/edit" }
+  tab = tab_in(zone, "/desk/stories/{path}")
+  sign_in_by_form(tab, "Ann", "a-password")
+  fill_in(tab)
+  tab
+}
+
+fn restored_in(zone: Str, tab: BrowserTab, after: Duration) -> BrowserTab {
+  path = tab.address()
+  tab.close()
+  wait(after)
+  restored = tab_in(zone, path)
+  if restored.is_visible("Continue here") { restored.click("Continue here") }
+  restored
+}
+
+fn fields(tab: BrowserTab) -> (Text, Text) { (tab.value(start_field), tab.value("Expires")) }
+
+// New York is five hours behind London, which is on UTC.
+test "a draft that's restored in another zone shows its times by that zone's clock" {
+  play(() => {
+    room = afternoon()
+    first = form_in("America/New_York", room, is_new: each(true, false))
+    first.type(start_field, "2027-03-01T18:00")
+    first.type("Expires", "2027-03-02T21:00")
+    if each(true, false) {
+      tab = restored_in("America/Chicago", first, 5m)
+      expect fields(tab) == ("2027-03-01T17:00", "2027-03-02T20:00")
+      save(tab)
+      expect runs(room) == [(oclock(23), oclock(50))]
+    } else {
+      tab = restored_in("Europe/London", first, 5m)
+      expect fields(tab) == ("2027-03-01T23:00", "2027-03-03T02:00")
+      tab.type(start_field, tab.value(start_field).replace(":00", ":30"))
+      save(tab)
+      expect runs(room) == [(oclock(23) + 30m, oclock(50))]
+    }
+  })
+}
+
+test "a time that the clocks skip is shown as the one that will be saved" {
+  play(() => {
+    room = afternoon()
+    tab = form_in("America/New_York", room, is_new: true)
+    tab.type(start_field, "2027-03-14T02:30")
+    expect tab.value(start_field) == "2027-03-14T02:30"  // She may be on her way to 2:30 PM.
+    tab.click("6 hours")
+    expect fields(tab) == ("2027-03-14T03:30", "2027-03-14T09:30")
   })
 }
