@@ -1,5 +1,6 @@
 // How the story forms keep an embargo from being broken by mistake. Each scene begins at 2 PM.
 import test_tabs { BrowserTab, css, open_blank_tab }
+import tzdata
 import extra/data_table { Query }
 import server/scenarios { TestClient, anonymous, wait }
 import ./account { sign_in_by_form }
@@ -286,5 +287,54 @@ test "a time that the clocks skip is shown as the one that will be saved" {
     expect tab.value(start_field) == "2027-03-14T02:30"  // She may be on her way to 2:30 PM.
     tab.click("6 hours")
     expect fields(tab) == ("2027-03-14T03:30", "2027-03-14T09:30")
+  })
+}
+
+table Zone  | id: Str {
+  new_york  | "America/New_York"
+  chicago   | "America/Chicago"
+  london    | "Europe/London"
+  kathmandu | "Asia/Kathmandu"
+  auckland  | "Pacific/Auckland"
+}
+
+// These take in the days when each zone's clocks change.
+type DaysAhead = Int where 2 <= it <= 40
+type Minute = Int where 0 <= it < 24 * 60
+
+fn on_the_clock(zone: Zone, at: Moment) -> Text {
+  local = (tzdata.load(zone.id) else panic("no such zone")).to_local(at)
+  "{local.date}T{local.time}".first_bytes(16)
+}
+
+test "wherever a draft has been, the times that are saved are the ones that its fields showed" (
+  typed_in: Zone,
+  journey: (Zone, Zone?),
+  when: (DaysAhead, Minute),
+  is_new: Bool,
+  presses_run_for: Bool,
+  is_quick: Bool,
+) {
+  set_time_limit(5m)
+  play(() => {
+    room = afternoon()
+    var tab = form_in(typed_in.id, room, is_new)
+    start = oclock(24 * when.0) + 1m * when.1
+    tab.type(start_field, on_the_clock(typed_in, start))
+    tab.type("Expires", on_the_clock(typed_in, start + 30h))
+    if presses_run_for { tab.click("1 day") }
+
+    // A new story's draft comes back by itself in the same minute, and later at "Continue here".
+    for zone in [some(journey.0), journey.1] {
+      if zone is some(next) {
+        tab = restored_in(next.id, tab, if is_quick { 1s } else { 1m })
+      }
+    }
+
+    (shown, here) = (fields(tab), journey.1 else journey.0)
+    save(tab)
+    [(appears_at, expires_at)] = runs(room) else panic("there should be one")
+    expect shown == (on_the_clock(here, appears_at), on_the_clock(here, expires_at))
+    expect on_the_clock(typed_in, appears_at) == on_the_clock(typed_in, start)
   })
 }
