@@ -99,4 +99,5 @@
 - Names of people and topics are compared without regard to case, the kind or amount of space between words, or invisible characters. Letters that look alike in two alphabets are different, so "Eve" with a Cyrillic E is allowed beside Eve. The log has every change of name.
 - An admin whom ADMIN_EMAIL adds is named "Admin", or if that's taken, "Admin 2" and so on.
 - Times are shown and entered in the zone of the person's device. A time that comes twice, when the clocks go back, means the first.
+- A story form's time fields show the moments that will be saved, in the device's present zone, even in a draft that was typed in another. A time that the clocks skip moves forward when its field is left. Until "Continue here", the notice of a waiting draft quotes its times as they were typed.
 - Any paper offers the sample, but only to an admin, and only while there are no topics or blocks. Its stories are the only ones that are dated in the past. Readers see them, and they can be withdrawn but not deleted.

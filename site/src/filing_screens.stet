@@ -13,6 +13,7 @@ import ../../src/time_locks { Lock, Locks }
 import ../../src/topics { Topic }
 import ./differences { Differences }
 import ./frame { Field }
+import ./moment_field { MomentField }
 import ./newsroom { Newsroom }
 
 const run_lengths: List<(Text, Duration)> = [
@@ -286,10 +287,9 @@ view StoryTime(
     if @is_fixed and @is_draft_waiting {
       <Field label={label} type="datetime-local" value={saved} disabled/>
     } else {
-      <Field
+      <MomentField
         label={label}
-        type="datetime-local"
-        value={edit @time}
+        moment={edit @time}
         required
         disabled={@is_fixed}
         aria-describedby={if lock is not none { hint_id }}
