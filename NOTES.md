@@ -45,6 +45,7 @@
 ### What people are shown first
 21. Saving over a colleague's edit never drops wording that the writer wasn't shown.
 22. Readers never get a story before the earliest time that its form showed.
+23. No click pins a story that the editor had no time to see.
 
 ## Other rules
 - Nobody joins by themselves, since every account can read stories before their time.
@@ -85,6 +86,7 @@
 - A new or changed pin is refused, with the reason, if a new From or Until isn't in the future, if the Until isn't after the From, if its story wouldn't be live at any time from now on while it runs, or if it would break rule 12. The pins that it replaces don't count toward that. Nothing is saved or logged, and the form keeps what was typed.
 - Making, changing or removing a pin is refused if the position's pins, or their times, have changed since the editor saw them. A pin's ending isn't such a change.
 - On the page as it is now, one click pins a story where it stands, with no times. Every other way of pinning shows the position's pins, and offers both times. From begins as the later of the previewed time and the story's earliest time, or blank if neither is still to come.
+- For two seconds after the story in a position changes on an open Desk, that one click pins nothing, and says that the position has changed. Any cause counts, including the editor's own unpinning, leaving a preview, a new position, and the refresh after Back. Opening the Desk doesn't, and nor does a new headline or a change in another position.
 - The desk lists each position's pins in order of From, with their times. It marks the one that holds at the time shown, and says why each other doesn't. Of several reasons, it gives one that waiting wouldn't cure. A preview lists a pin that will have ended by then, and says so.
 - The outlook warns of each pin whose From is in the next 24 hours, if its story won't be live then.
 - The log has every pin that's made, changed, removed or replaced, with its times. That includes one that goes with its block.

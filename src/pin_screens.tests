@@ -168,8 +168,9 @@ test "an editor sets the morning's lead from the list of stories that were left 
     tab.click("Save pin")
     expect not is_open(tab) and night.pins(0).map(it => it.times) == [Times {}, hours(30, none)]
 
-    // Her own change doesn't stop her next one.
+    // Her own change doesn't stop her next one, once she has had time to see it.
     tab.click("Unpin Bridge, with no times")
+    wait(2s)
     tab.click("Pin Bake sale here")
     expect night.pins(0).map(it => copy it.story_id) == [night.budget, night.bake_sale]
   })
@@ -185,6 +186,7 @@ test "one click pins a story where it stands now, but in a preview it offers the
     tab.type("Until", "2027-03-02T09:00")
     tab.click("Save pin")
     tab.click("Now")
+    wait(2s)
     tab.click("Pin Bake sale here")
     expect not is_open(tab)
       and night.pins(1)

@@ -12,6 +12,7 @@ import ./pinning { PinMenu }
 import ./reasons { Reason }
 import ./sample_offer { SampleOffer }
 import ./sections { Sections }
+import ./sightings { Lookout }
 import ./story_parts { StoryLink }
 import ./time_picker { HourStrip, TimeField }
 import ./times
@@ -33,6 +34,7 @@ view DeskScreen(edit at: Moment? = none, edit tab: Tab = :positions) at "/desk" 
   var plan: Plan? = none
 
   <title>"Desk"</title>
+  <Lookout blocks={@preview.blocks}/>
   <header>
     <Heading preview={@preview}/>
     <TimeField at={edit @at} shown={@preview.at}/>

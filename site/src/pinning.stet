@@ -5,10 +5,12 @@ import text_search
 import widgets/combobox
 import widgets/dialog
 import widgets/menus
+import widgets/toasts
 import ../../src/desk { DeskBlock, DeskPin, DeskPlace }
 import ../../src/pins { Spot }
 import ../../src/stories { Brief }
 import ./pin_dialog { Plan }
+import ./sightings
 import ./story_parts { StatusBadge }
 import ./times
 import ./withdrawing { WithdrawDialog }
@@ -28,10 +30,12 @@ pub view PlaceButtons(place: DeskPlace, name: Str, is_now: Bool, on.plan: Plan) 
       aria-label="Pin {story.headline} here"
       data-tip={if is_now { "Pin it here" } else { "Pin it here…" }}
       on.click={
-        if is_now {
+        if not is_now {
+          on.plan(Plan { place, name, story })
+        } else if sightings.has_been_seen(place.spot, story.id) {
           await Server.pins.pin(@decision.seen, story.id)
         } else {
-          on.plan(Plan { place, name, story })
+          toasts.show("{name} has just changed, so nothing was pinned.", kind: :warning)
         }
       }
     >
