@@ -85,6 +85,54 @@ test "a reporter can't take an editor's name by adding an invisible character" w
   })
 }
 
+fn stray(code: Str) -> Text {
+  "A name can have only letters, accents, digits, spaces and punctuation, and this one has U+{code}."
+}
+
+test "a name that could pass for a colleague's is refused, as a change or in an invitation"
+    with scenarios {
+  play(() => {
+    ((ann, _), (eve, _), _) = (invited("Ann"), invited("Eve", :editor), invited("Bo", :editor))
+    (name, why) = each(
+      ("Eve\u{2800}", stray("2800")),
+      ("\u{202E}oB\u{202C}", stray("202E")),
+      ("Eve\u{200D}", "Someone else in the newsroom has that name."),
+      ("Zed\u{2800}", stray("2800")),
+    )
+
+    expect ann.send(Server.account.rename(Edit.of("Ann", name))) fails e and e.message == why
+    expect eve.send(Server.people.invite(name, "cy@example.com", :reporter)) fails e
+      and e.message == why
+    expect eve.send(Server.people.list()).map(it => copy it.name).sorted()
+      == ["Admin", "Ann", "Bo", "Eve"]
+  })
+}
+
+test "a name in any script is saved, as a change or in an invitation" with scenarios {
+  play(() => {
+    ((ann, _), (eve, _)) = (invited("Ann"), invited("Eve", :editor))
+    name = each("Zoë O’Neil-Díaz Jr.", "李明", "محمد علي", "अर्जुन", "علی\u{200C}رضا", "\u{415}ve")
+    expect ann.send(Server.account.rename(Edit.of("Ann", name))) == name
+    _ = ann.send(Server.account.rename(Edit.of(name, "Ann")))
+    eve.send(Server.people.invite(name, "cy@example.com", :reporter))
+    expect eve.send(Server.people.list()).any(it => it.name == name)
+  })
+}
+
+test "both forms say why a name is refused" with scenarios, test_tabs {
+  play(() => {
+    tab = signed_in("admin").open_tab("/account")
+    tab.type("Your name, as readers see it", "Zed\u{2800}")
+    tab.click("Save name")
+    expect tab.is_visible(stray("2800"))
+    tab.visit("/people")
+    tab.type("Their name", "Zed+")
+    tab.type("Their email", "zed@example.com")
+    tab.click("Invite")
+    expect tab.is_visible(stray("002B"))
+  })
+}
+
 test "each admin that the settings add has a name of their own" with scenarios {
   play(() => {
     for name in ["second", "third"] { start(["ADMIN_EMAIL={name}@example.com"]) }
