@@ -1,5 +1,6 @@
 import calls { Edit }
 import test_tabs { open_tab }
+import unicode
 import server/scenarios { TestClient, anonymous, checkpoint, start }
 import ./account { mailed_code, signed_in }
 import ./main { play }
@@ -116,6 +117,36 @@ test "a name in any script is saved, as a change or in an invitation" with scena
     _ = ann.send(Server.account.rename(Edit.of(name, "Ann")))
     eve.send(Server.people.invite(name, "cy@example.com", :reporter))
     expect eve.send(Server.people.list()).any(it => it.name == name)
+  })
+}
+
+// The first and last character of each of Unicode's categories, and those that steer text or join
+// it.
+fn assorted_characters() -> List<Char> {
+  var codes = List.filled_by(48, i => 0x2000 + i) + List.filled_by(16, i => 0x2060 + i)
+  for category in unicode.Category.all {
+    ranges = unicode.category_ranges(category.label) else panic("it's a category")
+    codes.extend([ranges[0], ranges[ranges.size - 1]])
+  }
+
+  codes.filter_map(code => Char.of(u32(code)))
+}
+
+test "a name is saved just when it's all letters, marks, digits, spaces, punctuation and joiners"
+    with scenarios {
+  play(() => {
+    (ann, _) = invited("Ann")
+    for i, character in assorted_characters() {
+      kind = unicode.category(character).label
+      is_fit = kind[0] is 'L' | 'M' | 'P'
+        or kind is "Nd" | "Zs"
+        or "\u{200C}\u{200D}".contains("{character}")
+      name = ["{character}Ann {i}", "A{character}nn {i}", "Ann {i}{character}"][i % 3]
+      was = ann.send(Server.account.me()).name
+      reply = ann.post_call(Server.account.rename(Edit.of(was, name)))
+      expect reply.status() == if is_fit { 200 } else { 400 }
+      expect ann.send(Server.account.me()).name == if is_fit { name } else { was }
+    }
   })
 }
 

@@ -104,6 +104,15 @@ pub State is saved_state.Stored {
 
     tx.guard_rule("nobody is given a colleague's name", names_differ)
 
+    // Nor is this, since the names that an earlier release saved have to stay.
+    names_are_plain = names.all_new_values(
+      before.names,
+      name => name,
+      name => spelling.stray_character(name) is none,
+    )
+
+    tx.guard_rule("a new name has no stray character", names_are_plain)
+
     same_topics = topics.all_changes(before.topics, (_, _, _) => false)
     kept_topics = tx.keeps_rule("only an editor changes the topics", is_editor or same_topics)
     proved require kept_topics

@@ -66,6 +66,16 @@ test "two people who already share a name don't stop other changes" {
   expect tx.broken_rule is none
 }
 
+test "a new name has no stray character, but one that's already saved may stay" {
+  expect not is_allowed(each("ann", "eve"), db => db.names.put("ann", "Ann\u{2800}"))
+
+  var before = sample_state()
+  before.names.put("ann", "Ann\u{2800}")
+  expect is_allowed_in(before, "bo", db => db.names.put("bo", "Bo"), hour(0))
+  expect is_allowed_in(before, "ann", db => db.names.put("ann", "Ann"), hour(0))
+  expect not is_allowed_in(before, "ann", db => db.names.put("ann", "Anna\u{2800}"), hour(0))
+}
+
 test "only an editor changes the topics and the masthead" {
   expect is_only_for_editors(db => { db.motto = "Lit all night" })
   expect is_only_for_editors(db => db.topics.put("sport", "Sport"))
