@@ -98,6 +98,7 @@
 - The outlook goes by whole minutes, so it may show a change up to a minute late if a story's or a pin's times have seconds. The desk and a story's screen open without waiting for it.
 - No two topics have the same name. A topic can be removed only if no story or block uses it.
 - People can change their own name, which changes their past bylines and log lines too, but not to a colleague's. Nobody can be invited under a colleague's name either.
+- A person's new name, in a change or an invitation, holds only letters of any script, marks, decimal digits, spaces, punctuation, and the joiners U+200C and U+200D. So a symbol such as + is refused too, and the refusal gives the first such character's code. Names that are already saved stay.
 - Names of people and topics are compared without regard to case, the kind or amount of space between words, or invisible characters. Letters that look alike in two alphabets are different, so "Eve" with a Cyrillic E is allowed beside Eve. The log has every change of name.
 - An admin whom ADMIN_EMAIL adds is named "Admin", or if that's taken, "Admin 2" and so on.
 - Times are shown and entered in the zone of the person's device. A time that comes twice, when the clocks go back, means the first.

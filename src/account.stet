@@ -28,14 +28,20 @@ export mutation rename(user: User, edit db: State, edit tx: Tx, name: Edit<UserN
   new_name = name.over(old_name)
   if new_name == old_name { return new_name }
 
-  check_name_is_free(db, user.id, new_name)
+  check_new_name(db, user.id, new_name)
   db.names.put(user.id, new_name)
   desk_log.write(edit db, edit tx, "Changed their name from {old_name} to {new_name}")
   new_name
 }
 
-// A name is a byline, and signs the log, so nobody can take another's.
-pub fn check_name_is_free(db: State, user_id: Str, name: Str) {
+// A name is a byline, and signs the log, so nobody can take another's, or disguise it as a new one.
+pub fn check_new_name(db: State, user_id: Str, name: Str) {
+  if spelling.stray_character(name) is some(stray) {
+    allowed = "letters, accents, digits, spaces and punctuation"
+    code = Int(u32(stray)).hex(4).upper_ascii()  // It may be one that doesn't show.
+    fail calls.invalid("A name can have only {allowed}, and this one has U+{code}.")
+  }
+
   for row in db.names.all() {
     if row.key() != user_id and spelling.looks_same(row.value(), name) {
       fail calls.invalid("Someone else in the newsroom has that name.")

@@ -82,6 +82,10 @@ test "a reporter can't take an editor's name by adding an invisible character" w
   play(() => {
     ((ann, _), _) = (invited("Ann"), invited("Eve", :editor))
     expect ann.send(Server.account.rename(Edit.of("Ann", "Eve\u{200B}"))) fails e
+      and e.message == stray("200B")
+
+    // This one counts as a letter.
+    expect ann.send(Server.account.rename(Edit.of("Ann", "Eve\u{3164}"))) fails e
       and e.message == "Someone else in the newsroom has that name."
   })
 }
