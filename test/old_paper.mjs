@@ -1,7 +1,8 @@
 #!/usr/bin/env node
-// Opens papers that were saved before pins had times, and before stories had a "Topic page only"
-// box, and checks that each has the same page at every hour. The last build without each of those
-// wrote its folder in old_paper/, and gave the pages that are listed here.
+// Opens papers that were saved before pins had times, before stories had a "Topic page only" box,
+// and before a name's characters were limited, and checks that each has the same page at every hour.
+// The last build without each of those wrote its folder in old_paper/, and gave the pages that are
+// listed here.
 import assert from "node:assert/strict";
 import { spawn } from "node:child_process";
 import { once } from "node:events";
@@ -67,7 +68,7 @@ async function checkPages(expected) {
   }
 }
 
-async function serve(folder, scene) {
+async function serve(folder, scene, email = "admin@example.com") {
   const env = { ...process.env, DATA: folder };
   const server = spawn(PROGRAM, { env, stdio: "ignore", timeout: 60_000 });
   const exit = once(server, "exit");
@@ -77,7 +78,7 @@ async function serve(folder, scene) {
       await sleep(100);
     }
     cookie = "";
-    await call("account/sign_in", { email: "admin@example.com", password: "a-long-password" });
+    await call("account/sign_in", { email, password: "a-long-password" });
     await scene();
   } finally {
     server.kill();
@@ -124,4 +125,21 @@ await withCopyOf("before_topic_only", async (folder) => {
   });
   const ticked = ["Fair, Budget, Bridge", "Bridge*, Fair, Budget", "Fair, Budget, Bridge"];
   await serve(folder, () => checkPages(untickedPages.toSpliced(4, 3, ...ticked)));
+});
+
+// Ann, a reporter, had added a blank Braille cell to her name.
+await withCopyOf("before_name_rule", async (folder) => {
+  const name = "Ann\u2800";
+  const bylines = async () => (await placesAt(2)).map((it) => it.story.author);
+  const annsDay = async () => {
+    await checkPages(["-, -", "Bridge, -", "Fair, Bridge", "Bridge, -", "-, -"]);
+    assert.deepEqual(await bylines(), [name, "Admin"]);
+
+    const fair = await call("filing/to_edit", { id: (await placesAt(2))[0].story.id });
+    await call("filing/add", { filing: { ...fair, headline: "Flood" } });
+    assert.deepEqual(await bylines(), [name, name]);
+    await call("account/rename", { name: { was: name, now: "Ann" } });
+    assert.deepEqual(await bylines(), ["Ann", "Ann"]);
+  };
+  await serve(folder, annsDay, "ann@example.com");
 });
