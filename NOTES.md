@@ -1,8 +1,5 @@
 # Notes
 
-## Open questions
-- **Should "Topic page only" take a pinned story off the front page?** The ticket says that a ticked story stays off it, and doesn't mention pins. But a live pinned story keeps its position (the brief, and rule 2), and no reporter can take it out (rule 15). So for now the pin wins, for just as long as it holds the position. If the box should win, those rules have to change, and a reporter could then take down the desk's lead.
-
 ## Rules that must always hold
 
 ### The page
@@ -67,7 +64,7 @@
 - Readers see "Updated" on a story whose words changed after the minute in which it appeared.
 - A live story that the front page has no room for can still be read, by its link and under its topic.
 - A story's "Topic page only" box begins clear, and is clear on one that was saved before there was a box. Whoever may edit the story may tick or clear it, whoever set it last, and even while it's pinned. That acts at once, in previews of any hour too, and doesn't re-date the story or make it "Updated".
-- A ticked story is on the front page only while a pin of it holds a position, whichever of the tick and the pin came first. It can be pinned like any other, and the box changes no pin. The form says that a pin overrides the box.
+- A pin outranks "Topic page only". A ticked story is on the front page just while a pin of it holds a position, whichever of the tick and the pin came first. It can be pinned like any other, and the box changes no pin. The form says that a pin overrides the box.
 - A ticked story keeps its place on its topic's page, and its topic is named at the top of the page.
 - While a ticked story is live and off the page, its reason is "Topic page only", in place of "No room" or "No block". The outlook never lists it under "Not reaching the page".
 - The log has a line of its own for each tick or clearing, including a tick that a story is filed with.
@@ -99,7 +96,7 @@
 - No two topics have the same name. A topic can be removed only if no story or block uses it.
 - People can change their own name, which changes their past bylines and log lines too, but not to a colleague's. Nobody can be invited under a colleague's name either.
 - A person's new name, in a change or an invitation, holds only letters of any script, marks, decimal digits, spaces, punctuation, and the joiners U+200C and U+200D. So a symbol such as + is refused too, and the refusal gives the first such character's code. Names that are already saved stay.
-- Names of people and topics are compared without regard to case, the kind or amount of space between words, or invisible characters. Letters that look alike in two alphabets are different, so "Eve" with a Cyrillic E is allowed beside Eve. The log has every change of name.
+- Names of people and topics are compared without regard to case, the kind or amount of space between words, or invisible characters. The log has every change of name.
 - An admin whom ADMIN_EMAIL adds is named "Admin", or if that's taken, "Admin 2" and so on.
 - Times are shown and entered in the zone of the person's device. A time that comes twice, when the clocks go back, means the first.
 - A story form's time fields show the moments that will be saved, in the device's present zone, even in a draft that was typed in another. A time that the clocks skip moves forward when its field is left. Until "Continue here", the notice of a waiting draft quotes its times as they were typed.
