@@ -9,9 +9,10 @@ A news front page that fills itself from pinned stories and topic rules whenever
 
 NOTES.md has the rules, and the choices that were made where the brief is silent.
 
-## Two limits
+## Three limits
 - **A reader's open page keeps what it has while it can't reach the server.** It says that it's out of date, but a story that's withdrawn or expires meanwhile stays until it reconnects.
 - **A time that comes twice when the clocks go back means the first.** So an embargo that's meant for the second 1:30 ends an hour early, and a pin begins or ends an hour early.
+- **Letters that look alike in two alphabets count as different.** So "Eve" with a Cyrillic first letter is allowed beside Eve, and looks the same in bylines and the Log. The Log does have every change of name.
 
 ## Starting it
 It's written in Stet, and needs Node 22.15 or later for these.
@@ -58,7 +59,11 @@ Of a story's times (src/state.stet, src/filing.stet):
 - Nothing that a reporter does takes a live story out of a position that it holds or is due to hold, or brings back an expired story whose pin hasn't ended. A pinned story that isn't live yet can still be postponed, even past its pin.
 - Once a story's earliest time is 10 minutes past, only an editor changes it.
 - Once an editor or an admin changes one of a story's times, both are the desk's for good. Nothing else has that lasting effect.
-- These rules refuse nothing else. An edit that keeps to them is saved if its topic exists, and its times are left alone or give it a run that ends in the future. But it first has to come from the writer or an editor, and not be out of date. That those two checks let every fair edit through is only tested.
+- These rules refuse nothing else. An edit that keeps to them is saved if its topic exists, and its times are left alone or give it a run that ends in the future, unless the form has to ask about it, as below. But it first has to come from the writer or an editor, and not be out of date. That those two checks let every fair edit through is only tested.
+- A save that's sent with `asks_first` never gives readers a story that they can't open now, if its earliest time is new and more than 10 minutes past. An edit is stopped for that question in no other case. That the forms send it so for every typed time, and then ask, is only tested, and so is that a new story isn't stopped needlessly.
+
+Of a clash between two edits (site/src/differences.stet):
+- The paragraphs that are picked out of each text are just those that the other lacks, counting repeats. Splitting the texts into lines, and showing the result whenever the form asks whose to keep, are only tested.
 
 Of the "Topic page only" box (src/filing.stet, src/withdrawals.stet):
 - A story is saved with the box as it was sent, and withdrawing and restoring leave every box as it was.
@@ -74,14 +79,14 @@ The Outlook is worked out from at most one page for each minute (src/forecast.st
 - Most say what happens if a call succeeds. That a preview, or a fair change such as a filing or a pin, is accepted is only tested.
 
 ## What's checked or only tested
-That a story expires after it appears, and that a new block's id is unused, is checked on every change. So are the rules in src/state.stet, as well as being proved. That only an editor sets someone else's name, and that nobody is given a colleague's, are only checked.
+That a story expires after it appears, and that a new block's id is unused, is checked on every change. So are the rules in src/state.stet, as well as being proved. That only an editor sets someone else's name, that nobody is given a colleague's, and that a new name has only the allowed characters, are only checked.
 
-The rest is only tested. That includes the desk's board of positions and why each pin doesn't hold, what the forecast says and warns of, which stories it lists as not reaching the page, what the log says, why a pin is refused, that it's refused if the position has changed since the editor looked, that a paper from an earlier release keeps its page, the order of topics, "Updated", which names look the same, that a story's words and topic are saved as typed, the field and the reason that a refused edit is given, the accounts, that no other route gives a hidden story away, races, restarts, and everything in the browser, such as the wording of a reason. src/edition.tests plays random shifts on the server, and compares the front page, the board and the outlook with a plain model after each step. A reader's open page drops a withdrawn story within a few seconds, or if its tab is in the background, once it's shown again. test/full_size.mjs runs the built server with the largest layout and 2,000 current stories, then with 3,000 and six pins in each position, and then with 8,000 more. test/old_paper.mjs opens data that was saved before pins had times, and before stories had the box.
+The rest is only tested. That includes the desk's board of positions and why each pin doesn't hold, what the forecast says and warns of, which stories it lists as not reaching the page, what the log says, why a pin is refused, that it's refused if the position has changed since the editor looked, that a paper from an earlier release keeps its page, the order of topics, "Updated", which names look the same and which characters are allowed, that a story's words and topic are saved as typed, the field and the reason that a refused edit is given, the accounts, that no other route gives a hidden story away, races, restarts, and everything in the browser, such as the wording of a reason, the times that a restored draft shows, and the two seconds that "Pin it here" waits for. src/edition.tests plays random shifts on the server, and compares the front page, the board and the outlook with a plain model after each step. A reader's open page drops a withdrawn story within a few seconds, or if its tab is in the background, once it's shown again. test/full_size.mjs runs the built server with the largest layout and 2,000 current stories, then with 3,000 and six pins in each position, and then with 8,000 more. test/old_paper.mjs opens data that was saved before pins had times, before stories had the box, and before a name's characters were limited.
 
 ## The code
 Start with src/story.stet, src/schedule.stet, src/layout.stet and src/assembly.stet. src/state.stet has what's saved and its rules, src/access.stet says who may see what, and src/time_locks.stet says which times a reporter can't change. The screens are in site/src/. After changing a saved type, run `stet accept`.
 
-The page uses Stet's look, data_table, sortable, icons, dialog, toasts, tabs, menus, tooltips and combobox. It leaves out relative_time, since a preview's times mustn't be counted from the real clock, and shortcuts, since no command is repeated often enough to need keys. Sortable orders the blocks but not the stories in them, since a pin holds one position and the rest fill themselves.
+The page uses Stet's look, data_table, sortable, icons, dialog, toasts, tabs, menus, tooltips and combobox. It leaves out relative_time, since a preview's times mustn't be counted from the real clock, and shortcuts, since no command is repeated often enough to need keys. It also leaves out diff_view, which weaves two wordings into one paragraph, since a writer who is choosing between them has to see each whole. Sortable orders the blocks but not the stories in them, since a pin holds one position and the rest fill themselves.
 
 ## Putting it online
 Stet's pages are experimental. Back up before deploying over a release that has no "Topic page only" box, since that one can't open the data afterwards.
