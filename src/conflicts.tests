@@ -98,6 +98,17 @@ test "all of a colleague's summary is shown, though only its end was changed" {
   })
 }
 
+test "if a colleague only moved a paragraph, the form says that no wording differs" {
+  play(() => {
+    story = Shared("One.\nTwo.")
+    tab = story.anns_form()
+    tab.type("Story", "One.\n\nTwo.")
+    story.eve_changes(it => { it.body = "Two.\nOne." })
+    tab.click("Save")
+    expect tab.is_visible("Yours has the same paragraphs as the saved story, arranged differently.")
+  })
+}
+
 test "nothing is compared if a colleague changed only the headline, and the writer the story" {
   play(() => {
     story = Shared("It's out.")
