@@ -59,7 +59,7 @@
 - While the form asks whose headline, summary or story to keep, it shows in full each paragraph that's only in the saved text, and each that's only in the writer's. Each line is a paragraph, and one that's repeated counts each time. If only their order or the blank lines differ, it says so.
 - The form's "Run for" buttons count from when the story would be dated if it were saved at that moment. They move an earliest time that the form suggested up to then, and leave one that was typed as it is.
 - The form asks first if a typed earliest time is more than 10 minutes past, by the server's clock, and saving would give readers a story that they can't open now. That includes bringing back an expired one. Declining saves and logs nothing. A save that would be refused anyway gets its reason instead.
-- A time counts as typed unless it's the story's saved one, or one that the form has suggested since it opened. So a restored draft's old suggestion may be asked about.
+- A time counts as typed unless it's the story's saved one, or the latest that the form has suggested since it opened. So a restored draft's old suggestion may be asked about.
 - A new expiration has to be in the future. An expired story can still be corrected.
 - Readers see "Updated" on a story whose words changed after the minute in which it appeared.
 - A live story that the front page has no room for can still be read, by its link and under its topic.

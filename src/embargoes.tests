@@ -150,6 +150,28 @@ test "nobody is asked about a time that the form suggested, however long they wr
   })
 }
 
+test "once \"Run for\" has moved the suggestion on, the first is asked about only if it's typed" {
+  play(() => {
+    room = afternoon()
+    tab = new_story(room)
+    tab.reload()
+    wait(20m)
+    tab.click("1 day")
+    is_typed = each(true, false)
+    if is_typed {
+      tab.type(start_field, "2027-03-01T14:00")
+    } else {
+      tab.click("Discard")
+      tab.click("Discard them all")
+    }
+
+    fill_in(tab)
+    expect tab.value(start_field) == "2027-03-01T14:00"
+    save(tab)
+    expect is_asking(tab) == is_typed and readers_have_a_story(room) != is_typed
+  })
+}
+
 test "nobody is asked about a story that readers already have" {
   play(() => {
     room = Newsroom()

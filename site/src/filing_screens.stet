@@ -34,12 +34,19 @@ view NewStory() at "/desk/stories/new" in Newsroom {
   // The form suggests an earliest time when it opens, and another if "Run for" finds that passed.
   var suggested = @opened_at
   live start = @draft.appears_at.value()
-  live is_suggested = @start == @opened_at or @start == @suggested
+  live is_suggested = @start == @suggested
 
   fn suggest(later: Moment) {
     if not @is_suggested { return }
     @suggested = later
     @draft.appears_at.set(later)
+  }
+
+  // Discarding a restored draft brings the first one back.
+  task start_over {
+    run while not form_state.is_dirty("new-story")
+
+    @suggested = @opened_at
   }
 
   <title>"File a story"</title>
@@ -48,6 +55,7 @@ view NewStory() at "/desk/stories/new" in Newsroom {
     <p class="alert warning">"There are no topics yet. An editor can add them under Layout."</p>
   }
   <form
+    id="new-story"
     edits={edit @draft}
     key={1}
     on.submit={
