@@ -6,8 +6,7 @@ import server/two_worlds
 import ./account { joined, signed_in }
 import ./layout { Settings }
 import ./main { play }
-import ./newsroom { Newsroom, filing_of }
-import ./night { hours }
+import ./newsroom { Newsroom, filing_of, hours }
 import ./people { invited }
 import ./pins { spot }
 import ./schedule { Pin }

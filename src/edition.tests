@@ -9,10 +9,9 @@ import ./desk
 import ./filing
 import ./layout { Settings }
 import ./main { play }
-import ./newsroom { Newsroom, filing_of, oclock }
+import ./newsroom { Newsroom, filing_of, hours, oclock }
 import ./outlook
 import ./paper
-import ./night { hours }
 import ./pins { Spot }
 import ./schedule { Pin }
 import ./stories

@@ -7,8 +7,7 @@ import ./account { sign_in_by_form }
 import ./desk_log
 import ./filing { Filing }
 import ./main { play }
-import ./newsroom { Newsroom, oclock }
-import ./night { wait_until }
+import ./newsroom { Newsroom, oclock, wait_until }
 import ./stories
 import ./withdrawals
 import ./paper

@@ -8,8 +8,7 @@ import ./desk_log
 import ./filing { Filing }
 import ./layout { Settings }
 import ./main { play }
-import ./newsroom { Newsroom, filing_of, oclock }
-import ./night { wait_until }
+import ./newsroom { Newsroom, filing_of, oclock, wait_until }
 import ./pins { spot }
 import ./schedule { Pin }
 import ./withdrawals

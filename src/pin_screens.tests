@@ -1,12 +1,11 @@
 // What the newsroom's screens show of pins that have times, and how an editor sets them there.
-import calls { Edit, Seen }
+import calls { Seen }
 import test_tabs { BrowserTab, css, role }
 import server/scenarios { wait }
 import ./blocks
-import ./filing { Filing }
 import ./main { play }
-import ./newsroom { oclock }
-import ./night { Night, hours, wait_until }
+import ./newsroom { hours, oclock, wait_until }
+import ./night { night, night_with_morning_lead }
 import ./paper { front_headlines }
 import ./schedule { Pin, Times }
 
@@ -21,9 +20,9 @@ const overtaken = "A pin with a later From holds the position."
 
 test "the desk lists a position's pins in order of From, and says which holds at the time shown" {
   play(() => {
-    night = Night.with_morning_lead()
-    night.pin(0, night.fair, hours(23, 25))
-    tab = night.room.ann.open_tab("/desk")
+    (room, ids) = night_with_morning_lead()
+    room.pin(0, ids.fair, hours(23, 25))
+    tab = room.ann.open_tab("/desk")
     expect listed(tab) == [
       "Bridge, with no times. {holds}",
       "Fair, from 11:00 PM until Mar 2, 1:00 AM. {not_begun}",
@@ -36,7 +35,7 @@ test "the desk lists a position's pins in order of From, and says which holds at
       and tab.texts(css(".holds a")) == ["Fair"]
     tab.click("Preview 6:00 AM")
     expect standings(tab) == [overtaken, "This pin will have ended by then.", holds]
-    night.withdraw(night.budget)
+    room.withdraw(ids.budget)
     wait(5s)
     expect standings(tab)
       == [holds, "This pin will have ended by then.", "The story has been withdrawn."]
@@ -45,10 +44,10 @@ test "the desk lists a position's pins in order of From, and says which holds at
 
 test "a story whose pin hasn't begun is an ordinary one, even in that position" {
   play(() => {
-    night = Night()
-    night.pin(1, night.bake_sale, hours(24, 25))
+    (room, ids) = night()
+    room.pin(1, ids.bake_sale, hours(24, 25))
     wait_until(oclock(23))
-    tab = night.room.ann.open_tab("/desk")
+    tab = room.ann.open_tab("/desk")
     expect tab.texts(css(".place .headline")) == ["Bridge", "Bake sale"]
     expect tab.texts(css(".pinned .headline")) == ["Bridge"]
       and standings(tab) == [holds, not_begun]
@@ -61,11 +60,11 @@ test "a story whose pin hasn't begun is an ordinary one, even in that position" 
 
 test "a pin that has ended is only listed where it explains a preview of the past" {
   play(() => {
-    night = Night()
-    night.pin(0, night.fair, hours(23, 24))
+    (room, ids) = night()
+    room.pin(0, ids.fair, hours(23, 24))
     wait_until(oclock(24))
-    expect night.room.eve.open_tab("/desk/layout").has_text(css(".block-summary"), "· 1 pinned")
-    tab = night.room.eve.open_tab("/desk")
+    expect room.eve.open_tab("/desk/layout").has_text(css(".block-summary"), "· 1 pinned")
+    tab = room.eve.open_tab("/desk")
     expect standings(tab) == [holds]
     tab.type("Time to preview", "2027-03-01T22:30")
     expect standings(tab) == [holds]
@@ -76,33 +75,31 @@ test "a pin that has ended is only listed where it explains a preview of the pas
 
 test "an editor removes any one of a position's pins" {
   play(() => {
-    night = Night.with_morning_lead()
-    for times in [hours(23, 24), hours(25, 26)] { night.pin(0, night.fair, times) }
-    tab = night.room.eve.open_tab("/desk")
+    (room, ids) = night_with_morning_lead()
+    for times in [hours(23, 24), hours(25, 26)] { room.pin(0, ids.fair, times) }
+    tab = room.eve.open_tab("/desk")
     tab.click("Unpin Fair, from 11:00 PM until Mar 2, 12:00 AM")
     expect front_headlines() == ["Bridge", "Bake sale"]
     tab.click("Unpin Bridge, with no times")
-    expect night.pins(0).map(it => it.times) == [hours(30, none), hours(25, 26)]
+    expect room.pins(0).map(it => it.times) == [hours(30, none), hours(25, 26)]
   })
 }
 
 test "the outlook warns of each pin that begins within a day, if its story won't be live then" {
   play(() => {
-    night = Night.with_morning_lead()
-    late = night.room.file("Late", night.room.city, from: 50, until: 60)
-    for times in [hours(46, 51), hours(52, none)] { night.pin(1, late, times) }
-    night.pin(0, night.room.file("Later", night.room.city, from: 50, until: 60), hours(47, none))
-    night.pin(1, night.fair, hours(23, 24))
-    night.pin(1, night.bake_sale, hours(26, none))
-    tab = night.room.ann.open_tab("/desk/outlook")
+    (room, ids) = night_with_morning_lead()
+    late = room.file("Late", room.city, from: 50, until: 60)
+    for times in [hours(46, 51), hours(52, none)] { room.pin(1, late, times) }
+    room.pin(0, room.file("Later", room.city, from: 50, until: 60), hours(47, none))
+    room.pin(1, ids.fair, hours(23, 24))
+    room.pin(1, ids.bake_sale, hours(26, none))
+    tab = room.ann.open_tab("/desk/outlook")
     too_late = "Late is pinned to Top, position 2 from Mar 2, 10:00 PM, but can't appear before Mar 3, 2:00 AM."
     expect tab.texts(css(".unready-pins div")) == [too_late]
 
-    night.revise(night.budget, it => { it.appears_at = oclock(31) })
-    night.withdraw(night.fair)
-    was = night.room.eve.send(Server.filing.to_edit(night.bake_sale))
-    sooner = Edit.of(was, Filing { ..was, expires_at: oclock(26) })
-    _ = night.room.eve.send(Server.filing.revise(night.bake_sale, sooner))
+    room.revise(room.ann, ids.budget, it => { it.appears_at = oclock(31) })
+    room.withdraw(ids.fair)
+    room.revise(room.eve, ids.bake_sale, it => { it.expires_at = oclock(26) })
     wait(5s)
     expect tab.texts(css(".unready-pins div")) == [
       "Fair is pinned to Top, position 2 from 11:00 PM, but has been withdrawn.",
@@ -113,7 +110,7 @@ test "the outlook warns of each pin that begins within a day, if its story won't
 
     tab.close()
     wait_until(oclock(23))
-    expect night.room.ann.open_tab("/desk/outlook").texts(css(".unready-pins strong"))
+    expect room.ann.open_tab("/desk/outlook").texts(css(".unready-pins strong"))
       == ["Bake sale", "Budget", "Late", "Later"]
   })
 }
@@ -132,8 +129,8 @@ fn is_open(tab: BrowserTab) -> Bool { tab.count(css("dialog form")) == 1 }
 
 test "From begins as the later of the previewed time and the story's, if that's still to come" {
   play(() => {
-    night = Night()
-    tab = night.room.eve.open_tab("/desk")
+    (room, _) = night()
+    tab = room.eve.open_tab("/desk")
     starts: List<(Text, Text, Text)> = [
       ("", "Budget", "2027-03-02T06:00"),
       ("", "Fair", ""),
@@ -152,34 +149,34 @@ test "From begins as the later of the previewed time and the story's, if that's 
       tab.click("Cancel")
     }
 
-    expect night.pins(0).size == 1
+    expect room.pins(0).size == 1
   })
 }
 
 test "an editor sets the morning's lead from the list of stories that were left off" {
   play(() => {
-    night = Night()
-    tab = night.room.eve.open_tab("/desk")
+    (room, ids) = night()
+    tab = room.eve.open_tab("/desk")
     tab.click("Pin Budget")
     tab.click(role(:menuitem, name: "Top"))
     tab.click("Position 1…")
     expect tab.texts(css("dialog h2")) == ["Pin “Budget” to Top, position 1"]
     expect tab.texts(css("dialog .pin p")) == ["Bridge, with no times. {holds}"]
     tab.click("Save pin")
-    expect not is_open(tab) and night.pins(0).map(it => it.times) == [Times {}, hours(30, none)]
+    expect not is_open(tab) and room.pins(0).map(it => it.times) == [Times {}, hours(30, none)]
 
     // Her own change doesn't stop her next one, once she has had time to see it.
     tab.click("Unpin Bridge, with no times")
     wait(2s)
     tab.click("Pin Bake sale here")
-    expect night.pins(0).map(it => copy it.story_id) == [night.budget, night.bake_sale]
+    expect room.pins(0).map(it => copy it.story_id) == [ids.budget, ids.bake_sale]
   })
 }
 
 test "one click pins a story where it stands now, but in a preview it offers the times" {
   play(() => {
-    night = Night()
-    tab = night.room.eve.open_tab("/desk")
+    (room, ids) = night()
+    tab = room.eve.open_tab("/desk")
     tab.click("Preview 8:00 AM")
     tab.click("Pin Budget here")
     expect typed(tab) == ("2027-03-02T08:00", "") and tab.is_visible("This position has no pins.")
@@ -189,15 +186,15 @@ test "one click pins a story where it stands now, but in a preview it offers the
     wait(2s)
     tab.click("Pin Bake sale here")
     expect not is_open(tab)
-      and night.pins(1)
-        == [Pin { story_id: night.budget, times: hours(32, 33) }, Pin { story_id: night.bake_sale }]
+      and room.pins(1)
+        == [Pin { story_id: ids.budget, times: hours(32, 33) }, Pin { story_id: ids.bake_sale }]
   })
 }
 
 test "a refusal gives its reason, and the form keeps what was typed" {
   play(() => {
-    night = Night.with_morning_lead()
-    tab = night.room.eve.open_tab("/desk")
+    (room, _) = night_with_morning_lead()
+    tab = room.eve.open_tab("/desk")
     choose(tab, "Bridge", 2)
     tab.type("From", "2027-03-02T06:00")
     tab.type("Until", "2027-03-02T06:00")
@@ -208,16 +205,16 @@ test "a refusal gives its reason, and the form keeps what was typed" {
     wait(5s)
     expect tab.texts(css(".form-error"))
       == ["That would overlap this story's pin in Top, position 1."]
-    expect typed(tab) == ("2027-03-02T06:00", "2027-03-02T09:00") and night.pins(1) == []
+    expect typed(tab) == ("2027-03-02T06:00", "2027-03-02T09:00") and room.pins(1) == []
   })
 }
 
 test "a seventh pin is accepted from the same form once another has ended" {
   play(() => {
-    night = Night.with_morning_lead()
-    for from in 23..27 { night.pin(0, night.fair, hours(from, from + 1)) }
+    (room, ids) = night_with_morning_lead()
+    for from in 23..27 { room.pin(0, ids.fair, hours(from, from + 1)) }
     wait_until(oclock(24) - 20s)
-    tab = night.room.eve.open_tab("/desk")
+    tab = room.eve.open_tab("/desk")
     choose(tab, "Fair", 1)
     tab.type("From", "2027-03-02T03:00")
     tab.click("Save pin")
@@ -225,14 +222,14 @@ test "a seventh pin is accepted from the same form once another has ended" {
     wait(30s)
     expect tab.count(css("dialog .pin")) == 5
     tab.click("Save pin")
-    expect not is_open(tab) and night.pins(0)[5].times == hours(27, none)
+    expect not is_open(tab) and room.pins(0)[5].times == hours(27, none)
   })
 }
 
 test "an editor moves a From that's still to come, and sets and clears a running pin's Until" {
   play(() => {
-    night = Night.with_morning_lead()
-    tab = night.room.eve.open_tab("/desk")
+    (room, ids) = night_with_morning_lead()
+    tab = room.eve.open_tab("/desk")
     tab.click("Change the times of Budget, from Mar 2, 6:00 AM")
     expect typed(tab) == ("2027-03-02T06:00", "")
     tab.type("From", "2027-03-02T07:00")
@@ -242,19 +239,19 @@ test "an editor moves a From that's still to come, and sets and clears a running
     expect tab.is_disabled("From")
     tab.type("Until", "2027-03-02T07:00")
     tab.click("Save pin")
-    expect night.pins(0).map(it => it.times) == [hours(31, none), hours(none, 31)]
+    expect room.pins(0).map(it => it.times) == [hours(31, none), hours(none, 31)]
 
     tab.click("Change the times of Bridge, until Mar 2, 7:00 AM")
     tab.type("Until", "")
     tab.click("Save pin")
-    expect night.pins(0)[1] == Pin { story_id: night.bridge }
+    expect room.pins(0)[1] == Pin { story_id: ids.bridge }
   })
 }
 
 test "a save is stopped if the pins have changed since the form showed them" {
   play(() => {
-    night = Night.with_morning_lead()
-    tab = night.room.eve.open_tab("/desk")
+    (room, ids) = night_with_morning_lead()
+    tab = room.eve.open_tab("/desk")
     tab.click("Change the times of Budget, from Mar 2, 6:00 AM")
     tab.type("From", "2027-03-02T07:00")
     is_on_its_way = each(true, false)
@@ -263,26 +260,26 @@ test "a save is stopped if the pins have changed since the form showed them" {
       tab.click("Save pin")
     }
 
-    night.retime(0, night.budget, hours(30, none), hours(30, 36))
+    room.retime(0, ids.budget, hours(30, none), hours(30, 36))
     wait(10s)
     if not is_on_its_way { tab.click("Save pin") }
     why = if is_on_its_way { "Another editor has just changed" } else { "while you were editing" }
-    expect tab.has_text(css("dialog"), why) and night.pins(0)[1].times == hours(30, 36)
+    expect tab.has_text(css("dialog"), why) and room.pins(0)[1].times == hours(30, 36)
     expect typed(tab) == ("2027-03-02T07:00", "2027-03-02T12:00")
 
     tab.click("Save pin")
     wait(10s)
-    expect night.pins(0)[1].times == hours(31, 36)
+    expect room.pins(0)[1].times == hours(31, 36)
   })
 }
 
 test "a new pin doesn't replace one that was made while its form was open" {
   play(() => {
-    night = Night()
-    tab = night.room.eve.open_tab("/desk")
+    (room, ids) = night()
+    tab = room.eve.open_tab("/desk")
     choose(tab, "Fair", 1)
     tab.type("Until", "2027-03-02T01:00")
-    night.pin(0, night.bake_sale, Times {})
+    room.pin(0, ids.bake_sale)
     wait(5s)
     tab.click("Save pin")
     expect tab.count(css(".form-error")) == 1 and front_headlines()[0] == "Bake sale"
@@ -295,10 +292,10 @@ test "a new pin doesn't replace one that was made while its form was open" {
 
 test "the form stays if its block is removed, and says so" {
   play(() => {
-    night = Night()
-    tab = night.room.eve.open_tab("/desk")
+    (room, _) = night()
+    tab = room.eve.open_tab("/desk")
     choose(tab, "Budget", 1)
-    night.room.eve.send(Server.blocks.remove(Seen.of(night.room.eve.send(Server.blocks.list())[0])))
+    room.eve.send(Server.blocks.remove(Seen.of(room.top())))
     wait(5s)
     tab.click("Save pin")
     expect tab.texts(css(".form-error")) == ["Another editor has removed that block."]
@@ -307,8 +304,8 @@ test "the form stays if its block is removed, and says so" {
 
 test "a From that's half typed isn't taken for a blank one, which would act at once" {
   play(() => {
-    night = Night()
-    tab = night.room.eve.open_tab("/desk")
+    (room, _) = night()
+    tab = room.eve.open_tab("/desk")
     choose(tab, "Fair", 1)
     for key in ["0", "3", "0", "2"] { tab.press(key) }
     tab.click("Save pin")
@@ -318,9 +315,9 @@ test "a From that's half typed isn't taken for a blank one, which would act at o
 
 test "pins that are thousands of years off are listed like any other" {
   play(() => {
-    night = Night()
-    far = night.room.file("Comet", night.room.city, from: 22, until: 60_000_000)
-    for from in [50_000_000, 50_000_001] { night.pin(1, far, hours(from, from + 1)) }
-    expect standings(night.room.eve.open_tab("/desk")) == [holds, not_begun, not_begun]
+    (room, _) = night()
+    far = room.file("Comet", room.city, from: 22, until: 60_000_000)
+    for from in [50_000_000, 50_000_001] { room.pin(1, far, hours(from, from + 1)) }
+    expect standings(room.eve.open_tab("/desk")) == [holds, not_begun, not_begun]
   })
 }

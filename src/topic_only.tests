@@ -7,8 +7,7 @@ import server/scenarios { TestClient, anonymous, kill, start, wait }
 import ./account { joined }
 import ./filing { Filing }
 import ./main { play }
-import ./newsroom { Newsroom, filing_of, oclock }
-import ./night { hours, wait_until }
+import ./newsroom { Newsroom, filing_of, hours, oclock, wait_until }
 import ./paper { front_headlines }
 import ./pins { spot }
 import ./desk
