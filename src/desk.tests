@@ -1,8 +1,8 @@
-import test_tabs { BrowserTab, css, open_blank_tab, open_tab }
+import test_tabs { BrowserTab, css, open_tab }
 import server/scenarios { anonymous, wait }
 import ./account { sign_in_by_form }
 import ./main { play }
-import ./newsroom { Newsroom, oclock }
+import ./newsroom { Newsroom, oclock, tab_in }
 import ./pins { spot }
 import ./withdrawals
 
@@ -78,9 +78,7 @@ test "hours and times are in the person's own zone" with test_tabs {
   play(() => {
     room = Newsroom()
     _ = busy_morning(room)
-    tab = open_blank_tab()
-    tab.set_time_zone("Asia/Kolkata")
-    tab.visit("/desk")
+    tab = tab_in("Asia/Kolkata", "/desk")
     sign_in_by_form(tab, "Ann", "a-password")
     tab.click("Preview 7:00 AM")
     expect tab.texts(css(".standing"))[0] == "The story can't appear before 7:30 AM."

@@ -1,14 +1,16 @@
 // The newsroom that scenes begin with, and the chores that they share.
 import calls { CallError, Edit, Seen }
+import test_tabs { BrowserTab, open_blank_tab }
 import time
 import extra/data_table { Query }
-import server/scenarios { TestClient, wait }
+import server/scenarios { TestClient, anonymous, wait }
 import ./account { joined }
 import ./blocks { ListedBlock }
 import ./desk
 import ./desk_log
 import ./filing { Filing }
 import ./layout { Settings }
+import ./paper
 import ./people { invited }
 import ./pins { Spot }
 import ./schedule { Pin, Times }
@@ -30,6 +32,13 @@ pub fn Newsroom.new() -> Newsroom {
 pub fn Newsroom.with_top() -> Newsroom {
   room = Newsroom()
   _ = room.add_block("Top", none, 2)
+  room
+}
+
+// The same again, once the clock has reached an hour.
+pub fn Newsroom.at(hour: Int) -> Newsroom {
+  room = Newsroom.with_top()
+  wait_until(oclock(hour))
   room
 }
 
@@ -88,6 +97,16 @@ pub fn Newsroom.seen_version(self, id: Str) -> Seen<Version> {
 
 pub fn Newsroom.restore(self, id: Str) { @eve.send(Server.withdrawals.restore(@seen_version(id))) }
 
+// Whether readers can open a story. Its link and its topic's page have to agree.
+pub fn Newsroom.is_readable(self, id: Str) -> Bool {
+  (reader, topic_id) = (anonymous(), @saved(id).topic_id)
+  opens = reader.post_call(Server.paper.full_story(id)).status() == 200
+  is_listed = reader.send(Server.paper.head()).topics.any(it => it.id == topic_id)
+    and reader.send(Server.paper.topic_page(topic_id)).teasers.any(it => it.id == id)
+  expect is_listed == opens
+  opens
+}
+
 // ## Blocks and pins
 
 // Has Eve add a block below the others, and returns its id.
@@ -119,13 +138,32 @@ pub fn Newsroom.retime(self, position: Int, story_id: Str, was: Times, times: Ti
 
 // ## The log
 
-// The latest comes first.
+// Each line's headline, words and times. The latest comes first.
 pub fn Newsroom.log(self) -> List<(Text, Text, Times)> {
   lines = @eve.send(Server.desk_log.list(Query {})).rows
   lines.map(line => (copy line.headline, copy line.what, line.times))
 }
 
 pub fn Newsroom.log_size(self) -> Int { @eve.send(Server.desk_log.list(Query {})).total }
+
+// Who did what to one story. The latest comes first.
+pub fn Newsroom.history(self, id: Str) -> List<(Text, Text)> {
+  @ann.send(Server.desk_log.about_story(id)).map(line => (copy line.who, copy line.what))
+}
+
+// ## Screens
+
+pub const start_field = "Earliest time to appear"
+
+pub fn edit_form(who: TestClient, id: Str) -> BrowserTab { who.open_tab("/desk/stories/{id}/edit") }
+
+// Every such tab is in one browser, where nobody is signed in at first.
+pub fn tab_in(zone: Str, path: Str) -> BrowserTab {
+  tab = open_blank_tab()
+  tab.set_time_zone(zone)
+  tab.visit(path)
+  tab
+}
 
 // ## Refusals
 

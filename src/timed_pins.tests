@@ -1,14 +1,14 @@
 // Making, changing and removing pins that have times, and what the page then does.
 import calls { Edit, Seen }
 import tasks
-import test_tabs { css, open_blank_tab, open_tab }
+import test_tabs { css, open_tab }
 import server/scenarios { kill, start, wait }
 import ./account { sign_in_by_form }
 import ./blocks
 import ./desk
 import ./layout { Settings }
 import ./main { play }
-import ./newsroom { Newsroom, hours, oclock, wait_until }
+import ./newsroom { Newsroom, hours, oclock, tab_in, wait_until }
 import ./night { night, night_with_morning_lead }
 import ./paper { front_headlines }
 import ./people { invited }
@@ -62,9 +62,7 @@ test "the log gives a pin's times in the zone of the device" with test_tabs {
   play(() => {
     (room, ids) = night_with_morning_lead()
     room.pin(1, ids.fair, hours(23, 25))
-    tab = open_blank_tab()
-    tab.set_time_zone("Asia/Kolkata")
-    tab.visit("/desk/log")
+    tab = tab_in("Asia/Kolkata", "/desk/log")
     sign_in_by_form(tab, "Ann", "a-password")
     expect tab.texts(css("td:nth-child(3)"))[..3] == [
       "Pinned to Top, position 2 (from Mar 2, 2027, 4:30 AM until Mar 2, 2027, 6:30 AM)",

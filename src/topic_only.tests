@@ -1,19 +1,15 @@
-// The "Topic page only" box. Each scene begins at 10 PM, and the hours go on from 24, so 6 AM is
-// 30.
-import calls { Edit, Seen }
+// The "Topic page only" box. Each scene begins at 10 PM.
 import tasks
-import test_tabs { BrowserTab, becomes_true, css, open_tab }
+import test_tabs { becomes_true, css, open_tab }
 import server/scenarios { TestClient, anonymous, kill, start, wait }
 import ./account { joined }
+import ./desk
 import ./filing { Filing }
 import ./main { play }
-import ./newsroom { Newsroom, filing_of, hours, oclock, wait_until }
+import ./newsroom { Newsroom, edit_form, filing_of, hours, oclock, wait_until }
 import ./paper { front_headlines }
-import ./pins { spot }
-import ./desk
-import ./desk_log
+import ./pins
 import ./withdrawals
-import ./stories
 
 with scenarios, test_tabs
 
@@ -21,78 +17,53 @@ const box = "Topic page only"
 const ticked = "Ticked “Topic page only”"
 const cleared = "Cleared “Topic page only”"
 
-// `top` is a block's id, and the rest are stories' ids.
-data Evening { room: Newsroom, top: Text, bridge: Text, budget: Text, fair: Text, road_works: Text }
+data EveningIds { bridge: Text, budget: Text, fair: Text, road_works: Text }
 
 // Top has Road works and Fair, and Town has Budget. All four stories expire at 8 PM tomorrow.
-fn Evening.new() -> Evening {
-  room = Newsroom()
-  (top, _) = (room.add_block("Top", none, 2), room.add_block("Town", room.city, 1))
-  evening = Evening {
-    top,
+fn evening() -> (Newsroom, EveningIds) {
+  room = Newsroom.with_top()
+  _ = room.add_block("Town", room.city, 1)
+  ids = EveningIds {
     bridge: room.file("Bridge", room.city, from: 18, until: 44),
     budget: room.file("Budget", room.city, from: 19, until: 44),
     fair: room.file("Fair", room.city, from: 20, until: 44),
     road_works: room.file("Road works", room.city, from: 21, until: 44),
-    room,
   }
 
   wait_until(oclock(22))
-  evening
+  (room, ids)
 }
 
-fn Evening.revision(self, id: Str, change: fn(edit Filing)) -> calls.ExportCall<Filing> {
-  was = @room.ann.send(Server.filing.to_edit(id))
-  var typed = copy was
-  change(edit typed)
-  Server.filing.revise(id, Edit.of(was, typed))
+fn set_box(room: Newsroom, who: TestClient, id: Str, is_ticked: Bool) {
+  room.revise(who, id, it => { it.is_topic_only = is_ticked })
 }
 
-fn Evening.set_box(self, who: TestClient, id: Str, is_ticked: Bool) {
-  _ = who.send(@revision(id, it => { it.is_topic_only = is_ticked }))
-}
-
-fn Evening.tick(self, id: Str) { @set_box(@room.ann, id, true) }
+fn tick(room: Newsroom, id: Str) { set_box(room, room.ann, id, true) }
 
 // The headlines in a preview, from the top down, with a dash for an empty position.
-fn Evening.page_at(self, at: Moment) -> List<Text> {
-  blocks = @room.ann.send(Server.desk.preview(at)).blocks
+fn page_at(room: Newsroom, at: Moment) -> List<Text> {
+  blocks = room.ann.send(Server.desk.preview(at)).blocks
   blocks.flat_map(block => block.places.map(place => place.story?.headline else "-"))
 }
 
-// The latest comes first.
-fn Evening.history(self, id: Str) -> List<(Text, Text)> {
-  @room.ann.send(Server.desk_log.about_story(id)).map(line => (copy line.who, copy line.what))
-}
-
 // The reason on a story's own screen, for the page as it is now.
-fn Evening.reason(self, id: Str) -> Text {
-  tab = @room.ann.open_tab("/desk/stories/{id}")
+fn reason_for(room: Newsroom, id: Str) -> Text {
+  tab = room.ann.open_tab("/desk/stories/{id}")
   [label] = tab.texts(css(".reason .badge")) else panic("there should be one")
   tab.close()
   label
 }
 
-// Whether readers can open a City story. Its link and its topic's page have to agree.
-fn Evening.is_readable(self, id: Str) -> Bool {
-  opens = anonymous().post_call(Server.paper.full_story(id)).status() == 200
-  listed = anonymous().send(Server.paper.topic_page(@room.city)).teasers
-  expect listed.any(it => it.id == id) == opens
-  opens
-}
-
-fn open_form(who: TestClient, id: Str) -> BrowserTab { who.open_tab("/desk/stories/{id}/edit") }
-
 test "a ticked story leaves the front page at once, and stays on its topic's page" {
   play(() => {
-    evening = Evening()
-    (reader, tab) = (open_tab("/"), open_form(evening.room.ann, evening.road_works))
+    (room, ids) = evening()
+    (reader, tab) = (open_tab("/"), edit_form(room.ann, ids.road_works))
     expect reader.texts(css("h3")) == ["Road works", "Fair", "Budget"] and not tab.is_checked(box)
     tab.click(box)
     tab.click("Save")
     expect becomes_true(3s, () => reader.texts(css("h3")) == ["Fair", "Budget", "Bridge"])
     expect reader.texts(css("[aria-label=Town] h3")) == ["Bridge"]
-    expect evening.page_at(oclock(21) + 30m) == ["Fair", "Budget", "Bridge"]
+    expect page_at(room, oclock(21) + 30m) == ["Fair", "Budget", "Bridge"]
 
     reader.click("City")
     expect reader.texts(css("h3")) == ["Road works", "Fair", "Budget", "Bridge"]
@@ -115,50 +86,49 @@ test "a ticked story leaves the front page at once, and stays on its topic's pag
 
 test "an editor may clear the box and a colleague may not, and the times stay the writer's" {
   play(() => {
-    (evening, bo) = (Evening(), joined("Bo"))
-    (id, ann) = (evening.road_works, evening.room.ann)
-    evening.tick(id)
-    expect evening.set_box(bo, id, false) fails e and e.kind is :forbidden
+    (room, ids) = evening()
+    (id, bo) = (ids.road_works, joined("Bo"))
+    tick(room, id)
+    expect set_box(room, bo, id, false) fails e and e.kind is :forbidden
     expect front_headlines() == ["Fair", "Budget", "Bridge"]
 
     wait_until(oclock(23))
-    tab = open_form(evening.room.eve, id)
+    tab = edit_form(room.eve, id)
     expect tab.is_checked(box)
     tab.click(box)
     tab.click("Save")
-    expect evening.history(id) == [("Eve", cleared), ("Ann", ticked), ("Ann", "Filed the story")]
+    expect room.history(id) == [("Eve", cleared), ("Ann", ticked), ("Ann", "Filed the story")]
     expect front_headlines() == ["Road works", "Fair", "Budget"]
     story = anonymous().send(Server.paper.full_story(id))
     expect story.teaser.appears_at == oclock(21) and story.updated_at is none
-    expect ann.send(evening.revision(id, it => { it.expires_at = oclock(40) })).expires_at
-      == oclock(40)
+    room.revise(room.ann, id, it => { it.expires_at = oclock(40) })
   })
 }
 
 test "a writer may clear an editor's tick, and an edit's other changes are logged beside it" {
   play(() => {
-    evening = Evening()
-    evening.set_box(evening.room.eve, evening.fair, true)
-    _ = evening.room.ann.send(evening.revision(evening.fair, it => {
+    (room, ids) = evening()
+    set_box(room, room.eve, ids.fair, true)
+    room.revise(room.ann, ids.fair, it => {
       it.headline = "Fair opens"
       it.is_topic_only = false
-    }))
+    })
 
     expect front_headlines() == ["Road works", "Fair opens", "Budget"]
-    expect evening.history(evening.fair)[..3]
+    expect room.history(ids.fair)[..3]
       == [("Ann", cleared), ("Ann", "Changed the words"), ("Eve", ticked)]
   })
 }
 
-fn Evening.file_lottery(self) -> Text {
-  filing = Filing { ..filing_of("Lottery", @room.city, from: 24, until: 30), is_topic_only: true }
-  @room.ann.send(Server.filing.add(filing))
+fn file_lottery(room: Newsroom) -> Text {
+  filing = Filing { ..filing_of("Lottery", room.city, from: 24, until: 30), is_topic_only: true }
+  room.ann.send(Server.filing.add(filing))
 }
 
 test "a story is filed with the box ticked, and the next one's begins clear" {
   play(() => {
-    evening = Evening()
-    tab = evening.room.ann.open_tab("/desk/stories/new")
+    (room, _) = evening()
+    tab = room.ann.open_tab("/desk/stories/new")
     expect not tab.is_checked(box)
     for field in ["Headline", "Story"] { tab.type(field, "Lottery") }
     tab.type("Topic", "City")
@@ -178,8 +148,8 @@ test "a story is filed with the box ticked, and the next one's begins clear" {
 
 test "a ticked story that runs overnight can be read for just its run, and never moves the page" {
   play(() => {
-    evening = Evening()
-    lottery = evening.file_lottery()
+    (room, ids) = evening()
+    lottery = file_lottery(room)
     night: List<(Moment, Text)> = [
       (oclock(24) - 1m, "Too early"),
       (oclock(24), box),
@@ -190,23 +160,23 @@ test "a ticked story that runs overnight can be read for just its run, and never
     for (at, reason) in night {
       wait_until(at)
       expect front_headlines() == ["Road works", "Fair", "Budget"]
-      expect evening.reason(lottery) == reason and evening.is_readable(lottery) == (reason == box)
+      expect reason_for(room, lottery) == reason and room.is_readable(lottery) == (reason == box)
     }
 
-    tab = evening.room.ann.open_tab("/desk/stories/{evening.bridge}?at={oclock(25)}")
+    tab = room.ann.open_tab("/desk/stories/{ids.bridge}?at={oclock(25)}")
     expect tab.texts(css(".reason")) == ["No room Top and Town are full, with 3 newer stories."]
   })
 }
 
 test "the outlook fills the blocks without a ticked story, and doesn't say that it's missing" {
   play(() => {
-    evening = Evening()
-    _ = evening.file_lottery()
-    tab = evening.room.ann.open_tab("/desk/outlook")
+    (room, ids) = evening()
+    _ = file_lottery(room)
+    tab = room.ann.open_tab("/desk/outlook")
     expect tab.texts(css(".never-shown .headline")) == ["Bridge"]
     expect tab.texts(css("[aria-label=Top] .bar")) == ["Road works", "Empty", "Fair", "Empty"]
 
-    evening.tick(evening.road_works)
+    tick(room, ids.road_works)
     expect becomes_true(3s, () => tab.count(css(".never-shown li")) == 0)
     expect tab.texts(css("[aria-label=Top] .bar")) == ["Fair", "Empty", "Budget", "Empty"]
   })
@@ -214,32 +184,32 @@ test "the outlook fills the blocks without a ticked story, and doesn't say that 
 
 test "withdrawing and restoring leave the box as it was" {
   play(() => {
-    evening = Evening()
-    (id, eve) = (evening.road_works, evening.room.eve)
+    (room, ids) = evening()
+    id = ids.road_works
     is_ticked_first = each(true, false)
-    if is_ticked_first { evening.tick(id) }
-    eve.send(Server.withdrawals.withdraw(id, "Wrong street"))
-    version = eve.send(Server.stories.details(id)).version
-    if not is_ticked_first { evening.tick(id) }
-    expect evening.reason(id) == "Withdrawn" and not evening.is_readable(id)
+    if is_ticked_first { tick(room, id) }
+    room.withdraw(id)
+    seen = room.seen_version(id)
+    if not is_ticked_first { tick(room, id) }
+    expect reason_for(room, id) == "Withdrawn" and not room.is_readable(id)
 
-    eve.send(Server.withdrawals.restore(Seen.of(version)))
-    expect evening.reason(id) == box and evening.is_readable(id)
+    room.eve.send(Server.withdrawals.restore(seen))
+    expect reason_for(room, id) == box and room.is_readable(id)
     expect front_headlines() == ["Fair", "Budget", "Bridge"]
   })
 }
 
 test "ticked stories leave blocks short, and their topic is still named when all are ticked" {
   play(() => {
-    evening = Evening()
-    for id in [evening.road_works, evening.fair] { evening.tick(id) }
+    (room, ids) = evening()
+    for id in [ids.road_works, ids.fair] { tick(room, id) }
     reader = open_tab("/")
     expect reader.texts(css("h2")) == ["Top"] and reader.texts(css("h3")) == ["Budget", "Bridge"]
-    outlook = evening.room.ann.open_tab("/desk/outlook")
+    outlook = room.ann.open_tab("/desk/outlook")
     expect outlook.texts(css(".shortages div"))
       == ["Town from now on", "Top from Mar 2, 8:00 PM on"]
 
-    for id in [evening.budget, evening.bridge] { evening.tick(id) }
+    for id in [ids.budget, ids.bridge] { tick(room, id) }
     expect becomes_true(3s, () => reader.count(css("h3")) == 0)
     expect reader.texts(css("nav a")) == ["Front page", "City"]
     reader.click("City")
@@ -249,9 +219,9 @@ test "ticked stories leave blocks short, and their topic is still named when all
 
 test "a tick and a correction that are made at the same time are both kept" {
   play(() => {
-    evening = Evening()
-    (id, room) = (evening.road_works, evening.room)
-    (eves, anns) = (open_form(room.eve, id), open_form(room.ann, id))
+    (room, ids) = evening()
+    id = ids.road_works
+    (eves, anns) = (edit_form(room.eve, id), edit_form(room.ann, id))
     eves.type("Headline", "Roadworks")
     anns.click(box)
     anns.click("Save")
@@ -259,27 +229,27 @@ test "a tick and a correction that are made at the same time are both kept" {
     eves.click("Save")
     expect eves.has_text(css("form"), "while you were editing")
     eves.click("Save")
-    saved = room.ann.send(Server.filing.to_edit(id))
+    saved = room.saved(id)
     expect saved.headline == "Roadworks" and saved.is_topic_only
-    expect evening.history(id)[..2] == [("Eve", "Changed the words"), ("Ann", ticked)]
+    expect room.history(id)[..2] == [("Eve", "Changed the words"), ("Ann", ticked)]
   })
 }
 
 test "the form changes only the box, even if a story's times have seconds or have passed" {
   play(() => {
-    evening = Evening()
+    (room, _) = evening()
     was = Filing {
-      ..filing_of("Flash", evening.room.city),
+      ..filing_of("Flash", room.city),
       appears_at: oclock(23) + 20s,
       expires_at: oclock(25) + 40s,
     }
 
-    id = evening.room.ann.send(Server.filing.add(was))
+    id = room.ann.send(Server.filing.add(was))
     wait_until(oclock(each(22, 24, 26)) + 5m)
-    tab = open_form(each(evening.room.ann, evening.room.eve), id)
+    tab = edit_form(each(room.ann, room.eve), id)
     tab.click(box)
     tab.click("Save")
-    expect evening.room.ann.send(Server.filing.to_edit(id)) == Filing { ..was, is_topic_only: true }
+    expect room.saved(id) == Filing { ..was, is_topic_only: true }
   })
 }
 
@@ -288,14 +258,13 @@ test "the form changes only the box, even if a story's times have seconds or hav
 
 test "a ticked story is on the front page for just as long as a pin holds a position for it" {
   play(() => {
-    evening = Evening()
-    (id, eve) = (evening.road_works, evening.room.eve)
+    (room, ids) = evening()
+    id = ids.road_works
     is_ticked_first = each(true, false)
-    if is_ticked_first { evening.tick(id) }
-    eve.send(Server.pins.pin(spot(evening.top, 1), id, hours(23, 27)))
-    held = eve.send(Server.desk.preview(none)).blocks[0].places[1].spot
-    eve.send(Server.pins.pin(Seen.of(held), evening.bridge, hours(25, 26)))
-    if not is_ticked_first { evening.tick(id) }
+    if is_ticked_first { tick(room, id) }
+    room.pin(1, id, hours(23, 27))
+    room.pin(1, ids.bridge, hours(25, 26))
+    if not is_ticked_first { tick(room, id) }
 
     night: List<(Int, List<Text>, Text)> = [
       (22, ["Fair", "Budget", "Bridge"], box),
@@ -307,42 +276,43 @@ test "a ticked story is on the front page for just as long as a pin holds a posi
 
     for (hour, page, reason) in night {
       wait_until(oclock(hour) + 1m)
-      expect front_headlines() == page and evening.reason(id) == reason
+      expect front_headlines() == page and reason_for(room, id) == reason
     }
   })
 }
 
 test "ticking the box and clearing it leaves every hour's page as it was, pins and all" {
   play(() => {
-    evening = Evening()
-    evening.room.eve.send(Server.pins.pin(spot(evening.top, 0), evening.bridge))
-    evening.room.eve.send(Server.pins.pin(spot(evening.top, 1), evening.budget, hours(30, 32)))
-    before = List.filled_by(30, i => evening.page_at(oclock(17 + i)))
-    id = each(evening.bridge, evening.budget, evening.road_works)
-    evening.tick(id)
+    (room, ids) = evening()
+    room.pin(0, ids.bridge)
+    room.pin(1, ids.budget, hours(30, 32))
+    before = List.filled_by(30, i => page_at(room, oclock(17 + i)))
+    id = each(ids.bridge, ids.budget, ids.road_works)
+    tick(room, id)
     expect front_headlines()[0] == "Bridge"
     wait(1h)
-    evening.set_box(evening.room.eve, id, false)
-    expect List.filled_by(30, i => evening.page_at(oclock(17 + i))) == before
+    set_box(room, room.eve, id, false)
+    expect List.filled_by(30, i => page_at(room, oclock(17 + i))) == before
   })
 }
 
 test "a pin holds when it races with a tick and a correction, and neither edit undoes the other" {
   play(() => {
-    evening = Evening()
-    (id, room) = (evening.road_works, evening.room)
-    tick = evening.revision(id, it => { it.is_topic_only = true })
-    correction = evening.revision(id, it => { it.headline = "Roadworks" })
+    (room, ids) = evening()
+    id = ids.road_works
+    ticking = room.revision(id, it => { it.is_topic_only = true })
+    correction = room.revision(id, it => { it.headline = "Roadworks" })
+    pinning = Server.pins.pin(room.seen_spot(1), id)
     simulate(only: [], () => {
       replies = tasks.map_index(3, i => match i {
-        0 => room.ann.post_call(tick)
+        0 => room.ann.post_call(ticking)
         1 => room.eve.post_call(correction)
-        else => room.eve.post_call(Server.pins.pin(spot(evening.top, 1), id))
+        else => room.eve.post_call(pinning)
       })
 
       [is_ticked, is_corrected, is_pinned] = replies.map(reply => reply.status() == 200) else never
       expect is_pinned and is_ticked != is_corrected
-      expect room.ann.send(Server.filing.to_edit(id)).is_topic_only == is_ticked
+      expect room.saved(id).is_topic_only == is_ticked
       expect front_headlines()
         == ["Fair", if is_corrected { "Roadworks" } else { "Road works" }, "Budget"]
     })
