@@ -81,7 +81,7 @@ fn check_story_is_secret(is_withdrawn: Bool) {
     _ = worlds.secretly(owner: room.eve, outsiders: [anonymous()], () => {
       id = room.file("Coach quits", room.sport, from: if is_withdrawn { 9 } else { 40 })
       pinning = room.eve.post_call(Server.pins.pin(spot(top, 0), id))
-      if is_withdrawn { room.eve.send(Server.withdrawals.withdraw(id, "Untrue")) }
+      if is_withdrawn { room.withdraw(id) }
       pinning
     })
   })

@@ -1,30 +1,22 @@
 // What a writer is shown when a colleague has changed the words that she's editing.
-import calls { Edit }
 import test_tabs { BrowserTab, css }
 import server/scenarios { wait }
 import ./filing { Filing }
 import ./main { play }
-import ./newsroom { Newsroom, filing_of }
+import ./newsroom { Newsroom, edit_form, filing_of }
 
 with scenarios, test_tabs
 
-// A live story of Ann's.
-data Shared { room: Newsroom, id: Text }
-
-fn Shared.new(body: Str) -> Shared {
+// Also returns the id of Ann's one story, which is live.
+fn newsroom_with(body: Str) -> (Newsroom, Text) {
   room = Newsroom()
   id = room.ann.send(Server.filing.add(Filing { ..filing_of("Audit", room.city), body }))
-  Shared { room, id }
+  (room, id)
 }
 
-fn Shared.saved(self) -> Filing { @room.eve.send(Server.filing.to_edit(@id)) }
-fn Shared.anns_form(self) -> BrowserTab { @room.ann.open_tab("/desk/stories/{@id}/edit") }
-
-fn Shared.eve_changes(self, change: fn(edit Filing)) {
-  was = @saved()
-  var typed = copy was
-  change(edit typed)
-  _ = @room.eve.send(Server.filing.revise(@id, Edit.of(was, typed)))
+// Has Eve save an edit, and gives Ann's open form time to hear of it.
+fn eve_saves_first(room: Newsroom, id: Str, change: fn(edit Filing)) {
+  room.revise(room.eve, id, change)
   wait(3s)
 }
 
@@ -44,18 +36,18 @@ fn audit(first: Str, second: Str, last: Str) -> Text {
 
 test "before she chooses whose story to keep, a writer is shown each paragraph that differs" {
   play(() => {
-    story = Shared(audit("Teh audit is out.", "It took a year.", accusation))
+    (room, id) = newsroom_with(audit("Teh audit is out.", "It took a year.", accusation))
     anns = audit("Teh audit is out.", "It took a month.", accusation)
     eves = audit("The audit is out.", "It took a year.", "The money is missing.")
-    var tab = story.anns_form()
+    var tab = edit_form(room.ann, id)
     tab.type("Story", anns)
     is_restored = each(false, true)
     if is_restored { tab.close() }
-    story.eve_changes(it => { it.body = copy eves })
-    if is_restored { tab = story.anns_form() }
+    eve_saves_first(room, id, it => { it.body = copy eves })
+    if is_restored { tab = edit_form(room.ann, id) }
 
     tab.click("Save")
-    expect story.saved().body == eves
+    expect room.saved(id).body == eves
     expect shown(tab, "story")
       == (
         ["The audit is out.", "It took a year.", "The money is missing."],
@@ -66,7 +58,7 @@ test "before she chooses whose story to keep, a writer is shown each paragraph t
     tab.click(if keeps_hers { "Keep mine" } else { "Use theirs" })
     expect shown(tab, "story") == ([], [])
     tab.click("Save")
-    expect story.saved().body == if keeps_hers { anns } else { eves }
+    expect room.saved(id).body == if keeps_hers { anns } else { eves }
   })
 }
 
@@ -74,12 +66,12 @@ test "a paragraph that a colleague deleted from the end of the longest story is 
   play(() => {
     findings = List.filled_by(399, i => "Finding {i.zero_pad(3)}: {"word ".repeat(16)}ends.")
     rest = findings.join("\n\n")
-    story = Shared("{rest}\n\n{accusation}")
-    expect story.saved().body.size > 39_900
-    tab = story.anns_form()
+    (room, id) = newsroom_with("{rest}\n\n{accusation}")
+    expect room.saved(id).body.size > 39_900
+    tab = edit_form(room.ann, id)
     tab.focus("Story")
     tab.paste("Story", "\nNew.\n")
-    story.eve_changes(it => { it.body = copy rest })
+    eve_saves_first(room, id, it => { it.body = copy rest })
     tab.click("Save")
     (only_saved, only_hers) = shown(tab, "story")
     expect only_saved == [] and only_hers.sorted() == ["New.", accusation]
@@ -88,11 +80,12 @@ test "a paragraph that a colleague deleted from the end of the longest story is 
 
 test "all of a colleague's summary is shown, though only its end was changed" {
   play(() => {
-    (story, start) = (Shared("It's out."), "word ".repeat(59))
-    story.eve_changes(it => { it.summary = "{start}true." })
-    tab = story.anns_form()
+    (room, id) = newsroom_with("It's out.")
+    start = "word ".repeat(59)
+    eve_saves_first(room, id, it => { it.summary = "{start}true." })
+    tab = edit_form(room.ann, id)
     tab.type("Summary", "Word {start[5..]}true.")
-    story.eve_changes(it => { it.summary = "{start}lies." })
+    eve_saves_first(room, id, it => { it.summary = "{start}lies." })
     tab.click("Save")
     expect shown(tab, "summary") == (["{start}lies."], ["Word {start[5..]}true."])
   })
@@ -100,10 +93,10 @@ test "all of a colleague's summary is shown, though only its end was changed" {
 
 test "if a colleague only moved a paragraph, the form says that no wording differs" {
   play(() => {
-    story = Shared("One.\nTwo.")
-    tab = story.anns_form()
+    (room, id) = newsroom_with("One.\nTwo.")
+    tab = edit_form(room.ann, id)
     tab.type("Story", "One.\n\nTwo.")
-    story.eve_changes(it => { it.body = "Two.\nOne." })
+    eve_saves_first(room, id, it => { it.body = "Two.\nOne." })
     tab.click("Save")
     expect tab.is_visible("Yours has the same paragraphs as the saved story, arranged differently.")
   })
@@ -111,14 +104,14 @@ test "if a colleague only moved a paragraph, the form says that no wording diffe
 
 test "nothing is compared if a colleague changed only the headline, and the writer the story" {
   play(() => {
-    story = Shared("It's out.")
-    tab = story.anns_form()
+    (room, id) = newsroom_with("It's out.")
+    tab = edit_form(room.ann, id)
     tab.type("Story", "It's late.")
-    story.eve_changes(it => { it.headline = "City audit" })
+    eve_saves_first(room, id, it => { it.headline = "City audit" })
     tab.click("Save")
     expect shown(tab, "story") == ([], []) and shown(tab, "headline") == ([], [])
     tab.click("Save")
-    expect (story.saved().headline, story.saved().body) == ("City audit", "It's late.")
+    expect (room.saved(id).headline, room.saved(id).body) == ("City audit", "It's late.")
   })
 }
 
@@ -187,10 +180,14 @@ test "the paragraphs that are shown are all that keeping her own words would cha
 ) {
   set_time_limit(5m)
   play(() => {
-    story = Shared("It's out.")
-    story.eve_changes(it => part.set(edit it, part.version(touches.map(_ => Touch.kept), "Bo")))
+    (room, id) = newsroom_with("It's out.")
+    eve_saves_first(
+      room,
+      id,
+      it => part.set(edit it, part.version(touches.map(_ => Touch.kept), "Bo")),
+    )
     anns = part.text(part.version(touches.map(it => it.0), "Ann"))
-    var tab = story.anns_form()
+    var tab = edit_form(room.ann, id)
     tab.type(part.label, "")
     tab.paste(part.label, anns)
     match meeting {
@@ -201,24 +198,28 @@ test "the paragraphs that are shown are all that keeping her own words would cha
       }
       :while_closed => tab.close()
       :after_keeping_hers => {
-        story.eve_changes(it => part.set(edit it, ["An earlier edit."]))
+        eve_saves_first(room, id, it => part.set(edit it, ["An earlier edit."]))
         tab.click("Save")
         tab.click("Keep mine")
       }
     }
 
-    story.eve_changes(it => part.set(edit it, part.version(touches.map(both => both.1), "Eve")))
-    eves = part.of(story.saved())
-    if meeting is :while_closed { tab = story.anns_form() }
+    eve_saves_first(
+      room,
+      id,
+      it => part.set(edit it, part.version(touches.map(both => both.1), "Eve")),
+    )
+    eves = part.of(room.saved(id))
+    if meeting is :while_closed { tab = edit_form(room.ann, id) }
     if meeting is :while_saving { wait(10s) } else { tab.click("Save") }
 
     (only_saved, only_hers) = shown(tab, part.name)
-    expect part.of(story.saved()) == eves
+    expect part.of(room.saved(id)) == eves
     expect (paragraphs_of(eves) + only_hers).sorted() == (paragraphs_of(anns) + only_saved).sorted()
     expect not only_saved.any(it => only_hers.has(it))
 
     tab.click("Keep mine")
     tab.click("Save")
-    expect part.of(story.saved()) == anns
+    expect part.of(room.saved(id)) == anns
   })
 }

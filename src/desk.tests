@@ -4,7 +4,6 @@ import ./account { sign_in_by_form }
 import ./main { play }
 import ./newsroom { Newsroom, oclock, tab_in }
 import ./pins { spot }
-import ./withdrawals
 
 with scenarios
 
@@ -17,7 +16,7 @@ pub fn busy_morning(room: Newsroom) -> Text {
   seals = room.file("Seals", room.city, until: 22)
   _ = (room.file("Flood", room.city, until: 12), room.file("Bridge", room.city))
   _ = (room.file("Gale", room.city, until: 10), room.file("Derby", room.sport))
-  room.eve.send(Server.withdrawals.withdraw(room.file("Rumor", room.city), "Untrue"))
+  room.withdraw(room.file("Rumor", room.city))
   wait(90m)
   seals
 }

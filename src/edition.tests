@@ -14,9 +14,7 @@ import ./outlook
 import ./paper
 import ./pins { Spot }
 import ./schedule { Pin }
-import ./stories
 import ./story { Story, withdrawn }
-import ./withdrawals
 
 // The model keeps no blocks, but only the slots from the top of the page down. Its pins are in one
 // list, and it forgets each when it ends.
@@ -202,11 +200,10 @@ fn Shift.tick_or_clear(edit self, id: Str, is_editor: Bool) {
 fn Shift.withdraw_or_restore(edit self, id: Str) {
   was = @filed.get(id) else never
   if was.withdrawal is none {
-    @room.eve.send(Server.withdrawals.withdraw(id, "Untrue"))
+    @room.withdraw(id)
     @filed[id] = withdrawn(was)
   } else {
-    version = @room.eve.send(Server.stories.details(id)).version
-    @room.eve.send(Server.withdrawals.restore(Seen.of(version)))
+    @room.restore(id)
     @filed[id] = Story { ..was, withdrawal: none }
   }
 }

@@ -1,26 +1,15 @@
 // How the story forms keep an embargo from being broken by mistake. Each scene begins at 2 PM.
-import test_tabs { BrowserTab, css, open_blank_tab }
+import test_tabs { BrowserTab, css }
 import tzdata
 import extra/data_table { Query }
-import server/scenarios { TestClient, anonymous, wait }
+import server/scenarios { anonymous, wait }
 import ./account { sign_in_by_form }
-import ./desk_log
-import ./filing { Filing }
 import ./main { play }
-import ./newsroom { Newsroom, oclock, wait_until }
-import ./stories
-import ./withdrawals
+import ./newsroom { Newsroom, edit_form, oclock, start_field, tab_in, wait_until }
 import ./paper
+import ./stories
 
 with scenarios, test_tabs
-
-const start_field = "Earliest time to appear"
-
-fn afternoon() -> Newsroom {
-  room = Newsroom()
-  wait_until(oclock(14))
-  room
-}
 
 fn new_story(room: Newsroom) -> BrowserTab {
   tab = room.ann.open_tab("/desk/stories/new")
@@ -34,7 +23,6 @@ fn fill_in(tab: BrowserTab) {
   tab.type("Topic", "City")
 }
 
-fn edit_form(who: TestClient, id: Str) -> BrowserTab { who.open_tab("/desk/stories/{id}/edit") }
 fn save(tab: BrowserTab) { tab.click(css("main form .primary")) }
 fn is_asking(tab: BrowserTab) -> Bool { tab.count(css("dialog.confirm")) == 1 }
 
@@ -47,24 +35,21 @@ fn runs(room: Newsroom) -> List<(Moment, Moment)> {
   room.eve.send(Server.stories.list(Query {})).rows.map(it => (it.appears_at, it.expires_at))
 }
 
-fn log_size(room: Newsroom) -> Int { room.eve.send(Server.desk_log.list(Query {})).total }
-
 fn readers_have_a_story(room: Newsroom) -> Bool {
-  rows = room.eve.send(Server.stories.list(Query {})).rows
-  rows.any(it => anonymous().post_call(Server.paper.full_story(it.id)).status() == 200)
+  room.eve.send(Server.stories.list(Query {})).rows.any(it => room.is_readable(it.id))
 }
 
 // ## A slip in the date
 
 test "a new story whose typed time is well past isn't filed until its writer agrees" {
   play(() => {
-    room = afternoon()
-    (tab, logged) = (new_story(room), log_size(room))
+    room = Newsroom.at(14)
+    (tab, logged) = (new_story(room), room.log_size())
     tab.type(start_field, "2027-03-01T06:00")
     tab.press_in(start_field, "enter")
     expect is_asking_about(tab, "Mar 1, 2027, 6:00 AM")
     tab.click("Go back")
-    expect runs(room) == [] and log_size(room) == logged
+    expect runs(room) == [] and room.log_size() == logged
     expect (tab.value("Story"), tab.value(start_field)) == ("Guilty.", "2027-03-01T06:00")
 
     tab.click("1 day")
@@ -83,19 +68,19 @@ test "a new story whose typed time is well past isn't filed until its writer agr
 
 test "a scheduled story stays so unless whoever moves it into the past agrees" {
   play(() => {
-    room = afternoon()
+    room = Newsroom.at(14)
     anns = new_story(room)
     anns.type(start_field, "2027-03-02T06:00")
     save(anns)
     expect not is_asking(anns) and runs(room) == [(oclock(30), oclock(38))]
 
-    (tab, logged) = (each(room.ann, room.eve).open_tab("{anns.address()}/edit"), log_size(room))
+    (tab, logged) = (each(room.ann, room.eve).open_tab("{anns.address()}/edit"), room.log_size())
     tab.type(start_field, "2027-03-01T06:00")
     save(tab)
     expect is_asking_about(tab, "Mar 1, 2027, 6:00 AM")
     tab.press(each("escape", "enter"))
     expect not is_asking(tab) and runs(room) == [(oclock(30), oclock(38))]
-    expect log_size(room) == logged and tab.value(start_field) == "2027-03-01T06:00"
+    expect room.log_size() == logged and tab.value(start_field) == "2027-03-01T06:00"
 
     save(tab)
     tab.click("Publish it now")
@@ -105,7 +90,7 @@ test "a scheduled story stays so unless whoever moves it into the past agrees" {
 
 test "agreeing doesn't save over an edit that a colleague made while the question was open" {
   play(() => {
-    room = afternoon()
+    room = Newsroom.at(14)
     id = room.file("Verdict", room.city, from: 30)
     (anns, eves) = (edit_form(room.ann, id), edit_form(room.eve, id))
     anns.type("Story", "Guilty.")
@@ -126,7 +111,7 @@ test "agreeing doesn't save over an edit that a colleague made while the questio
 
 test "nobody is asked about a time that has only just passed" {
   play(() => {
-    room = afternoon()
+    room = Newsroom.at(14)
     tab = new_story(room)
     tab.type(start_field, "2027-03-01T13:55")
     save(tab)
@@ -136,7 +121,7 @@ test "nobody is asked about a time that has only just passed" {
 
 test "nobody is asked about a time that the form suggested, however long they write" {
   play(() => {
-    room = afternoon()
+    room = Newsroom.at(14)
     tab = new_story(room)
     wait(1h)
     is_counted = each(false, true)
@@ -151,7 +136,7 @@ test "nobody is asked about a time that the form suggested, however long they wr
 
 test "once \"Run for\" has moved the suggestion on, the first is asked about only if it's typed" {
   play(() => {
-    room = afternoon()
+    room = Newsroom.at(14)
     tab = new_story(room)
     tab.reload()
     wait(20m)
@@ -179,7 +164,7 @@ test "nobody is asked about a story that readers already have" {
     anns = edit_form(room.ann, id)
     anns.type("Headline", "Flood")
     save(anns)
-    expect room.ann.send(Server.filing.to_edit(id)).headline == "Flood"
+    expect room.saved(id).headline == "Flood"
 
     eves = edit_form(room.eve, id)
     eves.type(start_field, "2027-03-01T12:00")
@@ -190,7 +175,7 @@ test "nobody is asked about a story that readers already have" {
 
 test "a time that would be refused anyway gets its reason, and no question" {
   play(() => {
-    room = afternoon()
+    room = Newsroom.at(14)
     tab = new_story(room)
     tab.type(start_field, "2027-03-01T06:00")
     tab.type("Expires", "2027-03-01T12:00")
@@ -222,9 +207,7 @@ test "the form asks just when a typed time that's well past would give readers t
       :expired => room.file("Verdict", room.city, until: 10)
     }
 
-    if before is :withdrawn and id is some(filed) {
-      room.eve.send(Server.withdrawals.withdraw(filed, "Untrue"))
-    }
+    if before is :withdrawn and id is some(filed) { room.withdraw(filed) }
 
     wait_until(oclock(14))
     tab = if id is some(filed) { edit_form(room.eve, filed) } else { new_story(room) }
@@ -235,11 +218,11 @@ test "the form asks just when a typed time that's well past would give readers t
 
     // A new story's form suggests 2 PM.
     is_well_past = typed < Clock.now() - 10m and (id is not none or ago != 0)
-    (had_it, was, logged) = (readers_have_a_story(room), runs(room), log_size(room))
+    (had_it, was, logged) = (readers_have_a_story(room), runs(room), room.log_size())
     save(tab)
     is_asked = is_asking(tab)
     if is_asked {
-      expect runs(room) == was and log_size(room) == logged
+      expect runs(room) == was and room.log_size() == logged
       tab.click("Publish it now")
     }
 
@@ -249,14 +232,6 @@ test "the form asks just when a typed time that's well past would give readers t
 }
 
 // ## Drafts that travel
-
-// Every such tab is in one browser.
-fn tab_in(zone: Str, path: Str) -> BrowserTab {
-  tab = open_blank_tab()
-  tab.set_time_zone(zone)
-  tab.visit(path)
-  tab
-}
 
 // Has Ann open a new story's form, or a scheduled one's.
 fn form_in(zone: Str, room: Newsroom, is_new: Bool) -> BrowserTab {
@@ -281,7 +256,7 @@ fn fields(tab: BrowserTab) -> (Text, Text) { (tab.value(start_field), tab.value(
 // New York is five hours behind London, which is on UTC.
 test "a draft that's restored in another zone shows its times by that zone's clock" {
   play(() => {
-    room = afternoon()
+    room = Newsroom.at(14)
     first = form_in("America/New_York", room, is_new: each(true, false))
     first.type(start_field, "2027-03-01T18:00")
     first.type("Expires", "2027-03-02T21:00")
@@ -302,7 +277,7 @@ test "a draft that's restored in another zone shows its times by that zone's clo
 
 test "a time that the clocks skip is shown as the one that will be saved" {
   play(() => {
-    room = afternoon()
+    room = Newsroom.at(14)
     tab = form_in("America/New_York", room, is_new: true)
     tab.type(start_field, "2027-03-14T02:30")
     expect tab.value(start_field) == "2027-03-14T02:30"  // She may be on her way to 2:30 PM.
@@ -338,7 +313,7 @@ test "wherever a draft has been, the times that are saved are the ones that its 
 ) {
   set_time_limit(5m)
   play(() => {
-    room = afternoon()
+    room = Newsroom.at(14)
     var tab = form_in(typed_in.id, room, is_new)
     start = oclock(24 * when.0) + 1m * when.1
     tab.type(start_field, on_the_clock(typed_in, start))

@@ -3,7 +3,7 @@ import extra/data_table { Query }
 import server/scenarios { anonymous, wait }
 import ./account { joined }
 import ./main { play }
-import ./newsroom { Newsroom, filing_of, oclock }
+import ./newsroom { Newsroom, edit_form, filing_of, oclock, start_field }
 import ./stories
 
 with scenarios
@@ -23,7 +23,7 @@ test "a story is dated from when it's filed, if its earliest time has passed" {
   play(() => {
     room = Newsroom()
     id = room.file("Flood", room.city, from: 3)
-    expect room.ann.send(Server.filing.to_edit(id)) == filing_of("Flood", room.city, from: 9)
+    expect room.saved(id) == filing_of("Flood", room.city, from: 9)
   })
 }
 
@@ -40,7 +40,7 @@ test "a story can be edited by its writer and by an editor, and by nobody else" 
     expect bo.send(Server.filing.locks(id)) fails e and e.kind is :forbidden
     expect room.ann.send(correction) == second
     _ = room.eve.send(Server.filing.revise(id, Edit.of(second, third)))
-    expect room.ann.send(Server.filing.to_edit(id)) == third
+    expect room.saved(id) == third
     expect room.ann.send(correction) fails e and e.code == "changed_elsewhere"
   })
 }
@@ -50,9 +50,7 @@ test "an expired story can be corrected, and keeps its times" {
     room = Newsroom()
     id = room.file("Flod", room.city, until: 10)
     wait(2h)
-    corrected = filing_of("Flood", room.city, until: 10)
-    change = Edit.of(room.ann.send(Server.filing.to_edit(id)), corrected)
-    expect room.ann.send(Server.filing.revise(id, change)) == corrected
+    room.revise(room.ann, id, it => { it = filing_of("Flood", room.city, until: 10) })
   })
 }
 
@@ -79,7 +77,7 @@ test "a reporter files a story once, whatever the network does" with test_tabs {
     tab.type("Headline", "Budget passes")
     tab.type("Story", "It passed.")
     tab.type("Topic", "City")
-    tab.type("Earliest time to appear", "2027-03-03T18:00")
+    tab.type(start_field, "2027-03-03T18:00")
     expect tab.is_visible("It's kept from readers until Mar 3, 2027, 6:00 PM, your time.")
     tab.click("File story")
     expect tab.is_visible("A story has to expire after it appears.")
@@ -98,8 +96,8 @@ test "a reporter's edit and an editor's, made at the same time, are both kept" w
   play(() => {
     room = Newsroom()
     id = room.file("Flod", room.city)
-    anns = room.ann.open_tab("/desk/stories/{id}/edit")
-    eves = room.eve.open_tab("/desk/stories/{id}/edit")
+    anns = edit_form(room.ann, id)
+    eves = edit_form(room.eve, id)
     anns.type("Story", "The river rose.")
     eves.type("Headline", "Flood")
     eves.click("Save")
@@ -107,7 +105,7 @@ test "a reporter's edit and an editor's, made at the same time, are both kept" w
     anns.click("Save")
     expect anns.has_text(css("form"), "while you were editing")
     anns.click("Save")
-    saved = room.ann.send(Server.filing.to_edit(id))
+    saved = room.saved(id)
     expect (saved.headline, saved.body) == ("Flood", "The river rose.")
   })
 }
@@ -117,14 +115,14 @@ test "a story that's half written outlasts a reload, and isn't discarded by one 
   play(() => {
     tab = Newsroom().ann.open_tab("/desk/stories/new")
     tab.type("Story", "It was a dark night.")
-    tab.type("Earliest time to appear", "2027-03-01T18:00")
+    tab.type(start_field, "2027-03-01T18:00")
     wait(2m)
     tab.reload()
     tab.click("Continue here")
     tab.click("Discard story")
     tab.click("Cancel")
     expect tab.value("Story") == "It was a dark night."
-    expect tab.value("Earliest time to appear") == "2027-03-01T18:00"
+    expect tab.value(start_field) == "2027-03-01T18:00"
 
     tab.click("Discard story")
     tab.click("Discard it")
@@ -140,7 +138,7 @@ test "a story that took hours to write still runs for the 6 hours that are chose
     tab.type("Headline", "Budget passes")
     tab.type("Story", "It passed.")
     tab.type("Topic", "City")
-    tab.type("Earliest time to appear", "2027-03-01T04:00")  // as if the form was opened then
+    tab.type(start_field, "2027-03-01T04:00")  // as if the form was opened then
     tab.click("6 hours")
     tab.click("File story")
     tab.click("Publish it now")
@@ -164,7 +162,7 @@ test "a story is saved with the run that's chosen, whether it's new, live or sch
     for field in ["Headline", "Story"] { tab.type(field, "Budget passes") }
     tab.type("Topic", "City")
     hour = each("04", "10", "18")
-    tab.type("Earliest time to appear", "2027-03-01T{hour}:00")
+    tab.type(start_field, "2027-03-01T{hour}:00")
     (label, length) = each(("6 hours", 6h), ("1 week", 168h))
     tab.click(label)
     tab.click(css("form .primary"))
@@ -177,7 +175,7 @@ test "a story is saved with the run that's chosen, whether it's new, live or sch
 test "Cancel asks before it discards an edit, unless nothing has been changed" with test_tabs {
   play(() => {
     room = Newsroom()
-    tab = room.ann.open_tab("/desk/stories/{room.file("Flood", room.city)}/edit")
+    tab = edit_form(room.ann, room.file("Flood", room.city))
     tab.click("Cancel")
     tab.click("Edit")
     tab.type("Story", "An hour's rewriting.")

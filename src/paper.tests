@@ -5,7 +5,6 @@ import server/scenarios { anonymous, kill, start, wait }
 import ./filing
 import ./main { play }
 import ./newsroom { Newsroom, filing_of, oclock }
-import ./withdrawals
 
 with scenarios
 
@@ -74,7 +73,7 @@ test "Back doesn't bring a withdrawn story back to the screen" with test_tabs {
     tab = open_tab("/")
     tab.click("Rumor")
     tab.click("Front page")
-    room.eve.send(Server.withdrawals.withdraw(id, "Untrue"))
+    room.withdraw(id)
     expect becomes_true(3s, () => not tab.is_visible("Rumor"))
 
     // This keeps on the screen what's otherwise there only until the server answers.
@@ -108,11 +107,8 @@ test "neither Back nor Forward shows a story that has gone, on any of the reader
     if returns_by_back { tab.click("Sport") } else { tab.back() }
 
     match each(Ending.all) {
-      :withdrawal => room.eve.send(Server.withdrawals.withdraw(id, "Untrue"))
-      :embargo => {
-        postponed = filing_of("Rumor", room.city, from: 20)
-        _ = room.eve.send(Server.filing.revise(id, Edit.of(rumor, postponed)))
-      }
+      :withdrawal => room.withdraw(id)
+      :embargo => room.revise(room.eve, id, it => { it = filing_of("Rumor", room.city, from: 20) })
       :expiration => wait(1m)
     }
 

@@ -1,38 +1,26 @@
 // "Pin it here" on a position whose story has just changed. Each scene begins at 2 PM.
 import calls { Edit }
 import test_tabs { BrowserTab, becomes_true, css }
-import extra/data_table { Query }
 import server/scenarios { wait }
 import ./blocks
-import ./desk_log
 import ./filing { Filing }
 import ./layout { Settings }
 import ./main { play }
 import ./newsroom { Newsroom, filing_of, oclock, wait_until }
-import ./pins { spot }
 import ./schedule { Pin }
-import ./withdrawals
 
 with scenarios, test_tabs
 
-// `top` is the id of the only block, which has two positions. Bridge and Fair are in them, and
-// Seals is left off.
-data Afternoon { room: Newsroom, top: Text, bridge: Text, fair: Text }
+data AfternoonIds { bridge: Text, fair: Text }
 
-fn Afternoon.new() -> Afternoon {
-  room = Newsroom()
-  (top, _) = (room.add_block("Top", none, 2), room.file("Seals", room.city))
+// Bridge and Fair are in Top's two positions, and Seals is left off.
+fn afternoon() -> (Newsroom, AfternoonIds) {
+  room = Newsroom.with_top()
+  _ = room.file("Seals", room.city)
   (fair, bridge) = (room.file("Fair", room.city), room.file("Bridge", room.city))
   wait_until(oclock(14))
-  Afternoon { room, top, bridge, fair }
+  (room, AfternoonIds { bridge, fair })
 }
-
-fn Afternoon.file(self, headline: Str, due: Moment) -> Text {
-  @room.ann.send(Server.filing.add(Filing { ..filing_of(headline, @room.city), appears_at: due }))
-}
-
-fn Afternoon.log_size(self) -> Int { @room.eve.send(Server.desk_log.list(Query {})).total }
-fn Afternoon.pins(self) -> List<List<Pin>> { copy @room.eve.send(Server.blocks.list())[0].pins }
 
 fn headlines(tab: BrowserTab) -> List<Text> { tab.texts(css(".holder .headline")) }
 
@@ -46,41 +34,42 @@ fn is_told(tab: BrowserTab, position: Int) -> Bool {
 
 test "a click that lands just after another story has taken the position pins nothing" {
   play(() => {
-    day = Afternoon()
-    tab = day.room.eve.open_tab("/desk")
-    road_works = day.file("Road works", oclock(14) + each(1m, 0m))
-    logged = day.log_size()
+    (room, _) = afternoon()
+    tab = room.eve.open_tab("/desk")
+    due = Filing { ..filing_of("Road works", room.city), appears_at: oclock(14) + each(1m, 0m) }
+    road_works = room.ann.send(Server.filing.add(due))
+    logged = room.log_size()
     wait_for_lead(tab, "Road works")
     wait(150ms)
     tab.click("Pin Road works here")
-    expect day.pins() == [[], []] and day.log_size() == logged and is_told(tab, 1)
+    expect room.top().pins == [[], []] and room.log_size() == logged and is_told(tab, 1)
 
     wait(3s)
     tab.click("Pin Road works here")
-    expect day.pins() == [[Pin { story_id: road_works }], []]
+    expect room.top().pins == [[Pin { story_id: road_works }], []]
   })
 }
 
 test "the first click pins a story that has been in its position for a minute" {
   play(() => {
-    day = Afternoon()
-    tab = day.room.eve.open_tab("/desk")
-    road_works = day.file("Road works", oclock(14))
+    (room, _) = afternoon()
+    tab = room.eve.open_tab("/desk")
+    road_works = room.file("Road works", room.city, from: 14)
     wait(1m)
     tab.click("Pin Road works here")
-    expect day.pins() == [[Pin { story_id: road_works }], []]
+    expect room.top().pins == [[Pin { story_id: road_works }], []]
   })
 }
 
 test "the first click pins on a Desk that has only just been opened" {
   play(() => {
-    day = Afternoon()
-    tab = day.room.eve.open_tab("/desk")
+    (room, _) = afternoon()
+    tab = room.eve.open_tab("/desk")
     tab.click("Log")
-    road_works = day.file("Road works", oclock(14))
+    road_works = room.file("Road works", room.city, from: 14)
     if each(true, false) { tab.click("Desk") } else { tab.visit("/desk") }
     tab.click("Pin Road works here")
-    expect day.pins() == [[Pin { story_id: road_works }], []]
+    expect room.top().pins == [[Pin { story_id: road_works }], []]
   })
 }
 
@@ -97,37 +86,33 @@ type Change =
   | came_back
 
 // Opens Eve's Desk and makes the change. Also returns the headlines that it showed just before.
-fn Afternoon.desk_after(self, change: Change) -> (BrowserTab, List<Text>) {
-  eve = @room.eve
-  if change is :unpinned_by_her { eve.send(Server.pins.pin(spot(@top, 0), @fair)) }
-  tab = eve.open_tab("/desk")
+fn desk_after(room: Newsroom, ids: AfternoonIds, change: Change) -> (BrowserTab, List<Text>) {
+  if change is :unpinned_by_her { room.pin(0, ids.fair) }
+  tab = room.eve.open_tab("/desk")
   if change is :left_a_preview {
-    _ = @file("Budget", oclock(15))
+    _ = room.file("Budget", room.city, from: 15)
     tab.click("Preview 3:00 PM")
   }
 
   wait(5s)
   before = headlines(tab)
   match change {
-    :newer_filed => { _ = @file("Road works", oclock(14)) }
-    :lead_withdrawn => eve.send(Server.withdrawals.withdraw(@bridge, "Untrue"))
-    :second_withdrawn => eve.send(Server.withdrawals.withdraw(@fair, "Untrue"))
-    :lead_reworded => {
-      was = eve.send(Server.filing.to_edit(@bridge))
-      _ = eve.send(Server.filing.revise(@bridge, Edit.of(was, Filing {
-        ..was,
-        headline: "Bridge!",
-      })))
-    }
+    :newer_filed => { _ = room.file("Road works", room.city, from: 14) }
+    :lead_withdrawn => room.withdraw(ids.bridge)
+    :second_withdrawn => room.withdraw(ids.fair)
+    :lead_reworded => room.revise(room.eve, ids.bridge, it => { it.headline = "Bridge!" })
     :block_enlarged => {
       was = Settings { title: "Top", topic_id: none, size: 2 }
-      _ = eve.send(Server.blocks.change(@top, Edit.of(was, Settings { ..was, size: 3 })))
+      _ = room.eve.send(Server.blocks.change(room.top().id, Edit.of(was, Settings {
+        ..was,
+        size: 3,
+      })))
     }
     :unpinned_by_her => tab.click("Unpin Fair, with no times")
     :left_a_preview => tab.click("Now")
     :came_back => {
       tab.click("Log")
-      _ = @file("Road works", oclock(14))
+      _ = room.file("Road works", room.city, from: 14)
       tab.back()
     }
   }
@@ -139,8 +124,8 @@ fn Afternoon.desk_after(self, change: Change) -> (BrowserTab, List<Text>) {
 test "a click pins just when the story has been shown in that position for two seconds" {
   set_time_limit(5m)
   play(() => {
-    day = Afternoon()
-    (tab, before) = day.desk_after(each(Change.all))
+    (room, ids) = afternoon()
+    (tab, before) = desk_after(room, ids, each(Change.all))
     after = headlines(tab)
     at = each(0..after.size)
 
@@ -150,7 +135,7 @@ test "a click pins just when the story has been shown in that position for two s
     tab.click("Pin {after[at]} here")
     was_seen = delay > 2s or before.get(at) == after[at].replace("!", "")
     expect tab.texts(css(".pinned .holder .headline")) == if was_seen { [after[at]] } else { [] }
-    expect day.pins().count(it => not it.is_empty()) == if was_seen { 1 } else { 0 }
+    expect room.top().pins.count(it => not it.is_empty()) == if was_seen { 1 } else { 0 }
     expect is_told(tab, at + 1) != was_seen
   })
 }

@@ -9,7 +9,6 @@ import ./main { play }
 import ./newsroom { Newsroom }
 import ./paper { front_headlines }
 import ./people { invited }
-import ./withdrawals
 
 with scenarios
 
@@ -47,11 +46,7 @@ test "a pinned story isn't shown early, or after its withdrawal or expiration" {
     expect front_headlines() == ["Budget"]
 
     ending = each("has been withdrawn", "has expired")
-    if ending == "has expired" {
-      wait(1h)
-    } else {
-      room.eve.send(Server.withdrawals.withdraw(budget, "Wrong"))
-    }
+    if ending == "has expired" { wait(1h) } else { room.withdraw(budget) }
 
     expect front_headlines() == ["Flood"]
     expect room.eve.send(Server.pins.pin(spot(top, 0, budget), budget)) fails e

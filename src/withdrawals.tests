@@ -1,9 +1,8 @@
-import calls { Edit }
 import tasks
 import test_server
 import test_tabs { becomes_true, css, open_tab }
 import server/scenarios { anonymous }
-import ./filing
+import ./filing { Filing }
 import ./main { play }
 import ./newsroom { Newsroom, filing_of }
 import ./paper { front_headlines }
@@ -11,9 +10,7 @@ import ./stories
 
 with scenarios
 
-fn seen_version(room: Newsroom, id: Str) -> Seen<Version> {
-  Seen.of(room.eve.send(Server.stories.details(id)).version)
-}
+fn reword(edit typed: Filing) { typed = filing_of("Fact", copy typed.topic_id) }
 
 test "a withdrawn story leaves readers' open pages, until it's restored" with test_tabs {
   play(() => {
@@ -49,25 +46,21 @@ test "a reporter can't withdraw or restore a story, even by editing their own" w
 
     room.eve.send(withdrawal)
     expect not room.ann.open_tab("/desk/stories/{id}").is_visible("Restore")
-    expect room.ann.send(Server.withdrawals.restore(seen_version(room, id))) fails e
+    expect room.ann.send(Server.withdrawals.restore(room.seen_version(id))) fails e
       and e.kind is :forbidden
-    _ = room.ann.send(reword(room, id))
+    room.revise(room.ann, id, reword)
     expect anonymous().send(Server.paper.full_story(id)) fails e and e.kind is :not_found
   })
-}
-
-fn reword(room: Newsroom, id: Str) -> calls.ExportCall<filing.Filing> {
-  Server.filing.revise(id, Edit.of(filing_of("Rumor", room.city), filing_of("Fact", room.city)))
 }
 
 test "a story isn't restored if it has been edited, or withdrawn again, since the editor read it" {
   play(() => {
     room = Newsroom()
     id = room.file("Rumor", room.city)
-    room.eve.send(Server.withdrawals.withdraw(id, "One source"))
-    late_restore = Server.withdrawals.restore(seen_version(room, id))
+    room.withdraw(id)
+    late_restore = Server.withdrawals.restore(room.seen_version(id))
     if each(true, false) {
-      _ = room.ann.send(reword(room, id))
+      room.revise(room.ann, id, reword)
     } else {
       room.eve.send(late_restore)
       scenarios.wait(1s)
@@ -81,13 +74,12 @@ test "a story isn't restored if it has been edited, or withdrawn again, since th
 test "a story isn't restored with a longer run, or another topic, than the editor saw" {
   play(() => {
     room = Newsroom()
-    as_read = filing_of("Rumor", room.city, until: 10)
-    id = room.ann.send(Server.filing.add(as_read))
-    room.eve.send(Server.withdrawals.withdraw(id, "One source"))
-    late_restore = Server.withdrawals.restore(seen_version(room, id))
+    id = room.file("Rumor", room.city, until: 10)
+    room.withdraw(id)
+    late_restore = Server.withdrawals.restore(room.seen_version(id))
     changed =
       each(filing_of("Rumor", room.city, until: 900), filing_of("Rumor", room.sport, until: 10))
-    _ = room.ann.send(Server.filing.revise(id, Edit.of(as_read, changed)))
+    room.revise(room.ann, id, it => { it = copy changed })
     expect room.eve.send(late_restore) fails e and e.code == "changed_elsewhere"
   })
 }
@@ -96,9 +88,10 @@ test "a withdrawal holds when it races with an edit and with another withdrawal"
   play(() => {
     room = Newsroom()
     id = room.file("Rumor", room.city)
+    rewording = room.revision(id, reword)
     simulate(only: [], () => {
       replies = tasks.map_index(3, i => {
-        if i == 0 { return room.ann.post_call(reword(room, id)) }
+        if i == 0 { return room.ann.post_call(rewording) }
         room.eve.post_call(Server.withdrawals.withdraw(id, "Reason {i}"))
       })
 
@@ -120,7 +113,7 @@ test "a withdrawal is saved once, even if the server crashes or its disk fails" 
     _ = simulate(() => same_call.post_call(Server.withdrawals.withdraw(id, "One source")))
     same_call.send(Server.withdrawals.withdraw(id, "One source"))
     expect front_headlines().is_empty()
-    expect room.ann.send(Server.desk_log.about_story(id)).size == 2
+    expect room.history(id).size == 2
   })
 }
 
