@@ -3,24 +3,7 @@
 // or coming, then with 3,000 and six pins in each position, and then with a flood of 8,000 more. It
 // checks the answers, and prints how long each screen's query takes.
 import assert from "node:assert/strict";
-import { spawn } from "node:child_process";
-import { setTimeout as sleep } from "node:timers/promises";
-
-const { PROGRAM, URL: address } = process.env;
-const admin = { email: "admin@example.com", password: "a-long-password" };
-let cookie = "";
-
-async function call(name, args = {}) {
-  const reply = await fetch(`${address}/_calls/${name}`, {
-    method: "POST",
-    headers: { "content-type": "application/json", cookie },
-    body: JSON.stringify(args),
-  });
-  const text = await reply.text();
-  assert.equal(reply.status, 200, `${name}: ${text}`);
-  cookie ||= reply.headers.getSetCookie().map((line) => line.split(";")[0]).join("; ");
-  return JSON.parse(text);
-}
+import { admin, call, serve } from "./server.mjs";
 
 async function timed(name, args) {
   const start = performance.now();
@@ -34,14 +17,6 @@ async function withinASecond(name, args) {
   const answer = await timed(name, args);
   assert.ok(performance.now() - start < 1000, `${name} took over a second`);
   return answer;
-}
-
-async function waitUntilUp() {
-  for (let tries = 0; tries < 300; tries++) {
-    if (await fetch(`${address}/healthz`).then((reply) => reply.ok, () => false)) return;
-    await sleep(100);
-  }
-  assert.fail("the server didn't start");
 }
 
 const minutesFromNow = (minutes) => new Date(Date.now() + minutes * 60_000).toISOString();
@@ -162,17 +137,12 @@ async function checkFlood(topic) {
   assert.deepEqual(stay.placing, { block_title: "Block 0", position: 0, is_pinned: false });
 }
 
-const env = { ...process.env, ADMIN_EMAIL: admin.email, ADMIN_PASSWORD: admin.password };
-const server = spawn(PROGRAM, { env, stdio: "ignore", timeout: 300_000 });
-try {
-  await waitUntilUp();
-  await call("account/sign_in", admin);
+const settings = { ADMIN_EMAIL: admin.email, ADMIN_PASSWORD: admin.password };
+await serve({ settings, seconds: 300 }, async () => {
   const topics = await fillNewsroom();
   await checkScreens();
   await checkTicks();
   await checkLongestStory(topics[0]);
   await checkPins(topics[0]);
   await checkFlood(topics[0]);
-} finally {
-  server.kill();
-}
+});

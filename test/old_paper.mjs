@@ -4,13 +4,11 @@
 // The last build without each of those wrote its folder in old_paper/, and gave the pages that are
 // listed here.
 import assert from "node:assert/strict";
-import { spawn } from "node:child_process";
-import { once } from "node:events";
 import { mkdtempSync, readFileSync, readdirSync, rmSync, writeFileSync } from "node:fs";
 import { tmpdir } from "node:os";
 import { basename, join } from "node:path";
-import { setTimeout as sleep } from "node:timers/promises";
 import { gunzipSync } from "node:zlib";
+import { admin, call, serve } from "./server.mjs";
 
 // One for each hour from the start of 2100. A star marks a pinned story. Budget, which is due at 5,
 // has the first position, a withdrawn story has the second, and Bridge has the last.
@@ -39,21 +37,7 @@ const untickedPages = [
   "-, -, -",
 ];
 
-const { PROGRAM, URL: address } = process.env;
 const hour = (number) => new Date(Date.UTC(2100, 0, 1, number)).toISOString();
-let cookie = "";
-
-async function call(name, args = {}) {
-  const reply = await fetch(`${address}/_calls/${name}`, {
-    method: "POST",
-    headers: { "content-type": "application/json", cookie },
-    body: JSON.stringify(args),
-  });
-  const text = await reply.text();
-  assert.equal(reply.status, 200, `${name}: ${text}`);
-  cookie ||= reply.headers.getSetCookie().map((line) => line.split(";")[0]).join("; ");
-  return JSON.parse(text);
-}
 
 async function placesAt(number) {
   const { blocks } = await call("desk/preview", { time: hour(number) });
@@ -68,24 +52,7 @@ async function checkPages(expected) {
   }
 }
 
-async function serve(folder, scene, email = "admin@example.com") {
-  const env = { ...process.env, DATA: folder };
-  const server = spawn(PROGRAM, { env, stdio: "ignore", timeout: 60_000 });
-  const exit = once(server, "exit");
-  try {
-    for (let tries = 0; tries < 300; tries++) {
-      if (await fetch(`${address}/healthz`).then((reply) => reply.ok, () => false)) break;
-      await sleep(100);
-    }
-    cookie = "";
-    await call("account/sign_in", { email, password: "a-long-password" });
-    await scene();
-  } finally {
-    server.kill();
-    await exit;
-  }
-}
-
+// Gives `use` the settings for a server that opens a copy of the paper.
 async function withCopyOf(paper, use) {
   const saved = join(import.meta.dirname, "old_paper", paper);
   const folder = mkdtempSync(join(tmpdir(), "paper-"));
@@ -93,14 +60,14 @@ async function withCopyOf(paper, use) {
     for (const name of readdirSync(saved)) {
       writeFileSync(join(folder, basename(name, ".gz")), gunzipSync(readFileSync(join(saved, name))));
     }
-    await use(folder);
+    await use({ DATA: folder });
   } finally {
     rmSync(folder, { recursive: true });
   }
 }
 
-await withCopyOf("before_pin_times", async (folder) => {
-  await serve(folder, async () => {
+await withCopyOf("before_pin_times", async (settings) => {
+  await serve({ settings }, async () => {
     await checkPages(pages);
     const { rows } = await call("desk_log/list", { query: {} });
     assert.equal(rows[1].what, "Pinned to Top, position 2");
@@ -109,11 +76,11 @@ await withCopyOf("before_pin_times", async (folder) => {
     assert.deepEqual(spot.pins.map((pin) => pin.times), [{}]);
     await call("pins/retime", { seen: spot, chosen: spot.pins[0], times: { until: hour(3) } });
   });
-  await serve(folder, () => checkPages(pages.with(3, "Bake sale, Fair, Bridge, -")));
+  await serve({ settings }, () => checkPages(pages.with(3, "Bake sale, Fair, Bridge, -")));
 });
 
-await withCopyOf("before_topic_only", async (folder) => {
-  await serve(folder, async () => {
+await withCopyOf("before_topic_only", async (settings) => {
+  await serve({ settings }, async () => {
     await checkPages(untickedPages);
     const { rows } = await call("stories/list", { query: {} });
     const filings = await Promise.all(rows.map(({ id }) => call("filing/to_edit", { id })));
@@ -124,11 +91,11 @@ await withCopyOf("before_topic_only", async (folder) => {
     await call("filing/revise", { id: rows[0].id, change: { was, now: { ...was, is_topic_only: true } } });
   });
   const ticked = ["Fair, Budget, Bridge", "Bridge*, Fair, Budget", "Fair, Budget, Bridge"];
-  await serve(folder, () => checkPages(untickedPages.toSpliced(4, 3, ...ticked)));
+  await serve({ settings }, () => checkPages(untickedPages.toSpliced(4, 3, ...ticked)));
 });
 
 // Ann, a reporter, had added a blank Braille cell to her name.
-await withCopyOf("before_name_rule", async (folder) => {
+await withCopyOf("before_name_rule", async (settings) => {
   const name = "Ann\u2800";
   const bylines = async () => (await placesAt(2)).map((it) => it.story.author);
   const annsDay = async () => {
@@ -141,5 +108,5 @@ await withCopyOf("before_name_rule", async (folder) => {
     await call("account/rename", { name: { was: name, now: "Ann" } });
     assert.deepEqual(await bylines(), ["Ann", "Ann"]);
   };
-  await serve(folder, annsDay, "ann@example.com");
+  await serve({ settings, user: { ...admin, email: "ann@example.com" } }, annsDay);
 });
