@@ -115,6 +115,25 @@ test "nothing is compared if a colleague changed only the headline, and the writ
   })
 }
 
+test "a writer keeps her own headline and a colleague's story, and each is compared until then" {
+  play(() => {
+    (room, id) = newsroom_with("It's out.")
+    tab = edit_form(room.ann, id)
+    tab.type("Headline", "Audit is late")
+    tab.type("Story", "By Ann.")
+    eve_saves_first(room, id, it => { (it.headline, it.body) = ("City audit", "By Eve.") })
+    tab.click("Save")
+    expect shown(tab, "headline") == (["City audit"], ["Audit is late"])
+    expect shown(tab, "story") == (["By Eve."], ["By Ann."])
+
+    tab.click(css(".words:has(input) button", text: "Keep mine"))
+    expect shown(tab, "headline") == ([], []) and shown(tab, "story") == (["By Eve."], ["By Ann."])
+    tab.click("Use theirs")
+    tab.click("Save")
+    expect (room.saved(id).headline, room.saved(id).body) == ("Audit is late", "By Eve.")
+  })
+}
+
 // ## Any two edits
 
 // What one person does to a paragraph. Both may make the same `:corrected`.

@@ -6,7 +6,7 @@ import server/scenarios { anonymous, wait }
 import ./account { sign_in_by_form }
 import ./main { play }
 import ./newsroom { Newsroom, edit_form, oclock, start_field, tab_in, wait_until }
-import ./paper
+import ./paper { front_headlines }
 import ./stories
 
 with scenarios, test_tabs
@@ -85,6 +85,41 @@ test "a scheduled story stays so unless whoever moves it into the past agrees" {
     save(tab)
     tab.click("Publish it now")
     expect runs(room) == [(oclock(14), oclock(38))] and readers_have_a_story(room)
+  })
+}
+
+test "no part of an edit is saved or logged until its writer agrees to its time" {
+  play(() => {
+    room = Newsroom.at(14)
+    id = room.file("Lottery", room.city, from: 30, until: 38)
+    (tab, was, logged) = (edit_form(room.ann, id), room.saved(id), room.log_size())
+    tab.type("Headline", "Lottery numbers")
+    tab.type("Topic", "Sport")
+    tab.click("Topic page only")
+    tab.type(start_field, "2027-03-01T06:00")
+    save(tab)
+    expect is_asking_about(tab, "Mar 1, 2027, 6:00 AM")
+    expect not room.is_readable(id) and room.saved(id) == was and room.log_size() == logged
+
+    tab.click("Publish it now")
+    expect room.is_readable(id) and front_headlines() == []
+    expect room.log()[..2].map(line => copy line.1)
+      == ["Ticked “Topic page only”", "Changed the words and the topic and the times"]
+  })
+}
+
+test "nobody is asked about a withdrawn story, which readers still can't open" {
+  play(() => {
+    room = Newsroom.at(14)
+    id = room.file("Verdict", room.city, from: 30, until: 38)
+    room.withdraw(id)
+    tab = edit_form(room.eve, id)
+    tab.type(start_field, "2027-03-01T06:00")
+    save(tab)
+    expect not is_asking(tab) and runs(room) == [(oclock(14), oclock(38))]
+    expect tab.texts(css(".facts dd"))[0] == "Withdrawn" and not room.is_readable(id)
+    room.restore(id)
+    expect room.is_readable(id)
   })
 }
 

@@ -1,7 +1,7 @@
 import test_tabs { css }
 import extra/data_table { Query }
 import server/scenarios { anonymous, wait }
-import ./account { joined }
+import ./account { joined, sign_in_by_form, signed_in }
 import ./main { play }
 import ./newsroom { Newsroom, edit_form, filing_of, oclock, start_field }
 import ./stories
@@ -128,6 +128,28 @@ test "a story that's half written outlasts a reload, and isn't discarded by one 
     tab.click("Discard it")
     tab.click("File a story")
     expect tab.value("Story") == ""
+  })
+}
+
+test "a story that's half written is hidden when its writer's session ends, and then comes back"
+    with test_tabs {
+  play(() => {
+    room = Newsroom.at(14)
+    tab = room.ann.open_tab("/desk/stories/new")
+    tab.type("Headline", "Budget passes")
+    tab.type("Story", "It passed.")
+    tab.type("Topic", "City")
+    signed_in("Ann").send(Server.account.change_password("a-password", "another-password"))
+    wait(each(10s, 2m))
+    expect tab.is_visible("Sign in") and not tab.screen().contains("It passed.")
+    expect not tab.screen().contains("Budget passes")
+
+    sign_in_by_form(tab, "Ann", "another-password")
+    if tab.is_visible("Continue here") { tab.click("Continue here") }
+    expect (tab.value("Headline"), tab.value("Story")) == ("Budget passes", "It passed.")
+    tab.click("File story")
+    [filed] = room.eve.send(Server.stories.list(Query {})).rows else panic("there should be one")
+    expect (filed.headline, filed.author) == ("Budget passes", "Ann") and filed.status is :live
   })
 }
 

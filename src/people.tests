@@ -41,6 +41,32 @@ test "an admin invites someone as an editor, demotes them, and disables them"
   })
 }
 
+test "deleting an invitation frees its name" with scenarios, test_tabs {
+  play(() => {
+    ((eve, _), (ann, _)) = (invited("Eve", :editor), invited("Ann"))
+    eve.send(Server.people.invite("Zed", "zed@example.com", :reporter))
+    renaming = Server.account.rename(Edit.of("Ann", "Zed"))
+    expect ann.send(renaming) fails e and e.message == "Someone else in the newsroom has that name."
+
+    tab = eve.open_tab("/people")
+    tab.click("Delete zed@example.com")
+    expect not tab.screen().contains("Zed") and eve.send(Server.people.list()).size == 3
+    expect ann.send(renaming) == "Zed"
+  })
+}
+
+test "a disabled reporter can't sign in, and has their old password once they're enabled"
+    with scenarios, test_tabs {
+  play(() => {
+    ((eve, _), _) = (invited("Eve", :editor), invited("Bo"))
+    tab = eve.open_tab("/people")
+    tab.click("Disable Bo@example.com")
+    expect anonymous().send(Server.account.sign_in("Bo@example.com", "a-password")) fails _
+    tab.click("Enable Bo@example.com")
+    expect signed_in("Bo").send(Server.account.me()).name == "Bo"
+  })
+}
+
 test "editors can't give a role, or change their equals or an admin" with scenarios {
   play(() => {
     ((ann, _), _) = (invited("ann", :editor), invited("bo", :editor))

@@ -1,10 +1,11 @@
 // What the newsroom's screens show of pins that have times, and how an editor sets them there.
-import calls { Seen }
+import calls { Edit, Seen }
 import test_tabs { BrowserTab, css, role }
 import server/scenarios { wait }
 import ./blocks
+import ./layout { Settings }
 import ./main { play }
-import ./newsroom { hours, oclock, wait_until }
+import ./newsroom { Newsroom, hours, oclock, wait_until }
 import ./night { night, night_with_morning_lead }
 import ./paper { front_headlines }
 import ./schedule { Pin, Times }
@@ -319,5 +320,39 @@ test "pins that are thousands of years off are listed like any other" {
     far = room.file("Comet", room.city, from: 22, until: 60_000_000)
     for from in [50_000_000, 50_000_001] { room.pin(1, far, hours(from, from + 1)) }
     expect standings(room.eve.open_tab("/desk")) == [holds, not_begun, not_begun]
+  })
+}
+
+// ## A position's name
+
+fn change_top(room: Newsroom, settings: Settings) {
+  top = room.top()
+  _ = room.eve.send(Server.blocks.change(top.id, Edit.of(top.settings, settings)))
+}
+
+test "every screen names a position by its block's present title, but the log keeps the old one" {
+  play(() => {
+    room = Newsroom.at(14)
+    bridge = room.file("Bridge", room.city, until: 38)
+    change_top(room, Settings { title: "Top", size: 12 })
+    room.pin(11, bridge)
+    room.pin(11, room.file("Budget", room.city, from: 30, until: 38), hours(29, none))
+    change_top(room, Settings { title: "Lead", size: 12 })
+
+    tab = room.eve.open_tab("/desk/stories/{bridge}")
+    expect tab.texts(css(".reason")) == ["On the page Pinned to Lead, position 12."]
+    tab.click("Outlook")
+    expect tab.has_text(css(".unready-pins"), "Budget is pinned to Lead, position 12 from")
+    tab.click("Desk")
+    tab.click("More for Lead, position 12")
+    tab.click("Choose a story to pin…")
+    expect tab.texts(css("dialog h2")) == ["Pin to Lead, position 12"]
+    tab.type("Find a story", "Budget")
+    tab.press("enter")
+    expect tab.texts(css("dialog h2")) == ["Pin “Budget” to Lead, position 12"]
+
+    expect room.refusal(() => room.pin(0, bridge, hours(15, none))).message
+      == "That would overlap this story's pin in Lead, position 12."
+    expect room.log().count(line => line.1 == "Pinned to Top, position 12") == 2
   })
 }
