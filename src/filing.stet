@@ -31,6 +31,14 @@ fn Filing.article(self) -> Article {
   Article { headline: @headline, summary: @summary, body: @body }
 }
 
+fn Filing.has_same_words_as(self, other: Filing) -> Bool {
+  @headline == other.headline and @summary == other.summary and @body == other.body
+}
+
+fn Filing.has_same_times_as(self, other: Filing) -> Bool {
+  @appears_at == other.appears_at and @expires_at == other.expires_at
+}
+
 // With `asks_first`, this and `revise` refuse an earliest time that may be a slip in the date.
 export mutation add(
   user: User,
@@ -53,8 +61,7 @@ export mutation add(
   id = tx.new_id()
   db.stories.insert(id, new)
   db.articles.insert(id, state.for_staff(filing.article()))
-  desk_log.write(edit db, edit tx, "Filed the story", id)
-  if is_topic_only { log_box(edit db, edit tx, id, is_topic_only) }
+  for line in log_lines(none, filing) { desk_log.write(edit db, edit tx, line, id) }
   id
 }
 
@@ -111,45 +118,19 @@ export mutation revise(
   claim db.stories.row(id)?.withdrawal == (old db).stories.row(id)?.withdrawal
 
   saved = access.story_to_edit(db, user, id)
-  article = access.article(db, user, id)
-  typed = change.over(Filing(saved, article))
+  was = Filing(saved, access.article(db, user, id))
+  typed = change.over(was)
   access.locks_for(db, user, id, tx.now).check(saved, typed.appears_at, typed.expires_at)
   filing = checked(db, typed, saved, tx.now)
-  if filing == Filing(saved, article) { return filing }
+  if filing == was { return filing }
 
-  Filing { topic_id, appears_at, expires_at, is_topic_only, .. } = filing
-  revised_at: Moment? = if filing.article() == article { saved.revised_at } else { tx.now }
-  has_new_times = (appears_at, expires_at) != (saved.appears_at, saved.expires_at)
-  is_retimed = saved.is_retimed or (has_new_times and access.is_editor(user))
-  new = Story { ..saved, topic_id, appears_at, expires_at, revised_at, is_retimed, is_topic_only }
+  new = revised(saved, was, filing, user, tx.now)
   if asks_first { check_for_slip(typed.appears_at, saved, new, tx.now) }
 
   db.stories.put(id, new)
   db.articles.put(id, state.for_staff(filing.article()))
-
-  changed = changed_parts(Filing(saved, article), filing)
-  if not changed.is_empty() {
-    desk_log.write(edit db, edit tx, "Changed {changed.join(" and ")}", id)
-  }
-
-  if is_topic_only != saved.is_topic_only { log_box(edit db, edit tx, id, is_topic_only) }
+  for line in log_lines(was, filing) { desk_log.write(edit db, edit tx, line, id) }
   filing
-}
-
-fn log_box(edit db: State, edit tx: Tx, id: Text, is_ticked: Bool) {
-  verb = if is_ticked { "Ticked" } else { "Cleared" }
-  desk_log.write(edit db, edit tx, "{verb} “Topic page only”", id)
-}
-
-fn changed_parts(was: Filing, now: Filing) -> List<Text> {
-  var parts = List<Text>()
-  if was.article() != now.article() { parts.push("the words") }
-  if was.topic_id != now.topic_id { parts.push("the topic") }
-  if (was.appears_at, was.expires_at) != (now.appears_at, now.expires_at) {
-    parts.push("the times")
-  }
-
-  parts
 }
 
 // Returns the filing as it should be saved, or fails with a message for the field that's wrong.
@@ -169,16 +150,53 @@ fn checked(db: State, typed: Filing, saved: Story?, now: Moment) -> Filing {
   Filing { ..typed, appears_at }
 }
 
+// The story as an edit leaves it, marked if its words have changed or an editor has retimed it.
+fn revised(saved: Story, was: Filing, filing: Filing, user: User, now: Moment) -> Story {
+  Filing { topic_id, appears_at, expires_at, is_topic_only, .. } = filing
+  revised_at: Moment? = if filing.has_same_words_as(was) { saved.revised_at } else { now }
+  is_retimed = saved.is_retimed or (access.is_editor(user) and not filing.has_same_times_as(was))
+  Story { ..saved, topic_id, appears_at, expires_at, is_topic_only, revised_at, is_retimed }
+}
+
+// How far past a typed time can be before it's asked about. It's a rule of its own, and needn't
+// equal time_locks.stet's `grace_minutes`, which is how long a writer has to redate a story.
+const slip_margin = 10m
+
 // An earliest time that's well past may be a slip in the date. So if it would give readers a story
 // that they can't open now, this fails, and the form asks whether that's meant.
 fn check_for_slip(typed: Moment, saved: Story?, new: Story, now: Moment) {
   is_released = new.is_live(now) and saved?.is_live(now) != true
-  if is_released and typed != saved?.appears_at and typed < now - 10m {
+  if is_released and typed != saved?.appears_at and typed < now - slip_margin {
     fail calls.invalid(
       "That time has passed, so readers would get the story at once.",
       field: "appears_at",
     ).with_code(dating.may_be_a_slip)
   }
+}
+
+// What the log says of a save, in order. `was` is none for a new story.
+fn log_lines(was: Filing?, filing: Filing) -> List<Text> {
+  var lines = List<Text>()
+  if was is some(before) {
+    parts = changed_parts(before, filing)
+    if not parts.is_empty() { lines.push("Changed {parts.join(" and ")}") }
+  } else {
+    lines.push("Filed the story")
+  }
+
+  if filing.is_topic_only != (was?.is_topic_only else false) {
+    lines.push("{if filing.is_topic_only { "Ticked" } else { "Cleared" }} “Topic page only”")
+  }
+
+  lines
+}
+
+fn changed_parts(was: Filing, filing: Filing) -> List<Text> {
+  var parts = List<Text>()
+  if not filing.has_same_words_as(was) { parts.push("the words") }
+  if filing.topic_id != was.topic_id { parts.push("the topic") }
+  if not filing.has_same_times_as(was) { parts.push("the times") }
+  parts
 }
 
 // Ticking or clearing the box never changes when readers can open a story. The claims in paper.stet
