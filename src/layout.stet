@@ -1,6 +1,7 @@
 // The front page's layout: its blocks in order of priority, and what's pinned in each.
 import calls
 import server/store
+import ../share/places { place_name }
 import ./assembly { Stories }
 import ./schedule { Pin, max_pins }
 
@@ -273,10 +274,6 @@ fn Layout.check_story_is_free(self, pin: Pin) {
       }
     }
   }
-}
-
-pub fn place_name(block_title: Str, position: Int) -> Text {
-  "{block_title}, position {position + 1}"
 }
 
 // ## Words for the claims

@@ -1,9 +1,10 @@
 // The next 24 hours, so that an editor can go home knowing what the page will do.
 import server/backend { Now, User }
+import ../share/places { place_name }
 import ./access
 import ./edition { Place }
 import ./forecast { Forecast, Spell }
-import ./layout { Block, place_name }
+import ./layout { Block }
 import ./state { State }
 import ./stories { Brief }
 import ./verdict { Placing }

@@ -1,10 +1,11 @@
 // Pinning a story to a position, and unpinning it.
 import calls { Seen }
 import server/backend { Now, Staff, Tx, User }
+import ../share/places { place_name }
 import ./access
 import ./desk_log
 import ./edition
-import ./layout { Block, Layout, PlacedPin, place_name }
+import ./layout { Block, Layout, PlacedPin }
 import ./page_rules
 import ./schedule { Pin, Times }
 import ./state { State }

@@ -1,6 +1,7 @@
 // A made-up harbor town's paper, for trying the app out.
 import calls
 import server/backend { Staff, Tx, User }
+import ../share/places { place_name }
 import ./access
 import ./desk_log
 import ./layout { Block, Settings }
@@ -51,12 +52,8 @@ export mutation load(admin: Staff, edit db: State, edit tx: Tx) {
     id = add_story(edit db, edit tx, line, topic_ids)
     if number == 0 {
       db.layout.add_pin(0, 0, Pin { story_id: id })
-      desk_log.write(
-        edit db,
-        edit tx,
-        "Pinned to {layout.place_name(db.layout.blocks[0].title, 0)}",
-        id,
-      )
+      place = place_name(db.layout.blocks[0].title, 0)
+      desk_log.write(edit db, edit tx, "Pinned to {place}", id)
     }
   }
 }

@@ -1,5 +1,6 @@
 // Each block's positions, with the story and the pins that are in each.
 import icons { Icon }
+import ../../share/places { place_name }
 import ../../src/desk { DeskBlock, DeskPlace }
 import ./pin_dialog { Plan }
 import ./pin_list { PinList }
@@ -42,7 +43,7 @@ view BlockCard(entry: DeskBlock, at: Moment, is_now: Bool, may_change: Bool, on.
       for place in entry.places key place.spot.position {
         <PlaceRow
           place={place}
-          name="{@title}, position {place.spot.position + 1}"
+          name={place_name(@title, place.spot.position)}
           at={at}
           is_now={is_now}
           may_change={may_change}

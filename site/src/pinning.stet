@@ -6,6 +6,7 @@ import widgets/combobox
 import widgets/dialog
 import widgets/menus
 import widgets/toasts
+import ../../share/places { place_name }
 import ../../src/desk { DeskBlock, DeskPin, DeskPlace }
 import ../../src/pins { Spot }
 import ../../src/stories { Brief }
@@ -125,7 +126,7 @@ pub view PinMenu(story: Brief, blocks: [DeskBlock], on.plan: Plan) {
       <menus.Submenu>
         view label() { {entry.block.settings.title} }
         for place in entry.places key place.spot.position {
-          name = "{entry.block.settings.title}, position {place.spot.position + 1}"
+          name = place_name(entry.block.settings.title, place.spot.position)
           <menus.MenuItem on.click={on.plan(Plan { place, name, story })}>
             "Position {place.spot.position + 1}…"
           </menus.MenuItem>

@@ -1,7 +1,8 @@
 // Puts a story's verdict into words.
 import locale
+import ../../share/places { place_name }
 import ../../src/desk { Explained }
-import ../../src/verdict { Crowd, Placing, Verdict }
+import ../../src/verdict { Crowd, Verdict }
 import ./times
 
 table heading(verdict: Verdict) -> (Str, Literal) {
@@ -23,8 +24,10 @@ pub view Reason(explained: Explained, at: Moment) {
 fn sentence(explained: Explained, at: Moment) -> Text {
   story = explained.story
   match explained.verdict {
-    :placed(placing) =>
-      "{if placing.is_pinned { "Pinned to" } else { "In" }} {place_name(placing)}."
+    :placed(placing) => {
+      place = place_name(placing.block_title, placing.position)
+      if placing.is_pinned { "Pinned to {place}." } else { "In {place}." }
+    }
     :withdrawn => "It stays off until an editor restores it."
     :too_early => "It can't appear before {times.when(story.appears_at, at)}."
     :expired => "Its run ended at {times.when(story.expires_at, at)}."
@@ -32,10 +35,6 @@ fn sentence(explained: Explained, at: Moment) -> Text {
     :no_block => "No block takes {story.topic} stories."
     :crowded_out(crowd) => crowding(crowd)
   }
-}
-
-pub fn place_name(placing: Placing) -> Text {
-  "{placing.block_title}, position {placing.position + 1}"
 }
 
 fn crowding(crowd: Crowd) -> Text {

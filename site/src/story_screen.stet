@@ -2,6 +2,7 @@
 import calls
 import icons { Icon }
 import locale
+import ../../share/places { place_name }
 import ../../src/account
 import ../../src/desk
 import ../../src/desk_log { Line }
@@ -9,7 +10,7 @@ import ../../src/outlook { Stay }
 import ../../src/stories { Details }
 import ../../src/withdrawals
 import ./newsroom { Newsroom }
-import ./reasons { Reason, place_name }
+import ./reasons { Reason }
 import ./story_parts { Paragraphs, StatusBadge }
 import ./time_picker { TimeField }
 import ./times
@@ -84,7 +85,8 @@ view Stays(forecast: List<Stay>?, now: Moment) {
       some([]) => <p class="muted">"As things stand, it won't be on the front page."</p>
       some(stays) => <ul class="list stays">
         for i, stay in stays key i {
-          <li>"{place_name(stay.placing)}, {times.period(stay.from, stay.until, now)}"</li>
+          place = place_name(stay.placing.block_title, stay.placing.position)
+          <li>"{place}, {times.period(stay.from, stay.until, now)}"</li>
         }
       </ul>
     }
