@@ -24,42 +24,42 @@ pub fn assemble(slots: [Slot], stories: Stories, at: Moment) -> List<Text?> {
 
   // A live pinned story keeps its position. If it were pinned twice, it would get the first.
   claim every i in 0..slots.size {
-    if has_live_pin(slots, i, stories, at) { result[i] == slots[i].pin }
+    if has_live_holder(slots, i, stories, at) { result[i] == slots[i].holder_id }
   }
 
   // Any other slot only gets a story of its topic, and never one that's for its topic's page only.
   claim every i in 0..slots.size {
-    has_live_pin(slots, i, stories, at) or suits(result[i], slots[i], stories, at)
+    has_live_holder(slots, i, stories, at) or suits(result[i], slots[i], stories, at)
   }
 
   // And it passes over a story only if that's pinned, is higher up, or is older than its own.
   claim every i in 0..slots.size {
     every id, _ in stories {
-      if not has_live_pin(slots, i, stories, at) and suits(id, slots[i], stories, at) {
-        (any j in 0..slots.size { result[j] == id and (j <= i or slots[j].pin == id) })
+      if not has_live_holder(slots, i, stories, at) and suits(id, slots[i], stories, at) {
+        (any j in 0..slots.size { result[j] == id and (j <= i or slots[j].holder_id == id) })
           or is_newer(stories, result[i], id)
       }
     }
   }
 
-  fill(place_pins(slots, stories, at), slots, stories, at)
+  fill(holders_only(slots, stories, at), slots, stories, at)
 }
 
-fn place_pins(slots: [Slot], stories: Stories, at: Moment) -> List<Text?> {
+fn holders_only(slots: [Slot], stories: Stories, at: Moment) -> List<Text?> {
   claim result.size == slots.size
   claim every i in 0..slots.size {
-    result[i] == if has_live_pin(slots, i, stories, at) { slots[i].pin } else { none }
+    result[i] == if has_live_holder(slots, i, stories, at) { slots[i].holder_id } else { none }
   }
 
-  List.filled_by(slots.size, i => live_pin(slots, i, stories, at))
+  List.filled_by(slots.size, i => live_holder(slots, i, stories, at))
 }
 
-fn live_pin(slots: [Slot], i: Size, stories: Stories, at: Moment) -> Text? {
+fn live_holder(slots: [Slot], i: Size, stories: Stories, at: Moment) -> Text? {
   require i < slots.size
 
-  id = try slots[i].pin
+  id = try slots[i].holder_id
   story = try stories.get(id)
-  if story.is_live(at) and slots[..i].all(above => above.pin != id) { id } else { none }
+  if story.is_live(at) and slots[..i].all(above => above.holder_id != id) { id } else { none }
 }
 
 // Gives each empty slot in turn the newest story that's left for it.
@@ -171,12 +171,12 @@ spec fn suits(placed: Text?, slot: Slot, stories: Stories, at: Moment) -> Bool {
     and slot.takes(story.topic_id)
 }
 
-spec fn has_live_pin(slots: [Slot], i: Int, stories: Stories, at: Moment) -> Bool {
+spec fn has_live_holder(slots: [Slot], i: Int, stories: Stories, at: Moment) -> Bool {
   0 <= i < slots.size
-    and slots[i].pin is some(id)
+    and slots[i].holder_id is some(id)
     and stories.get(id) is some(story)
     and story.is_live(at)
-    and every j in 0..i { slots[j].pin != id }
+    and every j in 0..i { slots[j].holder_id != id }
 }
 
 pub spec fn is_newer(stories: Stories, placed: Text?, other_id: Text) -> Bool {

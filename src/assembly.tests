@@ -25,10 +25,10 @@ pub fn sample_layout() -> Layout {
   Layout { blocks }
 }
 
-// The city's slots have these pins, even if their stories aren't live.
+// These stories are pinned to the city's slots, even if they aren't live.
 pub fn sample_slots(city_pins: List<Text?> = [none, none]) -> List<Slot> {
   var slots = sample_layout().slots(Stories(), hour(0))
-  for i, pin in city_pins { slots[2 + i].pin = pin }
+  for i, id in city_pins { slots[2 + i].holder_id = id }
   slots
 }
 
@@ -81,7 +81,7 @@ data DrawnStory {
   is_topic_only: Bool,
 }
 
-data DrawnSlot { topic: Few?, pin: StoryNumber? }
+data DrawnSlot { topic: Few?, holder: StoryNumber? }
 pub data Drawn { drawn_stories: List<DrawnStory>, drawn_slots: List<DrawnSlot> }
 
 pub fn Drawn.stories(self) -> Stories {
@@ -101,7 +101,7 @@ pub fn Drawn.slots(self) -> List<Slot> {
     block_title: "",
     position: 0,
     topic_id: drawn.topic.map(topic => "{topic}"),
-    pin: drawn.pin.map(number => "{number}"),
+    holder_id: drawn.holder.map(number => "{number}"),
   })
 }
 
@@ -110,7 +110,7 @@ pub fn plain_page(slots: [Slot], stories: Stories, at: Moment) -> List<Text?> {
   var queue = List<(Moment, Text, Text)>()
   for id, story in stories {
     // Unless it's pinned, a ticked story might as well not be there.
-    if story.is_topic_only and not slots.any(slot => slot.pin == id) { continue }
+    if story.is_topic_only and not slots.any(slot => slot.holder_id == id) { continue }
     if story.withdrawal is none and story.appears_at <= at < story.expires_at {
       queue.push((story.appears_at, id, story.topic_id))
     }
@@ -118,9 +118,9 @@ pub fn plain_page(slots: [Slot], stories: Stories, at: Moment) -> List<Text?> {
 
   var page: List<Text?> = List.filled(slots.size, none)
   for (_, id, topic_id) in queue.sorted().reversed() {
-    var place = slots.find_where(slot => slot.pin == id)
+    var place = slots.find_where(slot => slot.holder_id == id)
     for i, slot in slots {
-      is_held = queue.any(it => slots.find_where(other => other.pin == it.1) == i)
+      is_held = queue.any(it => slots.find_where(other => other.holder_id == it.1) == i)
       is_open = page[i] is none and not is_held and (slot.topic_id else topic_id) == topic_id
       if place is none and is_open { place = i }
     }

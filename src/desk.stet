@@ -97,7 +97,7 @@ fn standing(pin: Pin, status: Status, place: Place, at: Moment) -> Standing {
     :expired => :expired
     :scheduled | :live if not pin.times.has_begun(at) => :not_begun
     :scheduled => :too_early
-    :live => if place.slot.pin == pin.story_id { :holds } else { :overtaken }
+    :live => if place.slot.holder_id == pin.story_id { :holds } else { :overtaken }
   }
 }
 

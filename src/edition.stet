@@ -9,9 +9,9 @@ import ./state { State }
 pub data Place { slot: Slot, story_id: Text? }
 
 pub fn Place.is_pinned(self) -> Bool {
-  claim result == (@slot.pin is some(id) and @story_id == id)
+  claim result == (@slot.holder_id is some(id) and @story_id == id)
 
-  @story_id is not none and @story_id == @slot.pin
+  @story_id is not none and @story_id == @slot.holder_id
 }
 
 pub data Edition { at: Moment, places: List<Place> }
@@ -39,7 +39,7 @@ pub fn Edition.of(db: State, at: Moment) -> Edition {
   prove every b in 0..db.layout.blocks.size {
     every p in 0..db.layout.blocks[b].pins.size {
       if db.is_valid() {
-        slots.get(db.layout.start_of(b) + p)?.pin
+        slots.get(db.layout.start_of(b) + p)?.holder_id
           == page_rules.holder(db, db.layout.blocks[b].pins[p], at)
       }
     }
@@ -50,13 +50,15 @@ pub fn Edition.of(db: State, at: Moment) -> Edition {
   // No story holds two positions, since it has only one pin running.
   prove every i in 0..slots.size {
     every j in 0..i {
-      if db.is_valid() { slots[i].pin is none or slots[i].pin != slots[j].pin }
+      if db.is_valid() {
+        slots[i].holder_id is none or slots[i].holder_id != slots[j].holder_id
+      }
     }
   }
 
   // `assemble` speaks of slots. These two steps put "pinned" and "higher up" in terms of blocks.
   prove every slot in slots {
-    if db.is_valid() and slot.pin is some(id) { page_rules.holds_a_position(db, id, at) }
+    if db.is_valid() and slot.holder_id is some(id) { page_rules.holds_a_position(db, id, at) }
   }
 
   prove every b in 0..db.layout.blocks.size {
@@ -119,7 +121,7 @@ pub spec fn Edition.has_slots_of(self, layout: Layout) -> Bool {
 pub spec fn Edition.has_holders_of(self, db: State) -> Bool {
   every b in 0..db.layout.blocks.size {
     every p in 0..db.layout.blocks[b].pins.size {
-      @places.get(db.layout.start_of(b) + p)?.slot.pin
+      @places.get(db.layout.start_of(b) + p)?.slot.holder_id
         == page_rules.holder(db, db.layout.blocks[b].pins[p], @at)
     }
   }

@@ -72,7 +72,7 @@ test "readers, the desk and the outlook agree with a plain model after each step
 fn Shift.add_block(edit self, title: Str, topic_id: Text?) {
   block_id = @room.add_block(title, topic_id, 2)
   for position in 0..2 {
-    @slots.push(Slot { block_id, block_title: title, position, topic_id, pin: none })
+    @slots.push(Slot { block_id, block_title: title, position, topic_id, holder_id: none })
   }
 }
 
@@ -258,7 +258,7 @@ fn Shift.holder(self, slot: Slot, hour: Int) -> Planned? {
 }
 
 fn Shift.page(self, hour: Int) -> List<Text?> {
-  held = @slots.map(slot => Slot { ..slot, pin: @holder(slot, hour)?.story_id })
+  held = @slots.map(slot => Slot { ..slot, holder_id: @holder(slot, hour)?.story_id })
   plain_page(held, @filed, oclock(hour))
 }
 

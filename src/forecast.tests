@@ -15,7 +15,7 @@ data DrawnPin { slot: Hour, story: Hour, from: Hour?, until: Hour? }
 
 // Each slot is a block of its own.
 fn layout_of(slots: [layout.Slot], timed: [DrawnPin]) -> Layout {
-  var blocks = slots.map(slot => block_of("top", slot.topic_id, [slot.pin]))
+  var blocks = slots.map(slot => block_of("top", slot.topic_id, [slot.holder_id]))
   for it in timed {
     if it.slot < blocks.size {
       blocks[it.slot].pins[0].push(pin_of("{it.story}", it.from, it.until))

@@ -127,8 +127,14 @@ pub fn Layout.move(edit self, block_id: Str, above: Str?) {
 }
 
 // A place on the page for one story, at some moment. `position` counts from 0 within its block, and
-// `pin` is the id of the story whose pin holds it then, if one does.
-pub data Slot { block_id: Text, block_title: Text, position: Size, topic_id: Text?, pin: Text? }
+// `holder_id` is the id of the story whose pin holds it then, if one does.
+pub data Slot {
+  block_id: Text,
+  block_title: Text,
+  position: Size,
+  topic_id: Text?,
+  holder_id: Text?,
+}
 
 pub fn Slot.takes(self, topic_id: Str) -> Bool {
   claim result == (@topic_id is none or @topic_id == topic_id)
@@ -144,7 +150,7 @@ pub fn Layout.slots(self, stories: Stories, at: Moment) -> List<Slot> {
   claim @is_laid_out_as(result)
   claim every b in 0..@blocks.size {
     every p in 0..@blocks[b].pins.size {
-      result.get(@start_of(b) + p)?.pin
+      result.get(@start_of(b) + p)?.holder_id
         == schedule.holder(@blocks[b].pins[p], stories, at)?.story_id
     }
   }
@@ -157,7 +163,7 @@ pub fn Layout.slots(self, stories: Stories, at: Moment) -> List<Slot> {
         block_title: block.title,
         position,
         topic_id: block.topic_id,
-        pin: schedule.holder(pins, stories, at)?.story_id,
+        holder_id: schedule.holder(pins, stories, at)?.story_id,
       })
     }
   }

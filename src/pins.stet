@@ -193,7 +193,7 @@ fn check_times(typed: Times, saved: Times, now: Moment) {
     fail calls.invalid("Until has to be in the future.", field: "until")
   }
 
-  if typed.ends_before(typed) {
+  if typed.from is some(from) and typed.until is some(until) and until <= from {
     fail calls.invalid("Until has to be after From.", field: "until")
   }
 }

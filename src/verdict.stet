@@ -90,7 +90,7 @@ pub proof fn verdicts_are_true(
     :no_block => every slot in slots { not slot.takes(story.topic_id) }
     :crowded_out(_) => every place in page.places {
       if place.slot.takes(story.topic_id) {
-        (place.story_id is not none and place.story_id == place.slot.pin)
+        (place.story_id is not none and place.story_id == place.slot.holder_id)
           or is_newer(stories, place.story_id, id)
       }
     }
@@ -142,7 +142,7 @@ pub spec fn Verdict.is_true_of(self, page: Edition, db: State, id: Text) -> Bool
       place.story_id == id
         and told.block_title == place.slot.block_title
         and told.position == place.slot.position
-        and told.is_pinned == (place.slot.pin == id)
+        and told.is_pinned == (place.slot.holder_id == id)
     }
     :withdrawn => story.withdrawal is not none
     :too_early => story.withdrawal is none and page.at < story.appears_at
