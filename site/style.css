@@ -21,7 +21,6 @@
 .sign-in-again[open] { display: grid; gap: 1rem }
 .sign-in-again > .row { order: -1 }
 .sign-in-again::backdrop { background: var(--background) }
-fieldset[name=code] { display: contents }
 
 .headline { font: 700 1rem/1.25 var(--font-serif); color: var(--foreground); text-decoration: none; overflow-wrap: anywhere }
 a.headline:hover { text-decoration: underline }
