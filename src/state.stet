@@ -2,7 +2,7 @@
 // synced to a log on disk before the reply is sent.
 import server/members
 import server/private_rows { Private }
-import server/saved_state
+import server/saved_state { Tx }
 import server/store
 import ./access { is_for_readers }
 import ./layout { Block, Layout }
@@ -73,8 +73,7 @@ pub const store_options: saved_state.Options = saved_state.Options {
   members: members.Options {
     token_transport: :cookie,
     names: :confirmed_emails,
-    // So that an admin who leaves can be removed by another. Any admin can then demote or disable
-    // the rest, so say that in your README.
+    // Any admin can demote or disable the rest, so that one who leaves can be removed.
     top_role: Role.admin.rank(),
   },
 }
@@ -84,124 +83,46 @@ pub State is saved_state.Stored {
   keeps_jobs = true
   staff_role = Role.editor.rank()  // The lowest rank for an export that takes `Staff`.
 
-  // This runs after every change, whichever mutation, job or sign-up made it. If a rule is broken,
+  // This runs after every change, whichever mutation or job made it. If a rule is broken,
   // nothing is saved. state.tests breaks each one on purpose.
-  fn rules(before: State, after: State, edit tx: saved_state.Tx) {
-    State { names, topics, stories, articles, layout, paper_name, motto, log } = after
-    is_editor = tx.role >= Role.editor.rank()
+  fn rules(before: State, after: State, edit tx: Tx) {
+    // A new field won't compile until it's listed here, so that nobody forgets to give it a rule.
+    State {
+      names: _,
+      topics: _,
+      stories: _,
+      articles: _,
+      layout: _,
+      paper_name: _,
+      motto: _,
+      log: _,
+    } = after
 
-    only_own_name = names.all_changes(before.names, (user_id, _, _) => user_id == tx.user_id)
-    tx.guard_rule("only an editor sets someone else's name", is_editor or only_own_name)
+    only_editors_name_others(before, after, edit tx)
+    names_are_distinct(before, after, edit tx)
+    names_have_no_stray_character(before, after, edit tx)
+    only_editors_change_topics(before, after, edit tx)
+    only_editors_change_the_layout(before, after, edit tx)
+    bylines_stay(before, after, edit tx)
+    reporters_change_only_their_own(before, after, edit tx)
+    only_editors_withdraw(before, after, edit tx)
+    nothing_is_backdated(before, after, edit tx)
+    retiming_is_recorded(before, after, edit tx)
+    reporters_only_postpone_desk_times(before, after, edit tx)
+    only_editors_redate_old_stories(before, after, edit tx)
+    log_is_honest(before, after, edit tx)
 
-    // This isn't in `invariants`, since an earlier release let two people have one name.
-    names_differ = names.all_new_values(
-      before.names,
-      name => name,
-      name => {
-        names.all().values().count(other => spelling.looks_same(other, name)) == 1
-      },
-    )
-
-    tx.guard_rule("nobody is given a colleague's name", names_differ)
-
-    // Nor is this, since the names that an earlier release saved have to stay.
-    names_are_plain = names.all_new_values(
-      before.names,
-      name => name,
-      name => spelling.stray_character(name) is none,
-    )
-
-    tx.guard_rule("a new name has no stray character", names_are_plain)
-
-    same_topics = topics.all_changes(before.topics, (_, _, _) => false)
-    kept_topics = tx.keeps_rule("only an editor changes the topics", is_editor or same_topics)
-    proved require kept_topics
-
-    same_layout =
-      layout == before.layout and paper_name == before.paper_name and motto == before.motto
-    kept_layout = tx.keeps_rule(
-      "only an editor changes blocks, pins and the masthead",
-      is_editor or same_layout,
-    )
-    proved require kept_layout
-
-    bylines_stay = stories.all_changes(before.stories, (_, old_story, new_story) => {
-      new_story is some(saved) and saved.author_id == (old_story?.author_id else tx.user_id)
-    })
-
-    kept_bylines = tx.keeps_rule("a story keeps its writer's name, and isn't deleted", bylines_stay)
-    proved require kept_bylines
-
-    only_own_stories = stories.all_old_rows(before.stories, saved => saved.author_id == tx.user_id)
-      and articles.all_changes(
-        before.articles,
-        (id, _, _) => stories.get(id)?.author_id == tx.user_id,
-      )
-    kept_own_stories =
-      tx.keeps_rule("a reporter changes only their own stories", is_editor or only_own_stories)
-    proved require kept_own_stories
-
-    same_withdrawals = stories.all_changes(before.stories, (_, old_story, new_story) => {
-      old_story?.withdrawal == new_story?.withdrawal
-    })
-
-    kept_withdrawals =
-      tx.keeps_rule("only an editor withdraws or restores a story", is_editor or same_withdrawals)
-    proved require kept_withdrawals
-
-    // The sample's stories are dated in the past, and come with the paper's first topics.
-    is_sample = tx.role >= Role.admin.rank() and before.topics.size() == 0
-    none_backdated = stories.all_changes(before.stories, (_, old_story, new_story) => {
-      new_story is not some(saved) or not is_backdated(saved, old_story, tx.now)
-    })
-
-    kept_times = tx.keeps_rule("a story isn't backdated", is_sample or none_backdated)
-    proved require kept_times
-
-    marks_are_true = stories.all_changes(before.stories, (_, old_story, new_story) => {
-      saved = new_story else return true
-      was = old_story else return not saved.is_retimed
-      times_differ = (saved.appears_at, saved.expires_at) != (was.appears_at, was.expires_at)
-      saved.is_retimed == (was.is_retimed or (is_editor and times_differ))
-    })
-
-    kept_marks = tx.keeps_rule("a story records whether an editor has retimed it", marks_are_true)
-    proved require kept_marks
-
-    desk_times_stay = stories.all_changes(before.stories, (id, old_story, new_story) => {
-      (some(was), some(saved)) = (old_story, new_story) else return true
-      are_the_desks = was.is_retimed or before.layout.is_pinned(id, tx.now)
-      not are_the_desks or is_at_most_postponed(was, saved, tx.now)
-    })
-
-    kept_desk_times =
-      tx.keeps_rule("a reporter can only postpone the desk's times", is_editor or desk_times_stay)
-    proved require kept_desk_times
-
-    old_dates_stay = stories.all_changes(before.stories, (_, old_story, new_story) => {
-      (some(was), some(saved)) = (old_story, new_story) else return true
-      saved.appears_at == was.appears_at or was.appears_at > tx.now - 10m
-    })
-
-    kept_dates =
-      tx.keeps_rule("only an editor redates a story after 10 minutes", is_editor or old_dates_stay)
-    proved require kept_dates
-
-    log_is_honest = log.all_changes(before.log, (_, old_entry, new_entry) => {
-      old_entry is none and new_entry?.user_id == tx.user_id
-    })
-
-    kept_log = tx.keeps_rule("nobody rewrites the log, or signs another's name", log_is_honest)
-    proved require kept_log
-
+    // These three are only proved, and never run. A test that breaks a rule on purpose can't meet
+    // them, so it has `skips_proof` set. package.stet lets no route set that.
     if not tx.skips_proof {
       proved require if before.is_valid() { after.is_valid() }
-      proved require is_editor or undoes_no_pin(before, after, tx.now)
-      proved require is_editor or lifts_no_desk_limit(before, after, tx.now)
+      proved require is_editor(tx) or undoes_no_pin(before, after, tx.now)
+      proved require is_editor(tx) or lifts_no_desk_limit(before, after, tx.now)
     }
   }
 
   // These run after every change too, and a new release tests them on the rows that it starts with.
+  // Most need only `guard_rule`, since `rules` proves the same of each change as `is_valid`.
   fn invariants(before: State, after: State, edit checks: saved_state.Checks) {
     State { topics, stories, articles, layout, .. } = after
 
@@ -214,8 +135,8 @@ pub State is saved_state.Stored {
         topics.has(id) or stories.count_by(it => it.topic, id) == 0
       })
 
-    kept_topics = checks.keeps_rule("a story's topic exists", topics_exist)
-    proved require kept_topics
+    kept_topics_exist = checks.keeps_rule("a story's topic exists", topics_exist)
+    proved require kept_topics_exist
 
     have_words = stories.all_changes(
       before.stories,
@@ -241,6 +162,158 @@ pub State is saved_state.Stored {
   }
 }
 
+// ## The rules
+// These judge the mutations, so keep them apart from that code, however alike they look.
+//
+// `guard_rule` and `keeps_rule` both check a rule on every change. To have it proved of every route
+// as well, the prover needs two lines: `kept = tx.keeps_rule(…)` and `proved require kept`.
+
+fn is_editor(tx: Tx) -> Bool { tx.role >= Role.editor.rank() }
+
+fn only_editors_name_others(before: State, after: State, edit tx: Tx) {
+  only_own = after.names.all_changes(before.names, (user_id, _, _) => user_id == tx.user_id)
+  kept = tx.keeps_rule("only an editor sets someone else's name", is_editor(tx) or only_own)
+  proved require kept
+}
+
+// This rule and the next are only guarded, since nothing tells the prover which names spelling.stet
+// accepts. They aren't invariants, since the names that an earlier release saved have to stay.
+fn names_are_distinct(before: State, after: State, edit tx: Tx) {
+  differ = after.names.all_new_values(
+    before.names,
+    name => name,
+    name => {
+      after.names.all().values().count(other => spelling.looks_same(other, name)) == 1
+    },
+  )
+
+  tx.guard_rule("nobody is given a colleague's name", differ)
+}
+
+fn names_have_no_stray_character(before: State, after: State, edit tx: Tx) {
+  are_plain = after.names.all_new_values(
+    before.names,
+    name => name,
+    name => spelling.stray_character(name) is none,
+  )
+
+  tx.guard_rule("a new name has no stray character", are_plain)
+}
+
+fn only_editors_change_topics(before: State, after: State, edit tx: Tx) {
+  are_same = after.topics.all_changes(before.topics, (_, _, _) => false)
+  kept = tx.keeps_rule("only an editor changes the topics", is_editor(tx) or are_same)
+  proved require kept
+}
+
+fn only_editors_change_the_layout(before: State, after: State, edit tx: Tx) {
+  is_same = after.layout == before.layout
+    and after.paper_name == before.paper_name
+    and after.motto == before.motto
+  kept =
+    tx.keeps_rule("only an editor changes blocks, pins and the masthead", is_editor(tx) or is_same)
+  proved require kept
+}
+
+fn bylines_stay(before: State, after: State, edit tx: Tx) {
+  stay = after.stories.all_changes(before.stories, (_, old_story, new_story) => {
+    new_story is some(saved) and saved.author_id == (old_story?.author_id else tx.user_id)
+  })
+
+  kept = tx.keeps_rule("a story keeps its writer's name, and isn't deleted", stay)
+  proved require kept
+}
+
+fn reporters_change_only_their_own(before: State, after: State, edit tx: Tx) {
+  only_own = after.stories.all_old_rows(before.stories, saved => saved.author_id == tx.user_id)
+    and after.articles.all_changes(before.articles, (id, _, _) => {
+      after.stories.get(id)?.author_id == tx.user_id
+    })
+
+  kept = tx.keeps_rule("a reporter changes only their own stories", is_editor(tx) or only_own)
+  proved require kept
+}
+
+fn only_editors_withdraw(before: State, after: State, edit tx: Tx) {
+  are_same = after.stories.all_changes(before.stories, (_, old_story, new_story) => {
+    old_story?.withdrawal == new_story?.withdrawal
+  })
+
+  kept = tx.keeps_rule("only an editor withdraws or restores a story", is_editor(tx) or are_same)
+  proved require kept
+}
+
+fn nothing_is_backdated(before: State, after: State, edit tx: Tx) {
+  // The sample's stories are dated in the past, and come with the paper's first topics.
+  is_sample = tx.role >= Role.admin.rank() and before.topics.size() == 0
+  none_backdated = after.stories.all_changes(before.stories, (_, old_story, new_story) => {
+    new_story is not some(saved) or not is_backdated(saved, old_story, tx.now)
+  })
+
+  kept = tx.keeps_rule("a story isn't backdated", is_sample or none_backdated)
+  proved require kept
+}
+
+// Whether a change has moved a story's earliest time back into the past, or given it an expiration
+// that has passed.
+fn is_backdated(saved: Story, before: Story?, now: Moment) -> Bool {
+  is_earlier = before is not some(was) or saved.appears_at < was.appears_at
+  (is_earlier and saved.appears_at < now.round_down(1m))
+    or (saved.expires_at != before?.expires_at and saved.expires_at <= now)
+}
+
+fn retiming_is_recorded(before: State, after: State, edit tx: Tx) {
+  is_recorded = after.stories.all_changes(before.stories, (_, old_story, new_story) => {
+    saved = new_story else return true
+    was = old_story else return not saved.is_retimed
+    times_differ = (saved.appears_at, saved.expires_at) != (was.appears_at, was.expires_at)
+    saved.is_retimed == (was.is_retimed or (is_editor(tx) and times_differ))
+  })
+
+  kept = tx.keeps_rule("a story records whether an editor has retimed it", is_recorded)
+  proved require kept
+}
+
+fn reporters_only_postpone_desk_times(before: State, after: State, edit tx: Tx) {
+  only_postponed = after.stories.all_changes(before.stories, (id, old_story, new_story) => {
+    (some(was), some(saved)) = (old_story, new_story) else return true
+    are_the_desks = was.is_retimed or before.layout.is_pinned(id, tx.now)
+    not are_the_desks or is_at_most_postponed(was, saved, tx.now)
+  })
+
+  kept =
+    tx.keeps_rule("a reporter can only postpone the desk's times", is_editor(tx) or only_postponed)
+  proved require kept
+}
+
+// Whether a change has left a story's times alone, or has only extended an embargo that's still on.
+fn is_at_most_postponed(was: Story, saved: Story, now: Moment) -> Bool {
+  saved.expires_at == was.expires_at
+    and (saved.appears_at == was.appears_at or now < was.appears_at < saved.appears_at)
+}
+
+fn only_editors_redate_old_stories(before: State, after: State, edit tx: Tx) {
+  dates_stay = after.stories.all_changes(before.stories, (_, old_story, new_story) => {
+    (some(was), some(saved)) = (old_story, new_story) else return true
+    saved.appears_at == was.appears_at or was.appears_at > tx.now - 10m
+  })
+
+  kept =
+    tx.keeps_rule("only an editor redates a story after 10 minutes", is_editor(tx) or dates_stay)
+  proved require kept
+}
+
+fn log_is_honest(before: State, after: State, edit tx: Tx) {
+  only_adds_own = after.log.all_changes(before.log, (_, old_entry, new_entry) => {
+    old_entry is none and new_entry?.user_id == tx.user_id
+  })
+
+  kept = tx.keeps_rule("nobody rewrites the log, or signs another's name", only_adds_own)
+  proved require kept
+}
+
+// ## Helpers for the invariants
+
 // This sorts the pins, since comparing every two would slow each change.
 fn are_apart(pins: [Pin]) -> Bool {
   sorted = pins.sorted_by(pin => (pin.story_id[..], pin.times.order()))
@@ -257,20 +330,6 @@ fn are_apart(pins: [Pin]) -> Bool {
 fn are_orderly(pins: [Pin]) -> Bool {
   pins.size <= max_pins
     and pins.all(pin => pins.count(other => other.times.from == pin.times.from) == 1)
-}
-
-// Whether a change has moved a story's earliest time back into the past, or given it an expiration
-// that has passed.
-fn is_backdated(saved: Story, before: Story?, now: Moment) -> Bool {
-  is_earlier = before is not some(was) or saved.appears_at < was.appears_at
-  (is_earlier and saved.appears_at < now.round_down(1m))
-    or (saved.expires_at != before?.expires_at and saved.expires_at <= now)
-}
-
-// Whether a change has left a story's times alone, or has only extended an embargo that's still on.
-fn is_at_most_postponed(was: Story, saved: Story, now: Moment) -> Bool {
-  saved.expires_at == was.expires_at
-    and (saved.appears_at == was.appears_at or now < was.appears_at < saved.appears_at)
 }
 
 // ## Words for the claims
