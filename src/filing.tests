@@ -153,14 +153,15 @@ test "a story that's half written is hidden when its writer's session ends, and 
   })
 }
 
-test "a story that took hours to write still runs for the 6 hours that are chosen" with test_tabs {
+test "a story whose typed time has passed runs for 6 hours from now, if its writer agrees"
+    with test_tabs {
   play(() => {
     room = Newsroom()
     tab = room.ann.open_tab("/desk/stories/new")
     tab.type("Headline", "Budget passes")
     tab.type("Story", "It passed.")
     tab.type("Topic", "City")
-    tab.type(start_field, "2027-03-01T04:00")  // as if the form was opened then
+    tab.type(start_field, "2027-03-01T04:00")
     tab.click("6 hours")
     tab.click("File story")
     tab.click("Publish it now")
