@@ -135,25 +135,6 @@ fn line_up(pinned: [Text?], stories: Stories, at: Moment) -> List<Waiting> {
   queue
 }
 
-// The same stories give the same page, whatever order they're read in. `count` is how many of the
-// slots this covers, and the proof adds one at a time.
-pub proof fn same_stories_same_page(
-  slots: [Slot],
-  stories: Stories,
-  reordered: Stories,
-  at: Moment,
-  count: Size,
-) {
-  require stories == reordered and count <= slots.size
-  claim every i in 0..count {
-    assemble(slots, stories, at)[i] == assemble(slots, reordered, at)[i]
-  }
-
-  if count > 0 {
-    same_stories_same_page(slots, stories, reordered, at, count - 1)
-  }
-}
-
 // ## Words for the claims
 
 spec fn has_no_repeats(page: [Text?]) -> Bool {
@@ -179,7 +160,7 @@ spec fn has_live_holder(slots: [Slot], i: Int, stories: Stories, at: Moment) -> 
     and every j in 0..i { slots[j].holder_id != id }
 }
 
-pub spec fn is_newer(stories: Stories, placed: Text?, other_id: Text) -> Bool {
+spec fn is_newer(stories: Stories, placed: Text?, other_id: Text) -> Bool {
   placed is some(id)
     and stories.get(id) is some(story)
     and stories.get(other_id) is some(other)

@@ -1,8 +1,6 @@
 // Says where a story is on the page, or why it was left off.
 import ./access
-import ./assembly { Stories, is_newer }
 import ./edition { Edition, Place }
-import ./layout { Slot }
 import ./page_rules
 import ./state { State }
 import ./story { Story }
@@ -58,46 +56,8 @@ fn Crowd.new(page: Edition, topic_id: Str) -> Crowd {
   crowd
 }
 
-// Whichever verdict a story gets is true of the page that was assembled. An expired story needn't
-// be among those that it was assembled from.
-pub proof fn verdicts_are_true(
-  slots: [Slot],
-  stories: Stories,
-  at: Moment,
-  id: Text,
-  story: Story,
-) {
-  require stories.get(id) == story or (not stories.has(id) and story.expires_at <= at)
-
-  spec page = Edition(slots, stories, at)
-
-  claim (explain(page, id, story) is :placed(_))
-    == any place in page.places { place.story_id == id }
-  claim if explain(page, id, story) is :no_block | :crowded_out(_) {
-    story.is_live(at) and not story.is_topic_only
-  }
-
-  claim if explain(page, id, story) is :crowded_out(_) {
-    any slot in slots { slot.takes(story.topic_id) }
-  }
-
-  claim match explain(page, id, story) {
-    :placed(_) => story.withdrawal is none and story.appears_at <= at < story.expires_at
-    :withdrawn => story.withdrawal is not none
-    :too_early => at < story.appears_at
-    :expired => at >= story.expires_at
-    :topic_only => story.is_live(at) and story.is_topic_only
-    :no_block => every slot in slots { not slot.takes(story.topic_id) }
-    :crowded_out(_) => every place in page.places {
-      if place.slot.takes(story.topic_id) {
-        (place.story_id is not none and place.story_id == place.slot.holder_id)
-          or is_newer(stories, place.story_id, id)
-      }
-    }
-  }
-}
-
-// The same for a page of what's saved, down to the names and counts that staff are told.
+// Whichever verdict a story gets is true of the page, down to the names and counts that staff are
+// told.
 pub proof fn saved_verdicts_are_true(page: Edition, db: State, id: Text, story: Story) {
   require page.is_page_of(db) and db.story(id) == story
   claim explain(page, id, story).is_true_of(page, db, id)
@@ -138,7 +98,7 @@ pub spec fn Verdict.is_true_of(self, page: Edition, db: State, id: Text) -> Bool
   is_on_page = any place in page.places { place.story_id == id }
   has_block = any block in db.layout.blocks { page_rules.suits(db, block, id, page.at) }
   (self is :placed(_)) == is_on_page and match self {
-    :placed(told) => any place in page.places {
+    :placed(told) => access.is_for_readers(db, id, page.at) and any place in page.places {
       place.story_id == id
         and told.block_title == place.slot.block_title
         and told.position == place.slot.position

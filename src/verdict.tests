@@ -1,4 +1,5 @@
 import ./assembly { sample_slots, sample_stories }
+import ./layout { Slot }
 import ./story { hour, ticked }
 
 fn verdict_for(id: Str, time: Int, slots: [Slot]) -> Verdict {
