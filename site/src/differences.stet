@@ -1,7 +1,20 @@
-// How what a writer has typed differs from the text that's saved.
+// A field for a story's words, which shows how what a writer has typed differs from what's saved.
+
+// If a colleague has changed the words too, Stet asks whose to keep, but quotes only how theirs
+// begin. So the style sheet shows the differences above that question.
+pub view Words(label: Str, saved: Str?, typed: Str, children: view()) {
+  <div class="words">
+    <label>{label} children()</label>
+    if saved is some(text) and text != typed {
+      <div class="differences">
+        <Differences part={label.lower_ascii()} saved={text} typed={typed}/>
+      </div>
+    }
+  </div>
+}
 
 // `part` is what the text is called, such as "summary".
-pub view Differences(part: Str, saved: Str, typed: Str) {
+view Differences(part: Str, saved: Str, typed: Str) {
   live (saved_lines, typed_lines) = (saved.lines(), typed.lines())
   live only_saved = left_over(@saved_lines, @typed_lines)
   live only_typed = left_over(@typed_lines, @saved_lines)

@@ -9,9 +9,3 @@ form { max-width: none }
 
 /* A refusal of the earliest time has the same words as its hint. */
 div:has(> .field-error) + #start-lock { display: none }
-
-/* Code isn't told when Stet asks whose words to keep. That's its only message that has buttons. */
-.words { display: grid; grid-template-columns: minmax(0, 1fr) }
-.words > :global(.field-error) { order: 1 }
-.differences { display: none; margin-block: 0.75rem }
-.words:has(> :global(.field-error button)) > .differences { display: block }

@@ -1,5 +1,4 @@
 // Filing a story, and editing one. What's typed is kept on the device until it's saved.
-import calls { CallError }
 import drafts
 import editing { Draft }
 import form_state
@@ -11,10 +10,11 @@ import ../../share/dating
 import ../../src/filing { Filing }
 import ../../src/time_locks { Lock, Locks }
 import ../../src/topics { Topic }
-import ./differences { Differences }
+import ./differences { Words }
 import ./frame { Field }
 import ./moment_field { MomentField }
 import ./newsroom { Newsroom }
+import ./release_question { agrees_to_release }
 
 const run_lengths: List<(Text, Duration)> = [
   ("6 hours", 6h),
@@ -60,7 +60,7 @@ view NewStory() at "/desk/stories/new" in Newsroom {
     key={1}
     on.submit={
       id = await Server.filing.add(form, asks_first: not @is_suggested) catch e {
-        if not await agrees_to_release(e, @start) { return }
+        if not await agrees_to_release(e, @draft) { return }
         await Server.filing.add(form)
       }
 
@@ -105,7 +105,7 @@ view EditStory(id: Text) at "/desk/stories/{id}/edit" in Newsroom {
     key={id}
     on.submit={
       await Server.filing.revise(id, form, asks_first: true) catch e {
-        if not await agrees_to_release(e, @draft.appears_at.value()) { return }
+        if not await agrees_to_release(e, @draft) { return }
         await Server.filing.revise(id, form)
       }
 
@@ -133,20 +133,6 @@ view EditStory(id: Text) at "/desk/stories/{id}/edit" in Newsroom {
       </button>
     </StoryFields>
   </form>
-}
-
-// Asks whether a time that has passed was meant, if that's why a save was refused. Any other
-// refusal is passed on.
-fn agrees_to_release(refusal: CallError, start: Moment?) -> Bool {
-  if refusal.code != dating.may_be_a_slip { fail refusal }
-  typed = start else panic("a form with no earliest time isn't sent")
-  await dialog.confirm(
-    "{locale.date_time(typed)} has passed",
-    detail: "With that as its earliest time, readers will get the story at once.",
-    accept: "Publish it now",
-    decline: "Go back",
-    is_destructive: true,
-  )
 }
 
 // `children` are the form's buttons. `saved` is the story that's being edited, if there is one.
@@ -196,19 +182,6 @@ view StoryFields(
       <TimeFields draft={edit @draft} saved={saved} locks={locks} on.catch_up={on.catch_up(value)}/>
       <div class="row">children()</div>
     </div>
-  </div>
-}
-
-// A field for a story's words. If a colleague has changed them too, Stet asks whose to keep, but
-// quotes only how theirs begin. So the style sheet shows the differences above that question.
-view Words(label: Str, saved: Str?, typed: Str, children: view()) {
-  <div class="words">
-    <label>{label} children()</label>
-    if saved is some(text) and text != typed {
-      <div class="differences">
-        <Differences part={label.lower_ascii()} saved={text} typed={typed}/>
-      </div>
-    }
   </div>
 }
 
