@@ -1,11 +1,1 @@
 form { max-width: none }
-.headline-field { height: auto; padding-block: 0.5rem; font: 700 1.375rem var(--font-serif) }
-.body-field { min-height: 20rem; max-height: none; font: 1.0625rem/1.6 var(--font-serif) }
-.segmented { width: 100% }
-.segmented > button { flex: 1 }
-.timing { font-size: 0.8125rem }
-.lock { margin-top: 0.375rem }
-.hint { margin-top: 0.375rem; font-size: 0.8125rem }
-
-/* A refusal of the earliest time has the same words as its hint. */
-div:has(> .field-error) + #start-lock { display: none }
