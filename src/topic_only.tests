@@ -254,7 +254,7 @@ test "the form changes only the box, even if a story's times have seconds or hav
 }
 
 // ## Pins
-// A live pinned story keeps its position, so a pin outranks the box (NOTES.md, rules 2 and 15).
+// A live pinned story keeps its position, so a pin outranks the box (NOTES.md, rules 2 and 13).
 
 test "a ticked story is on the front page for just as long as a pin holds a position for it" {
   play(() => {
