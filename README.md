@@ -1,92 +1,82 @@
 # Front Page Assembly
 
-A news front page that fills itself from pinned stories and topic rules whenever it's read, and tells staff why a story was left off. It's for a small newsroom that can't tend its page all night.
+This is a news site for a small newsroom that can't tend its front page all night. The page fills itself whenever it's read, first with the stories that an editor has pinned, and then with the newest ones of each block's topic. Staff can preview any hour, and see why each story was left off.
 
-- **Readers** need no account. They get the front page, each live story and a page for each topic, and these keep up as stories come and go.
-- **Reporters** file stories with a topic, an earliest time and an expiration. Ticking **Topic page only** keeps a notice off the front page, unless an editor pins it there, and readers still get it by its link and under its topic. On the **Desk** they preview any hour, with the reason that each story missed it. The **Outlook** charts every position for the next 24 hours, and says which blocks will run short and which pins will begin without their story.
-- **Editors** also arrange the blocks, pin and withdraw stories, and invite reporters. A pin can have a **From** and an **Until**, and a position up to six pins, so the morning's lead can be set tonight. While a story has a pin that hasn't ended, or once an editor has changed one of its times, those times are *the desk's*, and its writer can only postpone it. The **Log** tells the next shift what they did.
+- **Readers** need no account. They get the front page, each story and a page for each topic, and these keep up as stories come and go.
+- **Reporters** file stories with a topic, an earliest time and an expiration. A story is *live* between those times, unless it's withdrawn. Ticking **Topic page only** keeps it off the front page, unless it's pinned there. The **Desk** previews the page, and a story's own screen explains it at any time. The **Outlook** charts the next 24 hours, and warns of blocks that will run short and pins that will begin without their story.
+- **Editors** also arrange the blocks, pin and withdraw stories, and invite reporters. A pin can have a **From** and an **Until**, so the morning's lead can be set tonight. The **Log** tells the next shift what was done.
 - **Admins** also give out roles, and can demote or disable each other.
 
-NOTES.md has the rules, and the choices that were made where the brief is silent.
+NOTES.md has the rules in full.
 
-## Three limits
-- **A reader's open page keeps what it has while it can't reach the server.** It says that it's out of date, but a story that's withdrawn or expires meanwhile stays until it reconnects.
-- **A time that comes twice when the clocks go back means the first.** So an embargo that's meant for the second 1:30 ends an hour early, and a pin begins or ends an hour early.
-- **Letters that look alike in two alphabets count as different.** So "Eve" with a Cyrillic first letter is allowed beside Eve, and looks the same in bylines and the Log. The Log does have every change of name.
-
-## Starting it
-It's written in Stet, and needs Node 22.15 or later for these.
+## Trying it
+You need Stet, and Node 22.15 or later. Start the server from this folder:
 
     ADMIN_EMAIL=you@example.com ADMIN_PASSWORD=a-long-password stet run --watch
-    stet prove && stet test --scripts
 
-Open http://127.0.0.1:8081/desk and sign in. Load the sample paper there, or add topics and blocks under Layout. Invite others under People, and the server prints the link that it would mail them. With no settings, it serves an empty front page that nobody can sign in to.
+1. Open http://127.0.0.1:8081/desk, and sign in with that address and password.
+2. Press **Load a sample paper**, and then **Load it**. Five blocks fill with stories.
+3. Find "Water main work closes Alder Street" under **Left off**, and press the pin beside it. Choose **Around town**, then **Position 1…**, and press **Save pin**.
+4. That pushes "Volunteers count a record 61 seals on the bar" off the page. It's now under **Left off**, with this reason:
+
+   > **No room** Top stories and Around town are full, with 2 pinned stories and 5 newer stories.
+
+5. Open http://127.0.0.1:8081/ to see what readers get.
+
+The paper is saved in the folder data/. Readers see the sample's stories, which can be withdrawn but not deleted, so begin a real paper without that folder. Add its topics and blocks under **Layout**, and invite its staff under **People**. Until mail is set up, the server prints the link that it would send them.
 
 ## What's proved
-Of the front page that readers are sent, and of a preview "as readers see it" at any time (src/page_rules.stet, src/paper_rules.stet):
-- No story appears twice.
-- A story is *live* unless it's early, expired or withdrawn. A live pinned story *holds* its position while its pin is running. If several could, the pin with the latest From wins.
-- Every other position gets the newest live story of its topic that isn't "Topic page only", doesn't hold a position and isn't higher up, and is empty only if there's none. Higher blocks choose first, and are sent first.
-- A "Topic page only" story is only ever in a position that its pin holds.
-- The same layout, live stories and time put the same story in each position. A story that isn't live makes no difference to that, even if it's pinned.
+`stet prove` shows that these hold for every input.
 
-Of all that readers are sent (src/paper.stet):
-- It has no story that's early, expired or withdrawn. Each story comes with its own words, topic, byline and earliest time.
-- The top of the page names just the topics that have a live story. A topic's page has all of its live stories, newest first. "Topic page only" makes no difference to either.
-- A live story is never refused. Any other gets the same refusal as one that never existed, and so does a topic with no live story.
+- **The front page follows its rules,** and so does a preview "as readers see it". No story appears twice. A live pinned story holds its position while its pin runs, and the latest From wins. Every other position gets the newest live story that's left for it and isn't "Topic page only", with higher blocks choosing first. The same layout, live stories and time always put the same story in each position.
+- **Readers' pages have only live stories,** each with its own words and byline. Any live story can be opened by its link and under its topic. Any other gets the same refusal as one that never existed.
+- **The reason that staff are sent for a story is true,** along with its blocks, counts and times. "Left off" has every story that isn't on the page, from a week before it appears until a day after it expires.
+- **A reporter can't do an editor's job.** No request lets them change the layout, the pins, the topics, the masthead or a colleague's name or story, or withdraw or restore a story. Nor can they undo the desk's timing, in the ways that rule 13 of NOTES.md lists.
+- **The record is kept.** No request deletes a story, changes who wrote it, rewrites the log or writes in it as another account.
+- **A story is saved with the times that were sent,** except that an earliest time that has passed may be moved up as far as now. Only an admin's first stories in a paper with no topics can be backdated, which is how the sample is loaded. A withdrawal hides a story at every hour, and an edit doesn't restore it.
+- **A pin is saved where it was asked for,** with its times, and replaces just the pins that NOTES.md names. Adding or removing a pin for later moves no story between now and its From.
+- **"Topic page only" is only about the front page.** An edit that just ticks or clears it changes nothing else about any story, block or pin. Withdrawing and restoring leave it as it was.
 
-Of the reasons that staff are sent (src/desk.stet, src/verdict.stet):
-- Each is true, for any story and time, and so are the blocks, topic, position, counts and times in it. The headline, writer and status that are shown with it are only tested.
-- For "No room", every position that could take the story is held by a pin or has a newer story. A live story that's off the page is given "Topic page only" just when its box is ticked.
-- "Left off" has every story that isn't on the page, from a week before it appears until a day after it expires.
+The proofs are about what the server answers and saves. They don't cover signing in, who has which role, the clock, the store's own code or a call that crashes, and most say only what happens if a call succeeds. Those about the page rely on valid data, such as that a pinned story exists. It's proved that every change keeps the data valid, and data from another release is checked at the start.
 
-Of changes (src/state.stet, and the code that makes each one):
-- No request lets a reporter change the layout, the pins, the topics or the masthead, withdraw or restore a story, or edit someone else's. None deletes a story, changes who wrote it, rewrites the log or writes in it as another account.
-- Every change leaves the data *valid*: each story has its topic and its words, each block has its own id, no story has two pins running at once, a position has at most six pins and no two with the same From, and blocks and pins refer to things that exist.
-- A new pin is saved where it was asked for, with the times that were sent. It replaces its position's pins of expired stories. If it has no From, it also replaces that position's running pins and its story's running pin. Every other pin that hasn't ended stays.
-- Adding or removing a pin whose From is still to come changes no position's story between now and then.
-- Changing or removing a pin leaves every other where it was. Adding, changing, moving or removing a block does the same for those that haven't ended, apart from a removed block's own.
-- A new or changed pin is saved only if its story will be live at some time while it runs. A new From is in the future, and only one that's still to come is moved.
-- A withdrawal hides the story at every hour, and an edit doesn't restore it.
-- Making, changing or removing a pin, withdrawing and restoring change no story's embargo or expiration.
-- A block isn't removed if it has changed since the editor saw it. That includes its pins, apart from those that have ended. Picking out which pins to compare is only tested.
-- A story isn't restored if its topic, its times or its words have changed since the editor saw it. Noticing that the words have changed is only tested.
-- A story is saved with the expiration that was typed, and with the earliest time too, unless that has passed. Then it may be moved up, but never past now.
-- No change backdates a story, unless an admin makes it in a paper that had no topics, which is how the sample is loaded.
+## What's only checked or tested
+Every change is checked to see that a story expires after it appears, that a new block's id is unused, and that a person's new name isn't a colleague's and has no forbidden character.
 
-Of a story's times (src/state.stet, src/filing.stet):
-- While a story's times are the desk's, nothing that a reporter does lets readers open it sooner, or changes when it expires. They can postpone it only before its time has come.
-- Nothing that a reporter does takes a live story out of a position that it holds or is due to hold, or brings back an expired story whose pin hasn't ended. A pinned story that isn't live yet can still be postponed, even past its pin.
-- Once a story's earliest time is 10 minutes past, only an editor changes it.
-- Once an editor or an admin changes one of a story's times, both are the desk's for good. Nothing else has that lasting effect.
-- These rules refuse nothing else. An edit that keeps to them is saved if its topic exists, and its times are left alone or give it a run that ends in the future, unless the form has to ask about it, as below. But it first has to come from the writer or an editor, and not be out of date. That those two checks let every fair edit through is only tested.
-- A save that's sent with `asks_first` never gives readers a story that they can't open now, if its earliest time is new and more than 10 minutes past. An edit is stopped for that question in no other case. That the forms send it so for every typed time, and then ask, is only tested, and so is that a new story isn't stopped needlessly.
+The rest is only tested, by `stet test --scripts`. That includes the accounts, the Desk's board of pins, the Outlook, what the log says, that a story's words are saved as typed, that a fair filing or pin is accepted, that no other route gives a hidden story away, races and restarts. It also includes what the browser shows and does, such as the wording of a reason, the question about a time that has passed, and the comparison of two clashing edits, though parts of those last two are proved. The tests play random shifts against a plain model, run the built server with the largest layout and 11,000 stories, and open papers that earlier releases saved.
 
-Of a clash between two edits (site/src/differences.stet):
-- The paragraphs that are picked out of each text are just those that the other lacks, counting repeats. Splitting the texts into lines, and showing the result whenever the form asks whose to keep, are only tested.
+## Limits
+For readers:
+- An open page keeps a withdrawn or expired story while it can't reach the server, and says that it's out of date. A tab in the background keeps one until it's shown again.
+- A name in a right-to-left script, such as Arabic, scrambles the time in its byline.
+- A very long name with no spaces can overflow a phone's screen.
 
-Of the "Topic page only" box (src/filing.stet, src/withdrawals.stet):
-- A story is saved with the box as it was sent, and withdrawing and restoring leave every box as it was.
-- An edit that only ticks or clears it changes nothing else about any story, and no block or pin. So it never changes when readers can open a story, by its link or under its topic.
-- Ticking it and then clearing it leaves the same story in each position, at every hour. With other changes in between, that's only tested.
+For writers:
+- A time that comes twice when the clocks go back means the first, so an embargo or a pin that's meant for the second is an hour early.
+- A device whose clock is fast suggests a time that holds a new story back, though the form says that it won't.
+- Moving the earliest time doesn't move the expiration, so it can shorten a run that was chosen with "Run for".
+- "Run for" counts from the click, so a story that's filed hours later has a shorter run, though the button still shows as chosen.
+- No earlier wording of a story is kept, so words that were saved over can't be got back.
 
-The Outlook is worked out from at most one page for each minute (src/forecast.stet). It still gets slower with more stories.
+For editors:
+- "Pin it here" removes, with no question, a pin with no From whose story isn't live yet, such as the morning's lead.
+- A pin's dialog doesn't notice that its story has been reworded or postponed since it opened.
+- An open pin dialog keeps a typed time's old text if the device changes zone.
+- Neither the story picker nor a pin's dialog says that a story is "Topic page only", and nor does the Desk while it holds a position.
+- A reporter can file a withdrawn story's words again, as a new story.
+- A reporter can keep an unlocked story the newest, and never "Updated", by re-dating it every nine minutes.
+- The Desk and the Outlook get slower with more stories, and have taken 2 and 8 seconds to open with the largest layout and 2,000.
 
-### Where the proofs stop
-- They're about what the server answers or saves. Signing in, who has which role, the clock, sending the reply and drawing it are outside them, and they say nothing of a call that crashes.
-- That readers get no hidden story or topic is proved for any data. The other claims about the page and the reasons are for valid data. A new paper is valid, and data that another release saved is checked at the start.
-- They take the store's word for what it reads and writes, and for ids sorting in the order that stories were filed, which settles a tie.
-- Most say what happens if a call succeeds. That a preview, or a fair change such as a filing or a pin, is accepted is only tested.
-
-## What's checked or only tested
-That a story expires after it appears, and that a new block's id is unused, is checked on every change. So are the rules in src/state.stet, as well as being proved. That only an editor sets someone else's name, that nobody is given a colleague's, and that a new name has only the allowed characters, are only checked.
-
-The rest is only tested. That includes the desk's board of positions and why each pin doesn't hold, what the forecast says and warns of, which stories it lists as not reaching the page, what the log says, why a pin is refused, that it's refused if the position has changed since the editor looked, that a paper from an earlier release keeps its page, the order of topics, "Updated", which names look the same and which characters are allowed, that a story's words and topic are saved as typed, the field and the reason that a refused edit is given, the accounts, that no other route gives a hidden story away, races, restarts, and everything in the browser, such as the wording of a reason, the times that a restored draft shows, and the two seconds that "Pin it here" waits for. src/edition.tests plays random shifts on the server, and compares the front page, the board and the outlook with a plain model after each step. A reader's open page drops a withdrawn story within a few seconds, or if its tab is in the background, once it's shown again. test/full_size.mjs runs the built server with the largest layout and 2,000 current stories, then with 3,000 and six pins in each position, and then with 8,000 more. test/old_paper.mjs opens data that was saved before pins had times, before stories had the box, and before a name's characters were limited.
+For admins:
+- Letters that look alike in two alphabets count as different, so "Eve" with a Cyrillic first letter is allowed beside Eve.
+- The Log has no invitation, change of role or disabling.
+- An invitation still works after whoever sent it has been disabled.
+- An editor can enable a reporter whom an admin disabled.
+- An invitation that can't be delivered looks like any other.
 
 ## The code
-Start with src/story.stet, src/schedule.stet, src/layout.stet and src/assembly.stet. src/state.stet has what's saved and its rules, src/access.stet says who may see what, and src/time_locks.stet says which times a reporter can't change. The screens are in site/src/. After changing a saved type, run `stet accept`.
+The server is in src/ and the screens are in site/src/. Start with src/story.stet, src/schedule.stet, src/layout.stet and src/assembly.stet, and read AGENTS.md before changing anything.
 
-The page uses Stet's look, data_table, sortable, icons, dialog, toasts, tabs, menus, tooltips and combobox. It leaves out relative_time, since a preview's times mustn't be counted from the real clock, and shortcuts, since no command is repeated often enough to need keys. It also leaves out diff_view, which weaves two wordings into one paragraph, since a writer who is choosing between them has to see each whole. Sortable orders the blocks but not the stories in them, since a pin holds one position and the rest fill themselves.
+The page uses Stet's look, data_table, sortable, icons, dialog, toasts, tabs, menus, tooltips and combobox. It leaves out relative_time, since a preview's times mustn't be counted from the real clock, and shortcuts, since no command is repeated often enough to need keys. It also leaves out diff_view, since a writer who is choosing between two wordings has to see each whole. Sortable orders the blocks but not their stories, since those fill themselves.
 
 ## Putting it online
 Stet's pages are experimental. Back up before deploying over a release that has no "Topic page only" box, since that one can't open the data afterwards.
@@ -95,5 +85,5 @@ For a hosting service, run `stet release --verify --target x86_64-linux-gnu` and
 - HOST=0.0.0.0 serves other machines, and PORT is 8080 by default. HOSTS lists the names that people call it by, separated by commas, such as notes.example.com or a router's nas.lan or nas.fritz.box. The server refuses any other, apart from an address or a local name such as localhost.
 - STET_BEHIND_PROXY=https says that a proxy in front of it handles TLS. With no proxy, as on a local network, set it to `none`. Passwords and cookies then travel unencrypted.
 - DATA is the folder that it saves in, which has to be on a disk that lasts. After the first start, set DATA_THERE=1, so that it won't start empty if that disk is missing. Back it up with `out/backup --from FOLDER --to NEW_FOLDER`, and never with cp.
-- ADMIN_EMAIL and ADMIN_PASSWORD add an admin. Use an address that's yours, since its mail can reset the password. If no admin can sign in, a new address adds another.
+- ADMIN_EMAIL and ADMIN_PASSWORD add an admin, and without one nobody can sign in. Use an address that's yours, since its mail can reset the password. If no admin can sign in, a new address adds another.
 - SMTP is the mail relay's HOST:PORT, and SMTP_LOGIN is user:password@HOST if it needs a login. MAIL_FROM is the sender's address, and SITE_URL is where a mail's links lead.

@@ -1,6 +1,6 @@
-import test_tabs
+import test_tabs { css, open_tab, role }
 import server/scenarios
-import ./account { signed_in }
+import ./account { sign_in_by_form, signed_in }
 import ./desk_log
 import ./main { play }
 import ./paper { front_headlines }
@@ -21,5 +21,27 @@ test "only an admin loads the sample, and only into an empty paper" with scenari
     expect admin.send(Server.desk_log.about_story(lead_id))[0].what
       == "Pinned to Top stories, position 1"
     expect admin.send(Server.samples.load()) fails e and e.kind is :invalid
+  })
+}
+
+test "the example in README.md runs as shown" with scenarios, test_tabs {
+  play(() => {
+    tab = open_tab("/desk")
+    sign_in_by_form(tab, "admin", "a-password")
+    tab.click("Load a sample paper")
+    tab.click("Load it")
+    (water, seals) =
+      ("Water main work closes Alder Street", "Volunteers count a record 61 seals on the bar")
+    expect tab.count(css(".block")) == 5 and tab.texts(css(".place .headline")).has(seals)
+
+    tab.click("Pin {water}")
+    tab.click(role(:menuitem, name: "Around town"))
+    tab.click("Position 1…")
+    tab.click("Save pin")
+    expect tab.has_text(
+      css(".left-off li", showing: seals),
+      "No room Top stories and Around town are full, with 2 pinned stories and 5 newer stories.",
+    )
+    expect open_tab("/").texts(css("[aria-label='Around town'] h3"))[0] == water
   })
 }
