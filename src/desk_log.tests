@@ -3,7 +3,6 @@ import test_tabs { css }
 import server/scenarios { anonymous }
 import ./account
 import ./blocks
-import ./filing
 import ./layout { Settings }
 import ./main { play }
 import ./newsroom { Newsroom, filing_of }
@@ -13,18 +12,16 @@ import ./topics
 test "the log says who did what, latest first, and only to staff" with scenarios, test_tabs {
   play(() => {
     room = Newsroom()
-    (first, reworded) = (filing_of("Flod", room.city), filing_of("Flood", room.city))
-    moved = filing_of("Flood", room.sport, from: 12)
-    story_id = room.ann.send(Server.filing.add(first))
-    _ = room.eve.send(Server.filing.revise(story_id, Edit.of(first, reworded)))
-    _ = room.ann.send(Server.filing.revise(story_id, Edit.of(reworded, moved)))
-    _ = room.ann.send(Server.filing.revise(story_id, Edit.of(moved, moved)))
+    story_id = room.file("Flod", room.city)
+    room.revise(room.eve, story_id, it => { it = filing_of("Flood", room.city) })
+    room.revise(room.ann, story_id, it => { it = filing_of("Flood", room.sport, from: 12) })
+    room.revise(room.ann, story_id, _ => {})
 
     (block_id, _) = (room.add_block("Top", none, 3), room.add_block("Town", room.city, 1))
     resized = Edit.of(Settings { title: "Top" }, Settings { title: "Top", size: 2 })
     _ = room.eve.send(Server.blocks.change(block_id, resized))
     room.eve.send(Server.blocks.move(block_id, none))
-    room.eve.send(Server.blocks.remove(Seen.of(room.eve.send(Server.blocks.list())[0])))
+    room.eve.send(Server.blocks.remove(Seen.of(room.top())))
 
     tab = room.ann.open_tab("/desk/log")
     expect tab.texts(css("td:nth-child(3)")) == [

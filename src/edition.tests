@@ -192,8 +192,7 @@ fn Shift.tick_or_clear(edit self, id: Str, is_editor: Bool) {
   was = @filed.get(id) else never
   is_topic_only = not was.is_topic_only
   who = if is_editor { @room.eve } else { @room.ann }
-  shown = who.send(Server.filing.to_edit(id))
-  _ = who.send(Server.filing.revise(id, Edit.of(shown, filing.Filing { ..shown, is_topic_only })))
+  @room.revise(who, id, it => { it.is_topic_only = is_topic_only })
   @filed[id] = Story { ..was, is_topic_only }
 }
 

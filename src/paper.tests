@@ -1,4 +1,3 @@
-import calls { Edit }
 import test_server
 import test_tabs { BrowserTab, becomes_true, css, open_tab }
 import server/scenarios { anonymous, kill, start, wait }
@@ -139,13 +138,11 @@ test "a link to a story or its topic works only while it's live" {
 test "readers are told of an edit only if it came after the story appeared" {
   play(() => {
     room = Newsroom()
-    [first, second, third] =
-      ["A", "B", "C"].map(it => filing_of(it, room.city, from: 10)) else never
-    id = room.ann.send(Server.filing.add(first))
-    _ = room.ann.send(Server.filing.revise(id, Edit.of(first, second)))
+    id = room.file("A", room.city, from: 10)
+    room.revise(room.ann, id, it => { it = filing_of("B", room.city, from: 10) })
     wait(2h)
     expect anonymous().send(Server.paper.full_story(id)).updated_at is none
-    _ = room.ann.send(Server.filing.revise(id, Edit.of(second, third)))
+    room.revise(room.ann, id, it => { it = filing_of("C", room.city, from: 10) })
     expect anonymous().send(Server.paper.full_story(id)).updated_at?.round_down(1m) == oclock(11)
   })
 }
