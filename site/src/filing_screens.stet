@@ -41,7 +41,11 @@ view NewStory() at "/desk/stories/new" in Newsroom {
   >
     <drafts.Autosave name="new story"/>
     <StoryFields draft={edit @draft} topics={@all_topics}>
-      <SuggestedTimes draft={edit @draft} suggestion={edit @suggestion} is_untouched={not @is_dirty}/>
+      <SuggestedTimes
+        draft={edit @draft}
+        suggestion={edit @suggestion}
+        is_untouched={not @is_dirty}
+      />
       <div class="row">
         <button class="primary">"File story"</button>
         <button
@@ -89,7 +93,12 @@ view EditStory(id: Text) at "/desk/stories/{id}/edit" in Newsroom {
   >
     <drafts.Autosave name="story"/>
     <StoryFields draft={edit @draft} topics={@all_topics} saved={@saved}>
-      <LockedTimes draft={edit @draft} saved={@saved} locks={@locks} is_draft_waiting={@is_draft_waiting}/>
+      <LockedTimes
+        draft={edit @draft}
+        saved={@saved}
+        locks={@locks}
+        is_draft_waiting={@is_draft_waiting}
+      />
       <div class="row">
         <button class="primary">"Save"</button>
         <button

@@ -9,7 +9,12 @@ import ./moment_field { MomentField }
 import ./run_for { RunFor }
 
 // `is_draft_waiting` says that the device has an unsaved edit that isn't back in the form yet.
-pub view LockedTimes(edit draft: Draft<Filing>, saved: Filing, locks: Locks, is_draft_waiting: Bool) {
+pub view LockedTimes(
+  edit draft: Draft<Filing>,
+  saved: Filing,
+  locks: Locks,
+  is_draft_waiting: Bool,
+) {
   <LockedTime
     label="Earliest time to appear"
     hint_id="start-lock"
@@ -26,7 +31,11 @@ pub view LockedTimes(edit draft: Draft<Filing>, saved: Filing, locks: Locks, is_
     lock={locks.expires_at}
     is_draft_waiting={is_draft_waiting}
   />
-  <RunFor draft={edit @draft} saved_start={saved.appears_at} is_locked={locks.expires_at is not none}/>
+  <RunFor
+    draft={edit @draft}
+    saved_start={saved.appears_at}
+    is_locked={locks.expires_at is not none}
+  />
 }
 
 view LockedTime(

@@ -10,7 +10,7 @@ import widgets/dialog
 import ../../share/dating
 import ../../src/filing { Filing }
 
-// Asks whether the time was meant, if that's why a save was refused. Any other refusal is passed on.
+// Asks whether the time was meant, if that's why a save was refused. Passes any other refusal on.
 pub fn agrees_to_release(refusal: CallError, draft: Draft<Filing>) -> Bool {
   if refusal.code != dating.may_be_a_slip { fail refusal }
   typed = draft.appears_at.value() else panic("a form with no earliest time isn't sent")

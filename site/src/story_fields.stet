@@ -5,7 +5,12 @@ import ../../src/topics { Topic }
 import ./differences { Words }
 
 // `children` are the form's times and buttons. `saved` is the story that's being edited, if any.
-pub view StoryFields(edit draft: Draft<Filing>, topics: [Topic], children: view(), saved: Filing? = none) {
+pub view StoryFields(
+  edit draft: Draft<Filing>,
+  topics: [Topic],
+  children: view(),
+  saved: Filing? = none,
+) {
   <div class="with-sidebar">
     <div class="stack">
       <Words label="Headline" saved={saved?.headline} typed={@draft.headline.text()}>

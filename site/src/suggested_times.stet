@@ -23,7 +23,11 @@ pub fn Suggestion.is_typed_over(self, draft: Draft<Filing>) -> Bool {
 }
 
 // `is_untouched` says that the form is as it opened, as it is again once a draft is discarded.
-pub view SuggestedTimes(edit draft: Draft<Filing>, edit suggestion: Suggestion, is_untouched: Bool) {
+pub view SuggestedTimes(
+  edit draft: Draft<Filing>,
+  edit suggestion: Suggestion,
+  is_untouched: Bool,
+) {
   fn move_on(later: Moment) {
     if @suggestion.is_typed_over(@draft) { return }
     @suggestion.latest = later
